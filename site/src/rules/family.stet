@@ -1,0 +1,104 @@
+// The relatives who have been named so far, and how they're related to the person who died.
+import json { Json }
+import ./money { Cents }
+
+// A person's position in `Family.people`.
+pub type Id = Size
+
+// Whether someone outlived the person whose estate this is.
+pub table Fate | label: Str {
+  living       | "Living"
+  died_earlier | "Died earlier"
+  unknown      | "Unknown"
+}
+
+// Everyone belongs to one group, and the interview asks about a group at a time.
+pub type Group = spouse | children | parents | siblings | children_of(Id)
+
+// `gift` is what they were given as an advance, and is none until that has been asked.
+pub data Person { name: Text, fate: Fate, group: Group, gift: Cents? = none }
+
+// A line of the answer to "Who is in this group?". It has an id if it's someone already named.
+pub data Entry { id: Id? = none, name: Text = "", fate: Fate = :living }
+
+// `listed` has the groups that have been asked about, which tells "nobody" from "not asked yet".
+pub type Family { pub readonly people: List<Person> = [], listed: List<Group> = [] }
+  // A child is named after the head of their branch, so nobody is their own ancestor.
+  claim every id, person in @people { is_under_one_of(person.group, id) }
+
+pub Family is Json
+
+pub fn Family.new() -> Family { Family {} }
+
+// Whether the group's head, if it has one, is among the first `count` people.
+fn is_under_one_of(group: Group, count: Int) -> Bool {
+  if group is :children_of(head) { head < count } else { true }
+}
+
+pub fn Family.members(self, group: Group) -> List<Id> {
+  claim every id in result { id < @people.size and @people[id].group == group }
+  claim every id, person in @people {
+    if person.group == group { result.has(id) }
+  }
+
+  var found = List<Id>()
+  for id, person in @people {
+    if person.group == group { found.push(id) }
+  }
+
+  found
+}
+
+pub fn Family.has_listed(self, group: Group) -> Bool { @listed.has(group) }
+
+// The people from the top of this person's branch down to the person, as in [son, granddaughter].
+pub fn Family.line_to(self, id: Id) -> List<Id> {
+  if @people[id].group is :children_of(head) { @line_to(head) + [id] } else { [id] }
+}
+
+pub fn Family.entries(self, group: Group) -> List<Entry> {
+  @members(group).map(id => Entry { id, name: @people[id].name, fate: @people[id].fate })
+}
+
+// Makes `entries` the whole of the group. Someone who is left out goes, with all who descend from
+// them, and the people after them get new ids.
+pub fn Family.list(edit self, group: Group, entries: [Entry]) {
+  require is_under_one_of(group, @people.size)
+
+  members = @members(group)
+  for entry in entries {
+    if entry.id is some(id) and members.has(id) {
+      @people[id].name = entry.name
+      @people[id].fate = entry.fate
+    } else {
+      @people.push(Person { name: entry.name, fate: entry.fate, group })
+    }
+  }
+
+  if not @listed.has(group) { @listed.push(group) }
+  self = @without(members.filter(id => not entries.any(entry => entry.id == id)))
+}
+
+pub fn Family.set_fate(edit self, id: Id, fate: Fate) { @people[id].fate = fate }
+
+pub fn Family.set_gift(edit self, id: Id, gift: Cents) { @people[id].gift = gift }
+
+fn Family.without(self, removed: [Id]) -> Family {
+  var people = List<Person>(), new_ids = List<Id?>()
+  for id, person in @people {
+    if not removed.has(id) and renumbered(person.group, new_ids) is some(group) {
+      new_ids.push(people.size)
+      people.push(Person { ..person, group })
+    } else {
+      new_ids.push(none)
+    }
+  }
+
+  Family { people, listed: @listed.filter_map(group => renumbered(group, new_ids)) }
+}
+
+// This is none if the group's head has been removed.
+fn renumbered(group: Group, new_ids: [Id?]) -> Group? {
+  :children_of(head) = group else return group
+  :children_of(try try new_ids.get(head))
+}

@@ -1,0 +1,21 @@
+import ./family { Entry, Family, Fate, Group, Id }
+
+// Lists a group from a line such as "Ann, Ben+, Cat?", where Ben died earlier and Cat is unknown.
+pub fn list(edit family: Family, group: Group, names: Str) {
+  family.list(group, names.replace(",", "").words().list().map(entry_for))
+}
+
+pub fn list_children(edit family: Family, head: Str, names: Str) {
+  list(edit family, :children_of(id_of(family, head)), names)
+}
+
+fn entry_for(word: Str) -> Entry {
+  if word.strip_suffix("+") is some(name) { return Entry { name, fate: :died_earlier } }
+  if word.strip_suffix("?") is some(name) { return Entry { name, fate: :unknown } }
+
+  Entry { name: word }
+}
+
+pub fn id_of(family: Family, name: Str) -> Id {
+  family.people.find_where(person => person.name == name) else panic("nobody is called {name}")
+}
