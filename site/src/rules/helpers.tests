@@ -1,3 +1,5 @@
+import ./codes { Code }
+import ./estate { Estate }
 import ./family { Entry, Family, Fate, Group, Id }
 
 // Lists a group from a line such as "Ann, Ben+, Cat?", where Ben died earlier and Cat is unknown.
@@ -18,4 +20,11 @@ fn entry_for(word: Str) -> Entry {
 
 pub fn id_of(family: Family, name: Str) -> Id {
   family.people.find_where(person => person.name == name) else panic("nobody is called {name}")
+}
+
+pub fn estate_of(dollars: Int, code: Code, spouse: Str = "", children: Str = "") -> Estate {
+  var estate = Estate { deceased: "Pat", value: dollars * 100, code }
+  list(edit estate.family, :spouse, spouse)
+  list(edit estate.family, :children, children)
+  estate
 }
