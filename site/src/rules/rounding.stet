@@ -1,0 +1,67 @@
+// Turns exact shares into whole cents, without making or losing one.
+import ./grains { Grains, is_less, total }
+
+// Whether `cents` is the exact amount rounded down or up. So an amount of whole cents is kept.
+pub spec fn is_rounding_of(cents: Int, exact: Grains, per_cent: Grains) -> Bool {
+  (cents - 1) * per_cent.value() < exact.value() < (cents + 1) * per_cent.value()
+}
+
+// Rounds each share down, and gives the odd cents to those who lost the most by that. Of two who
+// lost the same, the earlier comes first.
+pub fn to_cents(shares: [Grains], per_cent: Grains, whole: Int) -> List<Int> {
+  proved require per_cent.value() > 0 and total(shares) == whole * per_cent.value()
+  claim result.size == shares.size and result.sum() == whole
+  claim every i, share in shares { is_rounding_of(result[i], share, per_cent) }
+
+  var (cents, lost) = round_down(shares, per_cent)
+  while cents.sum() < whole {
+    invariant cents.sum() <= whole and accounts_for(shares, per_cent, cents, lost)
+
+    // A cent is still owed, so someone has lost something, and hasn't been rounded up yet.
+    prove total(lost) > 0
+    at = first_largest(lost)
+    prove lost[at].value() > 0
+    cents[at] += 1
+    lost[at] = lost[at].sub(per_cent)
+  }
+
+  cents
+}
+
+// Each share is its cents and what it has lost, which is less than a cent either way.
+spec fn accounts_for(shares: [Grains], per_cent: Grains, cents: [Int], lost: [Grains]) -> Bool {
+  cent = per_cent.value()
+  cents.size == shares.size
+    and lost.size == shares.size
+    and cents.sum() * cent + total(lost) == total(shares)
+    and every i, share in shares {
+      cents[i] * cent + lost[i].value() == share.value() and -cent < lost[i].value() < cent
+    }
+}
+
+fn round_down(shares: [Grains], per_cent: Grains) -> (List<Int>, List<Grains>) {
+  proved require per_cent.value() > 0
+  claim accounts_for(shares, per_cent, result.0, result.1) and total(result.1) >= 0
+
+  var cents = List<Int>(), lost = List<Grains>()
+  for at, share in shares {
+    invariant accounts_for(shares[..at], per_cent, cents, lost) and total(lost) >= 0
+
+    division = share.div_rem_floor(per_cent) else panic("a cent has some grains")
+    cents.push(division.quotient.to_int() else panic("a share is no more than the whole"))
+    lost.push(division.remainder)
+  }
+
+  (cents, lost)
+}
+
+fn first_largest(amounts: [Grains]) -> Size {
+  claim every amount in amounts { amount.value() <= amounts[result].value() }
+
+  var best: Size = 0
+  for at, amount in amounts {
+    if is_less(amounts[best], amount) { best = at }
+  }
+
+  best
+}
