@@ -23,16 +23,17 @@ pub data Entry { id: Id? = none, name: Text = "", fate: Fate = :living }
 
 // `listed` has the groups that have been asked about, which tells "nobody" from "not asked yet".
 pub type Family { pub readonly people: List<Person> = [], listed: List<Group> = [] }
-  // A child is named after the head of their branch, so nobody is their own ancestor.
-  claim every id, person in @people { is_under_one_of(person.group, id) }
+  // A child comes later than the head of their branch, so nobody is their own ancestor.
+  claim every id, person in @people { fits_after(person.group, @people, id) }
 
 pub Family is Json
 
 pub fn Family.new() -> Family { Family {} }
 
-// Whether the group's head, if it has one, is among the first `count` people.
-fn is_under_one_of(group: Group, count: Int) -> Bool {
-  if group is :children_of(head) { head < count } else { true }
+// Whether the group's head, if it has one, is among the first `count` people, and heads a branch.
+fn fits_after(group: Group, people: [Person], count: Size) -> Bool {
+  :children_of(head) = group else return true
+  head < count <= people.size and people[head].group is not (:spouse | :parents)
 }
 
 pub fn Family.members(self, group: Group) -> List<Id> {
@@ -51,6 +52,45 @@ pub fn Family.members(self, group: Group) -> List<Id> {
 
 pub fn Family.has_listed(self, group: Group) -> Bool { @listed.has(group) }
 
+// For each person, whether they or anyone below them is alive.
+pub fn Family.lines_alive(self, is_alive: [Bool]) -> List<Bool> {
+  require is_alive.size == @people.size
+  claim result.size == @people.size
+    and every id in 0..result.size { is_carried_up(self, is_alive, result, id) }
+
+  var survives = is_alive.list()
+  for id in reverse 0..@people.size {
+    invariant survives.size == @people.size
+    invariant every at in id + 1..survives.size { is_carried_up(self, is_alive, survives, at) }
+    invariant every at in 0..survives.size { follows_own_fate(self, is_alive, survives, at) }
+
+    if survives[id] and @people[id].group is :children_of(head) { survives[head] = true }
+  }
+
+  survives
+}
+
+pub spec fn is_carried_up(family: Family, is_alive: [Bool], survives: [Bool], id: Id) -> Bool {
+  follows_own_fate(family, is_alive, survives, id)
+    and if survives[id] and family.people[id].group is :children_of(head) { survives[head] }
+}
+
+spec fn follows_own_fate(family: Family, is_alive: [Bool], survives: [Bool], id: Id) -> Bool {
+  if is_alive[id] or family.people[id].group == :spouse { survives[id] == is_alive[id] }
+}
+
+// The members of the group who are alive, or have someone alive below them.
+pub fn Family.surviving_lines(self, group: Group, is_alive: [Bool]) -> List<Id> {
+  survives = @lines_alive(is_alive)
+  @members(group).filter(id => survives[id])
+}
+
+pub fn Family.known_alive(self) -> List<Bool> { @people.map(person => person.fate == :living) }
+
+pub fn Family.possibly_alive(self) -> List<Bool> {
+  @people.map(person => person.fate != :died_earlier)
+}
+
 // The people from the top of this person's branch down to the person, as in [son, granddaughter].
 pub fn Family.line_to(self, id: Id) -> List<Id> {
   if @people[id].group is :children_of(head) { @line_to(head) + [id] } else { [id] }
@@ -63,7 +103,7 @@ pub fn Family.entries(self, group: Group) -> List<Entry> {
 // Makes `entries` the whole of the group. Someone who is left out goes, with all who descend from
 // them, and the people after them get new ids.
 pub fn Family.list(edit self, group: Group, entries: [Entry]) {
-  require is_under_one_of(group, @people.size)
+  require fits_after(group, @people, @people.size)
 
   members = @members(group)
   for entry in entries {
@@ -86,6 +126,14 @@ pub fn Family.set_gift(edit self, id: Id, gift: Cents) { @people[id].gift = gift
 fn Family.without(self, removed: [Id]) -> Family {
   var people = List<Person>(), new_ids = List<Id?>()
   for id, person in @people {
+    invariant new_ids.size == id
+    invariant every at, kept in people { fits_after(kept.group, people, at) }
+    invariant every old_id, new_id in new_ids {
+      if new_id is some(at) and fits_after(:children_of(old_id), @people, id) {
+        fits_after(:children_of(at), people, people.size)
+      }
+    }
+
     if not removed.has(id) and renumbered(person.group, new_ids) is some(group) {
       new_ids.push(people.size)
       people.push(Person { ..person, group })

@@ -86,15 +86,7 @@ fn is_married(family: Family) -> Bool { any_line_is_living(family, :spouse) }
 
 // Whether a member of the group, or someone below one, is known to be living.
 fn any_line_is_living(family: Family, group: Group) -> Bool {
-  family.members(group).any(id => {
-    family.people[id].fate == :living or any_line_is_living(family, :children_of(id))
-  })
-}
-
-// Whether this person, or someone below them, is living or could be.
-pub fn could_line_survive(family: Family, id: Id) -> Bool {
-  family.people[id].fate != :died_earlier
-    or family.members(:children_of(id)).any(child => could_line_survive(family, child))
+  not family.surviving_lines(group, family.known_alive()).is_empty()
 }
 
 // The descendants whose gifts could change a share. A gift is only weighed between brothers and
@@ -104,7 +96,7 @@ pub fn gift_candidates(estate: Estate) -> List<Id> {
 
   family = estate.family
   branches(family, :children).flat_map(group => {
-    rivals = family.members(group).filter(id => could_line_survive(family, id))
+    rivals = family.surviving_lines(group, family.possibly_alive())
     if rivals.size >= 2 { rivals } else { [] }
   })
 }
