@@ -1,0 +1,117 @@
+// Every way that the unknown survivals could turn out, with the estate divided for each.
+import big
+import ./division { Division }
+import ./estate { Estate }
+import ./family { Person }
+import ./grains { Grains, TooCoarse, total }
+import ./rounding { is_rounding_of }
+import ./succession { pays_only_the_living }
+
+// `cents` is the division's amounts, rounded.
+pub data Outcome { is_alive: List<Bool>, division: Division, cents: List<Int> }
+
+// All the outcomes count in the same grains, so that they can be compared.
+pub data Outcomes { per_cent: Grains, all: List<Outcome> }
+
+// Whether these survivals agree with all that's known.
+pub spec fn could_be(is_alive: [Bool], people: [Person]) -> Bool {
+  is_alive.size == people.size and every id, person in people {
+    person.fate == :unknown or is_alive[id] == (person.fate == :living)
+  }
+}
+
+pub spec fn is_all_known(people: [Person]) -> Bool { people.all(person => person.fate != :unknown) }
+
+// Whether this divides the whole estate among a possible set of survivors, in cents that add up.
+pub spec fn is_sound(outcome: Outcome, estate: Estate, per_cent: Grains) -> Bool {
+  amounts = outcome.division.amounts
+  per_cent.value() > 0
+    and could_be(outcome.is_alive, estate.family.people)
+    and pays_only_the_living(amounts, outcome.is_alive)
+    and total(amounts) == estate.value * per_cent.value()
+    and outcome.cents.size == amounts.size
+    and outcome.cents.sum() == estate.value
+    and every at, amount in amounts { is_rounding_of(outcome.cents[at], amount, per_cent) }
+}
+
+pub spec fn covers(outcomes: [Outcome], people: [Person]) -> Bool {
+  every is_alive: List<Bool> {
+    if could_be(is_alive, people) {
+      any outcome in outcomes { outcome.is_alive == is_alive }
+    }
+  }
+}
+
+// The outcomes are in order, as in a truth table: the first half has the first unknown person
+// alive.
+pub fn of(estate: Estate) -> Outcomes {
+  claim covers(result.all, estate.family.people)
+  claim every outcome in result.all { is_sound(outcome, estate, result.per_cent) }
+  claim if is_all_known(estate.family.people) { result.all.size == 1 }
+
+  possible = possibilities(estate.family.people)
+  var per_cent = big.Integer.from_int(1)
+  loop {
+    invariant per_cent.value() > 0
+
+    all = divide_each(estate, possible, per_cent) catch TooCoarse(needed) {
+      per_cent = per_cent.mul_int(needed.factor)
+      continue
+    }
+
+    return Outcomes { per_cent, all }
+  }
+}
+
+fn divide_each(estate: Estate, possible: [List<Bool>], per_cent: Grains) -> List<Outcome> {
+  proved require per_cent.value() > 0
+  proved require every is_alive in possible { could_be(is_alive, estate.family.people) }
+  claim if succeeds {
+    result.size == possible.size and every at, outcome in result {
+      outcome.is_alive == possible[at] and is_sound(outcome, estate, per_cent)
+    }
+  }
+
+  var all = List<Outcome>()
+  for is_alive in possible {
+    division = succession.divide(estate, is_alive, per_cent)
+    cents = rounding.to_cents(division.amounts, per_cent, estate.value)
+    all.push(Outcome { is_alive, division, cents })
+  }
+
+  all
+}
+
+fn possibilities(people: [Person]) -> List<List<Bool>> {
+  claim every is_alive in result { could_be(is_alive, people) }
+  claim every is_alive: List<Bool> {
+    if could_be(is_alive, people) { result.has(is_alive) }
+  }
+
+  claim if is_all_known(people) { result.size == 1 }
+
+  last = people.last() else return [[]]
+  var found = List<List<Bool>>()
+  earlier = possibilities(people[..people.size - 1])
+  for at, others in earlier {
+    invariant last.fate == :unknown or found.size == at
+    invariant every done in earlier[..at] {
+      (last.fate == :died_earlier or found.has(done + [true]))
+        and (last.fate == :living or found.has(done + [false]))
+    }
+
+    if last.fate != :died_earlier { found.push(others + [true]) }
+    if last.fate != :living { found.push(others + [false]) }
+  }
+
+  prove every is_alive: List<Bool> {
+    if could_be(is_alive, people) { found.has(is_alive) }
+  } by {
+    spec others = is_alive[..people.size - 1].list()
+    prove could_be(others, people[..people.size - 1])
+    prove earlier.has(others)
+    prove is_alive == others + [is_alive[people.size - 1]]
+  }
+
+  found
+}

@@ -1,0 +1,45 @@
+part of settlement
+
+proof fn least_shares_are_safe(estate: Estate, per_cent: Grains, all: [Outcome], shares: [Share]) {
+  spec people = estate.family.people
+
+  require covers(all, people) and every outcome in all { is_sound(outcome, estate, per_cent) }
+  require shares.size == people.size + 1 and every at, share in shares { is_least(share, at, all) }
+
+  spec cents = shares.sum(share => share.cents)
+  spec exact = shares.sum(share => share.exact.value())
+  claim cents <= estate.value and exact <= estate.value * per_cent.value()
+  claim if all.size == 1 {
+    cents == estate.value and exact == estate.value * per_cent.value()
+  }
+
+  claim every share in shares {
+    share.cents >= 0 and is_rounding_of(share.cents, share.exact, per_cent)
+  }
+
+  claim every id, person in people { person.fate == :living or is_nothing(shares[id]) }
+
+  // One outcome is that only those who are known to be living are.
+  is_alive = estate.family.known_alive()
+  prove outcomes.could_be(is_alive, people)
+  if all.first_where(outcome => outcome.is_alive == is_alive) is some(outcome) {
+    prove every at, share in shares { is_within(share, at, outcome) }
+    sums_are_within(shares, outcome.cents, outcome.division.amounts)
+  }
+}
+
+proof fn sums_are_within(shares: [Share], cents: [Int], amounts: [Grains]) {
+  require shares.size == cents.size == amounts.size
+  require every at, share in shares {
+    share.cents <= cents[at] and share.exact.value() <= amounts[at].value()
+  }
+
+  claim shares.sum(share => share.cents) <= cents.sum()
+  claim shares.sum(share => share.exact.value()) <= grains.total(amounts)
+  claim if every at, share in shares { share.cents == cents[at] and share.exact == amounts[at] } {
+    shares.sum(share => share.cents) == cents.sum()
+      and shares.sum(share => share.exact.value()) == grains.total(amounts)
+  }
+
+  if shares.size > 0 { sums_are_within(shares[1..], cents[1..], amounts[1..]) }
+}
