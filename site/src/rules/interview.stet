@@ -31,6 +31,18 @@ pub fn people_in_play(estate: Estate) -> List<Id> {
   groups_in_play(estate).flat_map(group => estate.family.members(group))
 }
 
+// The estate to divide. Those who aren't in play couldn't inherit, and are left out so that their
+// unknown survivals don't multiply the outcomes. Everyone keeps their id.
+pub fn as_asked(estate: Estate) -> Estate {
+  in_play = people_in_play(estate)
+  var asked = estate
+  for id in 0..estate.family.people.size {
+    if not in_play.has(id) { asked.family.set_fate(id, :died_earlier) }
+  }
+
+  asked
+}
+
 pub fn groups_in_play(estate: Estate) -> List<Group> {
   // The children of someone who is living are never asked about.
   claim every group in result { is_open(estate.family, group) }

@@ -1,0 +1,90 @@
+// Makes up whole families, and sits for the interview on their behalf.
+import ./codes { Code }
+import ./estate { Estate }
+import ./family { Entry, Fate, Group, Person }
+import ./interview { Question }
+
+type Place = spouse | parent | sibling | child | below_latest | below(u8)
+type Gift = nothing | small | large
+
+pub data Relative { place: Place, fate: Fate, gift: Gift }
+
+// These are around the first portions, and some have odd cents.
+pub table Wealth | cents: Int {
+  one_cent       | 1
+  modest         | 60_000_00
+  odd            | 150_000_07
+  large          | 1_234_567_89
+  huge           | 99_999_999_999_999
+}
+
+// Each person's name is their position. To keep the model quick, only five can be unknown.
+pub fn grow(relatives: [Relative]) -> List<Person> {
+  var people = List<Person>()
+  for relative in relatives[..min(relatives.size, 16)] {
+    group = group_for(relative.place, people)
+    is_fifth = people.count(person => person.fate == :unknown) == 5
+    fate = if relative.fate == :unknown and is_fifth { Fate.died_earlier } else { relative.fate }
+    gift = if descends(group, people) { gift_cents(relative.gift) } else { 0 }
+    people.push(Person { name: "{people.size}", fate, group, gift })
+  }
+
+  people
+}
+
+table gift_cents(gift: Gift) -> Int {
+  :nothing => 0
+  :small   => 12_345_67
+  :large   => 400_000_00
+}
+
+fn group_for(place: Place, people: [Person]) -> Group {
+  heads = people.filter(person => person.group is not (:spouse | :parents)).map(position)
+  match place {
+    :spouse if not people.any(person => person.group == :spouse) => :spouse
+    :parent if people.count(person => person.group == :parents) < 2 => :parents
+    :child => :children
+    :below_latest if heads.size > 0 => :children_of(heads[heads.size - 1])
+    :below(pick) if heads.size > 0 => :children_of(heads[Int(pick) % heads.size])
+    else => :siblings
+  }
+}
+
+fn descends(group: Group, people: [Person]) -> Bool {
+  if group is :children_of(head) {
+    descends(people[head].group, people)
+  } else {
+    group == :children
+  }
+}
+
+pub fn position(person: Person) -> Size { person.name.to_int() else panic("names are numbers") }
+
+pub fn answer(edit estate: Estate, question: Question, truth: [Person]) {
+  :who(asked) = question else {
+    for id in interview.gift_candidates(estate) {
+      estate.family.set_gift(id, truth[position(estate.family.people[id])].gift else 0)
+    }
+
+    return
+  }
+
+  group = if asked is :children_of(id) {
+    Group.children_of(position(estate.family.people[id]))
+  } else {
+    asked
+  }
+
+  members = truth.filter(person => person.group == group)
+  estate.family.list(asked, members.map(person => Entry { name: person.name, fate: person.fate }))
+}
+
+pub fn finish(edit estate: Estate, truth: [Person]) {
+  while interview.next_question(estate) is some(question) { answer(edit estate, question, truth) }
+}
+
+pub fn interviewed(truth: [Person], code: Code, wealth: Wealth) -> Estate {
+  var estate = Estate { deceased: "Pat", value: wealth.cents, code }
+  finish(edit estate, truth)
+  estate
+}
