@@ -6,7 +6,7 @@ with test_tabs
 test "an estate is opened with a name, an amount and a code, and outlasts a reload" {
   tab = begin("$480,000.5", "Corrow")
   tab.reload()
-  expect tab.texts(css("hgroup > *"))
+  expect tab.texts(css(".sheet hgroup > *"))
     == ["The estate of Pat", "$480,000.50, under the rules of Corrow"]
 }
 

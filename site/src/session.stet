@@ -1,24 +1,78 @@
-// The estate that's open. It's kept in the browser, so it outlasts a reload.
+// The estate that's open, and where the interview has got to. The estate is kept in the browser, so
+// it outlasts a reload.
 import json { Json }
 import storage
 import ./rules/codes { Code }
-import ./rules/estate { Estate, Value }
+import ./rules/estate { Estate }
+import ./rules/family { Entry, Group, Id }
+import ./rules/interview { Question }
+import ./rules/money { Cents }
 
 data Desk { open: Estate? = none }
 Desk is Json
 
-live desk = storage.slot("desk", Desk {})
+// What the interview's card can show.
+pub type Topic = details | question(Question)
+
+live desk = storage.slot("desk", Desk {}, on.outside_change: turn_page())
+
+// An earlier answer that's being corrected.
+pub var revising: Topic? = none
+
+// This changes whenever people's ids may have, so that a form starts afresh.
+pub var edition = 0
 
 pub live open_estate = @desk.value.open
 
-pub fn open(take estate: Estate) { save(estate) }
+pub live next_question: Question? = if @open_estate is some(estate) {
+  interview.next_question(estate)
+} else {
+  none
+}
 
-pub fn set_code(code: Code) { change(estate => estate.code = code) }
+pub live topic: Topic? = if @revising is some(chosen) {
+  chosen
+} else {
+  @next_question.map(next => Topic.question(next))
+}
+
+pub fn open(take estate: Estate) {
+  save(estate)
+  turn_page()
+}
+
+pub fn revise(earlier: Topic?) { @revising = earlier }
+
+// A half-written answer is kept, as long as the new code still asks that question.
+pub fn set_code(code: Code) {
+  estate = @open_estate else return
+  changed = Estate { ..estate, code }
+  if @revising is some(:question(asked)) and not interview.questions(changed).has(asked) {
+    @revising = none
+  }
+
+  save(changed)
+}
+
+pub fn list_group(group: Group, entries: [Entry]) {
+  change(estate => estate.family.list(group, entries))
+}
+
+pub fn set_gifts(gifts: [(Id, Cents)]) {
+  change(estate => {
+    for (id, gift) in gifts { estate.family.set_gift(id, gift) }
+  })
+}
 
 fn change(make_change: fn(edit Estate)) {
   var estate = @open_estate else return
   make_change(edit estate)
-  save(estate)
+  open(estate)
 }
 
 fn save(take estate: Estate?) { @desk.set(Desk { open: estate }) }
+
+fn turn_page() {
+  @revising = none
+  @edition += 1
+}

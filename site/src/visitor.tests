@@ -11,3 +11,20 @@ pub fn begin(amount: Str, code: Str) -> BrowserTab {
 }
 
 pub fn problems(tab: BrowserTab) -> List<Text> { tab.texts(css(".problem")) }
+
+pub fn question(tab: BrowserTab) -> Text { tab.texts(css(".question h2")).join("") }
+
+pub fn answers(tab: BrowserTab) -> List<Text> { tab.texts(css(".answers li p")) }
+
+// Answers with a line such as "Ann, Ben+, Cat?", where Ben died earlier and Cat is unknown.
+pub fn name_them(tab: BrowserTab, member: Str, names: Str) {
+  for at, word in names.replace(",", "").words().list() {
+    title = "{member} {at + 1}"
+    if at > 0 { tab.click("Add a {member}") }
+    tab.type("Name of {title}", word.replace("+", "").replace("?", ""))
+    if word.ends_with("+") { tab.click("Died earlier: {title}") }
+    if word.ends_with("?") { tab.click("Unknown: {title}") }
+  }
+
+  tab.click("Continue")
+}

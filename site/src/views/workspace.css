@@ -1,3 +1,16 @@
-.workspace { display: grid; grid-template: "aside sheet" / 23rem minmax(0, 1fr); align-items: start; gap: 1.5rem 2rem }
-aside { grid-area: aside }
-.sheet { grid-area: sheet }
+.workspace {
+  display: grid;
+  grid-template: "asking sheet" auto "aside sheet" 1fr / 22rem minmax(0, 1fr);
+  align-items: start;
+  column-gap: 2rem;
+}
+
+.asking { grid-area: asking; margin-bottom: 1.5rem }
+.sheet { grid-area: sheet; display: grid; grid-template-columns: minmax(0, 1fr); gap: 1.5rem }
+aside { grid-area: aside; display: grid; gap: 1.5rem }
+h1 { font-size: clamp(1.5rem, 2.6vw, 2rem) }
+
+@media (max-width: 60rem) {
+  .workspace { grid-template: "asking" auto "sheet" auto "aside" 1fr / minmax(0, 1fr) }
+  aside { margin-top: 2rem }
+}

@@ -1,0 +1,141 @@
+// The interview, as a visitor meets it.
+import test_tabs { css, open_tab }
+import ./visitor { answers, begin, name_them, problems, question }
+
+with test_tabs
+
+test "it goes down the branch of a child who died earlier, and then asks about gifts" {
+  tab = begin("480,000", "Aldermoor")
+  expect question(tab) == "Was Pat married?"
+  name_them(tab, "spouse", "Sam")
+  expect question(tab) == "Did Pat have children?"
+  name_them(tab, "child", "Ann, Ben+")
+  expect question(tab) == "Did Ben have children?" and tab.is_visible("Question 3")
+  expect tab.is_focused("Name of child 1") and tab.value("Name of child 1") == ""
+  name_them(tab, "child", "Cat?, Dan")
+  tab.click("No children")
+  expect question(tab) == "Did Pat give anyone an advance?"
+  tab.type("Gift to Ann", "40,000")
+  tab.click("Continue")
+
+  expect question(tab) == ""
+  expect answers(tab) == [
+    "Pat, $480,000.00",
+    "Sam",
+    "Ann, Ben (died earlier)",
+    "Cat (unknown), Dan",
+    "None",
+    "$40,000 to Ann",
+  ]
+  expect tab.is_visible("Parents and siblings weren't asked about, since a descendant is living.")
+}
+
+test "it turns to parents when there's no descendant, and to siblings when there's no parent" {
+  tab = begin("1000", "Corrow")
+  tab.click("Not married")
+  tab.click("No children")
+  expect question(tab) == "Who were Pat's parents?"
+  name_them(tab, "parent", "Mum, Dad+")
+  expect tab.is_visible("Siblings weren't asked about, since a parent is living.")
+
+  tab.click("Change Parents")
+  expect not tab.is_visible("Add a parent")
+  tab.click("Died earlier: parent 1")
+  tab.click("Continue")
+  expect question(tab) == "Did Pat have brothers or sisters?"
+}
+
+test "it says when the spouse is why it stopped" {
+  tab = begin("100,000", "Aldermoor")
+  name_them(tab, "spouse", "Sam")
+  expect tab.is_visible(
+    "Nobody else was asked about, since the spouse's first portion is the whole estate."
+  )
+
+  tab.type("Rules that apply", "Corrow")
+  tab.click("No children")
+  tab.click("Both died earlier")
+  expect tab.is_visible("Siblings weren't asked about, since the spouse comes before them.")
+
+  tab.click("Change Estate")
+  tab.type("What is the estate worth?", "200,000")
+  tab.click("Aldermoor")
+  tab.click("Save")
+  expect tab.is_visible(
+    "Parents and siblings weren't asked about, since the spouse comes before them."
+  )
+}
+
+test "a row with no name stops the answer, until it's removed" {
+  tab = begin("1000", "Corrow")
+  tab.click("Not married")
+  tab.click("Add a child")
+  tab.type("Name of child 2", " Ben ")
+  tab.click("Continue")
+  expect problems(tab) == ["Give each person a name, or remove the empty row."]
+  expect tab.is_focused("Name of child 1")
+
+  tab.click("Remove child 1")
+  tab.click("Continue")
+  expect answers(tab)[2] == "Ben"
+}
+
+test "a gift that can't be read stops the answer" {
+  tab = begin("1000", "Brackwater")
+  tab.click("Not married")
+  name_them(tab, "child", "Ann, Ben")
+  tab.type("Gift to Ben", "a house")
+  tab.click("Continue")
+  expect problems(tab).size == 1 and tab.is_focused("Gift to Ben")
+}
+
+test "a double click answers just one question" {
+  tab = begin("1000", "Corrow")
+  tab.click("Not married")
+  name_them(tab, "child", "Ann+, Ben+")
+  tab.double_click("No children")
+  expect question(tab) == "Did Ben have children?"
+}
+
+test "a change that's canceled leaves the answer as it was" {
+  tab = begin("1000", "Brackwater")
+  name_them(tab, "spouse", "Sam")
+  tab.click("Change Spouse")
+  tab.type("Name of spouse 1", "Max")
+  tab.click("Cancel")
+  expect answers(tab)[1] == "Sam" and question(tab) == "Did Pat have children?"
+}
+
+test "a half-written answer outlasts a change of code" {
+  tab = begin("1000", "Brackwater")
+  tab.type("Name of spouse 1", "Sam")
+  tab.type("Rules that apply", "Corrow")
+  expect tab.value("Name of spouse 1") == "Sam"
+}
+
+test "a child who is added later is asked about gifts" {
+  tab = begin("1000", "Brackwater")
+  tab.click("Not married")
+  name_them(tab, "child", "Ann, Ben")
+  tab.type("Gift to Ann", "50")
+  tab.click("Continue")
+  tab.click("Change Children")
+  tab.click("Add a child")
+  tab.type("Name of child 3", "Cat")
+  tab.click("Continue")
+  expect tab.value("Gift to Ann") == "$50.00" and tab.value("Gift to Cat") == ""
+}
+
+test "a form about someone whom another tab has removed is closed" {
+  tab = begin("1000", "Corrow")
+  tab.click("Not married")
+  name_them(tab, "child", "Ann+, Ben")
+  name_them(tab, "child", "Cat")
+  tab.click("Change Ann's children")
+
+  other = open_tab("/")
+  other.click("Change Children")
+  other.click("Remove child 1")
+  other.click("Continue")
+  expect question(tab) == "" and answers(tab) == ["Pat, $1,000.00", "None", "Ben"]
+}

@@ -1,0 +1,69 @@
+// Asks what each descendant has already been given.
+import ../rules/estate { Estate }
+import ../rules/family { Id }
+import ../rules/interview
+import ../rules/money { Cents }
+import ../session
+import ../words/kinship
+
+data Row { key id: Id, typed: Text }
+
+fn first_rows(estate: Estate) -> List<Row> {
+  interview.gift_candidates(estate).map(id => {
+    gift = estate.family.people[id].gift else 0
+    Row { id, typed: if gift == 0 { "" } else { money.text(gift) } }
+  })
+}
+
+fn Row.gift(self) -> Cents? {
+  if @typed.is_blank() { 0 } else { money.parse(@typed) }
+}
+
+// The children go beside the button.
+pub view GiftsForm(estate: Estate, children: view()) {
+  var rows = first_rows(estate)
+  var has_tried = false
+
+  fn submit() {
+    @has_tried = true
+    var gifts = List<(Id, Cents)>()
+    for row in @rows {
+      gift = row.gift() else return Window.focus("gift-{row.id}")
+      gifts.push((row.id, gift))
+    }
+
+    session.set_gifts(gifts)
+  }
+
+  <form on.submit={submit()}>
+    <hgroup>
+      <h2>"Did {estate.deceased} give anyone an advance?"</h2>
+      <p>
+        "A large gift, such as the deposit on a house, counts toward a share. Leave the box empty if there wasn't one."
+      </p>
+    </hgroup>
+    for at, row in @rows {
+      name = estate.family.people[row.id].name
+      <label class="gift">
+        <span>{name}<small>{kinship.relation(estate.family, row.id)}</small></span>
+        <input
+          id="gift-{row.id}"
+          aria-label="Gift to {name}"
+          inputmode="decimal"
+          placeholder="$0"
+          autocomplete="off"
+          autofocus={at == 0}
+          aria-invalid={@has_tried and row.gift() is none}
+          value={edit @rows[at].typed}
+        />
+      </label>
+    }
+    if @has_tried and @rows.any(row => row.gift() is none) {
+      <p class="problem" role="alert">"Write each gift as an amount, such as 40,000 or 950.25."</p>
+    }
+    <footer>
+      children()
+      <button class="primary">"Continue"</button>
+    </footer>
+  </form>
+}

@@ -1,0 +1,112 @@
+// Asks who is in one group of relatives, and whether each is living.
+import icons { Icon }
+import unicode
+import ../rules/estate { Estate }
+import ../rules/family { Entry, Fate, Group }
+import ../session
+import ../words/question_words
+
+data Row { key number: Int, entry: Entry }
+
+fn first_rows(entries: [Entry]) -> List<Row> {
+  if entries.is_empty() { return [Row { number: 0, entry: Entry {} }] }
+
+  List.filled_by(entries.size, number => Row { number, entry: entries[number] })
+}
+
+fn is_nameless(row: Row) -> Bool { unicode.trim(row.entry.name).is_empty() }
+
+// The children go beside the buttons.
+pub view GroupForm(estate: Estate, group: Group, children: view()) {
+  var rows = first_rows(estate.family.entries(group))
+  var rows_made = estate.family.members(group).size + 1
+  var has_tried = false
+
+  live wording = question_words.for_group(estate, group)
+  live has_room = @wording.most is none or @rows.size < (@wording.most else 0)
+
+  fn add_row() {
+    @rows.push(Row { number: @rows_made, entry: Entry {} })
+    Window.focus("name-{@rows_made}")
+    @rows_made += 1
+    @has_tried = false
+  }
+
+  // A row with no name is never dropped silently, since it may stand for an heir.
+  fn submit() {
+    @has_tried = true
+    if @rows.first_where(is_nameless) is some(row) { return Window.focus("name-{row.number}") }
+
+    session.list_group(group, @rows.map(row => Entry {
+      ..row.entry,
+      name: unicode.trim(row.entry.name),
+    }))
+  }
+
+  <form tabindex="-1" on.submit={submit()}>
+    <hgroup><h2>{@wording.heading}</h2><p>{@wording.reason}</p></hgroup>
+    for at, row in @rows {
+      <PersonRow
+        number={row.number}
+        title="{@wording.member} {at + 1}"
+        entry={edit @rows[at].entry}
+        is_first={at == 0}
+        is_invalid={@has_tried and is_nameless(row)}
+        on.remove={@rows.retain(other => other.number != row.number)}
+      />
+    }
+    if @has_tried and @rows.any(is_nameless) {
+      <p class="problem" role="alert">"Give each person a name, or remove the empty row."</p>
+    }
+    if @has_room {
+      <button type="button" class="add ghost" on.click={add_row()}>
+        <Icon name={icons.plus}/>"Add a {@wording.member}"
+      </button>
+    }
+    <footer>
+      children()
+      if @rows.all(is_nameless) {
+        <button type="button" on.click={session.list_group(group, [])}>{@wording.nobody}</button>
+      }
+      <button class="primary">"Continue"</button>
+    </footer>
+  </form>
+}
+
+view PersonRow(
+  number: Int,
+  title: Str,
+  edit entry: Entry,
+  is_first: Bool,
+  is_invalid: Bool,
+  on.remove,
+) {
+  <div class="person">
+    <input
+      id="name-{number}"
+      aria-label="Name of {title}"
+      placeholder="Name"
+      autocomplete="off"
+      autofocus={is_first}
+      aria-invalid={is_invalid}
+      value={edit @entry.name}
+    />
+    <button type="button" class="icon ghost" aria-label="Remove {title}" on.click={on.remove()}>
+      <Icon name={icons.x}/>
+    </button>
+    <div class="fates" role="radiogroup" aria-label="Survival of {title}">
+      for fate in Fate.all {
+        <label class="fate-{fate.name}">
+          <input
+            type="radio"
+            name="fate-{number}"
+            aria-label="{fate.label}: {title}"
+            checked={@entry.fate == fate}
+            on.change={@entry.fate = fate}
+          />
+          {fate.label}
+        </label>
+      }
+    </div>
+  </div>
+}

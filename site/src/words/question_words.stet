@@ -1,0 +1,111 @@
+// How each question is put, and how its answer is written down.
+import ../rules/estate { Estate }
+import ../rules/family { Group, Id, Person }
+import ../rules/interview { Question }
+import ../rules/money
+
+pub data Wording {
+  heading: Text,
+
+  // Why the interview needs to know.
+  reason: Text,
+
+  // One member of the group, as in "Add a child".
+  member: Text = "child",
+  nobody: Text = "No children",
+  most: Int? = none,
+}
+
+pub fn for_group(estate: Estate, group: Group) -> Wording {
+  deceased = estate.deceased
+  match group {
+    :spouse => Wording {
+      heading: "Was {deceased} married?",
+      reason: "A spouse comes first. Count a civil partner, but not someone who was divorced from {deceased}.",
+      member: "spouse",
+      nobody: "Not married",
+      most: 1,
+    }
+    :children => Wording {
+      heading: "Did {deceased} have children?",
+      reason: "Name them all, born or adopted, including any who died earlier or can't be found.",
+    }
+    :children_of(head) => for_children_of(estate.family.people[head], deceased)
+    :parents => Wording {
+      heading: "Who were {deceased}'s parents?",
+      reason: "No descendant is known to be living, so a parent could inherit.",
+      member: "parent",
+      nobody: "Both died earlier",
+      most: 2,
+    }
+    :siblings => Wording {
+      heading: "Did {deceased} have brothers or sisters?",
+      reason: "No descendant is known to be living, and under these rules a sibling could inherit. Count half-siblings, and any who died earlier.",
+      member: "sibling",
+      nobody: "No brothers or sisters",
+    }
+  }
+}
+
+fn for_children_of(head: Person, deceased: Str) -> Wording {
+  died = if head.fate == :unknown { "may have died" } else { "died" }
+  Wording {
+    heading: "Did {head.name} have children?",
+    reason: "{head.name} {died} before {deceased}, so any children could inherit in {head.name}'s place.",
+  }
+}
+
+pub fn title(estate: Estate, question: Question) -> Text {
+  match question {
+    :who(:spouse) => "Spouse"
+    :who(:children) => "Children"
+    :who(:children_of(head)) => "{estate.family.people[head].name}'s children"
+    :who(:parents) => "Parents"
+    :who(:siblings) => "Siblings"
+    :gifts => "Earlier gifts"
+  }
+}
+
+pub fn answer(estate: Estate, question: Question) -> Text {
+  people = estate.family.people
+  parts = match question {
+    :who(group) => estate.family.members(group).map(id => with_fate(people[id]))
+    :gifts => interview.gift_candidates(estate).filter_map(id => with_gift(people[id]))
+  }
+
+  if parts.is_empty() { "None" } else { parts.join(", ") }
+}
+
+fn with_fate(person: Person) -> Text {
+  match person.fate {
+    :living => person.name
+    :died_earlier => "{person.name} (died earlier)"
+    :unknown => "{person.name} (unknown)"
+  }
+}
+
+fn with_gift(person: Person) -> Text? {
+  gift = try person.gift
+  if gift > 0 { "{money.short_text(gift)} to {person.name}" } else { none }
+}
+
+// Why the interview didn't ask about the rest of the family, if it didn't.
+pub fn left_out(estate: Estate) -> Text? {
+  groups = interview.groups_in_play(estate)
+  family = estate.family
+  if not groups.has(:children) {
+    return "Nobody else was asked about, since the spouse's first portion is the whole estate."
+  }
+
+  if groups.has(:siblings) { return none }
+
+  if not family.surviving_lines(:children, family.known_alive()).is_empty() {
+    "Parents and siblings weren't asked about, since a descendant is living."
+  } else if not groups.has(:parents) {
+    "Parents and siblings weren't asked about, since the spouse comes before them."
+  } else if family.surviving_lines(:parents, family.known_alive()).is_empty() {
+    "Siblings weren't asked about, since the spouse comes before them."
+  } else {
+    "Siblings weren't asked about, since a parent is living."
+  }
+}
