@@ -28,3 +28,9 @@ pub fn name_them(tab: BrowserTab, member: Str, names: Str) {
 
   tab.click("Continue")
 }
+
+// What each card of the tree says, line by line.
+pub fn cards(tab: BrowserTab) -> List<Text> {
+  lines = tab.texts(css(".kin > text"))
+  lines.chunks(4).list().map(card => card.filter(line => not line.is_empty()).join(" | "))
+}

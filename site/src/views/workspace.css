@@ -14,3 +14,4 @@ h1 { font-size: clamp(1.5rem, 2.6vw, 2rem) }
   .workspace { grid-template: "asking" auto "sheet" auto "aside" 1fr / minmax(0, 1fr) }
   aside { margin-top: 2rem }
 }
+figure { margin: 0; overflow: hidden }
