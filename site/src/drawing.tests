@@ -1,6 +1,6 @@
 // The family tree, as it's drawn.
 import test_tabs { css }
-import ./visitor { begin, cards, name_them }
+import ./visitor { begin, cards, large_family, name_them }
 
 with test_tabs
 
@@ -37,4 +37,49 @@ test "each line joins the right two cards" {
   ] {
     expect tab.count(css(".line[points='{points}']")) == 1
   }
+}
+
+test "once the interview is over, each heir has a fraction and an amount" {
+  tab = large_family()
+  expect cards(tab) == [
+    "Pat | Died without a will | $480,000.00 | to divide",
+    "Ann | Child | 3/32 | $45,000.00",
+    "Ben | Child | Died earlier",
+    "Eve | Grandchild | 1/16 | $30,000.00",
+    "Fay | Grandchild | 1/16 | $30,000.00",
+    "Cat | Child | Survival unknown",
+    "Dan | Child | Died earlier",
+    "Sam | Spouse | 21/32 | $315,000.00",
+    "Held back | Until survival is known | 1/8 | $60,000.00",
+  ]
+
+  expect tab.texts(css(".tag"))
+    == ["up to $30,000 more", "up to $15,000 more", "up to $15,000 more", "could get $60,000"]
+
+  // Money reaches Sam, Ann, Eve and Fay, and passes through Ben. None goes toward Dan.
+  expect tab.count(css(".flow-paid")) == 5
+  expect tab.attribute(css(".flow-held"), "points") == "354,72 354,146 440,146 440,220"
+  expect tab.attribute(css(".flow-dry"), "points") == "354,72 354,146 612,146 612,220"
+}
+
+test "with no relatives, the state takes it all" {
+  tab = begin("900", "Corrow")
+  for answer in ["Not married", "No children", "Both died earlier", "No brothers or sisters"] {
+    tab.click(answer)
+  }
+
+  expect cards(tab)[1..] == ["The state | No relative can inherit | All | $900.00"]
+}
+
+test "ten unknown survivals are weighed, and with more the whole estate is held" {
+  tab = begin("1100", "Corrow")
+  tab.click("Not married")
+  name_them(tab, "child", "Ann, A?, B?, C?, D?, E?, F?, G?, H?, I?, J?")
+  for _ in 0..10 { tab.click("No children") }
+  expect cards(tab)[1] == "Ann | Child | 1/11 | $100.00" and tab.count(css(".alert")) == 0
+
+  tab.click("Change Spouse")
+  name_them(tab, "spouse", "Sam?")
+  expect cards(tab)[1] == "Ann | Child | Living"
+  expect tab.has_text(css(".alert"), "The survival of 11 relatives is unknown")
 }

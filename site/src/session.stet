@@ -7,6 +7,7 @@ import ./rules/estate { Estate }
 import ./rules/family { Entry, Group, Id }
 import ./rules/interview { Question }
 import ./rules/money { Cents }
+import ./rules/report { Standing }
 
 data Desk { open: Estate? = none }
 Desk is Json
@@ -28,6 +29,12 @@ pub live next_question: Question? = if @open_estate is some(estate) {
   interview.next_question(estate)
 } else {
   none
+}
+
+pub live standing: Standing = if @open_estate is some(estate) {
+  report.standing(estate)
+} else {
+  :unfinished
 }
 
 pub live topic: Topic? = if @revising is some(chosen) {

@@ -1,5 +1,5 @@
 // What a visitor does, for the page tests.
-import test_tabs { BrowserTab, css, open_tab }
+import test_tabs { BrowserTab, css, open_tab, wait }
 
 pub fn begin(amount: Str, code: Str) -> BrowserTab {
   tab = open_tab("/")
@@ -33,4 +33,19 @@ pub fn name_them(tab: BrowserTab, member: Str, names: Str) {
 pub fn cards(tab: BrowserTab) -> List<Text> {
   lines = tab.texts(css(".kin > text"))
   lines.chunks(4).list().map(card => card.filter(line => not line.is_empty()).join(" | "))
+}
+
+// Sam has $150,000 and half the rest. The children's $165,000 and Ann's gift of $15,000 make three
+// parts of $60,000. Ben's goes to his children, and Cat's waits.
+pub fn large_family() -> BrowserTab {
+  tab = begin("480,000", "Aldermoor")
+  name_them(tab, "spouse", "Sam")
+  name_them(tab, "child", "Ann, Ben+, Cat?, Dan+")
+  name_them(tab, "child", "Eve, Fay")
+  tab.click("No children")
+  wait(1s)
+  tab.click("No children")
+  tab.type("Gift to Ann", "15,000")
+  tab.click("Continue")
+  tab
 }

@@ -13,7 +13,7 @@ const row_step = card_height + row_gap
 const margin = 20
 
 // `asking` holds the place of a group that the interview is waiting to hear about.
-pub type Subject = deceased | person(Id) | asking(Group) | state
+pub type Subject = deceased | person(Id) | asking(Group) | state | held_back
 
 // `x` is the middle of the card, and `y` is its top.
 pub data Card { subject: Subject, group: Group?, x: Int = 0, y: Int = 0 }
@@ -22,9 +22,10 @@ pub data Chart { cards: List<Card>, width: Int, height: Int }
 
 data Scope { family: read Family, groups: List<Group>, asking: Group? }
 
-pub fn arrange(estate: Estate, asking: Group?, has_state: Bool) -> Chart {
+// `others` aren't relatives, and go at the end of the deceased's row.
+pub fn arrange(estate: Estate, asking: Group?, others: [Subject]) -> Chart {
   scope = Scope { family: estate.family, groups: interview.groups_in_play(estate), asking }
-  var cards = side_by_side(scope.branches(:siblings) + [scope.household(has_state)])
+  var cards = side_by_side(scope.branches(:siblings) + [scope.household(others)])
 
   offspring = cards.filter(card => card.subject == :deceased or card.group == :siblings)
   parents = side_by_side(scope.branches(:parents))
@@ -36,10 +37,10 @@ pub fn arrange(estate: Estate, asking: Group?, has_state: Bool) -> Chart {
 }
 
 // The person who died, with their spouse and their descendants.
-fn Scope.household(self, has_state: Bool) -> List<Card> {
+fn Scope.household(self, others: [Subject]) -> List<Card> {
   var row = [above(Card { subject: :deceased, group: none }, @branches(:children))].list()
   row += @branches(:spouse)
-  if has_state { row.push([Card { subject: :state, group: none }]) }
+  for subject in others { row.push([Card { subject, group: none }]) }
 
   side_by_side(row)
 }

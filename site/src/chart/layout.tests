@@ -5,7 +5,7 @@ import ../rules/helpers { estate_of, list_children }
 test "a head is centered over their children, and a childless sibling sits close" {
   var estate = estate_of(500_000, :corrow, spouse: "Sam", children: "Ann, Ben+")
   list_children(edit estate.family, "Ben", "Cat, Dan")
-  places = arrange(estate, none, false).cards.map(card => (card.x, card.y))
+  places = arrange(estate, none, []).cards.map(card => (card.x, card.y))
 
   // These are Pat, Ann, Ben, Cat, Dan and Sam.
   expect places == [(182, 20), (96, 168), (268, 168), (182, 316), (354, 316), (354, 20)]
@@ -15,10 +15,9 @@ test "everyone in play is drawn once, inside the chart and clear of the others" 
   relatives: List<Relative>,
   code: Code,
   wealth: Wealth,
-  has_state: Bool,
 ) {
   estate = interviewed(grow(relatives), code, wealth)
-  chart = arrange(estate, none, has_state)
+  chart = arrange(estate, none, [:state, :held_back])
   drawn = chart.cards.filter_map(card => if card.subject is :person(id) { id } else { none })
   expect drawn.sorted() == interview.people_in_play(estate).sorted()
 

@@ -1,7 +1,8 @@
-// What each card of the family tree says.
+// What each card of the family tree says. There are no figures until there's a report.
 import ../rules/estate { Estate }
 import ../rules/family { Id }
 import ../rules/money
+import ../rules/report { Report, Seat }
 import ../words/kinship
 import ./layout { Subject }
 
@@ -17,18 +18,34 @@ pub data Mark {
   tag: Text = "",
 }
 
-pub fn for_subject(estate: Estate, subject: Subject) -> Mark {
-  match subject {
-    :deceased => Mark {
-      tone: :deceased,
-      name: estate.deceased,
-      relation: "Died without a will",
-      figure: money.text(estate.value),
-      caption: "to divide",
-    }
-    :person(id) => for_person(estate, id)
-    :asking(_) => Mark { tone: :asking, name: "", relation: "", figure: "?" }
-    :state => Mark { tone: :heir, name: "The state", relation: "No heir is living" }
+// The cards besides the family's that it takes to account for the whole estate.
+pub fn other_subjects(report: Report) -> List<Subject> {
+  var others = List<Subject>()
+  if report.is_heir(report.state_seat()) { others.push(:state) }
+  if report.has_held() { others.push(:held_back) }
+
+  others
+}
+
+pub fn for_subject(estate: Estate, report: read Report?, subject: Subject) -> Mark {
+  match (subject, report) {
+    (:deceased, _) => for_deceased(estate)
+    (:person(id), some(settled)) => with_share(for_person(estate, id), settled, id)
+    (:person(id), none) => for_person(estate, id)
+    (:state, some(settled)) => for_state(settled)
+    (:held_back, some(settled)) => for_held(settled)
+    else => Mark { tone: :asking, name: "", relation: "", figure: "?" }
+  }
+}
+
+fn for_deceased(estate: Estate) -> Mark {
+  figure = money.text(estate.value)
+  Mark {
+    tone: :deceased,
+    name: estate.deceased,
+    relation: "Died without a will",
+    figure,
+    caption: "to divide",
   }
 }
 
@@ -42,6 +59,59 @@ fn for_person(estate: Estate, id: Id) -> Mark {
   }
 }
 
+fn for_state(report: Report) -> Mark {
+  with_share(
+    Mark { tone: :plain, name: "The state", relation: "No relative can inherit" },
+    report,
+    report.state_seat(),
+  )
+}
+
+fn for_held(report: Report) -> Mark {
+  held = report.settlement.held
+  figure = report.fraction(held.exact).text()
+  Mark {
+    tone: :held,
+    name: "Held back",
+    relation: "Until survival is known",
+    figure,
+    caption: money.text(held.cents),
+  }
+}
+
+fn with_share(take mark: Mark, report: Report, seat: Seat) -> Mark {
+  share = report.share(seat)
+  to_come = money.short_text(report.most_to_come(seat))
+  if report.is_heir(seat) {
+    (mark.tone, mark.figure, mark.caption) =
+      (:heir, report.fraction(share.exact).text(), money.text(share.cents))
+    if report.could_gain(seat) { mark.tag = "up to {to_come} more" }
+  } else if report.could_gain(seat) {
+    if mark.tone == :plain { mark.caption = "Nothing yet" }
+    mark.tag = "could get {to_come}"
+  } else if mark.tone == :plain {
+    mark.caption = "Takes nothing"
+  }
+
+  mark
+}
+
 pub fn Mark.spoken(self) -> Text {
   [@name, @relation, @figure, @caption, @tag].filter(part => not part.is_empty()).join(", ")
+}
+
+// What travels along the line to a card. The later cases are drawn over the earlier.
+pub type Flow = dry | held | paid
+
+pub fn flow_to(report: read Report?, subject: Subject) -> Flow {
+  settled = report else return :dry
+  :person(id) = subject else return :dry
+  flow_through(settled, id)
+}
+
+fn flow_through(report: Report, id: Id) -> Flow {
+  below = report.estate.family.members(:children_of(id)).map(child => flow_through(report, child))
+  if report.is_heir(id) or below.has(:paid) { return :paid }
+
+  if report.could_gain(id) or below.has(:held) { :held } else { :dry }
 }

@@ -15,3 +15,9 @@
 .figure { fill: var(--accent); font-family: var(--font-heading); font-weight: 600; font-variant-numeric: lining-nums }
 .caption { fill: var(--accent); font-size: 12.5px; font-variant-numeric: tabular-nums }
 .tone-asking .figure { font-size: 44px }
+.tone-heir .caption { fill: var(--foreground); font-weight: 600 }
+
+.flow-paid { stroke: var(--paid); stroke-width: 2.5 }
+.flow-held { stroke: var(--held); stroke-width: 2; stroke-dasharray: 5 3 }
+.tag rect { fill: var(--held) }
+.tag text { fill: var(--paper); font-weight: 600 }

@@ -1,12 +1,19 @@
 // Draws the family tree.
-import ../chart/layout { Card, card_height, card_width }
+import ../chart/layout { Card, Subject, card_height, card_width }
 import ../chart/lines
-import ../chart/marks { Mark }
+import ../chart/marks { Flow, Mark }
 import ../rules/estate { Estate }
 import ../rules/family { Group }
+import ../rules/report { Report }
 
-pub view FamilyTree(estate: Estate, asking: Group?) {
-  live chart = layout.arrange(estate, asking, false)
+pub view FamilyTree(estate: Estate, report: Report?, asking: Group?) {
+  live others: List<Subject> = if report is some(settled) {
+    marks.other_subjects(settled)
+  } else {
+    []
+  }
+
+  live chart = layout.arrange(estate, asking, @others)
 
   <svg
     class="tree"
@@ -15,11 +22,14 @@ pub view FamilyTree(estate: Estate, asking: Group?) {
     viewBox="0 0 {@chart.width} {@chart.height}"
     style.max-width="{@chart.width}px"
   >
-    for card in @chart.cards key card.subject {
-      <polyline class="line" points={points_text(lines.line_to(@chart, card))}/>
+    for flow in Flow.all {
+      for card in @chart.cards key card.subject {
+        if card.group is none or marks.flow_to(report, card.subject) != flow { continue }
+        <polyline class="line flow-{flow.name}" points={points_text(lines.line_to(@chart, card))}/>
+      }
     }
     for card in @chart.cards key card.subject {
-      <TreeCard card={card} mark={marks.for_subject(estate, card.subject)}/>
+      <TreeCard card={card} mark={marks.for_subject(estate, report, card.subject)}/>
     }
   </svg>
 }
@@ -40,6 +50,16 @@ view TreeCard(card: Card, mark: Mark, ...g) {
     <text class="caption" y={if mark.figure.is_empty() { 76 } else { 89 }}>
       {mark.caption}
     </text>
+    if not mark.tag.is_empty() { <Tag text={mark.tag}/> }
+  </g>
+}
+
+view Tag(text: Str) {
+  live width = min(text.char_count() * 6 + 12, card_width + 16)
+
+  <g class="tag">
+    <rect x={-@width / 2} y={card_height - 7} width={@width} height="18" rx="9"/>
+    <text y={card_height + 6} font-size={fitted(text, 11)}>{text}</text>
   </g>
 }
 
@@ -57,4 +77,4 @@ fn shortened(name: Str) -> Text {
 }
 
 // SVG doesn't wrap or shrink text, so a long line gets a smaller font, by a guess at its width.
-fn fitted(text: Str, largest: Int) -> Int { (255 / max(text.char_count(), 1)).clamp(11, largest) }
+fn fitted(text: Str, largest: Int) -> Int { (265 / max(text.char_count(), 1)).clamp(1, largest) }

@@ -3,12 +3,14 @@ import extra/zoomable { Zoomable }
 import ../rules/estate { Estate }
 import ../rules/family { Group }
 import ../rules/money
+import ../rules/report { Report, most_unknown }
 import ../session
 import ./code_panel { CodePanel }
 import ./family_tree { FamilyTree }
 import ./interview_card { Answers, InterviewCard }
 
 pub view Workspace(estate: Estate) {
+  live settled: Report? = if session.standing is :settled(found) { found } else { none }
   live asking: Group? = if session.topic is some(:question(:who(group))) { group } else { none }
 
   <main class="workspace">
@@ -22,9 +24,14 @@ pub view Workspace(estate: Estate) {
         <h1>"The estate of {estate.deceased}"</h1>
         <p>"{money.text(estate.value)}, under the rules of {estate.code.title}"</p>
       </hgroup>
+      if session.standing is :too_many_unknown(count) {
+        <p class="alert warning" role="status">
+          "The survival of {count} relatives is unknown, and this page can only weigh {most_unknown} at once. Treat the whole estate as held back until more of them are traced."
+        </p>
+      }
       <figure class="paper">
         <Zoomable label="Zoom in on the tree">
-          <FamilyTree estate={estate} asking={@asking}/>
+          <FamilyTree estate={estate} report={@settled} asking={@asking}/>
         </Zoomable>
       </figure>
     </div>
