@@ -14,20 +14,17 @@ pub type Standing = unfinished | too_many_unknown(count: Int) | settled(Report)
 // A seat is a person's id, or the one after the last for the state.
 pub type Seat = Size
 
-pub data Report { estate: Estate, settlement: Settlement }
+// `unknown` has those in play whose survival is unknown, in the order that the outcomes go by.
+pub data Report { estate: Estate, settlement: Settlement, unknown: List<Id> }
 
 pub fn standing(estate: Estate) -> Standing {
   if interview.next_question(estate) is not none { return :unfinished }
 
-  count = unknown_people(estate).size
-  if count > most_unknown { return :too_many_unknown(count) }
+  people = estate.family.people
+  unknown = interview.people_in_play(estate).filter(id => people[id].fate == :unknown).sorted()
+  if unknown.size > most_unknown { return :too_many_unknown(unknown.size) }
 
-  :settled(Report { estate, settlement: settlement.settle(interview.as_asked(estate)) })
-}
-
-// In the order of their ids, which is the order that the outcomes go by.
-pub fn unknown_people(estate: Estate) -> List<Id> {
-  interview.people_in_play(estate).filter(id => estate.family.people[id].fate == :unknown).sorted()
+  :settled(Report { estate, settlement: settlement.settle(interview.as_asked(estate)), unknown })
 }
 
 pub fn Report.state_seat(self) -> Seat { @estate.family.people.size }

@@ -1,0 +1,103 @@
+import ../rules/codes { Code }
+import ../rules/estate { Estate }
+import ../rules/families { Relative, Wealth, grow, interviewed }
+import ../rules/helpers { estate_of, id_of, list, list_children }
+import ../rules/interview
+
+fn report_on(take estate: Estate) -> Report {
+  for id in interview.gift_candidates(estate) {
+    estate.family.set_gift(id, estate.family.people[id].gift else 0)
+  }
+
+  :settled(found) = report.standing(estate) else panic("the interview isn't over")
+  found
+}
+
+fn why(estate: Estate, name: Str) -> List<Text> {
+  for_seat(report_on(estate), id_of(estate.family, name))
+}
+
+test "a spouse's reasons" {
+  expect why(estate_of(480_000, :aldermoor, spouse: "Sam", children: "Ann"), "Sam") == [
+    "As spouse, Sam has the first $150,000.",
+    "There are descendants, so Sam takes 1/2 of the remaining $330,000, which is $165,000.",
+  ]
+  expect why(estate_of(900, :aldermoor, spouse: "Sam"), "Sam")
+    == ["As spouse, Sam has the first $150,000, which covers the whole estate."]
+  expect why(estate_of(200_000, :aldermoor, spouse: "Sam"), "Sam")[1]
+    == "Nobody survives who would share with a spouse, so Sam takes all of the remaining $50,000."
+  expect why(estate_of(30_900, :dunhollow, spouse: "Sam", children: "Ann, Ben"), "Sam")[1]
+    == "There are descendants, so Sam takes a child's share, 1/3, of the remaining $900, which is $300."
+}
+
+test "a fraction of a cent is owned up to" {
+  estate = estate_of(100, :corrow, children: "Ann, Ben, Cat")
+  expect why(estate, "Ann") == [
+    "The whole estate goes to the descendants. Split 3 ways, Ann's part is about $33.33.",
+    "It's rounded up to the cent.",
+  ]
+  expect why(estate, "Ben")[1] == "It's rounded down to the cent."
+}
+
+test "a grandchild's reasons go down the branch, or through the pool" {
+  var estate = estate_of(900, :dunhollow, children: "Ann, Ben+, Cat+")
+  list_children(edit estate.family, "Ben", "Dan")
+  list_children(edit estate.family, "Cat", "Eve, Fay")
+  expect why(estate, "Eve") == [
+    "The whole estate goes to the descendants. Split 3 ways, Cat's part is $300.",
+    "Cat died earlier, so that passes down a generation. Split 2 ways, Eve's part is $150.",
+  ]
+  expect why(Estate { ..estate, code: :corrow }, "Eve")[1]
+    == "The parts of those who died earlier are pooled, so the next generation has $600. Split 3 ways, Eve's part is $200."
+  expect why(estate, "Cat") == ["Cat died before Pat. The branch goes on through Eve and Fay."]
+}
+
+test "gifts are explained to their holders and to the others" {
+  var estate = estate_of(900, :aldermoor, children: "Ann, Ben, Cat")
+  estate.family.set_gift(0, 100_00)
+  estate.family.set_gift(1, 5000_00)
+  expect why(estate, "Ann") == [
+    "The whole estate goes to the descendants. With Ben left out for having had more already, earlier gifts of $100 added in and the total split 2 ways, Ann's part is $500. Less the $100 already given, that leaves $400.",
+  ]
+  expect why(estate, "Ben") == [
+    "The whole estate goes to the descendants. Ben has already had $5,000, and the others only come to $500 each, so there's no more for Ben's branch, and nothing to pay back.",
+  ]
+}
+
+test "a gift is still the reason when a missing spouse might take everything" {
+  var estate = estate_of(900, :aldermoor, spouse: "Sam?", children: "Ann, Ben")
+  estate.family.set_gift(id_of(estate.family, "Ben"), 5000_00)
+  expect why(estate, "Ben")[0].contains("Ben has already had $5,000")
+}
+
+test "parents and siblings hear why it came to them" {
+  var estate = estate_of(1200, :brackwater, spouse: "Sam")
+  list(edit estate.family, :parents, "Mum, Dad+")
+  list(edit estate.family, :siblings, "Sis, Bro")
+  expect why(estate, "Sam")
+    == ["A parent survives, but no descendant, so Sam takes 1/2 of the estate, which is $600."]
+  expect why(estate, "Sis") == [
+    "No descendant survives, so parents and siblings each have half of $600.",
+    "The siblings' half is $300. Split 2 ways, Sis's part is $150.",
+  ]
+  expect why(estate, "Dad") == ["Dad died before Pat, and so doesn't inherit."]
+}
+
+test "only the survivals that a share depends on are named" {
+  var estate = estate_of(900, :dunhollow, children: "Ann, Ben?, Cat?")
+  list_children(edit estate.family, "Ben", "Dan")
+  list_children(edit estate.family, "Cat", "")
+  expect why(estate, "Ann")[1] == "That supposes Cat is living, and is the least that Ann can get."
+  expect why(estate, "Dan")[0]
+    == "Nothing can be paid yet. Dan gets the most if Ben and Cat died earlier."
+}
+
+test "everyone in play is given a reason" (relatives: List<Relative>, code: Code, wealth: Wealth) {
+  estate = interviewed(grow(relatives), code, wealth)
+  found = report_on(estate)
+  for id in interview.people_in_play(estate) {
+    sentences = for_seat(found, id)
+    expect not sentences.is_empty()
+    expect sentences.all(sentence => not sentence.contains(" ,") and not sentence.contains(" ."))
+  }
+}
