@@ -29,7 +29,7 @@ h1, h2, h3 { font-family: var(--font-heading); font-weight: 600; letter-spacing:
   padding-inline: var(--gutter);
 }
 
-.masthead { display: flex; flex-wrap: wrap; align-items: center; justify-content: space-between; gap: 0.5rem; padding-block: 1rem }
+.masthead { display: flex; flex-wrap: wrap; align-items: center; justify-content: space-between; gap: 0.5rem; min-height: 3.75rem; margin-bottom: 1.5rem; padding-block: 0.6rem; border-bottom: 1px solid var(--rule) }
 .wordmark { display: flex; align-items: center; gap: 0.5rem; color: var(--paid); font: 600 1.2rem var(--font-heading) }
 .colophon { padding-block: 2rem 1.25rem; color: var(--muted-foreground); font-size: 0.8rem; text-align: center }
 

@@ -8,6 +8,7 @@ import ../session
 import ./code_panel { CodePanel }
 import ./family_tree { FamilyTree }
 import ./interview_card { Answers, InterviewCard }
+import ./share_table { PassedOver, ShareTable }
 
 pub view Workspace(estate: Estate) {
   live settled: Report? = if session.standing is :settled(found) { found } else { none }
@@ -34,6 +35,12 @@ pub view Workspace(estate: Estate) {
           <FamilyTree estate={estate} report={@settled} asking={@asking}/>
         </Zoomable>
       </figure>
+      if @settled is some(found) {
+        <div class="statement paper">
+          <ShareTable report={found}/>
+          <PassedOver report={found}/>
+        </div>
+      }
     </div>
     <aside><Answers estate={estate}/><CodePanel code={estate.code}/></aside>
   </main>

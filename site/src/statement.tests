@@ -1,0 +1,49 @@
+// The written statement under the tree.
+import test_tabs { BrowserTab, css }
+import ./visitor { begin, large_family, name_them }
+
+with test_tabs
+
+fn column(tab: BrowserTab, selector: Str) -> List<Text> { tab.texts(css(".shares {selector}")) }
+
+test "the table has every heir and what's held, and adds up" {
+  tab = large_family()
+  expect column(tab, ".who strong") == ["Sam", "Ann", "Eve", "Fay", "Held back"]
+  expect column(tab, ".fraction") == ["21/32", "3/32", "1/16", "1/16", "1/8"]
+  expect column(tab, ".fraction + small") == ["65.6%", "9.4%", "6.3%", "6.3%", "12.5%"]
+  expect column(tab, ".amount")
+    == ["$315,000.00", "$45,000.00", "$30,000.00", "$30,000.00", "$60,000.00"]
+  expect column(tab, ".total") == ["These add up to $480,000.00."]
+  expect column(tab, ".why")[1]
+    == "After the spouse's share, $165,000 goes to the descendants. With earlier gifts of $15,000 added in and the total split 3 ways, Ann's part is $60,000. Less the $15,000 already given, that leaves $45,000. That supposes Cat is living, and is the least that Ann can get."
+}
+
+test "those who take nothing are listed, with why" {
+  tab = large_family()
+  expect tab.texts(css(".passed-over dd")) == [
+    "Ben died before Pat. The branch goes on through Eve and Fay.",
+    "Dan died before Pat, and nobody in that branch is living, so it takes nothing.",
+  ]
+}
+
+test "an odd cent goes to one heir, and the table can be sorted" {
+  tab = begin("100", "Corrow")
+  tab.click("Not married")
+  name_them(tab, "child", "Cat, Ann, Ben")
+  expect column(tab, ".amount") == ["$33.34", "$33.33", "$33.33"]
+  expect column(tab, ".total") == ["These add up to $100.00."]
+  tab.click("Heir")
+  expect column(tab, ".amount") == ["$33.33", "$33.33", "$33.34"]
+}
+
+test "no shares are shown while a question is open" {
+  tab = large_family()
+  tab.click("Change Children")
+  tab.click("Add a child")
+  tab.type("Name of child 5", "Gus")
+  tab.click("Died earlier: child 5")
+  tab.click("Continue")
+  expect column(tab, ".amount") == []
+  tab.click("No children")
+  expect column(tab, ".amount").size == 5
+}

@@ -1,0 +1,11 @@
+.shares :global(td) { padding-block: 0.7rem; vertical-align: top }
+small { display: block; color: var(--muted-foreground) }
+.who { width: max-content; max-width: 11rem; overflow-wrap: anywhere; white-space: normal }
+.fraction { color: var(--paid); font: 600 1.1rem / 1.2 var(--font-heading); font-variant-numeric: lining-nums }
+.held { color: var(--held) }
+.why { color: var(--muted-foreground); font-size: 0.85rem }
+.total { padding-top: 0.6rem; border-top: 3px double var(--faint); text-align: end }
+
+dl { display: grid; grid-template-columns: fit-content(30%) minmax(0, 1fr); gap: 0.4rem 1.25rem; font-size: 0.875rem; overflow-wrap: anywhere }
+dt { color: var(--foreground); font-weight: 600 }
+dd { margin: 0; color: var(--muted-foreground) }

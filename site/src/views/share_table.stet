@@ -1,0 +1,60 @@
+// Each heir's share, with the reasons, and then those who take nothing.
+import extra/data_table
+import ../rules/money
+import ../rules/report { Report }
+import ../words/reasons
+import ../words/schedule { Row }
+import ./one_page
+
+pub view ShareTable(report: Report) {
+  var query = one_page.query()
+
+  live rows = schedule.rows(report)
+  live columns = [
+    data_table.column("name", "Heir"),
+    data_table.column("percent", "Share"),
+    data_table.column("cents", "Amount"),
+    data_table.column("why", "Why", sortable: false, cell_class: "wrap"),
+  ]
+  live table = data_table.table(@rows, row => row.id, @columns, @query, on.query: @query = value)
+
+  <section class="shares">
+    <h2>"The shares"</h2>
+    <data_table.Table table={@table} label="The shares">
+      view cell(row, field) { <Cell row={row} field={field}/> }
+    </data_table.Table>
+    <p class="total">
+      "These add up to " <strong>{money.text(@rows.sum(row => row.cents))}</strong> "."
+    </p>
+  </section>
+}
+
+view Cell(row: Row, field: Str) {
+  match field {
+    "name" => <div class="who">
+      <strong class.held={row.is_held}>{row.name}</strong><small>{row.relation}</small>
+    </div>
+    "percent" => <div>
+      <span class="fraction" class.held={row.is_held}>{row.fraction}</span>
+      <small>"{row.percent.to_fixed(1)}%"</small>
+    </div>
+    "cents" => <strong class="amount">{money.text(row.cents)}</strong>
+    else => <p class="why">{row.why}</p>
+  }
+}
+
+pub view PassedOver(report: Report) {
+  live seats = schedule.passed_over(report)
+
+  if not @seats.is_empty() {
+    <section class="passed-over">
+      <h2>"Who takes nothing"</h2>
+      <dl>
+        for seat in @seats {
+          <dt>{report.name(seat)}</dt>
+          <dd>{reasons.for_seat(report, seat).join(" ")}</dd>
+        }
+      </dl>
+    </section>
+  }
+}
