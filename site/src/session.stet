@@ -4,7 +4,7 @@ import json { Json }
 import storage
 import ./rules/codes { Code }
 import ./rules/estate { Estate }
-import ./rules/family { Entry, Group, Id }
+import ./rules/family { Entry, Fate, Group, Id }
 import ./rules/interview { Question }
 import ./rules/money { Cents }
 import ./rules/report { Standing }
@@ -64,6 +64,8 @@ pub fn set_code(code: Code) {
 pub fn list_group(group: Group, entries: [Entry]) {
   change(estate => estate.family.list(group, entries))
 }
+
+pub fn set_fate(id: Id, fate: Fate) { change(estate => estate.family.set_fate(id, fate)) }
 
 pub fn set_gifts(gifts: [(Id, Cents)]) {
   change(estate => {

@@ -47,3 +47,44 @@ test "no shares are shown while a question is open" {
   tab.click("No children")
   expect column(tab, ".amount").size == 5
 }
+
+test "what's held back is shown going each way, and is released when there's news" {
+  tab = large_family()
+  expect tab.texts(css(".held-back h2")) == ["$60,000.00 is held back"]
+  expect tab.texts(css(".releases :is(h3, p)")) == [
+    "If Cat is living",
+    "Cat +$60,000.00",
+    "If Cat died earlier",
+    "Ann +$30,000.00",
+    "Eve +$15,000.00",
+    "Fay +$15,000.00",
+  ]
+
+  (news, amounts) = each(
+    ("Cat is living", "$315,000.00 $45,000.00 $60,000.00 $30,000.00 $30,000.00"),
+    ("Cat died earlier", "$315,000.00 $75,000.00 $45,000.00 $45,000.00"),
+  )
+  tab.click(news)
+  expect column(tab, ".amount").join(" ") == amounts
+  expect tab.count(css(".held-back")) == 0
+}
+
+test "a survival that only matters one way is only named there" {
+  tab = begin("900", "Corrow")
+  tab.click("Not married")
+  name_them(tab, "child", "Ann, Ben?")
+  name_them(tab, "child", "Cat?")
+  tab.click("No children")
+  expect tab.texts(css(".releases h3"))
+    == ["If Ben is living", "If Cat is living, and Ben died earlier", "If Ben and Cat died earlier"]
+}
+
+test "a long list of outcomes starts short" {
+  tab = begin("900", "Corrow")
+  tab.click("Not married")
+  name_them(tab, "child", "Ann, A?, B?, C?, D?")
+  for _ in 0..4 { tab.click("No children") }
+  expect tab.count(css(".releases li")) == 8
+  tab.click("Show all 16 outcomes")
+  expect tab.count(css(".releases li")) == 16
+}

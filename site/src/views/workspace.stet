@@ -7,6 +7,7 @@ import ../rules/report { Report, most_unknown }
 import ../session
 import ./code_panel { CodePanel }
 import ./family_tree { FamilyTree }
+import ./held_back { HeldBack }
 import ./interview_card { Answers, InterviewCard }
 import ./share_table { PassedOver, ShareTable }
 
@@ -38,6 +39,7 @@ pub view Workspace(estate: Estate) {
       if @settled is some(found) {
         <div class="statement paper">
           <ShareTable report={found}/>
+          if found.has_held() { <HeldBack report={found}/> }
           <PassedOver report={found}/>
         </div>
       }

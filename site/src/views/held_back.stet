@@ -1,0 +1,63 @@
+// What's held back, whom it waits for, and where it goes once that's known.
+import ../rules/family { Id }
+import ../rules/money
+import ../rules/releases { Release }
+import ../rules/report { Report }
+import ../session
+import ../words/kinship
+import ../words/reasons
+
+const first_few = 8
+
+pub view HeldBack(report: Report) {
+  var shows_all = false
+
+  live all = releases.releases(report)
+  live awaited = releases.awaited(report, @all)
+  live shown_count = if @shows_all { @all.size } else { min(@all.size, first_few) }
+
+  <section class="held-back">
+    <h2>"{money.text(report.settlement.held.cents)} is held back"</h2>
+    <p>
+      "It waits for news of {kinship.names(report.estate.family, @awaited)}. Each heir is paid the least that they could get, so nobody will have to pay anything back."
+    </p>
+    <ul class="releases">
+      for at, release in @all[..@shown_count] key at {
+        <ReleaseItem report={report} release={release}/>
+      }
+    </ul>
+    if @shown_count < @all.size {
+      <button class="more" on.click={@shows_all = true}>
+        "Show all {@all.size.with_commas()} outcomes"
+      </button>
+    }
+    for id in @awaited { <News id={id} name={report.name(id)}/> }
+  </section>
+}
+
+view ReleaseItem(report: Report, release: Release) {
+  <li>
+    <h3>"If {reasons.supposing(report, release.supposed)}"</h3>
+    for payment in release.payments key payment.seat {
+      <p class="payment">
+        <span>{report.name(payment.seat)}</span>" "<span>"+{money.text(payment.cents)}"</span>
+      </p>
+    }
+  </li>
+}
+
+view News(id: Id, name: Str) {
+  <div class="news">
+    <span>"Is there news of {name}?"</span>
+    <button class="small" aria-label="{name} is living" on.click={session.set_fate(id, :living)}>
+      "Living"
+    </button>
+    <button
+      class="small"
+      aria-label="{name} died earlier"
+      on.click={session.set_fate(id, :died_earlier)}
+    >
+      "Died earlier"
+    </button>
+  </div>
+}
