@@ -1,6 +1,6 @@
 // The family tree, as it's drawn.
 import test_tabs { css }
-import ./visitor { begin, cards, large_family, name_them }
+import ./visitor { begin, cards, large_family, name_them, question }
 
 with test_tabs
 
@@ -82,4 +82,40 @@ test "ten unknown survivals are weighed, and with more the whole estate is held"
   name_them(tab, "spouse", "Sam?")
   expect cards(tab)[1] == "Ann | Child | Living"
   expect tab.has_text(css(".alert"), "The survival of 11 relatives is unknown")
+}
+
+fn card(name: Str) -> Text { css(".kin[aria-label^='{name},']") }
+
+test "picking someone shows their reasons, and lets their survival be changed" {
+  tab = large_family()
+  tab.click(card("Cat"))
+  expect tab.texts(css(".person-panel li"))[0]
+    == "Nothing can be paid yet. Suppose that Cat is living, which gives the largest share."
+
+  tab.press_in(card("Ben"), "enter")
+  tab.click("Living: Ben")
+  expect cards(tab)[2..4] == ["Ben | Child | 1/8 | $60,000.00", "Cat | Child | Survival unknown"]
+
+  // His children were kept, so they aren't asked about again.
+  tab.click("Died earlier: Ben")
+  expect cards(tab)[3] == "Eve | Grandchild | 1/16 | $30,000.00"
+  tab.click("Close")
+  expect tab.count(css(".person-panel")) == 0
+}
+
+test "the interview resumes when a change opens a branch" {
+  tab = large_family()
+  tab.click(card("Ann"))
+  tab.click("Died earlier: Ann")
+  expect question(tab) == "Did Ann have children?" and tab.count(css(".person-panel")) == 0
+}
+
+test "the panel closes when another code takes its person out of play" {
+  tab = begin("900", "Brackwater")
+  name_them(tab, "spouse", "Sam")
+  name_them(tab, "child", "Ann")
+  tab.click(card("Ann"))
+  expect tab.count(css(".person-panel")) == 1
+  tab.type("Rules that apply", "Aldermoor")
+  expect tab.count(css(".person-panel")) == 0
 }

@@ -20,6 +20,9 @@ live desk = storage.slot("desk", Desk {}, on.outside_change: turn_page())
 // An earlier answer that's being corrected.
 pub var revising: Topic? = none
 
+// The person whose reasons are showing.
+pub var picked: Id? = none
+
 // This changes whenever people's ids may have, so that a form starts afresh.
 pub var edition = 0
 
@@ -48,6 +51,8 @@ pub fn open(take estate: Estate) {
   turn_page()
 }
 
+pub fn pick(id: Id?) { @picked = id }
+
 pub fn revise(earlier: Topic?) { @revising = earlier }
 
 // A half-written answer is kept, as long as the new code still asks that question.
@@ -65,7 +70,12 @@ pub fn list_group(group: Group, entries: [Entry]) {
   change(estate => estate.family.list(group, entries))
 }
 
-pub fn set_fate(id: Id, fate: Fate) { change(estate => estate.family.set_fate(id, fate)) }
+// Nobody's id changes, so whoever was picked can stay so.
+pub fn set_fate(id: Id, fate: Fate) {
+  was_picked = @picked
+  change(estate => estate.family.set_fate(id, fate))
+  @picked = was_picked
+}
 
 pub fn set_gifts(gifts: [(Id, Cents)]) {
   change(estate => {
@@ -83,5 +93,6 @@ fn save(take estate: Estate?) { @desk.set(Desk { open: estate }) }
 
 fn turn_page() {
   @revising = none
+  @picked = none
   @edition += 1
 }

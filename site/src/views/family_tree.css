@@ -21,3 +21,7 @@
 .flow-held { stroke: var(--held); stroke-width: 2; stroke-dasharray: 5 3 }
 .tag rect { fill: var(--held) }
 .tag text { fill: var(--paper); font-weight: 600 }
+
+.kin[role=button] { outline: none; cursor: pointer }
+.kin[role=button]:hover .face { stroke-width: 2.5 }
+.kin:is([aria-pressed=true], :focus-visible) .face { stroke: var(--foreground); stroke-width: 3; stroke-dasharray: none }

@@ -3,10 +3,17 @@ import ../chart/layout { Card, Subject, card_height, card_width }
 import ../chart/lines
 import ../chart/marks { Flow, Mark }
 import ../rules/estate { Estate }
-import ../rules/family { Group }
+import ../rules/family { Group, Id }
 import ../rules/report { Report }
 
-pub view FamilyTree(estate: Estate, report: Report?, asking: Group?) {
+pub view FamilyTree(
+  estate: Estate,
+  report: Report?,
+  asking: Group? = none,
+  can_pick: Bool = false,
+  picked: Id? = none,
+  on.pick: Id,
+) {
   live others: List<Subject> = if report is some(settled) {
     marks.other_subjects(settled)
   } else {
@@ -29,7 +36,21 @@ pub view FamilyTree(estate: Estate, report: Report?, asking: Group?) {
       }
     }
     for card in @chart.cards key card.subject {
-      <TreeCard card={card} mark={marks.for_subject(estate, report, card.subject)}/>
+      mark = marks.for_subject(estate, report, card.subject)
+      if can_pick and card.subject is :person(id) {
+        <TreeCard
+          card={card}
+          mark={mark}
+          role="button"
+          tabindex="0"
+          aria-pressed={picked == id}
+          on.click={on.pick(id)}
+          on.keydown.enter={on.pick(id)}
+          on.keydown.space.prevent={on.pick(id)}
+        />
+      } else {
+        <TreeCard card={card} mark={mark} role="img"/>
+      }
     }
   </svg>
 }

@@ -2,9 +2,10 @@
 import icons { Icon }
 import unicode
 import ../rules/estate { Estate }
-import ../rules/family { Entry, Fate, Group }
+import ../rules/family { Entry, Group }
 import ../session
 import ../words/question_words
+import ./fate_picker { FatePicker }
 
 data Row { key number: Int, entry: Entry }
 
@@ -94,19 +95,6 @@ view PersonRow(
     <button type="button" class="icon ghost" aria-label="Remove {title}" on.click={on.remove()}>
       <Icon name={icons.x}/>
     </button>
-    <div class="fates" role="radiogroup" aria-label="Survival of {title}">
-      for fate in Fate.all {
-        <label class="fate-{fate.name}">
-          <input
-            type="radio"
-            name="fate-{number}"
-            aria-label="{fate.label}: {title}"
-            checked={@entry.fate == fate}
-            on.change={@entry.fate = fate}
-          />
-          {fate.label}
-        </label>
-      }
-    </div>
+    <FatePicker fate={@entry.fate} title={title} number={number} on.pick={@entry.fate = value}/>
   </div>
 }

@@ -1,19 +1,16 @@
 // An open estate.
-import extra/zoomable { Zoomable }
 import ../rules/estate { Estate }
-import ../rules/family { Group }
 import ../rules/money
 import ../rules/report { Report, most_unknown }
 import ../session
 import ./code_panel { CodePanel }
-import ./family_tree { FamilyTree }
 import ./held_back { HeldBack }
 import ./interview_card { Answers, InterviewCard }
 import ./share_table { PassedOver, ShareTable }
+import ./tree_figure { TreeFigure }
 
 pub view Workspace(estate: Estate) {
   live settled: Report? = if session.standing is :settled(found) { found } else { none }
-  live asking: Group? = if session.topic is some(:question(:who(group))) { group } else { none }
 
   <main class="workspace">
     if session.topic is some(topic) {
@@ -31,11 +28,7 @@ pub view Workspace(estate: Estate) {
           "The survival of {count} relatives is unknown, and this page can only weigh {most_unknown} at once. Treat the whole estate as held back until more of them are traced."
         </p>
       }
-      <figure class="paper">
-        <Zoomable label="Zoom in on the tree">
-          <FamilyTree estate={estate} report={@settled} asking={@asking}/>
-        </Zoomable>
-      </figure>
+      <TreeFigure estate={estate} report={@settled}/>
       if @settled is some(found) {
         <div class="statement paper">
           <ShareTable report={found}/>

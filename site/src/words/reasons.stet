@@ -14,8 +14,9 @@ pub fn for_seat(report: Report, seat: Seat) -> List<Text> {
   }
 
   best = suppositions.best_for(report, seat)
-  ["Nothing can be paid yet. {report.name(seat)} gets the most if {condition(report, best, seat)}."]
-    + trail(report, best, seat)
+  [
+    "Nothing can be paid yet. Suppose that {condition(report, best, seat)}, which gives the largest share.",
+  ] + trail(report, best, seat)
 }
 
 fn for_heir(report: Report, seat: Seat) -> List<Text> {

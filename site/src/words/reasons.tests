@@ -89,7 +89,7 @@ test "only the survivals that a share depends on are named" {
   list_children(edit estate.family, "Cat", "")
   expect why(estate, "Ann")[1] == "That supposes Cat is living, and is the least that Ann can get."
   expect why(estate, "Dan")[0]
-    == "Nothing can be paid yet. Dan gets the most if Ben and Cat died earlier."
+    == "Nothing can be paid yet. Suppose that Ben and Cat died earlier, which gives the largest share."
 }
 
 test "everyone in play is given a reason" (relatives: List<Relative>, code: Code, wealth: Wealth) {

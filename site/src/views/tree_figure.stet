@@ -1,0 +1,66 @@
+// The family tree, and under it the reasons for whoever has been picked.
+import icons { Icon }
+import extra/zoomable { Zoomable }
+import ../rules/estate { Estate }
+import ../rules/family { Group, Id }
+import ../rules/interview
+import ../rules/report { Report }
+import ../session
+import ../words/kinship
+import ../words/reasons
+import ./family_tree { FamilyTree }
+import ./fate_picker { FatePicker }
+
+pub view TreeFigure(estate: Estate, report: Report?) {
+  live asking: Group? = if session.topic is some(:question(:who(group))) { group } else { none }
+  live can_pick = session.topic is none
+  live picked: Id? = if @can_pick
+      and session.picked is some(id)
+      and interview.people_in_play(estate).has(id) {
+    id
+  } else {
+    none
+  }
+
+  <figure class="paper">
+    <Zoomable label="Zoom in on the tree">
+      <FamilyTree
+        estate={estate}
+        report={report}
+        asking={@asking}
+        can_pick={@can_pick}
+        picked={@picked}
+        on.pick={session.pick(value)}
+      />
+    </Zoomable>
+    if @picked is some(id) {
+      <PersonPanel estate={estate} report={report} id={id}/>
+    } else if @can_pick and not interview.people_in_play(estate).is_empty() {
+      <figcaption>"Pick anyone to see why, or to change whether they survived."</figcaption>
+    }
+  </figure>
+}
+
+view PersonPanel(estate: Estate, report: Report?, id: Id) {
+  live person = estate.family.people[id]
+
+  <section class="person-panel" aria-label="About {@person.name}">
+    <header>
+      <h2>"{@person.name} " <small>{kinship.relation(estate.family, id)}</small></h2>
+      <FatePicker
+        fate={@person.fate}
+        title={@person.name}
+        number={id}
+        on.pick={session.set_fate(id, value)}
+      />
+      <button class="icon ghost" aria-label="Close" on.click={session.pick(none)}>
+        <Icon name={icons.x}/>
+      </button>
+    </header>
+    if report is some(settled) {
+      <ol aria-live="polite">
+        for at, sentence in reasons.for_seat(settled, id) key at { <li>{sentence}</li> }
+      </ol>
+    }
+  </section>
+}
