@@ -29,10 +29,15 @@ h1, h2, h3 { font-family: var(--font-heading); font-weight: 600; letter-spacing:
   padding-inline: var(--gutter);
 }
 
-.masthead { display: flex; flex-wrap: wrap; align-items: center; justify-content: space-between; gap: 0.5rem; min-height: 3.75rem; margin-bottom: 1.5rem; padding-block: 0.6rem; border-bottom: 1px solid var(--rule) }
-.wordmark { display: flex; align-items: center; gap: 0.5rem; color: var(--paid); font: 600 1.2rem var(--font-heading) }
 .colophon { padding-block: 2rem 1.25rem; color: var(--muted-foreground); font-size: 0.8rem; text-align: center }
 
 .paper { border: 1px solid var(--rule); border-radius: 10px; background: var(--paper); box-shadow: 0 1px 2px #0000000a, 0 8px 24px -12px #00000018 }
 .overline { color: var(--muted-foreground); font: 600 0.72rem var(--font-sans); letter-spacing: 0.09em; text-transform: uppercase }
 .problem { color: var(--destructive); font-size: 0.875rem }
+
+@media print {
+  body { background: none }
+  .page { display: block; padding: 0 }
+  .paper { border: 0; box-shadow: none }
+  .screen-only, .zoomable button { display: none !important }
+}

@@ -1,16 +1,16 @@
-import icons { Icon }
+import widgets/toasts
 import ./session
+import ./views/masthead { Masthead }
 import ./views/welcome { Welcome }
 import ./views/workspace { Workspace }
 
 view Page() {
   <div class="page">
-    <header class="masthead">
-      <span class="wordmark"><Icon name={icons.scale}/>"Who Inherits Without a Will"</span>
-    </header>
+    <Masthead/>
     if session.open_estate is some(estate) { <Workspace estate={estate}/> } else { <Welcome/> }
     <footer class="colophon">
       "All four sets of rules are invented, so this isn't legal advice. What you enter stays in this browser."
     </footer>
+    <toasts.ToastList/>
   </div>
 }

@@ -1,5 +1,5 @@
 import test_tabs { css, open_tab }
-import ./visitor { begin, problems }
+import ./visitor { answers, begin, cards, large_family, name_them, problems, question }
 
 with test_tabs
 
@@ -41,4 +41,54 @@ test "each code's rules can be read" {
   expect tab.texts(spouse_rule) == [
     "Takes the first $30,000, and then a child's share of the rest, but at least 1/4, if there are descendants. If there are none, takes 2/3 beside parents, siblings or their descendants, and otherwise all.",
   ]
+}
+
+test "an answer can be undone and redone" {
+  tab = begin("900", "Corrow")
+  tab.click("Not married")
+  name_them(tab, "child", "Ann")
+  tab.click("Undo")
+  expect question(tab) == "Did Pat have children?" and answers(tab).size == 2
+  tab.click("Redo")
+  expect cards(tab)[1] == "Ann | Child | All | $900.00" and tab.is_disabled("Redo")
+}
+
+test "Undo closes a form about someone whom it removes" {
+  tab = begin("900", "Corrow")
+  tab.click("Not married")
+  name_them(tab, "child", "Ann+")
+  tab.type("Name of child 1", "Ben")
+  tab.click("Undo")
+  expect question(tab) == "Did Pat have children?" and tab.value("Name of child 1") == ""
+}
+
+test "Undo can't erase what another tab has done" {
+  tab = begin("900", "Corrow")
+  expect tab.is_visible("Undo")
+  open_tab("/").click("Not married")
+  expect question(tab) == "Did Pat have children?" and not tab.is_visible("Undo")
+}
+
+test "a new estate starts blank, and the last one can be had back" {
+  tab = large_family()
+  before = cards(tab)
+  tab.click("New estate")
+  expect tab.value("Who has died?") == ""
+  expect not (tab.stored(:local, "desk") else "").contains("Pat")
+  tab.click(each("Reopen", "Undo"))
+  expect cards(tab) == before
+}
+
+test "the interview goes on when the browser can't save" {
+  tab = begin("900", "Corrow")
+  tab.set_storage_full(true)
+  tab.click("Not married")
+  expect question(tab) == "Did Pat have children?"
+}
+
+test "something saved that can't be read leads to the first screen" {
+  tab = open_tab("/")
+  tab.store(:local, "desk", `{"open":{"deceased":"Pat","value":0,"code":"corrow"}}`)
+  tab.reload()
+  expect tab.is_visible("Begin the interview")
 }

@@ -2,6 +2,7 @@
 // it outlasts a reload.
 import json { Json }
 import storage
+import extra/undo { History }
 import ./rules/codes { Code }
 import ./rules/estate { Estate }
 import ./rules/family { Entry, Fate, Group, Id }
@@ -15,7 +16,9 @@ Desk is Json
 // What the interview's card can show.
 pub type Topic = details | question(Question)
 
-live desk = storage.slot("desk", Desk {}, on.outside_change: turn_page())
+live desk = storage.slot("desk", Desk {}, on.outside_change: follow_other_tab())
+
+var history = History<Desk>.new()
 
 // An earlier answer that's being corrected.
 pub var revising: Topic? = none
@@ -25,6 +28,9 @@ pub var picked: Id? = none
 
 // This changes whenever people's ids may have, so that a form starts afresh.
 pub var edition = 0
+
+pub live can_undo = @history.can_undo()
+pub live can_redo = @history.can_redo()
 
 pub live open_estate = @desk.value.open
 
@@ -49,6 +55,21 @@ pub live topic: Topic? = if @revising is some(chosen) {
 pub fn open(take estate: Estate) {
   save(estate)
   turn_page()
+}
+
+pub fn close() {
+  save(none)
+  turn_page()
+}
+
+pub fn undo() {
+  var earlier = copy @desk.value
+  if @history.undo(edit earlier) { restore(earlier) }
+}
+
+pub fn redo() {
+  var later = copy @desk.value
+  if @history.redo(edit later) { restore(later) }
 }
 
 pub fn pick(id: Id?) { @picked = id }
@@ -89,7 +110,23 @@ fn change(make_change: fn(edit Estate)) {
   open(estate)
 }
 
-fn save(take estate: Estate?) { @desk.set(Desk { open: estate }) }
+fn save(take estate: Estate?) {
+  if estate == @open_estate { return }
+
+  @history.record(@desk.value)
+  @desk.set(Desk { open: estate })
+}
+
+fn restore(version: Desk) {
+  @desk.set(version)
+  turn_page()
+}
+
+// Undo would otherwise erase the other tab's work.
+fn follow_other_tab() {
+  @history.clear()
+  turn_page()
+}
 
 fn turn_page() {
   @revising = none

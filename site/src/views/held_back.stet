@@ -47,7 +47,7 @@ view ReleaseItem(report: Report, release: Release) {
 }
 
 view News(id: Id, name: Str) {
-  <div class="news">
+  <div class="news screen-only">
     <span>"Is there news of {name}?"</span>
     <button class="small" aria-label="{name} is living" on.click={session.set_fate(id, :living)}>
       "Living"

@@ -55,7 +55,11 @@ pub view Answers(estate: Estate) {
 view Answer(title: Str, topic: Topic, children: view()) {
   <li class.current={session.revising == topic}>
     <div><strong>{title}</strong><p>children()</p></div>
-    <button class="ghost small" aria-label="Change {title}" on.click={session.revise(topic)}>
+    <button
+      class="ghost small screen-only"
+      aria-label="Change {title}"
+      on.click={session.revise(topic)}
+    >
       "Change"
     </button>
   </li>

@@ -36,7 +36,9 @@ pub view TreeFigure(estate: Estate, report: Report?) {
     if @picked is some(id) {
       <PersonPanel estate={estate} report={report} id={id}/>
     } else if @can_pick and not interview.people_in_play(estate).is_empty() {
-      <figcaption>"Pick anyone to see why, or to change whether they survived."</figcaption>
+      <figcaption class="screen-only">
+        "Pick anyone to see why, or to change whether they survived."
+      </figcaption>
     }
   </figure>
 }
@@ -44,7 +46,7 @@ pub view TreeFigure(estate: Estate, report: Report?) {
 view PersonPanel(estate: Estate, report: Report?, id: Id) {
   live person = estate.family.people[id]
 
-  <section class="person-panel" aria-label="About {@person.name}">
+  <section class="person-panel screen-only" aria-label="About {@person.name}">
     <header>
       <h2>"{@person.name} " <small>{kinship.relation(estate.family, id)}</small></h2>
       <FatePicker

@@ -17,3 +17,9 @@ h1 { font-size: clamp(1.5rem, 2.6vw, 2rem) }
   .workspace { grid-template: "asking" auto "sheet" auto "aside" 1fr / minmax(0, 1fr) }
   aside { margin-top: 2rem }
 }
+
+@media print {
+  .workspace, .sheet, .statement, aside { display: block }
+  .statement { padding: 0 }
+  .statement > :global(*), aside > :global(*) { margin-top: 1.5rem }
+}

@@ -14,7 +14,7 @@ pub view Workspace(estate: Estate) {
 
   <main class="workspace">
     if session.topic is some(topic) {
-      <div class="asking">
+      <div class="asking screen-only">
         <InterviewCard key={(session.edition, topic)} estate={estate} topic={topic}/>
       </div>
     }
