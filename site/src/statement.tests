@@ -88,3 +88,34 @@ test "a long list of outcomes starts short" {
   tab.click("Show all 16 outcomes")
   expect tab.count(css(".releases li")) == 16
 }
+
+fn compared(tab: BrowserTab) -> List<Text> {
+  tab.texts(css(".other-codes :is(strong, .compared)")).chunks(5).list().map(row => row.join(" | "))
+}
+
+test "the same family is shown under each code" {
+  tab = large_family()
+  expect compared(tab) == [
+    "Sam | $315,000.00 | $160,000.00 | $270,000.00 | $142,500.00",
+    "Ann | $45,000.00 | $96,666.67 | $70,000.00 | $112,500.00",
+    "Eve | $30,000.00 | $55,833.33 | $35,000.00 | $56,250.00",
+    "Fay | $30,000.00 | $55,833.33 | $35,000.00 | $56,250.00",
+    "Held back | $60,000.00 | $111,666.67 | $70,000.00 | $112,500.00",
+  ]
+  expect tab.texts(css(".compared.current"))[0] == "$315,000.00"
+}
+
+test "a code that would ask more shows no figures until it has" {
+  tab = begin("1200", "Aldermoor")
+  tab.click("Not married")
+  tab.click("No children")
+  name_them(tab, "parent", "Mum")
+  expect compared(tab) == ["Mum | $1,200.00 | not known | $1,200.00 | $1,200.00"]
+
+  tab.click("Continue under Brackwater")
+  name_them(tab, "sibling", "Sis")
+  expect compared(tab) == [
+    "Mum | $1,200.00 | $600.00 | $1,200.00 | $1,200.00",
+    "Sis | nothing | $600.00 | nothing | nothing",
+  ]
+}

@@ -6,6 +6,7 @@ import ../session
 import ./code_panel { CodePanel }
 import ./held_back { HeldBack }
 import ./interview_card { Answers, InterviewCard }
+import ./other_codes { OtherCodes }
 import ./share_table { PassedOver, ShareTable }
 import ./tree_figure { TreeFigure }
 
@@ -34,6 +35,7 @@ pub view Workspace(estate: Estate) {
           <ShareTable report={found}/>
           if found.has_held() { <HeldBack report={found}/> }
           <PassedOver report={found}/>
+          <OtherCodes report={found}/>
         </div>
       }
     </div>
