@@ -92,3 +92,21 @@ test "something saved that can't be read leads to the first screen" {
   tab.reload()
   expect tab.is_visible("Begin the interview")
 }
+
+fn example_shares(title: Str) -> List<Text> {
+  tab = open_tab("/", browser: title)
+  tab.click(title)
+  preview = cards(tab)
+  tab.click("Open this example")
+  expect cards(tab) == preview
+  tab.texts(css(".shares :is(.who strong, .fraction)")).chunks(2).list().map(row => row.join(" "))
+}
+
+test "each example opens as it was shown, with the shares that its story tells of" {
+  expect example_shares("A missing son")
+    == ["Walter 2/3", "Clara 1/9", "Ivy 1/18", "Theo 1/18", "Held back 1/9"]
+  expect example_shares("An advance") == ["Meera 1/3", "Rohan 8/45", "Dev 11/45", "Asha 11/45"]
+  expect example_shares("Cousins") == ["Abena 1/3", "Esi 1/6", "Kwame 1/6", "Akos 1/6", "Nana 1/6"]
+  expect example_shares("No children")
+    == ["Rui 1/2", "Amélia 1/4", "Tiago 1/8", "Leonor 1/16", "Bia 1/16"]
+}

@@ -42,6 +42,5 @@ pub fn compare(current: Report) -> Comparison {
 fn under(current: Report, code: Code) -> Report? {
   if code == current.estate.code { return current }
 
-  :settled(other) = take report.standing(Estate { ..current.estate, code }) else return none
-  other
+  report.standing(Estate { ..current.estate, code }).report()
 }

@@ -27,6 +27,11 @@ pub fn standing(estate: Estate) -> Standing {
   :settled(Report { estate, settlement: settlement.settle(interview.as_asked(estate)), unknown })
 }
 
+pub fn Standing.report(take self) -> Report? {
+  :settled(found) = take self else return none
+  found
+}
+
 pub fn Report.state_seat(self) -> Seat { @estate.family.people.size }
 
 // Everyone in play, in the interview's order, and then the state.

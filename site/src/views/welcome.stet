@@ -1,6 +1,10 @@
 // The first screen.
+import widgets/tabs
+import ../examples { Example }
+import ../rules/report { Report }
 import ../session
 import ./details_form { DetailsForm }
+import ./family_tree { FamilyTree }
 
 pub view Welcome() {
   <main class="welcome">
@@ -11,5 +15,32 @@ pub view Welcome() {
       </p>
       <DetailsForm given={none} submit_label="Begin the interview" on.done={session.open(value)}/>
     </section>
+    <Showcase/>
   </main>
+}
+
+view Showcase() {
+  var example = Example.missing_son
+
+  live estate = @example.estate()
+  live settled: Report? = report.standing(@estate).report()
+
+  <section class="showcase paper" aria-label="Examples">
+    <tabs.Tabs
+      id="examples"
+      aria-label="Examples"
+      items={Example.all}
+      selected={@example}
+      on.select={@example = value}
+    >
+      view label(it) { {it.title} }
+    </tabs.Tabs>
+    <tabs.Panel id="examples">
+      <div class="specimen"><FamilyTree estate={@estate} report={@settled}/></div>
+      <footer>
+        <p>{@example.story}</p>
+        <button on.click={session.open(@estate)}>"Open this example"</button>
+      </footer>
+    </tabs.Panel>
+  </section>
 }

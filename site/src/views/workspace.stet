@@ -11,7 +11,7 @@ import ./share_table { PassedOver, ShareTable }
 import ./tree_figure { TreeFigure }
 
 pub view Workspace(estate: Estate) {
-  live settled: Report? = if session.standing is :settled(found) { found } else { none }
+  live settled: Report? = session.standing.report()
 
   <main class="workspace">
     if session.topic is some(topic) {

@@ -14,7 +14,7 @@ pub fn summary(code: Code) -> Text {
     :aldermoor => "The spouse has the first {portion}. Earlier gifts count."
     :brackwater => "No first portion. Gifts count, and siblings share with parents."
     :corrow => "The spouse has the first {portion}. Cousins share equally."
-    :dunhollow => "The spouse has the first {portion}, then shares as a child does."
+    :dunhollow => "The spouse has the first {portion}, then a child's share."
   }
 }
 
