@@ -31,7 +31,7 @@ h1, h2, h3 { font-family: var(--font-heading); font-weight: 600; letter-spacing:
 
 .colophon { padding-block: 2rem 1.25rem; color: var(--muted-foreground); font-size: 0.8rem; text-align: center }
 
-.paper { border: 1px solid var(--rule); border-radius: 10px; background: var(--paper); box-shadow: 0 1px 2px #0000000a, 0 8px 24px -12px #00000018 }
+.paper { --background: var(--paper); --card: var(--paper); --row-background: var(--paper); border: 1px solid var(--rule); border-radius: 10px; background: var(--paper); box-shadow: 0 1px 2px #0000000a, 0 8px 24px -12px #00000018 }
 .overline { color: var(--muted-foreground); font: 600 0.72rem var(--font-sans); letter-spacing: 0.09em; text-transform: uppercase }
 .problem { color: var(--destructive); font-size: 0.875rem }
 

@@ -12,7 +12,7 @@ test "the tree grows as the interview goes, with a place for the next answer" {
   expect cards(tab)[1..] == [
     "Ann | Child | Survival unknown",
     "?",
-    "Wilhelmina-Cunningham… | Child | Living",
+    "Wilhelmina-Cunningha… | Child | Living",
     "Sam | Spouse | Died earlier",
   ]
 }
@@ -77,6 +77,8 @@ test "ten unknown survivals are weighed, and with more the whole estate is held"
   name_them(tab, "child", "Ann, A?, B?, C?, D?, E?, F?, G?, H?, I?, J?")
   for _ in 0..10 { tab.click("No children") }
   expect cards(tab)[1] == "Ann | Child | 1/11 | $100.00" and tab.count(css(".alert")) == 0
+
+  expect tab.is_visible("Compare the rules")
 
   tab.click("Change Spouse")
   name_them(tab, "spouse", "Sam?")

@@ -119,3 +119,13 @@ test "a code that would ask more shows no figures until it has" {
     "Sis | nothing | $600.00 | nothing | nothing",
   ]
 }
+
+test "with many outcomes, the comparison waits to be asked for" {
+  tab = begin("800", "Corrow")
+  tab.click("Not married")
+  name_them(tab, "child", "Ann, A?, B?, C?, D?, E?, F?, G?")
+  for _ in 0..7 { tab.click("No children") }
+  expect compared(tab) == []
+  tab.click("Compare the rules")
+  expect compared(tab)[0] == "Ann | not known | not known | $100.00 | $100.00"
+}

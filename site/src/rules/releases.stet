@@ -22,7 +22,8 @@ fn found_in(
   unknown: [Id],
   supposed: [Supposition],
 ) -> List<Release> {
-  id = unknown.first() else return [Release { supposed, payments: payments(report, seats, all[0]) }]
+  id = unknown.first()
+    else return [Release { supposed: copy supposed, payments: payments(report, seats, all[0]) }]
 
   (if_alive, if_dead) = (all[..all.size / 2], all[all.size / 2..])
   if divide_alike(if_alive, if_dead) {

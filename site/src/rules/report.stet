@@ -27,8 +27,8 @@ pub fn standing(estate: Estate) -> Standing {
   :settled(Report { estate, settlement: settlement.settle(interview.as_asked(estate)), unknown })
 }
 
-pub fn Standing.report(take self) -> Report? {
-  :settled(found) = take self else return none
+pub fn Standing.report(self) -> read Report? {
+  :settled(found) = self else return none
   found
 }
 

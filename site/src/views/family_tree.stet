@@ -1,4 +1,5 @@
 // Draws the family tree.
+import ../chart/fitting { font_size }
 import ../chart/layout { Card, Subject, card_height, card_width }
 import ../chart/lines
 import ../chart/marks { Flow, Mark }
@@ -58,6 +59,8 @@ pub view FamilyTree(
 fn points_text(points: [(Int, Int)]) -> Text { points.map(((x, y)) => "{x},{y}").join(" ") }
 
 view TreeCard(card: Card, mark: Mark, ...g) {
+  live name = fitting.shortened(mark.name)
+
   <g
     class="kin tone-{mark.tone.name}"
     aria-label={mark.spoken()}
@@ -65,9 +68,9 @@ view TreeCard(card: Card, mark: Mark, ...g) {
     ...
   >
     <rect class="face" x={-card_width / 2} width={card_width} height={card_height} rx="8"/>
-    <text class="name" y="24" font-size={fitted(mark.name, 16)}>{shortened(mark.name)}</text>
+    <text class="name" y="24" font-size={font_size(@name, 16)}>{@name}</text>
     <text class="relation" y="40">{mark.relation}</text>
-    <text class="figure" y="70" font-size={fitted(mark.figure, 22)}>{mark.figure}</text>
+    <text class="figure" y="70" font-size={font_size(mark.figure, 22)}>{mark.figure}</text>
     <text class="caption" y={if mark.figure.is_empty() { 76 } else { 89 }}>
       {mark.caption}
     </text>
@@ -76,26 +79,11 @@ view TreeCard(card: Card, mark: Mark, ...g) {
 }
 
 view Tag(text: Str) {
-  live width = min(text.char_count() * 6 + 12, card_width + 16)
+  live size = font_size(text, 11)
+  live width = fitting.pixels(text, @size) + 16
 
   <g class="tag">
     <rect x={-@width / 2} y={card_height - 7} width={@width} height="18" rx="9"/>
-    <text y={card_height + 6} font-size={fitted(text, 11)}>{text}</text>
+    <text y={card_height + 6} font-size={@size}>{text}</text>
   </g>
 }
-
-const longest_name = 22
-
-fn shortened(name: Str) -> Text {
-  if name.char_count() <= longest_name { return name }
-
-  var kept = ""
-  for letter in name.chars {
-    if kept.char_count() < longest_name - 1 { kept.push_char(letter) }
-  }
-
-  "{kept}…"
-}
-
-// SVG doesn't wrap or shrink text, so a long line gets a smaller font, by a guess at its width.
-fn fitted(text: Str, largest: Int) -> Int { (265 / max(text.char_count(), 1)).clamp(1, largest) }

@@ -17,7 +17,11 @@ pub view InterviewCard(estate: Estate, topic: Topic) {
       if session.revising is none { "Question {@answered + 1}" } else { "Changing an answer" }
     </p>
     match topic {
-      :details => <DetailsForm given={estate} submit_label="Save" on.done={session.open(value)}>
+      :details => <DetailsForm
+        given={copy estate}
+        submit_label="Save"
+        on.done={session.open(value)}
+      >
         <Cancel/>
       </DetailsForm>
       :question(:who(group)) => <GroupForm estate={estate} group={group}><Cancel/></GroupForm>

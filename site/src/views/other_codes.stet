@@ -7,7 +7,23 @@ import ../rules/report { Report }
 import ../session
 import ./one_page
 
+// With more outcomes than this, working out three more codes would slow every change.
+const most_unasked = 64
+
 pub view OtherCodes(report: Report) {
+  var is_wanted = false
+
+  <section class="other-codes screen-only">
+    <h2>"If other rules applied"</h2>
+    if @is_wanted or report.settlement.outcomes.size <= most_unasked {
+      <Comparison report={report}/>
+    } else {
+      <button on.click={@is_wanted = true}>"Compare the rules"</button>
+    }
+  </section>
+}
+
+view Comparison(report: Report) {
   var query = one_page.query()
 
   live compared = comparison.compare(report)
@@ -16,26 +32,21 @@ pub view OtherCodes(report: Report) {
   live table =
     data_table.table(@compared.rows, row => row.id, @columns, @query, on.query: @query = value)
 
-  <section class="other-codes screen-only">
-    <h2>"If other rules applied"</h2>
-    <data_table.Table table={@table} label="Amounts under each set of rules">
-      view cell(row, field) {
-        if Code.from_name(field) is some(code) {
-          <Amount cents={row.cents[Int(code)]} is_current={code == report.estate.code}/>
-        } else {
-          <strong>{row.name}</strong>
-        }
+  <data_table.Table table={@table} label="Amounts under each set of rules">
+    view cell(row, field) {
+      if Code.from_name(field) is some(code) {
+        <Amount cents={row.cents[Int(code)]} is_current={code == report.estate.code}/>
+      } else {
+        <strong>{row.name}</strong>
       }
-    </data_table.Table>
-    for code in @compared.needs_answers {
-      <p class="needs">
-        "{code.title} would ask more. "
-        <button class="link" on.click={session.set_code(code)}>
-          "Continue under {code.title}"
-        </button>
-      </p>
     }
-  </section>
+  </data_table.Table>
+  for code in @compared.needs_answers {
+    <p class="needs">
+      "{code.title} would ask more. "
+      <button class="link" on.click={session.set_code(code)}>"Continue under {code.title}"</button>
+    </p>
+  }
 }
 
 view Amount(cents: Int?, is_current: Bool) {

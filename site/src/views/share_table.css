@@ -1,7 +1,8 @@
-.shares :global(td) { padding-block: 0.7rem; vertical-align: top }
+.shares :global(td):has(.why) { grid-column: 1 / -1 }
 small { display: block; color: var(--muted-foreground) }
 .who { width: max-content; max-width: 11rem; overflow-wrap: anywhere; white-space: normal }
 .fraction { color: var(--paid); font: 600 1.1rem / 1.2 var(--font-heading); font-variant-numeric: lining-nums }
+.fraction.long { font-size: 0.875rem }
 .held { color: var(--held) }
 .why { color: var(--muted-foreground); font-size: 0.85rem }
 .total { padding-top: 0.6rem; border-top: 3px double var(--faint); text-align: end }
@@ -9,3 +10,5 @@ small { display: block; color: var(--muted-foreground) }
 dl { display: grid; grid-template-columns: fit-content(30%) minmax(0, 1fr); gap: 0.4rem 1.25rem; font-size: 0.875rem; overflow-wrap: anywhere }
 dt { color: var(--foreground); font-weight: 600 }
 dd { margin: 0; color: var(--muted-foreground) }
+
+@media (min-width: 40rem) { .shares :global(td) { padding-block: 0.7rem; vertical-align: top } }

@@ -35,7 +35,9 @@ view Cell(row: Row, field: Str) {
       <strong class.held={row.is_held}>{row.name}</strong><small>{row.relation}</small>
     </div>
     "percent" => <div>
-      <span class="fraction" class.held={row.is_held}>{row.fraction}</span>
+      <span class="fraction" class.long={row.fraction.size > 9} class.held={row.is_held}>
+        {row.fraction}
+      </span>
       <small>"{row.percent.to_fixed(1)}%"</small>
     </div>
     "cents" => <strong class="amount">{money.text(row.cents)}</strong>

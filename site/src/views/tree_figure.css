@@ -8,3 +8,9 @@ h2 { margin-inline-end: auto; font-size: 1.25rem }
 h2 small { color: var(--muted-foreground); font: 400 0.85rem var(--font-sans) }
 ol { margin: 0.6rem 0 0; padding-inline-start: 1.25rem }
 li::marker { color: var(--paid); font-weight: 600 }
+
+/* This keeps the zoom buttons off the lowest cards. */
+figure :global(.tree) { padding-block: 0.5rem 2.25rem }
+
+/* A wide family is drawn small, and needs some height to be zoomed into. */
+@media screen { figure :global(.tree) { min-height: min(20rem, 70vw) } }

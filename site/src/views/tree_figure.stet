@@ -37,7 +37,7 @@ pub view TreeFigure(estate: Estate, report: Report?) {
       <PersonPanel estate={estate} report={report} id={id}/>
     } else if @can_pick and not interview.people_in_play(estate).is_empty() {
       <figcaption class="screen-only">
-        "Pick anyone to see why, or to change whether they survived."
+        "Fractions are of the whole estate. Pick anyone to see why, or to change whether they survived."
       </figcaption>
     }
   </figure>

@@ -8,7 +8,7 @@
 .asking { grid-area: asking; margin-bottom: 1.5rem }
 .sheet { grid-area: sheet; display: grid; grid-template-columns: minmax(0, 1fr); gap: 1.5rem }
 aside { grid-area: aside; display: grid; gap: 1.5rem }
-h1 { font-size: clamp(1.5rem, 2.6vw, 2rem) }
+h1 { outline: none; font-size: clamp(1.5rem, 2.6vw, 2rem); scroll-margin-top: 10rem }
 
 .statement { display: grid; grid-template-columns: minmax(0, 1fr); gap: 2.25rem; padding: clamp(0.9rem, 2.5vw, 1.75rem) }
 .statement :global(h2) { margin-bottom: 0.6rem; font-size: 1.35rem }

@@ -21,7 +21,8 @@ pub view Workspace(estate: Estate) {
     }
     <div class="sheet">
       <hgroup>
-        <h1>"The estate of {estate.deceased}"</h1>
+        // When the last question goes, the focus moves on to the result.
+        <h1 tabindex="-1" autofocus={session.topic is none}>"The estate of {estate.deceased}"</h1>
         <p>"{money.text(estate.value)}, under the rules of {estate.code.title}"</p>
       </hgroup>
       if session.standing is :too_many_unknown(count) {

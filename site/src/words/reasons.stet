@@ -33,6 +33,8 @@ fn for_heir(report: Report, seat: Seat) -> List<Text> {
     sentences.push(
       "That supposes {condition(report, worst, seat)}, and is the least that {report.name(seat)} can get."
     )
+  } else if report.most_to_come(seat) > 0 {
+    sentences.push("An odd cent may follow when the rest is released.")
   }
 
   sentences

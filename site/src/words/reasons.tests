@@ -33,10 +33,17 @@ test "a spouse's reasons" {
 test "a fraction of a cent is owned up to" {
   estate = estate_of(100, :corrow, children: "Ann, Ben, Cat")
   expect why(estate, "Ann") == [
-    "The whole estate goes to the descendants. Split 3 ways, Ann's part is about $33.33.",
+    "The whole estate goes to the descendants. Split 3 ways, Ann's part is about $33.333.",
     "It's rounded up to the cent.",
   ]
   expect why(estate, "Ben")[1] == "It's rounded down to the cent."
+}
+
+test "an heir is told of an odd cent that's held" {
+  var estate = estate_of(1, :dunhollow, children: "Ben, Cat, Ann?")
+  list_children(edit estate.family, "Ann", "Dan, Eve")
+  expect why(estate, "Ben")[2] == "An odd cent may follow when the rest is released."
+  expect why(estate, "Cat").size == 2
 }
 
 test "a grandchild's reasons go down the branch, or through the pool" {

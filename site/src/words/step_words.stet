@@ -32,16 +32,15 @@ fn is_beside_deceased(report: Report, line: [Id]) -> Bool {
   line.first() is some(top) and report.estate.family.people[top].group is :parents | :siblings
 }
 
-// A step's amount may have a fraction of a cent, which the sentence owns up to.
+// Amounts aren't rounded along the way, so one with a fraction of a cent gets a third decimal.
 fn amount_text(report: Report, exact: Grains) -> Text {
-  per_cent = report.settlement.per_cent
-  cents = exact.div_rounded(per_cent, :half_up)?.to_int()
-    else panic("it's no more than an estate or a gift")
-  if per_cent.mul_int(cents) == exact {
-    money.short_text(cents)
-  } else {
-    "about {money.text(cents)}"
-  }
+  division =
+    exact.mul_int(10).div_rem_floor(report.settlement.per_cent) else panic("a cent has some grains")
+  tenths = division.quotient.to_int() else panic("it's no more than the estate and its gifts")
+  is_exact = division.remainder.is_zero()
+  if is_exact and tenths % 10 == 0 { return money.short_text(tenths / 10) }
+
+  "{if is_exact { "" } else { "about " }}{money.text(tenths / 10)}{tenths % 10}"
 }
 
 fn is_whole_estate(report: Report, exact: Grains) -> Bool { report.fraction(exact).is_whole() }
