@@ -121,3 +121,23 @@ test "the panel closes when another code takes its person out of play" {
   tab.type("Rules that apply", "Aldermoor")
   expect tab.count(css(".person-panel")) == 0
 }
+
+test "where a first portion makes long fractions, the tree's are of the rest" {
+  tab = begin("487,213.59", "Corrow")
+  name_them(tab, "spouse", "Sam")
+  name_them(tab, "child", "Ann, Ben, Cat?")
+  tab.click("No children")
+
+  // If Cat is living, all four have half a cent over, and the two odd cents go to Sam and Ann. If
+  // not, they go to Ann and Ben. So only Ann is sure of one.
+  expect cards(tab)[1..] == [
+    "Ann | Child | 1/6 of the rest | $71,202.27",
+    "Ben | Child | 1/6 of the rest | $71,202.26",
+    "Cat | Child | Survival unknown",
+    "Sam | Spouse | $60,000 + 1/2 | $273,606.79",
+    "Held back | Until survival is known | 1/6 of the rest | $71,202.27",
+  ]
+
+  expect tab.has_text(css("figcaption"), "what's left after the spouse's first $60,000.")
+  expect tab.texts(css(".shares .fraction"))[1] == "14240453/97442718"
+}

@@ -4,6 +4,7 @@ import ../rules/family { Id }
 import ../rules/money
 import ../rules/report { Report, Seat }
 import ../words/kinship
+import ./basis { Basis }
 import ./layout { Subject }
 
 pub type Tone = plain | gone | held | heir | deceased | asking
@@ -27,13 +28,13 @@ pub fn other_subjects(report: Report) -> List<Subject> {
   others
 }
 
-pub fn for_subject(estate: Estate, report: read Report?, subject: Subject) -> Mark {
+pub fn for_subject(estate: Estate, report: read Report?, basis: Basis, subject: Subject) -> Mark {
   match (subject, report) {
     (:deceased, _) => for_deceased(estate)
-    (:person(id), some(settled)) => with_share(for_person(estate, id), settled, id)
+    (:person(id), some(settled)) => with_share(for_person(estate, id), settled, basis, id)
     (:person(id), none) => for_person(estate, id)
-    (:state, some(settled)) => for_state(settled)
-    (:held_back, some(settled)) => for_held(settled)
+    (:state, some(settled)) => for_state(settled, basis)
+    (:held_back, some(settled)) => for_held(settled, basis)
     else => Mark { tone: :asking, name: "", relation: "", figure: "?" }
   }
 }
@@ -59,17 +60,14 @@ fn for_person(estate: Estate, id: Id) -> Mark {
   }
 }
 
-fn for_state(report: Report) -> Mark {
-  with_share(
-    Mark { tone: :plain, name: "The state", relation: "No relative can inherit" },
-    report,
-    report.state_seat(),
-  )
+fn for_state(report: Report, basis: Basis) -> Mark {
+  mark = Mark { tone: :plain, name: "The state", relation: "No relative can inherit" }
+  with_share(mark, report, basis, report.state_seat())
 }
 
-fn for_held(report: Report) -> Mark {
+fn for_held(report: Report, basis: Basis) -> Mark {
   held = report.settlement.held
-  figure = report.fraction(held.exact).text()
+  figure = basis.figure(report, none, held.exact)
   Mark {
     tone: :held,
     name: "Held back",
@@ -79,12 +77,13 @@ fn for_held(report: Report) -> Mark {
   }
 }
 
-fn with_share(take mark: Mark, report: Report, seat: Seat) -> Mark {
+fn with_share(take mark: Mark, report: Report, basis: Basis, seat: Seat) -> Mark {
   share = report.share(seat)
   to_come = money.short_text(report.most_to_come(seat))
   if report.is_heir(seat) {
-    (mark.tone, mark.figure, mark.caption) =
-      (:heir, report.fraction(share.exact).text(), money.text(share.cents))
+    mark.tone = :heir
+    mark.figure = basis.figure(report, seat, share.exact)
+    mark.caption = money.text(share.cents)
     if report.could_gain(seat) { mark.tag = "up to {to_come} more" }
   } else if report.could_gain(seat) {
     if mark.tone == :plain { mark.caption = "Nothing yet" }

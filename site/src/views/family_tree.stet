@@ -1,4 +1,5 @@
 // Draws the family tree.
+import ../chart/basis { Basis }
 import ../chart/fitting { font_size }
 import ../chart/layout { Card, Subject, card_height, card_width }
 import ../chart/lines
@@ -10,6 +11,7 @@ import ../rules/report { Report }
 pub view FamilyTree(
   estate: Estate,
   report: Report?,
+  basis: Basis = :whole_estate,
   asking: Group? = none,
   can_pick: Bool = false,
   picked: Id? = none,
@@ -37,7 +39,7 @@ pub view FamilyTree(
       }
     }
     for card in @chart.cards key card.subject {
-      mark = marks.for_subject(estate, report, card.subject)
+      mark = marks.for_subject(estate, report, basis, card.subject)
       if can_pick and card.subject is :person(id) {
         <TreeCard
           card={card}

@@ -12,7 +12,7 @@ pub view ShareTable(report: Report) {
   live rows = schedule.rows(report)
   live columns = [
     data_table.column("name", "Heir"),
-    data_table.column("percent", "Share"),
+    data_table.column("percent", "Share of estate"),
     data_table.column("cents", "Amount"),
     data_table.column("why", "Why", sortable: false, cell_class: "wrap"),
   ]

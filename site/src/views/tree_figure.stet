@@ -1,6 +1,7 @@
 // The family tree, and under it the reasons for whoever has been picked.
 import icons { Icon }
 import extra/zoomable { Zoomable }
+import ../chart/basis { Basis }
 import ../rules/estate { Estate }
 import ../rules/family { Group, Id }
 import ../rules/interview
@@ -13,6 +14,7 @@ import ./fate_picker { FatePicker }
 
 pub view TreeFigure(estate: Estate, report: Report?) {
   live asking: Group? = if session.topic is some(:question(:who(group))) { group } else { none }
+  live measure: Basis = if report is some(settled) { basis.choose(settled) } else { :whole_estate }
   live can_pick = session.topic is none
   live picked: Id? = if @can_pick
       and session.picked is some(id)
@@ -27,6 +29,7 @@ pub view TreeFigure(estate: Estate, report: Report?) {
       <FamilyTree
         estate={estate}
         report={report}
+        basis={@measure}
         asking={@asking}
         can_pick={@can_pick}
         picked={@picked}
@@ -35,9 +38,15 @@ pub view TreeFigure(estate: Estate, report: Report?) {
     </Zoomable>
     if @picked is some(id) {
       <PersonPanel estate={estate} report={report} id={id}/>
-    } else if @can_pick and not interview.people_in_play(estate).is_empty() {
-      <figcaption class="screen-only">
-        "Fractions are of the whole estate. Pick anyone to see why, or to change whether they survived."
+    }
+    if report is not none {
+      <figcaption>
+        {@measure.note()}
+        if @can_pick {
+          <span class="screen-only">
+            " Pick anyone to see why, or to change whether they survived."
+          </span>
+        }
       </figcaption>
     }
   </figure>
