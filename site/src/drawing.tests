@@ -43,7 +43,7 @@ test "once the interview is over, each heir has a fraction and an amount" {
   tab = large_family()
   expect cards(tab) == [
     "Pat | Died without a will | $480,000.00 | to divide",
-    "Ann | Child | 3/32 | $45,000.00",
+    "Ann | Child, had $15,000 | 3/32 | $45,000.00",
     "Ben | Child | Died earlier",
     "Eve | Grandchild | 1/16 | $30,000.00",
     "Fay | Grandchild | 1/16 | $30,000.00",

@@ -113,6 +113,16 @@ test "a half-written answer outlasts a change of code" {
   expect tab.value("Name of spouse 1") == "Sam"
 }
 
+test "correcting the estate keeps a code that was chosen meanwhile" {
+  tab = begin("1000", "Brackwater")
+  tab.click("Change Estate")
+  tab.type("Who has died?", "Patricia")
+  tab.type("Rules that apply", "Corrow")
+  tab.click("Save")
+  expect tab.texts(css(".sheet hgroup > *"))
+    == ["The estate of Patricia", "$1,000.00, under the rules of Corrow"]
+}
+
 test "a child who is added later is asked about gifts" {
   tab = begin("1000", "Brackwater")
   tab.click("Not married")

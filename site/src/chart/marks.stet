@@ -1,6 +1,7 @@
 // What each card of the family tree says. There are no figures until there's a report.
 import ../rules/estate { Estate }
 import ../rules/family { Id }
+import ../rules/interview
 import ../rules/money
 import ../rules/report { Report, Seat }
 import ../words/kinship
@@ -52,12 +53,20 @@ fn for_deceased(estate: Estate) -> Mark {
 
 fn for_person(estate: Estate, id: Id) -> Mark {
   person = estate.family.people[id]
-  mark = Mark { tone: :plain, name: person.name, relation: kinship.relation(estate.family, id) }
+  mark = Mark { tone: :plain, name: person.name, relation: relation_and_gift(estate, id) }
   match person.fate {
     :living => Mark { ..mark, caption: "Living" }
     :died_earlier => Mark { ..mark, tone: :gone, caption: "Died earlier" }
     :unknown => Mark { ..mark, tone: :held, caption: "Survival unknown" }
   }
+}
+
+fn relation_and_gift(estate: Estate, id: Id) -> Text {
+  relation = kinship.relation(estate.family, id)
+  gift = estate.family.people[id].gift else 0
+  if gift == 0 or not interview.gift_candidates(estate).has(id) { return relation }
+
+  "{relation}, had {money.short_text(gift)}"
 }
 
 fn for_state(report: Report, basis: Basis) -> Mark {

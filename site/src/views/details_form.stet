@@ -18,6 +18,13 @@ pub view DetailsForm(given: Estate?, submit_label: Str, on.done: Estate, childre
   live lacks_name = @has_tried and @deceased.is_empty()
   live lacks_value = @has_tried and @worth is none
 
+  // The code can also be changed from outside this form, and saving mustn't change it back.
+  task follow_code {
+    restart on given?.code
+
+    @code = given?.code else return
+  }
+
   fn submit() {
     @has_tried = true
     if @deceased.is_empty() { return Window.focus("deceased") }

@@ -11,7 +11,7 @@
 .face { fill: var(--face); stroke: var(--edge); stroke-width: 1.25 }
 .tone-held .face, .tone-asking .face { stroke-dasharray: 5 3 }
 .name { fill: var(--ink); font-family: var(--font-heading); font-weight: 600 }
-.relation { fill: var(--ink); font-size: 11px; opacity: 0.8 }
+.relation { fill: var(--ink); opacity: 0.8 }
 .figure { fill: var(--accent); font-family: var(--font-heading); font-weight: 600; font-variant-numeric: lining-nums }
 .caption { fill: var(--accent); font-size: 12.5px; font-variant-numeric: tabular-nums }
 .tone-asking .figure { font-size: 44px }

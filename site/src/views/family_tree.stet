@@ -71,7 +71,7 @@ view TreeCard(card: Card, mark: Mark, ...g) {
   >
     <rect class="face" x={-card_width / 2} width={card_width} height={card_height} rx="8"/>
     <text class="name" y="24" font-size={font_size(@name, 16)}>{@name}</text>
-    <text class="relation" y="40">{mark.relation}</text>
+    <text class="relation" y="40" font-size={font_size(mark.relation, 11)}>{mark.relation}</text>
     <text class="figure" y="70" font-size={font_size(mark.figure, 22)}>{mark.figure}</text>
     <text class="caption" y={if mark.figure.is_empty() { 76 } else { 89 }}>
       {mark.caption}

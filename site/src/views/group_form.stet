@@ -56,6 +56,7 @@ pub view GroupForm(estate: Estate, group: Group, children: view()) {
         on.remove={@rows.retain(other => other.number != row.number)}
       />
     }
+    <p class="hint">"Choose Living for anyone who outlived {estate.deceased}."</p>
     if @has_tried and @rows.any(is_nameless) {
       <p class="problem" role="alert">"Give each person a name, or remove the empty row."</p>
     }

@@ -1,4 +1,4 @@
-.shares :global(td):has(.why) { grid-column: 1 / -1 }
+.shares :global(td:last-child) { flex-basis: 100%; grid-column: 1 / -1 }
 small { display: block; color: var(--muted-foreground) }
 .who { width: max-content; max-width: 11rem; overflow-wrap: anywhere; white-space: normal }
 .fraction { color: var(--paid); font: 600 1.1rem / 1.2 var(--font-heading); font-variant-numeric: lining-nums }

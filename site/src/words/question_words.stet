@@ -73,7 +73,9 @@ pub fn answer(estate: Estate, question: Question) -> Text {
     :gifts => interview.gift_candidates(estate).filter_map(id => with_gift(people[id]))
   }
 
-  if parts.is_empty() { "None" } else { parts.join(", ") }
+  if not parts.is_empty() { return parts.join(", ") }
+
+  if question == :who(:parents) { "None living" } else { "None" }
 }
 
 fn with_fate(person: Person) -> Text {
