@@ -36,8 +36,9 @@ h1, h2, h3 { font-family: var(--font-heading); font-weight: 600; letter-spacing:
 .problem { color: var(--destructive); font-size: 0.875rem }
 
 @media print {
+  :root { color-scheme: light }
   body { background: none }
-  .page { display: block; padding: 0 }
-  .paper { border: 0; box-shadow: none }
+  .page { display: block; padding-inline: 0.5rem }
+  .paper { border: 0; background: none; box-shadow: none }
   .screen-only, .zoomable button { display: none !important }
 }
