@@ -22,11 +22,13 @@ pub spec fn could_be(is_alive: [Bool], people: [Person]) -> Bool {
 
 pub spec fn is_all_known(people: [Person]) -> Bool { people.all(person => person.fate != :unknown) }
 
-// Whether this divides the whole estate among a possible set of survivors, in cents that add up.
+// Whether this is what the code gives a possible set of survivors, in cents that add up.
 pub spec fn is_sound(outcome: Outcome, estate: Estate, per_cent: Grains) -> Bool {
   amounts = outcome.division.amounts
   per_cent.value() > 0
     and could_be(outcome.is_alive, estate.family.people)
+    and (succession.divide(estate, outcome.is_alive, per_cent) returns division
+      and division == outcome.division)
     and pays_only_the_living(amounts, outcome.is_alive)
     and total(amounts) == estate.value * per_cent.value()
     and outcome.cents.size == amounts.size
