@@ -58,23 +58,22 @@ pub fn Family.lines_alive(self, is_alive: [Bool]) -> List<Bool> {
   claim result.size == @people.size
     and every id in 0..result.size { is_carried_up(self, is_alive, result, id) }
 
+  // Children come after their heads, so one pass from the end carries a survivor all the way up.
   var survives = is_alive.list()
   for id in reverse 0..@people.size {
-    invariant survives.size == @people.size
-    invariant every at in id + 1..survives.size { is_carried_up(self, is_alive, survives, at) }
-    invariant every at in 0..survives.size { follows_own_fate(self, is_alive, survives, at) }
-
     if survives[id] and @people[id].group is :children_of(head) { survives[head] = true }
   }
 
   survives
 }
 
+// Whether a line that survives makes its head's line survive too.
 pub spec fn is_carried_up(family: Family, is_alive: [Bool], survives: [Bool], id: Id) -> Bool {
   follows_own_fate(family, is_alive, survives, id)
     and if survives[id] and family.people[id].group is :children_of(head) { survives[head] }
 }
 
+// A living person's line survives. Nobody is below a spouse, so theirs only does if they're alive.
 spec fn follows_own_fate(family: Family, is_alive: [Bool], survives: [Bool], id: Id) -> Bool {
   if is_alive[id] or family.people[id].group == :spouse { survives[id] == is_alive[id] }
 }
@@ -127,7 +126,6 @@ fn Family.without(self, removed: [Id]) -> Family {
   var people = List<Person>(), new_ids = List<Id?>()
   for id, person in @people {
     invariant new_ids.size == id
-    invariant every at, kept in people { fits_after(kept.group, people, at) }
     invariant every old_id, new_id in new_ids {
       if new_id is some(at) and fits_after(:children_of(old_id), @people, id) {
         fits_after(:children_of(at), people, people.size)

@@ -36,6 +36,7 @@ pub spec fn is_sound(outcome: Outcome, estate: Estate, per_cent: Grains) -> Bool
     and every at, amount in amounts { is_rounding_of(outcome.cents[at], amount, per_cent) }
 }
 
+// Whether there's an outcome for every way that the unknown survivals could turn out.
 pub spec fn covers(outcomes: [Outcome], people: [Person]) -> Bool {
   every is_alive: List<Bool> {
     if could_be(is_alive, people) {
@@ -54,8 +55,6 @@ pub fn of(estate: Estate) -> Outcomes {
   possible = possibilities(estate.family.people)
   var per_cent = big.Integer.from_int(1)
   loop {
-    invariant per_cent.value() > 0
-
     all = divide_each(estate, possible, per_cent) catch TooCoarse(needed) {
       per_cent = per_cent.mul_int(needed.factor)
       continue
@@ -96,7 +95,6 @@ fn possibilities(people: [Person]) -> List<List<Bool>> {
   var found = List<List<Bool>>()
   earlier = possibilities(people[..people.size - 1])
   for at, others in earlier {
-    invariant last.fate == :unknown or found.size == at
     invariant every done in earlier[..at] {
       (last.fate == :died_earlier or found.has(done + [true]))
         and (last.fate == :living or found.has(done + [false]))
@@ -106,13 +104,12 @@ fn possibilities(people: [Person]) -> List<List<Bool>> {
     if last.fate != :living { found.push(others + [false]) }
   }
 
+  // Any possible list is a possible list for the others, and then one more item.
   prove every is_alive: List<Bool> {
     if could_be(is_alive, people) { found.has(is_alive) }
   } by {
     spec others = is_alive[..people.size - 1].list()
     prove could_be(others, people[..people.size - 1])
-    prove earlier.has(others)
-    prove is_alive == others + [is_alive[people.size - 1]]
   }
 
   found

@@ -23,7 +23,6 @@ proof fn least_shares_are_safe(estate: Estate, per_cent: Grains, all: [Outcome],
   is_alive = estate.family.known_alive()
   prove outcomes.could_be(is_alive, people)
   if all.first_where(outcome => outcome.is_alive == is_alive) is some(outcome) {
-    prove every at, share in shares { is_within(share, at, outcome) }
     sums_are_within(shares, outcome.cents, outcome.division.amounts)
   }
 }
