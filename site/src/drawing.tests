@@ -1,5 +1,5 @@
 // The family tree, as it's drawn.
-import test_tabs { css }
+import test_tabs { css, open_tab }
 import ./visitor { begin, cards, large_family, name_them, question }
 
 with test_tabs
@@ -60,6 +60,13 @@ test "once the interview is over, each heir has a fraction and an amount" {
   expect tab.count(css(".flow-paid")) == 5
   expect tab.attribute(css(".flow-held"), "points") == "354,72 354,146 440,146 440,220"
   expect tab.attribute(css(".flow-dry"), "points") == "354,72 354,146 612,146 612,220"
+}
+
+test "a living relative who isn't paid is told whether that could change" {
+  tab = open_tab("/")
+  expect cards(tab).has("Lena | Grandchild | Nothing yet")
+  tab.click("An advance")
+  expect cards(tab)[1] == "Priya | Child, had $120,000 | Takes nothing"
 }
 
 test "with no relatives, the state takes it all" {

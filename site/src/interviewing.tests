@@ -113,6 +113,17 @@ test "a half-written answer outlasts a change of code" {
   expect tab.value("Name of spouse 1") == "Sam"
 }
 
+test "a change is dropped when the new code doesn't ask that question" {
+  tab = begin("1000", "Brackwater")
+  tab.click("Not married")
+  name_them(tab, "child", "Ann, Ben")
+  tab.click("Continue")
+  tab.click("Change Earlier gifts")
+  expect question(tab) == "Did Pat give anyone an advance?"
+  tab.type("Rules that apply", "Corrow")
+  expect question(tab) == ""
+}
+
 test "correcting the estate keeps a code that was chosen meanwhile" {
   tab = begin("1000", "Brackwater")
   tab.click("Change Estate")

@@ -1,6 +1,7 @@
 import ./codes { Code }
 import ./estate { Estate }
 import ./families { Relative, Wealth, grow, interviewed }
+import ./helpers { estate_of, list, list_children }
 
 fn report_on(estate: Estate) -> Report {
   :settled(found) = report.standing(estate) else panic("the interview is over")
@@ -28,4 +29,32 @@ test "whoever is found, one release comes true, and brings everyone to their fin
       come_true[0].payments.sum(payment => if payment.seat == seat { payment.cents } else { 0 })
     expect before.share(seat).cents + released == share.cents
   }
+}
+
+fn released(estate: Estate) -> List<Text> {
+  found = report_on(estate)
+  releases(found).map(release => {
+    supposed = release.supposed.map(it => "{found.name(it.id)}{if it.is_alive { "" } else { "+" }}")
+    paid = release.payments.map(payment => "{found.name(payment.seat)} {payment.cents}")
+    "{supposed.join(" ")}: {paid.join(", ")}"
+  })
+}
+
+test "releases name the right people when a spouse was added after the children" {
+  var estate = estate_of(6, :brackwater, children: "Ann?")
+  list_children(edit estate.family, "Ann", "Ben")
+  list(edit estate.family, :spouse, "Sam?")
+  expect released(estate) == [
+    "Ann Sam: Sam 200, Ann 400",
+    "Ann Sam+: Ann 600",
+    "Ann+ Sam: Sam 200, Ben 400",
+    "Ann+ Sam+: Ben 600",
+  ]
+}
+
+test "someone unknown who is no longer in play makes no outcomes" {
+  var estate = estate_of(6, :corrow, children: "Ann")
+  list_children(edit estate.family, "Ann", "Ben?")
+  list(edit estate.family, :spouse, "Sam?")
+  expect released(estate) == ["Sam: Sam 600", "Sam+: Ann 600"]
 }

@@ -90,6 +90,23 @@ test "parents and siblings hear why it came to them" {
   expect why(estate, "Dad") == ["Dad died before Pat, and so doesn't inherit."]
 }
 
+test "where parents come first, each side hears who wasn't there before them" {
+  var estate = estate_of(1200, :dunhollow)
+  list(edit estate.family, :parents, "Mum")
+  expect why(estate, "Mum")
+    == ["No descendant survives, so the whole estate goes to the parents. It's all Mum's."]
+
+  list(edit estate.family, :spouse, "Sam")
+  estate.family.set_fate(id_of(estate.family, "Mum"), :died_earlier)
+  list(edit estate.family, :siblings, "Sis+")
+  list_children(edit estate.family, "Sis", "Nia")
+  estate.value = 31_200_00
+  expect why(estate, "Sam")[1]
+    == "A sibling's branch survives, but no descendant or parent, so Sam takes 2/3 of the remaining $1,200, which is $800."
+  expect why(estate, "Nia")[0]
+    == "No descendant or parent survives, so $400 goes to the siblings. Only Sis's branch survives."
+}
+
 test "only the survivals that a share depends on are named" {
   var estate = estate_of(900, :dunhollow, children: "Ann, Ben?, Cat?")
   list_children(edit estate.family, "Ben", "Dan")
