@@ -75,7 +75,10 @@ pub spec fn pays_only_the_living(amounts: [Grains], is_alive: [Bool]) -> Bool {
 
 fn living_spouse(family: Family, is_alive: [Bool]) -> Id? {
   require is_alive.size == family.people.size
-  claim if result is some(id) { id < is_alive.size and is_alive[id] }
+  claim if result is some(id) {
+    id < is_alive.size and is_alive[id] and family.people[id].group == :spouse
+  }
+
   claim every id, person in family.people {
     if person.group == :spouse and is_alive[id] { result is not none }
   }
