@@ -1,9 +1,10 @@
 // Tries the interview and the division together, on made-up families.
 import ./codes { Code }
 import ./estate { Estate }
-import ./families { Relative, Wealth, answer, finish, grow, interviewed, position }
-import ./family { Entry, Person }
+import ./families { Relative, Wealth, answer, finish, grow, grow_uncertain, interviewed, position }
+import ./family { Entry, Fate, Group, Person }
 import ./fraction
+import ./helpers { report_on }
 import ./interview
 import ./model
 import ./settlement { Settlement, settle }
@@ -11,16 +12,18 @@ import ./settlement { Settlement, settle }
 fn settled(estate: Estate) -> Settlement { settle(interview.as_asked(estate)) }
 
 fn expect_agreement(estate: Estate, truth: [Person]) {
-  found = settled(estate)
+  found = report_on(estate).settlement
   seats = estate.family.people.map(position) + [truth.size]
-  for at, expected in model.least_shares(truth, estate.code, estate.value) {
+  for at, expected in model.least_shares(truth, estate.code, estate.value, seats) {
     seat = seats.find(at) else {
-      expect expected.top == 0  // Whoever was never asked about inherits nothing.
+      expect expected.exact.top == 0  // Whoever was never asked about inherits nothing.
       continue
     }
 
-    cents = fraction.of(found.shares[seat].exact, found.per_cent)
-    expect cents.top.to_i128() == expected.top and cents.bottom.to_i128() == expected.bottom
+    exact = fraction.of(found.shares[seat].exact, found.per_cent)
+    expect exact.top.to_i128() == expected.exact.top
+    expect exact.bottom.to_i128() == expected.exact.bottom
+    expect found.shares[seat].cents == expected.cents
   }
 }
 
@@ -33,6 +36,37 @@ test "the shares are those that a plain model gives the whole family" (
   expect_agreement(interviewed(truth, code, wealth), truth)
 }
 
+test "they are at every first portion, and a cent either side of it" {
+  spouse = each(Fate.living, Fate.unknown)
+  for kin in [Group.children, :parents, :siblings] {
+    truth = [
+      Person { name: "0", fate: spouse, group: :spouse },
+      Person { name: "1", fate: :living, group: kin },
+      Person { name: "2", fate: :unknown, group: kin },
+    ]
+
+    for code in Code.all {
+      for wealth in Wealth.all { expect_agreement(interviewed(truth, code, wealth), truth) }
+    }
+  }
+}
+
+type Many = Size where 6 <= it <= 10
+
+test "they are with six to ten unknown survivals" (
+  relatives: [Relative; 13],
+  unknown: Many,
+  has_descendants: Bool,
+  code: Code,
+  wealth: Wealth,
+) {
+  set_time_limit(120s)
+  truth = grow_uncertain(relatives, unknown, has_descendants)
+  estate = interviewed(truth, code, wealth)
+  expect estate.family.people.count(person => person.fate == :unknown) == unknown
+  expect_agreement(estate, truth)
+}
+
 test "they still are after a change of code" (
   relatives: List<Relative>,
   first: Code,
@@ -43,6 +77,34 @@ test "they still are after a change of code" (
   var estate = Estate { ..interviewed(truth, first, wealth), code: second }
   finish(edit estate, truth)
   expect_agreement(estate, truth)
+}
+
+type Correction = trace(who: u8, fate: Fate) | recode(Code) | revalue(Wealth)
+type Corrections = List<Correction> where it.size <= 4
+
+// A correction leaves people in the family whom the interview would no longer ask about.
+test "they still are after corrections" (
+  relatives: List<Relative>,
+  code: Code,
+  wealth: Wealth,
+  corrections: Corrections,
+) {
+  var truth = grow(relatives)
+  var estate = interviewed(truth, code, wealth)
+  for correction in corrections {
+    match correction {
+      :trace(who, fate) => if estate.family.people.size > 0 {
+        id = Int(who) % estate.family.people.size
+        estate.family.set_fate(id, fate)
+        truth[position(estate.family.people[id])].fate = fate
+      }
+      :recode(other) => estate.code = other
+      :revalue(other) => estate.value = other.cents
+    }
+
+    finish(edit estate, truth)
+    expect_agreement(estate, truth)
+  }
 }
 
 test "every group that's asked about could hold an heir" (

@@ -9,13 +9,21 @@ type Gift = nothing | small | large
 
 pub data Relative { place: Place, fate: Fate, gift: Gift }
 
-// These are around the first portions, and some have odd cents.
-pub table Wealth | cents: Int {
-  one_cent       | 1
-  modest         | 60_000_00
-  odd            | 150_000_07
-  large          | 1_234_567_89
-  huge           | 99_999_999_999_999
+// Each first portion is here, with a cent either side of it. Some have odd cents.
+pub table Wealth  | cents: Int {
+  one_cent        | 1
+  under_dunhollow | 29_999_99
+  dunhollow       | 30_000_00
+  over_dunhollow  | 30_000_01
+  under_corrow    | 59_999_99
+  corrow          | 60_000_00
+  over_corrow     | 60_000_01
+  under_aldermoor | 149_999_99
+  aldermoor       | 150_000_00
+  over_aldermoor  | 150_000_01
+  odd             | 150_000_07
+  large           | 1_234_567_89
+  huge            | 99_999_999_999_999
 }
 
 // Each person's name is their position. To keep the model quick, only five can be unknown.
@@ -27,6 +35,35 @@ pub fn grow(relatives: [Relative]) -> List<Person> {
     fate = if relative.fate == :unknown and is_fifth { Fate.died_earlier } else { relative.fate }
     gift = if descends(group, people) { gift_cents(relative.gift) } else { 0 }
     people.push(Person { name: "{people.size}", fate, group, gift })
+  }
+
+  people
+}
+
+// A family with so many unknown survivals, all of which the interview asks about. Those people come
+// first, so nobody living is above them, and all but a spouse are descendants, or else none is.
+pub fn grow_uncertain(relatives: [Relative], unknown: Size, has_descendants: Bool) -> List<Person> {
+  var people = List<Person>()
+  for at, relative in relatives {
+    place: Place = match relative.place {
+      :parent | :sibling if has_descendants => :child
+      :child if not has_descendants => :sibling
+      :spouse | :parent if at >= unknown => :below_latest
+      else => relative.place
+    }
+
+    found = group_for(place, people)
+    group = if found == :siblings and has_descendants { Group.children } else { found }
+    fate = if at < unknown {
+      Fate.unknown
+    } else if relative.fate == :unknown {
+      :living
+    } else {
+      relative.fate
+    }
+
+    gift = if descends(group, people) { gift_cents(relative.gift) } else { 0 }
+    people.push(Person { name: "{at}", fate, group, gift })
   }
 
   people

@@ -1,6 +1,7 @@
 import ./codes { Code }
 import ./estate { Estate }
 import ./family { Entry, Family, Fate, Group, Id }
+import ./report { Report }
 
 // Lists a group from a line such as "Ann, Ben+, Cat?", where Ben died earlier and Cat is unknown.
 pub fn list(edit family: Family, group: Group, names: Str) {
@@ -27,4 +28,9 @@ pub fn estate_of(dollars: Int, code: Code, spouse: Str = "", children: Str = "")
   list(edit estate.family, :spouse, spouse)
   list(edit estate.family, :children, children)
   estate
+}
+
+pub fn report_on(estate: Estate) -> Report {
+  :settled(found) = report.standing(estate) else panic("the interview is over")
+  found
 }

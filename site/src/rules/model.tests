@@ -26,16 +26,34 @@ pub fn Exact.is_below(self, other: Exact) -> Bool { @minus(other).top < 0 }
 
 data World { people: List<Person>, code: Code, cents: List<Exact> }
 
+pub data Share { exact: Exact, cents: i128 }
+
 // The least that each person gets, in cents, however the unknowns turn out. The state is last.
-pub fn least_shares(people: [Person], code: Code, value: Int) -> List<Exact> {
-  missing =
-    people.find_where(person => person.fate == :unknown) else return shares(people, code, value)
+// `named` is the order in which people were named, which breaks a tie for an odd cent.
+pub fn least_shares(people: [Person], code: Code, value: Int, named: [Size]) -> List<Share> {
+  missing = people.find_where(person => person.fate == :unknown)
+    else return rounded(shares(people, code, value), value, named)
 
   var alive = people.list(), dead = people.list()
   alive[missing].fate = :living
   dead[missing].fate = :died_earlier
-  (one, other) = (least_shares(alive, code, value), least_shares(dead, code, value))
-  List.filled_by(one.size, at => if one[at].is_below(other[at]) { one[at] } else { other[at] })
+  (one, other) = (least_shares(alive, code, value, named), least_shares(dead, code, value, named))
+  List.filled_by(one.size, at => Share {
+    exact: if one[at].exact.is_below(other[at].exact) { one[at].exact } else { other[at].exact },
+    cents: min(one[at].cents, other[at].cents),
+  })
+}
+
+fn rounded(amounts: [Exact], value: Int, named: [Size]) -> List<Share> {
+  var found = amounts.map(amount => Share { exact: amount, cents: amount.top / amount.bottom })
+  lost = found.map(share => share.exact.minus(exact(share.cents)))
+  var queue = named.list()
+  queue.sort_with((a, b) => lost[b].is_below(lost[a]))
+
+  odd_cents = Int(i128(value) - found.sum(share => share.cents))
+  for at in queue[..odd_cents] { found[at].cents += 1 }
+
+  found
 }
 
 fn shares(people: [Person], code: Code, value: Int) -> List<Exact> {

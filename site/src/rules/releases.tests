@@ -1,12 +1,7 @@
 import ./codes { Code }
 import ./estate { Estate }
 import ./families { Relative, Wealth, grow, interviewed }
-import ./helpers { estate_of, list, list_children }
-
-fn report_on(estate: Estate) -> Report {
-  :settled(found) = report.standing(estate) else panic("the interview is over")
-  found
-}
+import ./helpers { estate_of, list, list_children, report_on }
 
 test "whoever is found, one release comes true, and brings everyone to their final share" (
   relatives: List<Relative>,
