@@ -33,7 +33,8 @@ pub spec fn is_sound(outcome: Outcome, estate: Estate, per_cent: Grains) -> Bool
     and total(amounts) == estate.value * per_cent.value()
     and outcome.cents.size == amounts.size
     and outcome.cents.sum() == estate.value
-    and every at, amount in amounts { is_rounding_of(outcome.cents[at], amount, per_cent) }
+    and (every at, amount in amounts { is_rounding_of(outcome.cents[at], amount, per_cent) })
+    and rounding.is_fair(outcome.cents, amounts, per_cent)
 }
 
 // Whether there's an outcome for every way that the unknown survivals could turn out.

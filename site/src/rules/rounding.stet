@@ -6,16 +6,31 @@ pub spec fn is_rounding_of(cents: Int, exact: Grains, per_cent: Grains) -> Bool 
   (cents - 1) * per_cent.value() < exact.value() < (cents + 1) * per_cent.value()
 }
 
+// Whether each odd cent has gone to someone who would have lost more by rounding down than anyone
+// who went without, or would have lost as much and comes earlier.
+pub spec fn is_fair(cents: [Int], shares: [Grains], per_cent: Grains) -> Bool {
+  cent = per_cent.value()
+  cents.size == shares.size and every up in 0..shares.size {
+    every down in 0..shares.size {
+      spared = shares[up].value() - (cents[up] - 1) * cent
+      lost = shares[down].value() - cents[down] * cent
+      if spared < cent and lost >= 0 { spared > lost or (spared == lost and up < down) }
+    }
+  }
+}
+
 // Rounds each share down, and gives the odd cents to those who lost the most by that. Of two who
 // lost the same, the earlier comes first.
 pub fn to_cents(shares: [Grains], per_cent: Grains, whole: Int) -> List<Int> {
   proved require per_cent.value() > 0 and total(shares) == whole * per_cent.value()
   claim result.size == shares.size and result.sum() == whole
   claim every i, share in shares { is_rounding_of(result[i], share, per_cent) }
+  claim is_fair(result, shares, per_cent)
 
   var (cents, lost) = round_down(shares, per_cent)
   while cents.sum() < whole {
     invariant cents.sum() <= whole and accounts_for(shares, per_cent, cents, lost)
+    invariant is_in_turn(lost, per_cent)
 
     // A cent is still owed, so someone has lost something, and hasn't been rounded up yet.
     prove total(lost) > 0
@@ -39,9 +54,22 @@ spec fn accounts_for(shares: [Grains], per_cent: Grains, cents: [Int], lost: [Gr
     }
 }
 
+// Someone who has been rounded up has lost less than nothing.
+spec fn is_in_turn(lost: [Grains], per_cent: Grains) -> Bool {
+  every up in 0..lost.size {
+    every down in 0..lost.size {
+      spared = lost[up].value() + per_cent.value()
+      if lost[up].value() < 0 <= lost[down].value() {
+        spared > lost[down].value() or (spared == lost[down].value() and up < down)
+      }
+    }
+  }
+}
+
 fn round_down(shares: [Grains], per_cent: Grains) -> (List<Int>, List<Grains>) {
   proved require per_cent.value() > 0
   claim accounts_for(shares, per_cent, result.0, result.1) and total(result.1) >= 0
+  claim every amount in result.1 { amount.value() >= 0 }
 
   var cents = List<Int>(), lost = List<Grains>()
   for at, share in shares {
@@ -57,6 +85,7 @@ fn round_down(shares: [Grains], per_cent: Grains) -> (List<Int>, List<Grains>) {
 
 fn first_largest(amounts: [Grains]) -> Size {
   claim every amount in amounts { amount.value() <= amounts[result].value() }
+  claim every at in 0..result { amounts[at].value() < amounts[result].value() }
 
   var best: Size = 0
   for at, amount in amounts {
