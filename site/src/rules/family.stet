@@ -42,6 +42,8 @@ pub fn Family.members(self, group: Group) -> List<Id> {
     if person.group == group { result.has(id) }
   }
 
+  claim result == range_list(0, @people.size).filter(id => @people[id].group == group)
+
   var found = List<Id>()
   for id, person in @people {
     if person.group == group { found.push(id) }
@@ -58,6 +60,9 @@ pub fn Family.lines_alive(self, is_alive: [Bool]) -> List<Bool> {
   claim result.size == @people.size
     and every id in 0..result.size { is_carried_up(self, is_alive, result, id) }
 
+  // No line survives without a reason.
+  claim every id in 0..result.size { has_reason(self, is_alive, result, id) }
+
   // Children come after their heads, so one pass from the end carries a survivor all the way up.
   var survives = is_alive.list()
   for id in reverse 0..@people.size {
@@ -71,6 +76,12 @@ pub fn Family.lines_alive(self, is_alive: [Bool]) -> List<Bool> {
 pub spec fn is_carried_up(family: Family, is_alive: [Bool], survives: [Bool], id: Id) -> Bool {
   follows_own_fate(family, is_alive, survives, id)
     and if survives[id] and family.people[id].group is :children_of(head) { survives[head] }
+}
+
+pub spec fn has_reason(family: Family, is_alive: [Bool], survives: [Bool], id: Id) -> Bool {
+  not survives[id]
+    or is_alive[id]
+    or any child, person in family.people { person.group == :children_of(id) and survives[child] }
 }
 
 // A living person's line survives. Nobody is below a spouse, so theirs only does if they're alive.

@@ -1,0 +1,76 @@
+part of law
+
+// One pass from the end of the family finds the same surviving lines as the definition does.
+pub proof fn lines_are_right(case: Case, survives: [Bool]) {
+  require survives.size == case.is_alive.size == case.size()
+  require every id in 0..survives.size {
+    is_carried_up(case.family, case.is_alive, survives, id)
+      and has_reason(case.family, case.is_alive, survives, id)
+  }
+
+  claim every id in 0..survives.size { survives[id] == case.survives(id) }
+
+  prove every id in 0..survives.size { survives[id] == case.survives(id) } by {
+    line_is_right(case, survives, id)
+  }
+}
+
+proof fn line_is_right(case: Case, survives: [Bool], id: Int) {
+  require survives.size == case.is_alive.size == case.size() and 0 <= id < case.size()
+  require every at in 0..survives.size {
+    is_carried_up(case.family, case.is_alive, survives, at)
+      and has_reason(case.family, case.is_alive, survives, at)
+  }
+
+  decreases case.size() - id
+  claim survives[id] == case.survives(id)
+
+  prove every child in id + 1..case.size() { survives[child] == case.survives(child) } by {
+    line_is_right(case, survives, child)
+  }
+}
+
+pub proof fn below_is_a_group(case: Case, head: Id) {
+  claim case.heads_below(head) == case.heads(:children_of(head))
+}
+
+pub proof fn spouse_is_first_alive(case: Case) {
+  claim case.heads(:spouse) == range_list(0, case.size())
+    .filter(id => case.family.people[id].group == :spouse and case.lives(id))
+}
+
+// Only one level uses up a pot.
+pub proof fn level_is_unique(case: Case, heads: [Int], pot: Int, level: Int) {
+  require case.per_cent > 0 and pot > 0 and case.cost(heads, level) == pot
+  claim case.level(heads, pot) == level
+
+  prove level > 0
+  prove heads.size > 0
+  prove level <= pot + case.gift(heads[0])
+
+  falls_to(case, heads, pot, level, pot + case.gift(heads[0]))
+}
+
+proof fn falls_to(case: Case, heads: [Int], pot: Int, level: Int, limit: Int) {
+  require pot > 0 and case.cost(heads, level) == pot and 0 < level <= limit
+  decreases limit
+  claim case.level_within(heads, pot, limit) == level
+
+  if level < limit {
+    costs_more(case, heads, level, limit)
+    falls_to(case, heads, pot, level, limit - 1)
+  }
+}
+
+proof fn costs_more(case: Case, heads: [Int], low: Int, high: Int) {
+  require low < high
+  claim case.cost(heads, low) <= case.cost(heads, high)
+  claim case.cost(heads, low) == 0 or case.cost(heads, low) < case.cost(heads, high)
+
+  if heads.size > 0 { costs_more(case, heads[1..], low, high) }
+}
+
+pub proof fn nothing_descends(case: Case) {
+  claim case.is_even_among_kin(0)
+  claim every seat in 0..=case.size() { case.due_as_kin(0, seat) == 0 }
+}
