@@ -19,6 +19,10 @@ pub spec fn Case.size(self) -> Int { @family.people.size }
 
 pub spec fn Case.lives(self, id: Int) -> Bool { 0 <= id < @is_alive.size and @is_alive[id] }
 
+pub spec fn Case.is_in(self, id: Int, group: Group) -> Bool {
+  0 <= id < @size() and @family.people[id].group == group
+}
+
 pub spec fn Case.is_child(self, id: Int, head: Int) -> Bool {
   0 <= head < id < @size() and @family.people[id].group is :children_of(above) and above == head
 }
@@ -34,7 +38,7 @@ pub spec fn Case.survives(self, id: Int) -> Bool {
 
 // The members of a group whose branches survive. No other branch is counted anywhere.
 pub spec fn Case.heads(self, group: Group) -> List<Int> {
-  range_list(0, @size()).filter(id => @family.people[id].group == group and @survives(id))
+  range_list(0, @size()).filter(id => @is_in(id, group) and @survives(id))
 }
 
 pub spec fn Case.heads_below(self, head: Int) -> List<Int> {

@@ -114,6 +114,7 @@ fn living_spouse(family: Family, is_alive: [Bool]) -> Id? {
 fn Facts.lines(self, group: Group) -> List<Id> {
   claim result == @case().heads(group)
 
+  proof law.heads_are_members(@case(), group, @line_survives, @line_survives.size)
   @family.members(group).filter(id => @line_survives[id])
 }
 

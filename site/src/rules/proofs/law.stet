@@ -74,3 +74,15 @@ pub proof fn nothing_descends(case: Case) {
   claim case.is_even_among_kin(0)
   claim every seat in 0..=case.size() { case.due_as_kin(0, seat) == 0 }
 }
+
+pub proof fn heads_are_members(case: Case, group: Group, survives: [Bool], count: Int) {
+  require 0 <= count <= survives.size == case.size()
+  require every id, does in survives { does == case.survives(id) }
+  decreases count
+  claim range_list(0, count)
+      .filter(id => case.family.people[id].group == group)
+      .filter(id => survives[id])
+    == range_list(0, count).filter(id => case.is_in(id, group) and case.survives(id))
+
+  if count > 0 { heads_are_members(case, group, survives, count - 1) }
+}

@@ -1,0 +1,71 @@
+// What a family can count on, given that an estate is divided as law.stet says.
+import ./estate { Estate }
+import ./family { Group, Person }
+import ./grains { Grains }
+import ./law { Case, case_of, is_lawful }
+import ./proofs/pairing { Pair }
+
+part proofs/consequences
+
+// An estate, who is alive, and what each seat gets then, as the code calls for.
+pub spec data Divided { estate: Estate, is_alive: List<Bool>, per_cent: Int, amounts: List<Grains> }
+
+pub spec fn Divided.is_right(self) -> Bool {
+  @per_cent > 0
+    and @is_alive.size == @estate.family.people.size
+    and is_lawful(@amounts, @estate, @is_alive, @per_cent)
+}
+
+// Whether two amounts are the same money, though they may be counted in different grains.
+pub spec fn is_same_money(
+  one: Grains,
+  one_per_cent: Int,
+  other: Grains,
+  other_per_cent: Int,
+) -> Bool {
+  one.value() * other_per_cent == other.value() * one_per_cent
+}
+
+// Whether `large` is `small` with more relatives named, anywhere in the family. `seats` has the
+// seat in `large` for each of those in `small`.
+pub spec fn has_more_relatives(large: Estate, small: Estate, seats: [Int]) -> Bool {
+  (few, many) = (small.family.people, large.family.people)
+  large.value == small.value
+    and large.code == small.code
+    and seats.size == few.size + 1
+    and seats[few.size] == many.size
+    and (every later in 0..seats.size {
+      every earlier in 0..later { seats[earlier] < seats[later] }
+    })
+    and every id, person in few {
+      0 <= seats[id] < many.size and is_placed_alike(person, many[seats[id]], seats)
+    }
+}
+
+spec fn is_placed_alike(person: Person, twin: Person, seats: [Int]) -> Bool {
+  twin.gift == person.gift
+    and if person.group is :children_of(head) {
+      twin.group is :children_of(above) and head < seats.size and above == seats[head]
+    } else {
+      twin.group == person.group
+    }
+}
+
+// A branch with nobody alive in it leaves every other share as it would be had the branch never
+// been named, whatever its size, its place in the family or the gifts that it had.
+pub proof fn dead_branches_change_nothing(small: Divided, large: Divided, seats: [Int]) {
+  require small.is_right()
+    and large.is_right()
+    and has_more_relatives(large.estate, small.estate, seats)
+  require every id, is_alive in small.is_alive { large.is_alive[seats[id]] == is_alive }
+  require every id, is_alive in large.is_alive { seats.has(id) or not is_alive }
+  claim every seat, amount in small.amounts {
+    is_same_money(amount, small.per_cent, large.amounts[seats[seat]], large.per_cent)
+  }
+
+  prove every seat, amount in small.amounts {
+    is_same_money(amount, small.per_cent, large.amounts[seats[seat]], large.per_cent)
+  } by {
+    seat_is_unchanged(small, large, seats, seat)
+  }
+}

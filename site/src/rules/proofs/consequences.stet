@@ -1,0 +1,204 @@
+part of consequences
+
+// Both are compared in grains that are fine enough for either.
+proof fn seat_is_unchanged(small: Divided, large: Divided, seats: [Int], seat: Int) {
+  require small.is_right()
+    and large.is_right()
+    and has_more_relatives(large.estate, small.estate, seats)
+  require every id, is_alive in small.is_alive { large.is_alive[seats[id]] == is_alive }
+  require every id, is_alive in large.is_alive { seats.has(id) or not is_alive }
+  require 0 <= seat < small.amounts.size
+  claim is_same_money(
+    small.amounts[seat],
+    small.per_cent,
+    large.amounts[seats[seat]],
+    large.per_cent,
+  )
+
+  spec fine = case_of(large.estate, large.is_alive, large.per_cent * small.per_cent)
+  spec pair = Pair {
+    a: case_of(small.estate, small.is_alive, small.per_cent),
+    b: fine,
+    to: seats,
+    matters: small.is_alive.map(_ => true),
+    factor: large.per_cent,
+  }
+
+  prove is_padded(pair)
+  padding_changes_nothing(pair, small.estate.value * small.per_cent, seat)
+  finer_grains_change_nothing(
+    case_of(large.estate, large.is_alive, large.per_cent),
+    small.per_cent,
+    large.estate.value * large.per_cent,
+    seats[seat],
+  )
+}
+
+pub proof fn finer_grains_change_nothing(case: Case, factor: Int, whole: Int, seat: Int) {
+  spec fine = Case { ..case, per_cent: case.per_cent * factor }
+
+  require case.per_cent > 0
+    and factor > 0
+    and whole >= 0
+    and 0 <= seat <= case.size()
+    and case.is_even(whole)
+  require case.is_alive.size == case.size()
+
+  claim fine.due(factor * whole, seat) == factor * case.due(whole, seat)
+
+  spec pair = Pair {
+    a: case,
+    b: fine,
+    to: range_list(0, case.size() + 1),
+    matters: case.is_alive.map(_ => true),
+    factor,
+  }
+
+  prove every id in 0..case.size() { pair.to[id] == id and pair.to.has(id) }
+  prove is_padded(pair)
+  padding_changes_nothing(pair, whole, seat)
+}
+
+// Whether the second case is the first, with some dead people added.
+spec fn is_padded(pair: Pair) -> Bool {
+  (a, b) = (pair.a, pair.b)
+  pair.factor > 0
+    and a.per_cent > 0
+    and b.per_cent == pair.factor * a.per_cent
+    and a.rules == b.rules
+    and pair.is_in_order()
+    and (every id in 0..a.size() {
+      pair.is_reached(id)
+        and b.lives(pair.to[id]) == a.lives(id)
+        and is_placed_alike(a.family.people[id], b.family.people[pair.to[id]], pair.to)
+    })
+    and every id in 0..b.size() { pair.to.has(id) or not b.lives(id) }
+}
+
+proof fn padding_changes_nothing(pair: Pair, whole: Int, seat: Int) {
+  require is_padded(pair) and whole >= 0 and 0 <= seat <= pair.a.size() and pair.a.is_even(whole)
+  claim pair.b.due(pair.factor * whole, pair.to[seat]) == pair.factor * pair.a.due(whole, seat)
+
+  prove every id in 0..pair.a.size() { pair.is_alike_at(id) } by { children_are_twins(pair, id) }
+
+  groups_are_twins(pair, :spouse)
+  groups_are_twins(pair, :children)
+  groups_are_twins(pair, :parents)
+  groups_are_twins(pair, :siblings)
+  pairing.divide_alike(pair, whole, seat)
+}
+
+// Only someone who is in both has a branch that survives.
+proof fn added_lines_are_dead(pair: Pair, id: Int) {
+  require is_padded(pair) and 0 <= id < pair.b.size() and not pair.to.has(id)
+  decreases pair.b.size() - id
+  claim not pair.b.survives(id)
+
+  unfold pair.b.survives(id)
+  prove every child in id + 1..pair.b.size() {
+    not (pair.b.is_child(child, id) and pair.b.survives(child))
+  } by {
+    if pair.to.has(child) {
+      prove pair.to.find(child) is some(at)
+        and at < pair.a.size()
+        and not pair.b.is_child(pair.to[at], id)
+    } else {
+      added_lines_are_dead(pair, child)
+    }
+  }
+}
+
+proof fn lines_are_alike(pair: Pair, id: Int) {
+  spec a = pair.a
+  spec b = pair.b
+
+  require is_padded(pair) and 0 <= id < a.size()
+  decreases a.size() - id
+
+  claim b.survives(pair.to[id]) == a.survives(id)
+
+  unfold a.survives(id)
+  unfold b.survives(pair.to[id])
+  prove every child in id + 1..a.size() { b.survives(pair.to[child]) == a.survives(child) } by {
+    lines_are_alike(pair, child)
+  }
+
+  prove every child in 0..a.size() {
+    b.is_child(pair.to[child], pair.to[id]) == a.is_child(child, id)
+  }
+
+  prove every child in 0..b.size() { pair.to.has(child) or not b.survives(child) } by {
+    added_lines_are_dead(pair, child)
+  }
+}
+
+proof fn children_are_twins(pair: Pair, head: Int) {
+  spec a = pair.a
+  spec b = pair.b
+
+  require is_padded(pair) and 0 <= head < a.size()
+
+  claim pair.are_twins(a.heads_below(head), b.heads_below(pair.to[head]))
+
+  spec twin = pair.to[head]
+  prove every id in 0..a.size() { b.survives(pair.to[id]) == a.survives(id) } by {
+    lines_are_alike(pair, id)
+  }
+
+  prove every id in 0..a.size() {
+    b.is_child(pair.to[id], pair.to[head]) == a.is_child(id, head)
+  }
+
+  prove every id in 0..b.size() { pair.to.has(id) or not b.survives(id) } by {
+    added_lines_are_dead(pair, id)
+  }
+
+  filters_are_twins(
+    pair,
+    a.size(),
+    id => a.is_child(id, head) and a.survives(id),
+    id => b.is_child(id, twin) and b.survives(id),
+  )
+}
+
+proof fn groups_are_twins(pair: Pair, group: Group) {
+  spec a = pair.a
+  spec b = pair.b
+
+  require is_padded(pair) and group is not :children_of(_)
+
+  claim pair.are_twins(a.heads(group), b.heads(group))
+
+  prove every id in 0..a.size() { b.survives(pair.to[id]) == a.survives(id) } by {
+    lines_are_alike(pair, id)
+  }
+
+  prove every id in 0..b.size() { pair.to.has(id) or not b.survives(id) } by {
+    added_lines_are_dead(pair, id)
+  }
+
+  filters_are_twins(
+    pair,
+    a.size(),
+    id => a.is_in(id, group) and a.survives(id),
+    id => b.is_in(id, group) and b.survives(id),
+  )
+}
+
+proof fn filters_are_twins(pair: Pair, count: Int, here: fn(Int) -> Bool, there: fn(Int) -> Bool) {
+  require pair.is_in_order() and 0 <= count <= pair.a.size()
+  require every id in 0..pair.a.size() { pair.is_reached(id) and there(pair.to[id]) == here(id) }
+  require every id in 0..pair.b.size() { pair.to.has(id) or not there(id) }
+  decreases count
+  claim pair.are_twins(
+    range_list(0, count).filter(here),
+    range_list(0, pair.to[count]).filter(there),
+  )
+
+  spec from = if count == 0 { 0 } else { pair.to[count - 1] + 1 }
+  prove every id in from..pair.to[count] { not pair.to.has(id) }
+  filter_none(range_list(from, pair.to[count]), there)
+  range_list_join(0, from, pair.to[count])
+  prove range_list(0, pair.to[count]).filter(there) == range_list(0, from).filter(there)
+  if count > 0 { filters_are_twins(pair, count - 1, here, there) }
+}

@@ -1,0 +1,315 @@
+// Two cases that are alike wherever the money goes have the same division. One induction shows it,
+// whether they differ in their grains, in dead branches or in people whom no money could reach.
+import ../codes { everything }
+import ../family { Group }
+import ../law { Case }
+
+// `to` has the seat in `b` for each seat in `a`, and `matters` marks those of `a` whom money may
+// reach. The grains of `b` are `factor` times as fine.
+pub spec data Pair { a: Case, b: Case, to: List<Int>, matters: List<Bool>, factor: Int }
+
+pub spec fn Pair.seat(self, id: Int) -> Int {
+  if 0 <= id < @to.size { @to[id] } else { -1 }
+}
+
+pub spec fn Pair.is_reached(self, id: Int) -> Bool {
+  0 <= id < @a.size() and id < @matters.size and @matters[id]
+}
+
+pub spec fn Pair.are_twins(self, these: [Int], those: [Int]) -> Bool {
+  these.size == those.size and every at, id in these { @is_reached(id) and those[at] == @seat(id) }
+}
+
+pub spec fn Pair.is_alike_at(self, id: Int) -> Bool {
+  twin = @seat(id)
+  @b.lives(twin) == @a.lives(id)
+    and @b.gift(twin) == @factor * @a.gift(id)
+    and (@a.lives(id) or @are_twins(@a.heads_below(id), @b.heads_below(twin)))
+}
+
+pub spec fn Pair.is_in_order(self) -> Bool {
+  @to.size == @a.size() + 1
+    and @to[@a.size()] == @b.size()
+    and (every id in 0..@a.size() { 0 <= @to[id] < @b.size() })
+    and every later in 0..@to.size {
+      every earlier in 0..later { @to[earlier] < @to[later] }
+    }
+}
+
+pub spec fn Pair.is_alike(self) -> Bool {
+  @factor > 0
+    and @a.per_cent > 0
+    and @b.per_cent == @factor * @a.per_cent
+    and @a.rules == @b.rules
+    and @is_in_order()
+    and every id in 0..@a.size() {
+      if @is_reached(id) { @is_alike_at(id) }
+    }
+}
+
+// Whether it can make any difference who survives in one of the four top groups.
+pub spec fn is_consulted(case: Case, whole: Int, group: Group) -> Bool {
+  is_married = case.spouse() is not none
+  rules = case.rules
+  has_rest = not is_married or case.after_first_portion(whole) > 0
+  beats_siblings = is_married and rules.beside_siblings == everything
+  match group {
+    :spouse => true
+    :children => has_rest
+    :parents => has_rest
+      and not case.has(:children)
+      and not (beats_siblings and rules.beside_parents == everything)
+    :siblings => has_rest
+      and not case.has(:children)
+      and not (rules.next_of_kin == :parents_first and (beats_siblings or case.has(:parents)))
+    :children_of(_) => false
+  }
+}
+
+pub spec fn Pair.agrees_on(self, whole: Int, group: Group) -> Bool {
+  if is_consulted(@a, whole, group) { @are_twins(@a.heads(group), @b.heads(group)) }
+}
+
+pub proof fn divide_alike(pair: Pair, whole: Int, seat: Int) {
+  spec a = pair.a
+  spec b = pair.b
+
+  require pair.is_alike() and whole >= 0 and 0 <= seat <= a.size() and a.is_even(whole)
+  require pair.agrees_on(whole, :spouse) and pair.agrees_on(whole, :children)
+  require pair.agrees_on(whole, :parents) and pair.agrees_on(whole, :siblings)
+
+  claim b.is_even(pair.factor * whole)
+  claim b.due(pair.factor * whole, pair.seat(seat)) == pair.factor * a.due(whole, seat)
+
+  spouses_alike(pair, whole)
+  spec left = a.left_for_kin(whole)
+  prove (b.spouse() == some(pair.seat(seat))) == (a.spouse() == some(seat))
+  if left == 0 {
+    law.nothing_descends(a)
+    law.nothing_descends(b)
+  } else {
+    kin_alike(pair, whole, left, seat)
+  }
+}
+
+proof fn spouses_alike(pair: Pair, whole: Int) {
+  spec a = pair.a
+  spec b = pair.b
+
+  require pair.factor > 0
+    and a.per_cent > 0
+    and b.per_cent == pair.factor * a.per_cent
+    and a.rules == b.rules
+  require whole >= 0 and a.is_even_for_spouse(whole)
+  require pair.agrees_on(whole, :spouse) and pair.agrees_on(whole, :children)
+  require pair.agrees_on(whole, :parents) and pair.agrees_on(whole, :siblings)
+
+  claim b.is_even_for_spouse(pair.factor * whole)
+  claim b.left_for_kin(pair.factor * whole) == pair.factor * a.left_for_kin(whole)
+  claim a.left_for_kin(whole) >= 0
+
+  unfold a.left_for_kin(whole)
+  unfold b.left_for_kin(pair.factor * whole)
+  spec rest = a.after_first_portion(whole)
+  prove b.after_first_portion(pair.factor * whole) == pair.factor * rest
+  prove (a.spouse() is none) == (b.spouse() is none)
+  if a.spouse() is not none and rest > 0 {
+    prove a.spouse_part() == b.spouse_part() by {
+      unfold a.spouse_part()
+      unfold b.spouse_part()
+    }
+
+    part_scales(rest, a.spouse_part().0, a.spouse_part().1, pair.factor)
+  }
+}
+
+proof fn part_scales(amount: Int, top: Int, bottom: Int, factor: Int) {
+  require amount >= 0 and 0 < top <= bottom and factor > 0 and amount * top % bottom == 0
+  claim factor * amount * top % bottom == 0
+  claim factor * amount * top / bottom == factor * (amount * top / bottom)
+  claim amount * top / bottom <= amount
+
+  division_is_unique(factor * amount * top, bottom, factor * (amount * top / bottom), 0)
+}
+
+proof fn kin_alike(pair: Pair, whole: Int, pot: Int, seat: Int) {
+  spec a = pair.a
+  spec b = pair.b
+
+  require pair.is_alike()
+    and pot == a.left_for_kin(whole)
+    and pot > 0
+    and 0 <= seat <= a.size()
+    and a.is_even_among_kin(pot)
+  require pair.agrees_on(whole, :children)
+    and pair.agrees_on(whole, :parents)
+    and pair.agrees_on(whole, :siblings)
+
+  claim b.is_even_among_kin(pair.factor * pot)
+  claim b.due_as_kin(pair.factor * pot, pair.seat(seat)) == pair.factor * a.due_as_kin(pot, seat)
+
+  nearest_alike(pair, whole)
+  if a.is_halved() {
+    part_scales(pot, 1, 2, pair.factor)
+    descends_alike(pair, a.heads(:parents), b.heads(:parents), pot / 2, seat)
+    descends_alike(pair, a.heads(:siblings), b.heads(:siblings), pot / 2, seat)
+  } else if a.nearest().size > 0 {
+    descends_alike(pair, a.nearest(), b.nearest(), pot, seat)
+  }
+}
+
+proof fn nearest_alike(pair: Pair, whole: Int) {
+  spec a = pair.a
+  spec b = pair.b
+
+  require a.rules == b.rules and a.left_for_kin(whole) > 0 and a.per_cent > 0
+  require pair.agrees_on(whole, :children)
+    and pair.agrees_on(whole, :parents)
+    and pair.agrees_on(whole, :siblings)
+  require a.spouse() is none or a.after_first_portion(whole) >= 0
+
+  claim a.is_halved() == b.is_halved() and pair.are_twins(a.nearest(), b.nearest())
+  claim if a.is_halved() {
+    pair.are_twins(a.heads(:parents), b.heads(:parents))
+      and pair.are_twins(a.heads(:siblings), b.heads(:siblings))
+  }
+
+  unfold a.left_for_kin(whole)
+  prove a.spouse() is none
+    or (a.after_first_portion(whole) > 0 and a.spouse_part().0 != a.spouse_part().1)
+  unfold a.spouse_part()
+}
+
+proof fn descends_alike(pair: Pair, these: [Int], those: [Int], pot: Int, seat: Int) {
+  spec a = pair.a
+  spec b = pair.b
+  spec finer = pair.factor * pot
+
+  require pair.is_alike() and pair.are_twins(these, those) and 0 <= seat <= a.size()
+  require pot >= 0 and a.descends_evenly(these, pot)
+  decreases (a.size() - a.first_id(these), these.size + 1)
+
+  claim b.descends_evenly(those, finer)
+  claim b.descends(those, finer, pair.seat(seat)) == pair.factor * a.descends(these, pot, seat)
+
+  unfold a.descends_evenly(these, pot)
+  unfold b.descends_evenly(those, finer)
+  unfold a.descends(these, pot, seat)
+  unfold b.descends(those, finer, pair.seat(seat))
+  if pot > 0 {
+    prove these.size > 0 and finer > 0 and b.first_id(those) <= those[0] < b.size()
+    parts_alike(pair, these, those, pot)
+    through_alike(pair, these, those, pot, these.size, seat)
+    if a.rules.descent == :by_generation {
+      pools_alike(pair, these, those, pot, these.size)
+      prove these[..these.size] == these and those[..these.size] == those
+      descends_alike(
+        pair,
+        a.next_generation(these),
+        b.next_generation(those),
+        a.pool(these, pot),
+        seat,
+      )
+    }
+  }
+}
+
+spec fn Pair.has_like_parts(self, these: [Int], those: [Int], pot: Int) -> Bool {
+  @are_twins(these, those) and every at, id in these {
+    @b.part(those, @factor * pot, those[at]) == @factor * @a.part(these, pot, id)
+  }
+}
+
+proof fn parts_alike(pair: Pair, these: [Int], those: [Int], pot: Int) {
+  spec a = pair.a
+  spec b = pair.b
+  spec finer = pair.factor * pot
+
+  require pair.is_alike() and pair.are_twins(these, those)
+  require pot > 0 and a.cost(these, a.level(these, pot)) == pot
+
+  claim b.cost(those, b.level(those, finer)) == finer and pair.has_like_parts(these, those, pot)
+
+  spec level = a.level(these, pot)
+  prove every at, id in these { b.gift(those[at]) == pair.factor * a.gift(id) }
+  costs_alike(pair, these, those, level)
+  law.level_is_unique(b, those, finer, pair.factor * level)
+  prove every at, id in these {
+    b.part(those, finer, those[at]) == pair.factor * a.part(these, pot, id)
+  } by {
+    shortfall_scales(level, a.gift(id), pair.factor)
+  }
+}
+
+proof fn costs_alike(pair: Pair, these: [Int], those: [Int], level: Int) {
+  require pair.factor > 0 and these.size == those.size
+  require every at, id in these { pair.b.gift(those[at]) == pair.factor * pair.a.gift(id) }
+  claim pair.b.cost(those, pair.factor * level) == pair.factor * pair.a.cost(these, level)
+
+  if these.size > 0 {
+    shortfall_scales(level, pair.a.gift(these[0]), pair.factor)
+    costs_alike(pair, these[1..], those[1..], level)
+  }
+}
+
+proof fn shortfall_scales(level: Int, gift: Int, factor: Int) {
+  require factor > 0
+  claim max(factor * level - factor * gift, 0) == factor * max(level - gift, 0)
+}
+
+proof fn through_alike(pair: Pair, these: [Int], those: [Int], pot: Int, count: Int, seat: Int) {
+  spec a = pair.a
+  spec b = pair.b
+  spec finer = pair.factor * pot
+
+  require pair.is_alike() and pair.has_like_parts(these, those, pot) and 0 <= seat <= a.size()
+  require 0 <= count <= these.size and a.first_id(these) < a.size() and b.first_id(those) < b.size()
+  require a.rules.descent == :by_generation or every id in these {
+    a.lives(id) or a.descends_evenly(a.heads_below(id), a.part(these, pot, id))
+  }
+
+  decreases (a.size() - a.first_id(these), count)
+
+  claim b.through(those, finer, count, pair.seat(seat))
+    == pair.factor * a.through(these, pot, count, seat)
+  claim a.rules.descent == :by_generation or every at in 0..count {
+    b.lives(those[at])
+      or b.descends_evenly(b.heads_below(those[at]), b.part(those, finer, those[at]))
+  }
+
+  if count > 0 {
+    spec id = these[count - 1]
+    spec twin = those[count - 1]
+    through_alike(pair, these, those, pot, count - 1, seat)
+    prove pair.is_alike_at(id) and twin == pair.seat(id)
+    prove b.part(those, finer, twin) == pair.factor * a.part(these, pot, id)
+    prove (twin == pair.seat(seat)) == (id == seat)
+    if not a.lives(id) and a.rules.descent == :by_branch {
+      descends_alike(pair, a.heads_below(id), b.heads_below(twin), a.part(these, pot, id), seat)
+    }
+  }
+}
+
+proof fn pools_alike(pair: Pair, these: [Int], those: [Int], pot: Int, count: Int) {
+  spec a = pair.a
+  spec b = pair.b
+
+  require pair.is_alike() and pair.has_like_parts(these, those, pot) and 0 <= count <= these.size
+  decreases count
+
+  spec pooled = these[..count].sum(id => if a.lives(id) { 0 } else { a.part(these, pot, id) })
+  claim pooled >= 0
+    and those[..count].sum(id => if b.lives(id) { 0 } else { b.part(those, pair.factor * pot, id) })
+      == pair.factor * pooled
+  claim pair.are_twins(a.next_generation(these[..count]), b.next_generation(those[..count]))
+
+  if count > 0 {
+    spec id = these[count - 1]
+    spec twin = those[count - 1]
+    pools_alike(pair, these, those, pot, count - 1)
+    prove pair.is_alike_at(id) and twin == pair.seat(id)
+    prove b.part(those, pair.factor * pot, twin) == pair.factor * a.part(these, pot, id)
+    prove these[..count] == these[..count - 1] + [id]
+      and those[..count] == those[..count - 1] + [twin]
+  }
+}
