@@ -69,3 +69,29 @@ pub proof fn dead_branches_change_nothing(small: Divided, large: Divided, seats:
     seat_is_unchanged(small, large, seats, seat)
   }
 }
+
+// A living child who has had no gift always inherits, unless a spouse's first portion is the whole
+// estate. They have at least an equal part of all that the spouse leaves.
+pub proof fn living_child_inherits(divided: Divided, id: Int) {
+  spec estate = divided.estate
+  spec people = estate.family.people
+  spec case = case_of(estate, divided.is_alive, divided.per_cent)
+
+  require divided.is_right() and 0 <= id < people.size and divided.is_alive[id]
+  require people[id].group == :children and (people[id].gift else 0) == 0
+  require estate.value > estate.code.rules().first_portion
+    or every at, person in people { person.group != :spouse or not divided.is_alive[at] }
+
+  claim divided.amounts[id].value() > 0
+  claim divided.amounts[id].value() * case.heads(:children).size
+    >= case.left_for_kin(estate.value * divided.per_cent)
+
+  spec whole = estate.value * divided.per_cent
+  law.living_head_is_counted(case, id, :children)
+  law.spouse_is_first_alive(case)
+  prove estate.code.rules().beside_descendants.top < estate.code.rules().beside_descendants.bottom
+  unfold case.spouse_part()
+  prove case.spouse() is none or case.after_first_portion(whole) > 0
+  law.something_is_left(case, whole)
+  law.head_has_an_equal_part(case, case.heads(:children), case.left_for_kin(whole), id)
+}

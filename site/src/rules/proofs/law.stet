@@ -86,3 +86,64 @@ pub proof fn heads_are_members(case: Case, group: Group, survives: [Bool], count
 
   if count > 0 { heads_are_members(case, group, survives, count - 1) }
 }
+
+pub proof fn living_head_is_counted(case: Case, id: Int, group: Group) {
+  require case.is_in(id, group) and case.lives(id)
+  claim case.heads(group).has(id) and case.has(group)
+
+  unfold case.survives(id)
+  prove range_list(0, case.size())[id] == id
+}
+
+pub proof fn something_is_left(case: Case, whole: Int) {
+  spec part = case.spouse_part()
+
+  require whole > 0 and case.rules.first_portion * case.per_cent >= 0
+  require case.spouse() is none or (case.after_first_portion(whole) > 0 and part.0 < part.1)
+
+  claim 0 < case.left_for_kin(whole) <= whole
+
+  unfold case.left_for_kin(whole)
+}
+
+pub proof fn head_has_an_equal_part(case: Case, heads: [Int], pot: Int, id: Int) {
+  require case.per_cent > 0 and pot > 0 and case.descends_evenly(heads, pot)
+  require heads.has(id) and case.lives(id) and case.gift(id) == 0
+  claim case.descends(heads, pot, id) > 0 and case.descends(heads, pot, id) * heads.size >= pot
+
+  spec level = case.level(heads, pot)
+  unfold case.descends_evenly(heads, pot)
+  unfold case.descends(heads, pot, id)
+  sum_bounds(heads, head => max(level - case.gift(head), 0), 0, max(level, 0))
+  prove level > 0 and level * heads.size >= pot
+  prove heads[..heads.size] == heads
+  keeps_their_part(case, heads, pot, heads.size, id)
+  nobody_pays(case, case.next_generation(heads), case.pool(heads, pot), id)
+  prove case.descends(heads, pot, id) >= level
+}
+
+pub proof fn nobody_pays(case: Case, heads: [Int], pot: Int, seat: Int) {
+  decreases (case.size() - case.first_id(heads), heads.size + 1)
+  claim case.descends(heads, pot, seat) >= 0
+
+  unfold case.descends(heads, pot, seat)
+  if case.first_id(heads) < case.size() {
+    keeps_their_part(case, heads, pot, heads.size, seat)
+    nobody_pays(case, case.next_generation(heads), case.pool(heads, pot), seat)
+  }
+}
+
+proof fn keeps_their_part(case: Case, heads: [Int], pot: Int, count: Int, seat: Int) {
+  require 0 <= count <= heads.size and case.first_id(heads) < case.size()
+  decreases (case.size() - case.first_id(heads), count)
+  claim case.through(heads, pot, count, seat) >= 0
+  claim if case.lives(seat) and heads[..count].has(seat) {
+    case.through(heads, pot, count, seat) >= case.part(heads, pot, seat)
+  }
+
+  if count > 0 {
+    spec id = heads[count - 1]
+    keeps_their_part(case, heads, pot, count - 1, seat)
+    nobody_pays(case, case.heads_below(id), case.part(heads, pot, id), seat)
+  }
+}
