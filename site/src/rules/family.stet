@@ -43,6 +43,7 @@ pub fn Family.members(self, group: Group) -> List<Id> {
   }
 
   claim result == range_list(0, @people.size).filter(id => @people[id].group == group)
+  claim result.all_distinct(id => id)
 
   var found = List<Id>()
   for id, person in @people {
@@ -91,6 +92,10 @@ spec fn follows_own_fate(family: Family, is_alive: [Bool], survives: [Bool], id:
 
 // The members of the group who are alive, or have someone alive below them.
 pub fn Family.surviving_lines(self, group: Group, is_alive: [Bool]) -> List<Id> {
+  spec lines = @lines_alive(is_alive)
+  claim result
+    == range_list(0, @people.size).filter(id => @people[id].group == group).filter(id => lines[id])
+
   survives = @lines_alive(is_alive)
   @members(group).filter(id => survives[id])
 }

@@ -1,6 +1,6 @@
 // What the codes call for, written for proofs to use and never run. It shares only the codes' own
 // figures with succession.stet, which is proved to give these amounts.
-import ./codes { Rules }
+import ./codes { Rules, everything }
 import ./estate { Estate }
 import ./family { Family, Group, Id, has_reason, is_carried_up }
 import ./grains { Grains }
@@ -237,6 +237,24 @@ pub spec fn Case.is_even_for_spouse(self, whole: Int) -> Bool {
 // Whether no step of `due` has to round.
 pub spec fn Case.is_even(self, whole: Int) -> Bool {
   @is_even_for_spouse(whole) and @is_even_among_kin(@left_for_kin(whole))
+}
+
+// Whether it can make any difference who survives in one of the four top groups.
+pub spec fn Case.consults(self, whole: Int, group: Group) -> Bool {
+  is_married = @spouse() is not none
+  has_rest = not is_married or @after_first_portion(whole) > 0
+  beats_siblings = is_married and @rules.beside_siblings == everything
+  match group {
+    :spouse => true
+    :children => has_rest
+    :parents => has_rest
+      and not @has(:children)
+      and not (beats_siblings and @rules.beside_parents == everything)
+    :siblings => has_rest
+      and not @has(:children)
+      and not (@rules.next_of_kin == :parents_first and (beats_siblings or @has(:parents)))
+    :children_of(_) => false
+  }
 }
 
 // Whether these are the amounts that the code calls for, exactly.

@@ -1,6 +1,5 @@
 // Two cases that are alike wherever the money goes have the same division. One induction shows it,
 // whether they differ in their grains, in dead branches or in people whom no money could reach.
-import ../codes { everything }
 import ../family { Group }
 import ../law { Case }
 
@@ -47,27 +46,8 @@ pub spec fn Pair.is_alike(self) -> Bool {
     }
 }
 
-// Whether it can make any difference who survives in one of the four top groups.
-pub spec fn is_consulted(case: Case, whole: Int, group: Group) -> Bool {
-  is_married = case.spouse() is not none
-  rules = case.rules
-  has_rest = not is_married or case.after_first_portion(whole) > 0
-  beats_siblings = is_married and rules.beside_siblings == everything
-  match group {
-    :spouse => true
-    :children => has_rest
-    :parents => has_rest
-      and not case.has(:children)
-      and not (beats_siblings and rules.beside_parents == everything)
-    :siblings => has_rest
-      and not case.has(:children)
-      and not (rules.next_of_kin == :parents_first and (beats_siblings or case.has(:parents)))
-    :children_of(_) => false
-  }
-}
-
 pub spec fn Pair.agrees_on(self, whole: Int, group: Group) -> Bool {
-  if is_consulted(@a, whole, group) { @are_twins(@a.heads(group), @b.heads(group)) }
+  if @a.consults(whole, group) { @are_twins(@a.heads(group), @b.heads(group)) }
 }
 
 pub proof fn divide_alike(pair: Pair, whole: Int, seat: Int) {
