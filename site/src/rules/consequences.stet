@@ -1,7 +1,9 @@
 // What a family can count on, given that an estate is divided as law.stet says.
+import ./codes { Code }
 import ./estate { Estate }
 import ./family { Group, Person }
 import ./grains { Grains }
+import ./interview { as_known, is_in_play }
 import ./law { Case, case_of, is_lawful }
 import ./proofs/pairing { Pair }
 
@@ -94,4 +96,33 @@ pub proof fn living_child_inherits(divided: Divided, id: Int) {
   prove case.spouse() is none or case.after_first_portion(whole) > 0
   law.something_is_left(case, whole)
   law.head_has_an_equal_part(case, case.heads(:children), case.left_for_kin(whole), id)
+}
+
+// The interview only asks about a spouse, children, parents or siblings when one could inherit. If
+// the answer names one who is living, and no unknown person turns up, they get something.
+pub proof fn asks_only_about_heirs(estate: Estate, group: Group, name: Text, answered: Divided) {
+  spec people = estate.family.people
+
+  require interview.next_question(estate) == :who(group) and group is not :children_of(_)
+  require group != :spouse or every person in people { person.group != :spouse }
+  require answered.is_right()
+    and answered.estate.value == estate.value
+    and answered.estate.code == estate.code
+  require answered.estate.family.people == people + [Person { name, fate: :living, group }]
+  require answered.is_alive == as_known(answered.estate).is_alive
+
+  claim answered.amounts[people.size].value() > 0
+
+  spec case = case_of(answered.estate, answered.is_alive, answered.per_cent)
+  spec whole = estate.value * answered.per_cent
+  other_groups_are_unchanged(as_known(estate), case, group, :spouse)
+  other_groups_are_unchanged(as_known(estate), case, group, :children)
+  other_groups_are_unchanged(as_known(estate), case, group, :parents)
+  rest_scales(as_known(estate), case, estate.value)
+  prove case.consults(whole, group)
+  if group == :spouse {
+    spouse_inherits(case, whole, people.size)
+  } else {
+    consulted_kin_inherit(case, estate.code, whole, people.size, group)
+  }
 }

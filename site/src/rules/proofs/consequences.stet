@@ -202,3 +202,89 @@ proof fn filters_are_twins(pair: Pair, count: Int, here: fn(Int) -> Bool, there:
   prove range_list(0, pair.to[count]).filter(there) == range_list(0, from).filter(there)
   if count > 0 { filters_are_twins(pair, count - 1, here, there) }
 }
+
+// Whether `after` has one more person than `before`, who is in one of the four top groups.
+spec fn has_newcomer(before: Case, after: Case, group: Group) -> Bool {
+  group is not :children_of(_)
+    and after.size() == before.size() + 1
+    and after.is_in(before.size(), group)
+    and every id, person in before.family.people {
+      after.family.people[id].group == person.group and after.lives(id) == before.lives(id)
+    }
+}
+
+proof fn other_groups_are_unchanged(before: Case, after: Case, group: Group, other: Group) {
+  require has_newcomer(before, after, group)
+  claim other == group or after.heads(other) == before.heads(other)
+
+  prove every id in 0..before.size() { after.survives(id) == before.survives(id) } by {
+    line_is_unchanged(before, after, group, id)
+  }
+
+  filter_same(
+    range_list(0, before.size()),
+    id => before.is_in(id, other) and before.survives(id),
+    id => after.is_in(id, other) and after.survives(id),
+  )
+  prove range_list(0, after.size()) == range_list(0, before.size()) + [before.size()]
+}
+
+proof fn line_is_unchanged(before: Case, after: Case, group: Group, id: Int) {
+  require has_newcomer(before, after, group) and 0 <= id < before.size()
+  decreases before.size() - id
+  claim after.survives(id) == before.survives(id)
+
+  unfold before.survives(id)
+  unfold after.survives(id)
+  prove every child in id + 1..before.size() {
+    after.survives(child) == before.survives(child)
+  } by {
+    line_is_unchanged(before, after, group, child)
+  }
+}
+
+proof fn rest_scales(in_cents: Case, case: Case, value: Int) {
+  require in_cents.per_cent == 1 and case.per_cent > 0 and case.rules == in_cents.rules
+  claim (case.after_first_portion(value * case.per_cent) > 0)
+    == (in_cents.after_first_portion(value) > 0)
+}
+
+proof fn spouse_inherits(case: Case, whole: Int, id: Int) {
+  require case.per_cent > 0 and whole > 0 and case.is_even(whole)
+  require case.is_in(id, :spouse)
+    and case.lives(id)
+    and every other in 0..case.size() { other == id or not case.is_in(other, :spouse) }
+  claim case.due(whole, id) > 0
+
+  spec left = case.left_for_kin(whole)
+  law.living_head_is_counted(case, id, :spouse)
+  prove case.spouse() == some(id)
+  prove 0 <= left < whole by { unfold case.left_for_kin(whole) }
+  law.nobody_pays(case, case.nearest(), left, id)
+  law.nobody_pays(case, case.heads(:parents), left / 2, id)
+  law.nobody_pays(case, case.heads(:siblings), left / 2, id)
+}
+
+proof fn consulted_kin_inherit(case: Case, code: Code, whole: Int, id: Int, group: Group) {
+  require case.per_cent > 0 and whole > 0 and case.is_even(whole) and case.rules == code.rules()
+  require group != :spouse and case.consults(whole, group)
+  require case.is_in(id, group) and case.lives(id) and case.gift(id) == 0
+  claim case.due(whole, id) > 0
+
+  spec left = case.left_for_kin(whole)
+  law.living_head_is_counted(case, id, group)
+  prove case.spouse() is none or case.spouse_part().0 < case.spouse_part().1 by {
+    unfold case.spouse_part()
+    cases code
+  }
+
+  law.something_is_left(case, whole)
+  if case.is_halved() {
+    law.head_has_an_equal_part(case, case.heads(group), left / 2, id)
+    law.nobody_pays(case, case.heads(:parents), left / 2, id)
+    law.nobody_pays(case, case.heads(:siblings), left / 2, id)
+  } else {
+    prove case.nearest() == case.heads(group)
+    law.head_has_an_equal_part(case, case.heads(group), left, id)
+  }
+}
