@@ -118,7 +118,7 @@ pub proof fn asks_only_about_heirs(estate: Estate, group: Group, name: Text, ans
   other_groups_are_unchanged(as_known(estate), case, group, :spouse)
   other_groups_are_unchanged(as_known(estate), case, group, :children)
   other_groups_are_unchanged(as_known(estate), case, group, :parents)
-  rest_scales(as_known(estate), case, estate.value)
+  law.rest_scales(as_known(estate), case, estate.value)
   prove case.consults(whole, group)
   if group == :spouse {
     spouse_inherits(case, whole, people.size)

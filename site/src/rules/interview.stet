@@ -19,8 +19,8 @@ pub spec fn at_best(estate: Estate) -> Case {
 }
 
 // Whether someone in this group could inherit. Nobody can who is below a living person, or whom the
-// code puts after someone who is known to be living. consequences.stet proves that this leaves out
-// nobody who matters.
+// code puts after someone who is known to be living. Report's claims show that this leaves
+// out nobody who matters.
 pub spec fn is_in_play(estate: Estate, group: Group) -> Bool {
   decreases depth_bound(group)
 

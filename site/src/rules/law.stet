@@ -259,6 +259,8 @@ pub spec fn Case.consults(self, whole: Int, group: Group) -> Bool {
 
 // Whether these are the amounts that the code calls for, exactly.
 pub spec fn is_lawful(amounts: [Grains], estate: Estate, is_alive: [Bool], per_cent: Int) -> Bool {
+  opaque
+
   case = case_of(estate, is_alive, per_cent)
   whole = estate.value * per_cent
   case.is_even(whole)

@@ -4,6 +4,7 @@ import ./division { Division }
 import ./estate { Estate }
 import ./family { Person }
 import ./grains { Grains, TooCoarse, total }
+import ./law
 import ./rounding { is_rounding_of }
 import ./succession { pays_only_the_living }
 
@@ -24,15 +25,22 @@ pub spec fn is_all_known(people: [Person]) -> Bool { people.all(person => person
 
 // Whether this is what the code gives a possible set of survivors, in cents that add up.
 pub spec fn is_sound(outcome: Outcome, estate: Estate, per_cent: Grains) -> Bool {
-  amounts = outcome.division.amounts
   per_cent.value() > 0
     and could_be(outcome.is_alive, estate.family.people)
     and (succession.divide(estate, outcome.is_alive, per_cent) returns division
       and division == outcome.division)
-    and pays_only_the_living(amounts, outcome.is_alive)
-    and total(amounts) == estate.value * per_cent.value()
+    and law.is_lawful(outcome.division.amounts, estate, outcome.is_alive, per_cent.value())
+    and is_paid_in_full(outcome, estate.value, per_cent)
+}
+
+// Whether the whole estate goes to the living or the state, both exactly and in fairly rounded
+// cents.
+pub spec fn is_paid_in_full(outcome: Outcome, value: Int, per_cent: Grains) -> Bool {
+  amounts = outcome.division.amounts
+  pays_only_the_living(amounts, outcome.is_alive)
+    and total(amounts) == value * per_cent.value()
     and outcome.cents.size == amounts.size
-    and outcome.cents.sum() == estate.value
+    and outcome.cents.sum() == value
     and (every at, amount in amounts { is_rounding_of(outcome.cents[at], amount, per_cent) })
     and rounding.is_fair(outcome.cents, amounts, per_cent)
 }

@@ -1,10 +1,16 @@
 // Where an estate stands, and the figures to show once it's settled.
 import ./estate { Estate }
-import ./family { Id }
+import ./family { Group, Id }
 import ./fraction { Fraction }
 import ./grains { Grains }
-import ./interview
-import ./settlement { Settlement, Share }
+import ./interview { as_known, is_as_asked, is_in_play }
+import ./law { Case, case_of, is_lawful }
+import ./outcomes { Outcome, could_be, covers, is_sound }
+import ./proofs/pairing { Pair }
+import ./rounding { is_rounding_of }
+import ./settlement { Settlement, Share, is_least, is_nothing }
+
+part proofs/report
 
 // Each unknown survival doubles the number of outcomes to work out.
 pub const most_unknown = 10
@@ -14,17 +20,112 @@ pub type Standing = unfinished | too_many_unknown(count: Int) | settled(Report)
 // A seat is a person's id, or the one after the last for the state.
 pub type Seat = Size
 
-// `unknown` has those in play whose survival is unknown, in the order that the outcomes go by.
-pub data Report { estate: Estate, settlement: Settlement, unknown: List<Id> }
+// `unknown` has those in play whose survival is unknown, in the order that the outcomes go by. The
+// claims are all about the family as it was entered, including those who are no longer in play.
+pub type Report {
+  pub readonly estate: Estate,
+  pub readonly settlement: Settlement,
+  pub readonly unknown: List<Id>,
+}
+  claim @unknown == untraced(@estate)
+  claim @settlement.shares.size == @estate.family.people.size + 1
+    and @settlement.per_cent.value() > 0
+
+  // What's paid and what's held make up the estate, both exactly and in cents.
+  claim @settlement.shares.sum(share => share.cents) + @settlement.held.cents == @estate.value
+  claim @settlement.shares.sum(share => share.exact.value()) + @settlement.held.exact.value()
+    == @estate.value * @settlement.per_cent.value()
+  claim @settlement.held.cents >= 0 and @settlement.held.exact.value() >= 0
+  claim every share in @settlement.shares {
+    share.cents >= 0 and is_rounding_of(share.cents, share.exact, @settlement.per_cent)
+  }
+
+  // Nothing goes to anyone who isn't known to be living.
+  claim every id, person in @estate.family.people {
+    person.fate == :living or is_nothing(@settlement.shares[id])
+  }
+
+  // The outcomes are what the code calls for, in all the ways that things could turn out and in no
+  // others. Each share is the least of them, and nothing is held unless it's waiting for someone.
+  claim weighs_every_way(@settlement, @estate)
+  claim every outcome in @settlement.outcomes {
+    is_possible(outcome, @estate, @settlement.per_cent)
+  }
+  claim every at, share in @settlement.shares { is_least(share, at, @settlement.outcomes) }
+  claim if @unknown.is_empty() { is_nothing(@settlement.held) }
+
+pub spec fn untraced(estate: Estate) -> List<Int> {
+  people = estate.family.people
+  range_list(0, people.size)
+    .filter(id => people[id].fate == :unknown and is_in_play(estate, people[id].group))
+}
+
+pub spec fn weighs_every_way(settlement: Settlement, estate: Estate) -> Bool {
+  opaque
+
+  every is_alive: List<Bool> {
+    if could_be(is_alive, estate.family.people) {
+      any outcome in settlement.outcomes {
+        stands_for(outcome, is_alive, estate, settlement.per_cent)
+      }
+    }
+  }
+}
+
+// Whether this is the outcome to go by, if these are the people who prove to be alive.
+pub spec fn stands_for(
+  outcome: Outcome,
+  is_alive: [Bool],
+  estate: Estate,
+  per_cent: Grains,
+) -> Bool {
+  is_lawful(outcome.division.amounts, estate, is_alive, per_cent.value())
+    and outcome.is_alive == in_play_only(is_alive, estate)
+}
+
+pub spec fn in_play_only(is_alive: [Bool], estate: Estate) -> List<Bool> {
+  people = estate.family.people
+  range_list(0, people.size)
+    .map(id => is_in_play(estate, people[id].group) and is_alive.get(id) == true)
+}
+
+// An outcome has everyone who isn't in play as dead. This brings back those who are living.
+pub spec fn survivors(outcome: Outcome, estate: Estate) -> List<Bool> {
+  people = estate.family.people
+  range_list(0, people.size)
+    .map(id => people[id].fate == :living or outcome.is_alive.get(id) == true)
+}
+
+pub spec fn is_possible(outcome: Outcome, estate: Estate, per_cent: Grains) -> Bool {
+  opaque
+
+  is_alive = survivors(outcome, estate)
+  could_be(is_alive, estate.family.people)
+    and stands_for(outcome, is_alive, estate, per_cent)
+    and outcomes.is_paid_in_full(outcome, estate.value, per_cent)
+}
 
 pub fn standing(estate: Estate) -> Standing {
+  // There's a report on this estate as soon as the interview is over, if ten or fewer are unknown.
+  spec is_over = interview.next_question(estate) is none
+  claim match result {
+    :unfinished => not is_over
+    :too_many_unknown(count) => is_over and count == untraced(estate).size > 10
+    :settled(report) => is_over and untraced(estate).size <= 10 and report.estate == estate
+  }
+
   if interview.next_question(estate) is not none { return :unfinished }
 
   people = estate.family.people
-  unknown = interview.people_in_play(estate).filter(id => people[id].fate == :unknown).sorted()
+  in_play = interview.people_in_play(estate)
+  unknown = in_play.filter(id => people[id].fate == :unknown).sorted()
+  proof are_the_untraced(estate, in_play, unknown)
   if unknown.size > most_unknown { return :too_many_unknown(unknown.size) }
 
-  :settled(Report { estate, settlement: settlement.settle(interview.as_asked(estate)), unknown })
+  asked = interview.as_asked(estate)
+  found = settlement.settle(asked)
+  proof holds_as_entered(estate, asked, found)
+  :settled(Report { estate, settlement: found, unknown })
 }
 
 pub fn Standing.report(self) -> read Report? {

@@ -243,12 +243,6 @@ proof fn line_is_unchanged(before: Case, after: Case, group: Group, id: Int) {
   }
 }
 
-proof fn rest_scales(in_cents: Case, case: Case, value: Int) {
-  require in_cents.per_cent == 1 and case.per_cent > 0 and case.rules == in_cents.rules
-  claim (case.after_first_portion(value * case.per_cent) > 0)
-    == (in_cents.after_first_portion(value) > 0)
-}
-
 proof fn spouse_inherits(case: Case, whole: Int, id: Int) {
   require case.per_cent > 0 and whole > 0 and case.is_even(whole)
   require case.is_in(id, :spouse)

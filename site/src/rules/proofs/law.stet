@@ -147,3 +147,9 @@ proof fn keeps_their_part(case: Case, heads: [Int], pot: Int, count: Int, seat: 
     nobody_pays(case, case.heads_below(id), case.part(heads, pot, id), seat)
   }
 }
+
+pub proof fn rest_scales(in_cents: Case, case: Case, value: Int) {
+  require in_cents.per_cent == 1 and case.per_cent > 0 and case.rules == in_cents.rules
+  claim (case.after_first_portion(value * case.per_cent) > 0)
+    == (in_cents.after_first_portion(value) > 0)
+}

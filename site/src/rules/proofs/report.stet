@@ -1,0 +1,222 @@
+part of report
+
+proof fn are_the_untraced(estate: Estate, in_play: [Id], unknown: [Id]) {
+  spec people = estate.family.people
+
+  require in_play.all_distinct(id => id) and every id in in_play { id < people.size }
+  require every id, person in people { in_play.has(id) == is_in_play(estate, person.group) }
+  require is_permutation(unknown, in_play.filter(id => people[id].fate == :unknown))
+  require every later in 0..unknown.size {
+    every earlier in 0..later { unknown[earlier] <= unknown[later] }
+  }
+
+  claim unknown == untraced(estate)
+
+  spec ids = untraced(estate)
+  prove unknown.all_distinct(id => id)
+  prove ids.strictly_sorted((a, b) => a < b)
+  prove every id in ids { unknown.has(id) }
+  prove every id in unknown { ids.has(id) } by {
+    prove in_play.has(id) and people[id].fate == :unknown
+    prove range_list(0, people.size)[id] == id
+  }
+
+  same_members_sorted(ids, unknown, (a, b) => a < b)
+}
+
+// What was settled for the family as it was asked about is right for the family as it was entered.
+proof fn holds_as_entered(entered: Estate, asked: Estate, found: Settlement) {
+  require is_as_asked(asked, entered) and covers(found.outcomes, asked.family.people)
+  require every outcome in found.outcomes { is_sound(outcome, asked, found.per_cent) }
+  claim weighs_every_way(found, entered)
+  claim every outcome in found.outcomes { is_possible(outcome, entered, found.per_cent) }
+  claim if untraced(entered).size == 0 { outcomes.is_all_known(asked.family.people) }
+
+  prove every outcome in found.outcomes { is_possible(outcome, entered, found.per_cent) } by {
+    unfold is_possible(outcome, entered, found.per_cent)
+    spec is_alive = survivors(outcome, entered)
+    prove could_be(is_alive, entered.family.people)
+    prove outcome.is_alive == in_play_only(is_alive, entered)
+    unasked_change_nothing(
+      entered,
+      asked,
+      is_alive,
+      outcome.division.amounts,
+      found.per_cent.value(),
+    )
+  }
+
+  unfold weighs_every_way(found, entered)
+  prove every is_alive: List<Bool> {
+    if could_be(is_alive, entered.family.people) {
+      any outcome in found.outcomes { stands_for(outcome, is_alive, entered, found.per_cent) }
+    }
+  } by {
+    spec supposed = in_play_only(is_alive, entered)
+    prove could_be(supposed, asked.family.people)
+    prove any outcome in found.outcomes { outcome.is_alive == supposed }
+    if found.outcomes.first_where(outcome => outcome.is_alive == supposed) is some(outcome) {
+      unasked_change_nothing(
+        entered,
+        asked,
+        is_alive,
+        outcome.division.amounts,
+        found.per_cent.value(),
+      )
+      prove stands_for(outcome, is_alive, entered, found.per_cent)
+    }
+  }
+}
+
+// It makes no difference whether those who aren't in play are alive.
+proof fn unasked_change_nothing(
+  entered: Estate,
+  asked: Estate,
+  is_alive: [Bool],
+  amounts: [Grains],
+  per_cent: Int,
+) {
+  require is_as_asked(asked, entered) and could_be(is_alive, entered.family.people) and per_cent > 0
+  require is_lawful(amounts, asked, in_play_only(is_alive, entered), per_cent)
+  claim is_lawful(amounts, entered, is_alive, per_cent)
+
+  spec people = entered.family.people
+  spec whole = entered.value * per_cent
+  spec pair = Pair {
+    a: case_of(asked, in_play_only(is_alive, entered), per_cent),
+    b: case_of(entered, is_alive, per_cent),
+    to: range_list(0, people.size + 1),
+    matters: people.map(person => is_in_play(entered, person.group)),
+    factor: 1,
+  }
+
+  prove is_masked(pair, entered)
+  prove every id in 0..people.size {
+    if pair.is_reached(id) { pair.is_alike_at(id) }
+  } by {
+    person_is_alike(pair, entered, id)
+  }
+
+  prove pair.is_alike()
+  top_groups_agree(pair, entered)
+  unfold is_lawful(amounts, asked, in_play_only(is_alive, entered), per_cent)
+  unfold is_lawful(amounts, entered, is_alive, per_cent)
+  pairing.divide_alike(pair, whole, 0)
+  prove every seat in 0..amounts.size { pair.b.due(whole, seat) == pair.a.due(whole, seat) } by {
+    pairing.divide_alike(pair, whole, seat)
+  }
+}
+
+// Whether `b` is one way that the estate could turn out, and `a` is the same but with everyone dead
+// who isn't in play.
+spec fn is_masked(pair: Pair, entered: Estate) -> Bool {
+  (a, b, people) = (pair.a, pair.b, entered.family.people)
+  pair.factor == 1
+    and a.per_cent == b.per_cent > 0
+    and a.rules == b.rules
+    and b.rules == entered.code.rules()
+    and b.family == entered.family
+    and a.size() == people.size
+    and every id, person in people {
+      pair.seat(id) == id
+        and pair.is_reached(id) == is_in_play(entered, person.group)
+        and a.family.people[id].group == person.group
+        and a.family.people[id].gift == person.gift
+        and a.lives(id) == (pair.is_reached(id) and b.lives(id))
+        and (person.fate != :living or b.lives(id))
+    }
+}
+
+// The highest living person in a branch that's in play is in play too.
+proof fn line_is_alike(pair: Pair, entered: Estate, id: Int) {
+  require is_masked(pair, entered) and pair.is_reached(id)
+  decreases pair.a.size() - id
+  claim pair.a.survives(id) == pair.b.survives(id)
+  claim if as_known(entered).survives(id) { pair.a.survives(id) }
+
+  unfold pair.a.survives(id)
+  unfold pair.b.survives(id)
+  unfold as_known(entered).survives(id)
+  if not pair.b.lives(id) {
+    prove every child in id + 1..pair.a.size() {
+      if pair.b.is_child(child, id) {
+        pair.a.survives(child) == pair.b.survives(child)
+          and (pair.a.survives(child) or not as_known(entered).survives(child))
+      }
+    } by {
+      line_is_alike(pair, entered, child)
+    }
+  }
+}
+
+proof fn person_is_alike(pair: Pair, entered: Estate, id: Int) {
+  spec a = pair.a
+  spec b = pair.b
+
+  require is_masked(pair, entered) and pair.is_reached(id)
+
+  claim pair.is_alike_at(id)
+
+  if not a.lives(id) {
+    prove every child in 0..a.size() {
+      if a.is_child(child, id) {
+        pair.is_reached(child) and a.survives(child) == b.survives(child)
+      }
+    } by {
+      line_is_alike(pair, entered, child)
+    }
+
+    filter_same(
+      range_list(0, a.size()),
+      child => a.is_child(child, id) and a.survives(child),
+      child => b.is_child(child, id) and b.survives(child),
+    )
+    prove every child in a.heads_below(id) { pair.is_reached(child) }
+  }
+}
+
+proof fn group_is_alike(pair: Pair, entered: Estate, group: Group) {
+  spec a = pair.a
+  spec b = pair.b
+  spec known = as_known(entered)
+
+  require is_masked(pair, entered)
+
+  claim if is_in_play(entered, group) {
+    pair.are_twins(a.heads(group), b.heads(group)) and (a.has(group) or not known.has(group))
+  }
+
+  if is_in_play(entered, group) {
+    prove every id in 0..a.size() {
+      if a.is_in(id, group) {
+        a.survives(id) == b.survives(id) and (a.survives(id) or not known.survives(id))
+      }
+    } by {
+      line_is_alike(pair, entered, id)
+    }
+
+    filter_same(
+      range_list(0, a.size()),
+      id => a.is_in(id, group) and a.survives(id),
+      id => b.is_in(id, group) and b.survives(id),
+    )
+    prove every id in a.heads(group) { pair.is_reached(id) }
+    if known.heads(group).first() is some(id) { prove a.heads(group).has(id) }
+  }
+}
+
+// More survivors can only rule more groups out, so any group that's consulted is in play.
+proof fn top_groups_agree(pair: Pair, entered: Estate) {
+  spec whole = entered.value * pair.a.per_cent
+
+  require is_masked(pair, entered)
+
+  claim pair.agrees_on(whole, :spouse) and pair.agrees_on(whole, :children)
+  claim pair.agrees_on(whole, :parents) and pair.agrees_on(whole, :siblings)
+
+  group_is_alike(pair, entered, :spouse)
+  group_is_alike(pair, entered, :children)
+  group_is_alike(pair, entered, :parents)
+  group_is_alike(pair, entered, :siblings)
+  law.rest_scales(as_known(entered), pair.a, entered.value)
+}
