@@ -1,11 +1,13 @@
-// What a family can count on, given that an estate is divided as law.stet says.
+// What a family can count on. Each of these follows from dividing an estate as law.stet says.
 import ./codes { Code }
 import ./estate { Estate }
 import ./family { Group, Person }
 import ./grains { Grains }
 import ./interview { as_known, is_in_play }
 import ./law { Case, case_of, is_lawful }
+import ./outcomes { Outcome, could_be }
 import ./proofs/pairing { Pair }
+import ./report { Report }
 
 part proofs/consequences
 
@@ -72,6 +74,39 @@ pub proof fn dead_branches_change_nothing(small: Divided, large: Divided, seats:
   }
 }
 
+// So naming more relatives, all of whom died earlier, doesn't change any share that's paid today.
+pub proof fn naming_the_dead_changes_no_share(small: Report, large: Report, seats: [Int]) {
+  require has_more_dead(large.estate, small.estate, seats)
+  claim every seat, share in small.settlement.shares {
+    is_same_money(
+      share.exact,
+      small.settlement.per_cent.value(),
+      large.settlement.shares[seats[seat]].exact,
+      large.settlement.per_cent.value(),
+    )
+  }
+
+  prove every seat, share in small.settlement.shares {
+    is_same_money(
+      share.exact,
+      small.settlement.per_cent.value(),
+      large.settlement.shares[seats[seat]].exact,
+      large.settlement.per_cent.value(),
+    )
+  } by {
+    share_is_no_larger(small, large, seats, seat)
+    share_is_no_smaller(small, large, seats, seat)
+  }
+}
+
+pub spec fn has_more_dead(large: Estate, small: Estate, seats: [Int]) -> Bool {
+  has_more_relatives(large, small, seats)
+    and (every id, person in small.family.people {
+      large.family.people[seats[id]].fate == person.fate
+    })
+    and every id, person in large.family.people { seats.has(id) or person.fate == :died_earlier }
+}
+
 // A living child who has had no gift always inherits, unless a spouse's first portion is the whole
 // estate. They have at least an equal part of all that the spouse leaves.
 pub proof fn living_child_inherits(divided: Divided, id: Int) {
@@ -96,6 +131,41 @@ pub proof fn living_child_inherits(divided: Divided, id: Int) {
   prove case.spouse() is none or case.after_first_portion(whole) > 0
   law.something_is_left(case, whole)
   law.head_has_an_equal_part(case, case.heads(:children), case.left_for_kin(whole), id)
+}
+
+// So such a child is paid a share today, however the unknown survivals turn out.
+pub proof fn living_child_is_paid(found: Report, id: Int) {
+  spec people = found.estate.family.people
+
+  require 0 <= id < people.size and people[id].fate == :living
+  require people[id].group == :children and (people[id].gift else 0) == 0
+  require found.estate.value > found.estate.code.rules().first_portion
+    or every person in people { person.group != :spouse or person.fate == :died_earlier }
+
+  claim found.settlement.shares[id].exact.value() > 0
+
+  worst_is_right(found, id)
+  living_child_inherits(worst_for(found, id), id)
+}
+
+// A living spouse is paid at least the first portion today, or the whole of a smaller estate.
+pub proof fn spouse_is_paid_first(found: Report, id: Int) {
+  spec estate = found.estate
+  spec people = estate.family.people
+
+  require 0 <= id < people.size and people[id].fate == :living
+  require every at, person in people { (person.group == :spouse) == (at == id) }
+
+  claim found.settlement.shares[id].exact.value()
+    >= min(estate.value, estate.code.rules().first_portion) * found.settlement.per_cent.value()
+
+  spec worst = worst_for(found, id)
+  worst_is_right(found, id)
+  spouse_inherits(
+    case_of(estate, worst.is_alive, worst.per_cent),
+    estate.value * worst.per_cent,
+    id,
+  )
 }
 
 // The interview only asks about a spouse, children, parents or siblings when one could inherit. If

@@ -1,5 +1,7 @@
 part of consequences
 
+import ../settlement
+
 // Both are compared in grains that are fine enough for either.
 proof fn seat_is_unchanged(small: Divided, large: Divided, seats: [Int], seat: Int) {
   require small.is_right()
@@ -249,11 +251,15 @@ proof fn spouse_inherits(case: Case, whole: Int, id: Int) {
     and case.lives(id)
     and every other in 0..case.size() { other == id or not case.is_in(other, :spouse) }
   claim case.due(whole, id) > 0
+  claim case.due(whole, id) >= min(whole, case.rules.first_portion * case.per_cent)
 
   spec left = case.left_for_kin(whole)
   law.living_head_is_counted(case, id, :spouse)
   prove case.spouse() == some(id)
-  prove 0 <= left < whole by { unfold case.left_for_kin(whole) }
+  prove 0 <= left < whole and left <= case.after_first_portion(whole) by {
+    unfold case.left_for_kin(whole)
+  }
+
   law.nobody_pays(case, case.nearest(), left, id)
   law.nobody_pays(case, case.heads(:parents), left / 2, id)
   law.nobody_pays(case, case.heads(:siblings), left / 2, id)
@@ -281,4 +287,97 @@ proof fn consulted_kin_inherit(case: Case, code: Code, whole: Int, id: Int, grou
     prove case.nearest() == case.heads(group)
     law.head_has_an_equal_part(case, case.heads(group), left, id)
   }
+}
+
+spec fn in_outcome(found: Report, outcome: Outcome, is_alive: [Bool]) -> Divided {
+  Divided {
+    estate: found.estate,
+    is_alive,
+    per_cent: found.settlement.per_cent.value(),
+    amounts: outcome.division.amounts,
+  }
+}
+
+// A way that things could turn out in which this seat gets no more than it's paid today.
+spec fn worst_for(found: Report, seat: Int) -> Divided {
+  least = found.settlement.shares.get(seat)?.exact
+  outcome = found.settlement.outcomes.first_where(
+    outcome => outcome.division.amounts.get(seat) == least
+  ) else return Divided { estate: found.estate, is_alive: [], per_cent: 0, amounts: [] }
+  in_outcome(found, outcome, report.survivors(outcome, found.estate))
+}
+
+proof fn worst_is_right(found: Report, seat: Int) {
+  spec worst = worst_for(found, seat)
+
+  require 0 <= seat < found.settlement.shares.size
+
+  claim worst.is_right()
+    and worst.estate == found.estate
+    and could_be(worst.is_alive, found.estate.family.people)
+  claim worst.per_cent == found.settlement.per_cent.value()
+    and worst.amounts.size == found.settlement.shares.size
+  claim worst.amounts[seat] == found.settlement.shares[seat].exact
+
+  prove settlement.is_least(found.settlement.shares[seat], seat, found.settlement.outcomes)
+}
+
+// The division if these are the people who prove to be alive.
+spec fn turned_out(found: Report, is_alive: [Bool]) -> Divided {
+  outcome = found.settlement.outcomes.first_where(
+    outcome => report.stands_for(outcome, is_alive, found.estate, found.settlement.per_cent)
+  ) else return Divided { estate: found.estate, is_alive: [], per_cent: 0, amounts: [] }
+  in_outcome(found, outcome, is_alive)
+}
+
+proof fn turns_out_no_worse(found: Report, is_alive: [Bool], seat: Int) {
+  spec divided = turned_out(found, is_alive)
+
+  require could_be(is_alive, found.estate.family.people)
+    and 0 <= seat < found.settlement.shares.size
+
+  claim divided.is_right() and divided.estate == found.estate and divided.is_alive == is_alive
+  claim divided.per_cent == found.settlement.per_cent.value()
+    and divided.amounts.size == found.settlement.shares.size
+  claim divided.amounts[seat].value() >= found.settlement.shares[seat].exact.value()
+
+  unfold report.weighs_every_way(found.settlement, found.estate)
+  prove any outcome in found.settlement.outcomes {
+    report.stands_for(outcome, is_alive, found.estate, found.settlement.per_cent)
+  }
+
+  prove settlement.is_least(found.settlement.shares[seat], seat, found.settlement.outcomes)
+}
+
+proof fn share_is_no_larger(small: Report, large: Report, seats: [Int], seat: Int) {
+  require has_more_dead(large.estate, small.estate, seats)
+    and 0 <= seat < small.settlement.shares.size
+  claim large.settlement.shares[seats[seat]].exact.value() * small.settlement.per_cent.value()
+    <= small.settlement.shares[seat].exact.value() * large.settlement.per_cent.value()
+
+  spec worst = worst_for(small, seat)
+  worst_is_right(small, seat)
+  spec is_alive = range_list(0, large.estate.family.people.size)
+    .map(id => seats.find(id) is some(at) and worst.is_alive.get(at) == true)
+  prove every id, lives in worst.is_alive {
+    seats.find(seats[id]) == some(id) and is_alive[seats[id]] == lives
+  }
+
+  prove could_be(is_alive, large.estate.family.people)
+  turns_out_no_worse(large, is_alive, seats[seat])
+  seat_is_unchanged(worst, turned_out(large, is_alive), seats, seat)
+}
+
+proof fn share_is_no_smaller(small: Report, large: Report, seats: [Int], seat: Int) {
+  require has_more_dead(large.estate, small.estate, seats)
+    and 0 <= seat < small.settlement.shares.size
+  claim large.settlement.shares[seats[seat]].exact.value() * small.settlement.per_cent.value()
+    >= small.settlement.shares[seat].exact.value() * large.settlement.per_cent.value()
+
+  spec worst = worst_for(large, seats[seat])
+  worst_is_right(large, seats[seat])
+  spec is_alive = seats[..seats.size - 1].map(id => worst.is_alive.get(id) == true)
+  prove could_be(is_alive, small.estate.family.people)
+  turns_out_no_worse(small, is_alive, seat)
+  seat_is_unchanged(turned_out(small, is_alive), worst, seats, seat)
 }
