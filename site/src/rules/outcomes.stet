@@ -2,11 +2,13 @@
 import big
 import ./division { Division }
 import ./estate { Estate }
-import ./family { Person }
+import ./family { Fate, Person }
 import ./grains { Grains, TooCoarse, total }
 import ./law
 import ./rounding { is_rounding_of }
 import ./succession { pays_only_the_living }
+
+part proofs/outcomes
 
 // `cents` is the division's amounts, rounded.
 pub data Outcome { is_alive: List<Bool>, division: Division, cents: List<Int> }
@@ -54,12 +56,34 @@ pub spec fn covers(outcomes: [Outcome], people: [Person]) -> Bool {
   }
 }
 
-// The outcomes are in order, as in a truth table: the first half has the first unknown person
-// alive.
+pub spec fn unknown_ids(people: [Person]) -> List<Int> {
+  range_list(0, people.size).filter(id => people.get(id)?.fate == :unknown)
+}
+
+// Whether the first half of the rows has the first unknown person alive, the second half has them
+// dead, and each half is in that order for the others.
+pub spec fn is_truth_table(rows: [List<Bool>], unknown: [Int]) -> Bool {
+  opaque
+
+  decreases unknown.size
+
+  id = unknown.first() else return rows.size == 1
+  half = rows.size / 2
+  rows.size == 2 * half
+    and (every at, row in rows { row.get(id) == some(at < half) })
+    and is_truth_table(rows[..half], unknown[1..])
+    and is_truth_table(rows[half..], unknown[1..])
+}
+
+pub spec fn is_in_order(all: [Outcome], unknown: [Int]) -> Bool {
+  is_truth_table(all.map(outcome => outcome.is_alive), unknown)
+}
+
 pub fn of(estate: Estate) -> Outcomes {
   claim covers(result.all, estate.family.people)
   claim every outcome in result.all { is_sound(outcome, estate, result.per_cent) }
   claim if is_all_known(estate.family.people) { result.all.size == 1 }
+  claim is_in_order(result.all, unknown_ids(estate.family.people))
 
   possible = possibilities(estate.family.people)
   var per_cent = big.Integer.from_int(1)
@@ -69,6 +93,7 @@ pub fn of(estate: Estate) -> Outcomes {
       continue
     }
 
+    prove all.map(outcome => outcome.is_alive) == possible
     return Outcomes { per_cent, all }
   }
 }
@@ -99,6 +124,7 @@ fn possibilities(people: [Person]) -> List<List<Bool>> {
   }
 
   claim if is_all_known(people) { result.size == 1 }
+  claim is_truth_table(result, unknown_ids(people))
 
   last = people.last() else return [[]]
   var found = List<List<Bool>>()
@@ -109,9 +135,13 @@ fn possibilities(people: [Person]) -> List<List<Bool>> {
         and (last.fate == :living or found.has(done + [false]))
     }
 
+    invariant adds_a_column(found, earlier[..at], last.fate)
+
     if last.fate != :died_earlier { found.push(others + [true]) }
     if last.fate != :living { found.push(others + [false]) }
   }
+
+  proof keeps_the_order(found, earlier, people)
 
   // Any possible list is a possible list for the others, and then one more item.
   prove every is_alive: List<Bool> {

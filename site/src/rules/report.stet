@@ -27,7 +27,7 @@ pub type Report {
   pub readonly settlement: Settlement,
   pub readonly unknown: List<Id>,
 }
-  claim @unknown == untraced(@estate)
+  claim @unknown == untraced(@estate) and outcomes.is_in_order(@settlement.outcomes, @unknown)
   claim @settlement.shares.size == @estate.family.people.size + 1
     and @settlement.per_cent.value() > 0
 

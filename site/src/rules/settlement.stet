@@ -32,6 +32,7 @@ pub fn settle(estate: Estate) -> Settlement {
   claim covers(result.outcomes, people)
   claim every outcome in result.outcomes { is_sound(outcome, estate, result.per_cent) }
   claim every at, share in result.shares { is_least(share, at, result.outcomes) }
+  claim outcomes.is_in_order(result.outcomes, outcomes.unknown_ids(people))
 
   // With nothing unknown, nothing is held.
   claim if is_all_known(people) { is_nothing(result.held) }

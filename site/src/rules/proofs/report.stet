@@ -30,6 +30,7 @@ proof fn holds_as_entered(entered: Estate, asked: Estate, found: Settlement) {
   require every outcome in found.outcomes { is_sound(outcome, asked, found.per_cent) }
   claim weighs_every_way(found, entered)
   claim every outcome in found.outcomes { is_possible(outcome, entered, found.per_cent) }
+  claim outcomes.unknown_ids(asked.family.people) == untraced(entered)
   claim if untraced(entered).size == 0 { outcomes.is_all_known(asked.family.people) }
 
   prove every outcome in found.outcomes { is_possible(outcome, entered, found.per_cent) } by {
