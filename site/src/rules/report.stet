@@ -136,7 +136,19 @@ pub fn Standing.report(self) -> read Report? {
 pub fn Report.state_seat(self) -> Seat { @estate.family.people.size }
 
 // Everyone in play, in the interview's order, and then the state.
-pub fn Report.seats(self) -> List<Seat> { interview.people_in_play(@estate) + [@state_seat()] }
+pub fn Report.seats(self) -> List<Seat> {
+  claim has_each_seat_once(result, @estate)
+
+  interview.people_in_play(@estate) + [@state_seat()]
+}
+
+pub spec fn has_each_seat_once(seats: [Seat], estate: Estate) -> Bool {
+  people = estate.family.people
+  seats.all_distinct(seat => seat)
+    and (every seat in seats { seat <= people.size })
+    and seats.has(people.size)
+    and every id, person in people { seats.has(id) == is_in_play(estate, person.group) }
+}
 
 pub fn Report.name(self, seat: Seat) -> Text {
   @estate.family.people.get(seat)?.name else "The state"

@@ -19,6 +19,45 @@ pub spec fn is_fair(cents: [Int], shares: [Grains], per_cent: Grains) -> Bool {
   }
 }
 
+// So the same exact shares always come to the same cents.
+pub proof fn one_way_is_fair(these: [Int], those: [Int], shares: [Grains], per_cent: Grains) {
+  require is_fair(these, shares, per_cent)
+    and is_fair(those, shares, per_cent)
+    and these.sum() == those.sum()
+  require every at, share in shares {
+    is_rounding_of(these[at], share, per_cent) and is_rounding_of(those[at], share, per_cent)
+  }
+
+  claim these == those
+
+  prove every up in 0..these.size {
+    every down in 0..these.size { these[up] <= those[up] or these[down] >= those[down] }
+  } by {
+    is_a_cent_apart(these[up], those[up], shares[up], per_cent)
+    is_a_cent_apart(those[down], these[down], shares[down], per_cent)
+  }
+
+  if every at, cents in these { cents <= those[at] } {
+    is_no_less(these, those)
+  } else {
+    is_no_less(those, these)
+  }
+}
+
+proof fn is_a_cent_apart(high: Int, low: Int, exact: Grains, per_cent: Grains) {
+  require is_rounding_of(high, exact, per_cent)
+    and is_rounding_of(low, exact, per_cent)
+    and low < high
+  claim high == low + 1
+}
+
+proof fn is_no_less(low: [Int], high: [Int]) {
+  require low.size == high.size and every at, cents in low { cents <= high[at] }
+  claim low.sum() < high.sum() or low == high
+
+  if low.size > 0 { is_no_less(low[1..], high[1..]) }
+}
+
 // Rounds each share down, and gives the odd cents to those who lost the most by that. Of two who
 // lost the same, the earlier comes first.
 pub fn to_cents(shares: [Grains], per_cent: Grains, whole: Int) -> List<Int> {

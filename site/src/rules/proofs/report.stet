@@ -221,3 +221,38 @@ proof fn top_groups_agree(pair: Pair, entered: Estate) {
   group_is_alike(pair, entered, :siblings)
   law.rest_scales(as_known(entered), pair.a, entered.value)
 }
+
+// Every outcome pays each seat at least its share, and pays nothing to those who aren't listed.
+pub proof fn listed_seats_have_it_all(found: Report, seats: [Seat], outcome: Outcome) {
+  spec shares = found.settlement.shares
+
+  require has_each_seat_once(seats, found.estate) and found.settlement.outcomes.has(outcome)
+
+  claim outcome.cents.size == shares.size == outcome.division.amounts.size
+    and outcome.cents.sum() == found.estate.value
+  claim every seat, share in shares { share.cents <= outcome.cents[seat] }
+  claim every seat, share in shares {
+    seats.has(seat) or (outcome.cents[seat] == 0 and is_nothing(share))
+  }
+
+  prove is_possible(outcome, found.estate, found.settlement.per_cent)
+  unfold is_possible(outcome, found.estate, found.settlement.per_cent)
+  prove every seat, share in shares { settlement.is_within(share, seat, outcome) }
+  prove every seat in 0..shares.size {
+    seats.has(seat) or outcome.division.amounts[seat].value() == 0
+  }
+}
+
+// If some seats have all of something between them, their amounts add up to the total.
+pub proof fn sum_over_seats(seats: [Seat], amounts: [Int]) {
+  require seats.all_distinct(seat => seat) and every seat in seats { seat < amounts.size }
+  require every seat, amount in amounts { seats.has(seat) or amount == 0 }
+  decreases seats.size
+  claim seats.sum(seat => amounts.get(seat) else 0) == amounts.sum()
+
+  if seats.first() is some(first) {
+    spec others = amounts[..first] + [0] + amounts[first + 1..]
+    sum_over_seats(seats[1..], others)
+    sum_same(seats[1..], seat => amounts.get(seat) else 0, seat => others.get(seat) else 0)
+  }
+}

@@ -1,0 +1,215 @@
+part of releases
+
+// Whether the release adds only these unknowns to what's supposed, comes true in some of these
+// outcomes, and pays out rightly in each where it does.
+spec fn is_right(
+  release: Release,
+  found: Report,
+  all: [Outcome],
+  unknown: [Id],
+  supposed: [Supposition],
+) -> Bool {
+  (every supposition in supposed { release.supposed.has(supposition) })
+    and (every supposition in release.supposed {
+      supposed.has(supposition) or unknown.has(supposition.id)
+    })
+    and (any outcome in all { holds(release.supposed, outcome.is_alive) })
+    and every outcome in all {
+      if holds(release.supposed, outcome.is_alive) { pays_out(release.payments, found, outcome) }
+    }
+}
+
+proof fn splits_in_halves(all: [Outcome], unknown: [Id]) {
+  spec half = all.size / 2
+
+  require is_in_order(all, unknown)
+
+  claim if unknown.size == 0 {
+    all.size == 1
+  } else {
+    all.size == 2 * half
+      and is_in_order(all[..half], unknown[1..])
+      and is_in_order(all[half..], unknown[1..])
+      and every at, outcome in all { outcome.is_alive.get(unknown[0]) == some(at < half) }
+  }
+
+  spec rows = all.map(outcome => outcome.is_alive)
+  unfold outcomes.is_truth_table(rows, unknown)
+  prove rows[..half] == all[..half].map(outcome => outcome.is_alive)
+  prove rows[half..] == all[half..].map(outcome => outcome.is_alive)
+}
+
+// Two outcomes in the same place in two halves agree on all the later unknowns.
+proof fn line_up(these: [Outcome], those: [Outcome], unknown: [Id], at: Int) {
+  require is_in_order(these, unknown)
+    and is_in_order(those, unknown)
+    and 0 <= at < these.size == those.size
+  decreases unknown.size
+  claim every id in unknown { these[at].is_alive.get(id) == those[at].is_alive.get(id) }
+
+  spec half = these.size / 2
+  splits_in_halves(these, unknown)
+  splits_in_halves(those, unknown)
+  if unknown.size > 0 {
+    if at < half {
+      line_up(these[..half], those[..half], unknown[1..], at)
+    } else {
+      line_up(these[half..], those[half..], unknown[1..], at - half)
+    }
+  }
+}
+
+proof fn is_right_either_way(
+  release: Release,
+  found: Report,
+  all: [Outcome],
+  unknown: [Id],
+  supposed: [Supposition],
+) {
+  spec half = all.size / 2
+
+  require unknown.size > 0 and is_in_order(all, unknown) and all.size == 2 * half
+  require every outcome in all {
+    found.settlement.outcomes.has(outcome) and holds(supposed, outcome.is_alive)
+  }
+
+  require every at, outcome in all[..half] {
+    outcome.division.amounts == all[half..][at].division.amounts
+  }
+
+  require is_right(release, found, all[..half], unknown[1..], supposed)
+
+  claim is_right(release, found, all, unknown, supposed)
+
+  splits_in_halves(all, unknown)
+  prove every at in half..all.size {
+    if holds(release.supposed, all[at].is_alive) { pays_out(release.payments, found, all[at]) }
+  } by {
+    spec twin = all[..half][at - half]
+    line_up(all[..half], all[half..], unknown[1..], at - half)
+    prove holds(release.supposed, twin.is_alive)
+    pays_out_alike(release.payments, found, twin, all[at])
+  }
+}
+
+proof fn pays_out_alike(payments: [Payment], found: Report, one: Outcome, other: Outcome) {
+  require found.settlement.outcomes.has(one) and found.settlement.outcomes.has(other)
+  require one.division.amounts == other.division.amounts and pays_out(payments, found, one)
+  claim pays_out(payments, found, other)
+
+  spec per_cent = found.settlement.per_cent
+  prove outcomes.is_paid_in_full(one, found.estate.value, per_cent) by {
+    unfold report.is_possible(one, found.estate, per_cent)
+  }
+
+  prove outcomes.is_paid_in_full(other, found.estate.value, per_cent) by {
+    unfold report.is_possible(other, found.estate, per_cent)
+  }
+
+  rounding.one_way_is_fair(one.cents, other.cents, one.division.amounts, per_cent)
+  unfold pays_out(payments, found, one)
+  unfold pays_out(payments, found, other)
+}
+
+proof fn is_right_one_way(
+  release: Release,
+  found: Report,
+  all: [Outcome],
+  unknown: [Id],
+  supposed: [Supposition],
+  added: Supposition,
+) {
+  spec half = if added.is_alive { all[..all.size / 2] } else { all[all.size / 2..] }
+
+  require unknown.size > 0 and added.id == unknown[0] and is_in_order(all, unknown)
+  require is_right(release, found, half, unknown[1..], supposed + [added])
+
+  claim is_right(release, found, all, unknown, supposed)
+
+  splits_in_halves(all, unknown)
+  prove (supposed + [added])[supposed.size] == added and release.supposed.has(added)
+  prove every at, outcome in all {
+    if holds(release.supposed, outcome.is_alive) {
+      (at < all.size / 2) == added.is_alive and half.has(outcome)
+    }
+  }
+}
+
+// A release only supposes things of people in play, so it holds for the outcome to go by.
+proof fn settle_up_for(found: Report, all: [Release], is_alive: [Bool]) {
+  spec (estate, per_cent) = (found.estate, found.settlement.per_cent)
+
+  require could_be(is_alive, estate.family.people)
+  require every release in all {
+    is_right(release, found, found.settlement.outcomes, found.unknown, [])
+  }
+
+  claim every release in all {
+    if holds(release.supposed, is_alive) { settles_up(release, found, is_alive) }
+  }
+
+  unfold report.weighs_every_way(found.settlement, estate)
+  prove any outcome in found.settlement.outcomes {
+    report.stands_for(outcome, is_alive, estate, per_cent)
+  }
+
+  if found.settlement.outcomes.first_where(
+    outcome => report.stands_for(outcome, is_alive, estate, per_cent)
+  ) is some(outcome) {
+    prove every id in found.unknown { outcome.is_alive.get(id) == is_alive.get(id) }
+    prove every release in all {
+      if holds(release.supposed, is_alive) {
+        holds(release.supposed, outcome.is_alive) and pays_out(release.payments, found, outcome)
+      }
+    }
+  }
+}
+
+proof fn pays_what_is_owed(found: Report, seats: [Seat], outcome: Outcome, owed: [Payment]) {
+  spec shares = found.settlement.shares
+
+  require has_each_seat_once(seats, found.estate) and found.settlement.outcomes.has(outcome)
+  require owed.size == seats.size and every at, payment in owed {
+    payment.seat == seats[at]
+      and outcome.cents.get(payment.seat) == some(shares[payment.seat].cents + payment.cents)
+  }
+
+  claim pays_out(owed.filter(payment => payment.cents > 0), found, outcome)
+
+  report.listed_seats_have_it_all(found, seats, outcome)
+  spec gaps = range_list(0, shares.size)
+    .map(seat => (outcome.cents.get(seat) else 0) - (shares.get(seat)?.cents else 0))
+  prove every payment in owed { payment.cents == gaps[payment.seat] >= 0 }
+  gaps_add_up(gaps, outcome.cents, shares)
+  report.sum_over_seats(seats, gaps)
+  pays_each_gap(seats, owed, gaps)
+  unfold pays_out(owed.filter(payment => payment.cents > 0), found, outcome)
+}
+
+proof fn gaps_add_up(gaps: [Int], cents: [Int], shares: [Share]) {
+  require gaps.size == cents.size == shares.size
+    and every at, gap in gaps { gap == cents[at] - shares[at].cents }
+  claim gaps.sum() == cents.sum() - shares.sum(share => share.cents)
+
+  if gaps.size > 0 { gaps_add_up(gaps[1..], cents[1..], shares[1..]) }
+}
+
+proof fn pays_each_gap(seats: [Seat], owed: [Payment], gaps: [Int]) {
+  spec paid = owed.filter(payment => payment.cents > 0)
+
+  require seats.all_distinct(seat => seat) and owed.size == seats.size
+  require every at, payment in owed {
+    payment.seat == seats[at] < gaps.size and payment.cents == gaps[payment.seat] >= 0
+  }
+
+  claim paid.sum(payment => payment.cents) == seats.sum(seat => gaps.get(seat) else 0)
+  claim every seat, gap in gaps {
+    paid.sum(payment => if payment.seat == seat { payment.cents } else { 0 })
+      == if seats.has(seat) { gap } else { 0 }
+  }
+
+  if seats.size > 0 {
+    pays_each_gap(seats[1..], owed[1..], gaps)
+    prove not seats[1..].has(seats[0])
+  }
+}
