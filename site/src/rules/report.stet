@@ -157,6 +157,10 @@ pub fn Report.name(self, seat: Seat) -> Text {
 pub fn Report.share(self, seat: Seat) -> Share { @settlement.shares[seat] }
 
 pub fn Report.fraction(self, exact: Grains) -> Fraction {
+  claim result.bottom.value() > 0
+  claim result.top.value() * @estate.value * @settlement.per_cent.value()
+    == exact.value() * result.bottom.value()
+
   fraction.of(exact, @settlement.per_cent.mul_int(@estate.value))
 }
 

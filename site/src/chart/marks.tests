@@ -1,0 +1,65 @@
+// Reads the tree's cards back as a person would, and does their sums.
+import big
+import ../rules/codes { Code }
+import ../rules/families { Relative, Wealth, grow, interviewed }
+import ../rules/helpers { report_on }
+
+// So many cents, exactly.
+data Reading { top: big.Integer, bottom: big.Integer }
+
+fn number(text: Str) -> big.Integer {
+  big.Integer.parse_decimal(text) else panic("{text} isn't a number")
+}
+
+fn cents(text: Str) -> Int { money.parse(text) else panic("{text} isn't an amount") }
+
+// Reads "1/6", "1/6 of the rest" or "$60,000 + 1/2". The note under the tree says what the rest is.
+fn read_figure(figure: Str, note: Str, value: Int) -> Reading {
+  portion = if note.cut_text("first ").1 is some(end) { cents(end[..end.size - 1]) } else { 0 }
+  (first, part, whole) = if figure.cut_text(" + ") is (amount, some(rest)) {
+    (cents(amount), rest, value - portion)
+  } else if figure.strip_suffix(" of the rest") is some(rest) {
+    (0, rest, value - portion)
+  } else {
+    (0, figure, value)
+  }
+
+  (top, bottom) = if part.cut('/') is (above, some(below)) {
+    (number(above), number(below))
+  } else {
+    (number(if part == "All" { "1" } else { part }), number("1"))
+  }
+
+  expect top.sign() >= 0 and top.compare(bottom) <= 0
+  Reading { top: top.mul_int(whole).add(bottom.mul_int(first)), bottom }
+}
+
+test "each figure on the tree comes to the amount under it, and together they make the estate" (
+  relatives: List<Relative>,
+  code: Code,
+  wealth: Wealth,
+) {
+  found = report_on(interviewed(grow(relatives), code, wealth))
+  measure = basis.choose(found)
+  var sum = Reading { top: number("0"), bottom: number("1") }, paid = 0
+  for card in layout.arrange(found.estate, none, other_subjects(found)).cards {
+    mark = for_subject(found.estate, found, measure, card.subject)
+    if card.subject == :deceased or mark.figure.is_empty() { continue }
+
+    Reading { top, bottom } = read_figure(mark.figure, measure.note(), wealth.cents)
+    sum = Reading {
+      top: sum.top.mul(bottom).add(top.mul(sum.bottom)),
+      bottom: sum.bottom.mul(bottom),
+    }
+
+    paid += cents(mark.caption)
+
+    // What's held can be several cents from its fraction, since it has everyone's odd cents.
+    if card.subject != :held_back {
+      expect top.sub(bottom.mul_int(cents(mark.caption))).abs().compare(bottom) < 0
+    }
+  }
+
+  expect sum.top == sum.bottom.mul_int(wealth.cents)
+  expect paid == wealth.cents
+}
