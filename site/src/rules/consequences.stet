@@ -8,6 +8,8 @@ import ./law { Case, case_of, is_lawful }
 import ./outcomes { Outcome, could_be }
 import ./proofs/pairing { Pair }
 import ./report { Report }
+import ./rounding
+import ./settlement
 
 part proofs/consequences
 
@@ -166,6 +168,40 @@ pub proof fn spouse_is_paid_first(found: Report, id: Int) {
     estate.value * worst.per_cent,
     id,
   )
+}
+
+// When there's news of any of those who were unknown, and the estate is settled afresh, nobody has
+// to pay back a cent.
+pub proof fn news_takes_nothing_back(before: Report, after: Report) {
+  require has_news(after.estate, before.estate)
+  claim every seat, share in before.settlement.shares {
+    after.settlement.shares[seat].cents >= share.cents
+  }
+
+  prove every seat, share in before.settlement.shares {
+    after.settlement.shares[seat].cents >= share.cents
+  } by {
+    spec least = after.settlement.shares[seat]
+    prove settlement.is_least(least, seat, after.settlement.outcomes)
+    if after.settlement.outcomes.first_where(
+      outcome => outcome.cents.get(seat) == some(least.cents)
+    ) is some(outcome) {
+      was_foreseen(before, after, outcome, seat)
+    }
+  }
+}
+
+// Whether all that differs is that some survivals which were unknown are now known.
+pub spec fn has_news(after: Estate, before: Estate) -> Bool {
+  after.value == before.value
+    and after.code == before.code
+    and after.family.people.size == before.family.people.size
+    and every id, person in before.family.people {
+      now = after.family.people[id]
+      now.group == person.group
+        and now.gift == person.gift
+        and (now.fate == person.fate or person.fate == :unknown)
+    }
 }
 
 // The interview only asks about a spouse, children, parents or siblings when one could inherit. If

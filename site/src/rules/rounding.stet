@@ -1,6 +1,8 @@
 // Turns exact shares into whole cents, without making or losing one.
 import ./grains { Grains, is_less, total }
 
+part proofs/rounding
+
 // Whether `cents` is the exact amount rounded down or up. So an amount of whole cents is kept.
 pub spec fn is_rounding_of(cents: Int, exact: Grains, per_cent: Grains) -> Bool {
   (cents - 1) * per_cent.value() < exact.value() < (cents + 1) * per_cent.value()
@@ -9,53 +11,24 @@ pub spec fn is_rounding_of(cents: Int, exact: Grains, per_cent: Grains) -> Bool 
 // Whether each odd cent has gone to someone who would have lost more by rounding down than anyone
 // who went without, or would have lost as much and comes earlier.
 pub spec fn is_fair(cents: [Int], shares: [Grains], per_cent: Grains) -> Bool {
-  cent = per_cent.value()
   cents.size == shares.size and every up in 0..shares.size {
-    every down in 0..shares.size {
-      spared = shares[up].value() - (cents[up] - 1) * cent
-      lost = shares[down].value() - cents[down] * cent
-      if spared < cent and lost >= 0 { spared > lost or (spared == lost and up < down) }
-    }
+    every down in 0..shares.size { is_fair_between(cents, shares, per_cent, up, down) }
   }
 }
 
-// So the same exact shares always come to the same cents.
-pub proof fn one_way_is_fair(these: [Int], those: [Int], shares: [Grains], per_cent: Grains) {
-  require is_fair(these, shares, per_cent)
-    and is_fair(those, shares, per_cent)
-    and these.sum() == those.sum()
-  require every at, share in shares {
-    is_rounding_of(these[at], share, per_cent) and is_rounding_of(those[at], share, per_cent)
-  }
+spec fn is_fair_between(
+  cents: [Int],
+  shares: [Grains],
+  per_cent: Grains,
+  up: Int,
+  down: Int,
+) -> Bool {
+  require 0 <= up < shares.size and 0 <= down < shares.size and cents.size == shares.size
 
-  claim these == those
-
-  prove every up in 0..these.size {
-    every down in 0..these.size { these[up] <= those[up] or these[down] >= those[down] }
-  } by {
-    is_a_cent_apart(these[up], those[up], shares[up], per_cent)
-    is_a_cent_apart(those[down], these[down], shares[down], per_cent)
-  }
-
-  if every at, cents in these { cents <= those[at] } {
-    is_no_less(these, those)
-  } else {
-    is_no_less(those, these)
-  }
-}
-
-proof fn is_a_cent_apart(high: Int, low: Int, exact: Grains, per_cent: Grains) {
-  require is_rounding_of(high, exact, per_cent)
-    and is_rounding_of(low, exact, per_cent)
-    and low < high
-  claim high == low + 1
-}
-
-proof fn is_no_less(low: [Int], high: [Int]) {
-  require low.size == high.size and every at, cents in low { cents <= high[at] }
-  claim low.sum() < high.sum() or low == high
-
-  if low.size > 0 { is_no_less(low[1..], high[1..]) }
+  cent = per_cent.value()
+  spared = shares[up].value() - (cents[up] - 1) * cent
+  lost = shares[down].value() - cents[down] * cent
+  if spared < cent and lost >= 0 { spared > lost or (spared == lost and up < down) }
 }
 
 // Rounds each share down, and gives the odd cents to those who lost the most by that. Of two who

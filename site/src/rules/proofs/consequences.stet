@@ -1,7 +1,5 @@
 part of consequences
 
-import ../settlement
-
 // Both are compared in grains that are fine enough for either.
 proof fn seat_is_unchanged(small: Divided, large: Divided, seats: [Int], seat: Int) {
   require small.is_right()
@@ -380,4 +378,57 @@ proof fn share_is_no_smaller(small: Report, large: Report, seats: [Int], seat: I
   prove could_be(is_alive, small.estate.family.people)
   turns_out_no_worse(small, is_alive, seat)
   seat_is_unchanged(turned_out(small, is_alive), worst, seats, seat)
+}
+
+// Each outcome that's still possible is one that was weighed before, down to its odd cents.
+proof fn was_foreseen(before: Report, after: Report, outcome: Outcome, seat: Int) {
+  require has_news(after.estate, before.estate) and after.settlement.outcomes.has(outcome)
+  require 0 <= seat < before.settlement.shares.size
+  claim outcome.cents.get(seat) is some(cents) and cents >= before.settlement.shares[seat].cents
+
+  spec (estate, per_cent) = (before.estate, before.settlement.per_cent)
+  spec is_alive = report.survivors(outcome, after.estate)
+  prove report.is_possible(outcome, after.estate, after.settlement.per_cent)
+  unfold report.is_possible(outcome, after.estate, after.settlement.per_cent)
+  unfold report.weighs_every_way(before.settlement, estate)
+  prove could_be(is_alive, estate.family.people)
+  prove any earlier in before.settlement.outcomes {
+    report.stands_for(earlier, is_alive, estate, per_cent)
+  }
+
+  if before.settlement.outcomes.first_where(
+    earlier => report.stands_for(earlier, is_alive, estate, per_cent)
+  ) is some(earlier) {
+    prove outcomes.is_paid_in_full(earlier, estate.value, per_cent) by {
+      unfold report.is_possible(earlier, estate, per_cent)
+    }
+
+    news_changes_no_outcome(
+      in_outcome(before, earlier, is_alive),
+      in_outcome(after, outcome, is_alive),
+    )
+    rounding.is_fair_in_any_grains(
+      earlier.cents, earlier.division.amounts, per_cent, outcome.division.amounts,
+      after.settlement.per_cent,
+    )
+    rounding.one_way_is_fair(
+      earlier.cents, outcome.cents, outcome.division.amounts, after.settlement.per_cent,
+    )
+    prove settlement.is_within(before.settlement.shares[seat], seat, earlier)
+  }
+}
+
+proof fn news_changes_no_outcome(before: Divided, after: Divided) {
+  require before.is_right()
+    and after.is_right()
+    and has_news(after.estate, before.estate)
+    and before.is_alive == after.is_alive
+  claim after.amounts.size == before.amounts.size
+  claim every seat, amount in before.amounts {
+    is_same_money(amount, before.per_cent, after.amounts[seat], after.per_cent)
+  }
+
+  spec seats = range_list(0, before.is_alive.size + 1)
+  prove every id in 0..seats.size { seats[id] == id and seats.has(id) }
+  dead_branches_change_nothing(before, after, seats)
 }
