@@ -164,7 +164,13 @@ pub fn Report.fraction(self, exact: Grains) -> Fraction {
   fraction.of(exact, @settlement.per_cent.mul_int(@estate.value))
 }
 
-pub fn Report.has_held(self) -> Bool { not @settlement.held.exact.is_zero() }
+pub fn Report.has_held(self) -> Bool {
+  // No cent is ever held without being shown.
+  claim result or is_nothing(@settlement.held)
+
+  proof if @settlement.held.exact.value() == 0 { no_cent_is_held(self) }
+  not @settlement.held.exact.is_zero()
+}
 
 // A share of less than a cent still counts.
 pub fn Report.is_heir(self, seat: Seat) -> Bool { not @share(seat).exact.is_zero() }

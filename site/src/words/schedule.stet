@@ -20,15 +20,28 @@ pub Row is fields.Fields
 
 // A row for everyone who is paid today, and one for what's held.
 pub fn rows(report: Report) -> List<Row> {
+  claim result.sum(row => row.cents) == report.estate.value
+
   var found = heirs(report).map(seat => heir_row(report, seat))
   if report.has_held() { found.push(held_row(report)) }
 
   found
 }
 
-fn heirs(report: Report) -> List<Seat> { report.seats().filter(seat => report.is_heir(seat)) }
+fn heirs(found: Report) -> List<Seat> {
+  spec shares = found.settlement.shares
+  claim every seat in result { seat < shares.size }
+  claim result.sum(seat => shares[seat].cents) + found.settlement.held.cents == found.estate.value
+
+  seats = found.seats()
+  paid = seats.filter(seat => found.is_heir(seat))
+  proof report.heirs_have_every_cent(found, seats, paid)
+  paid
+}
 
 fn heir_row(report: Report, seat: Seat) -> Row {
+  claim report.settlement.shares.get(seat)?.cents == some(result.cents)
+
   relation = if seat == report.state_seat() {
     ""
   } else {

@@ -256,3 +256,75 @@ pub proof fn sum_over_seats(seats: [Seat], amounts: [Int]) {
     sum_same(seats[1..], seat => amounts.get(seat) else 0, seat => others.get(seat) else 0)
   }
 }
+
+// If the exact shares make the whole, every outcome has those same shares, and so the same cents.
+proof fn no_cent_is_held(found: Report) {
+  spec (shares, all) = (found.settlement.shares, found.settlement.outcomes)
+
+  require found.settlement.held.exact.value() == 0
+
+  claim found.settlement.held.cents == 0
+
+  prove is_least(shares[0], 0, all) and all.size > 0
+  prove every seat, share in shares { all[0].cents.get(seat) == some(share.cents) } by {
+    prove is_least(share, seat, all)
+    if all.first_where(outcome => outcome.cents.get(seat) == some(share.cents)) is some(outcome) {
+      have_the_same_cents(found, outcome, all[0])
+    }
+  }
+
+  has_just_the_shares(found, all[0])
+  prove shares.map(share => share.cents) == all[0].cents
+}
+
+proof fn have_the_same_cents(found: Report, one: Outcome, other: Outcome) {
+  spec per_cent = found.settlement.per_cent
+
+  require found.settlement.held.exact.value() == 0
+    and found.settlement.outcomes.has(one)
+    and found.settlement.outcomes.has(other)
+
+  claim one.cents == other.cents
+
+  has_just_the_shares(found, one)
+  has_just_the_shares(found, other)
+  rounding.is_fair_in_any_grains(
+    one.cents, one.division.amounts, per_cent, other.division.amounts, per_cent,
+  )
+  rounding.one_way_is_fair(one.cents, other.cents, other.division.amounts, per_cent)
+}
+
+proof fn has_just_the_shares(found: Report, outcome: Outcome) {
+  spec (shares, amounts) = (found.settlement.shares, outcome.division.amounts)
+
+  require found.settlement.held.exact.value() == 0 and found.settlement.outcomes.has(outcome)
+
+  claim outcomes.is_paid_in_full(outcome, found.estate.value, found.settlement.per_cent)
+  claim amounts.size == shares.size
+    and every seat, share in shares { amounts[seat].value() == share.exact.value() }
+
+  prove is_possible(outcome, found.estate, found.settlement.per_cent)
+  unfold is_possible(outcome, found.estate, found.settlement.per_cent)
+  prove every seat, share in shares { settlement.is_within(share, seat, outcome) }
+  rounding.is_no_less(
+    shares.map(share => share.exact.value()),
+    amounts.map(amount => amount.value()),
+  )
+}
+
+// Those who are listed and have a share have every cent that's paid.
+pub proof fn heirs_have_every_cent(found: Report, seats: [Seat], heirs: [Seat]) {
+  spec shares = found.settlement.shares
+
+  require has_each_seat_once(seats, found.estate)
+  require heirs == seats.filter(seat => shares[seat].exact.value() != 0)
+
+  claim heirs.sum(seat => shares[seat].cents) + found.settlement.held.cents == found.estate.value
+
+  spec cents = shares.map(share => share.cents)
+  prove is_least(shares[0], 0, found.settlement.outcomes) and found.settlement.outcomes.size > 0
+  listed_seats_have_it_all(found, seats, found.settlement.outcomes[0])
+  prove every seat, share in shares { heirs.has(seat) or share.cents == 0 }
+  sum_over_seats(heirs, cents)
+  sum_same(heirs, seat => shares[seat].cents, seat => cents.get(seat) else 0)
+}

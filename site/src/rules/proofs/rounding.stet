@@ -32,7 +32,7 @@ proof fn is_a_cent_apart(high: Int, low: Int, exact: Grains, per_cent: Grains) {
   claim high == low + 1
 }
 
-proof fn is_no_less(low: [Int], high: [Int]) {
+pub proof fn is_no_less(low: [Int], high: [Int]) {
   require low.size == high.size and every at, cents in low { cents <= high[at] }
   claim low.sum() < high.sum() or low == high
 
