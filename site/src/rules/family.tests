@@ -46,3 +46,74 @@ test "a saved family in which someone is their own ancestor isn't read" {
   expect json.try_decode<Family>(saved) == family
   expect json.try_decode<Family>(saved.replace(`"children_of":2`, `"children_of":3`)) is none
 }
+
+type Change =
+  | add_child
+  | add_sibling
+  | add_below(head: u8)
+  | remove(who: u8)
+  | correct(who: u8, fate: Fate)
+  | give(who: u8, cents: u8)
+
+// The model has no ids to renumber. Each person has their whole line, as in "children 0 3".
+data Kin { line: Text, fate: Fate = :living, gift: Cents? = none, is_asked_about: Bool = false }
+
+fn described(family: Family, id: Id) -> Kin {
+  line = family.line_to(id)
+  top = if family.people[line[0]].group == :children { "children" } else { "siblings" }
+  Kin {
+    line: "{top} {line.map(at => family.people[at].name).join(" ")}",
+    fate: family.people[id].fate,
+    gift: family.people[id].gift,
+    is_asked_about: family.has_listed(:children_of(id)),
+  }
+}
+
+fn add(edit family: Family, group: Group, name: Str) {
+  family.list(group, family.entries(group) + [Entry { name }])
+}
+
+test "after any corrections, everyone is still in their own branch with their own answers" (
+  changes: List<Change>,
+) {
+  var family = Family(), model = List<Kin>()
+  for name, change in changes {
+    match change {
+      :add_child => {
+        add(edit family, :children, "{name}")
+        model.push(Kin { line: "children {name}" })
+      }
+      :add_sibling => {
+        add(edit family, :siblings, "{name}")
+        model.push(Kin { line: "siblings {name}" })
+      }
+      _ if model.is_empty() => {}
+      :add_below(head) => {
+        id = Int(head) % model.size
+        add(edit family, :children_of(id), "{name}")
+        model[id].is_asked_about = true
+        model.push(Kin { line: "{model[id].line} {name}" })
+      }
+      :remove(who) => {
+        id = Int(who) % model.size
+        (group, gone) = (family.people[id].group, "{model[id].line} ")
+        family.list(group, family.entries(group).filter(entry => entry.id != id))
+        model.retain(kin => not "{kin.line} ".starts_with(gone))
+      }
+      :correct(who, fate) => {
+        id = Int(who) % model.size
+        group = family.people[id].group
+        family.list(group, family.entries(group)
+          .map(entry => if entry.id == id { Entry { ..entry, fate } } else { entry }))
+        model[id].fate = fate
+      }
+      :give(who, cents) => {
+        id = Int(who) % model.size
+        family.set_gift(id, Int(cents))
+        model[id].gift = Int(cents)
+      }
+    }
+
+    expect List.filled_by(family.people.size, id => described(family, id)) == model
+  }
+}

@@ -1,15 +1,9 @@
 import ./codes { Code }
 import ./estate { Estate }
-import ./families { Relative, Wealth, grow, interviewed }
+import ./families { Relative, Wealth, grow, grow_uncertain, interviewed }
 import ./helpers { estate_of, list, list_children, report_on }
 
-test "whoever is found, one release comes true, and brings everyone to their final share" (
-  relatives: List<Relative>,
-  code: Code,
-  wealth: Wealth,
-  is_found: [Bool; 16],
-) {
-  var traced = interviewed(grow(relatives), code, wealth)
+fn expect_one_release(take traced: Estate, is_found: [Bool]) {
   before = report_on(copy traced)
   for id in before.unknown {
     traced.family.set_fate(id, if is_found[id] { :living } else { :died_earlier })
@@ -24,6 +18,29 @@ test "whoever is found, one release comes true, and brings everyone to their fin
       come_true[0].payments.sum(payment => if payment.seat == seat { payment.cents } else { 0 })
     expect before.share(seat).cents + released == share.cents
   }
+}
+
+test "whoever is found, one release comes true, and brings everyone to their final share" (
+  relatives: List<Relative>,
+  code: Code,
+  wealth: Wealth,
+  is_found: [Bool; 16],
+) {
+  expect_one_release(interviewed(grow(relatives), code, wealth), is_found)
+}
+
+test "one does with all ten unknown survivals" (
+  relatives: [Relative; 13],
+  has_descendants: Bool,
+  code: Code,
+  wealth: Wealth,
+  is_found: [Bool; 13],
+) {
+  set_time_limit(120s)
+  expect_one_release(
+    interviewed(grow_uncertain(relatives, 10, has_descendants), code, wealth),
+    is_found,
+  )
 }
 
 fn released(estate: Estate) -> List<Text> {

@@ -1,0 +1,27 @@
+import ./families { Relative, Wealth, grow, interviewed, position }
+import ./helpers { report_on }
+import ./model
+
+test "each code's column has the model's amounts, or else no figures at all" (
+  relatives: List<Relative>,
+  code: Code,
+  wealth: Wealth,
+) {
+  truth = grow(relatives)
+  estate = interviewed(truth, code, wealth)
+  seats = estate.family.people.map(position) + [truth.size]
+  found = compare(report_on(estate))
+  for at, other in Code.all {
+    if found.needs_answers.has(other) {
+      expect found.rows.all(row => row.cents[at] is none)
+      continue
+    }
+
+    expected = model.least_shares(truth, other, wealth.cents, seats)
+    expect found.rows.sum(row => row.cents[at] else panic("this code has figures")) == wealth.cents
+    for row in found.rows {
+      seat = row.id.to_int() else continue
+      expect row.cents[at] == Int(expected[seats[seat]].cents)
+    }
+  }
+}
