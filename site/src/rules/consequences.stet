@@ -182,7 +182,6 @@ pub proof fn news_takes_nothing_back(before: Report, after: Report) {
     after.settlement.shares[seat].cents >= share.cents
   } by {
     spec least = after.settlement.shares[seat]
-    prove settlement.is_least(least, seat, after.settlement.outcomes)
     if after.settlement.outcomes.first_where(
       outcome => outcome.cents.get(seat) == some(least.cents)
     ) is some(outcome) {
@@ -221,6 +220,8 @@ pub proof fn asks_only_about_heirs(estate: Estate, group: Group, name: Text, ans
 
   spec case = case_of(answered.estate, answered.is_alive, answered.per_cent)
   spec whole = estate.value * answered.per_cent
+
+  // The answer doesn't change who comes before this group, so the group is still consulted.
   other_groups_are_unchanged(as_known(estate), case, group, :spouse)
   other_groups_are_unchanged(as_known(estate), case, group, :children)
   other_groups_are_unchanged(as_known(estate), case, group, :parents)

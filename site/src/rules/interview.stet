@@ -19,8 +19,8 @@ pub spec fn at_best(estate: Estate) -> Case {
 }
 
 // Whether someone in this group could inherit. Nobody can who is below a living person, or whom the
-// code puts after someone who is known to be living. Report's claims show that this leaves
-// out nobody who matters.
+// code puts after someone who is known to be living. Report's claims show that this leaves out
+// nobody who matters.
 pub spec fn is_in_play(estate: Estate, group: Group) -> Bool {
   decreases depth_bound(group)
 
@@ -64,7 +64,12 @@ pub fn questions(estate: Estate) -> List<Question> {
   claim result.has(:gifts) == any id in 0..estate.family.people.size { has_rival(estate, id) }
 
   var found = groups_in_play(estate).map(group => Question.who(group))
-  if not gift_candidates(estate).is_empty() { found.push(:gifts) }
+  candidates = gift_candidates(estate)
+  if not candidates.is_empty() {
+    // This step makes the proof much quicker.
+    prove candidates.has(candidates[0]) and has_rival(estate, candidates[0])
+    found.push(:gifts)
+  }
 
   found
 }
@@ -187,8 +192,6 @@ fn branches(family: Family, top: Group) -> List<Group> {
   var groups: List<Group> = [top]
   members = family.members(top)
   for at, id in members {
-    invariant groups.all_distinct(group => group)
-      and every group in groups { is_open(family, group) }
     invariant every group: Group {
       groups.has(group) == (group == top or is_under_any(family, members[..at], group))
     }
@@ -244,7 +247,7 @@ fn surviving_lines(estate: Estate, group: Group, is_alive: [Bool]) -> List<Id> {
 
   spec survives = estate.family.lines_alive(is_alive)
   proof law.lines_are_right(case, survives)
-  proof law.heads_are_members(case, group, survives, survives.size)
+  proof law.heads_are_members(case, group, survives, estate.family.members(group))
   estate.family.surviving_lines(group, is_alive)
 }
 

@@ -93,7 +93,6 @@ pub fn of(estate: Estate) -> Outcomes {
       continue
     }
 
-    prove all.map(outcome => outcome.is_alive) == possible
     return Outcomes { per_cent, all }
   }
 }
@@ -135,6 +134,7 @@ fn possibilities(people: [Person]) -> List<List<Bool>> {
         and (last.fate == :living or found.has(done + [false]))
     }
 
+    // The last person changes fastest, as in the last column of a truth table.
     invariant adds_a_column(found, earlier[..at], last.fate)
 
     if last.fate != :died_earlier { found.push(others + [true]) }

@@ -118,13 +118,10 @@ fn found_in(
   (lives, died) = (Supposition { id, is_alive: true }, Supposition { id, is_alive: false })
   these = found_in(report, seats, if_alive, unknown[1..], supposed + [lives])
   those = found_in(report, seats, if_dead, unknown[1..], supposed + [died])
-  prove every release in these { is_right(release, report, all, unknown, supposed) } by {
-    is_right_one_way(release, report, all, unknown, supposed, lives)
-  }
 
-  prove every release in those { is_right(release, report, all, unknown, supposed) } by {
-    is_right_one_way(release, report, all, unknown, supposed, died)
-  }
+  // A release from one half can't come true in the other.
+  prove every release in these { is_right(release, report, all, unknown, supposed) }
+  prove every release in those { is_right(release, report, all, unknown, supposed) }
 
   these + those
 }

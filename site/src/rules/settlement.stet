@@ -43,6 +43,8 @@ pub fn settle(estate: Estate) -> Settlement {
   for at in 0..=estate.family.people.size {
     invariant shares.size == at and every done, share in shares { is_least(share, done, all) }
     invariant shares.sum(share => share.cents) + held.cents == estate.value
+
+    // What's held is what's left, exactly as well as in cents.
     invariant shares.sum(share => share.exact.value()) + held.exact.value()
       == estate.value * per_cent.value()
 

@@ -78,7 +78,6 @@ pub fn divide(estate: Estate, is_alive: [Bool], per_cent: Grains) -> Division {
   if facts.has_kin() {
     pay_kin(edit division, facts, pot)
   } else {
-    prove facts.case().nearest().size == 0 and not facts.case().is_halved()
     pay(edit division, is_alive.size, pot)
     division.steps.push(:to_state(pot))
   }
@@ -114,8 +113,9 @@ fn living_spouse(family: Family, is_alive: [Bool]) -> Id? {
 fn Facts.lines(self, group: Group) -> List<Id> {
   claim result == @case().heads(group)
 
-  proof law.heads_are_members(@case(), group, @line_survives, @line_survives.size)
-  @family.members(group).filter(id => @line_survives[id])
+  members = @family.members(group)
+  proof law.heads_are_members(@case(), group, @line_survives, members)
+  members.filter(id => @line_survives[id])
 }
 
 fn Facts.survives(self, group: Group) -> Bool {

@@ -24,7 +24,6 @@ proof fn seat_is_unchanged(small: Divided, large: Divided, seats: [Int], seat: I
     factor: large.per_cent,
   }
 
-  prove is_padded(pair)
   padding_changes_nothing(pair, small.estate.value * small.per_cent, seat)
   finer_grains_change_nothing(
     case_of(large.estate, large.is_alive, large.per_cent),
@@ -54,8 +53,6 @@ pub proof fn finer_grains_change_nothing(case: Case, factor: Int, whole: Int, se
     factor,
   }
 
-  prove every id in 0..case.size() { pair.to[id] == id and pair.to.has(id) }
-  prove is_padded(pair)
   padding_changes_nothing(pair, whole, seat)
 }
 
@@ -81,6 +78,7 @@ proof fn padding_changes_nothing(pair: Pair, whole: Int, seat: Int) {
 
   prove every id in 0..pair.a.size() { pair.is_alike_at(id) } by { children_are_twins(pair, id) }
 
+  // Each of the top groups has the same surviving branches in both.
   groups_are_twins(pair, :spouse)
   groups_are_twins(pair, :children)
   groups_are_twins(pair, :parents)
@@ -94,17 +92,10 @@ proof fn added_lines_are_dead(pair: Pair, id: Int) {
   decreases pair.b.size() - id
   claim not pair.b.survives(id)
 
-  unfold pair.b.survives(id)
   prove every child in id + 1..pair.b.size() {
     not (pair.b.is_child(child, id) and pair.b.survives(child))
   } by {
-    if pair.to.has(child) {
-      prove pair.to.find(child) is some(at)
-        and at < pair.a.size()
-        and not pair.b.is_child(pair.to[at], id)
-    } else {
-      added_lines_are_dead(pair, child)
-    }
+    if not pair.to.has(child) { added_lines_are_dead(pair, child) }
   }
 }
 
@@ -117,14 +108,8 @@ proof fn lines_are_alike(pair: Pair, id: Int) {
 
   claim b.survives(pair.to[id]) == a.survives(id)
 
-  unfold a.survives(id)
-  unfold b.survives(pair.to[id])
   prove every child in id + 1..a.size() { b.survives(pair.to[child]) == a.survives(child) } by {
     lines_are_alike(pair, child)
-  }
-
-  prove every child in 0..a.size() {
-    b.is_child(pair.to[child], pair.to[id]) == a.is_child(child, id)
   }
 
   prove every child in 0..b.size() { pair.to.has(child) or not b.survives(child) } by {
@@ -143,10 +128,6 @@ proof fn children_are_twins(pair: Pair, head: Int) {
   spec twin = pair.to[head]
   prove every id in 0..a.size() { b.survives(pair.to[id]) == a.survives(id) } by {
     lines_are_alike(pair, id)
-  }
-
-  prove every id in 0..a.size() {
-    b.is_child(pair.to[id], pair.to[head]) == a.is_child(id, head)
   }
 
   prove every id in 0..b.size() { pair.to.has(id) or not b.survives(id) } by {
@@ -226,7 +207,6 @@ proof fn other_groups_are_unchanged(before: Case, after: Case, group: Group, oth
     id => before.is_in(id, other) and before.survives(id),
     id => after.is_in(id, other) and after.survives(id),
   )
-  prove range_list(0, after.size()) == range_list(0, before.size()) + [before.size()]
 }
 
 proof fn line_is_unchanged(before: Case, after: Case, group: Group, id: Int) {
@@ -234,8 +214,6 @@ proof fn line_is_unchanged(before: Case, after: Case, group: Group, id: Int) {
   decreases before.size() - id
   claim after.survives(id) == before.survives(id)
 
-  unfold before.survives(id)
-  unfold after.survives(id)
   prove every child in id + 1..before.size() {
     after.survives(child) == before.survives(child)
   } by {
@@ -254,13 +232,8 @@ proof fn spouse_inherits(case: Case, whole: Int, id: Int) {
   spec left = case.left_for_kin(whole)
   law.living_head_is_counted(case, id, :spouse)
   prove case.spouse() == some(id)
-  prove 0 <= left < whole and left <= case.after_first_portion(whole) by {
-    unfold case.left_for_kin(whole)
-  }
 
   law.nobody_pays(case, case.nearest(), left, id)
-  law.nobody_pays(case, case.heads(:parents), left / 2, id)
-  law.nobody_pays(case, case.heads(:siblings), left / 2, id)
 }
 
 proof fn consulted_kin_inherit(case: Case, code: Code, whole: Int, id: Int, group: Group) {
@@ -271,18 +244,15 @@ proof fn consulted_kin_inherit(case: Case, code: Code, whole: Int, id: Int, grou
 
   spec left = case.left_for_kin(whole)
   law.living_head_is_counted(case, id, group)
-  prove case.spouse() is none or case.spouse_part().0 < case.spouse_part().1 by {
-    unfold case.spouse_part()
-    cases code
-  }
 
   law.something_is_left(case, whole)
+
+  // Their group shares half of what's left, or else all of it.
   if case.is_halved() {
     law.head_has_an_equal_part(case, case.heads(group), left / 2, id)
     law.nobody_pays(case, case.heads(:parents), left / 2, id)
     law.nobody_pays(case, case.heads(:siblings), left / 2, id)
   } else {
-    prove case.nearest() == case.heads(group)
     law.head_has_an_equal_part(case, case.heads(group), left, id)
   }
 }
@@ -316,8 +286,6 @@ proof fn worst_is_right(found: Report, seat: Int) {
   claim worst.per_cent == found.settlement.per_cent.value()
     and worst.amounts.size == found.settlement.shares.size
   claim worst.amounts[seat] == found.settlement.shares[seat].exact
-
-  prove settlement.is_least(found.settlement.shares[seat], seat, found.settlement.outcomes)
 }
 
 // The division if these are the people who prove to be alive.
@@ -338,13 +306,6 @@ proof fn turns_out_no_worse(found: Report, is_alive: [Bool], seat: Int) {
   claim divided.per_cent == found.settlement.per_cent.value()
     and divided.amounts.size == found.settlement.shares.size
   claim divided.amounts[seat].value() >= found.settlement.shares[seat].exact.value()
-
-  unfold report.weighs_every_way(found.settlement, found.estate)
-  prove any outcome in found.settlement.outcomes {
-    report.stands_for(outcome, is_alive, found.estate, found.settlement.per_cent)
-  }
-
-  prove settlement.is_least(found.settlement.shares[seat], seat, found.settlement.outcomes)
 }
 
 proof fn share_is_no_larger(small: Report, large: Report, seats: [Int], seat: Int) {
@@ -375,7 +336,6 @@ proof fn share_is_no_smaller(small: Report, large: Report, seats: [Int], seat: I
   spec worst = worst_for(large, seats[seat])
   worst_is_right(large, seats[seat])
   spec is_alive = seats[..seats.size - 1].map(id => worst.is_alive.get(id) == true)
-  prove could_be(is_alive, small.estate.family.people)
   turns_out_no_worse(small, is_alive, seat)
   seat_is_unchanged(turned_out(small, is_alive), worst, seats, seat)
 }
@@ -389,19 +349,12 @@ proof fn was_foreseen(before: Report, after: Report, outcome: Outcome, seat: Int
   spec (estate, per_cent) = (before.estate, before.settlement.per_cent)
   spec is_alive = report.survivors(outcome, after.estate)
   prove report.is_possible(outcome, after.estate, after.settlement.per_cent)
-  unfold report.is_possible(outcome, after.estate, after.settlement.per_cent)
-  unfold report.weighs_every_way(before.settlement, estate)
   prove could_be(is_alive, estate.family.people)
-  prove any earlier in before.settlement.outcomes {
-    report.stands_for(earlier, is_alive, estate, per_cent)
-  }
 
   if before.settlement.outcomes.first_where(
     earlier => report.stands_for(earlier, is_alive, estate, per_cent)
   ) is some(earlier) {
-    prove outcomes.is_paid_in_full(earlier, estate.value, per_cent) by {
-      unfold report.is_possible(earlier, estate, per_cent)
-    }
+    prove outcomes.is_paid_in_full(earlier, estate.value, per_cent)
 
     news_changes_no_outcome(
       in_outcome(before, earlier, is_alive),
@@ -429,6 +382,5 @@ proof fn news_changes_no_outcome(before: Divided, after: Divided) {
   }
 
   spec seats = range_list(0, before.is_alive.size + 1)
-  prove every id in 0..seats.size { seats[id] == id and seats.has(id) }
   dead_branches_change_nothing(before, after, seats)
 }

@@ -24,7 +24,6 @@ proof fn under_a_member(family: Family, top: Group, members: [Id], group: Group)
 
   if group is :children_of(head) and head < family.people.size {
     under_a_member(family, top, members, family.people[head].group)
-    prove is_under(family, :children_of(head), group)
   }
 }
 
@@ -33,22 +32,6 @@ proof fn branches_are_apart(family: Family, top: Group, members: [Id], at: Int, 
   require members.all_distinct(id => id) and 0 <= at < members.size
   require is_under(family, :children_of(members[at]), group)
   claim group != top and not is_under_any(family, members[..at], group)
-
-  prove every other in members[..at] { not is_under(family, :children_of(other), group) } by {
-    has_one_head(family, other, members[at], group)
-  }
-}
-
-proof fn has_one_head(family: Family, one: Id, other: Id, group: Group) {
-  require one < family.people.size and other < family.people.size and one != other
-  require family.people[one].group == family.people[other].group
-  decreases depth_bound(group)
-  claim not (is_under(family, :children_of(one), group)
-    and is_under(family, :children_of(other), group))
-
-  if group is :children_of(head) and head < family.people.size {
-    has_one_head(family, one, other, family.people[head].group)
-  }
 }
 
 spec fn is_under_a_consulted_group(estate: Estate, group: Group) -> Bool {
@@ -86,7 +69,5 @@ proof fn members_are_distinct(family: Family, groups: [Group]) {
   if groups.last() is some(last) {
     spec others = groups[..groups.size - 1]
     members_are_distinct(family, others)
-    prove not others.has(last)
-    prove ids == others.flat_map(group => family.members(group)) + family.members(last)
   }
 }

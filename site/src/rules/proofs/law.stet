@@ -44,10 +44,6 @@ pub proof fn level_is_unique(case: Case, heads: [Int], pot: Int, level: Int) {
   require case.per_cent > 0 and pot > 0 and case.cost(heads, level) == pot
   claim case.level(heads, pot) == level
 
-  prove level > 0
-  prove heads.size > 0
-  prove level <= pot + case.gift(heads[0])
-
   falls_to(case, heads, pot, level, pot + case.gift(heads[0]))
 }
 
@@ -75,7 +71,15 @@ pub proof fn nothing_descends(case: Case) {
   claim every seat in 0..=case.size() { case.due_as_kin(0, seat) == 0 }
 }
 
-pub proof fn heads_are_members(case: Case, group: Group, survives: [Bool], count: Int) {
+pub proof fn heads_are_members(case: Case, group: Group, survives: [Bool], members: [Id]) {
+  require survives.size == case.size() and every id, does in survives { does == case.survives(id) }
+  require members == range_list(0, case.size()).filter(id => case.family.people[id].group == group)
+  claim members.filter(id => survives[id]) == case.heads(group)
+
+  filters_agree(case, group, survives, case.size())
+}
+
+proof fn filters_agree(case: Case, group: Group, survives: [Bool], count: Int) {
   require 0 <= count <= survives.size == case.size()
   require every id, does in survives { does == case.survives(id) }
   decreases count
@@ -84,14 +88,13 @@ pub proof fn heads_are_members(case: Case, group: Group, survives: [Bool], count
       .filter(id => survives[id])
     == range_list(0, count).filter(id => case.is_in(id, group) and case.survives(id))
 
-  if count > 0 { heads_are_members(case, group, survives, count - 1) }
+  if count > 0 { filters_agree(case, group, survives, count - 1) }
 }
 
 pub proof fn living_head_is_counted(case: Case, id: Int, group: Group) {
   require case.is_in(id, group) and case.lives(id)
   claim case.heads(group).has(id) and case.has(group)
 
-  unfold case.survives(id)
   prove range_list(0, case.size())[id] == id
 }
 
@@ -113,20 +116,15 @@ pub proof fn head_has_an_equal_part(case: Case, heads: [Int], pot: Int, id: Int)
 
   spec level = case.level(heads, pot)
   unfold case.descends_evenly(heads, pot)
-  unfold case.descends(heads, pot, id)
   sum_bounds(heads, head => max(level - case.gift(head), 0), 0, max(level, 0))
-  prove level > 0 and level * heads.size >= pot
-  prove heads[..heads.size] == heads
   keeps_their_part(case, heads, pot, heads.size, id)
   nobody_pays(case, case.next_generation(heads), case.pool(heads, pot), id)
-  prove case.descends(heads, pot, id) >= level
 }
 
 pub proof fn nobody_pays(case: Case, heads: [Int], pot: Int, seat: Int) {
   decreases (case.size() - case.first_id(heads), heads.size + 1)
   claim case.descends(heads, pot, seat) >= 0
 
-  unfold case.descends(heads, pot, seat)
   if case.first_id(heads) < case.size() {
     keeps_their_part(case, heads, pot, heads.size, seat)
     nobody_pays(case, case.next_generation(heads), case.pool(heads, pot), seat)

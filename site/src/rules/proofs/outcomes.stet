@@ -23,8 +23,6 @@ proof fn keeps_the_order(rows: [List<Bool>], earlier: [List<Bool>], people: [Per
     id => others.get(id)?.fate == :unknown,
     id => people.get(id)?.fate == :unknown,
   )
-  prove unknown_ids(people)
-    == unknown_ids(others) + if people[last].fate == :unknown { [last] } else { [] }
   extends_the_table(rows, earlier, unknown_ids(others), last, people[last].fate)
 }
 
@@ -43,13 +41,9 @@ proof fn extends_the_table(
 
   claim is_truth_table(rows, extended)
 
-  unfold is_truth_table(earlier, unknown)
-  unfold is_truth_table(rows, extended) 2
   if unknown.size > 0 {
     spec half = earlier.size / 2
     extends_the_table(rows[..rows.size / 2], earlier[..half], unknown[1..], id, fate)
     extends_the_table(rows[rows.size / 2..], earlier[half..], unknown[1..], id, fate)
-    prove extended[1..] == if fate == :unknown { unknown[1..] + [id] } else { unknown[1..] }
-    prove every at, row in rows { row.get(unknown[0]) == some(at < rows.size / 2) }
   }
 }

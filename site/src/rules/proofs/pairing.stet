@@ -64,12 +64,7 @@ pub proof fn divide_alike(pair: Pair, whole: Int, seat: Int) {
   spouses_alike(pair, whole)
   spec left = a.left_for_kin(whole)
   prove (b.spouse() == some(pair.seat(seat))) == (a.spouse() == some(seat))
-  if left == 0 {
-    law.nothing_descends(a)
-    law.nothing_descends(b)
-  } else {
-    kin_alike(pair, whole, left, seat)
-  }
+  if left > 0 { kin_alike(pair, whole, left, seat) }
 }
 
 proof fn spouses_alike(pair: Pair, whole: Int) {
@@ -88,17 +83,9 @@ proof fn spouses_alike(pair: Pair, whole: Int) {
   claim b.left_for_kin(pair.factor * whole) == pair.factor * a.left_for_kin(whole)
   claim a.left_for_kin(whole) >= 0
 
-  unfold a.left_for_kin(whole)
-  unfold b.left_for_kin(pair.factor * whole)
   spec rest = a.after_first_portion(whole)
   prove b.after_first_portion(pair.factor * whole) == pair.factor * rest
-  prove (a.spouse() is none) == (b.spouse() is none)
   if a.spouse() is not none and rest > 0 {
-    prove a.spouse_part() == b.spouse_part() by {
-      unfold a.spouse_part()
-      unfold b.spouse_part()
-    }
-
     part_scales(rest, a.spouse_part().0, a.spouse_part().1, pair.factor)
   }
 }
@@ -108,8 +95,6 @@ proof fn part_scales(amount: Int, top: Int, bottom: Int, factor: Int) {
   claim factor * amount * top % bottom == 0
   claim factor * amount * top / bottom == factor * (amount * top / bottom)
   claim amount * top / bottom <= amount
-
-  division_is_unique(factor * amount * top, bottom, factor * (amount * top / bottom), 0)
 }
 
 proof fn kin_alike(pair: Pair, whole: Int, pot: Int, seat: Int) {
@@ -130,7 +115,6 @@ proof fn kin_alike(pair: Pair, whole: Int, pot: Int, seat: Int) {
 
   nearest_alike(pair, whole)
   if a.is_halved() {
-    part_scales(pot, 1, 2, pair.factor)
     descends_alike(pair, a.heads(:parents), b.heads(:parents), pot / 2, seat)
     descends_alike(pair, a.heads(:siblings), b.heads(:siblings), pot / 2, seat)
   } else if a.nearest().size > 0 {
@@ -153,11 +137,6 @@ proof fn nearest_alike(pair: Pair, whole: Int) {
     pair.are_twins(a.heads(:parents), b.heads(:parents))
       and pair.are_twins(a.heads(:siblings), b.heads(:siblings))
   }
-
-  unfold a.left_for_kin(whole)
-  prove a.spouse() is none
-    or (a.after_first_portion(whole) > 0 and a.spouse_part().0 != a.spouse_part().1)
-  unfold a.spouse_part()
 }
 
 proof fn descends_alike(pair: Pair, these: [Int], those: [Int], pot: Int, seat: Int) {
@@ -172,10 +151,6 @@ proof fn descends_alike(pair: Pair, these: [Int], those: [Int], pot: Int, seat: 
   claim b.descends_evenly(those, finer)
   claim b.descends(those, finer, pair.seat(seat)) == pair.factor * a.descends(these, pot, seat)
 
-  unfold a.descends_evenly(these, pot)
-  unfold b.descends_evenly(those, finer)
-  unfold a.descends(these, pot, seat)
-  unfold b.descends(those, finer, pair.seat(seat))
   if pot > 0 {
     prove these.size > 0 and finer > 0 and b.first_id(those) <= those[0] < b.size()
     parts_alike(pair, these, those, pot)
@@ -211,14 +186,8 @@ proof fn parts_alike(pair: Pair, these: [Int], those: [Int], pot: Int) {
   claim b.cost(those, b.level(those, finer)) == finer and pair.has_like_parts(these, those, pot)
 
   spec level = a.level(these, pot)
-  prove every at, id in these { b.gift(those[at]) == pair.factor * a.gift(id) }
   costs_alike(pair, these, those, level)
   law.level_is_unique(b, those, finer, pair.factor * level)
-  prove every at, id in these {
-    b.part(those, finer, those[at]) == pair.factor * a.part(these, pot, id)
-  } by {
-    shortfall_scales(level, a.gift(id), pair.factor)
-  }
 }
 
 proof fn costs_alike(pair: Pair, these: [Int], those: [Int], level: Int) {
@@ -226,15 +195,7 @@ proof fn costs_alike(pair: Pair, these: [Int], those: [Int], level: Int) {
   require every at, id in these { pair.b.gift(those[at]) == pair.factor * pair.a.gift(id) }
   claim pair.b.cost(those, pair.factor * level) == pair.factor * pair.a.cost(these, level)
 
-  if these.size > 0 {
-    shortfall_scales(level, pair.a.gift(these[0]), pair.factor)
-    costs_alike(pair, these[1..], those[1..], level)
-  }
-}
-
-proof fn shortfall_scales(level: Int, gift: Int, factor: Int) {
-  require factor > 0
-  claim max(factor * level - factor * gift, 0) == factor * max(level - gift, 0)
+  if these.size > 0 { costs_alike(pair, these[1..], those[1..], level) }
 }
 
 proof fn through_alike(pair: Pair, these: [Int], those: [Int], pot: Int, count: Int, seat: Int) {
@@ -262,8 +223,6 @@ proof fn through_alike(pair: Pair, these: [Int], those: [Int], pot: Int, count: 
     spec twin = those[count - 1]
     through_alike(pair, these, those, pot, count - 1, seat)
     prove pair.is_alike_at(id) and twin == pair.seat(id)
-    prove b.part(those, finer, twin) == pair.factor * a.part(these, pot, id)
-    prove (twin == pair.seat(seat)) == (id == seat)
     if not a.lives(id) and a.rules.descent == :by_branch {
       descends_alike(pair, a.heads_below(id), b.heads_below(twin), a.part(these, pot, id), seat)
     }
@@ -288,8 +247,5 @@ proof fn pools_alike(pair: Pair, these: [Int], those: [Int], pot: Int, count: In
     spec twin = those[count - 1]
     pools_alike(pair, these, those, pot, count - 1)
     prove pair.is_alike_at(id) and twin == pair.seat(id)
-    prove b.part(those, pair.factor * pot, twin) == pair.factor * a.part(these, pot, id)
-    prove these[..count] == these[..count - 1] + [id]
-      and those[..count] == those[..count - 1] + [twin]
   }
 }

@@ -32,11 +32,6 @@ proof fn splits_in_halves(all: [Outcome], unknown: [Id]) {
       and is_in_order(all[half..], unknown[1..])
       and every at, outcome in all { outcome.is_alive.get(unknown[0]) == some(at < half) }
   }
-
-  spec rows = all.map(outcome => outcome.is_alive)
-  unfold outcomes.is_truth_table(rows, unknown)
-  prove rows[..half] == all[..half].map(outcome => outcome.is_alive)
-  prove rows[half..] == all[half..].map(outcome => outcome.is_alive)
 }
 
 // Two outcomes in the same place in two halves agree on all the later unknowns.
@@ -49,7 +44,6 @@ proof fn line_up(these: [Outcome], those: [Outcome], unknown: [Id], at: Int) {
 
   spec half = these.size / 2
   splits_in_halves(these, unknown)
-  splits_in_halves(those, unknown)
   if unknown.size > 0 {
     if at < half {
       line_up(these[..half], those[..half], unknown[1..], at)
@@ -98,41 +92,10 @@ proof fn pays_out_alike(payments: [Payment], found: Report, one: Outcome, other:
   claim pays_out(payments, found, other)
 
   spec per_cent = found.settlement.per_cent
-  prove outcomes.is_paid_in_full(one, found.estate.value, per_cent) by {
-    unfold report.is_possible(one, found.estate, per_cent)
-  }
-
-  prove outcomes.is_paid_in_full(other, found.estate.value, per_cent) by {
-    unfold report.is_possible(other, found.estate, per_cent)
-  }
+  prove outcomes.is_paid_in_full(one, found.estate.value, per_cent)
+  prove outcomes.is_paid_in_full(other, found.estate.value, per_cent)
 
   rounding.one_way_is_fair(one.cents, other.cents, one.division.amounts, per_cent)
-  unfold pays_out(payments, found, one)
-  unfold pays_out(payments, found, other)
-}
-
-proof fn is_right_one_way(
-  release: Release,
-  found: Report,
-  all: [Outcome],
-  unknown: [Id],
-  supposed: [Supposition],
-  added: Supposition,
-) {
-  spec half = if added.is_alive { all[..all.size / 2] } else { all[all.size / 2..] }
-
-  require unknown.size > 0 and added.id == unknown[0] and is_in_order(all, unknown)
-  require is_right(release, found, half, unknown[1..], supposed + [added])
-
-  claim is_right(release, found, all, unknown, supposed)
-
-  splits_in_halves(all, unknown)
-  prove (supposed + [added])[supposed.size] == added and release.supposed.has(added)
-  prove every at, outcome in all {
-    if holds(release.supposed, outcome.is_alive) {
-      (at < all.size / 2) == added.is_alive and half.has(outcome)
-    }
-  }
 }
 
 // A release only supposes things of people in play, so it holds for the outcome to go by.
@@ -179,19 +142,8 @@ proof fn pays_what_is_owed(found: Report, seats: [Seat], outcome: Outcome, owed:
   report.listed_seats_have_it_all(found, seats, outcome)
   spec gaps = range_list(0, shares.size)
     .map(seat => (outcome.cents.get(seat) else 0) - (shares.get(seat)?.cents else 0))
-  prove every payment in owed { payment.cents == gaps[payment.seat] >= 0 }
-  gaps_add_up(gaps, outcome.cents, shares)
   report.sum_over_seats(seats, gaps)
   pays_each_gap(seats, owed, gaps)
-  unfold pays_out(owed.filter(payment => payment.cents > 0), found, outcome)
-}
-
-proof fn gaps_add_up(gaps: [Int], cents: [Int], shares: [Share]) {
-  require gaps.size == cents.size == shares.size
-    and every at, gap in gaps { gap == cents[at] - shares[at].cents }
-  claim gaps.sum() == cents.sum() - shares.sum(share => share.cents)
-
-  if gaps.size > 0 { gaps_add_up(gaps[1..], cents[1..], shares[1..]) }
 }
 
 proof fn pays_each_gap(seats: [Seat], owed: [Payment], gaps: [Int]) {
@@ -208,8 +160,5 @@ proof fn pays_each_gap(seats: [Seat], owed: [Payment], gaps: [Int]) {
       == if seats.has(seat) { gap } else { 0 }
   }
 
-  if seats.size > 0 {
-    pays_each_gap(seats[1..], owed[1..], gaps)
-    prove not seats[1..].has(seats[0])
-  }
+  if seats.size > 0 { pays_each_gap(seats[1..], owed[1..], gaps) }
 }

@@ -13,12 +13,8 @@ proof fn are_the_untraced(estate: Estate, in_play: [Id], unknown: [Id]) {
   claim unknown == untraced(estate)
 
   spec ids = untraced(estate)
-  prove unknown.all_distinct(id => id)
-  prove ids.strictly_sorted((a, b) => a < b)
-  prove every id in ids { unknown.has(id) }
   prove every id in unknown { ids.has(id) } by {
     prove in_play.has(id) and people[id].fate == :unknown
-    prove range_list(0, people.size)[id] == id
   }
 
   same_members_sorted(ids, unknown, (a, b) => a < b)
@@ -91,17 +87,13 @@ proof fn unasked_change_nothing(
     factor: 1,
   }
 
-  prove is_masked(pair, entered)
   prove every id in 0..people.size {
     if pair.is_reached(id) { pair.is_alike_at(id) }
   } by {
     person_is_alike(pair, entered, id)
   }
 
-  prove pair.is_alike()
   top_groups_agree(pair, entered)
-  unfold is_lawful(amounts, asked, in_play_only(is_alive, entered), per_cent)
-  unfold is_lawful(amounts, entered, is_alive, per_cent)
   pairing.divide_alike(pair, whole, 0)
   prove every seat in 0..amounts.size { pair.b.due(whole, seat) == pair.a.due(whole, seat) } by {
     pairing.divide_alike(pair, whole, seat)
@@ -135,9 +127,6 @@ proof fn line_is_alike(pair: Pair, entered: Estate, id: Int) {
   claim pair.a.survives(id) == pair.b.survives(id)
   claim if as_known(entered).survives(id) { pair.a.survives(id) }
 
-  unfold pair.a.survives(id)
-  unfold pair.b.survives(id)
-  unfold as_known(entered).survives(id)
   if not pair.b.lives(id) {
     prove every child in id + 1..pair.a.size() {
       if pair.b.is_child(child, id) {
@@ -172,7 +161,6 @@ proof fn person_is_alike(pair: Pair, entered: Estate, id: Int) {
       child => a.is_child(child, id) and a.survives(child),
       child => b.is_child(child, id) and b.survives(child),
     )
-    prove every child in a.heads_below(id) { pair.is_reached(child) }
   }
 }
 
@@ -202,7 +190,6 @@ proof fn group_is_alike(pair: Pair, entered: Estate, group: Group) {
       id => b.is_in(id, group) and b.survives(id),
     )
     prove every id in a.heads(group) { pair.is_reached(id) }
-    if known.heads(group).first() is some(id) { prove a.heads(group).has(id) }
   }
 }
 
@@ -219,7 +206,6 @@ proof fn top_groups_agree(pair: Pair, entered: Estate) {
   group_is_alike(pair, entered, :children)
   group_is_alike(pair, entered, :parents)
   group_is_alike(pair, entered, :siblings)
-  law.rest_scales(as_known(entered), pair.a, entered.value)
 }
 
 // Every outcome pays each seat at least its share, and pays nothing to those who aren't listed.
@@ -236,7 +222,6 @@ pub proof fn listed_seats_have_it_all(found: Report, seats: [Seat], outcome: Out
   }
 
   prove is_possible(outcome, found.estate, found.settlement.per_cent)
-  unfold is_possible(outcome, found.estate, found.settlement.per_cent)
   prove every seat, share in shares { settlement.is_within(share, seat, outcome) }
   prove every seat in 0..shares.size {
     seats.has(seat) or outcome.division.amounts[seat].value() == 0
@@ -253,7 +238,6 @@ pub proof fn sum_over_seats(seats: [Seat], amounts: [Int]) {
   if seats.first() is some(first) {
     spec others = amounts[..first] + [0] + amounts[first + 1..]
     sum_over_seats(seats[1..], others)
-    sum_same(seats[1..], seat => amounts.get(seat) else 0, seat => others.get(seat) else 0)
   }
 }
 
@@ -267,7 +251,6 @@ proof fn no_cent_is_held(found: Report) {
 
   prove is_least(shares[0], 0, all) and all.size > 0
   prove every seat, share in shares { all[0].cents.get(seat) == some(share.cents) } by {
-    prove is_least(share, seat, all)
     if all.first_where(outcome => outcome.cents.get(seat) == some(share.cents)) is some(outcome) {
       have_the_same_cents(found, outcome, all[0])
     }
@@ -304,8 +287,6 @@ proof fn has_just_the_shares(found: Report, outcome: Outcome) {
     and every seat, share in shares { amounts[seat].value() == share.exact.value() }
 
   prove is_possible(outcome, found.estate, found.settlement.per_cent)
-  unfold is_possible(outcome, found.estate, found.settlement.per_cent)
-  prove every seat, share in shares { settlement.is_within(share, seat, outcome) }
   rounding.is_no_less(
     shares.map(share => share.exact.value()),
     amounts.map(amount => amount.value()),

@@ -11,25 +11,17 @@ pub proof fn one_way_is_fair(these: [Int], those: [Int], shares: [Grains], per_c
 
   claim these == those
 
+  // If each gave a cent to someone whom the other didn't, each of those two would come first.
   prove every up in 0..these.size {
     every down in 0..these.size { these[up] <= those[up] or these[down] >= those[down] }
-  } by {
-    is_a_cent_apart(these[up], those[up], shares[up], per_cent)
-    is_a_cent_apart(those[down], these[down], shares[down], per_cent)
   }
 
+  // So one is nowhere above the other, and they have the same total.
   if every at, cents in these { cents <= those[at] } {
     is_no_less(these, those)
   } else {
     is_no_less(those, these)
   }
-}
-
-proof fn is_a_cent_apart(high: Int, low: Int, exact: Grains, per_cent: Grains) {
-  require is_rounding_of(high, exact, per_cent)
-    and is_rounding_of(low, exact, per_cent)
-    and low < high
-  claim high == low + 1
 }
 
 pub proof fn is_no_less(low: [Int], high: [Int]) {
@@ -69,9 +61,6 @@ pub proof fn is_fair_in_any_grains(
   prove every up in 0..cents.size {
     every down in 0..cents.size { is_fair_between(cents, others, other_per_cent, up, down) }
   } by {
-    prove is_fair_between(cents, shares, per_cent, up, down)
-    compares_alike(shares[up].value(), others[up].value(), cents[up], cent, other_cent)
-    compares_alike(shares[down].value(), others[down].value(), cents[down], cent, other_cent)
     compares_alike(
       shares[up].value() - shares[down].value(),
       others[up].value() - others[down].value(),
@@ -87,6 +76,4 @@ proof fn compares_alike(one: Int, other: Int, cents: Int, cent: Int, other_cent:
   require cent > 0 and other_cent > 0 and one * other_cent == other * cent
   claim (one < cents * cent) == (other < cents * other_cent)
   claim (one > cents * cent) == (other > cents * other_cent)
-
-  prove (one - cents * cent) * other_cent == (other - cents * other_cent) * cent
 }

@@ -78,6 +78,4 @@ proof fn all_has_passed_down(
       == case.through(heads, pot, heads.size, seat)
         + if pool == 0 { 0 } else { case.descends(next_generation, pool, seat) }
   }
-
-  prove heads[..heads.size] == heads
 }
