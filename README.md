@@ -55,42 +55,70 @@ The brief left these open, and they were decided as follows.
 
 ### Proved
 
-These hold for every family, code and amount, whenever the calculation returns. The main claims are
-on `settle` in site/src/rules/settlement.stet and `divide` in succession.stet beside it.
+These hold for every family, code and amount, whenever the calculation returns. They're about the
+family as it was entered, including anyone whom a correction has put out of play. The main claims are
+in site/src/rules, on `Report` and `standing` in report.stet, which is what the page calls, and in
+consequences.stet.
 
+- **Each share is the one that the code calls for.** law.stet states the rules apart from the program,
+  and the program gives exactly those amounts. The two read the same table of each code's figures and
+  options, and that table is only tested.
 - **The shares are exact.** They're worked out in integers of any size, with no rounding, and together
   with what's held they make exactly the whole estate.
-- **The amounts add up to the estate to the cent,** counting what's held. Each heir's amount is their
-  exact share rounded down or up, and none is negative.
-- **Only someone who is known to be living is paid,** or else the state. So a branch with no living
-  members takes nothing. The state takes nothing if anyone in the family being divided could be alive.
-- **A share that depends on an unknown survival is held back.** The estate is divided for every way
-  that the unknowns could turn out. Each heir's fraction and amount is the least of those, so it's no
-  more than any outcome gives them, and no less than the worst. With nothing unknown, nothing is held.
+- **The amounts add up to the estate to the cent,** counting what's held, and so do the rows of the
+  table of shares. Each heir's amount is their exact share rounded down or up, and none is negative.
+  In each outcome, the odd cents go to those who lost the most, and in a tie to whoever was named first.
+- **Only someone who is known to be living is paid,** or else the state. The state takes nothing if
+  anyone in the family being divided could be alive.
+- **A branch with no living members takes nothing, and leaves the other shares alone.** Naming such
+  branches, of any size, anywhere in the family and with any gifts, changes nobody's exact share.
+- **A living child who has had no gift gets a share,** unless a spouse who may be living has a first
+  portion that covers the estate. It's at least an equal part, among the surviving branches, of what
+  the spouse leaves. In a tiny estate it may round to no cents.
 - **A living spouse's exact share is at least the code's first portion,** or the whole of a smaller
-  estate.
-- **The interview never descends into the branch of someone who is living.**
+  estate. That's for a family with one spouse, which is all that the form accepts.
+- **A share that depends on an unknown survival is held back.** The estate is divided for every way
+  that the unknowns could turn out, and for no other. Each heir's fraction and amount is the least of
+  those. With nobody unknown in play, nothing is held.
+- **Whoever proves to be alive, exactly one of the listed releases comes true.** It pays out exactly
+  what's held, and brings everyone to their amount in that outcome. Each one listed could come true.
+- **News of a survival never takes back a cent** when the estate is settled afresh.
+- **The interview never descends into the branch of someone who is living.** It only asks about a
+  spouse, children, parents or siblings when a living one would get a share, should none of the unknown
+  turn up. It asks about no group that has been answered.
+- **The interview leaves out nobody who matters.** It isn't over until every group in play has been
+  asked about, and it makes no difference to the shares whether anyone outside those groups is alive.
+  Shares are worked out as soon as it's over, if no more than ten in play are unknown.
+- **A figure on the tree comes to the exact share that it's made from,** whether it's a fraction of the
+  whole, a fraction of the rest, or the first portion and a fraction. Putting the right figure on each
+  card, and writing out its digits, is only tested.
 
 ### Only tested
 
-- **That each share is the one that the code's rules call for,** including that a branch which has
-  died out doesn't shrink the others, and who gets an odd cent. There are cases worked by hand, and
-  the exact shares of generated families are compared with a separate, plain model.
-- **That the interview asks enough, and no more.** The model sees the whole of each generated family,
-  so a missing question gives a different answer. Each group that's asked about could hold an heir.
-  Leaving out the relatives whom a correction has made irrelevant is tested too.
-- **That tracing someone never takes back a cent** when the estate is settled afresh, and that the
-  listed releases bring everyone to their final amount.
-- **That the calculation ends without a panic,** and that fractions are in lowest terms.
-- **Everything on the page:** reading amounts, the figures and lines of the tree, the reasons, the
-  tables, Undo, saving, two tabs at once and fitting a phone.
+- **That law.stet and the table of codes say what this file does.** There are cases worked by hand,
+  and generated families are compared with a separate, plain model that has its own figures. That
+  covers exact shares and odd cents, each first portion and a cent either side of it, up to ten unknown
+  survivals, corrections, and the comparison of the codes.
+- **That each question about a lower branch could find an heir.** Gifts are asked about last, and
+  aren't weighed in choosing the questions, so a large one can leave such a branch with nothing.
+- **That no other gift matters.** It's proved that the interview asks for the gift of each descendant
+  in play who has a brother or sister to share with. That those are enough rests on the model.
+- **That a correction keeps everyone else in their own branch,** with their own answers.
+- **That the calculation and the interview end without a panic,** and that fractions are in lowest terms.
+- **Everything else on the page:** reading and writing amounts, the lines and tags of the tree, the
+  reasons, what each row of a table says, Undo, saving, two tabs at once and fitting a phone.
 
 The printed page has only been looked at, and only Chromium has been tried.
 
+### Checked as it runs
+
+A saved estate is refused if anyone in it is their own ancestor, or if an amount is out of range.
+
 ## The code
 
-In site/src, rules/ has the family, the interview and the division, with no vars or views. words/
-turns those into sentences, chart/ lays out the tree, session.stet holds the state, and views/ draws it.
+In site/src, rules/ has the family, the interview and the division, with no vars or views. There,
+law.stet, consequences.stet and proofs/ are only for the prover. words/ turns the rules' answers into
+sentences, chart/ lays out the tree, session.stet holds the state, and views/ draws it.
 
 The page uses Stet's look, data_table, zoomable, undo, tabs, toasts and icons. It leaves tree_view,
 which draws an indented outline and can't set a spouse beside someone or two parents above them. It
