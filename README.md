@@ -73,8 +73,8 @@ consequences.stet.
 - **A branch with no living members takes nothing, and leaves the other shares alone.** Naming such
   branches, of any size, anywhere in the family and with any gifts, changes nobody's exact share.
 - **A living child who has had no gift gets a share,** unless a spouse who may be living has a first
-  portion that covers the estate. It's at least an equal part, among the surviving branches, of what
-  the spouse leaves. In a tiny estate it may round to no cents.
+  portion that covers the estate. In each outcome it's at least an equal part, among the surviving
+  branches, of what the spouse leaves. In a tiny estate it may round to no cents.
 - **A living spouse's exact share is at least the code's first portion,** or the whole of a smaller
   estate. That's for a family with one spouse, which is all that the form accepts.
 - **A share that depends on an unknown survival is held back.** The estate is divided for every way
@@ -101,8 +101,9 @@ consequences.stet.
   survivals, corrections, and the comparison of the codes.
 - **That each question about a lower branch could find an heir.** Gifts are asked about last, and
   aren't weighed in choosing the questions, so a large one can leave such a branch with nothing.
-- **That no other gift matters.** It's proved that the interview asks for the gift of each descendant
-  in play who has a brother or sister to share with. That those are enough rests on the model.
+- **That no other gift matters.** Where a code counts gifts, it's proved that the interview asks for
+  that of each descendant in play whose branch could share with a brother's or a sister's. That those
+  are enough rests on the model.
 - **That a correction keeps everyone else in their own branch,** with their own answers.
 - **That the calculation and the interview end without a panic,** and that fractions are in lowest terms.
 - **Everything else on the page:** reading and writing amounts, the lines and tags of the tree, the
