@@ -1,6 +1,10 @@
 // Relatives often share a name, and the page still has to say which of them it means.
 import test_tabs { css }
-import ./visitor { begin, name_them, question }
+import ./rules/codes { Code }
+import ./rules/estate { Estate }
+import ./rules/families { Relative, grow, interviewed }
+import ./rules/interview
+import ./visitor { begin, name_them, question, resume }
 
 with test_tabs
 
@@ -30,4 +34,39 @@ test "a child is told from the parent whom they were named for" {
   tab.click("Not married")
   name_them(tab, "child", "Pat+")
   expect question(tab) == "Did Pat (child) have children?"
+}
+
+// Each line of the statement, and of the form for each question.
+fn everything_said(estate: Estate) -> List<Text> {
+  tab = resume(estate)
+  lines = css("h2, h3, p, dt, dd, strong, .name, .news > span, .gift > span")
+  var said = tab.texts(lines)
+  for at in 0..interview.questions(estate).size {
+    tab.click(css(".answers li:nth-child({at + 2}) button"))
+    said += tab.texts(css(".question :is(hgroup > *, .gift > span)"))
+  }
+
+  tab.close()
+  said
+}
+
+test "whatever reads differently when names differ still does when everyone has the same name" (
+  relatives: [Relative; 7],
+  code: Code,
+) {
+  set_time_limit(120s)
+  estate = interviewed(grow(relatives), code, :large)
+  var namesakes = copy estate
+  for group in interview.groups_in_play(estate) {
+    var entries = estate.family.entries(group)
+    for edit entry in entries { entry.name = estate.deceased }
+    namesakes.family.list(group, entries)
+  }
+
+  (plain, alike) = (everything_said(estate), everything_said(namesakes))
+  expect alike.size == plain.size
+  for at, line in alike {
+    first = alike.find(line) else panic("it's in the list")
+    expect plain[at] == plain[first]
+  }
 }

@@ -1,5 +1,7 @@
 // What a visitor does, for the page tests.
+import json
 import test_tabs { BrowserTab, css, open_tab, wait }
+import ./rules/estate { Estate }
 
 pub fn begin(amount: Str, code: Str) -> BrowserTab {
   tab = open_tab("/")
@@ -7,6 +9,13 @@ pub fn begin(amount: Str, code: Str) -> BrowserTab {
   tab.type("What is the estate worth?", amount)
   tab.click(code)
   tab.click("Begin the interview")
+  tab
+}
+
+// Comes back to an estate that was entered earlier.
+pub fn resume(estate: Estate) -> BrowserTab {
+  tab = open_tab("/")
+  tab.store(:local, "desk", "\{\"open\":{json.encode(estate)}\}")
   tab
 }
 
