@@ -49,6 +49,8 @@ The brief left these open, and they were decided as follows.
 - **Nobody beyond parents, siblings and siblings' descendants inherits.** After them the state does.
 - **Fractions** are of the whole estate. Where a first portion makes those long, the tree shows
   fractions of the rest and says so, and the table keeps the fractions of the whole.
+- **Relatives who share a name** are told apart by their place, as in "John (Ann's child)", and then
+  by a number.
 - **An estate** is in dollars, from one cent to just under a trillion.
 
 ## The rules that it keeps

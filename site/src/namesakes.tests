@@ -5,6 +5,7 @@ import ./rules/estate { Estate }
 import ./rules/families { Relative, grow, interviewed }
 import ./rules/interview
 import ./visitor { begin, name_them, question, resume }
+import ./words/question_words
 
 with test_tabs
 
@@ -36,25 +37,26 @@ test "a child is told from the parent whom they were named for" {
   expect question(tab) == "Did Pat (child) have children?"
 }
 
-// Each line of the statement, and of the form for each question.
+// Each line of the statement, and of each question.
 fn everything_said(estate: Estate) -> List<Text> {
   tab = resume(estate)
-  lines = css("h2, h3, p, dt, dd, strong, .name, .news > span, .gift > span")
-  var said = tab.texts(lines)
-  for at in 0..interview.questions(estate).size {
-    tab.click(css(".answers li:nth-child({at + 2}) button"))
-    said += tab.texts(css(".question :is(hgroup > *, .gift > span)"))
+  var said = tab.texts(css("h2, h3, p, dt, dd, strong, .name, .news > span"))
+  if tab.is_visible("Change Earlier gifts") {
+    tab.click("Change Earlier gifts")
+    said += tab.texts(css(".gift > span"))
   }
 
   tab.close()
-  said
+  said + interview.groups_in_play(estate).flat_map(group => {
+    wording = question_words.for_group(estate, group)
+    [wording.heading, wording.reason].list()
+  })
 }
 
 test "whatever reads differently when names differ still does when everyone has the same name" (
   relatives: [Relative; 7],
   code: Code,
 ) {
-  set_time_limit(120s)
   estate = interviewed(grow(relatives), code, :large)
   var namesakes = copy estate
   for group in interview.groups_in_play(estate) {

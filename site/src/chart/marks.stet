@@ -3,6 +3,7 @@ import ../rules/estate { Estate }
 import ../rules/family { Id }
 import ../rules/interview
 import ../rules/money
+import ../rules/naming
 import ../rules/report { Report, Seat }
 import ../words/kinship
 import ./basis { Basis }
@@ -52,9 +53,9 @@ fn for_deceased(estate: Estate) -> Mark {
 }
 
 fn for_person(estate: Estate, id: Id) -> Mark {
-  person = estate.family.people[id]
-  mark = Mark { tone: :plain, name: person.name, relation: relation_and_gift(estate, id) }
-  match person.fate {
+  name = naming.names(estate)[id]
+  mark = Mark { tone: :plain, name, relation: relation_and_gift(estate, id) }
+  match estate.family.people[id].fate {
     :living => Mark { ..mark, caption: "Living" }
     :died_earlier => Mark { ..mark, tone: :gone, caption: "Died earlier" }
     :unknown => Mark { ..mark, tone: :held, caption: "Survival unknown" }

@@ -5,6 +5,7 @@ import ./fraction { Fraction }
 import ./grains { Grains }
 import ./interview { as_known, is_as_asked, is_in_play }
 import ./law { Case, case_of, is_lawful }
+import ./naming
 import ./outcomes { Outcome, could_be, covers, is_sound }
 import ./proofs/pairing { Pair }
 import ./rounding { is_rounding_of }
@@ -26,6 +27,7 @@ pub type Report {
   pub readonly estate: Estate,
   pub readonly settlement: Settlement,
   pub readonly unknown: List<Id>,
+  pub readonly names: List<Text>,
 }
   claim @unknown == untraced(@estate) and outcomes.is_in_order(@settlement.outcomes, @unknown)
   claim @settlement.shares.size == @estate.family.people.size + 1
@@ -125,7 +127,7 @@ pub fn standing(estate: Estate) -> Standing {
   asked = interview.as_asked(estate)
   found = settlement.settle(asked)
   proof holds_as_entered(estate, asked, found)
-  :settled(Report { estate, settlement: found, unknown })
+  :settled(Report { estate, settlement: found, unknown, names: naming.names(estate) })
 }
 
 pub fn Standing.report(self) -> read Report? {
@@ -150,9 +152,7 @@ pub spec fn has_each_seat_once(seats: [Seat], estate: Estate) -> Bool {
     and every id, person in people { seats.has(id) == is_in_play(estate, person.group) }
 }
 
-pub fn Report.name(self, seat: Seat) -> Text {
-  @estate.family.people.get(seat)?.name else "The state"
-}
+pub fn Report.name(self, seat: Seat) -> Text { @names.get(seat) else "The state" }
 
 pub fn Report.share(self, seat: Seat) -> Share { @settlement.shares[seat] }
 

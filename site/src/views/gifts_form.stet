@@ -3,6 +3,7 @@ import ../rules/estate { Estate }
 import ../rules/family { Id }
 import ../rules/interview
 import ../rules/money { Cents }
+import ../rules/naming
 import ../session
 import ../words/kinship
 
@@ -24,6 +25,8 @@ pub view GiftsForm(estate: Estate, children: view()) {
   var rows = first_rows(estate)
   var has_tried = false
 
+  live names = naming.names(estate)
+
   fn submit() {
     @has_tried = true
     var gifts = List<(Id, Cents)>()
@@ -43,7 +46,7 @@ pub view GiftsForm(estate: Estate, children: view()) {
       </p>
     </hgroup>
     for at, row in @rows {
-      name = estate.family.people[row.id].name
+      name = @names[row.id]
       <label class="gift">
         <span>{name}<small>{kinship.relation(estate.family, row.id)}</small></span>
         <input

@@ -19,7 +19,7 @@ pub view HeldBack(report: Report) {
   <section class="held-back">
     <h2>"{money.text(report.settlement.held.cents)} is held back"</h2>
     <p>
-      "It waits for news of {kinship.names(report.estate.family, @awaited)}. Each heir is paid the least that they could get, so nobody will have to pay anything back."
+      "It waits for news of {kinship.names(report, @awaited)}. Each heir is paid the least that they could get, so nobody will have to pay anything back."
     </p>
     <ul class="releases">
       for at, release in @all[..@shown_count] key at {

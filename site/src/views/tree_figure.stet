@@ -5,6 +5,7 @@ import ../chart/basis { Basis }
 import ../rules/estate { Estate }
 import ../rules/family { Group, Id }
 import ../rules/interview
+import ../rules/naming
 import ../rules/report { Report }
 import ../session
 import ../words/kinship
@@ -53,14 +54,14 @@ pub view TreeFigure(estate: Estate, report: Report?) {
 }
 
 view PersonPanel(estate: Estate, report: Report?, id: Id) {
-  live person = estate.family.people[id]
+  live name = naming.names(estate)[id]
 
-  <section class="person-panel screen-only" aria-label="About {@person.name}">
+  <section class="person-panel screen-only" aria-label="About {@name}">
     <header>
-      <h2>"{@person.name} " <small>{kinship.relation(estate.family, id)}</small></h2>
+      <h2>"{@name} " <small>{kinship.relation(estate.family, id)}</small></h2>
       <FatePicker
-        fate={@person.fate}
-        title={@person.name}
+        fate={estate.family.people[id].fate}
+        title={@name}
         number={id}
         on.pick={session.set_fate(id, value)}
       />

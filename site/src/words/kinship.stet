@@ -1,5 +1,6 @@
 // What people are called, and how they're related to the person who died.
 import ../rules/family { Family, Id }
+import ../rules/report { Report }
 
 pub fn relation(family: Family, id: Id) -> Text {
   line = family.line_to(id)
@@ -23,4 +24,4 @@ pub fn joined(names: [Text]) -> Text {
   if names.size == 1 { last } else { "{names[..names.size - 1].join(", ")} and {last}" }
 }
 
-pub fn names(family: Family, ids: [Id]) -> Text { joined(ids.map(id => family.people[id].name)) }
+pub fn names(report: Report, ids: [Id]) -> Text { joined(ids.map(id => report.name(id))) }

@@ -1,8 +1,9 @@
 // How each question is put, and how its answer is written down.
 import ../rules/estate { Estate }
-import ../rules/family { Group, Id, Person }
+import ../rules/family { Fate, Group, Id }
 import ../rules/interview { Question }
-import ../rules/money
+import ../rules/money { Cents }
+import ../rules/naming
 
 pub data Wording {
   heading: Text,
@@ -30,7 +31,7 @@ pub fn for_group(estate: Estate, group: Group) -> Wording {
       heading: "Did {deceased} have children?",
       reason: "Name them all, born or adopted, including any who died earlier or can't be found.",
     }
-    :children_of(head) => for_children_of(estate.family.people[head], deceased)
+    :children_of(head) => for_children_of(estate, head)
     :parents => Wording {
       heading: "Who were {deceased}'s parents?",
       reason: "No descendant is known to be living, so a parent could inherit.",
@@ -47,11 +48,12 @@ pub fn for_group(estate: Estate, group: Group) -> Wording {
   }
 }
 
-fn for_children_of(head: Person, deceased: Str) -> Wording {
-  died = if head.fate == :unknown { "may have died" } else { "died" }
+fn for_children_of(estate: Estate, head: Id) -> Wording {
+  name = naming.names(estate)[head]
+  died = if estate.family.people[head].fate == :unknown { "may have died" } else { "died" }
   Wording {
-    heading: "Did {head.name} have children?",
-    reason: "{head.name} {died} before {deceased}, so any children could inherit in {head.name}'s place.",
+    heading: "Did {name} have children?",
+    reason: "{name} {died} before {estate.deceased}, so any children could inherit in {name}'s place.",
   }
 }
 
@@ -59,7 +61,7 @@ pub fn title(estate: Estate, question: Question) -> Text {
   match question {
     :who(:spouse) => "Spouse"
     :who(:children) => "Children"
-    :who(:children_of(head)) => "{estate.family.people[head].name}'s children"
+    :who(:children_of(head)) => "{naming.names(estate)[head]}'s children"
     :who(:parents) => "Parents"
     :who(:siblings) => "Siblings"
     :gifts => "Earlier gifts"
@@ -68,9 +70,11 @@ pub fn title(estate: Estate, question: Question) -> Text {
 
 pub fn answer(estate: Estate, question: Question) -> Text {
   people = estate.family.people
+  names = naming.names(estate)
   parts = match question {
-    :who(group) => estate.family.members(group).map(id => with_fate(people[id]))
-    :gifts => interview.gift_candidates(estate).filter_map(id => with_gift(people[id]))
+    :who(group) => estate.family.members(group).map(id => with_fate(names[id], people[id].fate))
+    :gifts => interview.gift_candidates(estate)
+      .filter_map(id => with_gift(names[id], people[id].gift else 0))
   }
 
   if not parts.is_empty() { return parts.join(", ") }
@@ -78,17 +82,16 @@ pub fn answer(estate: Estate, question: Question) -> Text {
   if question == :who(:parents) { "None living" } else { "None" }
 }
 
-fn with_fate(person: Person) -> Text {
-  match person.fate {
-    :living => person.name
-    :died_earlier => "{person.name} (died earlier)"
-    :unknown => "{person.name} (unknown)"
+fn with_fate(name: Str, fate: Fate) -> Text {
+  match fate {
+    :living => name
+    :died_earlier => "{name} (died earlier)"
+    :unknown => "{name} (unknown)"
   }
 }
 
-fn with_gift(person: Person) -> Text? {
-  gift = try person.gift
-  if gift > 0 { "{money.short_text(gift)} to {person.name}" } else { none }
+fn with_gift(name: Str, gift: Cents) -> Text? {
+  if gift > 0 { "{money.short_text(gift)} to {name}" } else { none }
 }
 
 // Why the interview didn't ask about the rest of the family, if it didn't.

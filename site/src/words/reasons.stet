@@ -61,7 +61,7 @@ fn for_dead(report: Report, id: Id) -> List<Text> {
     ]
   }
 
-  ["{name} died before {deceased}. The branch goes on through {kinship.names(family, children)}."]
+  ["{name} died before {deceased}. The branch goes on through {kinship.names(report, children)}."]
 }
 
 fn condition(report: Report, outcome: Outcome, seat: Seat) -> Text {
@@ -70,18 +70,17 @@ fn condition(report: Report, outcome: Outcome, seat: Seat) -> Text {
 
 // Such as "Ann and Ben are living, and Cat died earlier".
 pub fn supposing(report: Report, supposed: [Supposition]) -> Text {
-  family = report.estate.family
   alive = supposed.filter(it => it.is_alive).map(it => it.id)
   dead = supposed.filter(it => not it.is_alive).map(it => it.id)
 
   var clauses = List<Text>()
   if not alive.is_empty() {
     clauses.push(
-      "{kinship.names(family, alive)} {if alive.size == 1 { "is" } else { "are" }} living"
+      "{kinship.names(report, alive)} {if alive.size == 1 { "is" } else { "are" }} living"
     )
   }
 
-  if not dead.is_empty() { clauses.push("{kinship.names(family, dead)} died earlier") }
+  if not dead.is_empty() { clauses.push("{kinship.names(report, dead)} died earlier") }
 
   clauses.join(", and ")
 }

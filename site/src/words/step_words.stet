@@ -131,7 +131,7 @@ fn levelling(report: Report, split: Split) -> Text {
 
   var clauses = List<Text>()
   if not aside.is_empty() {
-    names = kinship.names(report.estate.family, aside.map(portion => portion.id))
+    names = kinship.names(report, aside.map(portion => portion.id))
     clauses.push("{names} left out for having had more already")
   }
 

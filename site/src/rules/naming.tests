@@ -1,0 +1,25 @@
+import ./family { Entry }
+import ./helpers { estate_of, list, list_children }
+
+test "only a name that's shared is given its place" {
+  var estate = estate_of(9, :corrow, spouse: "Sam", children: "Ann+, Pat, Jo")
+  list_children(edit estate.family, "Ann", "SAM, Eve")
+  list(edit estate.family, :parents, "Jo")
+  list(edit estate.family, :siblings, "Jo")
+  expect names(estate) == [
+    "Sam (spouse)",
+    "Ann",
+    "Pat (child)",
+    "Jo (child)",
+    "SAM (Ann's child)",
+    "Eve",
+    "Jo (parent)",
+    "Jo (sibling)",
+  ]
+}
+
+test "those who share a place too are numbered" {
+  var estate = estate_of(9, :corrow)
+  estate.family.list(:children, ["Jo Li", "Jo  Li", "Jo Li (child)"].map(name => Entry { name }))
+  expect names(estate) == ["Jo Li (child)", "Jo  Li (child) no. 2", "Jo Li (child) no. 3"]
+}
