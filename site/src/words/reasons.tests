@@ -116,6 +116,36 @@ test "only the survivals that a share depends on are named" {
     == "Nothing can be paid yet. Suppose that Ben and Cat died earlier, which gives the largest share."
 }
 
+test "a share that's the same either way doesn't call a missing parent a survivor" {
+  var estate = estate_of(1200, :brackwater, spouse: "Sam")
+  list(edit estate.family, :parents, "Mum?")
+  list(edit estate.family, :siblings, "Sis")
+  expect why(estate, "Sam") == [
+    "A parent survives, but no descendant, so Sam takes 1/2 of the estate, which is $600.",
+    "That supposes Mum is living, but Sam's share is the same whatever the news.",
+  ]
+}
+
+test "someone who takes nothing isn't told that a missing parent died" {
+  var estate = estate_of(900, :aldermoor, children: "Ann, Ben?")
+  list_children(edit estate.family, "Ben", "Eve, Fay")
+  estate.family.set_gift(id_of(estate.family, "Eve"), 5000_00)
+  expect why(estate, "Eve")[1].starts_with("Ben died earlier")
+  expect why(estate, "Eve")[2..]
+    == ["That supposes Ben died earlier, but Eve takes nothing whatever the news."]
+}
+
+test "a branch isn't said to go on through someone who is missing" {
+  var estate = estate_of(900, :dunhollow, children: "Ann+, Ben+")
+  list_children(edit estate.family, "Ann", "Cat?")
+  list_children(edit estate.family, "Cat", "")
+  list_children(edit estate.family, "Ben", "Dan?, Eve")
+  list_children(edit estate.family, "Dan", "")
+  expect why(estate, "Ann") == ["Ann died before Pat. The branch may go on through Cat."]
+  expect why(estate, "Ben")
+    == ["Ben died before Pat. The branch goes on through Eve. It may also go on through Dan."]
+}
+
 test "everyone in play is given a reason" (relatives: List<Relative>, code: Code, wealth: Wealth) {
   estate = interviewed(grow(relatives), code, wealth)
   found = report_on(estate)
