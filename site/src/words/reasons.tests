@@ -1,6 +1,6 @@
 import ../rules/codes { Code }
 import ../rules/estate { Estate }
-import ../rules/families { Relative, Wealth, grow, interviewed }
+import ../rules/families { Relative, Wealth, grow, grow_uncertain, interviewed }
 import ../rules/helpers { estate_of, id_of, list, list_children }
 import ../rules/interview
 
@@ -153,5 +153,60 @@ test "everyone in play is given a reason" (relatives: List<Relative>, code: Code
     sentences = for_seat(found, id)
     expect not sentences.is_empty()
     expect sentences.all(sentence => not sentence.contains(" ,") and not sentence.contains(" ."))
+  }
+}
+
+// The people named in some text, in a family whose names are numbers.
+fn named_in(text: Str, estate: Estate) -> List<Id> {
+  words = text.replace(",", "").replace(".", "").words().list()
+  words.filter(word => word.to_int() is not none).map(word => id_of(estate.family, word))
+}
+
+// Reads "… 1 and 2 are living, and 3 died earlier, …", and says whether that's so.
+fn comes_true(supposing: Str, traced: Estate) -> Bool {
+  people = traced.family.people
+  (alive, dead) = match supposing.cut_text(" living") {
+    (before, some(after)) => (before, after)
+    (all, none) => ("", all)
+  }
+
+  named_in(alive, traced).all(id => people[id].fate == :living)
+    and (not dead.contains(" died")
+      or named_in(dead.cut_text(" died").0, traced).all(id => people[id].fate == :died_earlier))
+}
+
+test "no news makes a reason false, unless it goes against what the reason says it supposes" (
+  relatives: [Relative; 9],
+  has_descendants: Bool,
+  code: Code,
+  wealth: Wealth,
+) {
+  estate = interviewed(grow_uncertain(relatives, 3, has_descendants), code, wealth)
+  before = report_on(estate)
+  for outcome in before.settlement.outcomes {
+    var traced = copy estate
+    for id in before.unknown {
+      traced.family.set_fate(id, if outcome.is_alive[id] { :living } else { :died_earlier })
+    }
+
+    after = report_on(traced)
+    for id in interview.people_in_play(estate) {
+      said = for_seat(before, id)
+      if estate.family.people[id].fate == :died_earlier {
+        through = said[0].cut_text("goes on through").1 else continue
+        survives = traced.family.lines_alive(traced.family.known_alive())
+        expect named_in(through.cut('.').0, traced).all(child => survives[child])
+        continue
+      }
+
+      is_supposition = said.map(it => it.contains("Suppose that") or it.contains("That supposes"))
+      if is_supposition.find(true) is some(at) and not comes_true(said[at], traced) { continue }
+
+      truth = trail(after, after.settlement.outcomes[0], id)
+      for at, sentence in said {
+        is_about_rounding = sentence.ends_with("to the cent.") or sentence.contains("odd cent")
+        expect is_supposition[at] or is_about_rounding or truth.has(sentence)
+      }
+    }
   }
 }
