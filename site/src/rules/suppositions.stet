@@ -1,4 +1,4 @@
-// Finds which unknown survivals a share depends on.
+// Finds which unknown survivals a share, or the reason for it, depends on.
 import ./family { Id }
 import ./grains
 import ./outcomes { Outcome }
@@ -25,14 +25,15 @@ pub fn best_for(report: Report, seat: Seat) -> Outcome {
   all[best]
 }
 
-// As few of an outcome's survivals as it takes to fix what this seat gets in it.
-pub fn behind(report: Report, outcome: Outcome, seat: Seat) -> List<Supposition> {
-  amount = outcome.division.amounts[seat]
+// As few of an outcome's survivals as it takes to be sure of something that holds in it.
+pub fn behind(report: Report, outcome: Outcome, holds: fn(Outcome) -> Bool) -> List<Supposition> {
   var needed = report.unknown.map(id => Supposition { id, is_alive: outcome.is_alive[id] })
   for id in report.unknown {
     fewer = needed.filter(supposition => supposition.id != id)
+
+    // The outcomes that agree about this person have been tried already.
     is_enough = report.settlement.outcomes.all(other => {
-      not agrees(other, fewer) or other.division.amounts[seat] == amount
+      other.is_alive[id] == outcome.is_alive[id] or not agrees(other, fewer) or holds(other)
     })
 
     if is_enough { needed = fewer }

@@ -4,7 +4,7 @@ import ../rules/outcomes { Outcome }
 import ../rules/report { Report, Seat }
 import ../rules/suppositions { Supposition }
 import ./kinship
-import ./step_words { trail }
+import ./step_words { steps_to, trail }
 
 pub fn for_seat(report: Report, seat: Seat) -> List<Text> {
   if report.is_heir(seat) { return for_heir(report, seat) }
@@ -13,15 +13,30 @@ pub fn for_seat(report: Report, seat: Seat) -> List<Text> {
     return if is_dead { for_dead(report, seat) } else { for_gift(report, seat) }
   }
 
-  best = suppositions.best_for(report, seat)
+  (sentences, supposed) = account(report, suppositions.best_for(report, seat), seat)
   [
-    "Nothing can be paid yet. Suppose that {condition(report, best, seat)}, which gives the largest share.",
-  ] + trail(report, best, seat)
+    "Nothing can be paid yet. Suppose that {supposing(report, supposed)}, which gives the largest share.",
+  ] + sentences
+}
+
+// How the seat comes by its amount in one outcome, and the survivals that this takes for granted.
+// An amount can be the same in another outcome for a different reason, so the sentences count too.
+fn account(report: Report, outcome: Outcome, seat: Seat) -> (List<Text>, List<Supposition>) {
+  steps = steps_to(report, outcome, seat)
+  sentences = trail(report, steps, seat)
+  supposed = suppositions.behind(report, outcome, other => {
+    if other.division.amounts[seat] != outcome.division.amounts[seat] { return false }
+
+    // Comparing the steps first saves writing out a thousand outcomes for each heir.
+    other_steps = steps_to(report, other, seat)
+    other_steps == steps or trail(report, other_steps, seat) == sentences
+  })
+
+  (sentences, supposed)
 }
 
 fn for_heir(report: Report, seat: Seat) -> List<Text> {
-  worst = suppositions.worst_for(report, seat)
-  var sentences = trail(report, worst, seat)
+  var (sentences, supposed) = account(report, suppositions.worst_for(report, seat), seat)
   share = report.share(seat)
   match report.settlement.per_cent.mul_int(share.cents).compare(share.exact) {
     1 => sentences.push("It's rounded up to the cent.")
@@ -29,11 +44,16 @@ fn for_heir(report: Report, seat: Seat) -> List<Text> {
     else => {}
   }
 
+  (name, condition) = (report.name(seat), supposing(report, supposed))
   if report.could_gain(seat) {
-    sentences.push(
-      "That supposes {condition(report, worst, seat)}, and is the least that {report.name(seat)} can get."
-    )
-  } else if report.most_to_come(seat) > 0 {
+    return sentences + ["That supposes {condition}, and is the least that {name} can get."]
+  }
+
+  if not supposed.is_empty() {
+    sentences.push("That supposes {condition}, but {name}'s share is the same whatever the news.")
+  }
+
+  if report.most_to_come(seat) > 0 {
     sentences.push("An odd cent may follow when the rest is released.")
   }
 
@@ -43,29 +63,34 @@ fn for_heir(report: Report, seat: Seat) -> List<Text> {
 // Someone in play who may be alive only takes nothing because of a gift. Not every outcome brings
 // money as far as that gift, so this tells of the one that goes furthest.
 fn for_gift(report: Report, id: Id) -> List<Text> {
-  trails = report.settlement.outcomes.map(outcome => trail(report, outcome, id))
-  trails.max_by(sentences => sentences.size) else panic("there's always an outcome")
+  furthest = report.settlement.outcomes.max_by(outcome => steps_to(report, outcome, id).size)
+    else panic("there's always an outcome")
+  (sentences, supposed) = account(report, furthest, id)
+  if supposed.is_empty() { return sentences }
+
+  sentences + [
+    "That supposes {supposing(report, supposed)}, but {report.name(id)} takes nothing whatever the news.",
+  ]
 }
 
 fn for_dead(report: Report, id: Id) -> List<Text> {
   family = report.estate.family
-  (name, deceased) = (report.name(id), report.estate.deceased)
-  if family.people[id].group is :spouse | :parents {
-    return ["{name} died before {deceased}, and so doesn't inherit."]
+  died = "{report.name(id)} died before {report.estate.deceased}"
+  if family.people[id].group is :spouse | :parents { return ["{died}, and so doesn't inherit."] }
+
+  sure = family.surviving_lines(:children_of(id), family.known_alive())
+  unsure = family.surviving_lines(:children_of(id), family.possibly_alive())
+    .filter(child => not sure.has(child))
+  (through, perhaps) = (kinship.names(report, sure), kinship.names(report, unsure))
+  sentence = match (sure.is_empty(), unsure.is_empty()) {
+    (true, true) => "{died}, and nobody in that branch is living, so it takes nothing."
+    (true, false) => "{died}. The branch may go on through {perhaps}."
+    (false, true) => "{died}. The branch goes on through {through}."
+    (false, false) =>
+      "{died}. The branch goes on through {through}. It may also go on through {perhaps}."
   }
 
-  children = family.surviving_lines(:children_of(id), family.possibly_alive())
-  if children.is_empty() {
-    return [
-      "{name} died before {deceased}, and nobody in that branch is living, so it takes nothing.",
-    ]
-  }
-
-  ["{name} died before {deceased}. The branch goes on through {kinship.names(report, children)}."]
-}
-
-fn condition(report: Report, outcome: Outcome, seat: Seat) -> Text {
-  supposing(report, suppositions.behind(report, outcome, seat))
+  [sentence]
 }
 
 // Such as "Ann and Ben are living, and Cat died earlier".

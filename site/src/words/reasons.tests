@@ -202,7 +202,7 @@ test "no news makes a reason false, unless it goes against what the reason says 
       is_supposition = said.map(it => it.contains("Suppose that") or it.contains("That supposes"))
       if is_supposition.find(true) is some(at) and not comes_true(said[at], traced) { continue }
 
-      truth = trail(after, after.settlement.outcomes[0], id)
+      truth = trail(after, steps_to(after, after.settlement.outcomes[0], id), id)
       for at, sentence in said {
         is_about_rounding = sentence.ends_with("to the cent.") or sentence.contains("odd cent")
         expect is_supposition[at] or is_about_rounding or truth.has(sentence)

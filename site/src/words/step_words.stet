@@ -9,23 +9,36 @@ import ../rules/report { Report, Seat }
 import ./code_words { ratio_text }
 import ./kinship
 
-// Follows the money from the whole estate down to this seat, or to where it stops.
-pub fn trail(report: Report, outcome: Outcome, seat: Seat) -> List<Text> {
-  family = report.estate.family
-  line: List<Id> = if seat == report.state_seat() { [] } else { family.line_to(seat) }
-  is_halved = outcome.division.steps.any(step => step is :halves(_))
-  outcome.division.steps.filter_map(step => match step {
-    :first_portion(spouse, amount) if spouse == seat => first_portion(report, spouse, amount)
-    :spouse_part(part) if part.spouse == seat => spouse_part(report, part)
-    :halves(pot) if is_beside_deceased(report, line) => "No descendant survives, so parents and siblings each have half of {amount_text(report, pot)}."
-    :split(split) => {
-      portion = try split.portions.first_where(it => line.has(it.id))
-      "{origin(report, split, is_halved)} {sharing(report, outcome, split, portion)}"
-    }
-    :to_state(_) if line.is_empty() =>
-      "No relative who could inherit survives, so the estate passes to the state."
-    else => none
+// The steps that take money from the whole estate down to this seat, or to where it stops.
+pub fn steps_to(report: Report, outcome: Outcome, seat: Seat) -> List<Step> {
+  line = line_of(report, seat)
+  outcome.division.steps.filter(step => match step {
+    :first_portion(spouse, _) => spouse == seat
+    :spouse_part(part) => part.spouse == seat
+    :halves(_) => is_beside_deceased(report, line)
+    :split(split) => split.portions.any(portion => line.has(portion.id))
+    :to_state(_) => line.is_empty()
   })
+}
+
+// A sentence or two for each of the steps to this seat.
+pub fn trail(report: Report, steps: [Step], seat: Seat) -> List<Text> {
+  line = line_of(report, seat)
+  is_halved = steps.any(step => step is :halves(_))
+  steps.map(step => match step {
+    :first_portion(spouse, amount) => first_portion(report, spouse, amount)
+    :spouse_part(part) => spouse_part(report, part)
+    :halves(pot) => "No descendant survives, so parents and siblings each have half of {amount_text(report, pot)}."
+    :split(split) => {
+      portion = split.portions.first_where(it => line.has(it.id)) else panic("it leads to the seat")
+      "{origin(report, split, is_halved)} {sharing(report, split, portion, seat)}"
+    }
+    :to_state(_) => "No relative who could inherit survives, so the estate passes to the state."
+  })
+}
+
+fn line_of(report: Report, seat: Seat) -> List<Id> {
+  if seat == report.state_seat() { [] } else { report.estate.family.line_to(seat) }
 }
 
 fn is_beside_deceased(report: Report, line: [Id]) -> Bool {
@@ -95,10 +108,10 @@ fn origin(report: Report, split: Split, is_halved: Bool) -> Text {
   }
 }
 
-fn sharing(report: Report, outcome: Outcome, split: Split, portion: Portion) -> Text {
+fn sharing(report: Report, split: Split, portion: Portion, seat: Seat) -> Text {
   name = report.name(portion.id)
   if split.portions.size == 1 {
-    return if outcome.is_alive[portion.id] {
+    return if portion.id == seat {
       "It's all {name}'s."
     } else {
       "Only {name}'s branch survives."
