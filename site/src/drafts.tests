@@ -1,6 +1,6 @@
 // An answer that's half written waits while the visitor sees to something else.
-import test_tabs { css }
-import ./visitor { answers, begin, name_them }
+import test_tabs { BrowserTab }
+import ./visitor { answers, begin, name_them, question }
 
 with test_tabs
 
@@ -18,4 +18,56 @@ test "the children who have been typed are still there after the spouse's name i
   expect tab.value("Name of child 1") == "Ann"
   tab.click("Continue")
   expect answers(tab)[2] == "Ann, Ben (unknown)"
+}
+
+type Detour = look | rename | remove | revalue | recode
+type Detours = List<Detour> where it.size <= 3
+
+// Each of these ends back at the open question. Al is first, so removing him changes every id.
+fn make_detour(tab: BrowserTab, detour: Detour) {
+  match detour {
+    :look => {
+      tab.click("Change Children")
+      tab.click("Cancel")
+    }
+    :rename => {
+      tab.click("Change Spouse")
+      tab.type("Name of spouse 1", "Max")
+      tab.click("Continue")
+    }
+    :remove => {
+      tab.click("Change Children")
+      if tab.value("Name of child 1") == "Al" { tab.click("Remove child 1") }
+      tab.click("Continue")
+    }
+    :revalue => {
+      tab.click("Change Estate")
+      tab.type("What is the estate worth?", "2000")
+      tab.click("Save")
+    }
+    :recode => {
+      tab.type("Rules that apply", "Aldermoor")  // Here the spouse takes it all, with no questions.
+      tab.type("Rules that apply", "Brackwater")
+    }
+  }
+}
+
+test "what's typed stays with the person it's about, whatever is changed meanwhile" (
+  among_children: Detours,
+  among_gifts: Detours,
+) {
+  tab = begin("900", "Brackwater")
+  name_them(tab, "spouse", "Sam")
+  name_them(tab, "child", "Al, Ann, Ben+, Cat+")
+
+  tab.type("Name of child 1", "Dan")
+  for detour in among_children { make_detour(tab, detour) }
+  expect question(tab) == "Did Ben have children?" and tab.value("Name of child 1") == "Dan"
+  tab.click("Continue")
+  expect question(tab) == "Did Cat have children?" and tab.value("Name of child 1") == ""
+  tab.click("No children")
+
+  tab.type("Gift to Ann", "50")
+  for detour in among_gifts { make_detour(tab, detour) }
+  expect tab.value("Gift to Ann") == "50" and tab.value("Gift to Ben") == ""
 }
