@@ -21,7 +21,9 @@ answer the questions, marking each relative as living, died earlier or unknown. 
 - Read where the money that's held back would go, and release it when there's news.
 - Compare the same family under the other rules, change any answer, undo, or print the statement.
 
-One estate is kept, in this browser's storage, until you press New estate.
+One estate is kept, in this browser's storage, until you press New estate. An answer that's half
+written waits while you change an earlier one, but doesn't outlast a reload, Undo or a change in
+another tab. Leaving a change before you've saved it cancels it.
 
 ## The four codes
 

@@ -21,7 +21,6 @@ test "the children who have been typed are still there after the spouse's name i
 }
 
 type Detour = look | rename | remove | revalue | recode
-type Detours = List<Detour> where it.size <= 3
 
 // Each of these ends back at the open question. Al is first, so removing him changes every id.
 fn make_detour(tab: BrowserTab, detour: Detour) {
@@ -52,22 +51,48 @@ fn make_detour(tab: BrowserTab, detour: Detour) {
   }
 }
 
-test "what's typed stays with the person it's about, whatever is changed meanwhile" (
-  among_children: Detours,
-  among_gifts: Detours,
-) {
+test "what's typed stays with the person it's about, whatever is changed meanwhile" {
+  detours = [Detour.all[each(0..5)], Detour.all[each(0..5)]]
+  is_during_gifts = each(false, true)
   tab = begin("900", "Brackwater")
   name_them(tab, "spouse", "Sam")
   name_them(tab, "child", "Al, Ann, Ben+, Cat+")
 
   tab.type("Name of child 1", "Dan")
-  for detour in among_children { make_detour(tab, detour) }
+  if not is_during_gifts {
+    for detour in detours { make_detour(tab, detour) }
+  }
+
   expect question(tab) == "Did Ben have children?" and tab.value("Name of child 1") == "Dan"
   tab.click("Continue")
   expect question(tab) == "Did Cat have children?" and tab.value("Name of child 1") == ""
   tab.click("No children")
 
   tab.type("Gift to Ann", "50")
-  for detour in among_gifts { make_detour(tab, detour) }
+  if is_during_gifts {
+    for detour in detours { make_detour(tab, detour) }
+  }
+
   expect tab.value("Gift to Ann") == "50" and tab.value("Gift to Ben") == ""
+}
+
+test "a draft isn't carried into another estate" {
+  tab = begin("900", "Corrow")
+  tab.type("Name of spouse 1", "Sam")
+  tab.click("New estate")
+  tab.type("Who has died?", "Lee")
+  tab.type("What is the estate worth?", "5")
+  tab.click("Begin the interview")
+  expect question(tab) == "Was Lee married?" and tab.value("Name of spouse 1") == ""
+}
+
+test "a draft about someone who is removed doesn't pass to whoever takes their id" {
+  tab = begin("900", "Corrow")
+  tab.click("Not married")
+  name_them(tab, "child", "Ann+, Ben+")
+  tab.type("Name of child 1", "Cat")
+  tab.click("Change Children")
+  tab.click("Remove child 1")
+  tab.click("Continue")
+  expect question(tab) == "Did Ben have children?" and tab.value("Name of child 1") == ""
 }

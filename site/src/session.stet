@@ -3,6 +3,7 @@
 import json { Json }
 import storage
 import extra/undo { History }
+import ./drafts { Drafts }
 import ./rules/codes { Code }
 import ./rules/estate { Estate }
 import ./rules/family { Entry, Fate, Group, Id }
@@ -22,6 +23,9 @@ var history = History<Desk>.new()
 
 // An earlier answer that's being corrected.
 pub var revising: Topic? = none
+
+// A half-written answer waits here while an earlier one is being corrected.
+pub var unfinished = Drafts {}
 
 // The person whose reasons are showing.
 pub var picked: Id? = none
@@ -54,12 +58,18 @@ pub live topic: Topic? = if @revising is some(chosen) {
 
 pub fn open(take estate: Estate) {
   save(estate)
+  start_afresh()
+}
+
+// Replaces the open estate with a later version of it.
+pub fn update(take estate: Estate) {
+  save(estate)
   turn_page()
 }
 
 pub fn close() {
   save(none)
-  turn_page()
+  start_afresh()
 }
 
 pub fn undo() {
@@ -76,7 +86,7 @@ pub fn pick(id: Id?) { @picked = id }
 
 pub fn revise(earlier: Topic?) { @revising = earlier }
 
-// A half-written answer is kept, as long as the new code still asks that question.
+// A correction goes on, as long as the new code still asks that question.
 pub fn set_code(code: Code) {
   estate = @open_estate else return
   changed = Estate { ..estate, code }
@@ -87,27 +97,39 @@ pub fn set_code(code: Code) {
   save(changed)
 }
 
+// A correction has no draft, since leaving it cancels it.
+pub fn draft_group(group: Group, take entries: List<Entry>) {
+  if @revising is none { @unfinished.groups[group] = entries }
+}
+
+pub fn draft_gift(id: Id, typed: Str) {
+  if @revising is none { @unfinished.gifts[id] = typed }
+}
+
 pub fn list_group(group: Group, entries: [Entry]) {
-  change(estate => estate.family.list(group, entries))
+  var estate = @open_estate else return
+  _ = @unfinished.groups.swap_remove(group)
+  @unfinished.follow(estate.family.list(group, entries))
+  update(estate)
 }
 
 // Nobody's id changes, so whoever was picked can stay so.
 pub fn set_fate(id: Id, fate: Fate) {
+  var estate = @open_estate else return
   was_picked = @picked
-  change(estate => estate.family.set_fate(id, fate))
+  estate.family.set_fate(id, fate)
+  update(estate)
   @picked = was_picked
 }
 
 pub fn set_gifts(gifts: [(Id, Cents)]) {
-  change(estate => {
-    for (id, gift) in gifts { estate.family.set_gift(id, gift) }
-  })
-}
-
-fn change(make_change: fn(edit Estate)) {
   var estate = @open_estate else return
-  make_change(edit estate)
-  open(estate)
+  for (id, gift) in gifts {
+    _ = @unfinished.gifts.swap_remove(id)
+    estate.family.set_gift(id, gift)
+  }
+
+  update(estate)
 }
 
 fn save(take estate: Estate?) {
@@ -119,12 +141,18 @@ fn save(take estate: Estate?) {
 
 fn restore(version: Desk) {
   @desk.set(version)
-  turn_page()
+  start_afresh()
 }
 
 // Undo would otherwise erase the other tab's work.
 fn follow_other_tab() {
   @history.clear()
+  start_afresh()
+}
+
+// The ids in a draft mean nothing in another version of the family.
+fn start_afresh() {
+  @unfinished = Drafts {}
   turn_page()
 }
 

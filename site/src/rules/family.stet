@@ -116,8 +116,8 @@ pub fn Family.entries(self, group: Group) -> List<Entry> {
 }
 
 // Makes `entries` the whole of the group. Someone who is left out goes, with all who descend from
-// them, and the people after them get new ids.
-pub fn Family.list(edit self, group: Group, entries: [Entry]) {
+// them, and the people after them get new ids. Returns each one's new id, or none if they've gone.
+pub fn Family.list(edit self, group: Group, entries: [Entry]) -> ignorable List<Id?> {
   require fits_after(group, @people, @people.size)
 
   members = @members(group)
@@ -131,14 +131,14 @@ pub fn Family.list(edit self, group: Group, entries: [Entry]) {
   }
 
   if not @listed.has(group) { @listed.push(group) }
-  self = @without(members.filter(id => not entries.any(entry => entry.id == id)))
+  @remove(members.filter(id => not entries.any(entry => entry.id == id)))
 }
 
 pub fn Family.set_fate(edit self, id: Id, fate: Fate) { @people[id].fate = fate }
 
 pub fn Family.set_gift(edit self, id: Id, gift: Cents) { @people[id].gift = gift }
 
-fn Family.without(self, removed: [Id]) -> Family {
+fn Family.remove(edit self, removed: [Id]) -> List<Id?> {
   var people = List<Person>(), new_ids = List<Id?>()
   for id, person in @people {
     invariant new_ids.size == id
@@ -156,11 +156,12 @@ fn Family.without(self, removed: [Id]) -> Family {
     }
   }
 
-  Family { people, listed: @listed.filter_map(group => renumbered(group, new_ids)) }
+  self = Family { people, listed: @listed.filter_map(group => renumbered(group, new_ids)) }
+  new_ids
 }
 
 // This is none if the group's head has been removed.
-fn renumbered(group: Group, new_ids: [Id?]) -> Group? {
+pub fn renumbered(group: Group, new_ids: [Id?]) -> Group? {
   :children_of(head) = group else return group
   :children_of(try try new_ids.get(head))
 }

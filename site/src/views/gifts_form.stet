@@ -11,6 +11,10 @@ data Row { key id: Id, typed: Text }
 
 fn first_rows(estate: Estate) -> List<Row> {
   interview.gift_candidates(estate).map(id => {
+    if session.revising is none and session.unfinished.gifts.get(id) is some(typed) {
+      return Row { id, typed }
+    }
+
     gift = estate.family.people[id].gift else 0
     Row { id, typed: if gift == 0 { "" } else { money.text(gift) } }
   })
@@ -58,6 +62,7 @@ pub view GiftsForm(estate: Estate, children: view()) {
           autofocus={at == 0}
           aria-invalid={@has_tried and row.gift() is none}
           value={edit @rows[at].typed}
+          on.input={session.draft_gift(row.id, value)}
         />
       </label>
     }

@@ -19,12 +19,18 @@ fn is_nameless(row: Row) -> Bool { unicode.trim(row.entry.name).is_empty() }
 
 // The children go beside the buttons.
 pub view GroupForm(estate: Estate, group: Group, children: view()) {
-  var rows = first_rows(estate.family.entries(group))
-  var rows_made = estate.family.members(group).size + 1
+  var rows = first_rows(session.unfinished.groups.get(group) else estate.family.entries(group))
+  var rows_made = @rows.size
   var has_tried = false
 
   live wording = question_words.for_group(estate, group)
   live has_room = @wording.most is none or @rows.size < (@wording.most else 0)
+
+  task keep_draft {
+    restart on @rows
+
+    session.draft_group(group, @rows.map(row => row.entry))
+  }
 
   fn add_row() {
     @rows.push(Row { number: @rows_made, entry: Entry {} })

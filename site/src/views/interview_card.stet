@@ -20,7 +20,7 @@ pub view InterviewCard(estate: Estate, topic: Topic) {
       :details => <DetailsForm
         given={copy estate}
         submit_label="Save"
-        on.done={session.open(value)}
+        on.done={session.update(value)}
       >
         <Cancel/>
       </DetailsForm>

@@ -111,11 +111,7 @@ fn origin(report: Report, split: Split, is_halved: Bool) -> Text {
 fn sharing(report: Report, split: Split, portion: Portion, seat: Seat) -> Text {
   name = report.name(portion.id)
   if split.portions.size == 1 {
-    return if portion.id == seat {
-      "It's all {name}'s."
-    } else {
-      "Only {name}'s branch survives."
-    }
+    return if portion.id == seat { "It's all {name}'s." } else { "Only {name}'s branch survives." }
   }
 
   level = amount_text(report, split.level)
