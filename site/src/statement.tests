@@ -105,6 +105,13 @@ test "the same family is shown under each code" {
   expect tab.texts(css(".compared.current"))[0] == "$315,000.00"
 }
 
+test "an heir whose share would be held under another code isn't told that it's nothing" {
+  tab = begin("100,000", "Aldermoor")
+  name_them(tab, "spouse", "Sam?")
+  name_them(tab, "child", "Ann")
+  expect compared(tab)[0] == "Ann | nothing yet | $66,666.67 | $20,000.00 | $35,000.00"
+}
+
 test "a code that would ask more shows no figures until it has" {
   tab = begin("1200", "Aldermoor")
   tab.click("Not married")
