@@ -1,6 +1,9 @@
 // The written statement under the tree.
 import test_tabs { BrowserTab, css }
-import ./visitor { begin, large_family, name_them }
+import ./rules/codes { Code }
+import ./rules/families { Relative, Wealth, grow_uncertain, interviewed, position }
+import ./rules/model
+import ./visitor { begin, large_family, name_them, resume }
 
 with test_tabs
 
@@ -110,6 +113,35 @@ test "an heir whose share would be held under another code isn't told that it's 
   name_them(tab, "spouse", "Sam?")
   name_them(tab, "child", "Ann")
   expect compared(tab)[0] == "Ann | nothing yet | $66,666.67 | $20,000.00 | $35,000.00"
+}
+
+test "the comparison says \"nothing\" just where no news could bring a cent" (
+  relatives: [Relative; 5],
+  has_descendants: Bool,
+  wealth: Wealth,
+) {
+  truth = grow_uncertain(relatives, 2, has_descendants)
+  estate = interviewed(truth, :brackwater, wealth)
+  seats = estate.family.people.map(position) + [truth.size]
+  tab = resume(estate)
+  for row in compared(tab) {
+    cells = row.split_text(" | ").list()
+    person = cells[0].to_int() else continue
+    for at, code in Code.all {
+      if not cells[at + 1].starts_with("nothing") { continue }
+
+      could_come = [0, 1, 2, 3].any(news => {
+        var traced = copy truth
+        traced[0].fate = if news % 2 == 0 { :living } else { :died_earlier }
+        traced[1].fate = if news < 2 { :living } else { :died_earlier }
+        model.least_shares(traced, code, wealth.cents, seats)[person].cents > 0
+      })
+
+      expect (cells[at + 1] == "nothing") == not could_come
+    }
+  }
+
+  tab.close()
 }
 
 test "a code that would ask more shows no figures until it has" {
