@@ -6,7 +6,8 @@ import ./interview
 import ./report { Report, Seat }
 
 // `cents` has an amount for each code. It's none where the code can't settle the estate yet.
-pub data Row { id: Text, name: Text, cents: List<Int?> }
+// `could_grow` has the codes under which more could come from what's held.
+pub data Row { id: Text, name: Text, cents: List<Int?>, could_grow: List<Code> = [] }
 pub Row is fields.Fields
 
 // `needs_answers` has the codes that would ask about something which the interview hasn't.
@@ -24,6 +25,7 @@ pub fn compare(current: Report) -> Comparison {
     id: "{seat}",
     name: current.name(seat),
     cents: reports.map(found => found?.share(seat).cents),
+    could_grow: Code.all.filter(code => (reports[Int(code)]?.most_to_come(seat) else 0) > 0),
   })
 
   if reports.any(found => found?.has_held() else false) {

@@ -35,7 +35,7 @@ view Comparison(report: Report) {
   <data_table.Table table={@table} label="Amounts under each set of rules">
     view cell(row, field) {
       if Code.from_name(field) is some(code) {
-        <Amount cents={row.cents[Int(code)]} is_current={code == report.estate.code}/>
+        <Amount cents={row.cents[Int(code)]} could_grow={row.could_grow.has(code)} is_current={code == report.estate.code}/>
       } else {
         <strong>{row.name}</strong>
       }
@@ -49,10 +49,11 @@ view Comparison(report: Report) {
   }
 }
 
-view Amount(cents: Int?, is_current: Bool) {
+view Amount(cents: Int?, could_grow: Bool, is_current: Bool) {
   <span class="compared" class.current={is_current} class.blank={(cents else 0) == 0}>
     match cents {
       none => "not known"
+      some(0) if could_grow => "nothing yet"
       some(0) => "nothing"
       some(amount) => "{money.text(amount)}"
     }
