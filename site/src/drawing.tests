@@ -1,5 +1,5 @@
 // The family tree, as it's drawn.
-import test_tabs { css, open_tab }
+import test_tabs { BrowserTab, css, open_tab, wait }
 import ./visitor { begin, cards, large_family, name_them, question }
 
 with test_tabs
@@ -147,4 +147,21 @@ test "where a first portion makes long fractions, the tree's are of the rest" {
 
   expect tab.has_text(css("figcaption"), "what's left after the spouse's first $60,000.")
   expect tab.texts(css(".shares .fraction"))[1] == "14240453/97442718"
+}
+
+fn is_in_frame(tab: BrowserTab, name: Str) -> Bool {
+  (frame, box) = (tab.bounding_box(css(".zoomable-frame")), tab.bounding_box(card(name)))
+  frame.x <= box.x
+    and box.x + box.width <= frame.x + frame.width
+    and frame.y <= box.y
+    and box.y + box.height <= frame.y + frame.height
+}
+
+test "a tree that's zoomed in is printed whole" {
+  tab = large_family()
+  tab.click("Zoom in")
+  wait(1s)
+  expect not is_in_frame(tab, "Ann")
+  tab.set_printing(true)
+  expect is_in_frame(tab, "Ann")
 }
