@@ -1,6 +1,7 @@
 // The family tree, as it's drawn.
 import test_tabs { BrowserTab, css, open_tab, wait }
-import ./visitor { begin, cards, large_family, name_them, question }
+import ./rules/helpers { estate_of }
+import ./visitor { begin, cards, large_family, name_them, question, resume }
 
 with test_tabs
 
@@ -164,4 +165,18 @@ test "a tree that's zoomed in is printed whole" {
   expect not is_in_frame(tab, "Ann")
   tab.set_printing(true)
   expect is_in_frame(tab, "Ann")
+}
+
+fn with_children(count: Size) -> BrowserTab {
+  children = List.filled_by(count, at => "C{at}").join(" ")
+  resume(estate_of(900_000, :corrow, spouse: "Sam", children: children))
+}
+
+test "every card is printed, however wide the tree and wherever it has been moved" {
+  count = each(1, 40)
+  tab = with_children(count)
+  for _ in 0..each(0, 3) { tab.press_in("Zoom in on the tree", "+") }
+  tab.press_in("Zoom in on the tree", each("left", "down"))
+  tab.set_printing(true)
+  for name in ["Pat", "Sam", "C0", "C{count - 1}"] { expect is_in_frame(tab, name) }
 }
