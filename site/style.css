@@ -41,4 +41,7 @@ h1, h2, h3 { font-family: var(--font-heading); font-weight: 600; letter-spacing:
   .page { display: block; padding-inline: 0.5rem }
   .paper { border: 0; background: none; box-shadow: none }
   .screen-only, .zoomable button { display: none !important }
+
+  /* Paper can't be dragged, so it gets the whole tree, however the screen's is zoomed. */
+  .zoomable-picture { scale: none !important; translate: none !important; transition: none !important }
 }
