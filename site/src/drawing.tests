@@ -180,3 +180,15 @@ test "every card is printed, however wide the tree and wherever it has been move
   tab.set_printing(true)
   for name in ["Pat", "Sam", "C0", "C{count - 1}"] { expect is_in_frame(tab, name) }
 }
+
+// How wide a card is on a phone, once the tree is zoomed in as far as it goes.
+fn largest_card(tab: BrowserTab) -> F64 {
+  tab.resize(360, 800)
+  for _ in 0..12 { tab.press_in("Zoom in on the tree", "+") }
+  wait(1s)
+  tab.bounding_box(css(".tone-deceased .face")).width
+}
+
+test "a tree forty cards wide can be read on a phone" {
+  expect largest_card(with_children(40)) >= 152.0
+}
