@@ -1,5 +1,6 @@
 // The family tree, as it's drawn.
 import test_tabs { BrowserTab, css, open_tab, wait }
+import ./chart/layout { card_width }
 import ./rules/helpers { estate_of }
 import ./visitor { begin, cards, large_family, name_them, question, resume }
 
@@ -190,5 +191,9 @@ fn largest_card(tab: BrowserTab) -> F64 {
 }
 
 test "a tree forty cards wide can be read on a phone" {
-  expect largest_card(with_children(40)) >= 152.0
+  expect largest_card(with_children(40)) >= F64(card_width)
+}
+
+test "a tree of any width can be zoomed until its cards are their full size" {
+  expect largest_card(with_children(each(1, 15, 25, 120))) >= F64(card_width)
 }
