@@ -25,8 +25,11 @@ pub view TreeFigure(estate: Estate, report: Report?) {
     none
   }
 
+  // Each relative widens the tree by one card at most, and a phone is wider than a card.
+  live most_zoom = F64(max(8, estate.family.people.size))
+
   <figure class="paper">
-    <Zoomable label="Zoom in on the tree">
+    <Zoomable label="Zoom in on the tree" most={@most_zoom}>
       <FamilyTree
         estate={estate}
         report={report}
