@@ -35,7 +35,11 @@ view Comparison(report: Report) {
   <data_table.Table table={@table} label="Amounts under each set of rules">
     view cell(row, field) {
       if Code.from_name(field) is some(code) {
-        <Amount cents={row.cents[Int(code)]} could_grow={row.could_grow.has(code)} is_current={code == report.estate.code}/>
+        <Amount
+          cents={row.cents[Int(code)]}
+          could_grow={row.could_grow.has(code)}
+          is_current={code == report.estate.code}
+        />
       } else {
         <strong>{row.name}</strong>
       }
