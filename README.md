@@ -12,6 +12,22 @@ pages are experimental.
     stet prove
     stet release        # writes the site to site/dist
 
+## Questions for the owner
+
+1. **Is it right to hold everything when more than ten survivals are unknown?** SPEC.md holds only
+   what depends on them. With eleven missing grandchildren in one branch, the spouse and the other
+   children are shown no share, though theirs can't change. The alternative is a second calculation,
+   which pays a safe share without listing every outcome.
+2. **Should gifts be asked about before a branch is explored?** They come last, so the page can ask
+   about the children of someone whose gift then leaves that branch with nothing. Asking sooner would
+   save those questions, but would ask about gifts once for each set of brothers and sisters.
+3. **Should a gift to a grandchild count against aunts and uncles?** It doesn't, so a gift to an only
+   child, or to the child of someone living, isn't asked about however large it was.
+4. **Should "no gifts" need a button of its own?** Empty boxes mean none, so pressing Enter twice on
+   the question before answers this one unseen. The list of answers then says "None".
+5. **Should Print list every way that the held money could go?** It prints the first eight, unless
+   "Show all" has been pressed. There can be 1,024.
+
 ## Using it
 
 Say who died, what the estate is worth and whose rules apply, or open one of the four examples. Then
@@ -44,8 +60,9 @@ The brief left these open, and they were decided as follows.
   survivals could turn out, and the rest is held. That can include an odd cent.
 - **Up to ten unknown survivals are weighed,** since each doubles the work. With more, the page shows
   no shares, and says to treat the whole estate as held back.
-- **A gift** to a descendant counts against their branch, and only between brothers and sisters.
-  Someone who has had more than their share gets no more, and pays nothing back.
+- **A gift** to a descendant comes off their share, or their children's if they died earlier, and
+  only their own brothers' and sisters' branches gain by it. Someone who has had more than their share
+  gets no more, and pays nothing back.
 - **Odd cents** go to those who lost the most by rounding down, and in a tie to whoever was named first.
 - **Living** means outlived the person who died. Half-siblings and adopted children count in full.
 - **Nobody beyond parents, siblings and siblings' descendants inherits.** After them the state does.
@@ -96,6 +113,8 @@ consequences.stet.
 - **A figure on the tree comes to the exact share that it's made from,** whether it's a fraction of the
   whole, a fraction of the rest, or the first portion and a fraction. Putting the right figure on each
   card, and writing out its digits, is only tested.
+- **No two people are given the same name,** counting the person who died. That the page uses these
+  names everywhere is only tested, and a card on the tree cuts a long one short.
 
 ### Only tested
 
@@ -109,21 +128,26 @@ consequences.stet.
   that of each descendant in play whose branch could share with a brother's or a sister's. That those
   are enough rests on the model.
 - **That a correction keeps everyone else in their own branch,** with their own answers.
+- **That a reason stays true whatever the news,** unless the news goes against what it says it supposes.
 - **That the calculation and the interview end without a panic,** and that fractions are in lowest terms.
 - **Everything else on the page:** reading and writing amounts, the lines and tags of the tree, the
-  reasons, what each row of a table says, Undo, saving, two tabs at once and fitting a phone.
+  reasons, what each row of a table says, half-written answers, Undo, saving, two tabs at once, fitting
+  a phone and printing the whole tree.
 
-The printed page has only been looked at, and only Chromium has been tried.
+The rest of the printed page has only been looked at, and only Chromium has been tried.
 
 ### Checked as it runs
 
-A saved estate is refused if anyone in it is their own ancestor, or if an amount is out of range.
+A saved estate is refused if anyone in it is their own ancestor, or if an amount is out of range. The
+page then opens at its first screen, and doesn't say why. One that was edited by hand to have two
+spouses isn't refused, and only the first who is living inherits.
 
 ## The code
 
 In site/src, rules/ has the family, the interview and the division, with no vars or views. There,
 law.stet, consequences.stet and proofs/ are only for the prover. words/ turns the rules' answers into
-sentences, chart/ lays out the tree, session.stet holds the state, and views/ draws it.
+sentences, chart/ lays out the tree, session.stet and drafts.stet hold the state, and views/
+draws it.
 
 The page uses Stet's look, data_table, zoomable, undo, tabs, toasts and icons. It leaves tree_view,
 which draws an indented outline and can't set a spouse beside someone or two parents above them. It
