@@ -89,6 +89,27 @@ test "a gift that can't be read stops the answer" {
   expect problems(tab).size == 1 and tab.is_focused("Gift to Ben")
 }
 
+test "a second Enter doesn't answer the question about gifts" {
+  tab = begin("100,000", "Brackwater")
+  tab.click("Not married")
+  tab.type("Name of child 1", "Ann")
+  tab.click("Add a child")
+  tab.type("Name of child 2", "Ben")
+  tab.press("enter")
+  tab.press("enter")
+  amounts = css(".shares .amount")
+  expect question(tab) == "Did Pat give anyone an advance?" and tab.texts(amounts) == []
+  expect problems(tab) == [`Write a gift, or press "No gifts".`]
+
+  tab.type("Gift to Ann", "$20,000")
+  tab.click("Continue")
+  expect tab.texts(amounts) == ["$40,000.00", "$60,000.00"]
+
+  tab.click("Change Earlier gifts")
+  tab.click("No gifts")
+  expect tab.texts(amounts) == ["$50,000.00", "$50,000.00"]
+}
+
 test "a double click answers just one question" {
   tab = begin("1000", "Corrow")
   tab.click("Not married")
