@@ -1,6 +1,11 @@
 // The interview, as a visitor meets it.
 import test_tabs { css, open_tab }
-import ./visitor { answers, begin, name_them, problems, question }
+import ./rules/codes { Code }
+import ./rules/estate { Estate }
+import ./rules/families { Relative, answer, grow }
+import ./rules/helpers { estate_of }
+import ./rules/interview
+import ./visitor { answers, begin, name_them, problems, question, resume }
 
 with test_tabs
 
@@ -108,6 +113,59 @@ test "a second Enter doesn't answer the question about gifts" {
   tab.click("Change Earlier gifts")
   tab.click("No gifts")
   expect tab.texts(amounts) == ["$50,000.00", "$50,000.00"]
+}
+
+test "no question is answered by an Enter with nothing written" (
+  relatives: [Relative; 6],
+  code: Code,
+) {
+  truth = grow(relatives)
+  var estate = Estate { deceased: "Pat", value: 900_000_00, code }
+  while interview.next_question(estate) is some(next) {
+    tab = resume(estate)
+    (asked, saved) = (question(tab), tab.stored(:local, "desk"))
+    tab.press_in(css(".question input[autofocus]"), "enter")
+    expect question(tab) == asked and problems(tab).size == 1
+    expect tab.stored(:local, "desk") == saved
+    tab.close()
+    answer(edit estate, next, truth)
+  }
+}
+
+test "gifts are only recorded by writing an amount or pressing No gifts" {
+  var estate = estate_of(1000, :brackwater, children: "Ann, Ben")
+  is_changing = each(false, true)
+  if is_changing {
+    estate.family.set_gift(0, 70_00)
+    estate.family.set_gift(1, 0)
+  }
+
+  (to_ann, to_ben, recorded) = each(
+    ("", "", ""),
+    (" ", "", ""),
+    ("0", "", "None"),
+    ("", "$0.00", "None"),
+    ("", "5", "$5 to Ben"),
+    ("5", "0", "$5 to Ann"),
+  )
+
+  tab = resume(estate)
+  if is_changing { tab.click("Change Earlier gifts") }
+  tab.type("Gift to Ann", to_ann)
+  tab.type("Gift to Ben", to_ben)
+  if each(false, true) {
+    tab.click("No gifts")
+    expect question(tab) == "" and answers(tab)[3] == "None"
+    return
+  }
+
+  before = answers(tab)
+  tab.click("Continue")
+  if recorded.is_empty() {
+    expect problems(tab) == [`Write a gift, or press "No gifts".`] and answers(tab) == before
+  } else {
+    expect question(tab) == "" and answers(tab)[3] == recorded
+  }
 }
 
 test "a double click answers just one question" {
