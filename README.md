@@ -23,9 +23,7 @@ pages are experimental.
    save those questions, but would ask about gifts once for each set of brothers and sisters.
 3. **Should a gift to a grandchild count against aunts and uncles?** It doesn't, so a gift to an only
    child, or to the child of someone living, isn't asked about however large it was.
-4. **Should "no gifts" need a button of its own?** Empty boxes mean none, so pressing Enter twice on
-   the question before answers this one unseen. The list of answers then says "None".
-5. **Should Print list every way that the held money could go?** It prints the first eight, unless
+4. **Should Print list every way that the held money could go?** It prints the first eight, unless
    "Show all" has been pressed. There can be 1,024.
 
 ## Using it
@@ -36,6 +34,10 @@ answer the questions, marking each relative as living, died earlier or unknown. 
 - Pick anyone in the tree to see why they get what they do, or to change whether they survived.
 - Read where the money that's held back would go, and release it when there's news.
 - Compare the same family under the other rules, change any answer, undo, or print the statement.
+
+The question about gifts takes an amount in at least one box, even 0, and the empty boxes then mean
+none. With every box empty it stays, until "No gifts" is pressed. That records none for everyone
+listed, whatever the boxes say.
 
 One estate is kept, in this browser's storage, until you press New estate. An answer that's half
 written waits while you change an earlier one, but doesn't outlast a reload, Undo or a change in

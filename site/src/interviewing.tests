@@ -5,7 +5,7 @@ import ./rules/estate { Estate }
 import ./rules/families { Relative, answer, grow }
 import ./rules/helpers { estate_of }
 import ./rules/interview
-import ./visitor { answers, begin, name_them, problems, question, resume }
+import ./visitor { answers, begin, name_them, problems, question, resume, save }
 
 with test_tabs
 
@@ -119,17 +119,20 @@ test "no question is answered by an Enter with nothing written" (
   relatives: [Relative; 6],
   code: Code,
 ) {
+  set_time_limit(120s)
   truth = grow(relatives)
   var estate = Estate { deceased: "Pat", value: 900_000_00, code }
+  tab = open_tab("/")
   while interview.next_question(estate) is some(next) {
-    tab = resume(estate)
+    save(tab, estate)
     (asked, saved) = (question(tab), tab.stored(:local, "desk"))
     tab.press_in(css(".question input[autofocus]"), "enter")
     expect question(tab) == asked and problems(tab).size == 1
     expect tab.stored(:local, "desk") == saved
-    tab.close()
     answer(edit estate, next, truth)
   }
+
+  tab.close()
 }
 
 test "gifts are only recorded by writing an amount or pressing No gifts" {
@@ -196,7 +199,7 @@ test "a change is dropped when the new code doesn't ask that question" {
   tab = begin("1000", "Brackwater")
   tab.click("Not married")
   name_them(tab, "child", "Ann, Ben")
-  tab.click("Continue")
+  tab.click("No gifts")
   tab.click("Change Earlier gifts")
   expect question(tab) == "Did Pat give anyone an advance?"
   tab.type("Rules that apply", "Corrow")

@@ -15,8 +15,13 @@ pub fn begin(amount: Str, code: Str) -> BrowserTab {
 // Comes back to an estate that was entered earlier.
 pub fn resume(estate: Estate) -> BrowserTab {
   tab = open_tab("/")
-  tab.store(:local, "desk", "\{\"open\":{json.encode(estate)}\}")
+  save(tab, estate)
   tab
+}
+
+// The page hears this as another tab's doing.
+pub fn save(tab: BrowserTab, estate: Estate) {
+  tab.store(:local, "desk", "\{\"open\":{json.encode(estate)}\}")
 }
 
 pub fn problems(tab: BrowserTab) -> List<Text> { tab.texts(css(".problem")) }

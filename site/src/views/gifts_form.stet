@@ -24,15 +24,19 @@ fn Row.gift(self) -> Cents? {
   if @typed.is_blank() { 0 } else { money.parse(@typed) }
 }
 
-// The children go beside the button.
+// The children go beside the buttons.
 pub view GiftsForm(estate: Estate, children: view()) {
   var rows = first_rows(estate)
   var has_tried = false
 
   live names = naming.names(estate)
+  live is_blank = @rows.all(row => row.typed.is_blank())
 
+  // A form with nothing in it is no answer, since a stray Enter can send one unread.
   fn submit() {
     @has_tried = true
+    if @is_blank { return Window.focus("gift-{@rows[0].id}") }
+
     var gifts = List<(Id, Cents)>()
     for row in @rows {
       gift = row.gift() else return Window.focus("gift-{row.id}")
@@ -46,7 +50,7 @@ pub view GiftsForm(estate: Estate, children: view()) {
     <hgroup>
       <h2>"Did {estate.deceased} give anyone an advance?"</h2>
       <p>
-        "A large gift, such as the deposit on a house, counts toward a share. Leave the box empty if there wasn't one."
+        "A large gift, such as the deposit on a house, counts toward a share. Leave a box empty for anyone who had none."
       </p>
     </hgroup>
     for at, row in @rows {
@@ -66,11 +70,16 @@ pub view GiftsForm(estate: Estate, children: view()) {
         />
       </label>
     }
-    if @has_tried and @rows.any(row => row.gift() is none) {
+    if @has_tried and @is_blank {
+      <p class="problem" role="alert">`Write a gift, or press "No gifts".`</p>
+    } else if @has_tried and @rows.any(row => row.gift() is none) {
       <p class="problem" role="alert">"Write each gift as an amount, such as 40,000 or 950.25."</p>
     }
     <footer>
       children()
+      <button type="button" on.click={session.set_gifts(@rows.map(row => (row.id, 0)))}>
+        "No gifts"
+      </button>
       <button class="primary">"Continue"</button>
     </footer>
   </form>
