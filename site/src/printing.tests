@@ -1,8 +1,10 @@
 // The statement, as it comes out on paper.
 import test_tabs { BrowserTab, css }
 import ./rules/estate { Estate }
-import ./rules/helpers { estate_of, list_children }
-import ./visitor { resume }
+import ./rules/helpers { estate_of, list_children, report_on }
+import ./rules/releases
+import ./visitor { large_family, resume }
+import ./words/reasons
 
 with test_tabs
 
@@ -39,4 +41,54 @@ test "of 128 releases, eight are printed, and how many there are" {
   expect printed_releases(tab).size == 8
   expect tab.is_visible("These are the first 8 of 128 ways that it could be released.")
   expect_no_controls(tab)
+}
+
+test "the paper has every release, or else says how many it leaves out" {
+  // A spouse whose first portion is the whole estate adds just one release, if living.
+  (missing, spouse, count) =
+    each((1, "", 2), (3, "", 8), (3, "Sam?", 9), (6, "", 64), (6, "Sam?", 65))
+  names = List.filled_by(missing, at => "C{at}?").join(" ")
+  estate = Estate { ..with_missing(names, spouse: spouse), code: :aldermoor }
+  found = report_on(estate)
+  all = releases.releases(found).map(release => "If {reasons.supposing(found, release.supposed)}")
+  expect all.size == count
+
+  tab = resume(estate)
+  expect tab.texts(css(".releases h3")) == all[..min(count, 8)]
+  expect tab.texts(css(".held-back .left-out")) == []
+  shows_all = count > 8 and each(false, true)
+  if shows_all { tab.click("Show all {count} outcomes") }
+
+  tab.set_printing(true)
+  (printed, note) = (tab.texts(css(".releases h3")), tab.texts(css(".held-back .left-out")))
+  if count <= 64 or shows_all {
+    expect printed == all and note == []
+  } else {
+    expect printed == all[..8]
+    expect note == ["These are the first 8 of {count} ways that it could be released."]
+  }
+}
+
+type Doing = nothing | sorting | picking | changing | reopening
+
+test "no control is printed, whatever the visitor was doing" {
+  tab = large_family()
+  match Doing.all[each(0..5)] {
+    :nothing => {}
+    :sorting => tab.click("Heir")
+    :picking => tab.click(css(".kin[aria-label^='Cat,']"))
+    :changing => tab.click("Change Children")
+    :reopening => {
+      tab.click("New estate")
+      tab.click("Undo")
+      expect tab.is_visible("Reopen")
+    }
+  }
+
+  headings: List<Text> = ["Heir", "Share of estate", "Amount", "Why"]
+  expect tab.texts(css(".shares th")) == headings and tab.is_visible("Rules that apply")
+  tab.set_printing(true)
+  expect_no_controls(tab)
+  expect tab.texts(css(".shares th")) == headings
+  expect tab.texts(css(".code-panel header p")) == ["Aldermoor"]
 }
