@@ -23,8 +23,6 @@ pages are experimental.
    save those questions, but would ask about gifts once for each set of brothers and sisters.
 3. **Should a gift to a grandchild count against aunts and uncles?** It doesn't, so a gift to an only
    child, or to the child of someone living, isn't asked about however large it was.
-4. **Should Print list every way that the held money could go?** It prints the first eight, unless
-   "Show all" has been pressed. There can be 1,024.
 
 ## Using it
 
@@ -38,6 +36,9 @@ answer the questions, marking each relative as living, died earlier or unknown. 
 The question about gifts takes an amount in at least one box, even 0, and the empty boxes then mean
 none. With every box empty it stays, until "No gifts" is pressed. That records none for everyone
 listed, whatever the boxes say.
+
+The paper has every release if there are 64 or fewer, or if "Show all" was pressed. Otherwise it has
+the first eight, and says how many there are. No button, drop-down or sort arrow is printed.
 
 One estate is kept, in this browser's storage, until you press New estate. An answer that's half
 written waits while you change an earlier one, but doesn't outlast a reload, Undo or a change in
@@ -134,7 +135,7 @@ consequences.stet.
 - **That the calculation and the interview end without a panic,** and that fractions are in lowest terms.
 - **Everything else on the page:** reading and writing amounts, the lines and tags of the tree, the
   reasons, what each row of a table says, half-written answers, Undo, saving, two tabs at once, fitting
-  a phone and printing the whole tree.
+  a phone, and printing the whole tree, the releases and no controls.
 
 The rest of the printed page has only been looked at, and only Chromium has been tried.
 

@@ -35,12 +35,14 @@ h1, h2, h3 { font-family: var(--font-heading); font-weight: 600; letter-spacing:
 .overline { color: var(--muted-foreground); font: 600 0.72rem var(--font-sans); letter-spacing: 0.09em; text-transform: uppercase }
 .problem { color: var(--destructive); font-size: 0.875rem }
 
+@media screen { .print-only { display: none !important } }
+
 @media print {
   :root { color-scheme: light }
   body { background: none }
   .page { display: block; padding-inline: 0.5rem }
   .paper { border: 0; background: none; box-shadow: none }
-  .screen-only, .zoomable button { display: none !important }
+  .screen-only, button, select { display: none !important }
 
   /* Paper can't be dragged, so it gets the whole tree, however the screen's is zoomed. */
   .zoomable-picture { scale: none !important; translate: none !important; transition: none !important }

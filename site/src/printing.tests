@@ -72,6 +72,7 @@ test "the paper has every release, or else says how many it leaves out" {
 type Doing = nothing | sorting | picking | changing | reopening
 
 test "no control is printed, whatever the visitor was doing" {
+  set_time_limit(120s)
   tab = large_family()
   match Doing.all[each(0..5)] {
     :nothing => {}

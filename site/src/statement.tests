@@ -87,9 +87,9 @@ test "a long list of outcomes starts short" {
   tab.click("Not married")
   name_them(tab, "child", "Ann, A?, B?, C?, D?")
   for _ in 0..4 { tab.click("No children") }
-  expect tab.count(css(".releases li")) == 8
+  expect tab.texts(css(".releases li")).size == 8
   tab.click("Show all 16 outcomes")
-  expect tab.count(css(".releases li")) == 16
+  expect tab.texts(css(".releases li")).size == 16
 }
 
 fn compared(tab: BrowserTab) -> List<Text> {

@@ -10,6 +10,7 @@ pub view CodePanel(code: Code) {
       <select aria-label="Rules that apply" value={code} on.change={session.set_code(value)}>
         for choice in Code.all { <option value={choice.name}>{choice.title}</option> }
       </select>
+      <p class="print-only">{code.title}</p>
     </header>
     <dl>
       for article in code_words.articles(code) key article.title {

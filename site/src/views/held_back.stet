@@ -9,12 +9,16 @@ import ../words/reasons
 
 const first_few = 8
 
+// Paper has no button to show the rest, so it gets them all, unless there are more than this.
+const most_printed = 64
+
 pub view HeldBack(report: Report) {
   var shows_all = false
 
   live all = releases.releases(report)
   live awaited = releases.awaited(report, @all)
   live shown_count = if @shows_all { @all.size } else { min(@all.size, first_few) }
+  live printed_count = if @all.size <= most_printed { @all.size } else { @shown_count }
 
   <section class="held-back">
     <h2>"{money.text(report.settlement.held.cents)} is held back"</h2>
@@ -22,10 +26,15 @@ pub view HeldBack(report: Report) {
       "It waits for news of {kinship.names(report, @awaited)}. Each heir is paid the least that they could get, so nobody will have to pay anything back."
     </p>
     <ul class="releases">
-      for at, release in @all[..@shown_count] key at {
-        <ReleaseItem report={report} release={release}/>
+      for at, release in @all[..@printed_count] key at {
+        <ReleaseItem report={report} release={release} class.print-only={at >= @shown_count}/>
       }
     </ul>
+    if @printed_count < @all.size {
+      <p class="left-out print-only">
+        "These are the first {@printed_count} of {@all.size.with_commas()} ways that it could be released."
+      </p>
+    }
     if @shown_count < @all.size {
       <button class="more" on.click={@shows_all = true}>
         "Show all {@all.size.with_commas()} outcomes"
@@ -35,8 +44,8 @@ pub view HeldBack(report: Report) {
   </section>
 }
 
-view ReleaseItem(report: Report, release: Release) {
-  <li>
+view ReleaseItem(report: Report, release: Release, ...li) {
+  <li ...>
     <h3>"If {reasons.supposing(report, release.supposed)}"</h3>
     for payment in release.payments key payment.seat {
       <p class="payment">

@@ -12,3 +12,11 @@ dt { color: var(--foreground); font-weight: 600 }
 dd { margin: 0; color: var(--muted-foreground) }
 
 @media (min-width: 40rem) { .shares :global(td) { padding-block: 0.7rem; vertical-align: top } }
+
+/* The screen's first heading comes after the paper's, and still has to line up with its column. */
+.print-only:first-child + :global(th) { padding-inline-start: 0 }
+
+@media print {
+  .shares :global(th:has(button)) { display: none }
+  .figures { text-align: end; white-space: nowrap }
+}

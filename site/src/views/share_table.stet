@@ -21,6 +21,13 @@ pub view ShareTable(report: Report) {
   <section class="shares">
     <h2>"The shares"</h2>
     <data_table.Table table={@table} label="The shares">
+      // A heading that sorts is a button, so paper gets a plain one in its place.
+      view header(index, column) {
+        if column.sortable {
+          <th class="print-only" class.figures={column.field != "name"}>{column.label}</th>
+        }
+        <data_table.Header table={@table} index={index} column={column}/>
+      }
       view cell(row, field) { <Cell row={row} field={field}/> }
     </data_table.Table>
     <p class="total">
