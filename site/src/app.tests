@@ -1,4 +1,6 @@
+import json
 import test_tabs { css, open_tab }
+import ./rules/helpers { estate_of }
 import ./visitor { answers, begin, cards, large_family, name_them, problems, question }
 
 with test_tabs
@@ -91,6 +93,39 @@ test "something saved that can't be read leads to the first screen" {
   tab.store(:local, "desk", `{"open":{"deceased":"Pat","value":0,"code":"corrow"}}`)
   tab.reload()
   expect tab.is_visible("Begin the interview")
+}
+
+const refusal = "A saved estate couldn't be read. Beginning another will replace it."
+
+test "a save that's refused is owned up to, and kept until another estate is begun" {
+  saved = json.encode(estate_of(450_000, :aldermoor, spouse: "Sam", children: "Ann"))
+  tab = open_tab("/")
+  expect not tab.is_visible(refusal)
+  tab.store(:local, "desk", "\{\"open\":{saved}\}")
+  tab.reload()
+  expect cards(tab).has("Sam | Spouse | 2/3 | $300,000.00")
+
+  (before, after) = each(
+    (`],"listed"`, `,{"name":"Tess","fate":"living","group":"spouse"}],"listed"`),
+    ("45000000", "-5"),
+    (`"deceased":`, ""),
+  )
+
+  edited = "\{\"open\":{saved.replace(before, after)}\}"
+  tab.store(:local, "desk", edited)
+  tab.reload()
+  expect tab.is_visible("Begin the interview") and tab.is_visible(refusal)
+  tab.click("Cousins")
+  tab.type("Who has died?", "Lee")
+  tab.click("Begin the interview")
+  expect tab.stored(:local, "desk") == edited
+
+  tab.type("What is the estate worth?", "5")
+  tab.click("Begin the interview")
+  tab.reload()
+  expect question(tab) == "Was Lee married?"
+  tab.click("New estate")
+  expect tab.is_visible("Begin the interview") and not tab.is_visible(refusal)
 }
 
 fn example_shares(title: Str) -> List<Text> {
