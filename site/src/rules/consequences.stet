@@ -155,8 +155,7 @@ pub proof fn spouse_is_paid_first(found: Report, id: Int) {
   spec estate = found.estate
   spec people = estate.family.people
 
-  require 0 <= id < people.size and people[id].fate == :living
-  require every at, person in people { (person.group == :spouse) == (at == id) }
+  require 0 <= id < people.size and people[id].fate == :living and people[id].group == :spouse
 
   claim found.settlement.shares[id].exact.value()
     >= min(estate.value, estate.code.rules().first_portion) * found.settlement.per_cent.value()

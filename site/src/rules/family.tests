@@ -47,6 +47,17 @@ test "a saved family in which someone is their own ancestor isn't read" {
   expect json.try_decode<Family>(saved.replace(`"children_of":2`, `"children_of":3`)) is none
 }
 
+type Relation = spouse | children | parents | siblings
+
+test "a saved family is read unless it has a second spouse" (people: List<(Relation, Fate)>) {
+  saved = people.map(((relation, fate)) => {
+    "\{\"name\":\"Jo\",\"fate\":\"{fate.name}\",\"group\":\"{relation.name}\"\}"
+  })
+
+  read = json.try_decode<Family>("\{\"people\":[{saved.join(",")}]\}")
+  expect (read is not none) == (people.count(person => person.0 == :spouse) <= 1)
+}
+
 type Change =
   | add_child
   | add_sibling
