@@ -100,7 +100,8 @@ consequences.stet.
   portion that covers the estate. In each outcome it's at least an equal part, among the surviving
   branches, of what the spouse leaves. In a tiny estate it may round to no cents.
 - **A living spouse's exact share is at least the code's first portion,** or the whole of a smaller
-  estate. That's for a family with one spouse, which is all that the form accepts.
+  estate.
+- **A family has at most one spouse,** whatever code makes, changes or reads it.
 - **A share that depends on an unknown survival is held back.** The estate is divided for every way
   that the unknowns could turn out, and for no other. Each heir's fraction and amount is the least of
   those. With nobody unknown in play, nothing is held.
@@ -141,9 +142,13 @@ The rest of the printed page has only been looked at, and only Chromium has been
 
 ### Checked as it runs
 
-A saved estate is refused if anyone in it is their own ancestor, or if an amount is out of range. The
-page then opens at its first screen, and doesn't say why. One that was edited by hand to have two
-spouses isn't refused, and only the first who is living inherits.
+A saved estate is refused if it has a second spouse, living or not, if anyone in it is their own
+ancestor, or if an amount is out of range. The first screen then says that it couldn't be read, and
+it's left as it is until another estate is begun. Stet's storage then moves it to the key
+"desk.unread", which the page never reads.
+
+An answer that names two spouses is stopped before it changes the family. The form only has room for
+one, which is tested.
 
 ## The code
 

@@ -71,6 +71,19 @@ test "it says when the spouse is why it stopped" {
   )
 }
 
+test "the form has room for one spouse, who can be replaced by another" {
+  tab = begin("1000", "Corrow")
+  expect not tab.is_visible("Add a spouse")
+  name_them(tab, "spouse", "Sam+")
+  tab.click("Change Spouse")
+  tab.click("Remove spouse 1")
+  tab.click("Add a spouse")
+  expect not tab.is_visible("Add a spouse")
+  name_them(tab, "spouse", "Tess")
+  tab.reload()
+  expect answers(tab) == ["Pat, $1,000.00", "Tess"]
+}
+
 test "a row with no name stops the answer, until it's removed" {
   tab = begin("1000", "Corrow")
   tab.click("Not married")

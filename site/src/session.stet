@@ -38,6 +38,9 @@ pub live can_redo = @history.can_redo()
 
 pub live open_estate = @desk.value.open
 
+// Whether something is saved that can't be opened. It stays there until another estate is.
+pub live has_refused_save = @desk.is_unreadable
+
 pub live next_question: Question? = if @open_estate is some(estate) {
   interview.next_question(estate)
 } else {

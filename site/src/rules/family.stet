@@ -26,6 +26,12 @@ pub type Family { pub readonly people: List<Person> = [], listed: List<Group> = 
   // A child comes later than the head of their branch, so nobody is their own ancestor.
   claim every id, person in @people { fits_after(person.group, @people, id) }
 
+  // Nobody is a spouse if someone before them is, so there's at most one.
+  // allow(slow-guard): the inner loop only runs for a spouse, and a second one ends the test.
+  claim every id, person in @people {
+    person.group != :spouse or every earlier in 0..id { @people[earlier].group != :spouse }
+  }
+
 pub Family is Json
 
 pub fn Family.new() -> Family { Family {} }
@@ -119,31 +125,50 @@ pub fn Family.entries(self, group: Group) -> List<Entry> {
 // them, and the people after them get new ids. Returns each one's new id, or none if they've gone.
 pub fn Family.list(edit self, group: Group, entries: [Entry]) -> ignorable List<Id?> {
   require fits_after(group, @people, @people.size)
+  require group != :spouse or entries.size <= 1
 
   members = @members(group)
-  for entry in entries {
+  var people = copy @people
+  for at, entry in entries {
+    invariant people.size >= @people.size and every id, person in people {
+      if id < @people.size { person.group == @people[id].group } else { person.group == group }
+    }
+
+    // Each entry either adds someone or keeps them, so a lone spouse's can't do both.
+    invariant people.size <= @people.size + at
+    invariant people.size < @people.size + at
+      or every done in entries[..at] { not (done.id is some(id) and members.has(id)) }
+
     if entry.id is some(id) and members.has(id) {
-      @people[id].name = entry.name
-      @people[id].fate = entry.fate
+      people[id].name = entry.name
+      people[id].fate = entry.fate
     } else {
-      @people.push(Person { name: entry.name, fate: entry.fate, group })
+      people.push(Person { name: entry.name, fate: entry.fate, group })
     }
   }
 
   if not @listed.has(group) { @listed.push(group) }
-  @remove(members.filter(id => not entries.any(entry => entry.id == id)))
+  @keep(people, members.filter(id => not entries.any(entry => entry.id == id)))
 }
 
 pub fn Family.set_fate(edit self, id: Id, fate: Fate) { @people[id].fate = fate }
 
 pub fn Family.set_gift(edit self, id: Id, gift: Cents) { @people[id].gift = gift }
 
-fn Family.remove(edit self, removed: [Id]) -> List<Id?> {
+// Makes the family of all who are named, but for those removed and their descendants. A spouse who
+// is being replaced is named beside the new one, so they can't be put in the family first.
+fn Family.keep(edit self, named: [Person], removed: [Id]) -> List<Id?> {
+  proved require every id, person in named { fits_after(person.group, named, id) }
+  proved require every id, person in named {
+    person.group != :spouse
+      or every earlier in 0..id { named[earlier].group != :spouse or removed.has(earlier) }
+  }
+
   var people = List<Person>(), new_ids = List<Id?>()
-  for id, person in @people {
+  for id, person in named {
     invariant new_ids.size == id
     invariant every old_id, new_id in new_ids {
-      if new_id is some(at) and fits_after(:children_of(old_id), @people, id) {
+      if new_id is some(at) and fits_after(:children_of(old_id), named, id) {
         fits_after(:children_of(at), people, people.size)
       }
     }

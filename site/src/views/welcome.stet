@@ -13,6 +13,11 @@ pub view Welcome() {
       <p class="lead">
         "Answer a few questions about the family, and only the ones that matter. You'll get each heir's exact share, and the reason for it."
       </p>
+      if session.has_refused_save {
+        <p class="alert warning" role="status">
+          "A saved estate couldn't be read. Beginning another will replace it."
+        </p>
+      }
       <DetailsForm given={none} submit_label="Begin the interview" on.done={session.open(value)}/>
     </section>
     <Showcase/>
