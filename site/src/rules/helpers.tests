@@ -1,6 +1,7 @@
 import ./codes { Code }
 import ./estate { Estate }
 import ./family { Entry, Family, Fate, Group, Id }
+import ./interview
 import ./report { Report }
 
 // Lists a group from a line such as "Ann, Ben+, Cat?", where Ben died earlier and Cat is unknown.
@@ -34,3 +35,20 @@ pub fn report_on(estate: Estate) -> Report {
   :settled(found) = report.standing(estate) else panic("the interview is over")
   found
 }
+
+// Answers what's left of the interview with nobody, and with no gifts but those already given.
+pub fn completed(take estate: Estate) -> Estate {
+  while interview.next_question(estate) is some(question) {
+    match question {
+      :who(group) => _ = estate.family.list(group, [])
+      :gifts => for id in interview.gift_candidates(estate) {
+        estate.family.set_gift(id, estate.family.people[id].gift else 0)
+      }
+    }
+  }
+
+  estate
+}
+
+// Such as "U1? U2? U3?", for `list`.
+pub fn missing(count: Size) -> Text { List.filled_by(count, at => "U{at + 1}?").join(" ") }
