@@ -1,7 +1,9 @@
 // Tries the interview and the division together, on made-up families.
 import ./codes { Code }
 import ./estate { Estate }
-import ./families { Relative, Wealth, answer, finish, grow, grow_uncertain, interviewed, position }
+import ./families {
+  Relative, Wealth, answer, finish, grow, grow_past_ten, grow_uncertain, interviewed, position,
+}
 import ./family { Entry, Fate, Group, Person }
 import ./fraction
 import ./helpers { report_on }
@@ -65,6 +67,39 @@ test "they are with six to ten unknown survivals" (
   estate = interviewed(truth, code, wealth)
   expect estate.family.people.count(person => person.fate == :unknown) == unknown
   expect_agreement(estate, truth)
+}
+
+// Each share is the model's least, rounded down. From a pool it may be less, but not nothing.
+fn expect_caution(found: Settlement, estate: Estate, truth: [Person]) {
+  seats = estate.family.people.map(position) + [truth.size]
+  least = model.least_shares(truth, estate.code, estate.value, seats)
+  for seat, share in found.shares {
+    part = fraction.of(share.exact, found.per_cent)
+    (some(top), some(bottom)) = (part.top.to_i128(), part.bottom.to_i128()) else panic("it fits")
+    (given, expected) = (model.exact(top, bottom), least[seats[seat]].exact)
+    expect share.cents == top / bottom
+    if estate.code == :corrow and truth.get(seats[seat])?.group is some(:children_of(_)) {
+      expect not expected.is_below(given) and (top > 0) == (expected.top > 0)
+    } else {
+      expect given == expected
+    }
+  }
+
+  expect found.shares.sum(share => share.cents) + found.held.cents == estate.value
+}
+
+test "with eleven unknown, each heir still has the model's least, rounded down" (
+  relatives: [Relative; 7],
+  extras: [u8; 11],
+  code: Code,
+  wealth: Wealth,
+) {
+  set_time_limit(120s)
+  truth = grow_past_ten(relatives, extras, code, wealth)
+  estate = interviewed(truth, code, wealth)
+  if estate.family.people.count(person => person.fate == :unknown) < 11 { return }
+
+  expect_caution(report_on(estate).settlement, estate, truth)
 }
 
 test "they still are after a change of code" (

@@ -69,6 +69,25 @@ pub fn grow_uncertain(relatives: [Relative], unknown: Size, has_descendants: Boo
   people
 }
 
+// A family like grow's, with more missing people put into groups that the interview asks about,
+// until eleven in play are unknown.
+pub fn grow_past_ten(relatives: [Relative], extras: [u8], code: Code, wealth: Wealth) -> List<Person> {
+  var people = grow(relatives)
+  for extra in extras {
+    estate = interviewed(people, code, wealth)
+    if estate.family.people.count(person => person.fate == :unknown) == 11 { break }
+
+    groups = interview.groups_in_play(estate).filter(group => group is not (:spouse | :parents))
+    if groups.is_empty() { break }  // The spouse's first portion is the whole estate.
+
+    group = in_truth(groups[Int(extra) % groups.size], estate)
+    gift = if extra > 200 and descends(group, people) { gift_cents(:small) } else { 0 }
+    people.push(Person { name: "{people.size}", fate: :unknown, group, gift })
+  }
+
+  people
+}
+
 table gift_cents(gift: Gift) -> Int {
   :nothing => 0
   :small   => 12_345_67
@@ -97,6 +116,10 @@ fn descends(group: Group, people: [Person]) -> Bool {
 
 pub fn position(person: Person) -> Size { person.name.to_int() else panic("names are numbers") }
 
+fn in_truth(asked: Group, estate: Estate) -> Group {
+  if asked is :children_of(id) { :children_of(position(estate.family.people[id])) } else { asked }
+}
+
 pub fn answer(edit estate: Estate, question: Question, truth: [Person]) {
   :who(asked) = question else {
     for id in interview.gift_candidates(estate) {
@@ -106,13 +129,7 @@ pub fn answer(edit estate: Estate, question: Question, truth: [Person]) {
     return
   }
 
-  group = if asked is :children_of(id) {
-    Group.children_of(position(estate.family.people[id]))
-  } else {
-    asked
-  }
-
-  members = truth.filter(person => person.group == group)
+  members = truth.filter(person => person.group == in_truth(asked, estate))
   estate.family.list(asked, members.map(person => Entry { name: person.name, fate: person.fate }))
 }
 

@@ -108,12 +108,12 @@ pub spec fn is_possible(outcome: Outcome, estate: Estate, per_cent: Grains) -> B
 }
 
 pub fn standing(estate: Estate) -> Standing {
-  // There's a report on this estate as soon as the interview is over, if ten or fewer are unknown.
+  // There's a report on this estate as soon as the interview is over.
   spec is_over = interview.next_question(estate) is none
   claim match result {
     :unfinished => not is_over
-    :too_many_unknown(count) => is_over and count == untraced(estate).size > 10
-    :settled(report) => is_over and untraced(estate).size <= 10 and report.estate == estate
+    :too_many_unknown(_) => false
+    :settled(report) => is_over and report.estate == estate
   }
 
   if interview.next_question(estate) is not none { return :unfinished }
