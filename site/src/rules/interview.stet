@@ -240,7 +240,7 @@ fn any_line_is_living(estate: Estate, group: Group) -> Bool {
   not surviving_lines(estate, group, estate.family.known_alive()).is_empty()
 }
 
-fn surviving_lines(estate: Estate, group: Group, is_alive: [Bool]) -> List<Id> {
+pub fn surviving_lines(estate: Estate, group: Group, is_alive: [Bool]) -> List<Id> {
   proved require is_alive.size == estate.family.people.size
   spec case = case_of(estate, is_alive, 1)
   claim result == case.heads(group)
