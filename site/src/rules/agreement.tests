@@ -1,11 +1,14 @@
 // Tries the interview and the division together, on made-up families.
+import ./caution
 import ./codes { Code }
 import ./estate { Estate }
 import ./families {
-  Relative, Wealth, answer, finish, grow, grow_past_ten, grow_uncertain, interviewed, position,
+  Relative, Wealth, answer, finish, grow, grow_deep, grow_past_ten, grow_uncertain, interviewed,
+  position,
 }
 import ./family { Entry, Fate, Group, Person }
 import ./fraction
+import ./grains { Grains }
 import ./helpers { report_on }
 import ./interview
 import ./model
@@ -69,23 +72,50 @@ test "they are with six to ten unknown survivals" (
   expect_agreement(estate, truth)
 }
 
+fn in_cents(amount: Grains, found: Settlement) -> model.Exact {
+  part = fraction.of(amount, found.per_cent)
+  (some(top), some(bottom)) = (part.top.to_i128(), part.bottom.to_i128()) else panic("it fits")
+  model.exact(top, bottom)
+}
+
 // Each share is the model's least, rounded down. From a pool it may be less, but not nothing.
 fn expect_caution(found: Settlement, estate: Estate, truth: [Person]) {
   seats = estate.family.people.map(position) + [truth.size]
   least = model.least_shares(truth, estate.code, estate.value, seats)
   for seat, share in found.shares {
-    part = fraction.of(share.exact, found.per_cent)
-    (some(top), some(bottom)) = (part.top.to_i128(), part.bottom.to_i128()) else panic("it fits")
-    (given, expected) = (model.exact(top, bottom), least[seats[seat]].exact)
-    expect share.cents == top / bottom
+    (given, expected) = (in_cents(share.exact, found), least[seats[seat]].exact)
+    expect share.cents == given.top / given.bottom
     if estate.code == :corrow and truth.get(seats[seat])?.group is some(:children_of(_)) {
-      expect not expected.is_below(given) and (top > 0) == (expected.top > 0)
+      expect not expected.is_below(given) and (given.top > 0) == (expected.top > 0)
     } else {
       expect given == expected
     }
   }
 
   expect found.shares.sum(share => share.cents) + found.held.cents == estate.value
+}
+
+// The cautious calculation doesn't need there to be many unknown, and the model is quicker with
+// few.
+test "settled cautiously, each heir has the model's least, and gains just if the model's can" (
+  relatives: [Relative; 10],
+  wealth: Wealth,
+) {
+  set_time_limit(120s)
+  for truth in [grow(relatives), grow_deep(relatives, :children), grow_deep(relatives, :siblings)] {
+    for code in Code.all {
+      estate = interviewed(truth, code, wealth)
+      found = caution.settle(estate)
+      expect_caution(found, estate, truth)
+
+      most = model.most_shares(truth, code, wealth.cents)
+      for seat, at in estate.family.people.map(position) + [truth.size] {
+        exact = found.shares[seat].exact
+        expect found.outcomes.any(outcome => outcome.division.amounts[seat] != exact)
+          == in_cents(exact, found).is_below(most[at])
+      }
+    }
+  }
 }
 
 test "with eleven unknown, each heir still has the model's least, rounded down" (

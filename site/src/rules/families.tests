@@ -69,6 +69,22 @@ pub fn grow_uncertain(relatives: [Relative], unknown: Size, has_descendants: Boo
   people
 }
 
+// Most of these are below a head who died earlier, so there are pools and gifts at every depth.
+pub fn grow_deep(relatives: [Relative], top: Group) -> List<Person> {
+  heads = List.filled(2, Relative {
+    place: if top == :children { :child } else { :sibling },
+    fate: :died_earlier,
+    gift: :nothing,
+  })
+
+  var below = relatives.list()
+  for at, edit relative in below {
+    if relative.place is :parent | :sibling | :child { relative.place = :below(u8(at / 2)) }
+  }
+
+  grow(heads + below)
+}
+
 // A family like grow's, with more missing people put into groups that the interview asks about,
 // until eleven in play are unknown.
 pub fn grow_past_ten(relatives: [Relative], extras: [u8], code: Code, wealth: Wealth) -> List<Person> {

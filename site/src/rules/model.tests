@@ -44,6 +44,18 @@ pub fn least_shares(people: [Person], code: Code, value: Int, named: [Size]) -> 
   })
 }
 
+// The most that each person gets, exactly, however the unknowns turn out.
+pub fn most_shares(people: [Person], code: Code, value: Int) -> List<Exact> {
+  missing = people.find_where(person => person.fate == :unknown)
+    else return shares(people, code, value)
+
+  var alive = people.list(), dead = people.list()
+  alive[missing].fate = :living
+  dead[missing].fate = :died_earlier
+  (one, other) = (most_shares(alive, code, value), most_shares(dead, code, value))
+  List.filled_by(one.size, at => if one[at].is_below(other[at]) { other[at] } else { one[at] })
+}
+
 fn rounded(amounts: [Exact], value: Int, named: [Size]) -> List<Share> {
   var found = amounts.map(amount => Share { exact: amount, cents: amount.top / amount.bottom })
   lost = found.map(share => share.exact.minus(exact(share.cents)))

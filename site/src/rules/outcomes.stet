@@ -97,7 +97,7 @@ pub fn of(estate: Estate) -> Outcomes {
   }
 }
 
-fn divide_each(estate: Estate, possible: [List<Bool>], per_cent: Grains) -> List<Outcome> {
+pub fn divide_each(estate: Estate, possible: [List<Bool>], per_cent: Grains) -> List<Outcome> {
   proved require per_cent.value() > 0
   proved require every is_alive in possible { could_be(is_alive, estate.family.people) }
   claim if succeeds {

@@ -78,7 +78,8 @@ spec fn is_in_turn(lost: [Grains], per_cent: Grains) -> Bool {
   }
 }
 
-fn round_down(shares: [Grains], per_cent: Grains) -> (List<Int>, List<Grains>) {
+// Returns the whole cents in each share, and what's left of it.
+pub fn round_down(shares: [Grains], per_cent: Grains) -> (List<Int>, List<Grains>) {
   proved require per_cent.value() > 0
   claim accounts_for(shares, per_cent, result.0, result.1) and total(result.1) >= 0
   claim every amount in result.1 { amount.value() >= 0 }

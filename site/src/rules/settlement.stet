@@ -3,14 +3,22 @@
 import ./estate { Estate }
 import ./grains { Grains }
 import ./outcomes { Outcome, Outcomes, covers, is_all_known, is_sound }
+import ./pools { Pool }
 import ./rounding { is_rounding_of }
 
 part proofs/settlement
 
 pub data Share { exact: Grains, cents: Int }
 
-// `shares` has one for each person, and then one more for the state.
-pub data Settlement { per_cent: Grains, outcomes: List<Outcome>, shares: List<Share>, held: Share }
+// `shares` has one for each person, and then one more for the state. One from caution.stet has only
+// a few of the outcomes, and may have `pools`.
+pub data Settlement {
+  per_cent: Grains,
+  outcomes: List<Outcome>,
+  shares: List<Share>,
+  held: Share,
+  pools: List<Pool> = [],
+}
 
 pub fn settle(estate: Estate) -> Settlement {
   spec people = estate.family.people
