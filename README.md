@@ -12,18 +12,6 @@ pages are experimental.
     stet prove
     stet release        # writes the site to site/dist
 
-## Questions for the owner
-
-1. **Is it right to hold everything when more than ten survivals are unknown?** SPEC.md holds only
-   what depends on them. With eleven missing grandchildren in one branch, the spouse and the other
-   children are shown no share, though theirs can't change. The alternative is a second calculation,
-   which pays a safe share without listing every outcome.
-2. **Should gifts be asked about before a branch is explored?** They come last, so the page can ask
-   about the children of someone whose gift then leaves that branch with nothing. Asking sooner would
-   save those questions, but would ask about gifts once for each set of brothers and sisters.
-3. **Should a gift to a grandchild count against aunts and uncles?** It doesn't, so a gift to an only
-   child, or to the child of someone living, isn't asked about however large it was.
-
 ## Using it
 
 Say who died, what the estate is worth and whose rules apply, or open one of the four examples. Then
@@ -61,10 +49,13 @@ The brief left these open, and they were decided as follows.
 
 - **What's held back.** Each heir is paid the least that they'd get in any way that the unknown
   survivals could turn out, and the rest is held. That can include an odd cent.
-- **Up to ten unknown survivals are weighed,** since each doubles the work. With more, the page shows
-  no shares, and says to treat the whole estate as held back.
+- **Every outcome is tried for up to ten unknown survivals,** since each doubles the work. The next
+  section says what happens with more.
+- **Gifts are asked about last,** so the page can ask about the children of someone whose gift then
+  leaves that branch with nothing.
 - **A gift** to a descendant comes off their share, or their children's if they died earlier, and
-  only their own brothers' and sisters' branches gain by it. Someone who has had more than their share
+  counts only against their own brothers and sisters and those branches. So a gift to an only child,
+  or to the child of someone living, isn't asked about. Someone who has had more than their share
   gets no more, and pays nothing back.
 - **Odd cents** go to those who lost the most by rounding down, and in a tie to whoever was named first.
 - **Living** means outlived the person who died. Half-siblings and adopted children count in full.
@@ -74,6 +65,26 @@ The brief left these open, and they were decided as follows.
 - **Relatives who share a name** are told apart by their place, as in "John (Ann's child)", and then
   by a number.
 - **An estate** is in dollars, from one cent to just under a trillion.
+
+## More than ten unknown survivals
+
+Each heir's fraction is still the least that they'd get in any outcome, which is the one where everyone
+unknown is living. Their amount is that fraction rounded down, and the odd cents are held with the
+rest, even if no fraction is. The page lists no releases and no figures for what could come later. It
+only says who could inherit or get more, and it awaits news of everyone unknown in play, since any of
+it brings the count nearer to ten.
+
+**The exception is someone who takes from one of Corrow's pools,** whose reason says that it's a
+cautious figure. The rule is that *each pool has only the parts that are sure to go into it, and is
+split among all who might share it.* A part is sure to go in if its holder and everyone above them
+died earlier, and someone below them is known to be living. Someone might share it if nobody above
+them is known to be living, and they or someone below them may be.
+
+Its limit is that it's never more than the heir's least, and never nothing if that's above zero, but it
+may be far less. Say that Ann is living, Ben died leaving Eve, and Jon and his eleven children are
+unknown. Only Ben's third is sure to be pooled, and twelve might share it, so Eve is paid 1/36, though
+her least is 1/18. The gap can widen at each pool that a share goes through. It's made up once ten or
+fewer are unknown.
 
 ## The rules that it keeps
 

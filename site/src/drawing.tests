@@ -80,19 +80,23 @@ test "with no relatives, the state takes it all" {
   expect cards(tab)[1..] == ["The state | No relative can inherit | All | $900.00"]
 }
 
-test "ten unknown survivals are weighed, and with more the whole estate is held" {
+test "ten unknown survivals are weighed, and with more the tree still has its figures" {
   tab = begin("1100", "Corrow")
   tab.click("Not married")
   name_them(tab, "child", "Ann, A?, B?, C?, D?, E?, F?, G?, H?, I?, J?")
   for _ in 0..10 { tab.click("No children") }
-  expect cards(tab)[1] == "Ann | Child | 1/11 | $100.00" and tab.count(css(".alert")) == 0
+  expect cards(tab)[1] == "Ann | Child | 1/11 | $100.00" and tab.count(css(".unlisted")) == 0
 
   expect tab.is_visible("Compare the rules")
 
   tab.click("Change Spouse")
   name_them(tab, "spouse", "Sam?")
-  expect cards(tab)[1] == "Ann | Child | Living"
-  expect tab.has_text(css(".alert"), "The survival of 11 relatives is unknown")
+  expect cards(tab)[1] == "Ann | Child | Nothing yet"  // Sam's first portion would be all of it.
+  expect tab.has_text(css(".unlisted"), "The survival of 11 relatives is unknown")
+
+  tab.type("Rules that apply", "Brackwater")
+  tab.click("No gifts")
+  expect cards(tab)[1] == "Ann | Child | 2/33 | $66.66"
 }
 
 fn card(name: Str) -> Text { css(".kin[aria-label^='{name},']") }

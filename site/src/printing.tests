@@ -1,7 +1,7 @@
 // The statement, as it comes out on paper.
 import test_tabs { BrowserTab, css }
 import ./rules/estate { Estate }
-import ./rules/helpers { estate_of, list_children, report_on }
+import ./rules/helpers { completed, estate_of, missing, report_on }
 import ./rules/releases
 import ./visitor { large_family, resume }
 import ./words/reasons
@@ -10,13 +10,7 @@ with test_tabs
 
 // Ann is living, and these other children are unknown.
 fn with_missing(names: Str, spouse: Str = "") -> Estate {
-  var estate = estate_of(120_000, :brackwater, spouse: spouse, children: "Ann {names}")
-  for id, person in copy estate.family.people {
-    if person.group == :children { list_children(edit estate.family, person.name, "") }
-    estate.family.set_gift(id, 0)
-  }
-
-  estate
+  completed(estate_of(120_000, :brackwater, spouse: spouse, children: "Ann {names}"))
 }
 
 fn printed_releases(tab: BrowserTab) -> List<Text> {
@@ -45,10 +39,9 @@ test "of 128 releases, eight are printed, and how many there are" {
 
 test "the paper has every release, or else says how many it leaves out" {
   // A spouse whose first portion is the whole estate adds just one release, if living.
-  (missing, spouse, count) =
+  (children, spouse, count) =
     each((1, "", 2), (3, "", 8), (3, "Sam?", 9), (6, "", 64), (6, "Sam?", 65))
-  names = List.filled_by(missing, at => "C{at}?").join(" ")
-  estate = Estate { ..with_missing(names, spouse: spouse), code: :aldermoor }
+  estate = Estate { ..with_missing(missing(children), spouse: spouse), code: :aldermoor }
   found = report_on(estate)
   all = releases.releases(found).map(release => "If {reasons.supposing(found, release.supposed)}")
   expect all.size == count

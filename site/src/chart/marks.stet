@@ -89,15 +89,17 @@ fn for_held(report: Report, basis: Basis) -> Mark {
 
 fn with_share(take mark: Mark, report: Report, basis: Basis, seat: Seat) -> Mark {
   share = report.share(seat)
-  to_come = money.short_text(report.most_to_come(seat))
+  to_come = report.most_to_come(seat).map(cents => money.short_text(cents))
   if report.is_heir(seat) {
     mark.tone = :heir
     mark.figure = basis.figure(report, seat, share.exact)
     mark.caption = money.text(share.cents)
-    if report.could_gain(seat) { mark.tag = "up to {to_come} more" }
+    if report.could_gain(seat) {
+      mark.tag = if to_come is some(most) { "up to {most} more" } else { "could get more" }
+    }
   } else if report.could_gain(seat) {
     if mark.tone == :plain { mark.caption = "Nothing yet" }
-    mark.tag = "could get {to_come}"
+    mark.tag = if to_come is some(most) { "could get {most}" } else { "could inherit" }
   } else if mark.tone == :plain {
     mark.caption = "Takes nothing"
   }

@@ -3,8 +3,8 @@ import ./caution
 import ./codes { Code }
 import ./estate { Estate }
 import ./families {
-  Relative, Wealth, answer, finish, grow, grow_deep, grow_past_ten, grow_uncertain, interviewed,
-  position,
+  Relative, Wealth, answer, finish, grow, grow_deep, grow_uncertain, interviewed, position,
+  with_missing,
 }
 import ./family { Entry, Fate, Group, Person }
 import ./fraction
@@ -125,7 +125,7 @@ test "with eleven unknown, each heir still has the model's least, rounded down" 
   wealth: Wealth,
 ) {
   set_time_limit(120s)
-  truth = grow_past_ten(relatives, extras, code, wealth)
+  truth = with_missing(grow(relatives), 11, extras, code, wealth)
   estate = interviewed(truth, code, wealth)
   if estate.family.people.count(person => person.fate == :unknown) < 11 { return }
 
@@ -204,4 +204,27 @@ test "tracing someone never takes back a cent" (
 
   expect interview.next_question(estate) is none
   for at, share in settled(estate).shares { expect share.cents >= before.shares[at].cents }
+}
+
+test "nor does it with thirteen unknown, as they're traced one by one down to ten" (
+  relatives: [Relative; 8],
+  extras: [u8; 13],
+  news: [(u8, Bool); 3],
+  code: Code,
+  wealth: Wealth,
+) {
+  set_time_limit(120s)
+  truth = with_missing(grow_deep(relatives, :children), 13, extras, code, wealth)
+  var estate = interviewed(truth, code, wealth)
+  var before = report_on(estate)
+  for (who, is_alive) in news {
+    if not before.is_cautious() { break }
+
+    id = before.unknown[Int(who) % before.unknown.size]
+    estate.family.set_fate(id, if is_alive { :living } else { :died_earlier })
+    after = report_on(estate)
+    for at, share in after.settlement.shares { expect share.cents >= before.share(at).cents }
+
+    before = after
+  }
 }

@@ -69,5 +69,9 @@ fn safe_amount(estate: Estate, worst: Outcome, pooled: [Pool], seat: Size) -> Gr
     return grains.zero()
   }
 
-  if pools.is_pooled(estate, seat) { pools.part_for(pooled, seat) } else { worst.division.amounts[seat] }
+  if pools.is_pooled(estate, seat) {
+    pools.part_for(pooled, seat)
+  } else {
+    worst.division.amounts[seat]
+  }
 }

@@ -25,7 +25,7 @@ pub fn compare(current: Report) -> Comparison {
     id: "{seat}",
     name: current.name(seat),
     cents: reports.map(found => found?.share(seat).cents),
-    could_grow: Code.all.filter(code => (reports[Int(code)]?.most_to_come(seat) else 0) > 0),
+    could_grow: Code.all.filter(code => reports[Int(code)]?.could_grow(seat) else false),
   })
 
   if reports.any(found => found?.has_held() else false) {

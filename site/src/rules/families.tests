@@ -85,13 +85,18 @@ pub fn grow_deep(relatives: [Relative], top: Group) -> List<Person> {
   grow(heads + below)
 }
 
-// A family like grow's, with more missing people put into groups that the interview asks about,
-// until eleven in play are unknown.
-pub fn grow_past_ten(relatives: [Relative], extras: [u8], code: Code, wealth: Wealth) -> List<Person> {
-  var people = grow(relatives)
+// Puts more missing people into groups that the interview asks about, until so many in play are
+// unknown.
+pub fn with_missing(
+  take people: List<Person>,
+  unknown: Size,
+  extras: [u8],
+  code: Code,
+  wealth: Wealth,
+) -> List<Person> {
   for extra in extras {
     estate = interviewed(people, code, wealth)
-    if estate.family.people.count(person => person.fate == :unknown) == 11 { break }
+    if estate.family.people.count(person => person.fate == :unknown) == unknown { break }
 
     groups = interview.groups_in_play(estate).filter(group => group is not (:spouse | :parents))
     if groups.is_empty() { break }  // The spouse's first portion is the whole estate.

@@ -46,8 +46,8 @@ pub fn least_shares(people: [Person], code: Code, value: Int, named: [Size]) -> 
 
 // The most that each person gets, exactly, however the unknowns turn out.
 pub fn most_shares(people: [Person], code: Code, value: Int) -> List<Exact> {
-  missing = people.find_where(person => person.fate == :unknown)
-    else return shares(people, code, value)
+  missing =
+    people.find_where(person => person.fate == :unknown) else return shares(people, code, value)
 
   var alive = people.list(), dead = people.list()
   alive[missing].fate = :living

@@ -32,6 +32,7 @@ pub spec fn pays_out(payments: [Payment], report: Report, outcome: Outcome) -> B
 // Each leaves out the survivals that make no difference to it.
 pub fn releases(report: Report) -> List<Release> {
   spec all = report.settlement.outcomes
+  require not report.is_cautious()
 
   // Whoever proves to be alive, exactly one release comes true.
   claim every is_alive: List<Bool> {
@@ -148,7 +149,10 @@ fn payments(report: Report, seats: [Seat], outcome: Outcome) -> List<Payment> {
   owed.filter(payment => payment.cents > 0)
 }
 
-// The people whose survival makes a difference.
+// The people whose survival makes a difference. Past ten that's all of them, since news of any
+// brings the releases nearer.
 pub fn awaited(report: Report, all: [Release]) -> List<Id> {
+  if report.is_cautious() { return report.unknown }
+
   report.unknown.filter(id => all.any(release => release.supposed.any(it => it.id == id)))
 }

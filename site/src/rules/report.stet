@@ -1,4 +1,5 @@
 // Where an estate stands, and the figures to show once it's settled.
+import ./caution
 import ./estate { Estate }
 import ./family { Group, Id }
 import ./fraction { Fraction }
@@ -13,10 +14,10 @@ import ./settlement { Settlement, Share, is_least, is_nothing }
 
 part proofs/report
 
-// Each unknown survival doubles the number of outcomes to work out.
+// Each unknown survival doubles the number of outcomes. With more than this, they aren't all tried.
 pub const most_unknown = 10
 
-pub type Standing = unfinished | too_many_unknown(count: Int) | settled(Report)
+pub type Standing = unfinished | settled(Report)
 
 // A seat is a person's id, or the one after the last for the state.
 pub type Seat = Size
@@ -29,7 +30,7 @@ pub type Report {
   pub readonly unknown: List<Id>,
   pub readonly names: List<Text>,
 }
-  claim @unknown == untraced(@estate) and outcomes.is_in_order(@settlement.outcomes, @unknown)
+  claim @unknown == untraced(@estate)
   claim @settlement.shares.size == @estate.family.people.size + 1
     and @settlement.per_cent.value() > 0
 
@@ -47,13 +48,19 @@ pub type Report {
     person.fate == :living or is_nothing(@settlement.shares[id])
   }
 
-  // The outcomes are what the code calls for, in all the ways that things could turn out and in no
-  // others. Each share is the least of them, and nothing is held unless it's waiting for someone.
-  claim weighs_every_way(@settlement, @estate)
+  // The outcomes are what the code calls for, in ways that things could turn out.
   claim every outcome in @settlement.outcomes {
     is_possible(outcome, @estate, @settlement.per_cent)
   }
-  claim every at, share in @settlement.shares { is_least(share, at, @settlement.outcomes) }
+
+  // With ten or fewer unknown, they're all the ways, and each share is the least of them.
+  claim if @unknown.size <= 10 {
+    weighs_every_way(@settlement, @estate)
+      and outcomes.is_in_order(@settlement.outcomes, @unknown)
+      and every at, share in @settlement.shares { is_least(share, at, @settlement.outcomes) }
+  }
+
+  // Nothing is held unless it's waiting for someone.
   claim if @unknown.is_empty() { is_nothing(@settlement.held) }
 
 pub spec fn untraced(estate: Estate) -> List<Int> {
@@ -112,7 +119,6 @@ pub fn standing(estate: Estate) -> Standing {
   spec is_over = interview.next_question(estate) is none
   claim match result {
     :unfinished => not is_over
-    :too_many_unknown(_) => false
     :settled(report) => is_over and report.estate == estate
   }
 
@@ -122,18 +128,24 @@ pub fn standing(estate: Estate) -> Standing {
   in_play = interview.people_in_play(estate)
   unknown = in_play.filter(id => people[id].fate == :unknown).sorted()
   proof are_the_untraced(estate, in_play, unknown)
-  if unknown.size > most_unknown { return :too_many_unknown(unknown.size) }
+  names = naming.names(estate)
+  if unknown.size > most_unknown {
+    return :settled(Report { estate, settlement: caution.settle(estate), unknown, names })
+  }
 
   asked = interview.as_asked(estate)
   found = settlement.settle(asked)
   proof holds_as_entered(estate, asked, found)
-  :settled(Report { estate, settlement: found, unknown, names: naming.names(estate) })
+  :settled(Report { estate, settlement: found, unknown, names })
 }
 
 pub fn Standing.report(self) -> read Report? {
   :settled(found) = self else return none
   found
 }
+
+// Whether too many are unknown to try every outcome, so that the shares come from caution.stet.
+pub fn Report.is_cautious(self) -> Bool { @unknown.size > most_unknown }
 
 pub fn Report.state_seat(self) -> Seat { @estate.family.people.size }
 
@@ -168,8 +180,11 @@ pub fn Report.has_held(self) -> Bool {
   // No cent is ever held without being shown.
   claim result or is_nothing(@settlement.held)
 
-  proof if @settlement.held.exact.value() == 0 { no_cent_is_held(self) }
-  not @settlement.held.exact.is_zero()
+  // Only a cautious report holds odd cents when no fraction is held.
+  claim @is_cautious() or result == (@settlement.held.exact.value() != 0)
+
+  proof if not @is_cautious() and @settlement.held.exact.value() == 0 { no_cent_is_held(self) }
+  not @settlement.held.exact.is_zero() or @settlement.held.cents != 0
 }
 
 // A share of less than a cent still counts.
@@ -181,7 +196,18 @@ pub fn Report.could_gain(self, seat: Seat) -> Bool {
   @settlement.outcomes.any(outcome => outcome.division.amounts[seat] != least)
 }
 
-// The most cents that could still come to this seat from what's held.
-pub fn Report.most_to_come(self, seat: Seat) -> Int {
+// Whether this seat may yet be paid more than it is today, if only an odd cent.
+pub fn Report.could_grow(self, seat: Seat) -> Bool {
+  if @most_to_come(seat) is some(cents) { return cents > 0 }
+
+  share = @share(seat)
+  @could_gain(seat) or @settlement.per_cent.mul_int(share.cents) != share.exact
+}
+
+// The most cents that could still come to this seat from what's held. It takes every outcome to
+// know that.
+pub fn Report.most_to_come(self, seat: Seat) -> Int? {
+  if @is_cautious() { return none }
+
   (@settlement.outcomes.map(outcome => outcome.cents[seat]).max() else 0) - @share(seat).cents
 }

@@ -27,6 +27,8 @@ pub fn best_for(report: Report, seat: Seat) -> Outcome {
 
 // As few of an outcome's survivals as it takes to be sure of something that holds in it.
 pub fn behind(report: Report, outcome: Outcome, holds: fn(Outcome) -> Bool) -> List<Supposition> {
+  require not report.is_cautious()
+
   var needed = report.unknown.map(id => Supposition { id, is_alive: outcome.is_alive[id] })
   for id in report.unknown {
     fewer = needed.filter(supposition => supposition.id != id)

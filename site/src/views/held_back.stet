@@ -2,7 +2,7 @@
 import ../rules/family { Id }
 import ../rules/money
 import ../rules/releases { Release }
-import ../rules/report { Report }
+import ../rules/report { Report, most_unknown }
 import ../session
 import ../words/kinship
 import ../words/reasons
@@ -15,16 +15,22 @@ const most_printed = 64
 pub view HeldBack(report: Report) {
   var shows_all = false
 
-  live all = releases.releases(report)
+  live all: List<Release> = if report.is_cautious() { [] } else { releases.releases(report) }
   live awaited = releases.awaited(report, @all)
   live shown_count = if @shows_all { @all.size } else { min(@all.size, first_few) }
   live printed_count = if @all.size <= most_printed { @all.size } else { @shown_count }
 
   <section class="held-back">
     <h2>"{money.text(report.settlement.held.cents)} is held back"</h2>
+    paid = if report.is_cautious() { "no more than the least" } else { "the least" }
     <p>
-      "It waits for news of {kinship.names(report, @awaited)}. Each heir is paid the least that they could get, so nobody will have to pay anything back."
+      "It waits for news of {kinship.names(report, @awaited)}. Each heir is paid {paid} that they could get, so nobody will have to pay anything back."
     </p>
+    if report.is_cautious() {
+      <p class="unlisted">
+        "The survival of {report.unknown.size} relatives is unknown, which makes too many outcomes to list. Until it's {most_unknown} or fewer, this can't say where the money would go, and every amount is rounded down."
+      </p>
+    }
     <ul class="releases">
       for at, release in @all[..@printed_count] key at {
         <ReleaseItem report={report} release={release} class.print-only={at >= @shown_count}/>

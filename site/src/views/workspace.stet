@@ -1,7 +1,7 @@
 // An open estate.
 import ../rules/estate { Estate }
 import ../rules/money
-import ../rules/report { Report, most_unknown }
+import ../rules/report { Report }
 import ../session
 import ./code_panel { CodePanel }
 import ./held_back { HeldBack }
@@ -25,11 +25,6 @@ pub view Workspace(estate: Estate) {
         <h1 tabindex="-1" autofocus={session.topic is none}>"The estate of {estate.deceased}"</h1>
         <p>"{money.text(estate.value)}, under the rules of {estate.code.title}"</p>
       </hgroup>
-      if session.standing is :too_many_unknown(count) {
-        <p class="alert warning" role="status">
-          "The survival of {count} relatives is unknown, and this page can only weigh {most_unknown} at once. Treat the whole estate as held back until more of them are traced."
-        </p>
-      }
       <TreeFigure estate={estate} report={@settled}/>
       if @settled is some(found) {
         <div class="statement paper">

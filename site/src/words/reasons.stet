@@ -1,6 +1,8 @@
 // Why each person gets what they get.
 import ../rules/family { Id }
+import ../rules/money
 import ../rules/outcomes { Outcome }
+import ../rules/pools
 import ../rules/report { Report, Seat }
 import ../rules/suppositions { Supposition }
 import ./kinship
@@ -11,6 +13,12 @@ pub fn for_seat(report: Report, seat: Seat) -> List<Text> {
   if not report.could_gain(seat) {
     is_dead = report.estate.family.people[seat].fate == :died_earlier
     return if is_dead { for_dead(report, seat) } else { for_gift(report, seat) }
+  }
+
+  if report.is_cautious() {
+    return [
+      "Nothing can be paid yet, but {report.name(seat)} could still inherit, depending on the news.",
+    ]
   }
 
   (sentences, supposed) = account(report, suppositions.best_for(report, seat), seat)
@@ -36,33 +44,55 @@ fn account(report: Report, outcome: Outcome, seat: Seat) -> (List<Text>, List<Su
 }
 
 fn for_heir(report: Report, seat: Seat) -> List<Text> {
-  var (sentences, supposed) = account(report, suppositions.worst_for(report, seat), seat)
-  share = report.share(seat)
-  match report.settlement.per_cent.mul_int(share.cents).compare(share.exact) {
-    1 => sentences.push("It's rounded up to the cent.")
-    -1 => sentences.push("It's rounded down to the cent.")
-    else => {}
+  name = report.name(seat)
+  if report.is_cautious() and pools.is_pooled(report.estate, seat) {
+    return step_words.through_pools(report, seat) + rounding_note(report, seat) + [
+      "This is a cautious figure, since too many survivals are unknown to try every outcome. Whatever the news, {name} gets no less.",
+    ]
   }
 
-  (name, condition) = (report.name(seat), supposing(report, supposed))
+  var (sentences, condition) = at_worst(report, seat)
+  sentences += rounding_note(report, seat)
   if report.could_gain(seat) {
     return sentences + ["That supposes {condition}, and is the least that {name} can get."]
   }
 
-  if not supposed.is_empty() {
+  if not condition.is_empty() {
     sentences.push("That supposes {condition}, but {name}'s share is the same whatever the news.")
   }
 
-  if report.most_to_come(seat) > 0 {
+  if report.could_grow(seat) {
     sentences.push("An odd cent may follow when the rest is released.")
   }
 
   sentences
 }
 
+// How an heir comes by the least that they can get, and what that supposes.
+fn at_worst(report: Report, seat: Seat) -> (List<Text>, Text) {
+  if report.is_cautious() {
+    steps = steps_to(report, report.settlement.outcomes[0], seat)
+    return (trail(report, steps, seat), "everyone whose survival is unknown is living")
+  }
+
+  (sentences, supposed) = account(report, suppositions.worst_for(report, seat), seat)
+  (sentences, supposing(report, supposed))
+}
+
+fn rounding_note(report: Report, seat: Seat) -> List<Text> {
+  share = report.share(seat)
+  match report.settlement.per_cent.mul_int(share.cents).compare(share.exact) {
+    1 => ["It's rounded up to the cent."]
+    -1 => ["It's rounded down to the cent."]
+    else => []
+  }
+}
+
 // Someone in play who may be alive only takes nothing because of a gift. Not every outcome brings
 // money as far as that gift, so this tells of the one that goes furthest.
 fn for_gift(report: Report, id: Id) -> List<Text> {
+  if report.is_cautious() { return for_gift_briefly(report, id) }
+
   furthest = report.settlement.outcomes.max_by(outcome => steps_to(report, outcome, id).size)
     else panic("there's always an outcome")
   (sentences, supposed) = account(report, furthest, id)
@@ -70,6 +100,19 @@ fn for_gift(report: Report, id: Id) -> List<Text> {
 
   sentences + [
     "That supposes {supposing(report, supposed)}, but {report.name(id)} takes nothing whatever the news.",
+  ]
+}
+
+// The steps of an outcome would have figures for what others could get later.
+fn for_gift_briefly(report: Report, id: Id) -> List<Text> {
+  family = report.estate.family
+  gifts = family.line_to(id).filter_map(head => {
+    gift = family.people[head].gift else 0
+    if gift > 0 { "{money.short_text(gift)} to {report.name(head)}" } else { none }
+  })
+
+  [
+    "After what was given earlier ({kinship.joined(gifts)}), {report.name(id)} takes nothing whatever the news, and has nothing to pay back.",
   ]
 }
 

@@ -1,8 +1,11 @@
 import ../rules/codes { Code }
 import ../rules/estate { Estate }
-import ../rules/families { Relative, Wealth, grow, grow_uncertain, interviewed }
+import ../rules/families {
+  Relative, Wealth, grow, grow_deep, grow_uncertain, interviewed, position, with_missing,
+}
 import ../rules/helpers { estate_of, id_of, list, list_children }
 import ../rules/interview
+import ../rules/model
 
 fn report_on(take estate: Estate) -> Report {
   for id in interview.gift_candidates(estate) {
@@ -153,6 +156,33 @@ test "everyone in play is given a reason" (relatives: List<Relative>, code: Code
     sentences = for_seat(found, id)
     expect not sentences.is_empty()
     expect sentences.all(sentence => not sentence.contains(" ,") and not sentence.contains(" ."))
+  }
+}
+
+test "with eleven unknown, only those who can't inherit hear so, and only a pool is cautious" (
+  relatives: [Relative; 6],
+  extras: [u8; 11],
+  has_descendants: Bool,
+  code: Code,
+  wealth: Wealth,
+) {
+  set_time_limit(120s)
+  family = grow_deep(relatives, if has_descendants { :children } else { :siblings })
+  truth = with_missing(family, 11, extras, code, wealth)
+  estate = interviewed(truth, code, wealth)
+  found = report_on(estate)
+  if not found.is_cautious() { return }
+
+  most = model.most_shares(truth, code, wealth.cents)
+  for id, person in estate.family.people {
+    if person.fate == :died_earlier { continue }
+
+    said = for_seat(found, id).join(" ")
+    expect said.contains("takes nothing") == (most[position(person)].top == 0)
+    expect said.contains("cautious figure")
+      == (found.is_heir(id) and code == :corrow and person.group is :children_of(_))
+    expect not (said.contains("could still inherit") and said.contains("$"))
+    expect not said.contains("()")
   }
 }
 

@@ -58,7 +58,14 @@ fn heir_row(report: Report, seat: Seat) -> Row {
 }
 
 fn held_row(report: Report) -> Row {
-  why = "Who gets this depends on a survival that isn't known."
+  why = if report.settlement.held.exact.is_zero() {
+    "These are the odd cents, left by rounding every share down."
+  } else if report.is_cautious() {
+    "Who gets this depends on survivals that aren't known. It includes any odd cents."
+  } else {
+    "Who gets this depends on a survival that isn't known."
+  }
+
   Row {
     ..figures(report, report.settlement.held),
     id: "held",

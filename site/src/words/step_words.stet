@@ -37,6 +37,25 @@ pub fn trail(report: Report, steps: [Step], seat: Seat) -> List<Text> {
   })
 }
 
+// How a cautious figure comes down to this heir, a generation at a time.
+pub fn through_pools(report: Report, id: Id) -> List<Text> {
+  line = line_of(report, id)
+  kin = if is_beside_deceased(report, line) { "siblings" } else { "descendants" }
+  List.filled_by(line.size, generation => {
+    pool = report.settlement.pools[generation]
+    (name, amount) = (report.name(line[generation]), amount_text(report, pool.amount))
+    source = if generation == 0 {
+      "The {kin} are sure of {amount}."
+    } else {
+      "Counting only the parts that are sure to be pooled, the next generation has {amount}."
+    }
+
+    if pool.sharers == 1 { return "{source} It's all {name}'s part." }
+
+    "{source} Split among all {pool.sharers} who might share it, {name}'s part is {amount_text(report, pool.part)}."
+  })
+}
+
 fn line_of(report: Report, seat: Seat) -> List<Id> {
   if seat == report.state_seat() { [] } else { report.estate.family.line_to(seat) }
 }
