@@ -58,7 +58,7 @@ proof fn falls_to(case: Case, heads: [Int], pot: Int, level: Int, limit: Int) {
   }
 }
 
-proof fn costs_more(case: Case, heads: [Int], low: Int, high: Int) {
+pub proof fn costs_more(case: Case, heads: [Int], low: Int, high: Int) {
   require low < high
   claim case.cost(heads, low) <= case.cost(heads, high)
   claim case.cost(heads, low) == 0 or case.cost(heads, low) < case.cost(heads, high)
