@@ -90,41 +90,48 @@ fewer are unknown.
 
 ### Proved
 
-These hold for every family, code and amount, whenever the calculation returns. They're about the
-family as it was entered, including anyone whom a correction has put out of play. The main claims are
-in site/src/rules, on `Report` and `standing` in report.stet, which is what the page calls, and in
-consequences.stet.
+These hold for every family, code and amount, however many are unknown unless it says otherwise,
+whenever the calculation returns. They're about the family as it was entered, including anyone whom a
+correction has put out of play. The main claims are in site/src/rules, on `Report` and `standing` in
+report.stet, which is what the page calls, and in consequences.stet.
 
-- **Each share is the one that the code calls for.** law.stet states the rules apart from the program,
-  and the program gives exactly those amounts. The two read the same table of each code's figures and
-  options, and that table is only tested.
+- **In each outcome, each share is the one that the code calls for.** law.stet states the rules apart
+  from the program, and the program gives exactly those amounts. The two read the same table of each
+  code's figures and options, and that table is only tested.
 - **The shares are exact.** They're worked out in integers of any size, with no rounding, and together
   with what's held they make exactly the whole estate.
 - **The amounts add up to the estate to the cent,** counting what's held, and so do the rows of the
   table of shares. Each heir's amount is their exact share rounded down or up, and none is negative.
+  With more than ten unknown, it's rounded down.
   In each outcome, the odd cents go to those who lost the most, and in a tie to whoever was named first.
 - **Only someone who is known to be living is paid,** or else the state. The state takes nothing if
   anyone in the family being divided could be alive.
 - **A branch with no living members takes nothing, and leaves the other shares alone.** Naming such
-  branches, of any size, anywhere in the family and with any gifts, changes nobody's exact share.
+  branches, of any size, anywhere in the family and with any gifts, changes nobody's exact share in
+  any outcome. With ten or fewer unknown, it changes no share that's paid today.
 - **A living child who has had no gift gets a share,** unless a spouse who may be living has a first
   portion that covers the estate. In each outcome it's at least an equal part, among the surviving
   branches, of what the spouse leaves. In a tiny estate it may round to no cents.
-- **A living spouse's exact share is at least the code's first portion,** or the whole of a smaller
-  estate.
+- **A living spouse is paid at least the code's first portion,** or the whole of a smaller estate.
 - **A family has at most one spouse,** whatever code makes, changes or reads it.
-- **A share that depends on an unknown survival is held back.** The estate is divided for every way
-  that the unknowns could turn out, and for no other. Each heir's fraction and amount is the least of
-  those. With nobody unknown in play, nothing is held.
-- **Whoever proves to be alive, exactly one of the listed releases comes true.** It pays out exactly
-  what's held, and brings everyone to their amount in that outcome. Each one listed could come true.
-- **News of a survival never takes back a cent** when the estate is settled afresh.
+- **Nobody is paid more than they'd get in any outcome,** either as a fraction or in cents.
+- **Only what depends on an unknown survival is held back.** Each heir's fraction is the least that
+  any outcome gives them, and with ten or fewer unknown so is their amount. A cautious figure from a
+  pool may be less, but it's only nothing if some outcome gives nothing. With nobody unknown in play,
+  nothing is held.
+- **Someone who has no share and is found unable to gain one gets nothing in any outcome.** That the
+  page says "takes nothing" of just those people is only tested.
+- **With ten or fewer unknown, exactly one of the listed releases comes true,** whoever proves to be
+  alive. It pays out exactly what's held, and brings everyone to their amount in that outcome. Each one
+  listed could come true.
+- **News of a survival never takes back a cent** when the estate is settled afresh, also when it
+  brings the unknowns down to ten.
 - **The interview never descends into the branch of someone who is living.** It only asks about a
   spouse, children, parents or siblings when a living one would get a share, should none of the unknown
   turn up. It asks about no group that has been answered.
 - **The interview leaves out nobody who matters.** It isn't over until every group in play has been
   asked about, and it makes no difference to the shares whether anyone outside those groups is alive.
-  Shares are worked out as soon as it's over, if no more than ten in play are unknown.
+  Shares are worked out as soon as it's over.
 - **A figure on the tree comes to the exact share that it's made from,** whether it's a fraction of the
   whole, a fraction of the rest, or the first portion and a fraction. Putting the right figure on each
   card, and writing out its digits, is only tested.
@@ -135,8 +142,11 @@ consequences.stet.
 
 - **That law.stet and the table of codes say what this file does.** There are cases worked by hand,
   and generated families are compared with a separate, plain model that has its own figures. That
-  covers exact shares and odd cents, each first portion and a cent either side of it, up to ten unknown
-  survivals, corrections, and the comparison of the codes.
+  covers exact shares and odd cents, each first portion and a cent either side of it, up to eleven
+  unknown survivals, corrections, and the comparison of the codes.
+- **With more than ten unknown,** that a cautious figure follows the rule as this file words it, that
+  an heir is told they could get more just when they could, and that naming dead branches changes no
+  share that's paid today.
 - **That each question about a lower branch could find an heir.** Gifts are asked about last, and
   aren't weighed in choosing the questions, so a large one can leave such a branch with nothing.
 - **That no other gift matters.** Where a code counts gifts, it's proved that the interview asks for
@@ -144,10 +154,12 @@ consequences.stet.
   are enough rests on the model.
 - **That a correction keeps everyone else in their own branch,** with their own answers.
 - **That a reason stays true whatever the news,** unless the news goes against what it says it supposes.
-- **That the calculation and the interview end without a panic,** and that fractions are in lowest terms.
+- **That the calculation and the interview end without a panic,** and that fractions are in lowest
+  terms.
 - **Everything else on the page:** reading and writing amounts, the lines and tags of the tree, the
-  reasons, what each row of a table says, half-written answers, Undo, saving, two tabs at once, fitting
-  a phone, and printing the whole tree, the releases and no controls.
+  reasons, what each row of a table says, the question about gifts, half-written answers, Undo,
+  saving, two tabs at once, fitting a phone, and printing the whole tree, the releases and no
+  controls.
 
 The rest of the printed page has only been looked at, and only Chromium has been tried.
 
@@ -164,9 +176,9 @@ one, which is tested.
 ## The code
 
 In site/src, rules/ has the family, the interview and the division, with no vars or views. There,
-law.stet, consequences.stet and proofs/ are only for the prover. words/ turns the rules' answers into
-sentences, chart/ lays out the tree, session.stet and drafts.stet hold the state, and views/
-draws it.
+law.stet, consequences.stet and proofs/ are only for the prover, and caution.stet and pools.stet
+settle an estate with more than ten unknown. words/ turns the rules' answers into sentences, chart/
+lays out the tree, session.stet and drafts.stet hold the state, and views/ draws it.
 
 The page uses Stet's look, data_table, zoomable, undo, tabs, toasts and icons. It leaves tree_view,
 which draws an indented outline and can't set a spouse beside someone or two parents above them. It

@@ -9,7 +9,7 @@ import ./families {
 import ./family { Entry, Fate, Group, Person }
 import ./fraction
 import ./grains { Grains }
-import ./helpers { report_on }
+import ./helpers { id_of, report_on }
 import ./interview
 import ./model
 import ./settlement { Settlement, settle }
@@ -115,6 +115,27 @@ test "settled cautiously, each heir has the model's least, and gains just if the
           == in_cents(exact, found).is_below(most[at])
       }
     }
+  }
+}
+
+test "naming more who died earlier changes no cautious share" (
+  relatives: [Relative; 10],
+  heads: [u8; 4],
+  code: Code,
+) {
+  truth = grow_deep(relatives, :children)
+  var padded = copy truth
+  for head in heads {
+    at = Int(head) % padded.size
+    group: Group = if padded[at].group == :spouse { :children } else { :children_of(at) }
+    padded.push(Person { name: "{padded.size}", fate: :died_earlier, group, gift: 500_00 })
+  }
+
+  (small, large) = (interviewed(truth, code, :large), interviewed(padded, code, :large))
+  (before, after) = (caution.settle(small), caution.settle(large))
+  for id, person in small.family.people {
+    twin = id_of(large.family, person.name)
+    expect in_cents(before.shares[id].exact, before) == in_cents(after.shares[twin].exact, after)
   }
 }
 

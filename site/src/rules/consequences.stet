@@ -1,13 +1,16 @@
 // What a family can count on. Each of these follows from dividing an estate as law.stet says.
+import ./caution
 import ./codes { Code }
 import ./estate { Estate }
 import ./family { Group, Person }
 import ./grains { Grains }
 import ./interview { as_known, is_in_play }
 import ./law { Case, case_of, is_lawful }
-import ./outcomes { Outcome, could_be }
+import ./outcomes { Outcome, could_be, is_sound }
+import ./pools { is_pooled }
+import ./proofs/crowding
 import ./proofs/pairing { Pair }
-import ./report { Report }
+import ./report { Report, Seat }
 import ./rounding
 import ./settlement
 
@@ -77,8 +80,10 @@ pub proof fn dead_branches_change_nothing(small: Divided, large: Divided, seats:
 }
 
 // So naming more relatives, all of whom died earlier, doesn't change any share that's paid today.
+// With more than ten unknown, that's left to a test.
 pub proof fn naming_the_dead_changes_no_share(small: Report, large: Report, seats: [Int]) {
   require has_more_dead(large.estate, small.estate, seats)
+  require small.unknown.size <= 10 and large.unknown.size <= 10
   claim every seat, share in small.settlement.shares {
     is_same_money(
       share.exact,
@@ -159,6 +164,7 @@ pub proof fn spouse_is_paid_first(found: Report, id: Int) {
 
   claim found.settlement.shares[id].exact.value()
     >= min(estate.value, estate.code.rules().first_portion) * found.settlement.per_cent.value()
+  claim found.settlement.shares[id].cents >= min(estate.value, estate.code.rules().first_portion)
 
   spec worst = worst_for(found, id)
   worst_is_right(found, id)
@@ -169,8 +175,70 @@ pub proof fn spouse_is_paid_first(found: Report, id: Int) {
   )
 }
 
+// However many are unknown, nobody is paid more than they'd get in any outcome, either exactly or
+// in cents.
+pub proof fn nobody_is_overpaid(found: Report, outcome: Outcome, per_cent: Grains, seat: Int) {
+  require is_sound(outcome, found.estate, per_cent) and 0 <= seat < found.settlement.shares.size
+  claim is_covered(found, seat, outcome, per_cent)
+
+  was_foreseen(found, found.estate, outcome.is_alive, outcome, per_cent, seat)
+}
+
+pub spec fn is_covered(found: Report, seat: Int, outcome: Outcome, per_cent: Grains) -> Bool {
+  found.settlement.shares.get(seat) is some(share)
+    and outcome.cents.get(seat) is some(cents)
+    and outcome.division.amounts.get(seat) is some(amount)
+    and share.cents <= cents
+    and share.exact.value() * per_cent.value() <= amount.value() * found.settlement.per_cent.value()
+}
+
+// Whether this seat's figure comes from the rule for pools, and may be less than its least.
+pub spec fn has_cautious_figure(found: Report, seat: Int) -> Bool {
+  found.unknown.size > 10 and is_pooled(found.estate, seat)
+}
+
+// Nor is anyone's exact share less than it has to be. Some outcome gives them no more, or for a
+// cautious figure of nothing, some outcome gives them nothing.
+pub proof fn nobody_is_underpaid(found: Report, seat: Int) {
+  spec exact = found.settlement.shares.get(seat)?.exact.value()
+
+  require 0 <= seat < found.settlement.shares.size
+  require not has_cautious_figure(found, seat) or exact == 0
+
+  claim any outcome in found.settlement.outcomes {
+    outcome.division.amounts.get(seat)?.value() == exact
+  }
+
+  if found.unknown.size > 10 { cautious_share_is_reached(found, seat) }
+}
+
+// Someone who is told that they take nothing gets nothing in any outcome.
+pub proof fn nobody_is_written_off(found: Report, outcome: Outcome, per_cent: Grains, seat: Seat) {
+  require is_sound(outcome, found.estate, per_cent) and seat < found.settlement.shares.size
+  require not found.is_heir(seat) and not found.could_gain(seat)
+  claim outcome.division.amounts[seat].value() == 0
+
+  prove every listed in found.settlement.outcomes {
+    listed.division.amounts.get(seat)?.value() == 0
+  }
+
+  spec divided = Divided {
+    estate: found.estate,
+    is_alive: outcome.is_alive,
+    per_cent: per_cent.value(),
+    amounts: outcome.division.amounts,
+  }
+
+  if found.unknown.size <= 10 {
+    turns_out_no_worse(found, outcome.is_alive, seat)
+    news_changes_no_outcome(turned_out(found, outcome.is_alive), divided)
+  } else if outcome.division.amounts[seat].value() > 0 {
+    best_is_listed(found, divided, seat)
+  }
+}
+
 // When there's news of any of those who were unknown, and the estate is settled afresh, nobody has
-// to pay back a cent.
+// to pay back a cent. That's however many were unknown, and however many still are.
 pub proof fn news_takes_nothing_back(before: Report, after: Report) {
   require has_news(after.estate, before.estate)
   claim every seat, share in before.settlement.shares {
@@ -181,10 +249,14 @@ pub proof fn news_takes_nothing_back(before: Report, after: Report) {
     after.settlement.shares[seat].cents >= share.cents
   } by {
     spec least = after.settlement.shares[seat]
-    if after.settlement.outcomes.first_where(
+    if after.unknown.size > 10 {
+      cautious_share_grows(before, after, seat)
+    } else if after.settlement.outcomes.first_where(
       outcome => outcome.cents.get(seat) == some(least.cents)
     ) is some(outcome) {
-      was_foreseen(before, after, outcome, seat)
+      prove report.is_possible(outcome, after.estate, after.settlement.per_cent)
+      spec is_alive = report.survivors(outcome, after.estate)
+      was_foreseen(before, after.estate, is_alive, outcome, after.settlement.per_cent, seat)
     }
   }
 }

@@ -48,9 +48,11 @@ pub type Report {
     person.fate == :living or is_nothing(@settlement.shares[id])
   }
 
-  // The outcomes are what the code calls for, in ways that things could turn out.
-  claim every outcome in @settlement.outcomes {
+  // The outcomes are what the code calls for, in ways that things could turn out, and none of them
+  // gives anyone less than their share.
+  claim @settlement.outcomes.size > 0 and every outcome in @settlement.outcomes {
     is_possible(outcome, @estate, @settlement.per_cent)
+      and every at, share in @settlement.shares { settlement.is_within(share, at, outcome) }
   }
 
   // With ten or fewer unknown, they're all the ways, and each share is the least of them.
@@ -59,6 +61,9 @@ pub type Report {
       and outcomes.is_in_order(@settlement.outcomes, @unknown)
       and every at, share in @settlement.shares { is_least(share, at, @settlement.outcomes) }
   }
+
+  // With more, consequences.stet shows what follows from being settled as caution.stet says.
+  claim if @unknown.size > 10 { caution.is_cautious(@settlement, @estate) }
 
   // Nothing is held unless it's waiting for someone.
   claim if @unknown.is_empty() { is_nothing(@settlement.held) }
@@ -130,7 +135,9 @@ pub fn standing(estate: Estate) -> Standing {
   proof are_the_untraced(estate, in_play, unknown)
   names = naming.names(estate)
   if unknown.size > most_unknown {
-    return :settled(Report { estate, settlement: caution.settle(estate), unknown, names })
+    safe = caution.settle(estate)
+    proof is_within_each_outcome(estate, safe)
+    return :settled(Report { estate, settlement: safe, unknown, names })
   }
 
   asked = interview.as_asked(estate)

@@ -8,6 +8,10 @@ pub spec fn is_rounding_of(cents: Int, exact: Grains, per_cent: Grains) -> Bool 
   (cents - 1) * per_cent.value() < exact.value() < (cents + 1) * per_cent.value()
 }
 
+pub spec fn is_rounded_down(cents: Int, exact: Grains, per_cent: Grains) -> Bool {
+  cents * per_cent.value() <= exact.value() < (cents + 1) * per_cent.value()
+}
+
 // Whether each odd cent has gone to someone who would have lost more by rounding down than anyone
 // who went without, or would have lost as much and comes earlier.
 pub spec fn is_fair(cents: [Int], shares: [Grains], per_cent: Grains) -> Bool {
@@ -83,6 +87,7 @@ pub fn round_down(shares: [Grains], per_cent: Grains) -> (List<Int>, List<Grains
   proved require per_cent.value() > 0
   claim accounts_for(shares, per_cent, result.0, result.1) and total(result.1) >= 0
   claim every amount in result.1 { amount.value() >= 0 }
+  claim every at, share in shares { is_rounded_down(result.0[at], share, per_cent) }
 
   var cents = List<Int>(), lost = List<Grains>()
   for at, share in shares {

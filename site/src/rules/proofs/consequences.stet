@@ -43,6 +43,8 @@ pub proof fn finer_grains_change_nothing(case: Case, factor: Int, whole: Int, se
     and case.is_even(whole)
   require case.is_alive.size == case.size()
 
+  claim fine.is_even(factor * whole)
+  claim fine.left_for_kin(factor * whole) == factor * case.left_for_kin(whole)
   claim fine.due(factor * whole, seat) == factor * case.due(whole, seat)
 
   spec pair = Pair {
@@ -74,6 +76,8 @@ spec fn is_padded(pair: Pair) -> Bool {
 
 proof fn padding_changes_nothing(pair: Pair, whole: Int, seat: Int) {
   require is_padded(pair) and whole >= 0 and 0 <= seat <= pair.a.size() and pair.a.is_even(whole)
+  claim pair.b.is_even(pair.factor * whole)
+  claim pair.b.left_for_kin(pair.factor * whole) == pair.factor * pair.a.left_for_kin(whole)
   claim pair.b.due(pair.factor * whole, pair.to[seat]) == pair.factor * pair.a.due(whole, seat)
 
   prove every id in 0..pair.a.size() { pair.is_alike_at(id) } by { children_are_twins(pair, id) }
@@ -268,9 +272,9 @@ spec fn in_outcome(found: Report, outcome: Outcome, is_alive: [Bool]) -> Divided
 
 // A way that things could turn out in which this seat gets no more than it's paid today.
 spec fn worst_for(found: Report, seat: Int) -> Divided {
-  least = found.settlement.shares.get(seat)?.exact
+  least = found.settlement.shares.get(seat)?.exact.value()
   outcome = found.settlement.outcomes.first_where(
-    outcome => outcome.division.amounts.get(seat) == least
+    outcome => outcome.division.amounts.get(seat)?.value() == least
   ) else return Divided { estate: found.estate, is_alive: [], per_cent: 0, amounts: [] }
   in_outcome(found, outcome, report.survivors(outcome, found.estate))
 }
@@ -278,14 +282,16 @@ spec fn worst_for(found: Report, seat: Int) -> Divided {
 proof fn worst_is_right(found: Report, seat: Int) {
   spec worst = worst_for(found, seat)
 
-  require 0 <= seat < found.settlement.shares.size
+  require 0 <= seat < found.settlement.shares.size and not has_cautious_figure(found, seat)
 
   claim worst.is_right()
     and worst.estate == found.estate
     and could_be(worst.is_alive, found.estate.family.people)
   claim worst.per_cent == found.settlement.per_cent.value()
     and worst.amounts.size == found.settlement.shares.size
-  claim worst.amounts[seat] == found.settlement.shares[seat].exact
+  claim worst.amounts[seat].value() == found.settlement.shares[seat].exact.value()
+
+  nobody_is_underpaid(found, seat)
 }
 
 // The division if these are the people who prove to be alive.
@@ -299,7 +305,8 @@ spec fn turned_out(found: Report, is_alive: [Bool]) -> Divided {
 proof fn turns_out_no_worse(found: Report, is_alive: [Bool], seat: Int) {
   spec divided = turned_out(found, is_alive)
 
-  require could_be(is_alive, found.estate.family.people)
+  require found.unknown.size <= 10
+    and could_be(is_alive, found.estate.family.people)
     and 0 <= seat < found.settlement.shares.size
 
   claim divided.is_right() and divided.estate == found.estate and divided.is_alive == is_alive
@@ -311,6 +318,7 @@ proof fn turns_out_no_worse(found: Report, is_alive: [Bool], seat: Int) {
 proof fn share_is_no_larger(small: Report, large: Report, seats: [Int], seat: Int) {
   require has_more_dead(large.estate, small.estate, seats)
     and 0 <= seat < small.settlement.shares.size
+  require small.unknown.size <= 10 and large.unknown.size <= 10
   claim large.settlement.shares[seats[seat]].exact.value() * small.settlement.per_cent.value()
     <= small.settlement.shares[seat].exact.value() * large.settlement.per_cent.value()
 
@@ -330,6 +338,7 @@ proof fn share_is_no_larger(small: Report, large: Report, seats: [Int], seat: In
 proof fn share_is_no_smaller(small: Report, large: Report, seats: [Int], seat: Int) {
   require has_more_dead(large.estate, small.estate, seats)
     and 0 <= seat < small.settlement.shares.size
+  require small.unknown.size <= 10 and large.unknown.size <= 10
   claim large.settlement.shares[seats[seat]].exact.value() * small.settlement.per_cent.value()
     >= small.settlement.shares[seat].exact.value() * large.settlement.per_cent.value()
 
@@ -340,34 +349,177 @@ proof fn share_is_no_smaller(small: Report, large: Report, seats: [Int], seat: I
   seat_is_unchanged(turned_out(small, is_alive), worst, seats, seat)
 }
 
-// Each outcome that's still possible is one that was weighed before, down to its odd cents.
-proof fn was_foreseen(before: Report, after: Report, outcome: Outcome, seat: Int) {
-  require has_news(after.estate, before.estate) and after.settlement.outcomes.has(outcome)
+// Each outcome that's still possible after some news was allowed for before, down to its odd cents.
+proof fn was_foreseen(
+  before: Report,
+  after: Estate,
+  is_alive: [Bool],
+  outcome: Outcome,
+  grains: Grains,
+  seat: Int,
+) {
+  require has_news(after, before.estate) and could_be(is_alive, after.family.people)
+  require grains.value() > 0
+    and is_lawful(outcome.division.amounts, after, is_alive, grains.value())
+  require outcomes.is_paid_in_full(outcome, after.value, grains)
   require 0 <= seat < before.settlement.shares.size
-  claim outcome.cents.get(seat) is some(cents) and cents >= before.settlement.shares[seat].cents
+  claim is_covered(before, seat, outcome, grains)
 
   spec (estate, per_cent) = (before.estate, before.settlement.per_cent)
-  spec is_alive = report.survivors(outcome, after.estate)
-  prove report.is_possible(outcome, after.estate, after.settlement.per_cent)
+  spec (share, amounts) = (before.settlement.shares[seat], outcome.division.amounts)
   prove could_be(is_alive, estate.family.people)
 
-  if before.settlement.outcomes.first_where(
+  if before.unknown.size > 10 {
+    unfold caution.is_cautious(before.settlement, estate)
+    unfold is_lawful(amounts, after, is_alive, grains.value())
+    caution.is_safe(estate, per_cent.value(), case_of(after, is_alive, grains.value()), seat)
+    caution.rounds_no_higher(
+      share.cents,
+      share.exact,
+      per_cent,
+      outcome.cents[seat],
+      amounts[seat],
+      grains,
+    )
+  } else if before.settlement.outcomes.first_where(
     earlier => report.stands_for(earlier, is_alive, estate, per_cent)
   ) is some(earlier) {
     prove outcomes.is_paid_in_full(earlier, estate.value, per_cent)
 
-    news_changes_no_outcome(
-      in_outcome(before, earlier, is_alive),
-      in_outcome(after, outcome, is_alive),
-    )
+    news_changes_no_outcome(in_outcome(before, earlier, is_alive), Divided {
+      estate: after,
+      is_alive,
+      per_cent: grains.value(),
+      amounts,
+    })
+
     rounding.is_fair_in_any_grains(
-      earlier.cents, earlier.division.amounts, per_cent, outcome.division.amounts,
-      after.settlement.per_cent,
+      earlier.cents, earlier.division.amounts, per_cent, amounts, grains,
     )
-    rounding.one_way_is_fair(
-      earlier.cents, outcome.cents, outcome.division.amounts, after.settlement.per_cent,
+    rounding.one_way_is_fair(earlier.cents, outcome.cents, amounts, grains)
+    prove settlement.is_within(share, seat, earlier)
+  }
+}
+
+proof fn cautious_share_grows(before: Report, after: Report, seat: Int) {
+  require has_news(after.estate, before.estate) and after.unknown.size > 10
+  require 0 <= seat < before.settlement.shares.size
+  claim before.settlement.shares[seat].cents <= after.settlement.shares[seat].cents
+
+  spec (was, now) = (before.settlement, after.settlement)
+  fewer_are_untraced(before.estate, after.estate)
+  unfold caution.is_cautious(was, before.estate)
+  unfold caution.is_cautious(now, after.estate)
+  caution.only_grows(before.estate, was.per_cent.value(), after.estate, now.per_cent.value(), seat)
+  caution.rounds_no_higher(
+    was.shares[seat].cents,
+    was.shares[seat].exact,
+    was.per_cent,
+    now.shares[seat].cents,
+    now.shares[seat].exact,
+    now.per_cent,
+  )
+}
+
+proof fn fewer_are_untraced(before: Estate, after: Estate) {
+  require has_news(after, before)
+  claim report.untraced(after).size <= report.untraced(before).size
+
+  prove every id in report.untraced(after) { report.untraced(before).has(id) } by {
+    was_in_play(before, after, after.family.people[id].group)
+    prove range_list(0, before.family.people.size)[id] == id
+  }
+
+  pigeonhole(report.untraced(after), id => id, report.untraced(before))
+}
+
+proof fn was_in_play(before: Estate, after: Estate, group: Group) {
+  require has_news(after, before) and is_in_play(after, group)
+  decreases interview.depth_bound(group)
+  claim is_in_play(before, group)
+
+  if group is :children_of(head) {
+    was_in_play(before, after, after.family.people[head].group)
+  } else {
+    crowding.heads_are_within(as_known(before), as_known(after), :spouse)
+    crowding.heads_are_within(as_known(before), as_known(after), :children)
+    crowding.heads_are_within(as_known(before), as_known(after), :parents)
+  }
+}
+
+// The worst for someone living is that everyone unknown is too, and for anyone else that nobody is.
+proof fn cautious_share_is_reached(found: Report, seat: Int) {
+  spec exact = found.settlement.shares.get(seat)?.exact.value()
+
+  require found.unknown.size > 10 and 0 <= seat < found.settlement.shares.size
+  require not is_pooled(found.estate, seat) or exact == 0
+
+  claim any outcome in found.settlement.outcomes {
+    outcome.division.amounts.get(seat)?.value() == exact
+  }
+
+  spec (estate, per_cent, all) =
+    (found.estate, found.settlement.per_cent, found.settlement.outcomes)
+  spec size = estate.family.people.size
+  unfold caution.is_cautious(found.settlement, estate)
+  prove exact == caution.safe_due(estate, per_cent.value(), seat)
+  if seat == size or as_known(estate).lives(seat) {
+    spec case = caution.crowded(estate, per_cent.value())
+    unfold is_lawful(all[0].division.amounts, estate, case.is_alive, per_cent.value())
+    prove settlement.is_within(found.settlement.shares[seat], seat, all[0])
+    if is_pooled(estate, seat) and case.due(estate.value * per_cent.value(), seat) > 0 {
+      caution.is_something(estate, per_cent.value(), seat)
+    }
+
+    prove all[0].division.amounts.get(seat)?.value() == exact
+  } else {
+    prove found.settlement.shares[size].cents >= 0
+    prove any outcome in all {
+      report.stands_for(outcome, caution.alone(estate.family, size), estate, per_cent)
+    }
+
+    if all.first_where(
+      outcome => report.stands_for(outcome, caution.alone(estate.family, size), estate, per_cent)
+    ) is some(outcome) {
+      prove outcomes.is_paid_in_full(outcome, estate.value, per_cent)
+      prove outcome.division.amounts.get(seat)?.value() == 0
+    }
+  }
+}
+
+proof fn best_is_listed(found: Report, divided: Divided, seat: Int) {
+  spec (estate, per_cent) = (found.estate, found.settlement.per_cent)
+
+  require found.unknown.size > 10 and 0 <= seat < found.settlement.shares.size
+  require divided.is_right()
+    and divided.estate == estate
+    and could_be(divided.is_alive, estate.family.people)
+  require seat == divided.is_alive.size or divided.is_alive[seat]
+  require divided.amounts.get(seat) is some(amount) and amount.value() > 0
+
+  claim any outcome in found.settlement.outcomes {
+    outcome.division.amounts.get(seat) is some(amount) and amount.value() > 0
+  }
+
+  spec is_alive = caution.alone(estate.family, seat)
+  unfold caution.is_cautious(found.settlement, estate)
+  prove found.settlement.shares[seat].cents >= 0
+  prove any outcome in found.settlement.outcomes {
+    report.stands_for(outcome, is_alive, estate, per_cent)
+  }
+
+  if found.settlement.outcomes.first_where(
+    outcome => report.stands_for(outcome, is_alive, estate, per_cent)
+  ) is some(outcome) {
+    unfold is_lawful(outcome.division.amounts, estate, is_alive, per_cent.value())
+    unfold is_lawful(divided.amounts, estate, divided.is_alive, divided.per_cent)
+    caution.gets_something_alone(
+      case_of(estate, is_alive, per_cent.value()),
+      case_of(estate, divided.is_alive, divided.per_cent),
+      estate,
+      seat,
     )
-    prove settlement.is_within(before.settlement.shares[seat], seat, earlier)
+    prove outcome.division.amounts[seat].value() > 0
   }
 }
 

@@ -6,11 +6,13 @@ import ../law { Case }
 
 // Whether these are the same family, and all who are alive in `few` are alive in `many`.
 pub spec fn is_within(few: Case, many: Case) -> Bool {
-  few.rules == many.rules and few.size() == many.size() and every id, person in few.family.people {
-    many.family.people[id].group == person.group
-      and many.family.people[id].gift == person.gift
-      and (many.lives(id) or not few.lives(id))
-  }
+  few.rules == many.rules
+    and few.size() == many.size() == few.is_alive.size == many.is_alive.size
+    and every id, person in few.family.people {
+      many.family.people[id].group == person.group
+        and many.family.people[id].gift == person.gift
+        and (many.lives(id) or not few.lives(id))
+    }
 }
 
 pub spec fn is_descended(case: Case, seat: Int) -> Bool {
@@ -281,7 +283,7 @@ proof fn spouse_is_the_same(few: Case, many: Case) {
 }
 
 // What a spouse leaves, as a part of what there is after the first portion.
-proof fn what_is_left(case: Case, whole: Int) {
+pub proof fn what_is_left(case: Case, whole: Int) {
   spec (top, bottom) = (case.spouse_part().0, case.spouse_part().1)
 
   require case.is_even_for_spouse(whole) and whole >= 0 and case.per_cent > 0

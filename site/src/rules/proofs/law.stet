@@ -131,7 +131,7 @@ pub proof fn nobody_pays(case: Case, heads: [Int], pot: Int, seat: Int) {
   }
 }
 
-proof fn keeps_their_part(case: Case, heads: [Int], pot: Int, count: Int, seat: Int) {
+pub proof fn keeps_their_part(case: Case, heads: [Int], pot: Int, count: Int, seat: Int) {
   require 0 <= count <= heads.size and case.first_id(heads) < case.size()
   decreases (case.size() - case.first_id(heads), count)
   claim case.through(heads, pot, count, seat) >= 0

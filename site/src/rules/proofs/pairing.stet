@@ -59,6 +59,7 @@ pub proof fn divide_alike(pair: Pair, whole: Int, seat: Int) {
   require pair.agrees_on(whole, :parents) and pair.agrees_on(whole, :siblings)
 
   claim b.is_even(pair.factor * whole)
+  claim b.left_for_kin(pair.factor * whole) == pair.factor * a.left_for_kin(whole)
   claim b.due(pair.factor * whole, pair.seat(seat)) == pair.factor * a.due(whole, seat)
 
   spouses_alike(pair, whole)
@@ -90,7 +91,7 @@ proof fn spouses_alike(pair: Pair, whole: Int) {
   }
 }
 
-proof fn part_scales(amount: Int, top: Int, bottom: Int, factor: Int) {
+pub proof fn part_scales(amount: Int, top: Int, bottom: Int, factor: Int) {
   require amount >= 0 and 0 < top <= bottom and factor > 0 and amount * top % bottom == 0
   claim factor * amount * top % bottom == 0
   claim factor * amount * top / bottom == factor * (amount * top / bottom)

@@ -102,7 +102,7 @@ proof fn pays_out_alike(payments: [Payment], found: Report, one: Outcome, other:
 proof fn settle_up_for(found: Report, all: [Release], is_alive: [Bool]) {
   spec (estate, per_cent) = (found.estate, found.settlement.per_cent)
 
-  require could_be(is_alive, estate.family.people)
+  require found.unknown.size <= 10 and could_be(is_alive, estate.family.people)
   require every release in all {
     is_right(release, found, found.settlement.outcomes, found.unknown, [])
   }

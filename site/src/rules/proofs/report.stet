@@ -30,17 +30,7 @@ proof fn holds_as_entered(entered: Estate, asked: Estate, found: Settlement) {
   claim if untraced(entered).size == 0 { outcomes.is_all_known(asked.family.people) }
 
   prove every outcome in found.outcomes { is_possible(outcome, entered, found.per_cent) } by {
-    unfold is_possible(outcome, entered, found.per_cent)
-    spec is_alive = survivors(outcome, entered)
-    prove could_be(is_alive, entered.family.people)
-    prove outcome.is_alive == in_play_only(is_alive, entered)
-    unasked_change_nothing(
-      entered,
-      asked,
-      is_alive,
-      outcome.division.amounts,
-      found.per_cent.value(),
-    )
+    is_possible_as_entered(entered, asked, outcome, found.per_cent)
   }
 
   unfold weighs_every_way(found, entered)
@@ -65,8 +55,80 @@ proof fn holds_as_entered(entered: Estate, asked: Estate, found: Settlement) {
   }
 }
 
+pub proof fn is_possible_as_entered(
+  entered: Estate,
+  asked: Estate,
+  outcome: Outcome,
+  per_cent: Grains,
+) {
+  require is_as_asked(asked, entered) and is_sound(outcome, asked, per_cent)
+  claim is_possible(outcome, entered, per_cent)
+
+  unfold is_possible(outcome, entered, per_cent)
+  spec is_alive = survivors(outcome, entered)
+  prove could_be(is_alive, entered.family.people)
+  prove outcome.is_alive == in_play_only(is_alive, entered)
+  unasked_change_nothing(entered, asked, is_alive, outcome.division.amounts, per_cent.value())
+}
+
+proof fn is_within_each_outcome(estate: Estate, found: Settlement) {
+  require caution.is_cautious(found, estate) and caution.adds_up(found, estate)
+  claim found.per_cent.value() > 0 and found.outcomes.size > 0
+  claim found.shares.size == estate.family.people.size + 1
+  claim found.held.cents >= 0 and found.held.exact.value() >= 0
+  claim every share in found.shares {
+    share.cents >= 0 and is_rounding_of(share.cents, share.exact, found.per_cent)
+  }
+
+  claim every id, person in estate.family.people {
+    person.fate == :living or is_nothing(found.shares[id])
+  }
+
+  claim every outcome in found.outcomes {
+    every at, share in found.shares { settlement.is_within(share, at, outcome) }
+  }
+
+  unfold caution.is_cautious(found, estate)
+  prove every outcome in found.outcomes {
+    every at, share in found.shares {
+      settlement.is_within(share, at, outcome) and share.cents >= 0
+    }
+  } by {
+    share_is_within(estate, found, outcome, at)
+  }
+
+  spec worst = found.outcomes[0]
+  unfold is_possible(worst, estate, found.per_cent)
+  prove every at, share in found.shares {
+    settlement.is_within(share, at, worst) and share.cents >= 0
+  }
+
+  settlement.sums_are_within(found.shares, worst.cents, worst.division.amounts)
+}
+
+proof fn share_is_within(estate: Estate, found: Settlement, outcome: Outcome, seat: Seat) {
+  require caution.is_cautious(found, estate) and is_possible(outcome, estate, found.per_cent)
+  require seat < found.shares.size
+  claim settlement.is_within(found.shares[seat], seat, outcome) and found.shares[seat].cents >= 0
+
+  spec (per_cent, share) = (found.per_cent, found.shares[seat])
+  spec case = case_of(estate, survivors(outcome, estate), per_cent.value())
+  unfold caution.is_cautious(found, estate)
+  unfold is_possible(outcome, estate, per_cent)
+  unfold is_lawful(outcome.division.amounts, estate, case.is_alive, per_cent.value())
+  caution.is_safe(estate, per_cent.value(), case, seat)
+  caution.rounds_no_higher(
+    share.cents,
+    share.exact,
+    per_cent,
+    outcome.cents[seat],
+    outcome.division.amounts[seat],
+    per_cent,
+  )
+}
+
 // It makes no difference whether those who aren't in play are alive.
-proof fn unasked_change_nothing(
+pub proof fn unasked_change_nothing(
   entered: Estate,
   asked: Estate,
   is_alive: [Bool],
@@ -245,7 +307,7 @@ pub proof fn sum_over_seats(seats: [Seat], amounts: [Int]) {
 proof fn no_cent_is_held(found: Report) {
   spec (shares, all) = (found.settlement.shares, found.settlement.outcomes)
 
-  require found.settlement.held.exact.value() == 0
+  require found.unknown.size <= 10 and found.settlement.held.exact.value() == 0
 
   claim found.settlement.held.cents == 0
 
@@ -303,7 +365,6 @@ pub proof fn heirs_have_every_cent(found: Report, seats: [Seat], heirs: [Seat]) 
   claim heirs.sum(seat => shares[seat].cents) + found.settlement.held.cents == found.estate.value
 
   spec cents = shares.map(share => share.cents)
-  prove is_least(shares[0], 0, found.settlement.outcomes) and found.settlement.outcomes.size > 0
   listed_seats_have_it_all(found, seats, found.settlement.outcomes[0])
   prove every seat, share in shares { heirs.has(seat) or share.cents == 0 }
   sum_over_seats(heirs, cents)

@@ -27,7 +27,7 @@ proof fn least_shares_are_safe(estate: Estate, per_cent: Grains, all: [Outcome],
   }
 }
 
-proof fn sums_are_within(shares: [Share], cents: [Int], amounts: [Grains]) {
+pub proof fn sums_are_within(shares: [Share], cents: [Int], amounts: [Grains]) {
   require shares.size == cents.size == amounts.size
   require every at, share in shares {
     share.cents <= cents[at] and share.exact.value() <= amounts[at].value()
