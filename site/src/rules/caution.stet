@@ -121,16 +121,12 @@ fn fewest_survivors(family: Family) -> List<List<Bool>> {
   claim every seat in 0..=family.people.size { result.has(alone(family, seat)) }
 
   var found: List<List<Bool>> = [family.known_alive()]
-  prove found[0] == alone(family, family.people.size)
   for id, person in family.people {
-    invariant found.has(alone(family, family.people.size))
     invariant every seat in 0..id { found.has(alone(family, seat)) }
 
-    prove person.fate == :unknown or alone(family, id) == alone(family, family.people.size)
     if person.fate != :unknown { continue }
     var is_alive = family.known_alive()
     is_alive[id] = true
-    prove is_alive == alone(family, id)
     found.push(is_alive)
   }
 

@@ -230,7 +230,6 @@ pub proof fn nobody_is_written_off(found: Report, outcome: Outcome, per_cent: Gr
   }
 
   if found.unknown.size <= 10 {
-    turns_out_no_worse(found, outcome.is_alive, seat)
     news_changes_no_outcome(turned_out(found, outcome.is_alive), divided)
   } else if outcome.division.amounts[seat].value() > 0 {
     best_is_listed(found, divided, seat)
@@ -254,7 +253,6 @@ pub proof fn news_takes_nothing_back(before: Report, after: Report) {
     } else if after.settlement.outcomes.first_where(
       outcome => outcome.cents.get(seat) == some(least.cents)
     ) is some(outcome) {
-      prove report.is_possible(outcome, after.estate, after.settlement.per_cent)
       spec is_alive = report.survivors(outcome, after.estate)
       was_foreseen(before, after.estate, is_alive, outcome, after.settlement.per_cent, seat)
     }

@@ -144,9 +144,7 @@ fn children_of(estate: Estate, heads: [Id], is_alive: [Bool]) -> List<Id> {
   claim every id in result { id < is_alive.size }
 
   var found = List<Id>()
-  for at, id in heads {
-    invariant found == heads[..at].flat_map(head => case.heads_below(head))
-
+  for id in heads {
     proof law.below_is_a_group(case, id)
     found += surviving_lines(estate, :children_of(id), is_alive)
   }

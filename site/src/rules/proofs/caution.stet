@@ -6,7 +6,6 @@ proof fn is_the_worst(entered: Estate, asked: Estate, outcome: Outcome, per_cent
   claim stands_for(outcome, at_best(entered).is_alive, entered, per_cent)
   claim is_possible(outcome, entered, per_cent)
 
-  report.is_possible_as_entered(entered, asked, outcome, per_cent)
   spec is_alive = at_best(entered).is_alive
   prove outcome.is_alive == report.in_play_only(is_alive, entered)
   report.unasked_change_nothing(
@@ -53,7 +52,6 @@ proof fn are_the_best(entered: Estate, asked: Estate, all: [Outcome], per_cent: 
         outcome.division.amounts,
         per_cent.value(),
       )
-      prove stands_for(outcome, is_alive, entered, per_cent)
     }
   }
 }
@@ -73,7 +71,6 @@ proof fn spouse_has_the_rest(estate: Estate, worst: Outcome, per_cent: Grains) {
   claim case.left_for_kin(whole) == whole
     or any person in estate.family.people { person.group == :spouse }
 
-  unfold law.is_lawful(worst.division.amounts, estate, case.is_alive, per_cent.value())
   unfold case.left_for_kin(whole)
   prove every id, person in estate.family.people {
     person.group != :spouse or case.due(whole, id) == whole - case.left_for_kin(whole)
@@ -108,7 +105,6 @@ proof fn in_common_grains(few: Case, many: Case, estate: Estate, seat: Int) {
 
   consequences.finer_grains_change_nothing(few, b, estate.value * a, seat)
   consequences.finer_grains_change_nothing(many, a, estate.value * b, seat)
-  prove b * (estate.value * a) == whole and a * (estate.value * b) == whole
 }
 
 proof fn fewer_have_more(few: Case, many: Case, estate: Estate, seat: Int) {
@@ -137,7 +133,6 @@ proof fn pools_only_grow(estate: Estate, per_cent: Int, narrow: Doubt, few: Case
   claim doubt(estate).due(small, seat) * few.per_cent <= narrow.due(large, seat) * per_cent
 
   in_common_grains(few, many, estate, 0)
-  crowding.what_is_left(few, estate.value * few.per_cent)
   crowding.what_is_left(many, estate.value * per_cent)
   pools.finer_grains_change_nothing(doubt(estate), small, few.per_cent, seat)
   pools.finer_grains_change_nothing(narrow, large, per_cent, seat)
@@ -156,10 +151,7 @@ proof fn due_is_not_negative(case: Case, whole: Int, seat: Int) {
   claim case.due(whole, seat) >= 0
 
   spec left = case.left_for_kin(whole)
-  crowding.what_is_left(case, whole)
   law.nobody_pays(case, case.nearest(), left, seat)
-  law.nobody_pays(case, case.heads(:parents), left / 2, seat)
-  law.nobody_pays(case, case.heads(:siblings), left / 2, seat)
 }
 
 // However things turn out, the code gives each seat at least its cautious share.
@@ -173,7 +165,6 @@ pub proof fn is_safe(estate: Estate, per_cent: Int, case: Case, seat: Int) {
 
   spec many = crowded(estate, per_cent)
   due_is_not_negative(case, whole, seat)
-  due_is_not_negative(many, estate.value * per_cent, seat)
   if seat == case.size() or as_known(estate).lives(seat) {
     if is_pooled(estate, seat) {
       pools.is_lawful(case, whole, seat)
@@ -222,7 +213,6 @@ pub proof fn is_something(estate: Estate, per_cent: Int, seat: Int) {
   claim safe_due(estate, per_cent, seat) > 0
 
   if is_pooled(estate, seat) {
-    crowding.what_is_left(case, whole)
     pools.something_is_due(case, whole, doubt(estate), case.left_for_kin(whole), seat)
   }
 }
@@ -246,9 +236,7 @@ pub proof fn gets_something_alone(few: Case, many: Case, estate: Estate, seat: I
       fine.left_for_kin(whole),
       seat,
     )
-    pools.stays_nearest(fine, fine, other)
     pools.stays_nearest(fine, other, other)
-    crowding.what_is_left(other, whole)
     crowding.pot_is_no_larger(fine, other, :corrow, whole, crowding.nearest_group(other))
   } else {
     fewer_have_more(few, many, estate, seat)

@@ -427,7 +427,6 @@ proof fn fewer_are_untraced(before: Estate, after: Estate) {
 
   prove every id in report.untraced(after) { report.untraced(before).has(id) } by {
     was_in_play(before, after, after.family.people[id].group)
-    prove range_list(0, before.family.people.size)[id] == id
   }
 
   pigeonhole(report.untraced(after), id => id, report.untraced(before))
@@ -465,19 +464,10 @@ proof fn cautious_share_is_reached(found: Report, seat: Int) {
   prove exact == caution.safe_due(estate, per_cent.value(), seat)
   if seat == size or as_known(estate).lives(seat) {
     spec case = caution.crowded(estate, per_cent.value())
-    unfold is_lawful(all[0].division.amounts, estate, case.is_alive, per_cent.value())
-    prove settlement.is_within(found.settlement.shares[seat], seat, all[0])
     if is_pooled(estate, seat) and case.due(estate.value * per_cent.value(), seat) > 0 {
       caution.is_something(estate, per_cent.value(), seat)
     }
-
-    prove all[0].division.amounts.get(seat)?.value() == exact
   } else {
-    prove found.settlement.shares[size].cents >= 0
-    prove any outcome in all {
-      report.stands_for(outcome, caution.alone(estate.family, size), estate, per_cent)
-    }
-
     if all.first_where(
       outcome => report.stands_for(outcome, caution.alone(estate.family, size), estate, per_cent)
     ) is some(outcome) {

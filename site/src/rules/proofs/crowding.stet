@@ -44,9 +44,6 @@ pub proof fn heads_are_within(few: Case, many: Case, group: Group) {
   claim few.heads(group).all_distinct(id => id) and few.heads(group).size <= many.heads(group).size
 
   lines_survive(few, many)
-  prove every id in few.heads(group) { many.heads(group).has(id) } by {
-    prove range_list(0, many.size())[id] == id
-  }
 
   pigeonhole(few.heads(group), id => id, many.heads(group))
 }
@@ -75,7 +72,6 @@ pub proof fn passes_by(case: Case, heads: [Int], pot: Int, seat: Int) {
 
   if case.first_id(heads) < case.size() {
     passes_each_by(case, heads, pot, heads.size, seat)
-    prove every id in case.next_generation(heads) { is_descended(case, id) }
     passes_by(case, case.next_generation(heads), case.pool(heads, pot), seat)
   }
 }
@@ -86,11 +82,7 @@ proof fn passes_each_by(case: Case, heads: [Int], pot: Int, count: Int, seat: In
   decreases (case.size() - case.first_id(heads), count)
   claim case.through(heads, pot, count, seat) == 0
 
-  if count > 0 {
-    spec id = heads[count - 1]
-    passes_each_by(case, heads, pot, count - 1, seat)
-    passes_by(case, case.heads_below(id), case.part(heads, pot, id), seat)
-  }
+  if count > 0 { passes_each_by(case, heads, pot, count - 1, seat) }
 }
 
 // What reaches `seat` of one branch's part, apart from what's pooled.
@@ -119,12 +111,8 @@ proof fn descent_is_a_sum(case: Case, heads: [Int], pot: Int, seat: Int) {
   claim case.descends(heads, pot, seat)
     == heads.sum(id => by_way_of(case, id, case.part(heads, pot, id), seat))
 
-  unfold case.descends_evenly(heads, pot)
-  unfold case.descends(heads, pot, seat)
   through_is_a_sum(case, heads, pot, heads.size, seat)
-  prove heads[..heads.size] == heads
   if case.rules.descent == :by_generation {
-    prove every id in case.next_generation(heads) { is_descended(case, id) }
     passes_by(case, case.next_generation(heads), case.pool(heads, pot), seat)
   }
 }
@@ -139,8 +127,6 @@ proof fn level_is_no_higher(few: Case, many: Case, group: Group, large: Int, sma
   claim many.level(those, small) <= few.level(these, large)
 
   spec level = many.level(those, small)
-  unfold few.descends_evenly(these, large)
-  unfold many.descends_evenly(those, small)
   lines_survive(few, many)
   sum_is_no_more(
     range_list(0, few.size()),
@@ -149,7 +135,6 @@ proof fn level_is_no_higher(few: Case, many: Case, group: Group, large: Int, sma
     id => many.is_in(id, group) and many.survives(id),
     id => max(level - many.gift(id), 0),
   )
-  prove few.cost(these, level) <= many.cost(those, level)
   if few.level(these, large) < level { law.costs_more(few, these, few.level(these, large), level) }
 }
 
@@ -178,7 +163,6 @@ proof fn less_descends(few: Case, many: Case, group: Group, large: Int, small: I
   law.nobody_pays(few, these, large, seat)
   if small > 0 {
     spec ids = range_list(0, few.size())
-    lines_survive(few, many)
     prove every id in ids {
       (if many.is_in(id, group) and many.survives(id) {
         by_way_of(many, id, many.part(those, small, id), seat)
@@ -204,7 +188,6 @@ proof fn less_descends(few: Case, many: Case, group: Group, large: Int, small: I
       id => by_way_of(few, id, few.part(these, large, id), seat),
     )
     descent_is_a_sum(many, those, small, seat)
-    if these.size > 0 { descent_is_a_sum(few, these, large, seat) }
   }
 }
 
@@ -238,12 +221,7 @@ proof fn less_goes_by(
     spec below = Group.children_of(id)
     law.below_is_a_group(few, id)
     law.below_is_a_group(many, id)
-    unfold few.descends_evenly(these, large)
-    unfold many.descends_evenly(those, small)
-    unfold few.survives(id)
     prove few.survives(id) or few.heads(below).size == 0
-    prove few.descends_evenly(few.heads(below), more)
-    prove many.descends_evenly(many.heads(below), less)
     if few.survives(id) and less > 0 { level_is_no_higher(few, many, below, more, less) }
     less_descends(few, many, below, more, less, seat)
   }
@@ -294,22 +272,17 @@ pub proof fn what_is_left(case: Case, whole: Int) {
   } else {
     case.left_for_kin(whole) * bottom == case.after_first_portion(whole) * (bottom - top)
   }
-
-  unfold case.left_for_kin(whole)
 }
 
 proof fn spouse_leaves_more(few: Case, many: Case, code: Code, whole: Int) {
   require is_crowded(few, many, code, whole) and few.spouse() is not none
   claim many.left_for_kin(whole) >= few.left_for_kin(whole)
 
-  spouse_is_the_same(few, many)
   heads_are_within(few, many, :children)
   heads_are_within(few, many, :parents)
   heads_are_within(few, many, :siblings)
-  what_is_left(few, whole)
-  what_is_left(many, whole)
-  unfold few.spouse_part()
-  unfold many.spouse_part()
+
+  // With more kin, every code gives the spouse no larger a part of the rest.
   spec (more, less) = (few.spouse_part(), many.spouse_part())
   prove less.0 * more.1 <= more.0 * less.1 by { cases code }
 }
@@ -331,8 +304,6 @@ pub proof fn pot_is_no_larger(few: Case, many: Case, code: Code, whole: Int, gro
   what_is_left(few, whole)
   what_is_left(many, whole)
   if few.spouse() is not none and small > 0 {
-    unfold few.spouse_part()
-    unfold many.spouse_part()
     if code == :dunhollow and group == :children {
       each_child_has_less(
         few.after_first_portion(whole),
@@ -341,9 +312,6 @@ pub proof fn pot_is_no_larger(few: Case, many: Case, code: Code, whole: Int, gro
         many.heads(group).size,
         small,
       )
-    } else {
-      prove few.spouse_part() == many.spouse_part() by { cases code }
-      prove few.left_for_kin(whole) == many.left_for_kin(whole)
     }
   }
 }
@@ -365,8 +333,6 @@ proof fn group_gives_less(few: Case, many: Case, code: Code, whole: Int, group: 
 
   claim many.descends(those, small, seat) <= few.descends(these, large, seat)
 
-  what_is_left(few, whole)
-  what_is_left(many, whole)
   prove few.descends_evenly(these, large)
   prove many.descends_evenly(those, small)
   if small > 0 and few.has(group) {
@@ -375,9 +341,7 @@ proof fn group_gives_less(few: Case, many: Case, code: Code, whole: Int, group: 
       level_is_no_higher(few, many, group, large, small)
     } else {
       heads_are_within(few, many, group)
-      prove large > 0
       parts_are_equal(few, these, large)
-      parts_are_equal(many, those, small)
       divides_to_less(
         many.level(those, small),
         those.size,
@@ -403,16 +367,7 @@ pub proof fn parts_are_equal(case: Case, heads: [Int], pot: Int) {
   claim case.level(heads, pot) > 0 and case.level(heads, pot) * heads.size == pot
 
   spec level = case.level(heads, pot)
-  unfold case.descends_evenly(heads, pot)
   sum_bounds(heads, id => max(level - case.gift(id), 0), max(level, 0), max(level, 0))
-}
-
-proof fn kin_is_a_sum(case: Case, whole: Int, seat: Int) {
-  require seat != case.size()
-  claim case.due_as_kin(case.left_for_kin(whole), seat)
-    == case.descends(case.heads(:children), pot_for(case, whole, :children), seat)
-      + case.descends(case.heads(:parents), pot_for(case, whole, :parents), seat)
-      + case.descends(case.heads(:siblings), pot_for(case, whole, :siblings), seat)
 }
 
 // A spouse gets nothing as kin, and the state only does if there are none.
@@ -421,7 +376,6 @@ pub proof fn is_not_kin(case: Case, pot: Int, seat: Int) {
   claim case.due_as_kin(pot, seat) == 0
 
   passes_by(case, case.nearest(), pot, seat)
-  passes_by(case, case.heads(:parents), pot / 2, seat)
   passes_by(case, case.heads(:siblings), pot / 2, seat)
 }
 
@@ -439,17 +393,14 @@ pub proof fn less_is_due(few: Case, many: Case, code: Code, whole: Int, seat: In
     heads_are_within(few, many, :parents)
     heads_are_within(few, many, :siblings)
     if few.nearest().size > 0 { is_not_kin(few, few.left_for_kin(whole), seat) }
-    if many.nearest().size > 0 { is_not_kin(many, many.left_for_kin(whole), seat) }
-    unfold many.spouse_part()
   } else if few.is_in(seat, :spouse) {
     law.living_head_is_counted(few, seat, :spouse)
-    prove few.spouse() == some(seat)
     spouse_leaves_more(few, many, code, whole)
-    is_not_kin(few, few.left_for_kin(whole), seat)
+
+    // A spouse has only what they don't leave to the kin.
     is_not_kin(many, many.left_for_kin(whole), seat)
   } else {
-    kin_is_a_sum(few, whole, seat)
-    kin_is_a_sum(many, whole, seat)
+    // Anyone else has only what comes to them through the three groups of kin.
     group_gives_less(few, many, code, whole, :children, seat)
     group_gives_less(few, many, code, whole, :parents, seat)
     group_gives_less(few, many, code, whole, :siblings, seat)

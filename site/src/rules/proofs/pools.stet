@@ -55,8 +55,6 @@ proof fn who_is_below(heads: [Int], heads_by: Case, lines_by: Case) {
       if lines_by.is_child(id, last) and lines_by.survives(id) {
         lines_by.heads_below(last).has(id)
       }
-    } by {
-      prove range_list(0, lines_by.size())[id] == id
     }
 
     prove found
@@ -74,11 +72,6 @@ proof fn stays_among(these: [Int], a: Case, b: Case, those: [Int], c: Case, d: C
   crowding.lines_survive(b, d)
   who_is_below(these, a, b)
   who_is_below(those, c, d)
-  prove every id in below(these, a, b) { below(those, c, d).has(id) } by {
-    if these.first_where(head => b.is_child(id, head) and not a.lives(head)) is some(head) {
-      prove those.has(head) and d.is_child(id, head) and d.survives(id) and not c.lives(head)
-    }
-  }
 }
 
 proof fn is_never_negative(rule: Doubt, sharers: [Int], sure: [Int], pot: Int, seat: Int) {
@@ -113,12 +106,8 @@ proof fn more_descends(wide: Doubt, was: Generation, narrow: Doubt, now: Generat
     <= narrow.descends(now.sharers, now.sure, now.pot, seat)
 
   is_never_negative(narrow, now.sharers, now.sure, now.pot, seat)
-  unfold wide.descends(was.sharers, was.sure, was.pot, seat)
   if was.pot > 0 and was.sharers.size > 0 and wide.few.first_id(was.sure) < wide.few.size() {
-    prove now.sure.has(wide.few.first_id(was.sure))
     prove narrow.few.first_id(now.sure) < narrow.few.size()
-    unfold narrow.descends_evenly(now.sharers, now.sure, now.pot)
-    unfold narrow.descends(now.sharers, now.sure, now.pot, seat)
     pigeonhole(now.sharers, id => id, was.sharers)
 
     spec pooled = was.sure.filter(id => not wide.many.lives(id))
@@ -152,17 +141,13 @@ proof fn is_within_the_law(case: Case, heads: [Int], pot: Int, seat: Int) {
   claim rule.descends_evenly(heads, heads, pot)
   claim rule.descends(heads, heads, pot, seat) <= case.descends(heads, pot, seat)
 
-  unfold case.descends_evenly(heads, pot)
   unfold case.descends(heads, pot, seat)
   unfold rule.descends_evenly(heads, heads, pot)
   unfold rule.descends(heads, heads, pot, seat)
   if pot > 0 {
-    spec level = case.level(heads, pot)
     crowding.parts_are_equal(case, heads, pot)
-    prove pot / heads.size == level and pot % heads.size == 0
     pool_is_a_count(case, heads, pot, heads)
     law.keeps_their_part(case, heads, pot, heads.size, seat)
-    prove heads[..heads.size] == heads
     is_within_the_law(case, case.next_generation(heads), case.pool(heads, pot), seat)
   }
 }
@@ -182,10 +167,6 @@ proof fn scales(rule: Doubt, sharers: [Int], sure: [Int], pot: Int, factor: Int,
   claim rule.descends(sharers, sure, factor * pot, seat)
     == factor * rule.descends(sharers, sure, pot, seat)
 
-  unfold rule.descends_evenly(sharers, sure, pot)
-  unfold rule.descends(sharers, sure, pot, seat)
-  unfold rule.descends_evenly(sharers, sure, factor * pot)
-  unfold rule.descends(sharers, sure, factor * pot, seat)
   if pot > 0 and rule.few.first_id(sure) < rule.few.size() {
     spec part = pot / sharers.size
     pairing.part_scales(pot, 1, sharers.size, factor)
@@ -231,13 +212,10 @@ pub proof fn news_takes_nothing(
   spec group = nearest_group(wide.many)
   crowding.what_is_left(few, whole)
   crowding.what_is_left(many, whole)
-  finer_grains_change_nothing(narrow, large, 1, seat)
   if wide.few.has(group) {
     // The group that's nearest at best has someone living, so it's the nearest whatever the news.
     stays_nearest(wide.few, narrow.few, wide.many)
-    stays_nearest(narrow.few, narrow.many, wide.many)
     stays_nearest(narrow.few, few, wide.many)
-    stays_nearest(few, many, wide.many)
     crowding.pot_is_no_larger(few, many, :corrow, whole, group)
     crowding.heads_are_within(wide.few, narrow.few, group)
     crowding.heads_are_within(narrow.many, wide.many, group)
@@ -263,7 +241,6 @@ pub proof fn stays_nearest(few: Case, between: Case, many: Case) {
 
   crowding.heads_are_within(few, between, nearest_group(many))
   crowding.heads_are_within(between, many, :children)
-  crowding.heads_are_within(between, many, :parents)
 }
 
 pub proof fn is_lawful(case: Case, whole: Int, seat: Int) {
@@ -278,7 +255,6 @@ pub proof fn is_lawful(case: Case, whole: Int, seat: Int) {
 
   claim pot >= 0 and rule.is_even(pot) and rule.due(pot, seat) <= case.due(whole, seat)
 
-  crowding.what_is_left(case, whole)
   if case.nearest().size > 0 { is_within_the_law(case, case.nearest(), pot, seat) }
 }
 

@@ -33,15 +33,12 @@ proof fn holds_as_entered(entered: Estate, asked: Estate, found: Settlement) {
     is_possible_as_entered(entered, asked, outcome, found.per_cent)
   }
 
-  unfold weighs_every_way(found, entered)
   prove every is_alive: List<Bool> {
     if could_be(is_alive, entered.family.people) {
       any outcome in found.outcomes { stands_for(outcome, is_alive, entered, found.per_cent) }
     }
   } by {
     spec supposed = in_play_only(is_alive, entered)
-    prove could_be(supposed, asked.family.people)
-    prove any outcome in found.outcomes { outcome.is_alive == supposed }
     if found.outcomes.first_where(outcome => outcome.is_alive == supposed) is some(outcome) {
       unasked_change_nothing(
         entered,
@@ -50,7 +47,6 @@ proof fn holds_as_entered(entered: Estate, asked: Estate, found: Settlement) {
         outcome.division.amounts,
         found.per_cent.value(),
       )
-      prove stands_for(outcome, is_alive, entered, found.per_cent)
     }
   }
 }
@@ -64,10 +60,7 @@ pub proof fn is_possible_as_entered(
   require is_as_asked(asked, entered) and is_sound(outcome, asked, per_cent)
   claim is_possible(outcome, entered, per_cent)
 
-  unfold is_possible(outcome, entered, per_cent)
   spec is_alive = survivors(outcome, entered)
-  prove could_be(is_alive, entered.family.people)
-  prove outcome.is_alive == in_play_only(is_alive, entered)
   unasked_change_nothing(entered, asked, is_alive, outcome.division.amounts, per_cent.value())
 }
 
@@ -88,7 +81,6 @@ proof fn is_within_each_outcome(estate: Estate, found: Settlement) {
     every at, share in found.shares { settlement.is_within(share, at, outcome) }
   }
 
-  unfold caution.is_cautious(found, estate)
   prove every outcome in found.outcomes {
     every at, share in found.shares {
       settlement.is_within(share, at, outcome) and share.cents >= 0
@@ -99,9 +91,6 @@ proof fn is_within_each_outcome(estate: Estate, found: Settlement) {
 
   spec worst = found.outcomes[0]
   unfold is_possible(worst, estate, found.per_cent)
-  prove every at, share in found.shares {
-    settlement.is_within(share, at, worst) and share.cents >= 0
-  }
 
   settlement.sums_are_within(found.shares, worst.cents, worst.division.amounts)
 }
@@ -117,14 +106,6 @@ proof fn share_is_within(estate: Estate, found: Settlement, outcome: Outcome, se
   unfold is_possible(outcome, estate, per_cent)
   unfold is_lawful(outcome.division.amounts, estate, case.is_alive, per_cent.value())
   caution.is_safe(estate, per_cent.value(), case, seat)
-  caution.rounds_no_higher(
-    share.cents,
-    share.exact,
-    per_cent,
-    outcome.cents[seat],
-    outcome.division.amounts[seat],
-    per_cent,
-  )
 }
 
 // It makes no difference whether those who aren't in play are alive.
@@ -251,7 +232,6 @@ proof fn group_is_alike(pair: Pair, entered: Estate, group: Group) {
       id => a.is_in(id, group) and a.survives(id),
       id => b.is_in(id, group) and b.survives(id),
     )
-    prove every id in a.heads(group) { pair.is_reached(id) }
   }
 }
 
@@ -311,7 +291,6 @@ proof fn no_cent_is_held(found: Report) {
 
   claim found.settlement.held.cents == 0
 
-  prove is_least(shares[0], 0, all) and all.size > 0
   prove every seat, share in shares { all[0].cents.get(seat) == some(share.cents) } by {
     if all.first_where(outcome => outcome.cents.get(seat) == some(share.cents)) is some(outcome) {
       have_the_same_cents(found, outcome, all[0])
