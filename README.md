@@ -23,7 +23,8 @@ answer the questions, marking each relative as living, died earlier or unknown. 
 
 The question about gifts takes an amount in at least one box, even 0, and the empty boxes then mean
 none. With every box empty it stays, until "No gifts" is pressed. That records none for everyone
-listed, whatever the boxes say.
+listed, whatever the boxes say. When the question comes back for a child who was added later, the
+earlier gifts are in their boxes, so Continue or Enter records none for that child.
 
 The paper has every release if there are 64 or fewer, or if "Show all" was pressed. Otherwise it has
 the first eight, and says how many there are. No button, drop-down or sort arrow is printed.
@@ -102,8 +103,8 @@ report.stet, which is what the page calls, and in consequences.stet.
   with what's held they make exactly the whole estate.
 - **The amounts add up to the estate to the cent,** counting what's held, and so do the rows of the
   table of shares. Each heir's amount is their exact share rounded down or up, and none is negative.
-  With more than ten unknown, it's rounded down.
-  In each outcome, the odd cents go to those who lost the most, and in a tie to whoever was named first.
+  With more than ten unknown, it's rounded down. In each outcome, the odd cents go to those who lost
+  the most, and in a tie to whoever was named first.
 - **Only someone who is known to be living is paid,** or else the state. The state takes nothing if
   anyone in the family being divided could be alive.
 - **A branch with no living members takes nothing, and leaves the other shares alone.** Naming such
@@ -115,10 +116,10 @@ report.stet, which is what the page calls, and in consequences.stet.
 - **A living spouse is paid at least the code's first portion,** or the whole of a smaller estate.
 - **A family has at most one spouse,** whatever code makes, changes or reads it.
 - **Nobody is paid more than they'd get in any outcome,** either as a fraction or in cents.
-- **Only what depends on an unknown survival is held back.** Each heir's fraction is the least that
-  any outcome gives them, and with ten or fewer unknown so is their amount. A cautious figure from a
-  pool may be less, but it's only nothing if some outcome gives nothing. With nobody unknown in play,
-  nothing is held.
+- **Each heir's fraction is the least that any outcome gives them, and the rest is held back.** With
+  ten or fewer unknown, their amount is the least too. With more, a cautious figure from a pool may be
+  less, but it's only nothing if some outcome gives nothing. With nobody unknown in play, nothing is
+  held.
 - **Someone who has no share and is found unable to gain one gets nothing in any outcome.** That the
   page says "takes nothing" of just those people is only tested.
 - **With ten or fewer unknown, exactly one of the listed releases comes true,** whoever proves to be
@@ -154,6 +155,7 @@ report.stet, which is what the page calls, and in consequences.stet.
   are enough rests on the model.
 - **That a correction keeps everyone else in their own branch,** with their own answers.
 - **That a reason stays true whatever the news,** unless the news goes against what it says it supposes.
+  With more than ten unknown, the wording is only tested on cases worked by hand.
 - **That the calculation and the interview end without a panic,** and that fractions are in lowest
   terms.
 - **Everything else on the page:** reading and writing amounts, the lines and tags of the tree, the

@@ -14,7 +14,7 @@ fn whys(tab: BrowserTab) -> List<Text> { tab.texts(css(".shares .why")) }
 
 test "missing grandchildren only hold up their own branch, however many there are" {
   var estate = estate_of(450_000, :aldermoor, spouse: "Sam", children: "Ann, Ben+")
-  list_children(edit estate.family, "Ben", missing(each(11, 40)))
+  list_children(edit estate.family, "Ben", missing(each(11, 40, 200)))
   expect shares(resume(completed(estate)))
     == ["Sam 2/3 $300,000.00", "Ann 1/6 $75,000.00", "Held back 1/6 $75,000.00"]
 }
@@ -86,6 +86,12 @@ test "a gift only means nothing if no news could change that" {
   expect tab.texts(css(".passed-over dd")) == [
     "After what was given earlier ($12,000 to Cat), Cat takes nothing whatever the news, and has nothing to pay back.",
   ]
+}
+
+test "the comparison says \"nothing yet\" where another code would hold an heir's share" {
+  estate = estate_of(120_000, :brackwater, spouse: "Sam?", children: "Ann {missing(11)}")
+  expect resume(completed(estate)).texts(css(".other-codes :is(strong, .compared)"))[..5]
+    == ["Ann", "nothing yet", "$6,666.66", "$2,500.00", "$5,625.00"]
 }
 
 test "an odd cent is shown as held, even when no fraction is" {
