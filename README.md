@@ -23,8 +23,15 @@ answer the questions, marking each relative as living, died earlier or unknown. 
 
 The question about gifts takes an amount in at least one box, even 0, and the empty boxes then mean
 none. With every box empty it stays, until "No gifts" is pressed. That records none for everyone
-listed, whatever the boxes say. When the question comes back for a child who was added later, the
-earlier gifts are in their boxes, so Continue or Enter records none for that child.
+listed, whatever the boxes say. When the question comes back with both old and new people, the amount
+has to be in a new person's box.
+
+A card whose fraction has more than four digits below the line leads with a percentage of the whole
+estate, marked "about" if it's rounded, over the exact fraction of the whole. It has one decimal, or
+more if it would read as 0 or 100. A spouse with a first portion reads as "$150,000 + 1/2" instead.
+
+The tree opens with its names at 11 px or more. If it then doesn't fit, it starts at the person who
+died, and says that there's more. "Show all" and the paper fit it whole.
 
 The paper has every release if there are 64 or fewer, or if "Show all" was pressed. Otherwise it has
 the first eight, and says how many there are. No button, drop-down or sort arrow is printed.
@@ -67,10 +74,33 @@ The brief left these open, and they were decided as follows.
   by a number.
 - **An estate** is in dollars, from one cent to just under a trillion.
 
-## More than ten unknown survivals
+## Open lists
+
+A question about children or siblings can be answered with "Don't know", which names nobody, or with
+some names and the tick "There may be others". Either leaves the list *open*: it may have any number
+of further members, or none, each living or with living descendants, and without gifts. Like "No
+children", the button is there while no name is written. An older save has every list closed.
+
+- **The interview** treats an open list as it does someone unknown. It goes on to parents and siblings
+  if they could inherit, and asks for gifts that would count if others were found. An open list that's
+  out of play changes nothing.
+- **Each heir's fraction is the most that they're sure of,** however many are found. So someone whose
+  part could be split without end, in their own list, a list above them or one of Corrow's pools, has
+  nothing yet, and their reason names the list. Someone whom a gift leaves with no part to split, even
+  if there are no others, is still told that they take nothing.
+- **While an open list is in play, every amount is rounded down,** and the odd cents are held.
+- **An open list in play counts as one unknown toward the ten,** and turns out in two ways: no others
+  are living, or others are found. Where unnamed relatives would inherit, the release brings each named
+  heir to what they'd then be sure of, rounded down, and the rest stays held until those are named.
+  Any other release pays out everything.
+- **It has its buttons for news,** even if nothing is held, and a dashed card in the tree.
+- **No most is given for someone whose pool an open list could share.** Others can add more to a pool
+  than they take from it, so no listed outcome is sure to be that person's best.
+
+## More than ten unknowns
 
 Each heir's fraction is still the least that they'd get in any outcome, which is the one where everyone
-unknown is living. Their amount is that fraction rounded down, and the odd cents are held with the
+unknown is living, and others are found in every open list. Their amount is that fraction rounded down, and the odd cents are held with the
 rest, even if no fraction is. The page lists no releases and no figures for what could come later. It
 only says who could inherit or get more, and it awaits news of everyone unknown in play, since any of
 it brings the count nearer to ten.
@@ -79,7 +109,8 @@ it brings the count nearer to ten.
 cautious figure. The rule is that *each pool has only the parts that are sure to go into it, and is
 split among all who might share it.* A part is sure to go in if its holder and everyone above them
 died earlier, and someone below them is known to be living. Someone might share it if nobody above
-them is known to be living, and they or someone below them may be.
+them is known to be living, and they or someone below them may be. If an open list might share it,
+nobody is sure of any of it.
 
 Its limit is that it's never more than the heir's least, and never nothing if that's above zero, but it
 may be far less. Say that Ann is living, Ben died leaving Eve, and Jon and his eleven children are
