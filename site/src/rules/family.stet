@@ -16,7 +16,25 @@ pub table Fate | label: Str {
 pub type Group = spouse | children | parents | siblings | children_of(Id)
 
 // `gift` is what they were given as an advance, and is none until that has been asked.
-pub data Person { name: Text, fate: Fate, group: Group, gift: Cents? = none }
+//
+// A group that may have members besides those named is an open list, and has a stand-in for all of
+// them, however many. The stand-in's fate is unknown while the list is open, and they count as
+// having died once it's closed. In an outcome, they're alive if others are found.
+pub data Person {
+  name: Text,
+  fate: Fate,
+  group: Group,
+  gift: Cents? = none,
+  is_stand_in: Bool = false,
+}
+
+pub fn Person.is_open_list(self) -> Bool { @is_stand_in and @fate == :unknown }
+
+// Whether their children could inherit in their place. A stand-in stands for those too.
+pub fn Person.may_pass_down(self) -> Bool { @fate != :living and not @is_stand_in }
+
+// Only a list of children or of siblings has no limit.
+pub fn can_be_open(group: Group) -> Bool { group is not (:spouse | :parents) }
 
 // A line of the answer to "Who is in this group?". It has an id if it's someone already named.
 pub data Entry { id: Id? = none, name: Text = "", fate: Fate = :living }
@@ -32,6 +50,11 @@ pub type Family { pub readonly people: List<Person> = [], listed: List<Group> = 
     person.group != :spouse or every earlier in 0..id { @people[earlier].group != :spouse }
   }
 
+  // Nobody is known to be living who hasn't been named.
+  claim every person in @people {
+    not person.is_stand_in or (person.fate != :living and can_be_open(person.group))
+  }
+
 pub Family is Json
 
 pub fn Family.new() -> Family { Family {} }
@@ -39,7 +62,9 @@ pub fn Family.new() -> Family { Family {} }
 // Whether the group's head, if it has one, is among the first `count` people, and heads a branch.
 fn fits_after(group: Group, people: [Person], count: Size) -> Bool {
   :children_of(head) = group else return true
-  head < count <= people.size and people[head].group is not (:spouse | :parents)
+  head < count <= people.size
+    and people[head].group is not (:spouse | :parents)
+    and not people[head].is_stand_in
 }
 
 pub fn Family.members(self, group: Group) -> List<Id> {
@@ -57,6 +82,16 @@ pub fn Family.members(self, group: Group) -> List<Id> {
   }
 
   found
+}
+
+// The members of the group, without its stand-in.
+pub fn Family.named(self, group: Group) -> List<Id> {
+  @members(group).filter(id => not @people[id].is_stand_in)
+}
+
+// The group's stand-in, if it's an open list.
+pub fn Family.open_list(self, group: Group) -> Id? {
+  @members(group).first_where(id => @people[id].is_open_list())
 }
 
 pub fn Family.has_listed(self, group: Group) -> Bool { @listed.has(group) }
@@ -118,16 +153,17 @@ pub fn Family.line_to(self, id: Id) -> List<Id> {
 }
 
 pub fn Family.entries(self, group: Group) -> List<Entry> {
-  @members(group).map(id => Entry { id, name: @people[id].name, fate: @people[id].fate })
+  @named(group).map(id => Entry { id, name: @people[id].name, fate: @people[id].fate })
 }
 
-// Makes `entries` the whole of the group. Someone who is left out goes, with all who descend from
-// them, and the people after them get new ids. Returns each one's new id, or none if they've gone.
+// Makes `entries` all who are named in the group. Someone who is left out goes, with all who
+// descend from them, and those after them get new ids. Returns each one's new id, or none if
+// they've gone.
 pub fn Family.list(edit self, group: Group, entries: [Entry]) -> ignorable List<Id?> {
   require fits_after(group, @people, @people.size)
   require group != :spouse or entries.size <= 1
 
-  members = @members(group)
+  members = @named(group)
   var people = copy @people
   for at, entry in entries {
     invariant people.size >= @people.size and every id, person in people {
@@ -151,7 +187,25 @@ pub fn Family.list(edit self, group: Group, entries: [Entry]) -> ignorable List<
   @keep(people, members.filter(id => not entries.any(entry => entry.id == id)))
 }
 
-pub fn Family.set_fate(edit self, id: Id, fate: Fate) { @people[id].fate = fate }
+// Says whether the group may have members besides those named. Nobody's id changes.
+pub fn Family.set_open(edit self, group: Group, is_open: Bool) {
+  require fits_after(group, @people, @people.size) and (can_be_open(group) or not is_open)
+
+  stand_ins = @members(group).filter(id => @people[id].is_stand_in)
+  for id in stand_ins {
+    @set_fate(id, if is_open { :unknown } else { :died_earlier })
+  }
+
+  if is_open and stand_ins.is_empty() {
+    @people.push(Person { name: "", fate: :unknown, group, is_stand_in: true })
+  }
+}
+
+pub fn Family.set_fate(edit self, id: Id, fate: Fate) {
+  require fate != :living or not @people[id].is_stand_in
+
+  @people[id].fate = fate
+}
 
 pub fn Family.set_gift(edit self, id: Id, gift: Cents) { @people[id].gift = gift }
 

@@ -47,6 +47,46 @@ test "a saved family in which someone is their own ancestor isn't read" {
   expect json.try_decode<Family>(saved.replace(`"children_of":2`, `"children_of":3`)) is none
 }
 
+test "a list stays open through corrections, and goes with its head" {
+  var family = three_generations()
+  family.set_open(:children_of(id_of(family, "Ben")), true)
+  expect family.entries(:children_of(id_of(family, "Ben"))).map(entry => entry.name) == ["Eve"]
+
+  family.list(:children, family.entries(:children)[1..])
+  bens = Group.children_of(id_of(family, "Ben"))
+  family.list(bens, [])
+  expect family.open_list(bens) is not none and family.open_list(:children) is none
+
+  family.list(:children, [])
+  expect family.people == []
+}
+
+test "a list can be closed and opened again, and has one stand-in at most" {
+  var family = three_generations()
+  family.set_open(:children, false)
+  expect family == three_generations()
+
+  for is_open in [true, true, false, true, false] {
+    family.set_open(:children, is_open)
+    expect (family.open_list(:children) is not none) == is_open and family.people.size == 6
+  }
+}
+
+test "a saved stand-in isn't read if they're living, a parent or the head of a branch" {
+  var family = Family()
+  list(edit family, :siblings, "... Ann")
+  saved = json.encode(family)
+  expect json.try_decode<Family>(saved) == family
+
+  (before, after) = each(
+    (`"unknown"`, `"living"`),
+    (`"unknown","group":"siblings"`, `"unknown","group":"parents"`),
+    (`"living","group":"siblings"`, `"living","group":{"children_of":0}`),
+  )
+
+  expect json.try_decode<Family>(saved.replace(before, after)) is none
+}
+
 type Relation = spouse | children | parents | siblings
 
 test "a saved family is read unless it has a second spouse" (people: List<(Relation, Fate)>) {

@@ -5,8 +5,10 @@ import ./interview
 import ./report { Report }
 
 // Lists a group from a line such as "Ann, Ben+, Cat?", where Ben died earlier and Cat is unknown.
+// With "..." in the line, there may be others.
 pub fn list(edit family: Family, group: Group, names: Str) {
-  family.list(group, names.replace(",", "").words().list().map(entry_for))
+  family.set_open(group, names.contains("..."))
+  family.list(group, names.replace(",", "").replace("...", "").words().list().map(entry_for))
 }
 
 pub fn list_children(edit family: Family, head: Str, names: Str) {

@@ -27,7 +27,7 @@ pub spec fn is_in_play(estate: Estate, group: Group) -> Bool {
   :children_of(head) = group else return as_known(estate).consults(estate.value, group)
   people = estate.family.people
   head < people.size
-    and people[head].fate != :living
+    and people[head].may_pass_down()
     and people[head].group is not (:spouse | :parents)
     and is_in_play(estate, people[head].group)
 }
@@ -41,17 +41,19 @@ pub spec fn is_under(family: Family, top: Group, group: Group) -> Bool {
 
   :children_of(head) = group else return false
   head < family.people.size
-    and family.people[head].fate != :living
+    and family.people[head].may_pass_down()
     and is_under(family, top, family.people[head].group)
 }
 
 // Whether this is a descendant whose gift could change a share. A gift is only weighed between
-// brothers and sisters, so it takes two of them, each with a branch that could inherit.
+// brothers and sisters, so it takes two of them, each with a branch that could inherit. The other
+// may be a stand-in, who has had no gift.
 pub spec fn has_rival(estate: Estate, id: Id) -> Bool {
   require id < estate.family.people.size
 
   group = estate.family.people[id].group
   estate.code.rules().counts_gifts
+    and not estate.family.people[id].is_stand_in
     and is_in_play(estate, :children)
     and is_under(estate.family, :children, group)
     and at_best(estate).heads(group).has(id)
@@ -154,7 +156,7 @@ pub fn groups_in_play(estate: Estate) -> List<Group> {
   claim result.all_distinct(group => group)
 
   // The children of someone who is living are never asked about.
-  claim every group in result { is_open(estate.family, group) }
+  claim every group in result { is_reachable(estate.family, group) }
 
   family = estate.family
   prove every group: Group {
@@ -176,16 +178,16 @@ pub fn groups_in_play(estate: Estate) -> List<Group> {
   groups
 }
 
-spec fn is_open(family: Family, group: Group) -> Bool {
+spec fn is_reachable(family: Family, group: Group) -> Bool {
   :children_of(head) = group else return true
-  head < family.people.size and family.people[head].fate != :living
+  head < family.people.size and family.people[head].may_pass_down()
 }
 
 // A group, and after it the children of each member who may not be there to inherit, and so on
 // down.
 fn branches(family: Family, top: Group) -> List<Group> {
-  proved require is_open(family, top)
-  claim every group in result { is_open(family, group) }
+  proved require is_reachable(family, top)
+  claim every group in result { is_reachable(family, group) }
   claim every group: Group { result.has(group) == is_under(family, top, group) }
   claim result.all_distinct(group => group)
 
@@ -204,7 +206,7 @@ fn branches(family: Family, top: Group) -> List<Group> {
       branches_are_apart(family, top, members, at, group)
     }
 
-    if family.people[id].fate != :living { groups += branches(family, :children_of(id)) }
+    if family.people[id].may_pass_down() { groups += branches(family, :children_of(id)) }
   }
 
   prove every group: Group {
@@ -258,7 +260,9 @@ pub fn gift_candidates(estate: Estate) -> List<Id> {
 
   if not estate.code.rules().counts_gifts or not groups_in_play(estate).has(:children) { return [] }
 
-  branches(estate.family, :children).flat_map(group => rivals_in(estate, group))
+  branches(estate.family, :children)
+    .flat_map(group => rivals_in(estate, group))
+    .filter(id => not estate.family.people[id].is_stand_in)
 }
 
 fn rivals_in(estate: Estate, group: Group) -> List<Id> {

@@ -77,3 +77,27 @@ test "the children of someone who turns out to be living are no longer in play" 
   estate.family.set_fate(0, :living)
   expect people_in_play(estate) == [0]
 }
+
+test "an open list is treated like someone unknown, but has no children to ask about" {
+  expect asked(estate_of(500_000, :corrow, children: "...")) == "spouse children parents siblings"
+  expect asked(estate_of(500_000, :corrow, children: "Ann ...")) == "spouse children"
+
+  var estate = estate_of(500_000, :corrow, children: "Ben+")
+  list_children(edit estate.family, "Ben", "...")
+  expect asked(estate) == "spouse children Ben parents siblings"
+}
+
+fn givers(estate: Estate) -> List<Text> {
+  gift_candidates(estate).map(id => estate.family.people[id].name)
+}
+
+test "gifts are asked about if they would count were others found" {
+  expect givers(estate_of(500_000, :brackwater, children: "...")) == []
+  expect givers(estate_of(500_000, :brackwater, children: "Ann ...")) == ["Ann"]
+
+  var estate = estate_of(500_000, :brackwater, children: "Ann, Ben+")
+  list_children(edit estate.family, "Ben", "...")
+  expect givers(estate) == ["Ann", "Ben"]
+  list_children(edit estate.family, "Ben", "")
+  expect givers(estate) == []
+}

@@ -2,10 +2,10 @@
 // wrong John.
 import unicode
 import ./estate { Estate }
-import ./family { Family, Person }
+import ./family { Family, Group, Person }
 
 // A name for each person. One that's shared is followed by its place in the family, as in "John
-// (Ann's child)", and then by a number if that isn't enough.
+// (Ann's child)", and then by a number if that isn't enough. A stand-in has the name of their list.
 pub fn names(estate: Estate) -> List<Text> {
   claim result.size == estate.family.people.size
 
@@ -17,10 +17,12 @@ pub fn names(estate: Estate) -> List<Text> {
 
   var found = List<Text>(), taken = Set<Text>()
   taken.add(as_read(estate.deceased))
-  for placed in with_places(estate) {
+  for id, own in with_places(estate) {
     invariant taken.has(as_read(estate.deceased))
       and every name in found { taken.has(as_read(name)) }
 
+    person = estate.family.people[id]
+    placed = if person.is_stand_in { list_name(estate, person.group, found) } else { own }
     var name = copy placed, number = 1
     while taken.has(as_read(name)) {
       number += 1
@@ -32,6 +34,13 @@ pub fn names(estate: Estate) -> List<Text> {
   }
 
   found
+}
+
+// A head comes before their children, so their name is among the `earlier` ones.
+fn list_name(estate: Estate, group: Group, earlier: [Text]) -> Text {
+  if group is :children_of(head) { return "{earlier[head]}'s children" }
+
+  "{estate.deceased}'s {if group == :siblings { "siblings" } else { "children" }}"
 }
 
 fn with_places(estate: Estate) -> List<Text> {

@@ -23,3 +23,16 @@ test "those who share a place too are numbered" {
   estate.family.list(:children, ["Jo Li", "Jo  Li", "Jo Li (child)"].map(name => Entry { name }))
   expect names(estate) == ["Jo Li (child)", "Jo  Li (child) no. 2", "Jo Li (child) no. 3"]
 }
+
+test "an open list is named for its head" {
+  var estate = estate_of(9, :corrow, children: "Jo+, Jo+ ...")
+  list(edit estate.family, :children_of(2), "...")
+  list(edit estate.family, :siblings, "...")
+  expect names(estate) == [
+    "Pat's children",
+    "Jo (child)",
+    "Jo (child) no. 2",
+    "Jo (child) no. 2's children",
+    "Pat's siblings",
+  ]
+}

@@ -8,7 +8,7 @@ pub spec fn depth_bound(group: Group) -> Int {
 spec fn is_under_any(family: Family, heads: [Id], group: Group) -> Bool {
   any id in heads {
     id < family.people.size
-      and family.people[id].fate != :living
+      and family.people[id].may_pass_down()
       and is_under(family, :children_of(id), group)
   }
 }
