@@ -8,8 +8,7 @@ import ./families {
 }
 import ./family { Entry, Fate, Group, Person }
 import ./fraction
-import ./grains { Grains }
-import ./helpers { id_of, report_on }
+import ./helpers { id_of, in_cents, report_on }
 import ./interview
 import ./model
 import ./settlement { Settlement, settle }
@@ -70,12 +69,6 @@ test "they are with six to ten unknown survivals" (
   estate = interviewed(truth, code, wealth)
   expect estate.family.people.count(person => person.fate == :unknown) == unknown
   expect_agreement(estate, truth)
-}
-
-fn in_cents(amount: Grains, found: Settlement) -> model.Exact {
-  part = fraction.of(amount, found.per_cent)
-  (some(top), some(bottom)) = (part.top.to_i128(), part.bottom.to_i128()) else panic("it fits")
-  model.exact(top, bottom)
 }
 
 // Each share is the model's least, rounded down. From a pool it may be less, but not nothing.

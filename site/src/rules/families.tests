@@ -109,6 +109,19 @@ pub fn with_missing(
   people
 }
 
+// Opens some of the lists, whether or not they're in play.
+pub fn with_open_lists(take people: List<Person>, picks: [u8]) -> List<Person> {
+  heads = people.filter(person => person.group is not (:spouse | :parents)).map(position)
+  groups = heads.map(head => Group.children_of(head)) + [Group.children, :siblings]
+  for pick in picks {
+    group = groups[Int(pick) % groups.size]
+    if people.any(person => person.is_stand_in and person.group == group) { continue }
+    people.push(Person { name: "{people.size}", fate: :unknown, group, is_stand_in: true })
+  }
+
+  people
+}
+
 table gift_cents(gift: Gift) -> Int {
   :nothing => 0
   :small   => 12_345_67
@@ -137,6 +150,18 @@ fn descends(group: Group, people: [Person]) -> Bool {
 
 pub fn position(person: Person) -> Size { person.name.to_int() else panic("names are numbers") }
 
+// Where each of the estate's seats is in the whole family.
+pub fn positions(estate: Estate, truth: [Person]) -> List<Size> {
+  people: List<Size> = estate.family.people.map(person => {
+    if not person.is_stand_in { return position(person) }
+
+    truth.find_where(it => it.is_stand_in and it.group == in_truth(person.group, estate))
+      else panic("the list was opened")
+  })
+
+  people + [truth.size]
+}
+
 fn in_truth(asked: Group, estate: Estate) -> Group {
   if asked is :children_of(id) { :children_of(position(estate.family.people[id])) } else { asked }
 }
@@ -151,7 +176,9 @@ pub fn answer(edit estate: Estate, question: Question, truth: [Person]) {
   }
 
   members = truth.filter(person => person.group == in_truth(asked, estate))
-  estate.family.list(asked, members.map(person => Entry { name: person.name, fate: person.fate }))
+  named = members.filter(person => not person.is_stand_in)
+  estate.family.set_open(asked, members.any(person => person.is_open_list()))
+  estate.family.list(asked, named.map(person => Entry { name: person.name, fate: person.fate }))
 }
 
 pub fn finish(edit estate: Estate, truth: [Person]) {

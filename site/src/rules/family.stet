@@ -94,6 +94,8 @@ pub fn Family.open_list(self, group: Group) -> Id? {
   @members(group).first_where(id => @people[id].is_open_list())
 }
 
+pub fn Family.has_open_list(self) -> Bool { @people.any(person => person.is_open_list()) }
+
 pub fn Family.has_listed(self, group: Group) -> Bool { @listed.has(group) }
 
 // For each person, whether they or anyone below them is alive.

@@ -1,8 +1,12 @@
 import ./codes { Code }
 import ./estate { Estate }
 import ./family { Entry, Family, Fate, Group, Id }
+import ./fraction
+import ./grains { Grains }
 import ./interview
+import ./model { Exact }
 import ./report { Report }
+import ./settlement { Settlement }
 
 // Lists a group from a line such as "Ann, Ben+, Cat?", where Ben died earlier and Cat is unknown.
 // With "..." in the line, there may be others.
@@ -36,6 +40,12 @@ pub fn estate_of(dollars: Int, code: Code, spouse: Str = "", children: Str = "")
 pub fn report_on(estate: Estate) -> Report {
   :settled(found) = report.standing(estate) else panic("the interview is over")
   found
+}
+
+pub fn in_cents(amount: Grains, found: Settlement) -> Exact {
+  part = fraction.of(amount, found.per_cent)
+  (some(top), some(bottom)) = (part.top.to_i128(), part.bottom.to_i128()) else panic("it fits")
+  model.exact(top, bottom)
 }
 
 // Answers what's left of the interview with nobody, and with no gifts but those already given.

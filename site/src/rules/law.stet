@@ -27,6 +27,14 @@ pub spec fn Case.is_child(self, id: Int, head: Int) -> Bool {
   0 <= head < id < @size() and @family.people[id].group is :children_of(above) and above == head
 }
 
+// Whether this is the stand-in of a list in which others are found. There may be any number of them,
+// so nobody else is sure of any part of a pot that they share, and the stand-in holds all of it.
+pub spec fn Case.is_endless(self, id: Int) -> Bool {
+  @lives(id) and id < @size() and @family.people[id].is_stand_in
+}
+
+pub spec fn Case.has_endless(self, heads: [Int]) -> Bool { any id in heads { @is_endless(id) } }
+
 // Whether this person is alive, or anyone below them is.
 pub spec fn Case.survives(self, id: Int) -> Bool {
   opaque
@@ -111,6 +119,9 @@ pub spec fn Case.descends(self, heads: [Int], pot: Int, seat: Int) -> Int {
   decreases (@size() - @first_id(heads), heads.size + 1)
 
   if pot == 0 or @first_id(heads) == @size() { return 0 }
+  if @has_endless(heads) {
+    return if heads.first_where(id => @is_endless(id)) == some(seat) { pot } else { 0 }
+  }
 
   direct = @through(heads, pot, heads.size, seat)
   match @rules.descent {
@@ -144,6 +155,7 @@ pub spec fn Case.descends_evenly(self, heads: [Int], pot: Int) -> Bool {
   decreases @size() - @first_id(heads)
 
   if pot == 0 or @first_id(heads) == @size() { return pot == 0 }
+  if @has_endless(heads) { return true }
 
   @cost(heads, @level(heads, pot)) == pot and match @rules.descent {
     :by_generation => @descends_evenly(@next_generation(heads), @pool(heads, pot))
@@ -200,7 +212,9 @@ pub spec fn Case.spouse_part(self) -> (Int, Int) {
   if @has(:children) {
     least = @rules.beside_descendants
     sharers = @heads(:children).size + 1
-    is_more = @rules.spouse_counts_as_child and sharers * least.top < least.bottom
+    is_more = @rules.spouse_counts_as_child
+      and sharers * least.top < least.bottom
+      and not @has_endless(@heads(:children))
     if is_more { (1, sharers) } else { (least.top, least.bottom) }
   } else if @has(:parents) {
     (@rules.beside_parents.top, @rules.beside_parents.bottom)

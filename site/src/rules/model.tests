@@ -56,6 +56,38 @@ pub fn most_shares(people: [Person], code: Code, value: Int) -> List<Exact> {
   List.filled_by(one.size, at => if one[at].is_below(other[at]) { other[at] } else { one[at] })
 }
 
+// What each named person is sure of once the survivals are settled. Where a stand-in is alive, others
+// are found, and a share that still falls when a fourth joins three of them falls without end.
+pub fn sure_shares(people: [Person], code: Code, value: Int) -> List<Exact> {
+  (three, four) = (with_others(people, code, value, 3), with_others(people, code, value, 4))
+  List.filled_by(three.size, at => if three[at] == four[at] { three[at] } else { exact(0) })
+}
+
+// The shares of those named, and the state's, with so many living people for each living stand-in.
+pub fn with_others(people: [Person], code: Code, value: Int, count: Size) -> List<Exact> {
+  var all = people.list()
+  for at, person in people {
+    if not person.is_stand_in or person.fate != :living { continue }
+    all[at].fate = :died_earlier
+    all.grow_by(count, Person { name: "", fate: :living, group: person.group })
+  }
+
+  found = shares(all, code, value)
+  found[..people.size].list() + [found[all.size]]
+}
+
+// The most that each person is sure of, however the unknowns turn out and however many are found.
+pub fn least_sure(people: [Person], code: Code, value: Int) -> List<Exact> {
+  missing =
+    people.find_where(person => person.fate == :unknown) else return sure_shares(people, code, value)
+
+  var alive = people.list(), dead = people.list()
+  alive[missing].fate = :living
+  dead[missing].fate = :died_earlier
+  (one, other) = (least_sure(alive, code, value), least_sure(dead, code, value))
+  List.filled_by(one.size, at => if one[at].is_below(other[at]) { one[at] } else { other[at] })
+}
+
 fn rounded(amounts: [Exact], value: Int, named: [Size]) -> List<Share> {
   var found = amounts.map(amount => Share { exact: amount, cents: amount.top / amount.bottom })
   lost = found.map(share => share.exact.minus(exact(share.cents)))
@@ -68,7 +100,7 @@ fn rounded(amounts: [Exact], value: Int, named: [Size]) -> List<Share> {
   found
 }
 
-fn shares(people: [Person], code: Code, value: Int) -> List<Exact> {
+pub fn shares(people: [Person], code: Code, value: Int) -> List<Exact> {
   var world = World { people, code, cents: List.filled(people.size + 1, exact(0)) }
   var rest = exact(value)
   if world.heads(:spouse) is [spouse] {

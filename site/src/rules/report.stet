@@ -9,8 +9,8 @@ import ./law { Case, case_of, is_lawful }
 import ./naming
 import ./outcomes { Outcome, could_be, covers, is_sound }
 import ./proofs/pairing { Pair }
-import ./rounding { is_rounding_of }
-import ./settlement { Settlement, Share, is_least, is_nothing }
+import ./rounding { is_rounded_down, is_rounding_of }
+import ./settlement { Settlement, Share, has_safe_cents, is_least, is_nothing }
 
 part proofs/report
 
@@ -22,8 +22,9 @@ pub type Standing = unfinished | settled(Report)
 // A seat is a person's id, or the one after the last for the state.
 pub type Seat = Size
 
-// `unknown` has those in play whose survival is unknown, in the order that the outcomes go by. The
-// claims are all about the family as it was entered, including those who are no longer in play.
+// `unknown` has those in play whose survival is unknown, and the stand-ins of open lists, in the order
+// that the outcomes go by. The claims are all about the family as it was entered, including those who
+// are no longer in play.
 pub type Report {
   pub readonly estate: Estate,
   pub readonly settlement: Settlement,
@@ -59,7 +60,12 @@ pub type Report {
   claim if @unknown.size <= 10 {
     weighs_every_way(@settlement, @estate)
       and outcomes.is_in_order(@settlement.outcomes, @unknown)
-      and every at, share in @settlement.shares { is_least(share, at, @settlement.outcomes) }
+      and every at, share in @settlement.shares {
+        is_least(share, at, @settlement.outcomes)
+          and has_safe_cents(
+            share, at, @settlement.outcomes, @settlement.per_cent, waits_on_a_list(@estate),
+          )
+      }
   }
 
   // With more, consequences.stet shows what follows from being settled as caution.stet says.
@@ -72,6 +78,10 @@ pub spec fn untraced(estate: Estate) -> List<Int> {
   people = estate.family.people
   range_list(0, people.size)
     .filter(id => people[id].fate == :unknown and is_in_play(estate, people[id].group))
+}
+
+pub spec fn waits_on_a_list(estate: Estate) -> Bool {
+  any person in estate.family.people { person.is_open_list() and is_in_play(estate, person.group) }
 }
 
 pub spec fn weighs_every_way(settlement: Settlement, estate: Estate) -> Bool {
@@ -154,6 +164,13 @@ pub fn Standing.report(self) -> read Report? {
 // Whether too many are unknown to try every outcome, so that the shares come from caution.stet.
 pub fn Report.is_cautious(self) -> Bool { @unknown.size > most_unknown }
 
+pub fn Report.is_stand_in(self, seat: Seat) -> Bool {
+  @estate.family.people.get(seat)?.is_stand_in else false
+}
+
+// The stand-ins of the open lists in play.
+pub fn Report.open_lists(self) -> List<Id> { @unknown.filter(id => @is_stand_in(id)) }
+
 pub fn Report.state_seat(self) -> Seat { @estate.family.people.size }
 
 // Everyone in play, in the interview's order, and then the state.
@@ -187,10 +204,11 @@ pub fn Report.has_held(self) -> Bool {
   // No cent is ever held without being shown.
   claim result or is_nothing(@settlement.held)
 
-  // Only a cautious report holds odd cents when no fraction is held.
-  claim @is_cautious() or result == (@settlement.held.exact.value() != 0)
+  // Only a report that rounds everything down holds odd cents when no fraction is held.
+  spec rounds_down = @is_cautious() or waits_on_a_list(@estate)
+  claim rounds_down or result == (@settlement.held.exact.value() != 0)
 
-  proof if not @is_cautious() and @settlement.held.exact.value() == 0 { no_cent_is_held(self) }
+  proof if not rounds_down and @settlement.held.exact.value() == 0 { no_cent_is_held(self) }
   not @settlement.held.exact.is_zero() or @settlement.held.cents != 0
 }
 

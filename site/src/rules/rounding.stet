@@ -82,6 +82,13 @@ spec fn is_in_turn(lost: [Grains], per_cent: Grains) -> Bool {
   }
 }
 
+pub fn whole_cents(share: Grains, per_cent: Grains) -> Int {
+  proved require per_cent.value() > 0
+  claim is_rounded_down(result, share, per_cent)
+
+  round_down([share], per_cent).0[0]
+}
+
 // Returns the whole cents in each share, and what's left of it.
 pub fn round_down(shares: [Grains], per_cent: Grains) -> (List<Int>, List<Grains>) {
   proved require per_cent.value() > 0

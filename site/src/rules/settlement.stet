@@ -1,10 +1,11 @@
 // What can be paid today. Each heir gets the least that any outcome gives them, so nobody ever has
-// to pay money back, and the rest is held.
+// to pay money back, and the rest is held. While a list is open, any odd cent could go to someone
+// who hasn't been named, so every share is rounded down.
 import ./estate { Estate }
 import ./grains { Grains }
 import ./outcomes { Outcome, Outcomes, covers, is_all_known, is_sound }
 import ./pools { Pool }
-import ./rounding { is_rounding_of }
+import ./rounding { is_rounded_down, is_rounding_of }
 
 part proofs/settlement
 
@@ -39,24 +40,33 @@ pub fn settle(estate: Estate) -> Settlement {
   // However the unknowns turn out, nobody has had too much. Nor could anyone safely have had more.
   claim covers(result.outcomes, people)
   claim every outcome in result.outcomes { is_sound(outcome, estate, result.per_cent) }
-  claim every at, share in result.shares { is_least(share, at, result.outcomes) }
+  claim every at, share in result.shares {
+    is_least(share, at, result.outcomes)
+      and has_safe_cents(share, at, result.outcomes, result.per_cent, estate.family.has_open_list())
+  }
+
   claim outcomes.is_in_order(result.outcomes, outcomes.unknown_ids(people))
 
   // With nothing unknown, nothing is held.
   claim if is_all_known(people) { is_nothing(result.held) }
 
   Outcomes { per_cent, all } = take outcomes.of(estate)
+  rounds_down = estate.family.has_open_list()
   var shares = List<Share>()
   var held = Share { exact: per_cent.mul_int(estate.value), cents: estate.value }
   for at in 0..=estate.family.people.size {
-    invariant shares.size == at and every done, share in shares { is_least(share, done, all) }
+    invariant shares.size == at and every done, share in shares {
+      is_least(share, done, all) and has_safe_cents(share, done, all, per_cent, rounds_down)
+    }
+
     invariant shares.sum(share => share.cents) + held.cents == estate.value
 
     // What's held is what's left, exactly as well as in cents.
     invariant shares.sum(share => share.exact.value()) + held.exact.value()
       == estate.value * per_cent.value()
 
-    share = least_share(all, at)
+    var share = least_share(all, at)
+    if rounds_down { share.cents = rounding.whole_cents(share.exact, per_cent) }
     held = Share { exact: held.exact.sub(share.exact), cents: held.cents - share.cents }
     shares.push(share)
   }
@@ -69,8 +79,22 @@ pub spec fn is_nothing(share: Share) -> Bool { share.cents == 0 and share.exact.
 
 pub spec fn is_least(share: Share, at: Size, all: [Outcome]) -> Bool {
   (every outcome in all { is_within(share, at, outcome) })
-    and (any outcome in all { at < outcome.cents.size and share.cents == outcome.cents[at] })
     and (any outcome in all { outcome.division.amounts.get(at) == share.exact })
+}
+
+// Whether its cents are rounded down, where they have to be, or else are the least too.
+pub spec fn has_safe_cents(
+  share: Share,
+  at: Size,
+  all: [Outcome],
+  per_cent: Grains,
+  rounds_down: Bool,
+) -> Bool {
+  if rounds_down {
+    is_rounded_down(share.cents, share.exact, per_cent)
+  } else {
+    any outcome in all { at < outcome.cents.size and share.cents == outcome.cents[at] }
+  }
 }
 
 pub spec fn is_within(share: Share, at: Size, outcome: Outcome) -> Bool {
@@ -83,6 +107,7 @@ pub spec fn is_within(share: Share, at: Size, outcome: Outcome) -> Bool {
 // The two may come from different outcomes, since an odd cent can move while a fraction stays.
 fn least_share(all: [Outcome], at: Size) -> Share {
   claim is_least(result, at, all)
+  claim any outcome in all { result.cents == outcome.cents[at] }
 
   var least = Share { exact: all[0].division.amounts[at], cents: all[0].cents[at] }
   for outcome in all {

@@ -58,6 +58,25 @@ test "the state waits while anyone could be alive" {
   expect paid(estate_of(1, :corrow, children: "Ann+")) == "State 100, held 0"
 }
 
+test "an open list holds up its own branch, and every odd cent" {
+  var estate = estate_of(1, :brackwater, children: "Ann, Ben+, Cy")
+  list_children(edit estate.family, "Ben", "Eve ...")
+  expect paid(estate) == "Ann 33, Cy 33, held 34"
+}
+
+test "it holds up a whole pool, and those after it, but not those before" {
+  var estate = estate_of(9, :corrow, children: "Ann, Ben+, Jon+")
+  list_children(edit estate.family, "Ben", "Eve, Fay+")
+  list_children(edit estate.family, "Fay", "Gus")
+  list_children(edit estate.family, "Jon", "...")
+  expect paid(estate) == "Ann 300, held 600"
+}
+
+test "a spouse who counts as a child is sure of a quarter" {
+  estate = estate_of(30_012, :dunhollow, spouse: "Sam", children: "Ann ...")
+  expect paid(estate) == "Sam 3000300, held 900"
+}
+
 test "fractions stay exact when they outgrow 64 bits" {
   var estate = estate_of(1, :aldermoor, children: "Kept0, Head0+")
   for depth in 0..70 {

@@ -125,6 +125,15 @@ fn Facts.survives(self, group: Group) -> Bool {
   @family.members(group).any(id => @line_survives[id])
 }
 
+// The first of these heads who stands in for any number of others.
+fn Facts.stand_in(self, heads: [Id]) -> Id? {
+  proved require every id in heads { id < @is_alive.size }
+  claim (result is not none) == @case().has_endless(heads)
+  claim if result is some(id) { heads.first_where(it => @case().is_endless(it)) == some(id) }
+
+  heads.first_where(id => @is_alive[id] and @family.people[id].is_stand_in)
+}
+
 fn Facts.has_kin(self) -> Bool {
   @survives(:children) or @survives(:parents) or @survives(:siblings)
 }
@@ -188,7 +197,10 @@ fn spouse_ratio(facts: Facts) -> (Ratio, Group?) {
 
 fn ratio_beside_descendants(facts: Facts) -> Ratio {
   least = facts.rules.beside_descendants
-  sharers = facts.lines(:children).size + 1
+  children = facts.lines(:children)
+  if facts.stand_in(children) is not none { return least }
+
+  sharers = children.size + 1
   is_more = facts.rules.spouse_counts_as_child and sharers * least.top < least.bottom
   if is_more { Ratio { top: 1, bottom: sharers } } else { least }
 }
@@ -239,6 +251,9 @@ fn pay_lines(edit division: Division, facts: Facts, heads: [Id], source: Group?,
   claim if succeeds {
     gains(before, division.amounts, seat => case.descends(heads, pot.value(), seat))
   }
+
+  // With enough others, anyone's part would be less than any amount.
+  if facts.stand_in(heads) is some(id) { return pay(edit division, id, pot) }
 
   split = split_among(facts, heads, source, pot)
   division.steps.push(:split(split))

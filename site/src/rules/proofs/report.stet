@@ -288,6 +288,7 @@ proof fn no_cent_is_held(found: Report) {
   spec (shares, all) = (found.settlement.shares, found.settlement.outcomes)
 
   require found.unknown.size <= 10 and found.settlement.held.exact.value() == 0
+  require not waits_on_a_list(found.estate)
 
   claim found.settlement.held.cents == 0
 

@@ -1,0 +1,135 @@
+// Tries made-up families in which some lists are open.
+import ./codes { Code }
+import ./estate { Estate }
+import ./families {
+  Relative, Wealth, grow, grow_deep, interviewed, position, positions, with_open_lists,
+}
+import ./family { Fate, Group, Person }
+import ./helpers { in_cents, report_on }
+import ./model
+import ./report { Report }
+
+type Shape = any_shape | descendants | siblings
+
+pub data Sketch { shape: Shape, relatives: [Relative; 6], lists: [u8; 3] }
+
+// A family with up to five unknown survivals, and up to three open lists.
+pub fn Sketch.truth(self) -> List<Person> {
+  named = match @shape {
+    :any_shape => grow(@relatives)
+    :descendants => grow_deep(@relatives, :children)
+    :siblings => grow_deep(@relatives, :siblings)
+  }
+
+  with_open_lists(named, @lists)
+}
+
+test "each heir has what the model says they're sure of, rounded down" (
+  sketch: Sketch,
+  wealth: Wealth,
+) {
+  set_time_limit(120s)
+  truth = sketch.truth()
+  for code in Code.all {
+    estate = interviewed(truth, code, wealth)
+    found = report_on(estate).settlement
+
+    // The interview never hears of a list that's out of play, so that has to change nothing.
+    least = model.least_sure(truth, code, wealth.cents)
+    seats = positions(estate, truth)
+    for at, expected in least {
+      expect expected
+        == if seats.find(at) is some(seat) {
+          in_cents(found.shares[seat].exact, found)
+        } else {
+          model.exact(0)
+        }
+    }
+
+    if not estate.family.has_open_list() { continue }
+    for seat, at in seats {
+      expect found.shares[seat].cents == least[at].top / least[at].bottom
+    }
+
+    expect found.shares.sum(share => share.cents) + found.held.cents == estate.value
+  }
+}
+
+// Someone who turns up, in an open list or below another who has.
+data Newcomer { place: u8, is_living: Bool }
+
+// The whole family, once every survival is known and every list is closed.
+fn as_it_proves(take people: List<Person>, news: [Bool], newcomers: [Newcomer]) -> List<Person> {
+  var groups = people.filter(person => person.is_stand_in).map(person => person.group)
+  for at, edit person in people {
+    if person.fate != :unknown { continue }
+    person.fate = if news[at] and not person.is_stand_in { :living } else { :died_earlier }
+  }
+
+  for newcomer in newcomers {
+    fate: Fate = if newcomer.is_living { :living } else { :died_earlier }
+    group = groups[Int(newcomer.place) % groups.size]
+    if not newcomer.is_living { groups.push(:children_of(people.size)) }
+    people.push(Person { name: "{people.size}", fate, group })
+  }
+
+  people
+}
+
+type Newcomers = List<Newcomer> where it.size <= 20
+
+test "nobody is paid more than they'd get, whoever turns up" (
+  sketch: Sketch,
+  wealth: Wealth,
+  news: [Bool; 11],
+  newcomers: Newcomers,
+) {
+  set_time_limit(120s)
+  truth = sketch.truth()
+  whole = as_it_proves(sketch.truth(), news, newcomers)
+  for code in Code.all {
+    estate = interviewed(truth, code, wealth)
+    found = report_on(estate).settlement
+    due = report_on(interviewed(whole, code, wealth))
+    for seat, share in found.shares {
+      if share.exact.is_zero() and share.cents == 0 { continue }
+
+      name = estate.family.people.get(seat)?.name
+      final =
+        due.share(due.estate.family.people.find_where(it => it.name == name) else due.state_seat())
+      expect share.cents <= final.cents
+      expect not in_cents(final.exact, due.settlement).is_below(in_cents(share.exact, found))
+    }
+  }
+}
+
+// Gives some news of one of those who are unknown. For a list, it's that there are no others.
+fn after_news(before: Report, who: u8, is_alive: Bool) -> Report {
+  id = before.unknown[Int(who) % before.unknown.size]
+  var estate = copy before.estate
+  estate.family.set_fate(
+    id,
+    if is_alive and not before.is_stand_in(id) { :living } else { :died_earlier },
+  )
+  report_on(estate)
+}
+
+test "no news takes back a cent, down to the last of it" (
+  sketch: Sketch,
+  code: Code,
+  wealth: Wealth,
+  news: [(u8, Bool); 8],
+) {
+  set_time_limit(120s)
+  var before = report_on(interviewed(sketch.truth(), code, wealth))
+  for (who, is_alive) in news {
+    if before.unknown.is_empty() { break }
+
+    after = after_news(before, who, is_alive)
+    for seat, share in after.settlement.shares { expect share.cents >= before.share(seat).cents }
+
+    before = after
+  }
+
+  expect not before.has_held()
+}
