@@ -88,7 +88,7 @@ pub fn least_sure(people: [Person], code: Code, value: Int) -> List<Exact> {
   List.filled_by(one.size, at => if one[at].is_below(other[at]) { one[at] } else { other[at] })
 }
 
-fn rounded(amounts: [Exact], value: Int, named: [Size]) -> List<Share> {
+pub fn rounded(amounts: [Exact], value: Int, named: [Size]) -> List<Share> {
   var found = amounts.map(amount => Share { exact: amount, cents: amount.top / amount.bottom })
   lost = found.map(share => share.exact.minus(exact(share.cents)))
   var queue = named.list()
@@ -100,7 +100,7 @@ fn rounded(amounts: [Exact], value: Int, named: [Size]) -> List<Share> {
   found
 }
 
-pub fn shares(people: [Person], code: Code, value: Int) -> List<Exact> {
+fn shares(people: [Person], code: Code, value: Int) -> List<Exact> {
   var world = World { people, code, cents: List.filled(people.size + 1, exact(0)) }
   var rest = exact(value)
   if world.heads(:spouse) is [spouse] {

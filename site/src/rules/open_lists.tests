@@ -7,6 +7,7 @@ import ./families {
 import ./family { Fate, Group, Person }
 import ./helpers { in_cents, report_on }
 import ./model
+import ./releases
 import ./report { Report }
 
 type Shape = any_shape | descendants | siblings
@@ -99,6 +100,46 @@ test "nobody is paid more than they'd get, whoever turns up" (
         due.share(due.estate.family.people.find_where(it => it.name == name) else due.state_seat())
       expect share.cents <= final.cents
       expect not in_cents(final.exact, due.settlement).is_below(in_cents(share.exact, found))
+    }
+  }
+}
+
+test "one release comes true, and pays what's then sure, or else everything" (
+  sketch: Sketch,
+  wealth: Wealth,
+  news: [Bool; 11],
+) {
+  set_time_limit(120s)
+  var traced = sketch.truth()
+  for at, edit person in traced {
+    if person.fate == :unknown {
+      person.fate = if news[at] { :living } else { :died_earlier }
+    }
+  }
+
+  for code in Code.all {
+    estate = interviewed(sketch.truth(), code, wealth)
+    (found, seats) = (report_on(estate), positions(estate, traced))
+    [release] = releases.releases(found)
+        .filter(it => it.supposed.all(one => one.is_alive == news[seats[one.id]]))
+      else panic("exactly one comes true")
+    expect release.payments.sum(payment => payment.cents) + release.still_held
+      == found.settlement.held.cents
+
+    sure = model.sure_shares(traced, code, wealth.cents)
+    var named_total = model.exact(0)
+    for share in sure { named_total = named_total.plus(share) }
+    unnamed_inherit = named_total != model.exact(wealth.cents)
+    expect (release.still_held > 0) == unnamed_inherit
+
+    for seat, at in seats {
+      paid = release.payments.sum(payment => if payment.seat == seat { payment.cents } else { 0 })
+      expect found.share(seat).cents + paid
+        == if unnamed_inherit {
+          sure[at].top / sure[at].bottom
+        } else {
+          model.rounded(sure, wealth.cents, seats)[at].cents
+        }
     }
   }
 }

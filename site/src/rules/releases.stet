@@ -10,22 +10,48 @@ part proofs/releases
 
 pub data Payment { seat: Seat, cents: Int }
 
-pub data Release { supposed: List<Supposition>, payments: List<Payment> }
+// `still_held` is more than 0 just where relatives would inherit who haven't been named.
+pub data Release { supposed: List<Supposition>, payments: List<Payment>, still_held: Int }
 
 pub spec fn holds(supposed: [Supposition], is_alive: [Bool]) -> Bool {
   every supposition in supposed { is_alive.get(supposition.id) == some(supposition.is_alive) }
 }
 
-// Whether these payments come to what's held, and bring each seat up to its amount in the outcome.
-pub spec fn pays_out(payments: [Payment], report: Report, outcome: Outcome) -> Bool {
+pub spec fn pays_the_unnamed(outcome: Outcome, report: Report) -> Bool {
+  any id, person in report.estate.family.people {
+    person.is_stand_in and outcome.division.amounts.get(id)?.value() != 0
+  }
+}
+
+// What a seat can be brought up to in an outcome. If the unnamed would inherit, that's what it's
+// sure of, rounded down.
+pub spec fn payable(report: Report, outcome: Outcome, seat: Int) -> Int {
+  if not pays_the_unnamed(outcome, report) {
+    outcome.cents.get(seat) else 0
+  } else if report.estate.family.people.get(seat)?.is_stand_in == true {
+    0
+  } else {
+    (outcome.division.amounts.get(seat)?.value() else 0) / report.settlement.per_cent.value()
+  }
+}
+
+// Whether the release accounts for all that's held, brings each seat up to its amount in the
+// outcome, and keeps something back just if the unnamed would inherit.
+pub spec fn pays_out(release: Release, report: Report, outcome: Outcome) -> Bool {
   opaque
 
-  payments.sum(payment => payment.cents) == report.settlement.held.cents
+  payments = release.payments
+  payments.sum(payment => payment.cents) + release.still_held == report.settlement.held.cents
+    and (if pays_the_unnamed(outcome, report) {
+      release.still_held > 0
+    } else {
+      release.still_held == 0
+    })
     and (every payment in payments { payment.cents > 0 })
     and every seat, share in report.settlement.shares {
-      outcome.cents.get(seat) == some(
-        share.cents + payments.sum(payment => if payment.seat == seat { payment.cents } else { 0 })
-      )
+      payable(report, outcome, seat)
+        == share.cents
+          + payments.sum(payment => if payment.seat == seat { payment.cents } else { 0 })
     }
 }
 
@@ -41,7 +67,7 @@ pub fn releases(report: Report) -> List<Release> {
     }
   }
 
-  // It pays out just what's held, and leaves everyone with what the code then calls for.
+  // It accounts for just what's held, and leaves everyone with what they're then sure of.
   claim every is_alive: List<Bool> {
     if could_be(is_alive, report.estate.family.people) {
       every release in result {
@@ -73,7 +99,7 @@ pub fn releases(report: Report) -> List<Release> {
 pub spec fn settles_up(release: Release, found: Report, is_alive: [Bool]) -> Bool {
   any outcome in found.settlement.outcomes {
     report.stands_for(outcome, is_alive, found.estate, found.settlement.per_cent)
-      and pays_out(release.payments, found, outcome)
+      and pays_out(release, found, outcome)
   }
 }
 
@@ -103,8 +129,7 @@ fn found_in(
   claim every release in result { is_right(release, report, all, unknown, supposed) }
 
   proof splits_in_halves(all, unknown)
-  id = unknown.first()
-    else return [Release { supposed: copy supposed, payments: payments(report, seats, all[0]) }]
+  id = unknown.first() else return [release_for(report, seats, all[0], supposed)]
 
   (if_alive, if_dead) = (all[..all.size / 2], all[all.size / 2..])
   if divide_alike(if_alive, if_dead) {
@@ -124,7 +149,8 @@ fn found_in(
   prove every release in these { is_right(release, report, all, unknown, supposed) }
   prove every release in those { is_right(release, report, all, unknown, supposed) }
 
-  these + those
+  // For a list, that there are no others comes first.
+  if report.is_stand_in(id) { those + these } else { these + those }
 }
 
 fn divide_alike(these: [Outcome], those: [Outcome]) -> Bool {
@@ -139,20 +165,43 @@ fn divide_alike(these: [Outcome], those: [Outcome]) -> Bool {
   true
 }
 
-fn payments(report: Report, seats: [Seat], outcome: Outcome) -> List<Payment> {
+fn release_for(
+  report: Report,
+  seats: [Seat],
+  outcome: Outcome,
+  supposed: [Supposition],
+) -> Release {
   proved require has_each_seat_once(seats, report.estate)
     and report.settlement.outcomes.has(outcome)
-  claim pays_out(result, report, outcome)
+  claim result.supposed == supposed and pays_out(result, report, outcome)
 
-  owed = seats.map(seat => Payment { seat, cents: outcome.cents[seat] - report.share(seat).cents })
-  proof pays_what_is_owed(report, seats, outcome, owed)
-  owed.filter(payment => payment.cents > 0)
+  cents = payable_cents(report, outcome)
+  owed = seats.map(seat => Payment { seat, cents: cents[seat] - report.share(seat).cents })
+  payments = owed.filter(payment => payment.cents > 0)
+  still_held = report.settlement.held.cents - payments.sum(payment => payment.cents)
+  release = Release { supposed: copy supposed, payments, still_held }
+  proof pays_what_is_owed(report, seats, outcome, owed, release)
+  release
 }
 
-// The people whose survival makes a difference. Past ten that's all of them, since news of any
-// brings the releases nearer.
+// What each seat can be brought up to in this outcome.
+pub fn payable_cents(report: Report, outcome: Outcome) -> List<Int> {
+  proved require report.settlement.outcomes.has(outcome)
+  claim result.size == report.settlement.shares.size
+    and every seat, cents in result { cents == payable(report, outcome, seat) }
+
+  if not report.unnamed_inherit(outcome) { return outcome.cents }
+
+  (cents, _) = rounding.round_down(outcome.division.amounts, report.settlement.per_cent)
+  List.filled_by(cents.size, seat => if report.is_stand_in(seat) { 0 } else { cents[seat] })
+}
+
+// The people whose survival makes a difference, and every open list. Past ten that's all of them,
+// since news of any brings the releases nearer.
 pub fn awaited(report: Report, all: [Release]) -> List<Id> {
   if report.is_cautious() { return report.unknown }
 
-  report.unknown.filter(id => all.any(release => release.supposed.any(it => it.id == id)))
+  report.unknown.filter(
+    id => report.is_stand_in(id) or all.any(release => release.supposed.any(it => it.id == id))
+  )
 }

@@ -48,7 +48,8 @@ fn released(estate: Estate) -> List<Text> {
   releases(found).map(release => {
     supposed = release.supposed.map(it => "{found.name(it.id)}{if it.is_alive { "" } else { "+" }}")
     paid = release.payments.map(payment => "{found.name(payment.seat)} {payment.cents}")
-    "{supposed.join(" ")}: {paid.join(", ")}"
+    held: List<Text> = if release.still_held > 0 { ["held {release.still_held}"] } else { [] }
+    "{supposed.join(" ")}: {(paid + held).join(", ")}"
   })
 }
 
@@ -69,4 +70,23 @@ test "someone unknown who is no longer in play makes no outcomes" {
   list_children(edit estate.family, "Ann", "Ben?")
   list(edit estate.family, :spouse, "Sam?")
   expect released(estate) == ["Sam: Sam 600", "Sam+: Ann 600"]
+}
+
+test "a list only makes two releases where its members could inherit" {
+  var estate = estate_of(6, :corrow, children: "Ann, Jon?")
+  list_children(edit estate.family, "Jon", "...")
+  expect released(estate)
+    == ["Jon: Jon 300", "Jon+ Jon's children+: Ann 300", "Jon+ Jon's children: held 300"]
+}
+
+test "where the unnamed would inherit, the named are brought up to their shares, rounded down" {
+  var estate = estate_of(1, :dunhollow, children: "Ann, Ben+, Cy?, Di")
+  list_children(edit estate.family, "Ben", "...")
+  list_children(edit estate.family, "Cy", "")
+  expect released(estate) == [
+    "Cy Ben's children+: Ann 9, Cy 33, Di 8",
+    "Cy Ben's children: Cy 25, held 25",
+    "Cy+ Ben's children+: Ann 25, Di 25",
+    "Cy+ Ben's children: Ann 8, Di 8, held 34",
+  ]
 }

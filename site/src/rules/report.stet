@@ -171,6 +171,11 @@ pub fn Report.is_stand_in(self, seat: Seat) -> Bool {
 // The stand-ins of the open lists in play.
 pub fn Report.open_lists(self) -> List<Id> { @unknown.filter(id => @is_stand_in(id)) }
 
+// Whether relatives who haven't been named would inherit in this outcome.
+pub fn Report.unnamed_inherit(self, outcome: Outcome) -> Bool {
+  @unknown.any(id => @is_stand_in(id) and not outcome.division.amounts[id].is_zero())
+}
+
 pub fn Report.state_seat(self) -> Seat { @estate.family.people.size }
 
 // Everyone in play, in the interview's order, and then the state.

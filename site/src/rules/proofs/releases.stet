@@ -15,7 +15,7 @@ spec fn is_right(
     })
     and (any outcome in all { holds(release.supposed, outcome.is_alive) })
     and every outcome in all {
-      if holds(release.supposed, outcome.is_alive) { pays_out(release.payments, found, outcome) }
+      if holds(release.supposed, outcome.is_alive) { pays_out(release, found, outcome) }
     }
 }
 
@@ -77,19 +77,19 @@ proof fn is_right_either_way(
 
   splits_in_halves(all, unknown)
   prove every at in half..all.size {
-    if holds(release.supposed, all[at].is_alive) { pays_out(release.payments, found, all[at]) }
+    if holds(release.supposed, all[at].is_alive) { pays_out(release, found, all[at]) }
   } by {
     spec twin = all[..half][at - half]
     line_up(all[..half], all[half..], unknown[1..], at - half)
     prove holds(release.supposed, twin.is_alive)
-    pays_out_alike(release.payments, found, twin, all[at])
+    pays_out_alike(release, found, twin, all[at])
   }
 }
 
-proof fn pays_out_alike(payments: [Payment], found: Report, one: Outcome, other: Outcome) {
+proof fn pays_out_alike(release: Release, found: Report, one: Outcome, other: Outcome) {
   require found.settlement.outcomes.has(one) and found.settlement.outcomes.has(other)
-  require one.division.amounts == other.division.amounts and pays_out(payments, found, one)
-  claim pays_out(payments, found, other)
+  require one.division.amounts == other.division.amounts and pays_out(release, found, one)
+  claim pays_out(release, found, other)
 
   spec per_cent = found.settlement.per_cent
   prove outcomes.is_paid_in_full(one, found.estate.value, per_cent)
@@ -122,26 +122,36 @@ proof fn settle_up_for(found: Report, all: [Release], is_alive: [Bool]) {
     prove every id in found.unknown { outcome.is_alive.get(id) == is_alive.get(id) }
     prove every release in all {
       if holds(release.supposed, is_alive) {
-        holds(release.supposed, outcome.is_alive) and pays_out(release.payments, found, outcome)
+        holds(release.supposed, outcome.is_alive) and pays_out(release, found, outcome)
       }
     }
   }
 }
 
-proof fn pays_what_is_owed(found: Report, seats: [Seat], outcome: Outcome, owed: [Payment]) {
+proof fn pays_what_is_owed(
+  found: Report,
+  seats: [Seat],
+  outcome: Outcome,
+  owed: [Payment],
+  release: Release,
+) {
   spec shares = found.settlement.shares
 
   require has_each_seat_once(seats, found.estate) and found.settlement.outcomes.has(outcome)
   require owed.size == seats.size and every at, payment in owed {
     payment.seat == seats[at]
-      and outcome.cents.get(payment.seat) == some(shares[payment.seat].cents + payment.cents)
+      and payable(found, outcome, payment.seat) == shares[payment.seat].cents + payment.cents
   }
 
-  claim pays_out(owed.filter(payment => payment.cents > 0), found, outcome)
+  require release.payments == owed.filter(payment => payment.cents > 0)
+  require release.payments.sum(payment => payment.cents) + release.still_held
+    == found.settlement.held.cents
+
+  claim pays_out(release, found, outcome)
 
   report.listed_seats_have_it_all(found, seats, outcome)
   spec gaps = range_list(0, shares.size)
-    .map(seat => (outcome.cents.get(seat) else 0) - (shares.get(seat)?.cents else 0))
+    .map(seat => payable(found, outcome, seat) - (shares.get(seat)?.cents else 0))
   report.sum_over_seats(seats, gaps)
   pays_each_gap(seats, owed, gaps)
 }
