@@ -1,8 +1,10 @@
 // Tries made-up families in which some lists are open.
+import ./caution
 import ./codes { Code }
 import ./estate { Estate }
 import ./families {
-  Relative, Wealth, grow, grow_deep, interviewed, position, positions, with_open_lists,
+  Relative, Wealth, grow, grow_deep, interviewed, position, positions, with_missing,
+  with_open_lists,
 }
 import ./family { Fate, Group, Person }
 import ./helpers { in_cents, report_on }
@@ -53,6 +55,29 @@ test "each heir has what the model says they're sure of, rounded down" (
     }
 
     expect found.shares.sum(share => share.cents) + found.held.cents == estate.value
+  }
+}
+
+// The cautious calculation doesn't need there to be many unknown, and the model is quicker with
+// few.
+test "settled cautiously, it's the same, or from a pool it may be less but not nothing" (
+  sketch: Sketch,
+  wealth: Wealth,
+) {
+  set_time_limit(120s)
+  truth = sketch.truth()
+  for code in Code.all {
+    estate = interviewed(truth, code, wealth)
+    (found, least) = (caution.settle(estate), model.least_sure(truth, code, wealth.cents))
+    for seat, at in positions(estate, truth) {
+      given = in_cents(found.shares[seat].exact, found)
+      expect found.shares[seat].cents == given.top / given.bottom
+      if code == :corrow and truth.get(at)?.group is some(:children_of(_)) {
+        expect not least[at].is_below(given) and (given.top > 0) == (least[at].top > 0)
+      } else {
+        expect given == least[at]
+      }
+    }
   }
 }
 
@@ -173,4 +198,25 @@ test "no news takes back a cent, down to the last of it" (
   }
 
   expect not before.has_held()
+}
+
+test "nor does it from past ten, where each open list counts as one" (
+  relatives: [Relative; 6],
+  extras: [u8; 10],
+  lists: [u8; 6],
+  news: [(u8, Bool); 4],
+  code: Code,
+  wealth: Wealth,
+) {
+  set_time_limit(120s)
+  named = with_missing(grow_deep(relatives, :children), 10, extras, code, wealth)
+  var before = report_on(interviewed(with_open_lists(named, lists), code, wealth))
+  for (who, is_alive) in news {
+    if not before.is_cautious() { break }
+
+    after = after_news(before, who, is_alive)
+    for seat, share in after.settlement.shares { expect share.cents >= before.share(seat).cents }
+
+    before = after
+  }
 }

@@ -2,7 +2,8 @@
 //
 // Someone who proves to have died adds their part to a pool, but adds their children to those who
 // share it, so no one outcome is the worst. Here each pool has only the parts that are sure to go
-// into it, and is split among all who might share it.
+// into it, and is split among all who might share it. If that's an open list, nobody is sure of
+// any.
 import ./codes { Code }
 import ./estate { Estate }
 import ./family { Group, Id }
@@ -50,6 +51,7 @@ spec fn Doubt.descends(self, sharers: [Int], sure: [Int], pot: Int, seat: Int) -
   decreases @few.size() - @few.first_id(sure)
 
   if pot == 0 or sharers.size == 0 or @few.first_id(sure) == @few.size() { return 0 }
+  if @many.has_endless(sharers) { return 0 }
 
   part = pot / sharers.size
   (if sure.has(seat) { part } else { 0 })
@@ -61,7 +63,7 @@ spec fn Doubt.descends_evenly(self, sharers: [Int], sure: [Int], pot: Int) -> Bo
 
   decreases @few.size() - @few.first_id(sure)
 
-  if pot == 0 or @few.first_id(sure) == @few.size() { return true }
+  if pot == 0 or @few.first_id(sure) == @few.size() or @many.has_endless(sharers) { return true }
 
   sharers.size > 0
     and pot % sharers.size == 0
@@ -122,6 +124,7 @@ fn pools_from(estate: Estate, sharers: [Id], sure: [Id], amount: Grains) -> List
   }
 
   if sure.is_empty() or amount.is_zero() { return [] }
+  if sharers.any(id => estate.family.people[id].is_open_list()) { return [] }
 
   part = grains.divide(amount, sharers.size)
   (known, possible) = (estate.family.known_alive(), estate.family.possibly_alive())

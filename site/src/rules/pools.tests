@@ -37,3 +37,13 @@ test "a sibling's children have a pool only if no descendant or parent could be 
   list(edit estate.family, each(Group.children, Group.parents), "Max?")
   expect parts(estate, 900, ["Nia"]) == [0]
 }
+
+test "nobody is sure of a pool that an open list might share, or of any after it" {
+  var estate = estate_of(1, :corrow, children: "Ann, Ben+, Jon?")
+  list_children(edit estate.family, "Ben", "Eve, Fay+")
+  list_children(edit estate.family, "Fay", "Gus")
+  list_children(edit estate.family, "Jon", "...")
+  expect parts(estate, 900, ["Ann", "Eve", "Gus"]) == [300, 0, 0]
+  estate.family.set_fate(id_of(estate.family, "Jon"), :living)
+  expect parts(estate, 900, ["Ann", "Eve", "Gus"]) == [300, 150, 150]
+}
