@@ -3,7 +3,7 @@
 import json { Json }
 import storage
 import extra/undo { History }
-import ./drafts { Drafts }
+import ./drafts { Drafts, GroupDraft }
 import ./rules/codes { Code }
 import ./rules/estate { Estate }
 import ./rules/family { Entry, Fate, Group, Id }
@@ -101,17 +101,18 @@ pub fn set_code(code: Code) {
 }
 
 // A correction has no draft, since leaving it cancels it.
-pub fn draft_group(group: Group, take entries: List<Entry>) {
-  if @revising is none { @unfinished.groups[group] = entries }
+pub fn draft_group(group: Group, take draft: GroupDraft) {
+  if @revising is none { @unfinished.groups[group] = draft }
 }
 
 pub fn draft_gift(id: Id, typed: Str) {
   if @revising is none { @unfinished.gifts[id] = typed }
 }
 
-pub fn list_group(group: Group, entries: [Entry]) {
+pub fn list_group(group: Group, entries: [Entry], is_open: Bool) {
   var estate = @open_estate else return
   _ = @unfinished.groups.swap_remove(group)
+  estate.family.set_open(group, is_open)
   @unfinished.follow(estate.family.list(group, entries))
   update(estate)
 }

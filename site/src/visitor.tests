@@ -31,8 +31,10 @@ pub fn question(tab: BrowserTab) -> Text { tab.texts(css(".question h2")).join("
 pub fn answers(tab: BrowserTab) -> List<Text> { tab.texts(css(".answers li p")) }
 
 // Answers with a line such as "Ann, Ben+, Cat?", where Ben died earlier and Cat is unknown.
+// With "..." in the line, there may be others.
 pub fn name_them(tab: BrowserTab, member: Str, names: Str) {
-  for at, word in names.replace(",", "").words().list() {
+  if names.contains("...") { tab.click("There may be others") }
+  for at, word in names.replace(",", "").replace("...", "").words().list() {
     title = "{member} {at + 1}"
     if at > 0 { tab.click("Add a {member}") }
     tab.type("Name of {title}", word.replace("+", "").replace("?", ""))

@@ -45,11 +45,12 @@ fn Scope.household(self, others: [Subject]) -> List<Card> {
   side_by_side(row)
 }
 
-// Each member of the group, with all who are drawn below them.
+// Each member of the group, with all who are drawn below them. If it's open, its stand-in is last.
 fn Scope.branches(self, group: Group) -> List<List<Card>> {
   if not @groups.has(group) { return [] }
 
-  members = @family.members(group)
+  var members = @family.named(group)
+  if @family.open_list(group) is some(id) { members.push(id) }
   if members.is_empty() and @asking == group { return [[Card { subject: :asking(group), group }]] }
 
   members.map(id => above(Card { subject: :person(id), group }, @branches(:children_of(id))))

@@ -1,5 +1,5 @@
 import ../rules/codes { Code }
-import ../rules/families { Relative, Wealth, grow, interviewed }
+import ../rules/families { Relative, Wealth, grow, interviewed, with_open_lists }
 import ../rules/helpers { estate_of, list_children }
 
 test "a head is centered over their children, and a childless sibling sits close" {
@@ -15,8 +15,9 @@ test "everyone in play is drawn once, inside the chart and clear of the others" 
   relatives: List<Relative>,
   code: Code,
   wealth: Wealth,
+  lists: List<u8>,
 ) {
-  estate = interviewed(grow(relatives), code, wealth)
+  estate = interviewed(with_open_lists(grow(relatives), lists), code, wealth)
   chart = arrange(estate, none, [:state, :held_back])
   drawn = chart.cards.filter_map(card => if card.subject is :person(id) { id } else { none })
   expect drawn.sorted() == interview.people_in_play(estate).sorted()

@@ -54,8 +54,14 @@ fn for_deceased(estate: Estate) -> Mark {
 
 fn for_person(estate: Estate, id: Id) -> Mark {
   name = naming.names(estate)[id]
+  person = estate.family.people[id]
+  if person.is_stand_in {
+    relation = if estate.family.named(person.group).is_empty() { "not traced" } else { "others not traced" }
+    return Mark { tone: :held, name, relation, caption: "Any number, or none" }
+  }
+
   mark = Mark { tone: :plain, name, relation: relation_and_gift(estate, id) }
-  match estate.family.people[id].fate {
+  match person.fate {
     :living => Mark { ..mark, caption: "Living" }
     :died_earlier => Mark { ..mark, tone: :gone, caption: "Died earlier" }
     :unknown => Mark { ..mark, tone: :held, caption: "Survival unknown" }

@@ -1,13 +1,21 @@
-// Asks who is in one group of relatives, and whether each is living.
+// Asks who is in one group of relatives, whether each is living, and whether there may be others.
 import icons { Icon }
 import unicode
+import ../drafts { GroupDraft }
 import ../rules/estate { Estate }
-import ../rules/family { Entry, Group }
+import ../rules/family { Entry, Group, can_be_open }
 import ../session
 import ../words/question_words
 import ./fate_picker { FatePicker }
 
 data Row { key number: Int, entry: Entry }
+
+fn first_draft(estate: Estate, group: Group) -> GroupDraft {
+  session.unfinished.groups.get(group) else GroupDraft {
+    entries: estate.family.entries(group),
+    is_open: estate.family.open_list(group) is not none,
+  }
+}
 
 fn first_rows(entries: [Entry]) -> List<Row> {
   if entries.is_empty() { return [Row { number: 0, entry: Entry {} }] }
@@ -19,7 +27,8 @@ fn is_nameless(row: Row) -> Bool { unicode.trim(row.entry.name).is_empty() }
 
 // The children go beside the buttons.
 pub view GroupForm(estate: Estate, group: Group, children: view()) {
-  var rows = first_rows(session.unfinished.groups.get(group) else estate.family.entries(group))
+  var rows = first_rows(first_draft(estate, group).entries)
+  var is_open = first_draft(estate, group).is_open
   var rows_made = @rows.size
   var has_tried = false
 
@@ -27,9 +36,9 @@ pub view GroupForm(estate: Estate, group: Group, children: view()) {
   live has_room = @wording.most is none or @rows.size < (@wording.most else 0)
 
   task keep_draft {
-    restart on @rows
+    restart on @rows, @is_open
 
-    session.draft_group(group, @rows.map(row => row.entry))
+    session.draft_group(group, GroupDraft { entries: @rows.map(row => row.entry), is_open: @is_open })
   }
 
   fn add_row() {
@@ -44,10 +53,8 @@ pub view GroupForm(estate: Estate, group: Group, children: view()) {
     @has_tried = true
     if @rows.first_where(is_nameless) is some(row) { return Window.focus("name-{row.number}") }
 
-    session.list_group(group, @rows.map(row => Entry {
-      ..row.entry,
-      name: unicode.trim(row.entry.name),
-    }))
+    entries = @rows.map(row => Entry { ..row.entry, name: unicode.trim(row.entry.name) })
+    session.list_group(group, entries, @is_open)
   }
 
   <form tabindex="-1" on.submit={submit()}>
@@ -71,10 +78,16 @@ pub view GroupForm(estate: Estate, group: Group, children: view()) {
         <Icon name={icons.plus}/>"Add a {@wording.member}"
       </button>
     }
+    if can_be_open(group) {
+      <label><input type="checkbox" checked={edit @is_open}/>"There may be others"</label>
+    }
     <footer>
       children()
       if @rows.all(is_nameless) {
-        <button type="button" on.click={session.list_group(group, [])}>{@wording.nobody}</button>
+        <button type="button" on.click={session.list_group(group, [], false)}>{@wording.nobody}</button>
+        if can_be_open(group) {
+          <button type="button" on.click={session.list_group(group, [], true)}>"Don't know"</button>
+        }
       }
       <button class="primary">"Continue"</button>
     </footer>

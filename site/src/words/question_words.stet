@@ -72,9 +72,13 @@ pub fn answer(estate: Estate, question: Question) -> Text {
   people = estate.family.people
   names = naming.names(estate)
   parts = match question {
-    :who(group) => estate.family.members(group).map(id => with_fate(names[id], people[id].fate))
+    :who(group) => estate.family.named(group).map(id => with_fate(names[id], people[id].fate))
     :gifts => interview.gift_candidates(estate)
       .filter_map(id => with_gift(names[id], people[id].gift else 0))
+  }
+
+  if question is :who(group) and estate.family.open_list(group) is not none {
+    return if parts.is_empty() { "Don't know" } else { "{parts.join(", ")}, and there may be others" }
   }
 
   if not parts.is_empty() { return parts.join(", ") }

@@ -90,7 +90,7 @@ fn figures(report: Report, share: Share) -> Row {
 
 // The relatives in play who get nothing, however things turn out.
 pub fn passed_over(report: Report) -> List<Seat> {
-  report.seats().filter(
-    seat => seat != report.state_seat() and not report.is_heir(seat) and not report.could_gain(seat)
-  )
+  report.seats()
+    .filter(seat => seat != report.state_seat() and not report.is_stand_in(seat))
+    .filter(seat => not report.is_heir(seat) and not report.could_gain(seat))
 }

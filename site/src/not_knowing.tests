@@ -1,0 +1,73 @@
+// Saying that it isn't known who else there is.
+import test_tabs { open_tab, role }
+import ./visitor { answers, begin, cards, name_them, problems, question }
+
+with test_tabs
+
+test "only a question about children or siblings can be left open" {
+  tab = begin("900", "Brackwater")
+  for (answer, can_be_open) in [
+    ("Not married", false),
+    ("No children", true),
+    ("Both died earlier", false),
+    ("No brothers or sisters", true),
+  ] {
+    expect tab.is_visible("Don't know") == can_be_open
+    expect tab.is_visible("There may be others") == can_be_open
+    tab.click(answer)
+  }
+}
+
+test "an open list shows in the answers and the tree, and can be changed, undone and saved" {
+  tab = begin("900", "Corrow")
+  tab.click("Not married")
+  name_them(tab, "child", "Ann, Ben+ ...")
+  tab.click("Don't know")
+  open: List<Text> = ["Ann, Ben (died earlier), and there may be others", "Don't know"]
+  expect answers(tab)[2..] == open
+  expect cards(tab)[3..5] == [
+    "Ben's children | not traced | Any number, or none",
+    "Pat's children | others not traced | Any number, or none",
+  ]
+
+  tab.click("Change Children")
+  expect tab.is_checked("There may be others") and not tab.is_visible(role(:button, "Don't know"))
+  tab.click("There may be others")
+  tab.click("Continue")
+  tab.click("Change Ben's children")
+  expect tab.is_checked("There may be others")
+  tab.click("No children")
+  expect answers(tab)[2..] == ["Ann, Ben (died earlier)", "None"]
+  expect cards(tab)[1..] == ["Ann | Child | All | $900.00", "Ben | Child | Died earlier"]
+
+  tab.click("Undo")
+  tab.click("Undo")
+  tab.reload()
+  expect answers(tab)[2..] == open
+}
+
+test "the tick alone doesn't answer for a row with no name" {
+  tab = begin("900", "Corrow")
+  tab.click("Not married")
+  name_them(tab, "child", "...")
+  expect question(tab) == "Did Pat have children?" and problems(tab).size == 1
+}
+
+test "the tick waits with the rest of a half-written answer" {
+  tab = begin("900", "Corrow")
+  tab.click("Not married")
+  tab.click("There may be others")
+  tab.click("Change Spouse")
+  tab.click("Cancel")
+  expect tab.is_checked("There may be others")
+}
+
+test "a save from before there were open lists has them all closed" {
+  tab = open_tab("/")
+  tab.store(
+    :local,
+    "desk",
+    `{"open":{"deceased":"Pat","value":100,"code":"corrow","family":{"people":[{"name":"Ann","fate":"living","group":"children"}],"listed":["spouse","children"]}}}`,
+  )
+  expect answers(tab)[2] == "Ann" and cards(tab)[1..] == ["Ann | Child | All | $1.00"]
+}
