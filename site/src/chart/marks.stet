@@ -56,7 +56,12 @@ fn for_person(estate: Estate, id: Id) -> Mark {
   name = naming.names(estate)[id]
   person = estate.family.people[id]
   if person.is_stand_in {
-    relation = if estate.family.named(person.group).is_empty() { "not traced" } else { "others not traced" }
+    relation = if estate.family.named(person.group).is_empty() {
+      "not traced"
+    } else {
+      "others not traced"
+    }
+
     return Mark { tone: :held, name, relation, caption: "Any number, or none" }
   }
 

@@ -1,8 +1,8 @@
 // What can be paid today when there are too many outcomes to try them all.
 //
 // Another survivor never adds to a living person's share, except through a pool. So the least is
-// what they'd get if everyone unknown were living, stand-ins included, and pools.stet has a rule for
-// the exception.
+// what they'd get if everyone unknown were living, stand-ins included, and pools.stet has a rule
+// for the exception.
 import big
 import ./consequences
 import ./estate { Estate }

@@ -27,13 +27,16 @@ pub spec fn Case.is_child(self, id: Int, head: Int) -> Bool {
   0 <= head < id < @size() and @family.people[id].group is :children_of(above) and above == head
 }
 
-// Whether this is the stand-in of a list in which others are found. There may be any number of them,
-// so nobody else is sure of any part of a pot that they share, and the stand-in holds all of it.
+// Whether this is the stand-in of a list in which others are found. There may be any number of
+// them, so nobody else is sure of any part of a pot that they share, and the stand-in holds all of
+// it.
 pub spec fn Case.is_endless(self, id: Int) -> Bool {
   @lives(id) and id < @size() and @family.people[id].is_stand_in
 }
 
-pub spec fn Case.has_endless(self, heads: [Int]) -> Bool { any id in heads { @is_endless(id) } }
+pub spec fn Case.has_endless(self, heads: [Int]) -> Bool {
+  any id in heads { @is_endless(id) }
+}
 
 // Whether this person is alive, or anyone below them is.
 pub spec fn Case.survives(self, id: Int) -> Bool {

@@ -56,8 +56,9 @@ pub fn most_shares(people: [Person], code: Code, value: Int) -> List<Exact> {
   List.filled_by(one.size, at => if one[at].is_below(other[at]) { other[at] } else { one[at] })
 }
 
-// What each named person is sure of once the survivals are settled. Where a stand-in is alive, others
-// are found, and a share that still falls when a fourth joins three of them falls without end.
+// What each named person is sure of once the survivals are settled. Where a stand-in is alive,
+// others are found, and a share that still falls when a fourth joins three of them falls without
+// end.
 pub fn sure_shares(people: [Person], code: Code, value: Int) -> List<Exact> {
   (three, four) = (with_others(people, code, value, 3), with_others(people, code, value, 4))
   List.filled_by(three.size, at => if three[at] == four[at] { three[at] } else { exact(0) })
@@ -78,8 +79,8 @@ pub fn with_others(people: [Person], code: Code, value: Int, count: Size) -> Lis
 
 // The most that each person is sure of, however the unknowns turn out and however many are found.
 pub fn least_sure(people: [Person], code: Code, value: Int) -> List<Exact> {
-  missing =
-    people.find_where(person => person.fate == :unknown) else return sure_shares(people, code, value)
+  missing = people.find_where(person => person.fate == :unknown)
+    else return sure_shares(people, code, value)
 
   var alive = people.list(), dead = people.list()
   alive[missing].fate = :living

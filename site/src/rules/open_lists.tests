@@ -1,7 +1,6 @@
 // Tries made-up families in which some lists are open.
 import ./caution
 import ./codes { Code }
-import ./estate { Estate }
 import ./families {
   Relative, Wealth, grow, grow_deep, interviewed, position, positions, with_missing,
   with_open_lists,

@@ -8,6 +8,7 @@ import ./interview { as_known, is_as_asked, is_in_play }
 import ./law { Case, case_of, is_lawful }
 import ./naming
 import ./outcomes { Outcome, could_be, covers, is_sound }
+import ./pools
 import ./proofs/pairing { Pair }
 import ./rounding { is_rounded_down, is_rounding_of }
 import ./settlement { Settlement, Share, has_safe_cents, is_least, is_nothing }
@@ -22,9 +23,9 @@ pub type Standing = unfinished | settled(Report)
 // A seat is a person's id, or the one after the last for the state.
 pub type Seat = Size
 
-// `unknown` has those in play whose survival is unknown, and the stand-ins of open lists, in the order
-// that the outcomes go by. The claims are all about the family as it was entered, including those who
-// are no longer in play.
+// `unknown` has those in play whose survival is unknown, and the stand-ins of open lists, in the
+// order that the outcomes go by. The claims are all about the family as it was entered, including
+// those who are no longer in play.
 pub type Report {
   pub readonly estate: Estate,
   pub readonly settlement: Settlement,
@@ -63,7 +64,11 @@ pub type Report {
       and every at, share in @settlement.shares {
         is_least(share, at, @settlement.outcomes)
           and has_safe_cents(
-            share, at, @settlement.outcomes, @settlement.per_cent, waits_on_a_list(@estate),
+            share,
+            at,
+            @settlement.outcomes,
+            @settlement.per_cent,
+            waits_on_a_list(@estate),
           )
       }
   }
@@ -171,6 +176,27 @@ pub fn Report.is_stand_in(self, seat: Seat) -> Bool {
 // The stand-ins of the open lists in play.
 pub fn Report.open_lists(self) -> List<Id> { @unknown.filter(id => @is_stand_in(id)) }
 
+// The open lists whose members could split this seat's part without end.
+pub fn Report.lists_over(self, seat: Seat) -> List<Id> {
+  if seat == @state_seat() { return [] }
+
+  family = @estate.family
+  line = family.line_to(seat).map(id => family.people[id].group)
+  @open_lists().filter(list => {
+    if not pools.is_pooled(@estate, seat) { return line.has(family.people[list].group) }
+
+    // A pool has a whole generation in it, and feeds every later one.
+    other = family.line_to(list)
+    family.people[other[0]].group == line[0] and other.size <= line.size
+  })
+}
+
+// Whether no outcome is sure to be this seat's best. A few others can add more to a pool than they
+// take from it, and an outcome only has what's left to the seat if there's no end to them.
+pub fn Report.has_no_best(self, seat: Seat) -> Bool {
+  pools.is_pooled(@estate, seat) and not @lists_over(seat).is_empty()
+}
+
 // Whether relatives who haven't been named would inherit in this outcome.
 pub fn Report.unnamed_inherit(self, outcome: Outcome) -> Bool {
   @unknown.any(id => @is_stand_in(id) and not outcome.division.amounts[id].is_zero())
@@ -237,7 +263,16 @@ pub fn Report.could_grow(self, seat: Seat) -> Bool {
 // The most cents that could still come to this seat from what's held. It takes every outcome to
 // know that.
 pub fn Report.most_to_come(self, seat: Seat) -> Int? {
-  if @is_cautious() { return none }
+  if @is_cautious() or @has_no_best(seat) { return none }
 
-  (@settlement.outcomes.map(outcome => outcome.cents[seat]).max() else 0) - @share(seat).cents
+  (@settlement.outcomes.map(outcome => @cents_at_best(outcome, seat)).max() else 0)
+    - @share(seat).cents
+}
+
+// Where the unnamed inherit, it's not known yet who has the odd cents.
+fn Report.cents_at_best(self, outcome: Outcome, seat: Seat) -> Int {
+  cents = outcome.cents[seat]
+  is_short = @unnamed_inherit(outcome)
+    and grains.is_less(@settlement.per_cent.mul_int(cents), outcome.division.amounts[seat])
+  if is_short { cents + 1 } else { cents }
 }

@@ -38,7 +38,10 @@ pub view GroupForm(estate: Estate, group: Group, children: view()) {
   task keep_draft {
     restart on @rows, @is_open
 
-    session.draft_group(group, GroupDraft { entries: @rows.map(row => row.entry), is_open: @is_open })
+    session.draft_group(group, GroupDraft {
+      entries: @rows.map(row => row.entry),
+      is_open: @is_open,
+    })
   }
 
   fn add_row() {
@@ -84,7 +87,9 @@ pub view GroupForm(estate: Estate, group: Group, children: view()) {
     <footer>
       children()
       if @rows.all(is_nameless) {
-        <button type="button" on.click={session.list_group(group, [], false)}>{@wording.nobody}</button>
+        <button type="button" on.click={session.list_group(group, [], false)}>
+          {@wording.nobody}
+        </button>
         if can_be_open(group) {
           <button type="button" on.click={session.list_group(group, [], true)}>"Don't know"</button>
         }

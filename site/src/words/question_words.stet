@@ -78,7 +78,11 @@ pub fn answer(estate: Estate, question: Question) -> Text {
   }
 
   if question is :who(group) and estate.family.open_list(group) is not none {
-    return if parts.is_empty() { "Don't know" } else { "{parts.join(", ")}, and there may be others" }
+    return if parts.is_empty() {
+      "Don't know"
+    } else {
+      "{parts.join(", ")}, and there may be others"
+    }
   }
 
   if not parts.is_empty() { return parts.join(", ") }

@@ -15,16 +15,28 @@ pub fn for_seat(report: Report, seat: Seat) -> List<Text> {
     return if is_dead { for_dead(report, seat) } else { for_gift(report, seat) }
   }
 
+  for_waiting(report, seat)
+}
+
+// Someone who has nothing yet, but could inherit.
+fn for_waiting(report: Report, seat: Seat) -> List<Text> {
+  (name, lists) = (report.name(seat), report.lists_over(seat))
+  since = if lists.is_empty() {
+    ""
+  } else {
+    ", since {name}'s part could be split among any number of others until {kinship.names(report, lists)} have all been traced"
+  }
+
   if report.is_cautious() {
     return [
-      "Nothing can be paid yet, but {report.name(seat)} could still inherit, depending on the news.",
+      "Nothing can be paid yet{since}, but {name} could still inherit, depending on the news.",
     ]
   }
 
   (sentences, supposed) = account(report, suppositions.best_for(report, seat), seat)
-  [
-    "Nothing can be paid yet. Suppose that {supposing(report, supposed)}, which gives the largest share.",
-  ] + sentences
+  largest = if report.has_no_best(seat) { "" } else { ", which gives the largest share" }
+  ["Nothing can be paid yet{since}. Suppose that {supposing(report, supposed)}{largest}."]
+    + sentences
 }
 
 // How the seat comes by its amount in one outcome, and the survivals that this takes for granted.
@@ -70,13 +82,25 @@ fn for_heir(report: Report, seat: Seat) -> List<Text> {
 
 // How an heir comes by the least that they can get, and what that supposes.
 fn at_worst(report: Report, seat: Seat) -> (List<Text>, Text) {
+  // It can take more than one other child to bring a child's share down to the spouse's least.
+  family = report.estate.family
+  counts_children = report.estate.code.rules().spouse_counts_as_child
+    and family.people.get(seat)?.group == :spouse
+    and family.open_list(:children) is not none
+  others = if counts_children { "enough others" } else { "others" }
   if report.is_cautious() {
     steps = steps_to(report, report.settlement.outcomes[0], seat)
-    return (trail(report, steps, seat), "everyone whose survival is unknown is living")
+    lists = if report.open_lists().is_empty() {
+      ""
+    } else {
+      ", and {others} are found in every open list"
+    }
+
+    return (trail(report, steps, seat), "everyone whose survival is unknown is living{lists}")
   }
 
   (sentences, supposed) = account(report, suppositions.worst_for(report, seat), seat)
-  (sentences, supposing(report, supposed))
+  (sentences, supposing(report, supposed, others: others))
 }
 
 fn rounding_note(report: Report, seat: Seat) -> List<Text> {
@@ -93,8 +117,12 @@ fn rounding_note(report: Report, seat: Seat) -> List<Text> {
 fn for_gift(report: Report, id: Id) -> List<Text> {
   if report.is_cautious() { return for_gift_briefly(report, id) }
 
-  furthest = report.settlement.outcomes.max_by(outcome => steps_to(report, outcome, id).size)
-    else panic("there's always an outcome")
+  // Where others are found, the steps can stop at their list, before they come to the gift.
+  lists = report.open_lists()
+  furthest = report.settlement.outcomes.max_by(outcome => {
+    (not lists.any(list => outcome.is_alive[list]), steps_to(report, outcome, id).size)
+  }) else panic("there's always an outcome")
+
   (sentences, supposed) = account(report, furthest, id)
   if supposed.is_empty() { return sentences }
 
@@ -123,9 +151,11 @@ fn for_dead(report: Report, id: Id) -> List<Text> {
 
   sure = family.surviving_lines(:children_of(id), family.known_alive())
   unsure = family.surviving_lines(:children_of(id), family.possibly_alive())
-    .filter(child => not sure.has(child))
+    .filter(child => not sure.has(child) and not report.is_stand_in(child))
+  list = family.open_list(:children_of(id))
   (through, perhaps) = (kinship.names(report, sure), kinship.names(report, unsure))
   sentence = match (sure.is_empty(), unsure.is_empty()) {
+    (true, true) if list is not none => "{died}."
     (true, true) => "{died}, and nobody in that branch is living, so it takes nothing."
     (true, false) => "{died}. The branch may go on through {perhaps}."
     (false, true) => "{died}. The branch goes on through {through}."
@@ -133,13 +163,18 @@ fn for_dead(report: Report, id: Id) -> List<Text> {
       "{died}. The branch goes on through {through}. It may also go on through {perhaps}."
   }
 
-  [sentence]
+  open = list else return [sentence]
+  ["{sentence} Others may yet be found among {report.name(open)}."]
 }
 
 // Such as "Ann and Ben are living, and Cat died earlier".
-pub fn supposing(report: Report, supposed: [Supposition]) -> Text {
-  alive = supposed.filter(it => it.is_alive).map(it => it.id)
-  dead = supposed.filter(it => not it.is_alive).map(it => it.id)
+pub fn supposing(report: Report, supposed: [Supposition], others: Str = "others") -> Text {
+  people = supposed.filter(it => not report.is_stand_in(it.id))
+  alive = people.filter(it => it.is_alive).map(it => it.id)
+  dead = people.filter(it => not it.is_alive).map(it => it.id)
+  lists = supposed.filter(it => report.is_stand_in(it.id))
+  found = lists.filter(it => it.is_alive).map(it => "among {report.name(it.id)}")
+  closed = lists.filter(it => not it.is_alive).map(it => it.id)
 
   var clauses = List<Text>()
   if not alive.is_empty() {
@@ -149,6 +184,11 @@ pub fn supposing(report: Report, supposed: [Supposition]) -> Text {
   }
 
   if not dead.is_empty() { clauses.push("{kinship.names(report, dead)} died earlier") }
+  if not closed.is_empty() {
+    clauses.push("there are no others among {kinship.names(report, closed)}")
+  }
+
+  if not found.is_empty() { clauses.push("{others} are found {kinship.joined(found)}") }
 
   clauses.join(", and ")
 }

@@ -6,6 +6,7 @@ import ../rules/families {
 import ../rules/helpers { estate_of, id_of, list, list_children }
 import ../rules/interview
 import ../rules/model
+import ../rules/open_lists { Sketch }
 
 fn report_on(take estate: Estate) -> Report {
   for id in interview.gift_candidates(estate) {
@@ -184,6 +185,82 @@ test "with eleven unknown, only those who can't inherit hear so, and only a pool
     expect not (said.contains("could still inherit") and said.contains("$"))
     expect not said.contains("()")
   }
+}
+
+test "someone whose part could be split without end is told by which list" {
+  var estate = estate_of(900, :dunhollow, children: "Ann, Ben+, Jon+")
+  list_children(edit estate.family, "Ben", "Eve ...")
+  list_children(edit estate.family, "Jon", "...")
+  expect why(estate, "Eve")[0]
+    == "Nothing can be paid yet, since Eve's part could be split among any number of others until Ben's children have all been traced. Suppose that there are no others among Ben's children and Jon's children, which gives the largest share."
+  expect why(Estate { ..estate, code: :corrow }, "Eve")[0]
+    == "Nothing can be paid yet, since Eve's part could be split among any number of others until Ben's children and Jon's children have all been traced. Suppose that there are no others among Ben's children and Jon's children."
+  expect why(estate, "Ann")[1]
+    == "That supposes others are found among Jon's children, and is the least that Ann can get."
+  expect why(estate, "Ben") == [
+    "Ben died before Pat. The branch goes on through Eve. Others may yet be found among Ben's children.",
+  ]
+  expect why(estate, "Jon")
+    == ["Jon died before Pat. Others may yet be found among Jon's children."]
+}
+
+test "a spouse who counts as a child isn't told that one more child would do" {
+  expect why(estate_of(130_000, :dunhollow, spouse: "Sam", children: "Ann ..."), "Sam")[1..] == [
+    "There are descendants, so Sam takes 1/4 of the remaining $100,000, which is $25,000.",
+    "That supposes enough others are found among Pat's children, and is the least that Sam can get.",
+  ]
+}
+
+test "a gift is still the reason for nothing in an open list" {
+  var estate = estate_of(900, :aldermoor, children: "Ann, Ben ...")
+  estate.family.set_gift(id_of(estate.family, "Ben"), 5000_00)
+  expect why(estate, "Ben")[0].contains("Ben has already had $5,000")
+}
+
+test "with open lists, only those who can't inherit hear so, and no most is too little" (
+  sketch: Sketch,
+  code: Code,
+  wealth: Wealth,
+  news: [Bool; 11],
+  count: u8,
+) {
+  set_time_limit(120s)
+  truth = sketch.truth()
+  estate = interviewed(truth, code, wealth)
+  found = report_on(estate)
+  most = model.most_shares(truth.filter(person => not person.is_stand_in), code, wealth.cents)
+
+  var traced = copy truth
+  for at, edit person in traced {
+    if person.fate == :unknown {
+      person.fate = if news[at] { :living } else { :died_earlier }
+    }
+  }
+
+  final = model.with_others(traced, code, wealth.cents, count % 3 + 1)
+  for id, person in estate.family.people {
+    if person.is_stand_in { continue }
+
+    said = for_seat(found, id).join(" ")
+    expect not said.is_empty() and not said.contains(" ,") and not said.contains(" .")
+    if person.fate == :died_earlier { continue }
+
+    at = position(person)
+    expect said.contains("Nothing can be paid yet") == (not found.is_heir(id) and most[at].top > 0)
+    expect most[at].top == 0 or not said.contains("takes nothing")
+    expect found.lists_over(id).is_empty() or not found.is_heir(id)
+    if found.most_to_come(id) is some(cents) {
+      expect final[at].is_below(model.exact(found.share(id).cents + cents + 1))
+    }
+  }
+}
+
+test "others who are found can add to a pool, so no most is given for it" {
+  // With no others Eve has $15, but if Jon left one child she has $16.
+  var estate = estate_of(120, :corrow, children: "Ann, Ben+, Jon+")
+  list_children(edit estate.family, "Ben", "Eve, Fay, Gus, Hal")
+  list_children(edit estate.family, "Jon", "...")
+  expect report_on(estate).most_to_come(id_of(estate.family, "Eve")) is none
 }
 
 // The people named in some text, in a family whose names are numbers.
