@@ -1,14 +1,9 @@
 // What the page shows when more than ten survivals are unknown.
 import test_tabs { BrowserTab, css }
 import ./rules/helpers { completed, estate_of, id_of, list_children, missing }
-import ./visitor { cards, resume }
+import ./visitor { cards, resume, shares }
 
 with test_tabs
-
-fn shares(tab: BrowserTab) -> List<Text> {
-  cells = tab.texts(css(".shares :is(.who strong, .fraction, .amount)"))
-  cells.chunks(3).list().map(row => row.join(" "))
-}
 
 fn whys(tab: BrowserTab) -> List<Text> { tab.texts(css(".shares .why")) }
 

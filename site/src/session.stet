@@ -126,6 +126,12 @@ pub fn set_fate(id: Id, fate: Fate) {
   @picked = was_picked
 }
 
+pub fn close_list(group: Group) {
+  var estate = @open_estate else return
+  estate.family.set_open(group, false)
+  update(estate)
+}
+
 pub fn set_gifts(gifts: [(Id, Cents)]) {
   var estate = @open_estate else return
   for (id, gift) in gifts {

@@ -3,7 +3,7 @@ import test_tabs { BrowserTab, css }
 import ./rules/codes { Code }
 import ./rules/families { Relative, Wealth, grow_uncertain, interviewed, position }
 import ./rules/model
-import ./visitor { begin, large_family, name_them, resume }
+import ./visitor { begin, compared, large_family, name_them, resume }
 
 with test_tabs
 
@@ -90,10 +90,6 @@ test "a long list of outcomes starts short" {
   expect tab.texts(css(".releases li")).size == 8
   tab.click("Show all 16 outcomes")
   expect tab.texts(css(".releases li")).size == 16
-}
-
-fn compared(tab: BrowserTab) -> List<Text> {
-  tab.texts(css(".other-codes :is(strong, .compared)")).chunks(5).list().map(row => row.join(" | "))
 }
 
 test "the same family is shown under each code" {

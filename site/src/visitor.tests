@@ -51,6 +51,15 @@ pub fn cards(tab: BrowserTab) -> List<Text> {
   lines.chunks(4).list().map(card => card.filter(line => not line.is_empty()).join(" | "))
 }
 
+pub fn shares(tab: BrowserTab) -> List<Text> {
+  cells = tab.texts(css(".shares :is(.who strong, .fraction, .amount)"))
+  cells.chunks(3).list().map(row => row.join(" "))
+}
+
+pub fn compared(tab: BrowserTab) -> List<Text> {
+  tab.texts(css(".other-codes :is(strong, .compared)")).chunks(5).list().map(row => row.join(" | "))
+}
+
 // Sam has $150,000 and half the rest. The children's $165,000 and Ann's gift of $15,000 make three
 // parts of $60,000. Ben's goes to his children, and Cat's waits.
 pub fn large_family() -> BrowserTab {

@@ -92,7 +92,11 @@ fn for_held(report: Report, basis: Basis) -> Mark {
   Mark {
     tone: :held,
     name: "Held back",
-    relation: "Until survival is known",
+    relation: if report.open_lists().is_empty() {
+      "Until survival is known"
+    } else {
+      "Until all are traced"
+    },
     figure,
     caption: money.text(held.cents),
   }

@@ -6,7 +6,8 @@ li { margin: 0; padding: 0.7rem 0.85rem; border-radius: var(--radius); backgroun
 h3 { margin-bottom: 0.35rem; font-size: 1rem }
 .payment { margin: 0.15rem 0 0; display: flex; justify-content: space-between; gap: 1rem; font-size: 0.875rem; font-variant-numeric: tabular-nums }
 .payment :last-child { flex: none }
-.unlisted { margin-top: 0.6rem }
+.still-held { color: var(--held) }
+.open-lists, .unlisted { margin-top: 0.6rem }
 .more { margin-bottom: 0.5rem }
 
 .news { display: flex; flex-wrap: wrap; align-items: center; gap: 0.5rem; margin-top: 0.4rem }

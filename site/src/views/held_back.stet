@@ -1,5 +1,5 @@
 // What's held back, whom it waits for, and where it goes once that's known.
-import ../rules/family { Id }
+import ../rules/family { Group, Id }
 import ../rules/money
 import ../rules/releases { Release }
 import ../rules/report { Report, most_unknown }
@@ -15,20 +15,39 @@ const most_printed = 64
 pub view HeldBack(report: Report) {
   var shows_all = false
 
-  live all: List<Release> = if report.is_cautious() { [] } else { releases.releases(report) }
+  live all: List<Release> = if report.is_cautious() or not report.has_held() {
+    []
+  } else {
+    releases.releases(report)
+  }
+
+  live lists = report.open_lists()
   live awaited = releases.awaited(report, @all)
   live shown_count = if @shows_all { @all.size } else { min(@all.size, first_few) }
   live printed_count = if @all.size <= most_printed { @all.size } else { @shown_count }
 
   <section class="held-back">
-    <h2>"{money.text(report.settlement.held.cents)} is held back"</h2>
-    paid = if report.is_cautious() { "no more than the least" } else { "the least" }
-    <p>
-      "It waits for news of {kinship.names(report, @awaited)}. Each heir is paid {paid} that they could get, so nobody will have to pay anything back."
-    </p>
+    if report.has_held() {
+      <h2>"{money.text(report.settlement.held.cents)} is held back"</h2>
+      paid = if report.is_cautious() or not @lists.is_empty() {
+        "no more than the least"
+      } else {
+        "the least"
+      }
+      <p>
+        "It waits for news of {kinship.names(report, @awaited)}. Each heir is paid {paid} that they could get, so nobody will have to pay anything back."
+      </p>
+    } else {
+      <h2>"Nothing is held back"</h2>
+    }
+    if not @lists.is_empty() {
+      <p class="open-lists">
+        "There may be any number of others among {kinship.names(report, @lists)}. While a list is open, every amount is rounded down."
+      </p>
+    }
     if report.is_cautious() {
       <p class="unlisted">
-        "The survival of {report.unknown.size} relatives is unknown, which makes too many outcomes to list. Until it's {most_unknown} or fewer, this can't say where the money would go, and every amount is rounded down."
+        "{unknowns_text(report)}, which makes too many outcomes to list. Until it's {most_unknown} or fewer, this can't say where the money would go, and every amount is rounded down."
       </p>
     }
     <ul class="releases">
@@ -46,16 +65,41 @@ pub view HeldBack(report: Report) {
         "Show all {@all.size.with_commas()} outcomes"
       </button>
     }
-    for id in @awaited { <News id={id} name={report.name(id)}/> }
+    for id in @awaited {
+      if report.is_stand_in(id) {
+        <ListNews group={report.estate.family.people[id].group} name={report.name(id)}/>
+      } else {
+        <News id={id} name={report.name(id)}/>
+      }
+    }
   </section>
+}
+
+fn unknowns_text(report: Report) -> Text {
+  (count, lists) = (report.unknown.size, report.open_lists().size)
+  if lists == 0 { return "The survival of {count} relatives is unknown" }
+
+  "There are {count} unknowns, counting {lists.with_noun("open list", "open lists")}"
 }
 
 view ReleaseItem(report: Report, release: Release, ...li) {
   <li ...>
-    <h3>"If {reasons.supposing(report, release.supposed)}"</h3>
+    <h3>
+      if release.supposed.is_empty() {
+        "Whatever the news"
+      } else {
+        "If {reasons.supposing(report, release.supposed)}"
+      }
+    </h3>
     for payment in release.payments key payment.seat {
       <p class="payment">
         <span>{report.name(payment.seat)}</span>" "<span>"+{money.text(payment.cents)}"</span>
+      </p>
+    }
+    if release.still_held > 0 {
+      <p class="payment still-held">
+        <span>"Stays held until they're named"</span>" "
+        <span>{money.text(release.still_held)}</span>
       </p>
     }
   </li>
@@ -73,6 +117,26 @@ view News(id: Id, name: Str) {
       on.click={session.set_fate(id, :died_earlier)}
     >
       "Died earlier"
+    </button>
+  </div>
+}
+
+view ListNews(group: Group, name: Str) {
+  <div class="news screen-only">
+    <span>"Is there news of {name}?"</span>
+    <button
+      class="small"
+      aria-label="There are no others: {name}"
+      on.click={session.close_list(group)}
+    >
+      "There are no others"
+    </button>
+    <button
+      class="small"
+      aria-label="Name them: {name}"
+      on.click={session.revise(:question(:who(group)))}
+    >
+      "Name them"
     </button>
   </div>
 }

@@ -29,7 +29,7 @@ pub view Workspace(estate: Estate) {
       if @settled is some(found) {
         <div class="statement paper">
           <ShareTable report={found}/>
-          if found.has_held() { <HeldBack report={found}/> }
+          if found.has_held() or not found.open_lists().is_empty() { <HeldBack report={found}/> }
           <PassedOver report={found}/>
           <OtherCodes report={found}/>
         </div>
