@@ -154,8 +154,43 @@ test "a list that a gift leaves with nothing can still be closed" {
   estate.family.set_gift(id_of(estate.family, "Ben"), 500_00)
   tab = resume(completed(estate))
   expect tab.texts(css(".held-back h2")) == [heading] and releases(tab).join("") == released
+  expect said_of(tab, "Ben's children")[1].ends_with("so only odd cents wait on them.")
   tab.click("There are no others: Ben's children")
   expect tab.count(css(".held-back")) == 0
+}
+
+fn said_of(tab: BrowserTab, list: Str) -> List<Text> {
+  tab.click(css(".kin[aria-label^=\"{list}, \"]"))
+  tab.texts(css(".person-panel li"))
+}
+
+test "picking a dashed card says what waits on it" {
+  var estate = estate_of(300_000, :corrow, children: "Ann, Ben+, Jon?")
+  list_children(edit estate.family, "Ben", "Eve")
+  list_children(edit estate.family, "Jon", "...")
+  tab = resume(estate)
+  expect said_of(tab, "Jon's children") == [
+    "Jon's children haven't all been traced. There may be any number of others, or none.",
+    "Up to $200,000 of what's held waits on them.",
+    "What goes to Ann and Eve depends on whether any are found.",
+  ]
+  expect tab.count(css(".person-panel input")) == 0
+
+  tab.type("Rules that apply", "Dunhollow")
+  expect said_of(tab, "Jon's children")[1] == "Up to $100,000 of what's held waits on them."
+  tab.click("There are no others: Jon's children")
+  expect tab.count(css(".person-panel")) == 0
+}
+
+test "past ten unknowns it does so without a figure, and a reason still names the list" {
+  var estate = estate_of(300_000, :corrow, children: "Ann, Ben+ {missing(10)}")
+  list_children(edit estate.family, "Ben", "Eve ...")
+  tab = resume(completed(estate))
+  expect said_of(tab, "Ben's children")[1..]
+    == ["Part of what's held waits on them.", "What goes to Eve depends on whether any are found."]
+  expect said_of(tab, "Eve") == [
+    "Nothing can be paid yet, since Eve's part could be split among any number of others until Ben's children have all been traced, but Eve could still inherit, depending on the news.",
+  ]
 }
 
 test "a list that's out of play changes nothing" {

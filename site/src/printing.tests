@@ -1,9 +1,9 @@
 // The statement, as it comes out on paper.
 import test_tabs { BrowserTab, css }
 import ./rules/estate { Estate }
-import ./rules/helpers { completed, estate_of, missing, report_on }
+import ./rules/helpers { completed, estate_of, list_children, missing, report_on }
 import ./rules/releases
-import ./visitor { large_family, resume }
+import ./visitor { cards, large_family, resume }
 import ./words/reasons
 
 with test_tabs
@@ -60,6 +60,16 @@ test "the paper has every release, or else says how many it leaves out" {
     expect printed == all[..8]
     expect note == ["These are the first 8 of {count} ways that it could be released."]
   }
+}
+
+test "the paper has each open list's card, and names the lists" {
+  var estate = estate_of(120_000, :corrow, children: "Ann, Jon? ...")
+  list_children(edit estate.family, "Jon", "...")
+  tab = resume(estate)
+  expect printed_releases(tab).size == 4
+  expect cards(tab).has("Jon's children | not traced | Any number, or none")
+  expect tab.has_text(css(".open-lists"), "others among Pat's children and Jon's children.")
+  expect_no_controls(tab)
 }
 
 type Doing = nothing | sorting | picking | changing | reopening

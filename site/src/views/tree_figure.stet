@@ -61,13 +61,17 @@ view PersonPanel(estate: Estate, report: Report?, id: Id) {
 
   <section class="person-panel screen-only" aria-label="About {@name}">
     <header>
-      <h2>"{@name} " <small>{kinship.relation(estate.family, id)}</small></h2>
-      <FatePicker
-        fate={estate.family.people[id].fate}
-        title={@name}
-        number={id}
-        on.pick={session.set_fate(id, value)}
-      />
+      if estate.family.people[id].is_stand_in {
+        <h2>"{@name} " <small>"An open list"</small></h2>
+      } else {
+        <h2>"{@name} " <small>{kinship.relation(estate.family, id)}</small></h2>
+        <FatePicker
+          fate={estate.family.people[id].fate}
+          title={@name}
+          number={id}
+          on.pick={session.set_fate(id, value)}
+        />
+      }
       <button class="icon ghost" aria-label="Close" on.click={session.pick(none)}>
         <Icon name={icons.x}/>
       </button>

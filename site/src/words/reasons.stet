@@ -4,11 +4,13 @@ import ../rules/money
 import ../rules/outcomes { Outcome }
 import ../rules/pools
 import ../rules/report { Report, Seat }
+import ../rules/stakes
 import ../rules/suppositions { Supposition }
 import ./kinship
 import ./step_words { steps_to, trail }
 
 pub fn for_seat(report: Report, seat: Seat) -> List<Text> {
+  if report.is_stand_in(seat) { return for_list(report, seat) }
   if report.is_heir(seat) { return for_heir(report, seat) }
   if not report.could_gain(seat) {
     is_dead = report.estate.family.people[seat].fate == :died_earlier
@@ -16,6 +18,33 @@ pub fn for_seat(report: Report, seat: Seat) -> List<Text> {
   }
 
   for_waiting(report, seat)
+}
+
+// What waits on an open list.
+fn for_list(report: Report, list: Id) -> List<Text> {
+  opening =
+    "{report.name(list)} haven't all been traced. There may be any number of others, or none."
+  if not report.could_gain(list) {
+    return [
+      opening,
+      "After earlier gifts nothing would reach them, so only odd cents wait on them.",
+    ]
+  }
+
+  stake = stakes.on_list(report, list)
+  part = if report.is_cautious() { "Part" } else { "Up to {money.short_text(stake.cents)}" }
+  var sentences: List<Text> = [opening, "{part} of what's held waits on them."]
+  if not stake.seats.is_empty() {
+    names = stake.seats.map(seat => if seat == report.state_seat() {
+      "the state"
+    } else {
+      report.name(seat)
+    })
+
+    sentences.push("What goes to {kinship.joined(names)} depends on whether any are found.")
+  }
+
+  sentences
 }
 
 // Someone who has nothing yet, but could inherit.

@@ -239,11 +239,10 @@ test "with open lists, only those who can't inherit hear so, and no most is too 
 
   final = model.with_others(traced, code, wealth.cents, count % 3 + 1)
   for id, person in estate.family.people {
-    if person.is_stand_in { continue }
-
     said = for_seat(found, id).join(" ")
     expect not said.is_empty() and not said.contains(" ,") and not said.contains(" .")
-    if person.fate == :died_earlier { continue }
+    expect not said.contains("Up to $0 ")
+    if person.is_stand_in or person.fate == :died_earlier { continue }
 
     at = position(person)
     expect said.contains("Nothing can be paid yet") == (not found.is_heir(id) and most[at].top > 0)
