@@ -31,10 +31,14 @@ pub view GiftsForm(estate: Estate, children: view()) {
 
   live names = naming.names(estate)
   live is_blank = @rows.all(row => row.typed.is_blank())
+  live new_rows = @rows.filter(row => estate.family.people[row.id].gift is none)
+  live skips_the_new =
+    0 < @new_rows.size < @rows.size and @new_rows.all(row => row.typed.is_blank())
 
-  // A form with nothing in it is no answer, since a stray Enter can send one unread.
+  // A form with nothing new in it is no answer, since a stray Enter can send one unread.
   fn submit() {
     @has_tried = true
+    if @skips_the_new { return Window.focus("gift-{@new_rows[0].id}") }
     if @is_blank { return Window.focus("gift-{@rows[0].id}") }
 
     var gifts = List<(Id, Cents)>()
@@ -70,7 +74,12 @@ pub view GiftsForm(estate: Estate, children: view()) {
         />
       </label>
     }
-    if @has_tried and @is_blank {
+    if @has_tried and @skips_the_new {
+      unasked = kinship.joined(@new_rows.map(row => @names[row.id]))
+      <p class="problem" role="alert">
+        "Nothing is recorded yet for {unasked}. Write a gift there, even 0, or press \"No gifts\" if nobody listed had one."
+      </p>
+    } else if @has_tried and @is_blank {
       <p class="problem" role="alert">`Write a gift, or press "No gifts".`</p>
     } else if @has_tried and @rows.any(row => row.gift() is none) {
       <p class="problem" role="alert">"Write each gift as an amount, such as 40,000 or 950.25."</p>
