@@ -2,7 +2,7 @@
 import test_tabs { BrowserTab, css, open_tab, wait }
 import ./chart/layout { card_width }
 import ./rules/helpers { estate_of }
-import ./visitor { begin, cards, large_family, name_them, question, resume }
+import ./visitor { begin, cards, large_family, name_them, problems, question, resume }
 
 with test_tabs
 
@@ -153,6 +153,42 @@ test "where a first portion makes long fractions, the tree's are of the rest" {
 
   expect tab.has_text(css("figcaption"), "what's left after the spouse's first $60,000.")
   expect tab.texts(css(".shares .fraction"))[1] == "14240453/97442718"
+}
+
+test "a long fraction gives way to a percentage, once a new child's gift has been asked for" {
+  var estate = estate_of(1, :aldermoor, spouse: "Sam", children: "Ann, Ben")
+  estate.value = 612_345_67
+  estate.family.set_gift(1, 40_000_00)
+  estate.family.set_gift(2, 0)
+  tab = resume(estate)
+  tab.click("Change Children")
+  tab.click("Add a child")
+  tab.type("Name of child 3", "Cy")
+  tab.press("enter")
+  tab.press("enter")
+  expect question(tab) == "Did Pat give anyone an advance?"
+  expect problems(tab)[0].starts_with("Nothing is recorded yet for Cy.")
+
+  tab.type("Gift to Cy", "0")
+  tab.click("Continue")
+  expect cards(tab)[1..] == [
+    "Ann | Child, had $40,000 | about 8.2% | $50,390.95",
+    "Ben | Child | about 14.8% | $90,390.94",
+    "Cy | Child | about 14.8% | $90,390.94",
+    "Sam | Spouse | $150,000 + 1/2 | $381,172.84",
+  ]
+
+  expect tab.texts(css(".kin .exact"))[0] == "10078189/122469134"
+  expect tab.texts(css(".shares .fraction"))[1] == "10078189/122469134"
+  expect tab.has_text(css("figcaption"), "small fraction under it, is of the whole estate.")
+}
+
+test "four digits below the line are kept, and five aren't" {
+  (dollars, figure) = each((9999, "4999/9999"), (5000, "about 50.0%"))
+  var estate = estate_of(dollars, :brackwater, children: "Ann, Ben")
+  estate.family.set_gift(0, 1_00)
+  estate.family.set_gift(1, 0)
+  expect resume(estate).texts(css(".tone-heir .figure"))[0] == figure
 }
 
 fn is_in_frame(tab: BrowserTab, name: Str) -> Bool {

@@ -12,6 +12,9 @@ pub type Basis = whole_estate | rest_after(spouse: Id, first_portion: Cents)
 
 const most_digits = 3
 
+// A fraction with more digits than this below the line tells a relative nothing.
+const most_readable = 4
+
 pub fn choose(report: Report) -> Basis {
   // The rest is only ever what's left after a living spouse's first portion, and there is some.
   claim if result is :rest_after(spouse, portion) {
@@ -29,7 +32,8 @@ pub fn choose(report: Report) -> Basis {
   if digits <= most_digits or report.estate.value <= portion { return :whole_estate }
 
   rest = Basis.rest_after(spouse, portion)
-  if longest_bottom(report, rest) < digits { rest } else { :whole_estate }
+  is_spouses_long = Basis.whole_estate.is_long(report, spouse, report.share(spouse).exact)
+  if is_spouses_long or longest_bottom(report, rest) < digits { rest } else { :whole_estate }
 }
 
 fn longest_bottom(report: Report, basis: Basis) -> Int {
@@ -68,6 +72,10 @@ fn Basis.fraction(self, report: Report, seat: Seat?, exact: Grains) -> Fraction 
   fraction.of(part, per_cent.mul_int(report.estate.value - portion))
 }
 
+pub fn Basis.is_long(self, report: Report, seat: Seat?, exact: Grains) -> Bool {
+  @fraction(report, seat, exact).bottom.decimal().size > most_readable
+}
+
 pub fn Basis.figure(self, report: Report, seat: Seat?, exact: Grains) -> Text {
   // Read as it's written, the figure comes to the very amount that was settled.
   claim any part: Fraction {
@@ -88,7 +96,12 @@ pub fn Basis.figure(self, report: Report, seat: Seat?, exact: Grains) -> Text {
   }
 }
 
-pub fn Basis.note(self) -> Text {
+pub fn Basis.note(self, report: Report) -> Text {
   :rest_after(_, portion) = self else return "Fractions are of the whole estate."
-  "Fractions here are of what's left after the spouse's first {money.short_text(portion)}."
+  note = "Fractions here are of what's left after the spouse's first {money.short_text(portion)}."
+  has_percentage = longest_bottom(report, self) > most_readable
+    or @is_long(report, none, report.settlement.held.exact)
+  if not has_percentage { return note }
+
+  "{note} A percentage, and the small fraction under it, is of the whole estate."
 }

@@ -1,6 +1,7 @@
 // What each card of the family tree says. There are no figures until there's a report.
 import ../rules/estate { Estate }
 import ../rules/family { Id }
+import ../rules/grains { Grains }
 import ../rules/interview
 import ../rules/money
 import ../rules/naming
@@ -11,12 +12,14 @@ import ./layout { Subject }
 
 pub type Tone = plain | gone | held | heir | deceased | asking
 
-// `figure` is the large line, `caption` is under it, and `tag` hangs off the card's lower edge.
+// `figure` is the large line, `caption` is under it, and `tag` hangs off the card's lower edge. If
+// the figure is a percentage, `exact` has its fraction.
 pub data Mark {
   tone: Tone,
   name: Text,
   relation: Text,
   figure: Text = "",
+  exact: Text = "",
   caption: Text = "",
   tag: Text = "",
 }
@@ -88,7 +91,7 @@ fn for_state(report: Report, basis: Basis) -> Mark {
 
 fn for_held(report: Report, basis: Basis) -> Mark {
   held = report.settlement.held
-  figure = basis.figure(report, none, held.exact)
+  (figure, exact) = figures(report, basis, none, held.exact)
   Mark {
     tone: :held,
     name: "Held back",
@@ -98,8 +101,16 @@ fn for_held(report: Report, basis: Basis) -> Mark {
       "Until all are traced"
     },
     figure,
+    exact,
     caption: money.text(held.cents),
   }
+}
+
+// A card's large figure, and the exact one if that's a percentage.
+fn figures(report: Report, basis: Basis, seat: Seat?, amount: Grains) -> (Text, Text) {
+  if not basis.is_long(report, seat, amount) { return (basis.figure(report, seat, amount), "") }
+
+  (report.fraction(amount).percent_text(), Basis.whole_estate.figure(report, seat, amount))
 }
 
 fn with_share(take mark: Mark, report: Report, basis: Basis, seat: Seat) -> Mark {
@@ -107,7 +118,7 @@ fn with_share(take mark: Mark, report: Report, basis: Basis, seat: Seat) -> Mark
   to_come = report.most_to_come(seat).map(cents => money.short_text(cents))
   if report.is_heir(seat) {
     mark.tone = :heir
-    mark.figure = basis.figure(report, seat, share.exact)
+    (mark.figure, mark.exact) = figures(report, basis, seat, share.exact)
     mark.caption = money.text(share.cents)
     if report.could_gain(seat) {
       mark.tag = if to_come is some(most) { "up to {most} more" } else { "could get more" }
@@ -123,7 +134,7 @@ fn with_share(take mark: Mark, report: Report, basis: Basis, seat: Seat) -> Mark
 }
 
 pub fn Mark.spoken(self) -> Text {
-  [@name, @relation, @figure, @caption, @tag].filter(part => not part.is_empty()).join(", ")
+  [@name, @relation, @figure, @exact, @caption, @tag].filter(part => not part.is_empty()).join(", ")
 }
 
 // What travels along the line to a card. The later cases are drawn over the earlier.

@@ -1,7 +1,7 @@
 // Reads the tree's cards back as a person would, and does their sums.
 import big
 import ../rules/codes { Code }
-import ../rules/families { Relative, Wealth, grow, interviewed }
+import ../rules/families { Relative, Wealth, grow, interviewed, with_open_lists }
 import ../rules/helpers { report_on }
 
 // So many cents, exactly.
@@ -15,7 +15,7 @@ fn cents(text: Str) -> Int { money.parse(text) else panic("{text} isn't an amoun
 
 // Reads "1/6", "1/6 of the rest" or "$60,000 + 1/2". The note under the tree says what the rest is.
 fn read_figure(figure: Str, note: Str, value: Int) -> Reading {
-  portion = if note.cut_text("first ").1 is some(end) { cents(end[..end.size - 1]) } else { 0 }
+  portion = if note.cut_text("first ").1 is some(end) { cents(end.cut('.').0) } else { 0 }
   (first, part, whole) = if figure.cut_text(" + ") is (amount, some(rest)) {
     (cents(amount), rest, value - portion)
   } else if figure.strip_suffix(" of the rest") is some(rest) {
@@ -38,15 +38,28 @@ test "each figure on the tree comes to the amount under it, and together they ma
   relatives: List<Relative>,
   code: Code,
   wealth: Wealth,
+  lists: List<u8>,
+  has_lists: Bool,
 ) {
-  found = report_on(interviewed(grow(relatives), code, wealth))
+  truth = if has_lists { with_open_lists(grow(relatives), lists) } else { grow(relatives) }
+  found = report_on(interviewed(truth, code, wealth))
   measure = basis.choose(found)
   var sum = Reading { top: number("0"), bottom: number("1") }, paid = 0
   for card in layout.arrange(found.estate, none, other_subjects(found)).cards {
     mark = for_subject(found.estate, found, measure, card.subject)
     if card.subject == :deceased or mark.figure.is_empty() { continue }
 
-    Reading { top, bottom } = read_figure(mark.figure, measure.note(), wealth.cents)
+    figure = if mark.exact.is_empty() { mark.figure } else { mark.exact }
+    Reading { top, bottom } = read_figure(figure, measure.note(found), wealth.cents)
+    expect (mark.figure.cut('/').1 else "").cut(' ').0.size <= 4
+    if not mark.exact.is_empty() {
+      percent =
+        mark.figure.replace("about ", "").replace("%", "").to_float() else panic("it's a number")
+      part = top.divide_to_float(bottom.mul_int(wealth.cents)) else panic("it's a part")
+      expect (percent - 100.0 * part).abs() <= 0.050001
+      expect not mark.relation.starts_with("Spouse")
+    }
+
     sum = Reading {
       top: sum.top.mul(bottom).add(top.mul(sum.bottom)),
       bottom: sum.bottom.mul(bottom),

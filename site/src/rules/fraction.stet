@@ -28,6 +28,25 @@ pub fn Fraction.text(self) -> Text {
   if @is_whole() { "All" } else if @top.is_zero() { "0" } else { "{@top}/{@bottom}" }
 }
 
+// Such as "about 8.2%". It has more decimals if one would make it look like none or all.
+pub fn Fraction.percent_text(self) -> Text {
+  var decimals = 1, units = big.Integer.from_int(1000)
+  loop {
+    // Adding half a unit rounds to the nearest.
+    twice = @top.mul(units).mul_int(2)
+    nearest = twice.add(@bottom).div_rem_floor(@bottom.mul_int(2)) else panic("the bottom isn't 0")
+    is_exact = nearest.remainder == @bottom
+    if is_exact or not (nearest.quotient.is_zero() or nearest.quotient == units) {
+      digits = nearest.quotient.decimal().pad_start(decimals + 1, '0')
+      point = digits.size - decimals
+      return "{if is_exact { "" } else { "about " }}{digits[..point]}.{digits[point..]}%"
+    }
+
+    decimals += 1
+    units = units.mul_int(10)
+  }
+}
+
 // For drawing and sorting, and never for dividing money.
 pub fn Fraction.percent(self) -> F64 {
   100.0 * (@top.divide_to_float(@bottom) else panic("a share is no more than the whole"))

@@ -3,8 +3,8 @@ import ./family { Id }
 import ./releases { payable_cents }
 import ./report { Report, Seat }
 
-// `cents` is the most that stays held if others are found, and is paid if there are none. `seats` has
-// those whose shares depend on which it is. Past ten unknowns, both may fall short.
+// `cents` is the most that stays held if others are found, and is paid if there are none. `seats`
+// has those whose shares depend on which it is. Past ten unknowns, both may fall short.
 pub data Stake { cents: Int, seats: List<Seat> }
 
 pub fn on_list(report: Report, list: Id) -> Stake {

@@ -13,6 +13,7 @@
 .name { fill: var(--ink); font-family: var(--font-heading); font-weight: 600 }
 .relation { fill: var(--ink); opacity: 0.8 }
 .figure { fill: var(--accent); font-family: var(--font-heading); font-weight: 600; font-variant-numeric: lining-nums }
+.exact { fill: var(--accent) }
 .caption { fill: var(--accent); font-size: 12.5px; font-variant-numeric: tabular-nums }
 .tone-asking .figure { font-size: 44px }
 .tone-heir .caption { fill: var(--foreground); font-weight: 600 }

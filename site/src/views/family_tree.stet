@@ -62,6 +62,7 @@ fn points_text(points: [(Int, Int)]) -> Text { points.map(((x, y)) => "{x},{y}")
 
 view TreeCard(card: Card, mark: Mark, ...g) {
   live name = fitting.shortened(mark.name)
+  live has_exact = not mark.exact.is_empty()
 
   <g
     class="kin tone-{mark.tone.name}"
@@ -72,8 +73,20 @@ view TreeCard(card: Card, mark: Mark, ...g) {
     <rect class="face" x={-card_width / 2} width={card_width} height={card_height} rx="8"/>
     <text class="name" y="24" font-size={font_size(@name, 16)}>{@name}</text>
     <text class="relation" y="40" font-size={font_size(mark.relation, 11)}>{mark.relation}</text>
-    <text class="figure" y="70" font-size={font_size(mark.figure, 22)}>{mark.figure}</text>
-    <text class="caption" y={if mark.figure.is_empty() { 76 } else { 89 }}>
+    <text
+      class="figure"
+      y={if @has_exact { 62 } else { 70 }}
+      font-size={font_size(mark.figure, 22)}
+    >
+      {mark.figure}
+    </text>
+    if @has_exact {
+      <g class="exact"><text y="75" font-size={font_size(mark.exact, 10)}>{mark.exact}</text></g>
+    }
+    <text
+      class="caption"
+      y={if mark.figure.is_empty() { 76 } else if @has_exact { 91 } else { 89 }}
+    >
       {mark.caption}
     </text>
     if not mark.tag.is_empty() { <Tag text={mark.tag}/> }

@@ -43,9 +43,9 @@ pub view TreeFigure(estate: Estate, report: Report?) {
     if @picked is some(id) {
       <PersonPanel estate={estate} report={report} id={id}/>
     }
-    if report is not none {
+    if report is some(settled) {
       <figcaption>
-        {@measure.note()}
+        {@measure.note(settled)}
         if @can_pick {
           <span class="screen-only">
             " Pick anyone to see why, or to change whether they survived."
