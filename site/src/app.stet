@@ -1,8 +1,11 @@
 import widgets/toasts
+import ./ruler { PageRuler, Ruler }
 import ./session
 import ./views/masthead { Masthead }
 import ./views/welcome { Welcome }
 import ./views/workspace { Workspace }
+
+with Ruler = PageRuler {}
 
 view Page() {
   <div class="page">

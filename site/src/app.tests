@@ -1,9 +1,10 @@
 import json
 import test_tabs { css, open_tab }
 import ./rules/helpers { estate_of }
-import ./visitor { answers, begin, cards, large_family, name_them, problems, question }
+import ./ruler { Ruler }
+import ./visitor { NoRuler, answers, begin, cards, large_family, name_them, problems, question }
 
-with test_tabs
+with test_tabs, Ruler = NoRuler {}
 
 test "an estate is opened with a name, an amount and a code, and outlasts a reload" {
   tab = begin("$480,000.5", "Corrow")
@@ -146,27 +147,6 @@ test "each example opens as it was shown, with the shares that its story tells o
     == ["Rui 1/2", "Amélia 1/4", "Tiago 1/8", "Leonor 1/16", "Bia 1/16"]
 }
 
-test "long names and large figures fit their cards, and the page fits a phone" {
-  tab = begin("987,654,321,098.77", "Corrow")
-  tab.resize(360, 800)
-  name_them(tab, "spouse", "WILHELMINA-WOOLMAN-MOWBRAY-WHITWORTH")
-  expect not tab.overflows_horizontally(css("html"))
-  name_them(tab, "child", "Ann, Ben?, Cat")
-  tab.click("No children")
-  expect not tab.overflows_horizontally(css("html"))
-
-  spouse = ".kin[aria-label^=WILHELMINA]"
-  card_width = tab.bounding_box(css("{spouse} .face")).width
-  for line in ["name", "figure", "caption"] {
-    expect tab.bounding_box(css("{spouse} .{line}")).width < card_width
-  }
-}
-
 test "the focus moves to the result when the last question goes" {
   expect large_family().is_focused(css("h1"))
-}
-
-test "random clicking and typing breaks nothing" {
-  set_time_limit(120s)
-  large_family().run_random_steps(40)
 }

@@ -1,8 +1,9 @@
 // An answer that's half written waits while the visitor sees to something else.
 import test_tabs { BrowserTab }
-import ./visitor { answers, begin, name_them, question }
+import ./ruler { Ruler }
+import ./visitor { NoRuler, answers, begin, name_them, question }
 
-with test_tabs
+with test_tabs, Ruler = NoRuler {}
 
 test "the children who have been typed are still there after the spouse's name is corrected" {
   tab = begin("900", "Dunhollow")

@@ -2,9 +2,12 @@
 import test_tabs { BrowserTab, css, open_tab, wait }
 import ./chart/layout { card_width }
 import ./rules/helpers { estate_of }
-import ./visitor { begin, cards, large_family, name_them, problems, question, resume }
+import ./ruler { Ruler }
+import ./visitor {
+  NoRuler, begin, card, cards, is_in_frame, large_family, name_them, problems, question, resume,
+}
 
-with test_tabs
+with test_tabs, Ruler = NoRuler {}
 
 test "the tree grows as the interview goes, with a place for the next answer" {
   tab = begin("900", "Corrow")
@@ -99,8 +102,6 @@ test "ten unknown survivals are weighed, and with more the tree still has its fi
   expect cards(tab)[1] == "Ann | Child | 2/33 | $66.66"
 }
 
-fn card(name: Str) -> Text { css(".kin[aria-label^='{name},']") }
-
 test "picking someone shows their reasons, and lets their survival be changed" {
   tab = large_family()
   tab.click(card("Cat"))
@@ -189,51 +190,4 @@ test "four digits below the line are kept, and five aren't" {
   estate.family.set_gift(0, 1_00)
   estate.family.set_gift(1, 0)
   expect resume(estate).texts(css(".tone-heir .figure"))[0] == figure
-}
-
-fn is_in_frame(tab: BrowserTab, name: Str) -> Bool {
-  (frame, box) = (tab.bounding_box(css(".zoomable-frame")), tab.bounding_box(card(name)))
-  frame.x <= box.x
-    and box.x + box.width <= frame.x + frame.width
-    and frame.y <= box.y
-    and box.y + box.height <= frame.y + frame.height
-}
-
-test "a tree that's zoomed in is printed whole" {
-  tab = large_family()
-  tab.click("Zoom in")
-  wait(1s)
-  expect not is_in_frame(tab, "Ann")
-  tab.set_printing(true)
-  expect is_in_frame(tab, "Ann")
-}
-
-fn with_children(count: Size) -> BrowserTab {
-  children = List.filled_by(count, at => "C{at}").join(" ")
-  resume(estate_of(900_000, :corrow, spouse: "Sam", children: children))
-}
-
-test "every card is printed, however wide the tree and wherever it has been moved" {
-  count = each(1, 40)
-  tab = with_children(count)
-  for _ in 0..each(0, 3) { tab.press_in("Zoom in on the tree", "+") }
-  tab.press_in("Zoom in on the tree", each("left", "down"))
-  tab.set_printing(true)
-  for name in ["Pat", "Sam", "C0", "C{count - 1}"] { expect is_in_frame(tab, name) }
-}
-
-// How wide a card is on a phone, once the tree is zoomed in as far as it goes.
-fn largest_card(tab: BrowserTab) -> F64 {
-  tab.resize(360, 800)
-  for _ in 0..12 { tab.press_in("Zoom in on the tree", "+") }
-  wait(1s)
-  tab.bounding_box(css(".tone-deceased .face")).width
-}
-
-test "a tree forty cards wide can be read on a phone" {
-  expect largest_card(with_children(40)) >= F64(card_width)
-}
-
-test "a tree of any width can be zoomed until its cards are their full size" {
-  expect largest_card(with_children(each(1, 15, 25, 120))) >= F64(card_width)
 }

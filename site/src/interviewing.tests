@@ -5,9 +5,10 @@ import ./rules/estate { Estate }
 import ./rules/families { Relative, answer, grow }
 import ./rules/helpers { estate_of }
 import ./rules/interview
-import ./visitor { answers, begin, name_them, problems, question, resume, save }
+import ./ruler { Ruler }
+import ./visitor { NoRuler, answers, begin, name_them, problems, question, resume, save }
 
-with test_tabs
+with test_tabs, Ruler = NoRuler {}
 
 test "it goes down the branch of a child who died earlier, and then asks about gifts" {
   tab = begin("480,000", "Aldermoor")

@@ -1,9 +1,10 @@
 // What the page shows when more than ten survivals are unknown.
 import test_tabs { BrowserTab, css }
 import ./rules/helpers { completed, estate_of, id_of, list_children, missing }
-import ./visitor { cards, resume, shares }
+import ./ruler { Ruler }
+import ./visitor { NoRuler, cards, resume, shares }
 
-with test_tabs
+with test_tabs, Ruler = NoRuler {}
 
 fn whys(tab: BrowserTab) -> List<Text> { tab.texts(css(".shares .why")) }
 

@@ -4,10 +4,11 @@ import ./rules/codes { Code }
 import ./rules/estate { Estate }
 import ./rules/families { Relative, grow, interviewed }
 import ./rules/interview
-import ./visitor { begin, name_them, question, resume }
+import ./ruler { Ruler }
+import ./visitor { NoRuler, begin, name_them, question, resume }
 import ./words/question_words
 
-with test_tabs
+with test_tabs, Ruler = NoRuler {}
 
 test "two missing cousins called John are told apart" {
   tab = begin("900", "Dunhollow")

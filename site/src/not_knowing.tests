@@ -1,8 +1,9 @@
 // Saying that it isn't known who else there is.
 import test_tabs { open_tab, role }
-import ./visitor { answers, begin, cards, name_them, problems, question }
+import ./ruler { Ruler }
+import ./visitor { NoRuler, answers, begin, cards, name_them, problems, question }
 
-with test_tabs
+with test_tabs, Ruler = NoRuler {}
 
 test "only a question about children or siblings can be left open" {
   tab = begin("900", "Brackwater")

@@ -1,9 +1,10 @@
 // The statement while a list is open, and news of it.
 import test_tabs { BrowserTab, css, wait }
 import ./rules/helpers { completed, estate_of, id_of, list_children, missing }
-import ./visitor { answers, begin, cards, compared, name_them, question, resume, shares }
+import ./ruler { Ruler }
+import ./visitor { NoRuler, answers, begin, cards, compared, name_them, question, resume, shares }
 
-with test_tabs
+with test_tabs, Ruler = NoRuler {}
 
 fn releases(tab: BrowserTab) -> List<Text> { tab.texts(css(".releases li")) }
 

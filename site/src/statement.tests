@@ -3,9 +3,10 @@ import test_tabs { BrowserTab, css }
 import ./rules/codes { Code }
 import ./rules/families { Relative, Wealth, grow_uncertain, interviewed, position }
 import ./rules/model
-import ./visitor { begin, compared, large_family, name_them, resume }
+import ./ruler { Ruler }
+import ./visitor { NoRuler, begin, compared, large_family, name_them, resume }
 
-with test_tabs
+with test_tabs, Ruler = NoRuler {}
 
 fn column(tab: BrowserTab, selector: Str) -> List<Text> { tab.texts(css(".shares {selector}")) }
 

@@ -1,7 +1,16 @@
 // What a visitor does, for the page tests.
 import json
 import test_tabs { BrowserTab, css, open_tab, wait }
+import ./chart/opening { Frame }
+import ./ruler { Ruler }
 import ./rules/estate { Estate }
+
+// With this the tree opens whole, and a test can run in the simulated browser, which has no layout.
+pub data NoRuler {}
+
+pub NoRuler is Ruler {
+  fn measure(self, _selector: Str) -> Frame? { none }
+}
 
 pub fn begin(amount: Str, code: Str) -> BrowserTab {
   tab = open_tab("/")
@@ -49,6 +58,16 @@ pub fn name_them(tab: BrowserTab, member: Str, names: Str) {
 pub fn cards(tab: BrowserTab) -> List<Text> {
   lines = tab.texts(css(".kin > text"))
   lines.chunks(4).list().map(card => card.filter(line => not line.is_empty()).join(" | "))
+}
+
+pub fn card(name: Str) -> Text { css(".kin[aria-label^='{name},']") }
+
+pub fn is_in_frame(tab: BrowserTab, name: Str) -> Bool {
+  (frame, box) = (tab.bounding_box(css(".zoomable-frame")), tab.bounding_box(card(name)))
+  frame.x <= box.x
+    and box.x + box.width <= frame.x + frame.width
+    and frame.y <= box.y
+    and box.y + box.height <= frame.y + frame.height
 }
 
 pub fn shares(tab: BrowserTab) -> List<Text> {

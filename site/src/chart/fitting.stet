@@ -26,6 +26,8 @@ pub fn font_size(text: Str, largest: Int) -> Int {
   (room * 100 / max(width(text), 1)).clamp(1, largest)
 }
 
+pub fn name_size(name: Str) -> Int { font_size(shortened(name), 16) }
+
 // A name is cut short before it gets too small to read. A figure never is.
 pub fn shortened(name: Str) -> Text {
   limit = room * 100 / smallest_name

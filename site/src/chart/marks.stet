@@ -1,6 +1,6 @@
 // What each card of the family tree says. There are no figures until there's a report.
 import ../rules/estate { Estate }
-import ../rules/family { Id }
+import ../rules/family { Group, Id }
 import ../rules/grains { Grains }
 import ../rules/interview
 import ../rules/money
@@ -8,7 +8,8 @@ import ../rules/naming
 import ../rules/report { Report, Seat }
 import ../words/kinship
 import ./basis { Basis }
-import ./layout { Subject }
+import ./fitting
+import ./layout { Chart, Subject }
 
 pub type Tone = plain | gone | held | heir | deceased | asking
 
@@ -31,6 +32,22 @@ pub fn other_subjects(report: Report) -> List<Subject> {
   if report.has_held() { others.push(:held_back) }
 
   others
+}
+
+pub fn chart_for(estate: Estate, report: read Report?, asking: Group?) -> Chart {
+  others: List<Subject> = if report is some(settled) { other_subjects(settled) } else { [] }
+  layout.arrange(estate, asking, others)
+}
+
+// The font size of the longest name, which is drawn smallest.
+pub fn smallest_name(estate: Estate, chart: Chart) -> Int {
+  names = naming.names(estate)
+  var smallest = fitting.name_size(estate.deceased)
+  for card in chart.cards {
+    if card.subject is :person(id) { smallest = min(smallest, fitting.name_size(names[id])) }
+  }
+
+  smallest
 }
 
 pub fn for_subject(estate: Estate, report: read Report?, basis: Basis, subject: Subject) -> Mark {

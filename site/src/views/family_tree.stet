@@ -1,44 +1,37 @@
 // Draws the family tree.
 import ../chart/basis { Basis }
 import ../chart/fitting { font_size }
-import ../chart/layout { Card, Subject, card_height, card_width }
+import ../chart/layout { Card, Chart, card_height, card_width }
 import ../chart/lines
 import ../chart/marks { Flow, Mark }
 import ../rules/estate { Estate }
-import ../rules/family { Group, Id }
+import ../rules/family { Id }
 import ../rules/report { Report }
 
 pub view FamilyTree(
   estate: Estate,
   report: Report?,
+  chart: Chart,
   basis: Basis = :whole_estate,
-  asking: Group? = none,
   can_pick: Bool = false,
   picked: Id? = none,
   on.pick: Id,
+  on.tab_to: Card,
 ) {
-  live others: List<Subject> = if report is some(settled) {
-    marks.other_subjects(settled)
-  } else {
-    []
-  }
-
-  live chart = layout.arrange(estate, asking, @others)
-
   <svg
     class="tree"
     role="group"
     aria-label="Family tree"
-    viewBox="0 0 {@chart.width} {@chart.height}"
-    style.max-width="{@chart.width}px"
+    viewBox="0 0 {chart.width} {chart.height}"
+    style.max-width="{chart.width}px"
   >
     for flow in Flow.all {
-      for card in @chart.cards key card.subject {
+      for card in chart.cards key card.subject {
         if card.group is none or marks.flow_to(report, card.subject) != flow { continue }
-        <polyline class="line flow-{flow.name}" points={points_text(lines.line_to(@chart, card))}/>
+        <polyline class="line flow-{flow.name}" points={points_text(lines.line_to(chart, card))}/>
       }
     }
-    for card in @chart.cards key card.subject {
+    for card in chart.cards key card.subject {
       mark = marks.for_subject(estate, report, basis, card.subject)
       if can_pick and card.subject is :person(id) {
         <TreeCard
@@ -50,6 +43,7 @@ pub view FamilyTree(
           on.click={on.pick(id)}
           on.keydown.enter={on.pick(id)}
           on.keydown.space.prevent={on.pick(id)}
+          on.keyup={if event.key == "Tab" { on.tab_to(card) }}
         />
       } else {
         <TreeCard card={card} mark={mark} role="img"/>
@@ -71,7 +65,7 @@ view TreeCard(card: Card, mark: Mark, ...g) {
     ...
   >
     <rect class="face" x={-card_width / 2} width={card_width} height={card_height} rx="8"/>
-    <text class="name" y="24" font-size={font_size(@name, 16)}>{@name}</text>
+    <text class="name" y="24" font-size={fitting.name_size(mark.name)}>{@name}</text>
     <text class="relation" y="40" font-size={font_size(mark.relation, 11)}>{mark.relation}</text>
     <text
       class="figure"

@@ -9,8 +9,11 @@ h2 small { color: var(--muted-foreground); font: 400 0.85rem var(--font-sans) }
 ol { margin: 0.6rem 0 0; padding-inline-start: 1.25rem }
 li::marker { color: var(--paid); font-weight: 600 }
 
-/* This keeps the zoom buttons off the lowest cards. */
-figure :global(.tree) { padding-block: 0.5rem 2.25rem }
+@media screen {
+  /* The zoom buttons have a strip of their own, which they share with the note that there's more. */
+  figure :global(.zoomable) { padding-bottom: 3rem }
+  .more-tree { display: flex; align-items: center; height: 3rem; margin: -3rem 8rem 0 clamp(0.9rem, 2.5vw, 1.75rem); font-size: 0.85rem; font-weight: 600; line-height: 1.2 }
 
-/* A wide family is drawn small, and needs some height to be zoomed into. */
-@media screen { figure :global(.tree) { min-height: min(20rem, 70vw) } }
+  /* A wide family is drawn small, and needs some height to be zoomed into. */
+  figure :global(.tree) { min-height: max(min(20rem, 70vw), min(var(--readable-height), 70svh)) }
+}

@@ -1,7 +1,11 @@
 // The family tree, and under it the reasons for whoever has been picked.
 import icons { Icon }
-import extra/zoomable { Zoomable }
+import extra/zoomable { Zoom, Zoomable }
 import ../chart/basis { Basis }
+import ../chart/layout { Card }
+import ../chart/marks
+import ../chart/opening { Frame }
+import ../ruler { Ruler }
 import ../rules/estate { Estate }
 import ../rules/family { Group, Id }
 import ../rules/interview
@@ -14,6 +18,10 @@ import ./family_tree { FamilyTree }
 import ./fate_picker { FatePicker }
 
 pub view TreeFigure(estate: Estate, report: Report?) {
+  var frame: Frame? = none
+  var zoom = Zoom.new()
+  var opened = Zoom.new()
+
   live asking: Group? = if session.topic is some(:question(:who(group))) { group } else { none }
   live measure: Basis = if report is some(settled) { basis.choose(settled) } else { :whole_estate }
   live can_pick = session.topic is none
@@ -25,21 +33,59 @@ pub view TreeFigure(estate: Estate, report: Report?) {
     none
   }
 
+  live chart = marks.chart_for(estate, report, @asking)
+  live smallest_name = marks.smallest_name(estate, @chart)
+
   // Each relative widens the tree by one card at most, and a phone is wider than a card.
   live most_zoom = F64(max(8, estate.family.people.size))
 
-  <figure class="paper">
-    <Zoomable label="Zoom in on the tree" most={@most_zoom}>
+  task keep_readable {
+    restart on @chart, @smallest_name
+
+    loop {
+      await next_draw()
+      @frame = Ruler.measure(".zoomable-frame")
+      if @frame is some(measured) { reopen(opening.zoom_for(@chart, @smallest_name, measured)) }
+      await Window.wait_for(["resize"])
+    }
+  }
+
+  // Whatever the visitor has chosen is kept, be it the scale or just the place.
+  fn reopen(start: Zoom) {
+    if @zoom == @opened {
+      @zoom = start
+    } else if @zoom.scale == @opened.scale {
+      @zoom = Zoom.new(scale: start.scale, x: @zoom.x, y: @zoom.y)
+    }
+
+    @opened = start
+  }
+
+  fn follow_focus(card: Card) {
+    if @frame is some(measured) {
+      @zoom = opening.centered_on(card, @chart, measured, @zoom.scale)
+    }
+  }
+
+  <figure
+    class="paper"
+    style.--readable-height="{F64(@chart.height) * opening.readable_size(@smallest_name)}px"
+  >
+    <Zoomable label="Zoom in on the tree" most={@most_zoom} zoom={edit @zoom}>
       <FamilyTree
         estate={estate}
         report={report}
+        chart={@chart}
         basis={@measure}
-        asking={@asking}
         can_pick={@can_pick}
         picked={@picked}
         on.pick={session.pick(value)}
+        on.tab_to={follow_focus(value)}
       />
     </Zoomable>
+    if @zoom.scale > 1.0 {
+      <p class="more-tree screen-only">"There's more of the tree. Drag it, or zoom out."</p>
+    }
     if @picked is some(id) {
       <PersonPanel estate={estate} report={report} id={id}/>
     }

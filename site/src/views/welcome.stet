@@ -1,5 +1,6 @@
 // The first screen.
 import widgets/tabs
+import ../chart/marks
 import ../examples { Example }
 import ../rules/report { Report }
 import ../session
@@ -41,7 +42,13 @@ view Showcase() {
       view label(it) { {it.title} }
     </tabs.Tabs>
     <tabs.Panel id="examples">
-      <div class="specimen"><FamilyTree estate={@estate} report={@settled}/></div>
+      <div class="specimen">
+        <FamilyTree
+          estate={@estate}
+          report={@settled}
+          chart={marks.chart_for(@estate, @settled, none)}
+        />
+      </div>
       <footer>
         <p>{@example.story}</p>
         <button on.click={session.open(@estate)}>"Open this example"</button>
