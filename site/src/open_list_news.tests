@@ -122,6 +122,7 @@ test "the odd cents are held while a list is open" {
   tab = resume(completed(estate))
   expect shares(tab) == ["Ann 1/3 $33,333.33", "Cy 1/3 $33,333.33", "Held back 1/3 $33,333.34"]
   expect cards(tab).has("Eve | Grandchild | Nothing yet")
+  expect tab.texts(css(".tag")) == ["could get $33,333.33", "could inherit"]
   expect releases(tab) == [
     "If there are no others among Ben's children Ann +$0.01 Eve +$33,333.33",
     "If others are found among Ben's children Stays held until they're named $33,333.34",

@@ -142,7 +142,13 @@ fn with_share(take mark: Mark, report: Report, basis: Basis, seat: Seat) -> Mark
     }
   } else if report.could_gain(seat) {
     if mark.tone == :plain { mark.caption = "Nothing yet" }
-    mark.tag = if to_come is some(most) { "could get {most}" } else { "could inherit" }
+
+    // A stand-in holds the whole of a pot, of which anyone named beside them would have some.
+    mark.tag = if to_come is some(most) and not report.is_stand_in(seat) {
+      "could get {most}"
+    } else {
+      "could inherit"
+    }
   } else if mark.tone == :plain {
     mark.caption = "Takes nothing"
   }

@@ -70,7 +70,7 @@ view TreeCard(card: Card, mark: Mark, ...g) {
     <text
       class="figure"
       y={if @has_exact { 62 } else { 70 }}
-      font-size={font_size(mark.figure, 22)}
+      font-size={font_size(mark.figure, if @has_exact { 19 } else { 22 })}
     >
       {mark.figure}
     </text>
