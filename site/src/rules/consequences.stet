@@ -53,6 +53,7 @@ pub spec fn has_more_relatives(large: Estate, small: Estate, seats: [Int]) -> Bo
 
 spec fn is_placed_alike(person: Person, twin: Person, seats: [Int]) -> Bool {
   twin.gift == person.gift
+    and twin.is_stand_in == person.is_stand_in
     and if person.group is :children_of(head) {
       twin.group is :children_of(above) and head < seats.size and above == seats[head]
     } else {
@@ -115,7 +116,8 @@ pub spec fn has_more_dead(large: Estate, small: Estate, seats: [Int]) -> Bool {
 }
 
 // A living child who has had no gift always inherits, unless a spouse's first portion is the whole
-// estate. They have at least an equal part of all that the spouse leaves.
+// estate, or there's no end to the other children. They have at least an equal part of all that the
+// spouse leaves.
 pub proof fn living_child_inherits(divided: Divided, id: Int) {
   spec estate = divided.estate
   spec people = estate.family.people
@@ -125,6 +127,7 @@ pub proof fn living_child_inherits(divided: Divided, id: Int) {
   require people[id].group == :children and (people[id].gift else 0) == 0
   require estate.value > estate.code.rules().first_portion
     or every at, person in people { person.group != :spouse or not divided.is_alive[at] }
+  require not case.has_endless(case.heads(:children))
 
   claim divided.amounts[id].value() > 0
   claim divided.amounts[id].value() * case.heads(:children).size
@@ -140,7 +143,8 @@ pub proof fn living_child_inherits(divided: Divided, id: Int) {
   law.head_has_an_equal_part(case, case.heads(:children), case.left_for_kin(whole), id)
 }
 
-// So such a child is paid a share today, however the unknown survivals turn out.
+// So such a child is paid a share today, however the unknown survivals turn out, once the list of
+// children is closed.
 pub proof fn living_child_is_paid(found: Report, id: Int) {
   spec people = found.estate.family.people
 
@@ -148,6 +152,7 @@ pub proof fn living_child_is_paid(found: Report, id: Int) {
   require people[id].group == :children and (people[id].gift else 0) == 0
   require found.estate.value > found.estate.code.rules().first_portion
     or every person in people { person.group != :spouse or person.fate == :died_earlier }
+  require every person in people { person.group != :children or not person.is_open_list() }
 
   claim found.settlement.shares[id].exact.value() > 0
 
@@ -184,6 +189,17 @@ pub proof fn nobody_is_overpaid(found: Report, outcome: Outcome, per_cent: Grain
   was_foreseen(found, found.estate, outcome.is_alive, outcome, per_cent, seat)
 }
 
+// While an open list is in play, every amount is rounded down.
+pub proof fn is_rounded_down_for_a_list(found: Report, seat: Int) {
+  spec shares = found.settlement.shares
+
+  require report.waits_on_a_list(found.estate) and 0 <= seat < shares.size
+
+  claim rounding.is_rounded_down(shares[seat].cents, shares[seat].exact, found.settlement.per_cent)
+
+  unfold caution.is_cautious(found.settlement, found.estate)
+}
+
 pub spec fn is_covered(found: Report, seat: Int, outcome: Outcome, per_cent: Grains) -> Bool {
   found.settlement.shares.get(seat) is some(share)
     and outcome.cents.get(seat) is some(cents)
@@ -203,7 +219,8 @@ pub proof fn nobody_is_underpaid(found: Report, seat: Int) {
   spec exact = found.settlement.shares.get(seat)?.exact.value()
 
   require 0 <= seat < found.settlement.shares.size
-  require not has_cautious_figure(found, seat) or exact == 0
+  require not has_cautious_figure(found, seat)
+    or (exact == 0 and not found.estate.family.has_open_list())
 
   claim any outcome in found.settlement.outcomes {
     outcome.division.amounts.get(seat)?.value() == exact
@@ -215,7 +232,7 @@ pub proof fn nobody_is_underpaid(found: Report, seat: Int) {
 // Someone who is told that they take nothing gets nothing in any outcome.
 pub proof fn nobody_is_written_off(found: Report, outcome: Outcome, per_cent: Grains, seat: Seat) {
   require is_sound(outcome, found.estate, per_cent) and seat < found.settlement.shares.size
-  require not found.is_heir(seat) and not found.could_gain(seat)
+  require not found.is_stand_in(seat) and not found.is_heir(seat) and not found.could_gain(seat)
   claim outcome.division.amounts[seat].value() == 0
 
   prove every listed in found.settlement.outcomes {
@@ -236,8 +253,9 @@ pub proof fn nobody_is_written_off(found: Report, outcome: Outcome, per_cent: Gr
   }
 }
 
-// When there's news of any of those who were unknown, and the estate is settled afresh, nobody has
-// to pay back a cent. That's however many were unknown, and however many still are.
+// When there's news of any of those who were unknown, or that a list has no others, and the estate
+// is settled afresh, nobody has to pay back a cent. That's however many were unknown, and still
+// are.
 pub proof fn news_takes_nothing_back(before: Report, after: Report) {
   require has_news(after.estate, before.estate)
   claim every seat, share in before.settlement.shares {
@@ -250,6 +268,8 @@ pub proof fn news_takes_nothing_back(before: Report, after: Report) {
     spec least = after.settlement.shares[seat]
     if after.unknown.size > 10 {
       cautious_share_grows(before, after, seat)
+    } else if report.waits_on_a_list(after.estate) {
+      rounded_share_grows(before, after, seat)
     } else if after.settlement.outcomes.first_where(
       outcome => outcome.cents.get(seat) == some(least.cents)
     ) is some(outcome) {
@@ -259,7 +279,8 @@ pub proof fn news_takes_nothing_back(before: Report, after: Report) {
   }
 }
 
-// Whether all that differs is that some survivals which were unknown are now known.
+// Whether all that differs is that some survivals which were unknown are now known. Closing a
+// list is news that its stand-in died.
 pub spec fn has_news(after: Estate, before: Estate) -> Bool {
   after.value == before.value
     and after.code == before.code
@@ -268,6 +289,7 @@ pub spec fn has_news(after: Estate, before: Estate) -> Bool {
       now = after.family.people[id]
       now.group == person.group
         and now.gift == person.gift
+        and now.is_stand_in == person.is_stand_in
         and (now.fate == person.fate or person.fate == :unknown)
     }
 }

@@ -51,13 +51,15 @@ pub type Family { pub readonly people: List<Person> = [], listed: List<Group> = 
   }
 
   // Nobody is known to be living who hasn't been named.
-  claim every person in @people {
-    not person.is_stand_in or (person.fate != :living and can_be_open(person.group))
-  }
+  claim every person in @people { is_well_placed(person) }
 
 pub Family is Json
 
 pub fn Family.new() -> Family { Family {} }
+
+fn is_well_placed(person: Person) -> Bool {
+  not person.is_stand_in or (person.fate != :living and can_be_open(person.group))
+}
 
 // Whether the group's head, if it has one, is among the first `count` people, and heads a branch.
 fn fits_after(group: Group, people: [Person], count: Size) -> Bool {
@@ -215,6 +217,7 @@ pub fn Family.set_gift(edit self, id: Id, gift: Cents) { @people[id].gift = gift
 // is being replaced is named beside the new one, so they can't be put in the family first.
 fn Family.keep(edit self, named: [Person], removed: [Id]) -> List<Id?> {
   proved require every id, person in named { fits_after(person.group, named, id) }
+  proved require every person in named { is_well_placed(person) }
   proved require every id, person in named {
     person.group != :spouse
       or every earlier in 0..id { named[earlier].group != :spouse or removed.has(earlier) }

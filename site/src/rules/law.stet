@@ -121,7 +121,7 @@ pub spec fn Case.descends(self, heads: [Int], pot: Int, seat: Int) -> Int {
 
   decreases (@size() - @first_id(heads), heads.size + 1)
 
-  if pot == 0 or @first_id(heads) == @size() { return 0 }
+  if pot <= 0 or @first_id(heads) == @size() { return 0 }
   if @has_endless(heads) {
     return if heads.first_where(id => @is_endless(id)) == some(seat) { pot } else { 0 }
   }

@@ -1,5 +1,8 @@
 // Where the money that's held back goes, in each way that the unknown survivals could turn out.
+import ./consequences
 import ./family { Id }
+import ./grains { Grains }
+import ./interview
 import ./outcomes { Outcome, could_be, is_in_order }
 import ./report { Report, Seat, has_each_seat_once }
 import ./rounding
@@ -190,6 +193,7 @@ pub fn payable_cents(report: Report, outcome: Outcome) -> List<Int> {
   claim result.size == report.settlement.shares.size
     and every seat, cents in result { cents == payable(report, outcome, seat) }
 
+  proof only_open_lists_inherit(report, outcome)
   if not report.unnamed_inherit(outcome) { return outcome.cents }
 
   (cents, _) = rounding.round_down(outcome.division.amounts, report.settlement.per_cent)

@@ -112,6 +112,7 @@ proof fn fewer_have_more(few: Case, many: Case, estate: Estate, seat: Int) {
 
   require could_come_about(few, estate) and could_come_about(many, estate) and is_within(few, many)
   require (seat == few.size() or few.lives(seat)) and not is_pooled(estate, seat)
+  require not many.is_endless(seat)
 
   claim many.due(estate.value * b, seat) * a <= few.due(estate.value * a, seat) * b
 
@@ -209,6 +210,7 @@ pub proof fn is_something(estate: Estate, per_cent: Int, seat: Int) {
   spec whole = estate.value * per_cent
 
   require is_even(estate, per_cent) and as_known(estate).lives(seat) and case.due(whole, seat) > 0
+  require not estate.family.has_open_list()
 
   claim safe_due(estate, per_cent, seat) > 0
 
@@ -220,7 +222,7 @@ pub proof fn is_something(estate: Estate, per_cent: Int, seat: Int) {
 // Whoever gets something in any outcome does when they're the only one of the unknown to be living.
 pub proof fn gets_something_alone(few: Case, many: Case, estate: Estate, seat: Int) {
   require could_come_about(few, estate) and could_come_about(many, estate) and is_within(few, many)
-  require seat == few.size() or few.lives(seat)
+  require (seat == few.size() or few.lives(seat)) and pools.has_an_end(few)
   require many.due(estate.value * many.per_cent, seat) > 0
   claim few.due(estate.value * few.per_cent, seat) > 0
 

@@ -244,6 +244,7 @@ proof fn consulted_kin_inherit(case: Case, code: Code, whole: Int, id: Int, grou
   require case.per_cent > 0 and whole > 0 and case.is_even(whole) and case.rules == code.rules()
   require group != :spouse and case.consults(whole, group)
   require case.is_in(id, group) and case.lives(id) and case.gift(id) == 0
+  require not case.has_endless(case.heads(group))
   claim case.due(whole, id) > 0
 
   spec left = case.left_for_kin(whole)
@@ -421,6 +422,42 @@ proof fn cautious_share_grows(before: Report, after: Report, seat: Int) {
   )
 }
 
+// A list that's still open in play was before, so both shares are rounded down.
+proof fn rounded_share_grows(before: Report, after: Report, seat: Int) {
+  require has_news(after.estate, before.estate) and after.unknown.size <= 10
+  require report.waits_on_a_list(after.estate) and 0 <= seat < before.settlement.shares.size
+  claim before.settlement.shares[seat].cents <= after.settlement.shares[seat].cents
+
+  spec (was, now) = (before.settlement, after.settlement)
+  prove every person in after.estate.family.people {
+    if is_in_play(after.estate, person.group) { is_in_play(before.estate, person.group) }
+  } by {
+    was_in_play(before.estate, after.estate, person.group)
+  }
+
+  prove report.waits_on_a_list(before.estate)
+  is_rounded_down_for_a_list(before, seat)
+  if now.outcomes.first_where(it => it.division.amounts.get(seat) == now.shares[seat].exact)
+      is some(outcome) {
+    was_foreseen(
+      before,
+      after.estate,
+      report.survivors(outcome, after.estate),
+      outcome,
+      now.per_cent,
+      seat,
+    )
+    caution.rounds_no_higher(
+      was.shares[seat].cents,
+      was.shares[seat].exact,
+      was.per_cent,
+      now.shares[seat].cents,
+      now.shares[seat].exact,
+      now.per_cent,
+    )
+  }
+}
+
 proof fn fewer_are_untraced(before: Estate, after: Estate) {
   require has_news(after, before)
   claim report.untraced(after).size <= report.untraced(before).size
@@ -451,7 +488,8 @@ proof fn cautious_share_is_reached(found: Report, seat: Int) {
   spec exact = found.settlement.shares.get(seat)?.exact.value()
 
   require found.unknown.size > 10 and 0 <= seat < found.settlement.shares.size
-  require not is_pooled(found.estate, seat) or exact == 0
+  require not is_pooled(found.estate, seat)
+    or (exact == 0 and not found.estate.family.has_open_list())
 
   claim any outcome in found.settlement.outcomes {
     outcome.division.amounts.get(seat)?.value() == exact
@@ -485,6 +523,7 @@ proof fn best_is_listed(found: Report, divided: Divided, seat: Int) {
     and divided.estate == estate
     and could_be(divided.is_alive, estate.family.people)
   require seat == divided.is_alive.size or divided.is_alive[seat]
+  require not found.is_stand_in(seat)
   require divided.amounts.get(seat) is some(amount) and amount.value() > 0
 
   claim any outcome in found.settlement.outcomes {

@@ -11,6 +11,7 @@ pub spec fn is_within(few: Case, many: Case) -> Bool {
     and every id, person in few.family.people {
       many.family.people[id].group == person.group
         and many.family.people[id].gift == person.gift
+        and many.family.people[id].is_stand_in == person.is_stand_in
         and (many.lives(id) or not few.lives(id))
     }
 }
@@ -41,6 +42,7 @@ pub proof fn lines_survive(few: Case, many: Case) {
 pub proof fn heads_are_within(few: Case, many: Case, group: Group) {
   require is_within(few, many)
   claim every id in few.heads(group) { many.heads(group).has(id) }
+  claim many.has_endless(many.heads(group)) or not few.has_endless(few.heads(group))
   claim few.heads(group).all_distinct(id => id) and few.heads(group).size <= many.heads(group).size
 
   lines_survive(few, many)
@@ -107,7 +109,7 @@ proof fn through_is_a_sum(case: Case, heads: [Int], pot: Int, count: Int, seat: 
 
 proof fn descent_is_a_sum(case: Case, heads: [Int], pot: Int, seat: Int) {
   require case.rules.descent == :by_branch or not is_descended(case, seat)
-  require pot > 0 and case.descends_evenly(heads, pot)
+  require pot > 0 and case.descends_evenly(heads, pot) and not case.has_endless(heads)
   claim case.descends(heads, pot, seat)
     == heads.sum(id => by_way_of(case, id, case.part(heads, pot, id), seat))
 
@@ -124,9 +126,12 @@ proof fn level_is_no_higher(few: Case, many: Case, group: Group, large: Int, sma
   require is_within(few, many) and few.per_cent == many.per_cent and 0 < small <= large
   require few.descends_evenly(these, large) and many.descends_evenly(those, small)
 
+  require not many.has_endless(those)
+
   claim many.level(those, small) <= few.level(these, large)
 
   spec level = many.level(those, small)
+  heads_are_within(few, many, group)
   lines_survive(few, many)
   sum_is_no_more(
     range_list(0, few.size()),
@@ -147,6 +152,7 @@ spec fn has_no_more(few: Case, many: Case, group: Group, large: Int, small: Int)
     and many.descends_evenly(those, small)
     and (small == 0
       or these.size == 0
+      or many.has_endless(those)
       or (large > 0 and many.level(those, small) <= few.level(these, large)))
 }
 
@@ -155,13 +161,14 @@ proof fn less_descends(few: Case, many: Case, group: Group, large: Int, small: I
 
   require is_within(few, many) and few.per_cent == many.per_cent and few.lives(seat)
   require few.rules.descent == :by_branch or not is_descended(few, seat)
-  require has_no_more(few, many, group, large, small)
+  require has_no_more(few, many, group, large, small) and not many.is_endless(seat)
   decreases (max(few.size() - interview.depth_bound(group), 0), 1)
 
   claim many.descends(those, small, seat) <= few.descends(these, large, seat)
 
   law.nobody_pays(few, these, large, seat)
-  if small > 0 {
+  heads_are_within(few, many, group)
+  if small > 0 and not many.has_endless(those) {
     spec ids = range_list(0, few.size())
     prove every id in ids {
       (if many.is_in(id, group) and many.survives(id) {
@@ -208,11 +215,13 @@ proof fn less_goes_by(
   require few.rules.descent == :by_branch or not is_descended(few, seat)
   require has_no_more(few, many, group, large, small) and small > 0
   require many.is_in(id, group) and many.survives(id)
+  require not many.is_endless(seat) and not many.has_endless(those)
   decreases (max(few.size() - interview.depth_bound(group), 0), 0)
 
   claim by_way_of(many, id, less, seat)
     <= if few.survives(id) { by_way_of(few, id, more, seat) } else { 0 }
 
+  heads_are_within(few, many, group)
   prove range_list(0, many.size())[id] == id
   prove those.has(id)
   prove if few.survives(id) { these.has(id) and less <= more }
@@ -222,7 +231,10 @@ proof fn less_goes_by(
     law.below_is_a_group(few, id)
     law.below_is_a_group(many, id)
     prove few.survives(id) or few.heads(below).size == 0
-    if few.survives(id) and less > 0 { level_is_no_higher(few, many, below, more, less) }
+    if few.survives(id) and less > 0 and not many.has_endless(many.heads(below)) {
+      level_is_no_higher(few, many, below, more, less)
+    }
+
     less_descends(few, many, below, more, less, seat)
   }
 }
@@ -293,6 +305,7 @@ pub proof fn pot_is_no_larger(few: Case, many: Case, code: Code, whole: Int, gro
 
   require is_crowded(few, many, code, whole) and few.has(group)
   require group is :children | :parents | :siblings
+  require code != :dunhollow or not many.has_endless(many.heads(group))
 
   claim small <= large
     or (code == :dunhollow and small * few.heads(group).size <= large * many.heads(group).size)
@@ -327,7 +340,7 @@ proof fn group_gives_less(few: Case, many: Case, code: Code, whole: Int, group: 
   spec (large, small) = (pot_for(few, whole, group), pot_for(many, whole, group))
   spec (these, those) = (few.heads(group), many.heads(group))
 
-  require is_crowded(few, many, code, whole) and few.lives(seat)
+  require is_crowded(few, many, code, whole) and few.lives(seat) and not many.is_endless(seat)
   require few.rules.descent == :by_branch or not is_descended(few, seat)
   require group is :children | :parents | :siblings
 
@@ -335,7 +348,8 @@ proof fn group_gives_less(few: Case, many: Case, code: Code, whole: Int, group: 
 
   prove few.descends_evenly(these, large)
   prove many.descends_evenly(those, small)
-  if small > 0 and few.has(group) {
+  heads_are_within(few, many, group)
+  if small > 0 and few.has(group) and not many.has_endless(those) {
     pot_is_no_larger(few, many, code, whole, group)
     if small <= large {
       level_is_no_higher(few, many, group, large, small)
@@ -364,6 +378,7 @@ proof fn divides_to_less(less: Int, many: Int, small: Int, more: Int, few: Int, 
 
 pub proof fn parts_are_equal(case: Case, heads: [Int], pot: Int) {
   require not case.rules.counts_gifts and pot > 0 and case.descends_evenly(heads, pot)
+  require not case.has_endless(heads)
   claim case.level(heads, pot) > 0 and case.level(heads, pot) * heads.size == pot
 
   spec level = case.level(heads, pot)
@@ -381,7 +396,7 @@ pub proof fn is_not_kin(case: Case, pot: Int, seat: Int) {
 
 pub proof fn less_is_due(few: Case, many: Case, code: Code, whole: Int, seat: Int) {
   require is_crowded(few, many, code, whole) and 0 <= seat <= few.size()
-  require seat == few.size() or few.lives(seat)
+  require seat == few.size() or (few.lives(seat) and not many.is_endless(seat))
   require few.rules.descent == :by_branch or not is_descended(few, seat)
   claim many.due(whole, seat) <= few.due(whole, seat)
 

@@ -112,6 +112,7 @@ pub proof fn something_is_left(case: Case, whole: Int) {
 pub proof fn head_has_an_equal_part(case: Case, heads: [Int], pot: Int, id: Int) {
   require case.per_cent > 0 and pot > 0 and case.descends_evenly(heads, pot)
   require heads.has(id) and case.lives(id) and case.gift(id) == 0
+  require not case.has_endless(heads)
   claim case.descends(heads, pot, id) > 0 and case.descends(heads, pot, id) * heads.size >= pot
 
   spec level = case.level(heads, pot)

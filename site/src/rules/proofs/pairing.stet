@@ -22,6 +22,7 @@ pub spec fn Pair.are_twins(self, these: [Int], those: [Int]) -> Bool {
 pub spec fn Pair.is_alike_at(self, id: Int) -> Bool {
   twin = @seat(id)
   @b.lives(twin) == @a.lives(id)
+    and @b.is_endless(twin) == @a.is_endless(id)
     and @b.gift(twin) == @factor * @a.gift(id)
     and (@a.lives(id) or @are_twins(@a.heads_below(id), @b.heads_below(twin)))
 }
@@ -72,10 +73,7 @@ proof fn spouses_alike(pair: Pair, whole: Int) {
   spec a = pair.a
   spec b = pair.b
 
-  require pair.factor > 0
-    and a.per_cent > 0
-    and b.per_cent == pair.factor * a.per_cent
-    and a.rules == b.rules
+  require pair.is_alike()
   require whole >= 0 and a.is_even_for_spouse(whole)
   require pair.agrees_on(whole, :spouse) and pair.agrees_on(whole, :children)
   require pair.agrees_on(whole, :parents) and pair.agrees_on(whole, :siblings)
@@ -87,6 +85,7 @@ proof fn spouses_alike(pair: Pair, whole: Int) {
   spec rest = a.after_first_portion(whole)
   prove b.after_first_portion(pair.factor * whole) == pair.factor * rest
   if a.spouse() is not none and rest > 0 {
+    endless_alike(pair, a.heads(:children), b.heads(:children))
     part_scales(rest, a.spouse_part().0, a.spouse_part().1, pair.factor)
   }
 }
@@ -152,8 +151,12 @@ proof fn descends_alike(pair: Pair, these: [Int], those: [Int], pot: Int, seat: 
   claim b.descends_evenly(those, finer)
   claim b.descends(those, finer, pair.seat(seat)) == pair.factor * a.descends(these, pot, seat)
 
+  endless_alike(pair, these, those)
   if pot > 0 {
     prove these.size > 0 and finer > 0 and b.first_id(those) <= those[0] < b.size()
+  }
+
+  if pot > 0 and not a.has_endless(these) {
     parts_alike(pair, these, those, pot)
     through_alike(pair, these, those, pot, these.size, seat)
     if a.rules.descent == :by_generation {
@@ -167,6 +170,20 @@ proof fn descends_alike(pair: Pair, these: [Int], those: [Int], pot: Int, seat: 
         seat,
       )
     }
+  }
+}
+
+proof fn endless_alike(pair: Pair, these: [Int], those: [Int]) {
+  require pair.is_alike() and pair.are_twins(these, those)
+  decreases these.size
+  claim pair.b.has_endless(those) == pair.a.has_endless(these)
+  claim if these.first_where(id => pair.a.is_endless(id)) is some(first) {
+    those.first_where(id => pair.b.is_endless(id)) == some(pair.seat(first))
+  }
+
+  if these.size > 0 {
+    prove pair.is_alike_at(these[0])
+    endless_alike(pair, these[1..], those[1..])
   }
 }
 

@@ -106,7 +106,11 @@ proof fn more_descends(wide: Doubt, was: Generation, narrow: Doubt, now: Generat
     <= narrow.descends(now.sharers, now.sure, now.pot, seat)
 
   is_never_negative(narrow, now.sharers, now.sure, now.pot, seat)
-  if was.pot > 0 and was.sharers.size > 0 and wide.few.first_id(was.sure) < wide.few.size() {
+  if was.pot > 0
+      and was.sharers.size > 0
+      and wide.few.first_id(was.sure) < wide.few.size()
+      and not wide.many.has_endless(was.sharers) {
+    prove not narrow.many.has_endless(now.sharers)
     prove narrow.few.first_id(now.sure) < narrow.few.size()
     pigeonhole(now.sharers, id => id, was.sharers)
 
@@ -144,7 +148,7 @@ proof fn is_within_the_law(case: Case, heads: [Int], pot: Int, seat: Int) {
   unfold case.descends(heads, pot, seat)
   unfold rule.descends_evenly(heads, heads, pot)
   unfold rule.descends(heads, heads, pot, seat)
-  if pot > 0 {
+  if pot > 0 and not case.has_endless(heads) {
     crowding.parts_are_equal(case, heads, pot)
     pool_is_a_count(case, heads, pot, heads)
     law.keeps_their_part(case, heads, pot, heads.size, seat)
@@ -167,7 +171,7 @@ proof fn scales(rule: Doubt, sharers: [Int], sure: [Int], pot: Int, factor: Int,
   claim rule.descends(sharers, sure, factor * pot, seat)
     == factor * rule.descends(sharers, sure, pot, seat)
 
-  if pot > 0 and rule.few.first_id(sure) < rule.few.size() {
+  if pot > 0 and rule.few.first_id(sure) < rule.few.size() and not rule.many.has_endless(sharers) {
     spec part = pot / sharers.size
     pairing.part_scales(pot, 1, sharers.size, factor)
     prove rule.next_pool(sure, factor * part) == factor * rule.next_pool(sure, part)
@@ -258,6 +262,11 @@ pub proof fn is_lawful(case: Case, whole: Int, seat: Int) {
   if case.nearest().size > 0 { is_within_the_law(case, case.nearest(), pot, seat) }
 }
 
+// Whether no others are found in any list.
+pub spec fn has_an_end(case: Case) -> Bool {
+  every id in 0..case.size() { not case.is_endless(id) }
+}
+
 // Where the code gives something, the heads on the way down to the heir are all sure to pool.
 proof fn something_descends(
   case: Case,
@@ -269,13 +278,16 @@ proof fn something_descends(
 ) {
   require case.rules.descent == :by_generation and case.descends(heads, pot, seat) > 0
   require is_within(rule.few, rule.many) and is_within(rule.many, case) and rule.few.lives(seat)
+  require not case.is_endless(seat)
   require every id in heads {
     0 <= id < case.size() and (now.sure.has(id) or not rule.few.survives(id))
   }
 
   decreases case.size() - case.first_id(heads)
   claim any id in heads { rule.few.survives(id) }
-  claim if now.pot > 0 and rule.descends_evenly(now.sharers, now.sure, now.pot) {
+  claim if now.pot > 0
+      and rule.descends_evenly(now.sharers, now.sure, now.pot)
+      and has_an_end(rule.many) {
     rule.descends(now.sharers, now.sure, now.pot, seat) > 0
   }
 
@@ -326,9 +338,9 @@ proof fn only_heads_keep_a_part(case: Case, heads: [Int], pot: Int, count: Int, 
 pub proof fn something_is_due(case: Case, whole: Int, rule: Doubt, pot: Int, seat: Int) {
   require case.rules == Code.corrow.rules() and crowding.is_descended(case, seat)
   require is_within(rule.few, rule.many) and is_within(rule.many, case) and rule.few.lives(seat)
-  require case.due(whole, seat) > 0
+  require case.due(whole, seat) > 0 and not case.is_endless(seat)
   claim rule.few.has(nearest_group(case)) and case.left_for_kin(whole) != 0
-  claim if pot > 0 and rule.is_even(pot) { rule.due(pot, seat) > 0 }
+  claim if pot > 0 and rule.is_even(pot) and has_an_end(rule.many) { rule.due(pot, seat) > 0 }
 
   spec group = nearest_group(case)
   spec now = Generation { sharers: rule.many.heads(group), sure: rule.few.heads(group), pot }

@@ -128,6 +128,81 @@ proof fn settle_up_for(found: Report, all: [Release], is_alive: [Bool]) {
   }
 }
 
+// A stand-in only has anything if their list is open and in play.
+proof fn only_open_lists_inherit(found: Report, outcome: Outcome) {
+  spec (people, amounts) = (found.estate.family.people, outcome.division.amounts)
+
+  require found.settlement.outcomes.has(outcome)
+
+  claim amounts.size == outcome.cents.size == found.settlement.shares.size
+  claim every amount in amounts { amount.value() >= 0 }
+  claim every id, person in people {
+    if person.is_stand_in and amounts[id].value() != 0 { found.unknown.has(id) }
+  }
+
+  claim if pays_the_unnamed(outcome, found) { report.waits_on_a_list(found.estate) }
+
+  unfold report.is_possible(outcome, found.estate, found.settlement.per_cent)
+  prove every id, person in people {
+    if person.is_stand_in and amounts[id].value() != 0 {
+      person.fate == :unknown
+        and interview.is_in_play(found.estate, person.group)
+        and found.unknown.has(id)
+    }
+  } by {
+    prove range_list(0, people.size)[id] == id
+  }
+}
+
+// No seat has had more than it can be brought up to, and it all adds up unless the unnamed inherit.
+proof fn is_payable(found: Report, outcome: Outcome) {
+  spec (shares, amounts) = (found.settlement.shares, outcome.division.amounts)
+  spec cents = range_list(0, shares.size).map(seat => payable(found, outcome, seat))
+
+  require found.settlement.outcomes.has(outcome)
+
+  claim every seat, share in shares { share.cents <= cents[seat] <= outcome.cents[seat] }
+  claim if pays_the_unnamed(outcome, found) {
+    cents.sum() < found.estate.value
+  } else {
+    cents.sum() == found.estate.value
+  }
+
+  spec per_cent = found.settlement.per_cent
+  only_open_lists_inherit(found, outcome)
+  prove outcomes.is_paid_in_full(outcome, found.estate.value, per_cent)
+  if pays_the_unnamed(outcome, found) {
+    prove every seat, share in shares {
+      share.cents <= cents[seat] <= outcome.cents[seat]
+        and cents[seat] * per_cent.value() <= amounts[seat].value()
+    } by {
+      consequences.is_rounded_down_for_a_list(found, seat)
+      prove settlement.is_within(share, seat, outcome)
+      rounds_between(share.cents, outcome.cents[seat], amounts[seat].value(), per_cent.value())
+    }
+
+    falls_short(cents, amounts, per_cent.value())
+  } else {
+    prove cents == outcome.cents
+  }
+}
+
+proof fn rounds_between(low: Int, high: Int, exact: Int, per_cent: Int) {
+  require per_cent > 0 and exact >= 0 and low * per_cent <= exact < (high + 1) * per_cent
+  claim low <= exact / per_cent <= high and exact / per_cent * per_cent <= exact
+}
+
+proof fn falls_short(cents: [Int], amounts: [Grains], per_cent: Int) {
+  require cents.size == amounts.size
+    and every at, amount in amounts { cents[at] * per_cent <= amount.value() }
+  claim cents.sum() * per_cent <= grains.total(amounts)
+  claim if any at, amount in amounts { cents[at] * per_cent < amount.value() } {
+    cents.sum() * per_cent < grains.total(amounts)
+  }
+
+  if cents.size > 0 { falls_short(cents[1..], amounts[1..], per_cent) }
+}
+
 proof fn pays_what_is_owed(
   found: Report,
   seats: [Seat],
@@ -150,10 +225,14 @@ proof fn pays_what_is_owed(
   claim pays_out(release, found, outcome)
 
   report.listed_seats_have_it_all(found, seats, outcome)
+  is_payable(found, outcome)
   spec gaps = range_list(0, shares.size)
     .map(seat => payable(found, outcome, seat) - (shares.get(seat)?.cents else 0))
   report.sum_over_seats(seats, gaps)
   pays_each_gap(seats, owed, gaps)
+  prove gaps.sum()
+    == range_list(0, shares.size).map(seat => payable(found, outcome, seat)).sum()
+      - shares.sum(share => share.cents)
 }
 
 proof fn pays_each_gap(seats: [Seat], owed: [Payment], gaps: [Int]) {

@@ -26,6 +26,7 @@ proof fn holds_as_entered(entered: Estate, asked: Estate, found: Settlement) {
   require every outcome in found.outcomes { is_sound(outcome, asked, found.per_cent) }
   claim weighs_every_way(found, entered)
   claim every outcome in found.outcomes { is_possible(outcome, entered, found.per_cent) }
+  claim asked.family.has_open_list() == waits_on_a_list(entered)
   claim outcomes.unknown_ids(asked.family.people) == untraced(entered)
   claim if untraced(entered).size == 0 { outcomes.is_all_known(asked.family.people) }
 
@@ -158,6 +159,7 @@ spec fn is_masked(pair: Pair, entered: Estate) -> Bool {
         and pair.is_reached(id) == is_in_play(entered, person.group)
         and a.family.people[id].group == person.group
         and a.family.people[id].gift == person.gift
+        and a.family.people[id].is_stand_in == person.is_stand_in
         and a.lives(id) == (pair.is_reached(id) and b.lives(id))
         and (person.fate != :living or b.lives(id))
     }

@@ -4,12 +4,15 @@ proof fn least_shares_are_safe(estate: Estate, per_cent: Grains, all: [Outcome],
   spec people = estate.family.people
 
   require covers(all, people) and every outcome in all { is_sound(outcome, estate, per_cent) }
-  require shares.size == people.size + 1 and every at, share in shares { is_least(share, at, all) }
+  require shares.size == people.size + 1 and every at, share in shares {
+    is_least(share, at, all)
+      and has_safe_cents(share, at, all, per_cent, estate.family.has_open_list())
+  }
 
   spec cents = shares.sum(share => share.cents)
   spec exact = shares.sum(share => share.exact.value())
   claim cents <= estate.value and exact <= estate.value * per_cent.value()
-  claim if all.size == 1 {
+  claim if all.size == 1 and not estate.family.has_open_list() {
     cents == estate.value and exact == estate.value * per_cent.value()
   }
 

@@ -64,7 +64,7 @@ proof fn all_has_passed_down(
   pool: Int,
   next_generation: [Int],
 ) {
-  require pot > 0 and heads.size > 0 and heads[0] < case.size()
+  require pot > 0 and heads.size > 0 and heads[0] < case.size() and not case.has_endless(heads)
   require case.cost(heads, case.level(heads, pot)) == pot
   require has_passed_down(case, heads, pot, heads.size, pool, next_generation)
   claim case.first_id(heads) < case.size()
