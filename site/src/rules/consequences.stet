@@ -9,6 +9,7 @@ import ./law { Case, case_of, is_lawful }
 import ./outcomes { Outcome, could_be, is_sound }
 import ./pools { is_pooled }
 import ./proofs/crowding
+import ./proofs/finding
 import ./proofs/pairing { Pair }
 import ./report { Report, Seat }
 import ./rounding
@@ -51,7 +52,7 @@ pub spec fn has_more_relatives(large: Estate, small: Estate, seats: [Int]) -> Bo
     }
 }
 
-spec fn is_placed_alike(person: Person, twin: Person, seats: [Int]) -> Bool {
+pub spec fn is_placed_alike(person: Person, twin: Person, seats: [Int]) -> Bool {
   twin.gift == person.gift
     and twin.is_stand_in == person.is_stand_in
     and if person.group is :children_of(head) {
@@ -187,6 +188,86 @@ pub proof fn nobody_is_overpaid(found: Report, outcome: Outcome, per_cent: Grain
   claim is_covered(found, seat, outcome, per_cent)
 
   was_foreseen(found, found.estate, outcome.is_alive, outcome, per_cent, seat)
+}
+
+// Whether `real` is a way that the estate could prove to be, with every survival known and every
+// list closed. Any number of others have been named, each in an open list or below another of them,
+// and with any gifts. `seats` has the seat in `real` for each of the estate's.
+pub spec fn could_prove_to_be(real: Divided, estate: Estate, seats: [Int]) -> Bool {
+  (named, all) = (estate.family.people, real.estate.family.people)
+  real.is_right()
+    and has_more_relatives(real.estate, estate, seats)
+    and (every id, person in all { not (person.is_stand_in and real.is_alive[id]) })
+    and (every id, person in named {
+      person.fate == :unknown or real.is_alive[seats[id]] == (person.fate == :living)
+    })
+    and every id, person in all {
+      seats.has(id)
+        or (person.group is :children_of(head) and not seats.has(head))
+        or any at, list in named { list.is_open_list() and all[seats[at]].group == person.group }
+    }
+}
+
+// The outcome that has then come true.
+pub spec fn as_it_proves(real: Divided, estate: Estate, seats: [Int]) -> List<Bool> {
+  case = case_of(real.estate, real.is_alive, real.per_cent)
+  range_list(0, estate.family.people.size).map(id => proves_alive(case, estate, seats, id))
+}
+
+// Others are found in a list if one of them has a branch that survives.
+spec fn proves_alive(real: Case, estate: Estate, seats: [Int], id: Int) -> Bool {
+  twin = seats.get(id) else return false
+  if estate.family.people.get(id)?.is_open_list() != true { return real.lives(twin) }
+
+  any other, person in real.family.people {
+    not seats.has(other) and real.is_in(twin, person.group) and real.survives(other)
+  }
+}
+
+// Nobody, the state included, is paid more than they'd get, however many unnamed relatives are
+// found. While an open list is in play that goes for their cents too, however the real share is
+// rounded.
+pub proof fn nobody_is_overpaid_whoever_is_found(
+  found: Report,
+  real: Divided,
+  seats: [Int],
+  seat: Seat,
+) {
+  spec (shares, per_cent) = (found.settlement.shares, found.settlement.per_cent.value())
+
+  require could_prove_to_be(real, found.estate, seats) and seat < shares.size
+
+  claim real.amounts.get(seats[seat]) is some(amount)
+    and shares[seat].exact.value() * real.per_cent <= amount.value() * per_cent
+    and if report.waits_on_a_list(found.estate) {
+      shares[seat].cents * real.per_cent <= amount.value()
+    }
+
+  share_is_sure(found, real, seats, seat)
+  if report.waits_on_a_list(found.estate) {
+    is_rounded_down_for_a_list(found, seat)
+    is_no_more_in_turn(
+      shares[seat].cents,
+      1,
+      shares[seat].exact.value(),
+      per_cent,
+      real.amounts[seats[seat]].value(),
+      real.per_cent,
+    )
+  }
+}
+
+// Nor does the outcome that has come true, which its release pays up to, give anyone named too
+// much.
+pub proof fn no_outcome_promises_too_much(sure: Divided, real: Divided, seats: [Int], seat: Seat) {
+  require sure.is_right() and could_prove_to_be(real, sure.estate, seats)
+  require sure.is_alive == as_it_proves(real, sure.estate, seats)
+  require seat < sure.amounts.size and sure.estate.family.people.get(seat)?.is_stand_in != true
+
+  claim real.amounts.get(seats[seat]) is some(amount)
+    and sure.amounts[seat].value() * real.per_cent <= amount.value() * sure.per_cent
+
+  outcome_is_sure(sure, real, seats, seat)
 }
 
 // While an open list is in play, every amount is rounded down.

@@ -147,7 +147,7 @@ proof fn pools_only_grow(estate: Estate, per_cent: Int, narrow: Doubt, few: Case
   )
 }
 
-proof fn due_is_not_negative(case: Case, whole: Int, seat: Int) {
+pub proof fn due_is_not_negative(case: Case, whole: Int, seat: Int) {
   require case.per_cent > 0 and whole >= 0 and case.is_even(whole)
   claim case.due(whole, seat) >= 0
 

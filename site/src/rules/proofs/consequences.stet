@@ -170,7 +170,12 @@ proof fn groups_are_twins(pair: Pair, group: Group) {
   )
 }
 
-proof fn filters_are_twins(pair: Pair, count: Int, here: fn(Int) -> Bool, there: fn(Int) -> Bool) {
+pub proof fn filters_are_twins(
+  pair: Pair,
+  count: Int,
+  here: fn(Int) -> Bool,
+  there: fn(Int) -> Bool,
+) {
   require pair.is_in_order() and 0 <= count <= pair.a.size()
   require every id in 0..pair.a.size() { pair.is_reached(id) and there(pair.to[id]) == here(id) }
   require every id in 0..pair.b.size() { pair.to.has(id) or not there(id) }
@@ -564,4 +569,138 @@ proof fn news_changes_no_outcome(before: Divided, after: Divided) {
 
   spec seats = range_list(0, before.is_alive.size + 1)
   dead_branches_change_nothing(before, after, seats)
+}
+
+// The outcome that has come true, in grains that are fine enough for it.
+spec fn stood_in(real: Divided, estate: Estate, seats: [Int]) -> Case {
+  per_cent = real.per_cent * estate.code.rules().beside_descendants.bottom
+  case_of(estate, as_it_proves(real, estate, seats), per_cent)
+}
+
+proof fn is_stood_in(real: Divided, estate: Estate, seats: [Int]) {
+  require could_prove_to_be(real, estate, seats)
+
+  spec case = stood_in(real, estate, seats)
+  claim could_be(case.is_alive, estate.family.people)
+  claim finding.is_filled_in(Pair {
+    a: case,
+    b: case_of(real.estate, real.is_alive, case.per_cent),
+    to: seats,
+    matters: case.is_alive.map(_ => true),
+    factor: 1,
+  })
+
+  spec fine = case_of(real.estate, real.is_alive, case.per_cent)
+  spec coarse = case_of(real.estate, real.is_alive, real.per_cent)
+  prove every id in 0..fine.size() { fine.survives(id) == coarse.survives(id) } by {
+    crowding.line_survives(fine, coarse, id)
+    crowding.line_survives(coarse, fine, id)
+  }
+}
+
+proof fn stand_ins_leave_no_more(real: Divided, estate: Estate, seats: [Int], seat: Int) {
+  require could_prove_to_be(real, estate, seats) and 0 <= seat <= estate.family.people.size
+  require estate.family.people.get(seat)?.is_stand_in != true
+
+  spec case = stood_in(real, estate, seats)
+  spec whole = estate.value * case.per_cent
+  claim could_be(case.is_alive, estate.family.people) and case.per_cent > 0 and case.is_even(whole)
+  claim real.amounts.get(seats[seat]) is some(amount)
+    and case.due(whole, seat) * real.per_cent <= amount.value() * case.per_cent
+
+  spec least = estate.code.rules().beside_descendants
+  spec coarse = case_of(real.estate, real.is_alive, real.per_cent)
+  spec pair = Pair {
+    a: case,
+    b: case_of(real.estate, real.is_alive, case.per_cent),
+    to: seats,
+    matters: case.is_alive.map(_ => true),
+    factor: 1,
+  }
+
+  is_stood_in(real, estate, seats)
+  unfold is_lawful(real.amounts, real.estate, real.is_alive, real.per_cent)
+  finer_grains_change_nothing(coarse, least.bottom, estate.value * real.per_cent, seats[seat])
+  prove case.after_first_portion(whole)
+    == least.bottom * coarse.after_first_portion(estate.value * real.per_cent)
+  pairing.part_scales(
+    least.bottom,
+    least.top,
+    least.bottom,
+    coarse.after_first_portion(estate.value * real.per_cent) + 1,
+  )
+  finding.no_more_is_due(pair, whole, seat)
+}
+
+// Each amount is counted in the grains that follow it.
+proof fn is_no_more_in_turn(low: Int, a: Int, middle: Int, b: Int, high: Int, c: Int) {
+  require a > 0 and b > 0 and c > 0 and low * b <= middle * a and middle * c <= high * b
+  claim low * c <= high * a
+}
+
+proof fn outcome_is_sure(sure: Divided, real: Divided, seats: [Int], seat: Int) {
+  require sure.is_right() and could_prove_to_be(real, sure.estate, seats)
+  require sure.is_alive == as_it_proves(real, sure.estate, seats)
+  require 0 <= seat < sure.amounts.size and sure.estate.family.people.get(seat)?.is_stand_in != true
+
+  claim real.amounts.get(seats[seat]) is some(amount)
+    and sure.amounts[seat].value() * real.per_cent <= amount.value() * sure.per_cent
+
+  spec (case, value) = (stood_in(real, sure.estate, seats), sure.estate.value)
+  spec due = case.due(value * case.per_cent, seat)
+  unfold is_lawful(sure.amounts, sure.estate, sure.is_alive, sure.per_cent)
+  stand_ins_leave_no_more(real, sure.estate, seats, seat)
+  finer_grains_change_nothing(case, sure.per_cent, value * case.per_cent, seat)
+  finer_grains_change_nothing(
+    case_of(sure.estate, sure.is_alive, sure.per_cent),
+    case.per_cent,
+    value * sure.per_cent,
+    seat,
+  )
+  is_no_more_in_turn(
+    sure.amounts[seat].value(),
+    sure.per_cent,
+    due,
+    case.per_cent,
+    real.amounts[seats[seat]].value(),
+    real.per_cent,
+  )
+}
+
+proof fn share_is_sure(found: Report, real: Divided, seats: [Int], seat: Seat) {
+  spec (shares, per_cent) = (found.settlement.shares, found.settlement.per_cent.value())
+
+  require could_prove_to_be(real, found.estate, seats) and seat < shares.size
+
+  claim real.amounts.get(seats[seat]) is some(amount)
+    and shares[seat].exact.value() * real.per_cent <= amount.value() * per_cent
+
+  spec (estate, exact) = (found.estate, shares[seat].exact.value())
+  spec case = stood_in(real, estate, seats)
+  unfold is_lawful(real.amounts, real.estate, real.is_alive, real.per_cent)
+  spec amount = real.amounts[seats[seat]].value()
+  if found.is_stand_in(seat) {
+    caution.due_is_not_negative(
+      case_of(real.estate, real.is_alive, real.per_cent),
+      estate.value * real.per_cent,
+      seats[seat],
+    )
+  } else {
+    stand_ins_leave_no_more(real, estate, seats, seat)
+    if found.unknown.size > 10 {
+      unfold caution.is_cautious(found.settlement, estate)
+      caution.is_safe(estate, per_cent, case, seat)
+      is_no_more_in_turn(
+        exact,
+        per_cent,
+        case.due(estate.value * case.per_cent, seat),
+        case.per_cent,
+        amount,
+        real.per_cent,
+      )
+    } else {
+      turns_out_no_worse(found, case.is_alive, seat)
+      outcome_is_sure(turned_out(found, case.is_alive), real, seats, seat)
+    }
+  }
 }

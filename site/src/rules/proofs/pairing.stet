@@ -208,7 +208,7 @@ proof fn parts_alike(pair: Pair, these: [Int], those: [Int], pot: Int) {
   law.level_is_unique(b, those, finer, pair.factor * level)
 }
 
-proof fn costs_alike(pair: Pair, these: [Int], those: [Int], level: Int) {
+pub proof fn costs_alike(pair: Pair, these: [Int], those: [Int], level: Int) {
   require pair.factor > 0 and these.size == those.size
   require every at, id in these { pair.b.gift(those[at]) == pair.factor * pair.a.gift(id) }
   claim pair.b.cost(those, pair.factor * level) == pair.factor * pair.a.cost(these, level)
