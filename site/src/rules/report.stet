@@ -265,14 +265,15 @@ pub fn Report.could_grow(self, seat: Seat) -> Bool {
 pub fn Report.most_to_come(self, seat: Seat) -> Int? {
   if @is_cautious() or @has_no_best(seat) { return none }
 
-  (@settlement.outcomes.map(outcome => @cents_at_best(outcome, seat)).max() else 0)
-    - @share(seat).cents
-}
+  has_lists = not @open_lists().is_empty()
+  amounts = @settlement.outcomes.map(outcome => {
+    // Where the unnamed inherit, it's not known yet who has the odd cents.
+    cents = outcome.cents[seat]
+    may_round_up = has_lists
+      and @unnamed_inherit(outcome)
+      and grains.is_less(@settlement.per_cent.mul_int(cents), outcome.division.amounts[seat])
+    if may_round_up { cents + 1 } else { cents }
+  })
 
-// Where the unnamed inherit, it's not known yet who has the odd cents.
-fn Report.cents_at_best(self, outcome: Outcome, seat: Seat) -> Int {
-  cents = outcome.cents[seat]
-  is_short = @unnamed_inherit(outcome)
-    and grains.is_less(@settlement.per_cent.mul_int(cents), outcome.division.amounts[seat])
-  if is_short { cents + 1 } else { cents }
+  (amounts.max() else 0) - @share(seat).cents
 }
