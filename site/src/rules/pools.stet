@@ -131,6 +131,7 @@ fn pools_from(estate: Estate, sharers: [Id], sure: [Id], amount: Grains) -> List
   dead = sure.filter(id => not possible[id])
   next_sure = children_of(estate, dead, known)
   next_sharers = children_of(estate, sharers.filter(id => not known[id]), possible)
+  prove law.case_of(estate, known, 1) == rule.few and law.case_of(estate, possible, 1) == rule.many
   proof goes_by_the_rule(rule, sharers, sure, known, possible)
   prove next_sure == rule.next_sure(sure) and next_sharers == rule.next_sharers(sharers)
   prove part.value() == amount.value() / sharers.size and amount.value() % sharers.size == 0
@@ -143,7 +144,7 @@ fn pools_from(estate: Estate, sharers: [Id], sure: [Id], amount: Grains) -> List
 fn children_of(estate: Estate, heads: [Id], is_alive: [Bool]) -> List<Id> {
   spec case = law.case_of(estate, is_alive, 1)
   proved require is_alive.size == estate.family.people.size
-  claim result == heads.flat_map(id => case.heads_below(id))
+  claim result == all_below(case, heads)
   claim every id in result { id < is_alive.size }
 
   var found = List<Id>()

@@ -1,12 +1,14 @@
 part of pools
 
+spec fn all_below(case: Case, heads: [Int]) -> List<Int> {
+  heads.flat_map(id => case.heads_below(id))
+}
+
 proof fn goes_by_the_rule(rule: Doubt, sharers: [Id], sure: [Id], known: [Bool], possible: [Bool]) {
   require known == rule.few.is_alive and every id in sharers { id < known.size }
   require possible == rule.many.is_alive and every id in sure { id < possible.size }
-  claim sharers.filter(id => not known[id]).flat_map(id => rule.many.heads_below(id))
-    == rule.next_sharers(sharers)
-  claim sure.filter(id => not possible[id]).flat_map(id => rule.few.heads_below(id))
-    == rule.next_sure(sure)
+  claim all_below(rule.many, sharers.filter(id => not known[id])) == rule.next_sharers(sharers)
+  claim all_below(rule.few, sure.filter(id => not possible[id])) == rule.next_sure(sure)
 
   if sharers.size > 0 { goes_by_the_rule(rule, sharers[1..], sure, known, possible) }
   if sure.size > 0 { goes_by_the_rule(rule, sharers, sure[1..], known, possible) }
