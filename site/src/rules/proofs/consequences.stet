@@ -440,7 +440,6 @@ proof fn rounded_share_grows(before: Report, after: Report, seat: Int) {
     was_in_play(before.estate, after.estate, person.group)
   }
 
-  prove report.waits_on_a_list(before.estate)
   is_rounded_down_for_a_list(before, seat)
   if now.outcomes.first_where(it => it.division.amounts.get(seat) == now.shares[seat].exact)
       is some(outcome) {
@@ -647,7 +646,6 @@ proof fn outcome_is_sure(sure: Divided, real: Divided, seats: [Int], seat: Int) 
     and sure.amounts[seat].value() * real.per_cent <= amount.value() * sure.per_cent
 
   spec (case, value) = (stood_in(real, sure.estate, seats), sure.estate.value)
-  spec due = case.due(value * case.per_cent, seat)
   unfold is_lawful(sure.amounts, sure.estate, sure.is_alive, sure.per_cent)
   stand_ins_leave_no_more(real, sure.estate, seats, seat)
   finer_grains_change_nothing(case, sure.per_cent, value * case.per_cent, seat)
@@ -656,14 +654,6 @@ proof fn outcome_is_sure(sure: Divided, real: Divided, seats: [Int], seat: Int) 
     case.per_cent,
     value * sure.per_cent,
     seat,
-  )
-  is_no_more_in_turn(
-    sure.amounts[seat].value(),
-    sure.per_cent,
-    due,
-    case.per_cent,
-    real.amounts[seats[seat]].value(),
-    real.per_cent,
   )
 }
 

@@ -57,13 +57,8 @@ proof fn line_is_alike(pair: Pair, id: Int) {
     line_is_alike(pair, child)
   }
 
+  // Below someone named, one of the others only survives where a stand-in does.
   if not a.is_endless(id) {
-    prove every child in id + 1..a.size() {
-      if a.is_child(child, id) and a.survives(child) { b.survives(pair.to[id]) }
-    } by {
-      unfold b.survives(pair.to[id])
-    }
-
     prove every child in 0..b.size() {
       if b.is_child(child, pair.to[id]) and b.survives(child) { a.survives(id) }
     } by {
@@ -97,13 +92,9 @@ proof fn heads_are_like(pair: Pair, group: Group, twin: Group) {
     prove has_others(pair, id)
     prove every other in 0..b.size() {
       if b.is_in(other, twin) and b.survives(other) { b.has(twin) }
-    } by {
-      prove range_list(0, b.size())[other] == other
     }
   } else {
-    prove every id in 0..a.size() { not (a.is_in(id, group) and a.is_endless(id)) } by {
-      prove range_list(0, a.size())[id] == id
-    }
+    prove every id in 0..a.size() { not (a.is_in(id, group) and a.is_endless(id)) }
 
     prove every id in 0..a.size() {
       a.is_endless(id) or b.survives(pair.to[id]) == a.survives(id)
@@ -144,7 +135,6 @@ proof fn person_is_like(pair: Pair, id: Int) {
 
   spec twin = pair.to[id]
   law.below_is_a_group(pair.a, id)
-  law.below_is_a_group(pair.b, twin)
   heads_are_like(pair, :children_of(id), :children_of(twin))
 }
 
@@ -166,21 +156,15 @@ proof fn no_more_descends(pair: Pair, these: [Int], those: [Int], pot: Int, seat
   claim a.descends(these, pot, seat) <= b.descends(those, pot, pair.seat(seat))
 
   law.nobody_pays(b, those, pot, pair.seat(seat))
-  unfold a.descends_evenly(these, pot)
-  unfold a.descends(these, pot, seat)
   if pot > 0 and not a.has_endless(these) {
-    unfold b.descends_evenly(those, pot)
-    unfold b.descends(those, pot, pair.seat(seat))
     prove not b.has_endless(those)
-    prove these.size > 0 and a.first_id(these) <= these[0] < a.size()
-    prove every id in these { is_like_at(pair, id) }
+
+    // Nobody else shares this pot, so it comes to the same level.
     pairing.costs_alike(pair, these, those, b.level(those, pot))
     law.level_is_unique(a, these, pot, b.level(those, pot))
-    prove has_same_parts(pair, these, those, pot)
     no_more_goes_through(pair, these, those, pot, these.size, seat)
     if a.rules.descent == :by_generation {
       pools_are_like(pair, these, those, pot, these.size)
-      prove these[..these.size] == these and those[..these.size] == those
       no_more_descends(
         pair,
         a.next_generation(these),
@@ -219,7 +203,6 @@ proof fn no_more_goes_through(
   if count > 0 {
     spec (id, twin) = (these[count - 1], those[count - 1])
     no_more_goes_through(pair, these, those, pot, count - 1, seat)
-    prove is_like_at(pair, id) and twin == pair.seat(id)
     if not a.lives(id) and a.rules.descent == :by_branch {
       no_more_descends(pair, a.heads_below(id), b.heads_below(twin), a.part(these, pot, id), seat)
     }
@@ -237,16 +220,7 @@ proof fn pools_are_like(pair: Pair, these: [Int], those: [Int], pot: Int, count:
     and those[..count].sum(id => if b.lives(id) { 0 } else { b.part(those, pot, id) }) == pooled
   claim are_like(pair, a.next_generation(these[..count]), b.next_generation(those[..count]))
 
-  if count > 0 {
-    spec (id, twin) = (these[count - 1], those[count - 1])
-    pools_are_like(pair, these, those, pot, count - 1)
-    prove is_like_at(pair, id) and twin == pair.seat(id)
-    prove a.next_generation(these[..count])
-      == a.next_generation(these[..count - 1]) + if a.lives(id) { [] } else { a.heads_below(id) }
-    prove b.next_generation(those[..count])
-      == b.next_generation(those[..count - 1])
-        + if b.lives(twin) { [] } else { b.heads_below(twin) }
-  }
+  if count > 0 { pools_are_like(pair, these, those, pot, count - 1) }
 }
 
 // The grains have to be fine enough for the least that a spouse has beside descendants.
@@ -289,24 +263,17 @@ proof fn tops_give_no_more(pair: Pair, whole: Int, seat: Int) {
   claim a.is_even(whole) and a.due(whole, seat) <= b.due(whole, pair.seat(seat))
 
   spec (left, twin) = (b.left_for_kin(whole), pair.seat(seat))
-  prove pair.are_twins(a.heads(:spouse), b.heads(:spouse))
   prove (b.spouse() == some(twin)) == (a.spouse() == some(seat))
   prove not b.has_endless(b.heads(:children))
-  unfold a.spouse_part()
-  unfold b.spouse_part()
   crowding.what_is_left(b, whole)
   if a.has_endless(a.heads(:children)) {
     // The spouse has no more than their least, and the stand-in holds all the rest.
     crowding.what_is_left(a, whole)
     prove a.spouse_part().0 * b.spouse_part().1 <= b.spouse_part().0 * a.spouse_part().1
     prove left <= a.left_for_kin(whole)
-    unfold a.descends_evenly(a.nearest(), a.left_for_kin(whole))
-    unfold a.descends(a.nearest(), a.left_for_kin(whole), seat)
     law.nobody_pays(b, b.nearest(), left, twin)
   } else {
     prove a.spouse_part() == b.spouse_part()
-    unfold a.left_for_kin(whole)
-    unfold b.left_for_kin(whole)
     prove a.left_for_kin(whole) == left
     if a.is_halved() {
       no_more_descends(pair, a.heads(:parents), b.heads(:parents), left / 2, seat)

@@ -181,10 +181,7 @@ proof fn endless_alike(pair: Pair, these: [Int], those: [Int]) {
     those.first_where(id => pair.b.is_endless(id)) == some(pair.seat(first))
   }
 
-  if these.size > 0 {
-    prove pair.is_alike_at(these[0])
-    endless_alike(pair, these[1..], those[1..])
-  }
+  if these.size > 0 { endless_alike(pair, these[1..], those[1..]) }
 }
 
 spec fn Pair.has_like_parts(self, these: [Int], those: [Int], pot: Int) -> Bool {

@@ -230,9 +230,6 @@ proof fn pays_what_is_owed(
     .map(seat => payable(found, outcome, seat) - (shares.get(seat)?.cents else 0))
   report.sum_over_seats(seats, gaps)
   pays_each_gap(seats, owed, gaps)
-  prove gaps.sum()
-    == range_list(0, shares.size).map(seat => payable(found, outcome, seat)).sum()
-      - shares.sum(share => share.cents)
 }
 
 proof fn pays_each_gap(seats: [Seat], owed: [Payment], gaps: [Int]) {
