@@ -12,12 +12,20 @@ pages are experimental.
     stet prove
     stet release        # writes the site to site/dist
 
+## An open question
+
+Should the comparison suppose that there were no gifts, where they haven't been asked about? Today it
+doesn't, since its figure could then be more than the heir gets. So for an estate entered under Corrow
+or Dunhollow, the two codes that count gifts read "not known" until "Continue under…" is pressed and
+that question is answered. That's so with or without an open list.
+
 ## Using it
 
 Say who died, what the estate is worth and whose rules apply, or open one of the four examples. Then
 answer the questions, marking each relative as living, died earlier or unknown. When they're over:
 
-- Pick anyone in the tree to see why they get what they do, or to change whether they survived.
+- Pick anyone in the tree to see why they get what they do, or to change whether they survived. Pick
+  an open list's card to see what waits on it.
 - Read where the money that's held back would go, and release it when there's news.
 - Compare the same family under the other rules, change any answer, undo, or print the statement.
 
@@ -31,7 +39,8 @@ estate, marked "about" if it's rounded, over the exact fraction of the whole. It
 more if it would read as 0 or 100. A spouse with a first portion reads as "$150,000 + 1/2" instead.
 
 The tree opens with its names at 11 px or more. If it then doesn't fit, it starts at the person who
-died, and says that there's more. "Show all" and the paper fit it whole.
+died, and says that there's more. It keeps to that as it grows, until you zoom it yourself. "Show all"
+and the paper fit it whole.
 
 The paper has every release if there are 64 or fewer, or if "Show all" was pressed. Otherwise it has
 the first eight, and says how many there are. No button, drop-down or sort arrow is printed.
@@ -57,14 +66,14 @@ The brief left these open, and they were decided as follows.
 
 - **What's held back.** Each heir is paid the least that they'd get in any way that the unknown
   survivals could turn out, and the rest is held. That can include an odd cent.
-- **Every outcome is tried for up to ten unknown survivals,** since each doubles the work. The next
-  section says what happens with more.
+- **Every outcome is tried for up to ten unknowns,** since each doubles the work. A later section says
+  what happens with more.
 - **Gifts are asked about last,** so the page can ask about the children of someone whose gift then
   leaves that branch with nothing.
 - **A gift** to a descendant comes off their share, or their children's if they died earlier, and
-  counts only against their own brothers and sisters and those branches. So a gift to an only child,
-  or to the child of someone living, isn't asked about. Someone who has had more than their share
-  gets no more, and pays nothing back.
+  counts only against their own brothers and sisters and those branches. So a gift to someone known to
+  be an only child, or to the child of someone living, isn't asked about. Someone who has had more
+  than their share gets no more, and pays nothing back.
 - **Odd cents** go to those who lost the most by rounding down, and in a tie to whoever was named first.
 - **Living** means outlived the person who died. Half-siblings and adopted children count in full.
 - **Nobody beyond parents, siblings and siblings' descendants inherits.** After them the state does.
@@ -99,11 +108,11 @@ children", the button is there while no name is written. An older save has every
 
 ## More than ten unknowns
 
-Each heir's fraction is still the least that they'd get in any outcome, which is the one where everyone
-unknown is living, and others are found in every open list. Their amount is that fraction rounded down, and the odd cents are held with the
-rest, even if no fraction is. The page lists no releases and no figures for what could come later. It
-only says who could inherit or get more, and it awaits news of everyone unknown in play, since any of
-it brings the count nearer to ten.
+Each heir's fraction is still the least that they'd get in any outcome, which is the one where
+everyone unknown is living, and others are found in every open list. Their amount is that fraction
+rounded down, and the odd cents are held with the rest, even if no fraction is. The page lists no
+releases and no figures for what could come later. It only says who could inherit or get more, and it
+awaits news of everyone unknown in play, since any of it brings the count nearer to ten.
 
 **The exception is someone who takes from one of Corrow's pools,** whose reason says that it's a
 cautious figure. The rule is that *each pool has only the parts that are sure to go into it, and is
@@ -125,8 +134,14 @@ fewer are unknown.
 These hold for every family, code and amount, however many are unknown unless it says otherwise,
 whenever the calculation returns. They're about the family as it was entered, including anyone whom a
 correction has put out of play. The main claims are in site/src/rules, on `Report` and `standing` in
-report.stet, which is what the page calls, and in consequences.stet.
+report.stet, which is what the page calls, and in consequences.stet. An *outcome* settles each unknown
+survival, and whether others are found in each open list. Where they are, the whole of any pot that
+they'd share is set aside for them.
 
+- **Nobody, the state included, is paid more than they'd get, however many unnamed relatives are
+  found,** at any depth and with any gifts of their own. That's proved of their fraction, and while an
+  open list is in play, of their cents too. Nor does the outcome that then comes true give anyone named
+  a larger fraction than they're due.
 - **In each outcome, each share is the one that the code calls for.** law.stet states the rules apart
   from the program, and the program gives exactly those amounts. The two read the same table of each
   code's figures and options, and that table is only tested.
@@ -134,30 +149,32 @@ report.stet, which is what the page calls, and in consequences.stet.
   with what's held they make exactly the whole estate.
 - **The amounts add up to the estate to the cent,** counting what's held, and so do the rows of the
   table of shares. Each heir's amount is their exact share rounded down or up, and none is negative.
-  With more than ten unknown, it's rounded down. In each outcome, the odd cents go to those who lost
-  the most, and in a tie to whoever was named first.
+  With more than ten unknown, or an open list in play, it's rounded down. In each outcome, the odd
+  cents go to those who lost the most, and in a tie to whoever was named first.
 - **Only someone who is known to be living is paid,** or else the state. The state takes nothing if
   anyone in the family being divided could be alive.
 - **A branch with no living members takes nothing, and leaves the other shares alone.** Naming such
   branches, of any size, anywhere in the family and with any gifts, changes nobody's exact share in
   any outcome. With ten or fewer unknown, it changes no share that's paid today.
 - **A living child who has had no gift gets a share,** unless a spouse who may be living has a first
-  portion that covers the estate. In each outcome it's at least an equal part, among the surviving
-  branches, of what the spouse leaves. In a tiny estate it may round to no cents.
+  portion that covers the estate, or the list of children is open. In each outcome with no other
+  children found it's at least an equal part, among the surviving branches, of what the spouse leaves.
+  In a tiny estate it may round to no cents.
 - **A living spouse is paid at least the code's first portion,** or the whole of a smaller estate.
 - **A family has at most one spouse,** whatever code makes, changes or reads it.
 - **Nobody is paid more than they'd get in any outcome,** either as a fraction or in cents.
 - **Each heir's fraction is the least that any outcome gives them, and the rest is held back.** With
-  ten or fewer unknown, their amount is the least too. With more, a cautious figure from a pool may be
-  less, but it's only nothing if some outcome gives nothing. With nobody unknown in play, nothing is
-  held.
-- **Someone who has no share and is found unable to gain one gets nothing in any outcome.** That the
-  page says "takes nothing" of just those people is only tested.
+  ten or fewer unknown and no open list in play, their amount is the least too. With more than ten, a
+  cautious figure from a pool may be less, but if no list is open, it's only nothing if some outcome
+  gives nothing. With no unknown in play, nothing is held.
+- **Someone named who has no share and is found unable to gain one gets nothing in any outcome.** That
+  the page says "takes nothing" of just those people is only tested.
 - **With ten or fewer unknown, exactly one of the listed releases comes true,** whoever proves to be
-  alive. It pays out exactly what's held, and brings everyone to their amount in that outcome. Each one
-  listed could come true.
-- **News of a survival never takes back a cent** when the estate is settled afresh, also when it
-  brings the unknowns down to ten.
+  alive. What it pays and what it keeps add up to exactly what's held. If unnamed relatives would
+  inherit, it brings everyone named to their share in that outcome, rounded down. Otherwise it keeps
+  nothing, and brings everyone to their amount. Each one listed could come true.
+- **News of a survival, or that there are no others, never takes back a cent** when the estate is
+  settled afresh, also when it brings the unknowns down to ten.
 - **The interview never descends into the branch of someone who is living.** It only asks about a
   spouse, children, parents or siblings when a living one would get a share, should none of the unknown
   turn up. It asks about no group that has been answered.
@@ -165,8 +182,8 @@ report.stet, which is what the page calls, and in consequences.stet.
   asked about, and it makes no difference to the shares whether anyone outside those groups is alive.
   Shares are worked out as soon as it's over.
 - **A figure on the tree comes to the exact share that it's made from,** whether it's a fraction of the
-  whole, a fraction of the rest, or the first portion and a fraction. Putting the right figure on each
-  card, and writing out its digits, is only tested.
+  whole, a fraction of the rest, or the first portion and a fraction. Percentages, putting the right
+  figure on each card, and writing out its digits are only tested.
 - **No two people are given the same name,** counting the person who died. That the page uses these
   names everywhere is only tested, and a card on the tree cuts a long one short.
 
@@ -176,6 +193,11 @@ report.stet, which is what the page calls, and in consequences.stet.
   and generated families are compared with a separate, plain model that has its own figures. That
   covers exact shares and odd cents, each first portion and a cent either side of it, up to eleven
   unknown survivals, corrections, and the comparison of the codes.
+- **That an open list holds back no more than it has to,** so that each fraction is the most that its
+  heir is sure of. The model names three others and then four, and sees whose shares still fall. That
+  also covers when a cautious figure is nothing, the cents of each release, and that a list out of
+  play changes no share. It's tested too that no "up to" on a card is too little, and that nobody who
+  could inherit with others found is told that they take nothing.
 - **With more than ten unknown,** that a cautious figure follows the rule as this file words it, that
   an heir is told they could get more just when they could, and that naming dead branches changes no
   share that's paid today.
@@ -186,20 +208,21 @@ report.stet, which is what the page calls, and in consequences.stet.
   are enough rests on the model.
 - **That a correction keeps everyone else in their own branch,** with their own answers.
 - **That a reason stays true whatever the news,** unless the news goes against what it says it supposes.
-  With more than ten unknown, the wording is only tested on cases worked by hand.
+  With more than ten unknown or an open list, the wording is only tested on cases worked by hand.
 - **That the calculation and the interview end without a panic,** and that fractions are in lowest
   terms.
 - **Everything else on the page:** reading and writing amounts, the lines and tags of the tree, the
-  reasons, what each row of a table says, the question about gifts, half-written answers, Undo,
-  saving, two tabs at once, fitting a phone, and printing the whole tree, the releases and no
-  controls.
+  reasons, what waits on an open list, what each row of a table says, the question about gifts, the
+  buttons for news, half-written answers, Undo, saving, two tabs at once, how the tree opens, fitting a
+  phone, and printing the whole tree, the releases and no controls.
 
 The rest of the printed page has only been looked at, and only Chromium has been tried.
 
 ### Checked as it runs
 
 A saved estate is refused if it has a second spouse, living or not, if anyone in it is their own
-ancestor, or if an amount is out of range. The first screen then says that it couldn't be read, and
+ancestor, if an open list is marked living, has children of its own or is one of spouses or parents,
+or if an amount is out of range. The first screen then says that it couldn't be read, and
 it's left as it is until another estate is begun. Stet's storage then moves it to the key
 "desk.unread", which the page never reads.
 
@@ -210,8 +233,11 @@ one, which is tested.
 
 In site/src, rules/ has the family, the interview and the division, with no vars or views. There,
 law.stet, consequences.stet and proofs/ are only for the prover, and caution.stet and pools.stet
-settle an estate with more than ten unknown. words/ turns the rules' answers into sentences, chart/
-lays out the tree, session.stet and drafts.stet hold the state, and views/ draws it.
+settle an estate with more than ten unknown. An open list is kept as a *stand-in*, a nameless member
+of its group whose survival is unknown, and proofs/finding.stet shows that this is safe. words/ turns
+the rules' answers into sentences, chart/ lays out the tree, session.stet and drafts.stet hold the
+state, and views/ draws it. ruler.stet measures the tree's frame, which takes Chromium, so most page
+tests put `NoRuler` in its place.
 
 The page uses Stet's look, data_table, zoomable, undo, tabs, toasts and icons. It leaves tree_view,
 which draws an indented outline and can't set a spouse beside someone or two parents above them. It

@@ -246,7 +246,7 @@ test "with open lists, only those who can't inherit hear so, and no most is too 
 
     at = position(person)
     expect said.contains("Nothing can be paid yet") == (not found.is_heir(id) and most[at].top > 0)
-    expect most[at].top == 0 or not said.contains("takes nothing")
+    expect (most[at].top == 0 and final[at].top == 0) or not said.contains("takes nothing")
     expect found.lists_over(id).is_empty() or not found.is_heir(id)
     if found.most_to_come(id) is some(cents) {
       expect final[at].is_below(model.exact(found.share(id).cents + cents + 1))
