@@ -270,6 +270,17 @@ pub proof fn listed_seats_have_it_all(found: Report, seats: [Seat], outcome: Out
   prove every seat in 0..shares.size {
     seats.has(seat) or outcome.division.amounts[seat].value() == 0
   }
+
+  prove every seat, share in shares { share.exact.value() >= 0 } by {
+    share_is_not_negative(found, seat)
+  }
+}
+
+proof fn share_is_not_negative(found: Report, seat: Seat) {
+  require seat < found.settlement.shares.size
+  claim found.settlement.shares[seat].exact.value() >= 0
+
+  if found.unknown.size > 10 { unfold caution.is_cautious(found.settlement, found.estate) }
 }
 
 // If some seats have all of something between them, their amounts add up to the total.
