@@ -14,10 +14,10 @@ pages are experimental.
 
 ## An open question
 
-Should the comparison suppose that there were no gifts, where they haven't been asked about? Today it
-doesn't, since its figure could then be more than the heir gets. So for an estate entered under Corrow
-or Dunhollow, the two codes that count gifts read "not known" until "Continue under…" is pressed and
-that question is answered. That's so with or without an open list.
+Who should have the odd cents when an estate such as $100,000.50 is paid in whole dollars? Whole
+dollars can't add up to it, and the amounts have to add up to the estate to the cent. So today one
+heir has them, and the statement says so. "Whole dollars" below has the rule. The other way would be a
+row for money that goes to nobody, but then even a sole heir wouldn't be paid the whole estate.
 
 ## Using it
 
@@ -27,7 +27,9 @@ answer the questions, marking each relative as living, died earlier or unknown. 
 - Pick anyone in the tree to see why they get what they do, or to change whether they survived. Pick
   an open list's card to see what waits on it.
 - Read where the money that's held back would go, and release it when there's news.
-- Compare the same family under the other rules, change any answer, undo, or print the statement.
+- Compare the same family under the other rules, change any answer, undo, or print the statement. A
+  code that would ask more, if only about gifts, reads "not known" until it has.
+- Tick "Pay in whole dollars", above the table of shares.
 
 The question about gifts takes an amount in at least one box, even 0, and the empty boxes then mean
 none. With every box empty it stays, until "No gifts" is pressed. That records none for everyone
@@ -82,6 +84,24 @@ The brief left these open, and they were decided as follows.
 - **Relatives who share a name** are told apart by their place, as in "John (Ann's child)", and then
   by a number.
 - **An estate** is in dollars, from one cent to just under a trillion.
+
+## Whole dollars
+
+The box "Pay in whole dollars" is clear for a new estate and in an older save. It's saved with the
+estate, and ticking or clearing it can be undone. While it's ticked, each heir's amount is rounded to
+the dollar instead of the cent, and what this file says of rounding and of odd cents goes for dollars.
+
+- **An heir's amount is less than a dollar from the exact share that they're shown.** The box changes
+  no fraction or percentage, and while it's clear every amount is to the cent.
+- **Odd dollars** go to those who lost the most by rounding down, and in a tie to whoever was named
+  first. Where every amount is rounded down, it's down to the dollar, and the rest is held.
+- **If the estate itself has cents,** they go to whoever is next in line for an odd dollar, so in each
+  outcome just one amount isn't whole. As ever, an heir is paid today the least of their amounts, and
+  that or a release can have cents in it. The heir's reason and a line above the table say so.
+- **A whole amount is written without cents** in the table and its total, on the cards and tags, in
+  what's held and its releases, and in the comparison. The estate's value, the gifts and the exact
+  steps of a reason are written as they always are.
+- **The paper** says that the heirs are paid in whole dollars, and doesn't show the box.
 
 ## Open lists
 
