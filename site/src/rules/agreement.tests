@@ -11,6 +11,7 @@ import ./fraction
 import ./helpers { id_of, in_cents, report_on }
 import ./interview
 import ./model
+import ./money { Unit }
 import ./settlement { Settlement, settle }
 
 fn settled(estate: Estate) -> Settlement { settle(interview.as_asked(estate)) }
@@ -18,7 +19,13 @@ fn settled(estate: Estate) -> Settlement { settle(interview.as_asked(estate)) }
 fn expect_agreement(estate: Estate, truth: [Person]) {
   found = report_on(estate).settlement
   seats = estate.family.people.map(position) + [truth.size]
-  for at, expected in model.least_shares(truth, estate.code, estate.value, seats) {
+  for at, expected in model.least_shares(
+    truth,
+    estate.code,
+    estate.value,
+    seats,
+    unit: estate.unit,
+  ) {
     seat = seats.find(at) else {
       expect expected.exact.top == 0  // Whoever was never asked about inherits nothing.
       continue
@@ -35,13 +42,15 @@ test "the shares are those that a plain model gives the whole family" (
   relatives: List<Relative>,
   code: Code,
   wealth: Wealth,
+  unit: Unit,
 ) {
   truth = grow(relatives)
-  expect_agreement(interviewed(truth, code, wealth), truth)
+  expect_agreement(interviewed(truth, code, wealth, unit: unit), truth)
 }
 
 test "they are at every first portion, and a cent either side of it" {
   spouse = each(Fate.living, Fate.unknown)
+  unit = each(Unit.cent, Unit.dollar)
   for kin in [Group.children, :parents, :siblings] {
     truth = [
       Person { name: "0", fate: spouse, group: :spouse },
@@ -50,7 +59,9 @@ test "they are at every first portion, and a cent either side of it" {
     ]
 
     for code in Code.all {
-      for wealth in Wealth.all { expect_agreement(interviewed(truth, code, wealth), truth) }
+      for wealth in Wealth.all {
+        expect_agreement(interviewed(truth, code, wealth, unit: unit), truth)
+      }
     }
   }
 }
@@ -63,10 +74,11 @@ test "they are with six to ten unknown survivals" (
   has_descendants: Bool,
   code: Code,
   wealth: Wealth,
+  unit: Unit,
 ) {
   set_time_limit(120s)
   truth = grow_uncertain(relatives, unknown, has_descendants)
-  estate = interviewed(truth, code, wealth)
+  estate = interviewed(truth, code, wealth, unit: unit)
   expect estate.family.people.count(person => person.fate == :unknown) == unknown
   expect_agreement(estate, truth)
 }
@@ -77,7 +89,7 @@ fn expect_caution(found: Settlement, estate: Estate, truth: [Person]) {
   least = model.least_shares(truth, estate.code, estate.value, seats)
   for seat, share in found.shares {
     (given, expected) = (in_cents(share.exact, found), least[seats[seat]].exact)
-    expect share.cents == given.top / given.bottom
+    expect share.cents == given.rounded_down(estate.unit)
     if estate.code == :corrow and truth.get(seats[seat])?.group is some(:children_of(_)) {
       expect not expected.is_below(given) and (given.top > 0) == (expected.top > 0)
     } else {
@@ -93,11 +105,12 @@ fn expect_caution(found: Settlement, estate: Estate, truth: [Person]) {
 test "settled cautiously, each heir has the model's least, and gains just if the model's can" (
   relatives: [Relative; 10],
   wealth: Wealth,
+  unit: Unit,
 ) {
   set_time_limit(120s)
   for truth in [grow(relatives), grow_deep(relatives, :children), grow_deep(relatives, :siblings)] {
     for code in Code.all {
-      estate = interviewed(truth, code, wealth)
+      estate = interviewed(truth, code, wealth, unit: unit)
       found = caution.settle(estate)
       expect_caution(found, estate, truth)
 
@@ -137,10 +150,11 @@ test "with eleven unknown, each heir still has the model's least, rounded down" 
   extras: [u8; 11],
   code: Code,
   wealth: Wealth,
+  unit: Unit,
 ) {
   set_time_limit(120s)
   truth = with_missing(grow(relatives), 11, extras, code, wealth)
-  estate = interviewed(truth, code, wealth)
+  estate = interviewed(truth, code, wealth, unit: unit)
   if estate.family.people.count(person => person.fate == :unknown) < 11 { return }
 
   expect_caution(report_on(estate).settlement, estate, truth)
@@ -209,9 +223,10 @@ test "tracing someone never takes back a cent" (
   relatives: List<Relative>,
   code: Code,
   wealth: Wealth,
+  unit: Unit,
   is_alive: Bool,
 ) {
-  var estate = interviewed(grow(relatives), code, wealth)
+  var estate = interviewed(grow(relatives), code, wealth, unit: unit)
   missing = estate.family.people.find_last_where(person => person.fate == :unknown) else return
   before = settled(estate)
   estate.family.set_fate(missing, if is_alive { :living } else { :died_earlier })
@@ -226,10 +241,11 @@ test "nor does it with thirteen unknown, as they're traced one by one down to te
   news: [(u8, Bool); 3],
   code: Code,
   wealth: Wealth,
+  unit: Unit,
 ) {
   set_time_limit(120s)
   truth = with_missing(grow_deep(relatives, :children), 13, extras, code, wealth)
-  var estate = interviewed(truth, code, wealth)
+  var estate = interviewed(truth, code, wealth, unit: unit)
   var before = report_on(estate)
   for (who, is_alive) in news {
     if not before.is_cautious() { break }

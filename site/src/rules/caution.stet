@@ -10,6 +10,7 @@ import ./family { Family }
 import ./grains { Grains, TooCoarse }
 import ./interview { as_known, at_best }
 import ./law { Case, case_of }
+import ./money { Unit }
 import ./outcomes { Outcome, could_be, is_sound }
 import ./pools { Doubt, Pool, doubt, is_pooled }
 import ./proofs/crowding { is_within }
@@ -62,7 +63,7 @@ pub spec fn is_cautious(found: Settlement, estate: Estate) -> Bool {
     and stands_for(found.outcomes[0], at_best(estate).is_alive, estate, per_cent)
     and every seat, share in found.shares {
       share.exact.value() == safe_due(estate, per_cent.value(), seat)
-        and is_rounded_down(share.cents, share.exact, per_cent)
+        and is_rounded_down(share.cents, share.exact, per_cent, estate.unit)
         and any outcome in found.outcomes {
           stands_for(outcome, alone(estate.family, seat), estate, per_cent)
         }
@@ -103,7 +104,7 @@ fn settle_in(estate: Estate, asked: Estate, per_cent: Grains) -> Settlement {
 
   exact = List.filled_by(worst.cents.size, seat => safe_amount(estate, worst, pooled, seat))
   prove every seat, amount in exact { amount.value() == safe_due(estate, per_cent.value(), seat) }
-  (cents, _) = rounding.round_down(exact, per_cent)
+  (cents, _) = rounding.round_down(exact, per_cent, estate.unit)
   Settlement {
     per_cent,
     outcomes: [worst] + best,

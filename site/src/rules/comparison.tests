@@ -1,14 +1,16 @@
 import ./families { Relative, Wealth, grow, interviewed, position }
 import ./helpers { report_on }
 import ./model
+import ./money { Unit }
 
 test "each code's column has the model's amounts, or else no figures at all" (
   relatives: List<Relative>,
   code: Code,
   wealth: Wealth,
+  unit: Unit,
 ) {
   truth = grow(relatives)
-  estate = interviewed(truth, code, wealth)
+  estate = interviewed(truth, code, wealth, unit: unit)
   seats = estate.family.people.map(position) + [truth.size]
   found = compare(report_on(estate))
   for at, other in Code.all {
@@ -17,7 +19,7 @@ test "each code's column has the model's amounts, or else no figures at all" (
       continue
     }
 
-    expected = model.least_shares(truth, other, wealth.cents, seats)
+    expected = model.least_shares(truth, other, wealth.cents, seats, unit: unit)
     expect found.rows.sum(row => row.cents[at] else panic("this code has figures")) == wealth.cents
     for row in found.rows {
       seat = row.id.to_int() else continue

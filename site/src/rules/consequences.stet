@@ -276,7 +276,12 @@ pub proof fn is_rounded_down_for_a_list(found: Report, seat: Int) {
 
   require report.waits_on_a_list(found.estate) and 0 <= seat < shares.size
 
-  claim rounding.is_rounded_down(shares[seat].cents, shares[seat].exact, found.settlement.per_cent)
+  claim rounding.is_rounded_down(
+    shares[seat].cents,
+    shares[seat].exact,
+    found.settlement.per_cent,
+    found.estate.unit,
+  )
 
   unfold caution.is_cautious(found.settlement, found.estate)
 }
@@ -338,7 +343,7 @@ pub proof fn nobody_is_written_off(found: Report, outcome: Outcome, per_cent: Gr
 // is settled afresh, nobody has to pay back a cent. That's however many were unknown, and still
 // are.
 pub proof fn news_takes_nothing_back(before: Report, after: Report) {
-  require has_news(after.estate, before.estate)
+  require has_news(after.estate, before.estate) and after.estate.unit == before.estate.unit
   claim every seat, share in before.settlement.shares {
     after.settlement.shares[seat].cents >= share.cents
   }

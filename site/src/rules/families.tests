@@ -3,6 +3,7 @@ import ./codes { Code }
 import ./estate { Estate }
 import ./family { Entry, Fate, Group, Person }
 import ./interview { Question }
+import ./money { Unit }
 
 type Place = spouse | parent | sibling | child | below_latest | below(u8)
 type Gift = nothing | small | large
@@ -22,6 +23,7 @@ pub table Wealth  | cents: Int {
   aldermoor       | 150_000_00
   over_aldermoor  | 150_000_01
   odd             | 150_000_07
+  even            | 765_432_00
   large           | 1_234_567_89
   huge            | 99_999_999_999_999
 }
@@ -185,8 +187,8 @@ pub fn finish(edit estate: Estate, truth: [Person]) {
   while interview.next_question(estate) is some(question) { answer(edit estate, question, truth) }
 }
 
-pub fn interviewed(truth: [Person], code: Code, wealth: Wealth) -> Estate {
-  var estate = Estate { deceased: "Pat", value: wealth.cents, code }
+pub fn interviewed(truth: [Person], code: Code, wealth: Wealth, unit: Unit = :cent) -> Estate {
+  var estate = Estate { deceased: "Pat", value: wealth.cents, code, unit }
   finish(edit estate, truth)
   estate
 }

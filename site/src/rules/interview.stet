@@ -142,6 +142,7 @@ pub fn as_asked(estate: Estate) -> Estate {
 pub spec fn is_as_asked(asked: Estate, entered: Estate) -> Bool {
   asked.value == entered.value
     and asked.code == entered.code
+    and asked.unit == entered.unit
     and asked.family.people.size == entered.family.people.size
     and every id, person in entered.family.people {
       asked.family.people[id] == Person {

@@ -2,6 +2,7 @@
 // own fractions and its own numbers, and it sees the whole family, whether or not anyone asks.
 import ./codes { Code }
 import ./family { Group, Person }
+import ./money { Unit }
 
 pub data Exact { top: i128, bottom: i128 }
 
@@ -30,14 +31,23 @@ pub data Share { exact: Exact, cents: i128 }
 
 // The least that each person gets, in cents, however the unknowns turn out. The state is last.
 // `named` is the order in which people were named, which breaks a tie for an odd cent.
-pub fn least_shares(people: [Person], code: Code, value: Int, named: [Size]) -> List<Share> {
+pub fn least_shares(
+  people: [Person],
+  code: Code,
+  value: Int,
+  named: [Size],
+  unit: Unit = :cent,
+) -> List<Share> {
   missing = people.find_where(person => person.fate == :unknown)
-    else return rounded(shares(people, code, value), value, named)
+    else return rounded(shares(people, code, value), value, named, unit: unit)
 
   var alive = people.list(), dead = people.list()
   alive[missing].fate = :living
   dead[missing].fate = :died_earlier
-  (one, other) = (least_shares(alive, code, value, named), least_shares(dead, code, value, named))
+  (one, other) = (
+    least_shares(alive, code, value, named, unit: unit),
+    least_shares(dead, code, value, named, unit: unit),
+  )
   List.filled_by(one.size, at => Share {
     exact: if one[at].exact.is_below(other[at].exact) { one[at].exact } else { other[at].exact },
     cents: min(one[at].cents, other[at].cents),
@@ -89,14 +99,26 @@ pub fn least_sure(people: [Person], code: Code, value: Int) -> List<Exact> {
   List.filled_by(one.size, at => if one[at].is_below(other[at]) { one[at] } else { other[at] })
 }
 
-pub fn rounded(amounts: [Exact], value: Int, named: [Size]) -> List<Share> {
-  var found = amounts.map(amount => Share { exact: amount, cents: amount.top / amount.bottom })
+table step(unit: Unit) -> i128 {
+  :cent   => 1
+  :dollar => 100
+}
+
+pub fn Exact.rounded_down(self, unit: Unit) -> i128 { @top / @bottom / step(unit) * step(unit) }
+
+// Each in turn has one step more, until what's left runs out.
+pub fn rounded(amounts: [Exact], value: Int, named: [Size], unit: Unit = :cent) -> List<Share> {
+  var found = amounts.map(amount => Share { exact: amount, cents: amount.rounded_down(unit) })
   lost = found.map(share => share.exact.minus(exact(share.cents)))
   var queue = named.list()
   queue.sort_with((a, b) => lost[b].is_below(lost[a]))
 
-  odd_cents = Int(i128(value) - found.sum(share => share.cents))
-  for at in queue[..odd_cents] { found[at].cents += 1 }
+  var left = i128(value) - found.sum(share => share.cents)
+  for at in queue {
+    more = min(left, step(unit))
+    found[at].cents += more
+    left -= more
+  }
 
   found
 }

@@ -4,6 +4,20 @@ pub const most_cents = 99_999_999_999_999
 
 pub type Cents = Int where 0 <= it <= most_cents
 
+// What the heirs' amounts are rounded to.
+pub table Unit | cents: Int {
+  cent         | 1
+  dollar       | 100
+}
+
+// The part of an amount that doesn't make a whole unit.
+pub fn Unit.odd_cents(self, cents: Int) -> Int {
+  match self {
+    :cent => 0
+    :dollar => cents.floor_mod(100)
+  }
+}
+
 // Reads "1250", "1,250.5" or "$1,250.50". It refuses "12,50" and "1.250", since someone who writes
 // those means something else by the comma or the point.
 pub fn parse(typed: Str) -> Cents? {

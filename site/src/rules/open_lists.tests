@@ -8,6 +8,7 @@ import ./families {
 import ./family { Fate, Group, Person }
 import ./helpers { in_cents, report_on }
 import ./model
+import ./money { Unit }
 import ./releases
 import ./report { Report }
 
@@ -29,11 +30,12 @@ pub fn Sketch.truth(self) -> List<Person> {
 test "each heir has what the model says they're sure of, rounded down" (
   sketch: Sketch,
   wealth: Wealth,
+  unit: Unit,
 ) {
   set_time_limit(120s)
   truth = sketch.truth()
   for code in Code.all {
-    estate = interviewed(truth, code, wealth)
+    estate = interviewed(truth, code, wealth, unit: unit)
     found = report_on(estate).settlement
 
     // The interview never hears of a list that's out of play, so that has to change nothing.
@@ -50,7 +52,7 @@ test "each heir has what the model says they're sure of, rounded down" (
 
     if not estate.family.has_open_list() { continue }
     for seat, at in seats {
-      expect found.shares[seat].cents == least[at].top / least[at].bottom
+      expect found.shares[seat].cents == least[at].rounded_down(unit)
     }
 
     expect found.shares.sum(share => share.cents) + found.held.cents == estate.value
@@ -62,15 +64,16 @@ test "each heir has what the model says they're sure of, rounded down" (
 test "settled cautiously, it's the same, or from a pool it may be less but not nothing" (
   sketch: Sketch,
   wealth: Wealth,
+  unit: Unit,
 ) {
   set_time_limit(120s)
   truth = sketch.truth()
   for code in Code.all {
-    estate = interviewed(truth, code, wealth)
+    estate = interviewed(truth, code, wealth, unit: unit)
     (found, least) = (caution.settle(estate), model.least_sure(truth, code, wealth.cents))
     for seat, at in positions(estate, truth) {
       given = in_cents(found.shares[seat].exact, found)
-      expect found.shares[seat].cents == given.top / given.bottom
+      expect found.shares[seat].cents == given.rounded_down(unit)
       if code == :corrow and truth.get(at)?.group is some(:children_of(_)) {
         expect not least[at].is_below(given) and (given.top > 0) == (least[at].top > 0)
       } else {
@@ -106,6 +109,7 @@ type Newcomers = List<Newcomer> where it.size <= 20
 test "nobody is paid more than they'd get, whoever turns up" (
   sketch: Sketch,
   wealth: Wealth,
+  unit: Unit,
   news: [Bool; 11],
   newcomers: Newcomers,
 ) {
@@ -113,9 +117,9 @@ test "nobody is paid more than they'd get, whoever turns up" (
   truth = sketch.truth()
   whole = as_it_proves(sketch.truth(), news, newcomers)
   for code in Code.all {
-    estate = interviewed(truth, code, wealth)
+    estate = interviewed(truth, code, wealth, unit: unit)
     found = report_on(estate).settlement
-    due = report_on(interviewed(whole, code, wealth))
+    due = report_on(interviewed(whole, code, wealth, unit: unit))
     for seat, share in found.shares {
       if share.exact.is_zero() and share.cents == 0 { continue }
 
@@ -131,6 +135,7 @@ test "nobody is paid more than they'd get, whoever turns up" (
 test "one release comes true, and pays what's then sure, or else everything" (
   sketch: Sketch,
   wealth: Wealth,
+  unit: Unit,
   news: [Bool; 11],
 ) {
   set_time_limit(120s)
@@ -142,7 +147,7 @@ test "one release comes true, and pays what's then sure, or else everything" (
   }
 
   for code in Code.all {
-    estate = interviewed(sketch.truth(), code, wealth)
+    estate = interviewed(sketch.truth(), code, wealth, unit: unit)
     (found, seats) = (report_on(estate), positions(estate, traced))
     [release] = releases.releases(found)
         .filter(it => it.supposed.all(one => one.is_alive == news[seats[one.id]]))
@@ -160,9 +165,9 @@ test "one release comes true, and pays what's then sure, or else everything" (
       paid = release.payments.sum(payment => if payment.seat == seat { payment.cents } else { 0 })
       expect found.share(seat).cents + paid
         == if unnamed_inherit {
-          sure[at].top / sure[at].bottom
+          sure[at].rounded_down(unit)
         } else {
-          model.rounded(sure, wealth.cents, seats)[at].cents
+          model.rounded(sure, wealth.cents, seats, unit: unit)[at].cents
         }
     }
   }
@@ -183,10 +188,11 @@ test "no news takes back a cent, down to the last of it" (
   sketch: Sketch,
   code: Code,
   wealth: Wealth,
+  unit: Unit,
   news: [(u8, Bool); 8],
 ) {
   set_time_limit(120s)
-  var before = report_on(interviewed(sketch.truth(), code, wealth))
+  var before = report_on(interviewed(sketch.truth(), code, wealth, unit: unit))
   for (who, is_alive) in news {
     if before.unknown.is_empty() { break }
 
@@ -206,10 +212,11 @@ test "nor does it from past ten, where each open list counts as one" (
   news: [(u8, Bool); 4],
   code: Code,
   wealth: Wealth,
+  unit: Unit,
 ) {
   set_time_limit(120s)
   named = with_missing(grow_deep(relatives, :children), 10, extras, code, wealth)
-  var before = report_on(interviewed(with_open_lists(named, lists), code, wealth))
+  var before = report_on(interviewed(with_open_lists(named, lists), code, wealth, unit: unit))
   for (who, is_alive) in news {
     if not before.is_cautious() { break }
 

@@ -5,12 +5,12 @@ import ./estate { Estate }
 import ./family { Fate, Person }
 import ./grains { Grains, TooCoarse, total }
 import ./law
-import ./rounding { is_rounding_of }
+import ./rounding { is_rounding_of, is_whole_but_for }
 import ./succession { pays_only_the_living }
 
 part proofs/outcomes
 
-// `cents` is the division's amounts, rounded.
+// `cents` is the division's amounts, rounded to the estate's unit.
 pub data Outcome { is_alive: List<Bool>, division: Division, cents: List<Int> }
 
 // All the outcomes count in the same grains, so that they can be compared.
@@ -32,19 +32,20 @@ pub spec fn is_sound(outcome: Outcome, estate: Estate, per_cent: Grains) -> Bool
     and (succession.divide(estate, outcome.is_alive, per_cent) returns division
       and division == outcome.division)
     and law.is_lawful(outcome.division.amounts, estate, outcome.is_alive, per_cent.value())
-    and is_paid_in_full(outcome, estate.value, per_cent)
+    and is_paid_in_full(outcome, estate, per_cent)
 }
 
 // Whether the whole estate goes to the living or the state, both exactly and in fairly rounded
 // cents.
-pub spec fn is_paid_in_full(outcome: Outcome, value: Int, per_cent: Grains) -> Bool {
-  amounts = outcome.division.amounts
+pub spec fn is_paid_in_full(outcome: Outcome, estate: Estate, per_cent: Grains) -> Bool {
+  (amounts, value, unit) = (outcome.division.amounts, estate.value, estate.unit)
   pays_only_the_living(amounts, outcome.is_alive)
     and total(amounts) == value * per_cent.value()
     and outcome.cents.size == amounts.size
     and outcome.cents.sum() == value
-    and (every at, amount in amounts { is_rounding_of(outcome.cents[at], amount, per_cent) })
-    and rounding.is_fair(outcome.cents, amounts, per_cent)
+    and (every at, amount in amounts { is_rounding_of(outcome.cents[at], amount, per_cent, unit) })
+    and (every cents in outcome.cents { is_whole_but_for(cents, value, unit) })
+    and rounding.is_fair(outcome.cents, amounts, per_cent, unit)
 }
 
 // Whether there's an outcome for every way that the unknown survivals could turn out.
@@ -109,7 +110,7 @@ pub fn divide_each(estate: Estate, possible: [List<Bool>], per_cent: Grains) -> 
   var all = List<Outcome>()
   for is_alive in possible {
     division = succession.divide(estate, is_alive, per_cent)
-    cents = rounding.to_cents(division.amounts, per_cent, estate.value)
+    cents = rounding.to_cents(division.amounts, per_cent, estate.unit, estate.value)
     all.push(Outcome { is_alive, division, cents })
   }
 

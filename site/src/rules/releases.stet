@@ -34,7 +34,9 @@ pub spec fn payable(report: Report, outcome: Outcome, seat: Int) -> Int {
   } else if report.estate.family.people.get(seat)?.is_stand_in == true {
     0
   } else {
-    (outcome.division.amounts.get(seat)?.value() else 0) / report.settlement.per_cent.value()
+    exact = outcome.division.amounts.get(seat)?.value() else 0
+    unit = report.estate.unit.cents
+    exact / (report.settlement.per_cent.value() * unit) * unit
   }
 }
 
@@ -196,7 +198,8 @@ pub fn payable_cents(report: Report, outcome: Outcome) -> List<Int> {
   proof only_open_lists_inherit(report, outcome)
   if not report.unnamed_inherit(outcome) { return outcome.cents }
 
-  (cents, _) = rounding.round_down(outcome.division.amounts, report.settlement.per_cent)
+  (cents, _) =
+    rounding.round_down(outcome.division.amounts, report.settlement.per_cent, report.estate.unit)
   List.filled_by(cents.size, seat => if report.is_stand_in(seat) { 0 } else { cents[seat] })
 }
 

@@ -2,6 +2,7 @@ import ./codes { Code }
 import ./estate { Estate }
 import ./families { Relative, Wealth, grow, grow_uncertain, interviewed }
 import ./helpers { estate_of, list, list_children, report_on }
+import ./money { Unit }
 
 fn expect_one_release(take traced: Estate, is_found: [Bool]) {
   before = report_on(copy traced)
@@ -24,9 +25,10 @@ test "whoever is found, one release comes true, and brings everyone to their fin
   relatives: List<Relative>,
   code: Code,
   wealth: Wealth,
+  unit: Unit,
   is_found: [Bool; 16],
 ) {
-  expect_one_release(interviewed(grow(relatives), code, wealth), is_found)
+  expect_one_release(interviewed(grow(relatives), code, wealth, unit: unit), is_found)
 }
 
 test "one does with all ten unknown survivals" (
@@ -34,11 +36,12 @@ test "one does with all ten unknown survivals" (
   has_descendants: Bool,
   code: Code,
   wealth: Wealth,
+  unit: Unit,
   is_found: [Bool; 13],
 ) {
   set_time_limit(120s)
   expect_one_release(
-    interviewed(grow_uncertain(relatives, 10, has_descendants), code, wealth),
+    interviewed(grow_uncertain(relatives, 10, has_descendants), code, wealth, unit: unit),
     is_found,
   )
 }

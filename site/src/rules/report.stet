@@ -42,7 +42,8 @@ pub type Report {
     == @estate.value * @settlement.per_cent.value()
   claim @settlement.held.cents >= 0 and @settlement.held.exact.value() >= 0
   claim every share in @settlement.shares {
-    share.cents >= 0 and is_rounding_of(share.cents, share.exact, @settlement.per_cent)
+    share.cents >= 0
+      and is_rounding_of(share.cents, share.exact, @settlement.per_cent, @estate.unit)
   }
 
   // Nothing goes to anyone who isn't known to be living.
@@ -68,6 +69,7 @@ pub type Report {
             at,
             @settlement.outcomes,
             @settlement.per_cent,
+            @estate.unit,
             waits_on_a_list(@estate),
           )
       }
@@ -131,7 +133,7 @@ pub spec fn is_possible(outcome: Outcome, estate: Estate, per_cent: Grains) -> B
   is_alive = survivors(outcome, estate)
   could_be(is_alive, estate.family.people)
     and stands_for(outcome, is_alive, estate, per_cent)
-    and outcomes.is_paid_in_full(outcome, estate.value, per_cent)
+    and outcomes.is_paid_in_full(outcome, estate, per_cent)
 }
 
 pub fn standing(estate: Estate) -> Standing {
@@ -265,15 +267,17 @@ pub fn Report.could_grow(self, seat: Seat) -> Bool {
 pub fn Report.most_to_come(self, seat: Seat) -> Int? {
   if @is_cautious() or @has_no_best(seat) { return none }
 
+  (per_cent, unit) = (@settlement.per_cent, @estate.unit)
   has_lists = not @open_lists().is_empty()
   amounts = @settlement.outcomes.map(outcome => {
-    // Where the unnamed inherit, it's not known yet who has the odd cents.
-    cents = outcome.cents[seat]
-    may_round_up = has_lists
-      and @unnamed_inherit(outcome)
-      and grains.is_less(@settlement.per_cent.mul_int(cents), outcome.division.amounts[seat])
-    if may_round_up { cents + 1 } else { cents }
+    if not (has_lists and @unnamed_inherit(outcome)) { return outcome.cents[seat] }
+
+    // Where the unnamed inherit, it's not known yet who is rounded up.
+    exact = outcome.division.amounts[seat]
+    down = rounding.rounded_down(exact, per_cent, unit)
+    if per_cent.mul_int(down) == exact { down } else { down + unit.cents }
   })
 
-  (amounts.max() else 0) - @share(seat).cents
+  // Rounding up to the dollar can take more than there is, if the estate has odd cents.
+  min((amounts.max() else 0) - @share(seat).cents, @settlement.held.cents)
 }

@@ -3,6 +3,7 @@
 // who hasn't been named, so every share is rounded down.
 import ./estate { Estate }
 import ./grains { Grains }
+import ./money { Unit }
 import ./outcomes { Outcome, Outcomes, covers, is_all_known, is_sound }
 import ./pools { Pool }
 import ./rounding { is_rounded_down, is_rounding_of }
@@ -30,7 +31,7 @@ pub fn settle(estate: Estate) -> Settlement {
     == estate.value * result.per_cent.value()
   claim result.held.cents >= 0 and result.held.exact.value() >= 0
   claim every share in result.shares {
-    share.cents >= 0 and is_rounding_of(share.cents, share.exact, result.per_cent)
+    share.cents >= 0 and is_rounding_of(share.cents, share.exact, result.per_cent, estate.unit)
   }
 
   // Nothing goes to anyone who isn't known to be living.
@@ -42,7 +43,14 @@ pub fn settle(estate: Estate) -> Settlement {
   claim every outcome in result.outcomes { is_sound(outcome, estate, result.per_cent) }
   claim every at, share in result.shares {
     is_least(share, at, result.outcomes)
-      and has_safe_cents(share, at, result.outcomes, result.per_cent, estate.family.has_open_list())
+      and has_safe_cents(
+        share,
+        at,
+        result.outcomes,
+        result.per_cent,
+        estate.unit,
+        estate.family.has_open_list(),
+      )
   }
 
   claim outcomes.is_in_order(result.outcomes, outcomes.unknown_ids(people))
@@ -56,7 +64,8 @@ pub fn settle(estate: Estate) -> Settlement {
   var held = Share { exact: per_cent.mul_int(estate.value), cents: estate.value }
   for at in 0..=estate.family.people.size {
     invariant shares.size == at and every done, share in shares {
-      is_least(share, done, all) and has_safe_cents(share, done, all, per_cent, rounds_down)
+      is_least(share, done, all)
+        and has_safe_cents(share, done, all, per_cent, estate.unit, rounds_down)
     }
 
     invariant shares.sum(share => share.cents) + held.cents == estate.value
@@ -66,7 +75,10 @@ pub fn settle(estate: Estate) -> Settlement {
       == estate.value * per_cent.value()
 
     var share = least_share(all, at)
-    if rounds_down { share.cents = rounding.whole_cents(share.exact, per_cent) }
+    if rounds_down {
+      share.cents = rounding.rounded_down(share.exact, per_cent, estate.unit)
+    }
+
     held = Share { exact: held.exact.sub(share.exact), cents: held.cents - share.cents }
     shares.push(share)
   }
@@ -88,10 +100,11 @@ pub spec fn has_safe_cents(
   at: Size,
   all: [Outcome],
   per_cent: Grains,
+  unit: Unit,
   rounds_down: Bool,
 ) -> Bool {
   if rounds_down {
-    is_rounded_down(share.cents, share.exact, per_cent)
+    is_rounded_down(share.cents, share.exact, per_cent, unit)
   } else {
     any outcome in all { at < outcome.cents.size and share.cents == outcome.cents[at] }
   }

@@ -87,3 +87,26 @@ test "fractions stay exact when they outgrow 64 bits" {
   last = settlement.shares[id_of(estate.family, "Kept70")].exact
   expect last.shl(70) == settlement.per_cent.mul_int(100)
 }
+
+fn in_dollars(estate: Estate, odd_cents: Int = 0) -> Estate {
+  Estate { ..estate, value: estate.value + odd_cents, unit: :dollar }
+}
+
+test "in whole dollars, an odd dollar that could go to someone else is held" {
+  var estate = estate_of(100, :aldermoor, children: "Ben, Cat, Ann?")
+  list_children(edit estate.family, "Ann", "Dan, Eve")
+  expect paid(in_dollars(estate)) == "Ben 3300, Cat 3300, held 3400"
+}
+
+test "in whole dollars, an open list holds up every odd dollar, and the estate's cents" {
+  var estate = estate_of(101, :brackwater, children: "Ann, Ben+, Cy")
+  list_children(edit estate.family, "Ben", "Eve ...")
+  expect paid(in_dollars(estate, odd_cents: 50)) == "Ann 3300, Cy 3300, held 3550"
+}
+
+test "in whole dollars, the estate's odd cents are paid and not held, if nothing is unknown" {
+  expect paid(in_dollars(estate_of(101, :corrow, children: "Ann, Ben, Cat"), odd_cents: 50))
+    == "Ann 3400, Ben 3400, Cat 3350, held 0"
+  expect paid(in_dollars(estate_of(900, :aldermoor, spouse: "Sam", children: "Ann"), odd_cents: 1))
+    == "Sam 90001, held 0"
+}

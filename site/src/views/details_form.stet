@@ -2,7 +2,6 @@
 import unicode
 import ../rules/codes { Code }
 import ../rules/estate { Estate, Value }
-import ../rules/family { Family }
 import ../rules/money
 import ../words/code_words
 
@@ -30,7 +29,8 @@ pub view DetailsForm(given: Estate?, submit_label: Str, on.done: Estate, childre
     if @deceased.is_empty() { return Window.focus("deceased") }
 
     value = @worth else return Window.focus("value")
-    on.done(Estate { deceased: @deceased, value, code: @code, family: given?.family else Family() })
+    earlier = given else return on.done(Estate { deceased: @deceased, value, code: @code })
+    on.done(Estate { ..earlier, deceased: @deceased, value, code: @code })
   }
 
   <form class="details" on.submit={submit()}>

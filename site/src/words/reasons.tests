@@ -6,6 +6,7 @@ import ../rules/families {
 import ../rules/helpers { estate_of, id_of, list, list_children }
 import ../rules/interview
 import ../rules/model
+import ../rules/money { Unit }
 import ../rules/open_lists { Sketch }
 
 fn report_on(take estate: Estate) -> Report {
@@ -221,12 +222,13 @@ test "with open lists, only those who can't inherit hear so, and no most is too 
   sketch: Sketch,
   code: Code,
   wealth: Wealth,
+  unit: Unit,
   news: [Bool; 11],
   count: u8,
 ) {
   set_time_limit(120s)
   truth = sketch.truth()
-  estate = interviewed(truth, code, wealth)
+  estate = interviewed(truth, code, wealth, unit: unit)
   found = report_on(estate)
   most = model.most_shares(truth.filter(person => not person.is_stand_in), code, wealth.cents)
 
@@ -249,7 +251,7 @@ test "with open lists, only those who can't inherit hear so, and no most is too 
     expect (most[at].top == 0 and final[at].top == 0) or not said.contains("takes nothing")
     expect found.lists_over(id).is_empty() or not found.is_heir(id)
     if found.most_to_come(id) is some(cents) {
-      expect final[at].is_below(model.exact(found.share(id).cents + cents + 1))
+      expect final[at].is_below(model.exact(found.share(id).cents + cents + unit.cents))
     }
   }
 }
@@ -260,6 +262,26 @@ test "others who are found can add to a pool, so no most is given for it" {
   list_children(edit estate.family, "Ben", "Eve, Fay, Gus, Hal")
   list_children(edit estate.family, "Jon", "...")
   expect report_on(estate).most_to_come(id_of(estate.family, "Eve")) is none
+}
+
+test "in whole dollars, the most to come allows for rounding up, but not past what's held" {
+  // If Jon is living he has a third. Ann wins the tie for the odd dollar, but with others found
+  // it's not known who has one.
+  var estate = Estate { ..estate_of(100, :dunhollow, children: "Ann, Jon?, Ben+"), unit: :dollar }
+  list_children(edit estate.family, "Jon", "")
+  list_children(edit estate.family, "Ben", "Eve ...")
+  expect report_on(estate).most_to_come(id_of(estate.family, "Jon")) == 34_00
+
+  // A gift leaves Ben's branch 20 cents of $100.50, so Ann's $100.30 can't become $101.
+  var small = Estate {
+    ..estate_of(1, :brackwater, children: "Ann, Ben+"),
+    value: 100_50,
+    unit: :dollar,
+  }
+
+  list_children(edit small.family, "Ben", "...")
+  small.family.set_gift(1, 100_10)
+  expect report_on(small).share(0).cents == 100_00 and report_on(small).most_to_come(0) == 50
 }
 
 // The people named in some text, in a family whose names are numbers.

@@ -196,10 +196,11 @@ pub proof fn rounds_no_higher(
   other_cents: Int,
   other: Grains,
   other_per_cent: Grains,
+  unit: Unit,
 ) {
   require per_cent.value() > 0 and other_per_cent.value() > 0
-  require is_rounded_down(cents, exact, per_cent)
-    and rounding.is_rounding_of(other_cents, other, other_per_cent)
+  require is_rounded_down(cents, exact, per_cent, unit)
+    and rounding.is_rounding_of(other_cents, other, other_per_cent, unit)
   require exact.value() * other_per_cent.value() <= other.value() * per_cent.value()
   claim cents <= other_cents
 }

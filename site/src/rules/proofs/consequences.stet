@@ -365,9 +365,10 @@ proof fn was_foreseen(
   seat: Int,
 ) {
   require has_news(after, before.estate) and could_be(is_alive, after.family.people)
+  require after.unit == before.estate.unit
   require grains.value() > 0
     and is_lawful(outcome.division.amounts, after, is_alive, grains.value())
-  require outcomes.is_paid_in_full(outcome, after.value, grains)
+  require outcomes.is_paid_in_full(outcome, after, grains)
   require 0 <= seat < before.settlement.shares.size
   claim is_covered(before, seat, outcome, grains)
 
@@ -386,11 +387,12 @@ proof fn was_foreseen(
       outcome.cents[seat],
       amounts[seat],
       grains,
+      after.unit,
     )
   } else if before.settlement.outcomes.first_where(
     earlier => report.stands_for(earlier, is_alive, estate, per_cent)
   ) is some(earlier) {
-    prove outcomes.is_paid_in_full(earlier, estate.value, per_cent)
+    prove outcomes.is_paid_in_full(earlier, estate, per_cent)
 
     news_changes_no_outcome(in_outcome(before, earlier, is_alive), Divided {
       estate: after,
@@ -400,15 +402,16 @@ proof fn was_foreseen(
     })
 
     rounding.is_fair_in_any_grains(
-      earlier.cents, earlier.division.amounts, per_cent, amounts, grains,
+      earlier.cents, earlier.division.amounts, per_cent, amounts, grains, after.unit,
     )
-    rounding.one_way_is_fair(earlier.cents, outcome.cents, amounts, grains)
+    rounding.one_way_is_fair(earlier.cents, outcome.cents, amounts, grains, after.unit)
     prove settlement.is_within(share, seat, earlier)
   }
 }
 
 proof fn cautious_share_grows(before: Report, after: Report, seat: Int) {
   require has_news(after.estate, before.estate) and after.unknown.size > 10
+  require after.estate.unit == before.estate.unit
   require 0 <= seat < before.settlement.shares.size
   claim before.settlement.shares[seat].cents <= after.settlement.shares[seat].cents
 
@@ -424,12 +427,14 @@ proof fn cautious_share_grows(before: Report, after: Report, seat: Int) {
     now.shares[seat].cents,
     now.shares[seat].exact,
     now.per_cent,
+    after.estate.unit,
   )
 }
 
 // A list that's still open in play was before, so both shares are rounded down.
 proof fn rounded_share_grows(before: Report, after: Report, seat: Int) {
   require has_news(after.estate, before.estate) and after.unknown.size <= 10
+  require after.estate.unit == before.estate.unit
   require report.waits_on_a_list(after.estate) and 0 <= seat < before.settlement.shares.size
   claim before.settlement.shares[seat].cents <= after.settlement.shares[seat].cents
 
@@ -458,6 +463,7 @@ proof fn rounded_share_grows(before: Report, after: Report, seat: Int) {
       now.shares[seat].cents,
       now.shares[seat].exact,
       now.per_cent,
+      after.estate.unit,
     )
   }
 }
@@ -513,7 +519,7 @@ proof fn cautious_share_is_reached(found: Report, seat: Int) {
     if all.first_where(
       outcome => report.stands_for(outcome, caution.alone(estate.family, size), estate, per_cent)
     ) is some(outcome) {
-      prove outcomes.is_paid_in_full(outcome, estate.value, per_cent)
+      prove outcomes.is_paid_in_full(outcome, estate, per_cent)
       prove outcome.division.amounts.get(seat)?.value() == 0
     }
   }

@@ -92,10 +92,12 @@ proof fn pays_out_alike(release: Release, found: Report, one: Outcome, other: Ou
   claim pays_out(release, found, other)
 
   spec per_cent = found.settlement.per_cent
-  prove outcomes.is_paid_in_full(one, found.estate.value, per_cent)
-  prove outcomes.is_paid_in_full(other, found.estate.value, per_cent)
+  prove outcomes.is_paid_in_full(one, found.estate, per_cent)
+  prove outcomes.is_paid_in_full(other, found.estate, per_cent)
 
-  rounding.one_way_is_fair(one.cents, other.cents, one.division.amounts, per_cent)
+  rounding.one_way_is_fair(
+    one.cents, other.cents, one.division.amounts, per_cent, found.estate.unit,
+  )
 }
 
 // A release only supposes things of people in play, so it holds for the outcome to go by.
@@ -170,7 +172,7 @@ proof fn is_payable(found: Report, outcome: Outcome) {
 
   spec per_cent = found.settlement.per_cent
   only_open_lists_inherit(found, outcome)
-  prove outcomes.is_paid_in_full(outcome, found.estate.value, per_cent)
+  prove outcomes.is_paid_in_full(outcome, found.estate, per_cent)
   if pays_the_unnamed(outcome, found) {
     prove every seat, share in shares {
       share.cents <= cents[seat] <= outcome.cents[seat]

@@ -71,7 +71,7 @@ proof fn is_within_each_outcome(estate: Estate, found: Settlement) {
   claim found.shares.size == estate.family.people.size + 1
   claim found.held.cents >= 0 and found.held.exact.value() >= 0
   claim every share in found.shares {
-    share.cents >= 0 and is_rounding_of(share.cents, share.exact, found.per_cent)
+    share.cents >= 0 and is_rounding_of(share.cents, share.exact, found.per_cent, estate.unit)
   }
 
   claim every id, person in estate.family.people {
@@ -327,9 +327,11 @@ proof fn have_the_same_cents(found: Report, one: Outcome, other: Outcome) {
   has_just_the_shares(found, one)
   has_just_the_shares(found, other)
   rounding.is_fair_in_any_grains(
-    one.cents, one.division.amounts, per_cent, other.division.amounts, per_cent,
+    one.cents, one.division.amounts, per_cent, other.division.amounts, per_cent, found.estate.unit,
   )
-  rounding.one_way_is_fair(one.cents, other.cents, other.division.amounts, per_cent)
+  rounding.one_way_is_fair(
+    one.cents, other.cents, other.division.amounts, per_cent, found.estate.unit,
+  )
 }
 
 proof fn has_just_the_shares(found: Report, outcome: Outcome) {
@@ -337,7 +339,7 @@ proof fn has_just_the_shares(found: Report, outcome: Outcome) {
 
   require found.settlement.held.exact.value() == 0 and found.settlement.outcomes.has(outcome)
 
-  claim outcomes.is_paid_in_full(outcome, found.estate.value, found.settlement.per_cent)
+  claim outcomes.is_paid_in_full(outcome, found.estate, found.settlement.per_cent)
   claim amounts.size == shares.size
     and every seat, share in shares { amounts[seat].value() == share.exact.value() }
 

@@ -1,12 +1,19 @@
 part of rounding
 
 // The same exact shares always come to the same cents.
-pub proof fn one_way_is_fair(these: [Int], those: [Int], shares: [Grains], per_cent: Grains) {
-  require is_fair(these, shares, per_cent)
-    and is_fair(those, shares, per_cent)
+pub proof fn one_way_is_fair(
+  these: [Int],
+  those: [Int],
+  shares: [Grains],
+  per_cent: Grains,
+  unit: Unit,
+) {
+  require is_fair(these, shares, per_cent, unit)
+    and is_fair(those, shares, per_cent, unit)
     and these.sum() == those.sum()
   require every at, share in shares {
-    is_rounding_of(these[at], share, per_cent) and is_rounding_of(those[at], share, per_cent)
+    is_rounding_of(these[at], share, per_cent, unit)
+      and is_rounding_of(those[at], share, per_cent, unit)
   }
 
   claim these == those
@@ -38,33 +45,48 @@ pub proof fn is_fair_in_any_grains(
   per_cent: Grains,
   others: [Grains],
   other_per_cent: Grains,
+  unit: Unit,
 ) {
   spec (cent, other_cent) = (per_cent.value(), other_per_cent.value())
 
   require cent > 0
     and other_cent > 0
     and others.size == shares.size
-    and is_fair(cents, shares, per_cent)
+    and is_fair(cents, shares, per_cent, unit)
   require every at, share in shares {
-    is_rounding_of(cents[at], share, per_cent)
+    is_rounding_of(cents[at], share, per_cent, unit)
       and share.value() * other_cent == others[at].value() * cent
   }
 
-  claim is_fair(cents, others, other_per_cent)
-  claim every at, share in others { is_rounding_of(cents[at], share, other_per_cent) }
+  claim is_fair(cents, others, other_per_cent, unit)
+  claim every at, share in others { is_rounding_of(cents[at], share, other_per_cent, unit) }
 
-  prove every at, share in others { is_rounding_of(cents[at], share, other_per_cent) } by {
-    compares_alike(shares[at].value(), share.value(), cents[at] - 1, cent, other_cent)
-    compares_alike(shares[at].value(), share.value(), cents[at] + 1, cent, other_cent)
+  prove every at, share in others { is_rounding_of(cents[at], share, other_per_cent, unit) } by {
+    compares_alike(
+      shares[at].value(),
+      share.value(),
+      whole_below(cents[at], unit),
+      cent,
+      other_cent,
+    )
+    compares_alike(
+      shares[at].value(),
+      share.value(),
+      whole_above(cents[at], unit),
+      cent,
+      other_cent,
+    )
   }
 
   prove every up in 0..cents.size {
-    every down in 0..cents.size { is_fair_between(cents, others, other_per_cent, up, down) }
+    every down in 0..cents.size {
+      is_fair_between(cents, others, other_per_cent, unit, up, down)
+    }
   } by {
     compares_alike(
       shares[up].value() - shares[down].value(),
       others[up].value() - others[down].value(),
-      cents[up] - 1 - cents[down],
+      whole_below(cents[up], unit) - whole_above(cents[down], unit) + unit.cents,
       cent,
       other_cent,
     )

@@ -6,7 +6,7 @@ proof fn least_shares_are_safe(estate: Estate, per_cent: Grains, all: [Outcome],
   require covers(all, people) and every outcome in all { is_sound(outcome, estate, per_cent) }
   require shares.size == people.size + 1 and every at, share in shares {
     is_least(share, at, all)
-      and has_safe_cents(share, at, all, per_cent, estate.family.has_open_list())
+      and has_safe_cents(share, at, all, per_cent, estate.unit, estate.family.has_open_list())
   }
 
   spec cents = shares.sum(share => share.cents)
@@ -17,7 +17,7 @@ proof fn least_shares_are_safe(estate: Estate, per_cent: Grains, all: [Outcome],
   }
 
   claim every share in shares {
-    share.cents >= 0 and is_rounding_of(share.cents, share.exact, per_cent)
+    share.cents >= 0 and is_rounding_of(share.cents, share.exact, per_cent, estate.unit)
   }
 
   claim every id, person in people { person.fate == :living or is_nothing(shares[id]) }
