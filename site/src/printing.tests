@@ -3,7 +3,7 @@ import test_tabs { BrowserTab, css }
 import ./rules/estate { Estate }
 import ./rules/helpers { completed, estate_of, list_children, missing, report_on }
 import ./rules/releases
-import ./visitor { cards, large_family, resume }
+import ./visitor { cards, large_family, resume, shares }
 import ./words/reasons
 
 with test_tabs
@@ -69,6 +69,19 @@ test "the paper has each open list's card, and names the lists" {
   expect printed_releases(tab).size == 4
   expect cards(tab).has("Jon's children | not traced | Any number, or none")
   expect tab.has_text(css(".open-lists"), "others among Pat's children and Jon's children.")
+  expect_no_controls(tab)
+}
+
+test "the paper says when the heirs are paid in whole dollars, and doesn't show the box" {
+  line = "The heirs are paid in whole dollars."
+  tab = resume(estate_of(200_000, :brackwater, spouse: "Sam", children: "Ann"))
+  is_ticked = each(false, true)
+  if is_ticked { tab.click("Pay in whole dollars") }
+  expect not tab.is_visible(line)
+
+  tab.set_printing(true)
+  expect tab.is_visible(line) == is_ticked and not tab.screen().contains("Pay in whole dollars")
+  expect shares(tab)[0] == if is_ticked { "Sam 1/3 $66,667" } else { "Sam 1/3 $66,666.67" }
   expect_no_controls(tab)
 }
 

@@ -8,7 +8,7 @@ import ./rules/codes { Code }
 import ./rules/estate { Estate }
 import ./rules/family { Entry, Fate, Group, Id }
 import ./rules/interview { Question }
-import ./rules/money { Cents }
+import ./rules/money { Cents, Unit }
 import ./rules/report { Standing }
 
 data Desk { open: Estate? = none }
@@ -98,6 +98,12 @@ pub fn set_code(code: Code) {
   }
 
   save(changed)
+}
+
+// No question depends on the unit, so whatever is being asked or read stays as it is.
+pub fn set_unit(unit: Unit) {
+  estate = @open_estate else return
+  save(Estate { ..estate, unit })
 }
 
 // A correction has no draft, since leaving it cancels it.

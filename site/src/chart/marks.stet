@@ -119,7 +119,7 @@ fn for_held(report: Report, basis: Basis) -> Mark {
     },
     figure,
     exact,
-    caption: money.text(held.cents),
+    caption: report.estate.unit.amount_text(held.cents),
   }
 }
 
@@ -136,7 +136,7 @@ fn with_share(take mark: Mark, report: Report, basis: Basis, seat: Seat) -> Mark
   if report.is_heir(seat) {
     mark.tone = :heir
     (mark.figure, mark.exact) = figures(report, basis, seat, share.exact)
-    mark.caption = money.text(share.cents)
+    mark.caption = report.estate.unit.amount_text(share.cents)
     if report.could_gain(seat) {
       mark.tag = if to_come is some(most) { "up to {most} more" } else { "could get more" }
     }

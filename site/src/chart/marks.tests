@@ -3,6 +3,7 @@ import big
 import ../rules/codes { Code }
 import ../rules/families { Relative, Wealth, grow, interviewed, with_open_lists }
 import ../rules/helpers { report_on }
+import ../rules/money { Unit }
 
 // So many cents, exactly.
 data Reading { top: big.Integer, bottom: big.Integer }
@@ -38,11 +39,12 @@ test "each figure on the tree comes to the amount under it, and together they ma
   relatives: List<Relative>,
   code: Code,
   wealth: Wealth,
+  unit: Unit,
   lists: List<u8>,
   has_lists: Bool,
 ) {
   truth = if has_lists { with_open_lists(grow(relatives), lists) } else { grow(relatives) }
-  found = report_on(interviewed(truth, code, wealth))
+  found = report_on(interviewed(truth, code, wealth, unit: unit))
   measure = basis.choose(found)
   var sum = Reading { top: number("0"), bottom: number("1") }, paid = 0
   for card in layout.arrange(found.estate, none, other_subjects(found)).cards {
@@ -69,7 +71,8 @@ test "each figure on the tree comes to the amount under it, and together they ma
 
     // What's held can be several cents from its fraction, since it has everyone's odd cents.
     if card.subject != :held_back {
-      expect top.sub(bottom.mul_int(cents(mark.caption))).abs().compare(bottom) < 0
+      expect top.sub(bottom.mul_int(cents(mark.caption))).abs().compare(bottom.mul_int(unit.cents))
+        < 0
     }
   }
 

@@ -51,3 +51,11 @@ pub fn text(cents: Int) -> Text { "${(cents / 100).with_commas()}.{(cents % 100)
 pub fn short_text(cents: Int) -> Text {
   if cents % 100 == 0 { "${(cents / 100).with_commas()}" } else { text(cents) }
 }
+
+// An amount that's paid or held. In whole dollars, the cents are only there if there are any.
+pub fn Unit.amount_text(self, cents: Int) -> Text {
+  match self {
+    :cent => text(cents)
+    :dollar => short_text(cents)
+  }
+}

@@ -25,3 +25,9 @@ test "amounts are written with commas" {
 test "an amount reads back as it was written" (cents: Cents) {
   expect parse(text(cents)) == cents and parse(short_text(cents)) == cents
 }
+
+test "in whole dollars, an amount only has cents if there are any" {
+  expect Unit.dollar.amount_text(66_667_00) == "$66,667" and Unit.dollar.amount_text(0) == "$0"
+  expect Unit.dollar.amount_text(33_50) == "$33.50"
+  expect Unit.cent.amount_text(66_667_00) == "$66,667.00"
+}

@@ -1,6 +1,5 @@
 // What's held back, whom it waits for, and where it goes once that's known.
 import ../rules/family { Group, Id }
-import ../rules/money
 import ../rules/releases { Release }
 import ../rules/report { Report, most_unknown }
 import ../session
@@ -28,7 +27,7 @@ pub view HeldBack(report: Report) {
 
   <section class="held-back">
     if report.has_held() {
-      <h2>"{money.text(report.settlement.held.cents)} is held back"</h2>
+      <h2>"{report.estate.unit.amount_text(report.settlement.held.cents)} is held back"</h2>
       paid = if report.is_cautious() or not @lists.is_empty() {
         "no more than the least"
       } else {
@@ -93,13 +92,13 @@ view ReleaseItem(report: Report, release: Release, ...li) {
     </h3>
     for payment in release.payments key payment.seat {
       <p class="payment">
-        <span>{report.name(payment.seat)}</span>" "<span>"+{money.text(payment.cents)}"</span>
+        <span>{report.name(payment.seat)}</span>" "<span>"+{report.estate.unit.amount_text(payment.cents)}"</span>
       </p>
     }
     if release.still_held > 0 {
       <p class="payment still-held">
         <span>"Stays held until they're named"</span>" "
-        <span>{money.text(release.still_held)}</span>
+        <span>{report.estate.unit.amount_text(release.still_held)}</span>
       </p>
     }
   </li>

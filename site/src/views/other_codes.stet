@@ -2,7 +2,7 @@
 import extra/data_table
 import ../rules/codes { Code }
 import ../rules/comparison
-import ../rules/money
+import ../rules/money { Unit }
 import ../rules/report { Report }
 import ../session
 import ./one_page
@@ -37,6 +37,7 @@ view Comparison(report: Report) {
       if Code.from_name(field) is some(code) {
         <Amount
           cents={row.cents[Int(code)]}
+          unit={report.estate.unit}
           could_grow={row.could_grow.has(code)}
           is_current={code == report.estate.code}
         />
@@ -53,13 +54,13 @@ view Comparison(report: Report) {
   }
 }
 
-view Amount(cents: Int?, could_grow: Bool, is_current: Bool) {
+view Amount(cents: Int?, unit: Unit, could_grow: Bool, is_current: Bool) {
   <span class="compared" class.current={is_current} class.blank={(cents else 0) == 0}>
     match cents {
       none => "not known"
       some(0) if could_grow => "nothing yet"
       some(0) => "nothing"
-      some(amount) => "{money.text(amount)}"
+      some(amount) => "{unit.amount_text(amount)}"
     }
   </span>
 }

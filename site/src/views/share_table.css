@@ -5,6 +5,8 @@ small { display: block; color: var(--muted-foreground) }
 .fraction.long { font-size: 0.875rem }
 .held { color: var(--held) }
 .why { color: var(--muted-foreground); font-size: 0.85rem }
+.unit { width: fit-content; margin-bottom: 0.6rem }
+.unit-note { margin-bottom: 0.6rem; color: var(--muted-foreground); font-size: 0.85rem }
 .total { padding-top: 0.6rem; border-top: 3px double var(--faint); text-align: end }
 
 dl { display: grid; grid-template-columns: fit-content(30%) minmax(0, 1fr); gap: 0.4rem 1.25rem; font-size: 0.875rem; overflow-wrap: anywhere }

@@ -1,7 +1,9 @@
 // Each heir's share, with the reasons, and then those who take nothing.
 import extra/data_table
-import ../rules/money
+import ../rules/estate { Estate }
+import ../rules/money { Unit }
 import ../rules/report { Report }
+import ../session
 import ../words/reasons
 import ../words/schedule { Row }
 import ./one_page
@@ -9,6 +11,7 @@ import ./one_page
 pub view ShareTable(report: Report) {
   var query = one_page.query()
 
+  live unit = report.estate.unit
   live rows = schedule.rows(report)
   live columns = [
     data_table.column("name", "Heir"),
@@ -20,6 +23,7 @@ pub view ShareTable(report: Report) {
 
   <section class="shares">
     <h2>"The shares"</h2>
+    <WholeDollars estate={report.estate}/>
     <data_table.Table table={@table} label="The shares">
       // A heading that sorts is a button, so paper gets a plain one in its place.
       view header(index, column) {
@@ -28,15 +32,35 @@ pub view ShareTable(report: Report) {
         }
         <data_table.Header table={@table} index={index} column={column}/>
       }
-      view cell(row, field) { <Cell row={row} field={field}/> }
+      view cell(row, field) { <Cell row={row} field={field} unit={@unit}/> }
     </data_table.Table>
     <p class="total">
-      "These add up to " <strong>{money.text(@rows.sum(row => row.cents))}</strong> "."
+      "These add up to " <strong>{@unit.amount_text(@rows.sum(row => row.cents))}</strong> "."
     </p>
   </section>
 }
 
-view Cell(row: Row, field: Str) {
+view WholeDollars(estate: Estate) {
+  live odd_cents = estate.unit.odd_cents(estate.value)
+
+  <label class="unit screen-only">
+    <input
+      type="checkbox"
+      checked={estate.unit == :dollar}
+      on.change={session.set_unit(if checked { :dollar } else { :cent })}
+    />
+    "Pay in whole dollars"
+  </label>
+  if @odd_cents > 0 {
+    <p class="unit-note">
+      "The heirs are paid in whole dollars, apart from the estate's odd {money.text(@odd_cents)}."
+    </p>
+  } else if estate.unit == :dollar {
+    <p class="unit-note print-only">"The heirs are paid in whole dollars."</p>
+  }
+}
+
+view Cell(row: Row, field: Str, unit: Unit) {
   match field {
     "name" => <div class="who">
       <strong class.held={row.is_held}>{row.name}</strong><small>{row.relation}</small>
@@ -47,7 +71,7 @@ view Cell(row: Row, field: Str) {
       </span>
       <small>"{row.percent.to_fixed(1)}%"</small>
     </div>
-    "cents" => <strong class="amount">{money.text(row.cents)}</strong>
+    "cents" => <strong class="amount">{unit.amount_text(row.cents)}</strong>
     else => <p class="why">{row.why}</p>
   }
 }
