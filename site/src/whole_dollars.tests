@@ -2,7 +2,7 @@
 import json
 import test_tabs { BrowserTab, css, open_tab }
 import ./rules/estate { Estate }
-import ./rules/helpers { completed, estate_of, list, list_children }
+import ./rules/helpers { completed, estate_of, list, list_children, missing }
 import ./ruler { Ruler }
 import ./visitor { NoRuler, begin, cards, compared, name_them, question, resume, shares }
 
@@ -23,6 +23,8 @@ fn ticked(estate: Estate) -> BrowserTab {
   tab
 }
 
+fn whys(tab: BrowserTab) -> List<Text> { tab.texts(css(".why")) }
+
 fn releases(tab: BrowserTab) -> List<Text> { tab.texts(css(".releases :is(h3, p)")) }
 
 test "case 1: the amounts are rounded to the dollar, and the fractions stay" {
@@ -40,6 +42,8 @@ test "case 1: the amounts are rounded to the dollar, and the fractions stay" {
     "Sam | Spouse | 1/3 | $66,667",
   ]
   expect tab.is_visible("$200,000.00, under the rules of Brackwater")
+  expect whys(tab)[0].ends_with("It's rounded up to the dollar.")
+  expect whys(tab)[1].ends_with("It's rounded down to the dollar.")
 
   tab.click(box)
   expect shares(tab) == ["Sam 1/3 $66,666.67", "Ann 2/3 $133,333.33"]
@@ -108,6 +112,7 @@ test "with an open list, amounts and releases are rounded down to the dollar" {
   list_children(edit estate.family, "Ben", "...")
   tab = ticked(estate)
   expect shares(tab) == ["Ann 1/3 $33", "Held back 2/3 $68"]
+  expect whys(tab)[1].ends_with("It includes any odd dollars.")
   expect tab.texts(css(".releases p")) == [
     "Ann +$18",
     "Cy +$50",
@@ -119,10 +124,27 @@ test "with an open list, amounts and releases are rounded down to the dollar" {
   ]
 }
 
+test "past ten unknowns, the odd dollars are held until news comes" {
+  (value, held, odd, after) =
+    each((100_00, "$1", "odd dollars", "$33"), (100_25, "$1.25", "odd dollars and cents", "$33.25"))
+  var estate = Estate { ..estate_of(1, :brackwater, children: "Ann, Ben, Cat, Dan+"), value }
+  list_children(edit estate.family, "Dan", missing(11))
+  estate.family.set_gift(3, 500_00)
+  tab = ticked(estate)
+  expect shares(tab) == ["Ann 1/3 $33", "Ben 1/3 $33", "Cat 1/3 $33", "Held back 0 {held}"]
+  expect whys(tab)[3] == "These are the {odd}, left by rounding every share down."
+
+  tab.click("U1 is living")
+  expect shares(tab) == ["Ann 1/3 $34", "Ben 1/3 {after}", "Cat 1/3 $33"]
+}
+
 test "an estate's own cents go to one heir, and the statement says so" {
   tab = ticked(Estate { ..estate_of(1, :corrow, children: "Ann, Ben, Cat"), value: 100_50 })
   expect shares(tab) == ["Ann 1/3 $34", "Ben 1/3 $33.50", "Cat 1/3 $33"]
   expect tab.texts(css(".total")) == ["These add up to $100.50."]
+  expect whys(tab)[1].ends_with(
+    "It's rounded down to the dollar, and then has the estate's odd $0.50, so that no cent is lost."
+  )
   expect tab.is_visible("The heirs are paid in whole dollars, apart from the estate's odd $0.50.")
   tab.click(box)
   expect tab.count(css(".unit-note")) == 0

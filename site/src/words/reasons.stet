@@ -1,4 +1,5 @@
 // Why each person gets what they get.
+import ../rules/estate { Estate }
 import ../rules/family { Id }
 import ../rules/money
 import ../rules/outcomes { Outcome }
@@ -27,7 +28,7 @@ fn for_list(report: Report, list: Id) -> List<Text> {
   if not report.could_gain(list) {
     return [
       opening,
-      "After earlier gifts nothing would reach them, so only odd cents wait on them.",
+      "After earlier gifts nothing would reach them, so only {odd_money(report.estate)} wait on them.",
     ]
   }
 
@@ -103,7 +104,9 @@ fn for_heir(report: Report, seat: Seat) -> List<Text> {
   }
 
   if report.could_grow(seat) {
-    sentences.push("An odd cent may follow when the rest is released.")
+    (unit, value) = (report.estate.unit, report.estate.value)
+    or_less = if unit.odd_cents(value) > 0 { ", or part of one," } else { "" }
+    sentences.push("An odd {unit.name}{or_less} may follow when the rest is released.")
   }
 
   sentences
@@ -133,11 +136,27 @@ fn at_worst(report: Report, seat: Seat) -> (List<Text>, Text) {
 }
 
 fn rounding_note(report: Report, seat: Seat) -> List<Text> {
-  share = report.share(seat)
+  (share, unit) = (report.share(seat), report.estate.unit)
+  odd_cents = unit.odd_cents(share.cents)
+  if odd_cents > 0 {
+    return [
+      "It's rounded down to the dollar, and then has the estate's odd {money.text(odd_cents)}, so that no cent is lost.",
+    ]
+  }
+
   match report.settlement.per_cent.mul_int(share.cents).compare(share.exact) {
-    1 => ["It's rounded up to the cent."]
-    -1 => ["It's rounded down to the cent."]
+    1 => ["It's rounded up to the {unit.name}."]
+    -1 => ["It's rounded down to the {unit.name}."]
     else => []
+  }
+}
+
+// What's left over by rounding every share down.
+pub fn odd_money(estate: Estate) -> Text {
+  if estate.unit.odd_cents(estate.value) > 0 {
+    "odd dollars and cents"
+  } else {
+    "odd {estate.unit.name}s"
   }
 }
 

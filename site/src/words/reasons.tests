@@ -51,6 +51,32 @@ test "an heir is told of an odd cent that's held" {
   expect why(estate, "Cat").size == 2
 }
 
+test "in whole dollars, it's an odd dollar, or the estate's cents" {
+  var estate = Estate { ..estate_of(100, :dunhollow, children: "Ben, Cat, Ann?"), unit: :dollar }
+  list_children(edit estate.family, "Ann", "Dan, Eve")
+  expect why(estate, "Ben")[1..]
+    == ["It's rounded down to the dollar.", "An odd dollar may follow when the rest is released."]
+  expect why(Estate { ..estate, value: 99_40 }, "Ben")[2]
+    == "An odd dollar, or part of one, may follow when the rest is released."
+}
+
+test "in whole dollars, a share of whole cents is rounded, and one of whole dollars isn't" {
+  estate = Estate { ..estate_of(101, :corrow, children: "Ann, Ben"), unit: :dollar }
+  expect why(estate, "Ann")[1] == "It's rounded up to the dollar."
+  expect why(Estate { ..estate, value: 100_00 }, "Ann").size == 1
+}
+
+test "in whole dollars, it's odd dollars that wait on a list which gets nothing" {
+  var estate = Estate {
+    ..estate_of(100, :brackwater, children: "Ann, Ben+, Cy, Di"),
+    unit: :dollar,
+  }
+
+  list_children(edit estate.family, "Ben", "...")
+  estate.family.set_gift(1, 500_00)
+  expect for_seat(report_on(estate), 4)[1].ends_with("so only odd dollars wait on them.")
+}
+
 test "a grandchild's reasons go down the branch, or through the pool" {
   var estate = estate_of(900, :dunhollow, children: "Ann, Ben+, Cat+")
   list_children(edit estate.family, "Ben", "Dan")

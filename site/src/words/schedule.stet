@@ -58,12 +58,13 @@ fn heir_row(report: Report, seat: Seat) -> Row {
 }
 
 fn held_row(report: Report) -> Row {
+  odd = reasons.odd_money(report.estate)
   why = if report.settlement.held.exact.is_zero() {
-    "These are the odd cents, left by rounding every share down."
+    "These are the {odd}, left by rounding every share down."
   } else if not report.open_lists().is_empty() {
-    "Who gets this depends on relatives who haven't been traced. It includes any odd cents."
+    "Who gets this depends on relatives who haven't been traced. It includes any {odd}."
   } else if report.is_cautious() {
-    "Who gets this depends on survivals that aren't known. It includes any odd cents."
+    "Who gets this depends on survivals that aren't known. It includes any {odd}."
   } else {
     "Who gets this depends on a survival that isn't known."
   }
