@@ -179,6 +179,59 @@ pub proof fn spouse_is_paid_first(found: Report, id: Int) {
     estate.value * worst.per_cent,
     id,
   )
+  if estate.value < estate.code.rules().first_portion { spouse_has_every_cent(found, id) }
+}
+
+// An amount is less than a dollar from the exact share, or with the box clear, less than a cent. In
+// whole dollars it has no cents, unless they're just those of the estate itself.
+pub proof fn is_rounded_as_asked(found: Report, seat: Seat) {
+  spec (shares, per_cent) = (found.settlement.shares, found.settlement.per_cent.value())
+
+  require seat < shares.size
+
+  spec gap = (shares[seat].cents * per_cent - shares[seat].exact.value()).abs()
+  claim gap < 100 * per_cent and (found.estate.unit == :dollar or gap < per_cent)
+  claim if found.estate.unit == :dollar {
+    shares[seat].cents % 100 == 0 or shares[seat].cents % 100 == found.estate.value % 100
+  }
+
+  is_whole_but_for_the_estate(found, seat)
+}
+
+// In whole dollars, an outcome gives cents to one heir at most, and only if the estate has them.
+pub proof fn one_heir_has_the_cents(found: Report, outcome: Outcome, one: Seat, other: Seat) {
+  require found.estate.unit == :dollar and found.settlement.outcomes.has(outcome)
+  require one < outcome.cents.size and other < outcome.cents.size and outcome.cents[one] % 100 != 0
+  claim found.estate.value % 100 != 0 and (other == one or outcome.cents[other] % 100 == 0)
+
+  unfold report.is_possible(outcome, found.estate, found.settlement.per_cent)
+  rounding.only_one_is_between(
+    outcome.cents, outcome.division.amounts, found.settlement.per_cent, :dollar, one, other,
+  )
+}
+
+// Paying in whole dollars changes nobody's exact share, and so no fraction.
+pub proof fn unit_changes_no_share(one: Report, other: Report, seat: Seat) {
+  require other.estate == Estate { ..one.estate, unit: other.estate.unit }
+  require seat < one.settlement.shares.size
+  claim is_same_money(
+    one.settlement.shares[seat].exact,
+    one.settlement.per_cent.value(),
+    other.settlement.shares[seat].exact,
+    other.settlement.per_cent.value(),
+  )
+
+  spec (was, now) = (one.settlement.per_cent.value(), other.settlement.per_cent.value())
+  fewer_are_untraced(one.estate, other.estate)
+  fewer_are_untraced(other.estate, one.estate)
+  if one.unknown.size <= 10 {
+    naming_the_dead_changes_no_share(one, other, range_list(0, one.settlement.shares.size))
+  } else {
+    unfold caution.is_cautious(one.settlement, one.estate)
+    unfold caution.is_cautious(other.settlement, other.estate)
+    caution.only_grows(one.estate, was, other.estate, now, seat)
+    caution.only_grows(other.estate, now, one.estate, was, seat)
+  }
 }
 
 // However many are unknown, nobody is paid more than they'd get in any outcome, either exactly or
@@ -341,7 +394,7 @@ pub proof fn nobody_is_written_off(found: Report, outcome: Outcome, per_cent: Gr
 
 // When there's news of any of those who were unknown, or that a list has no others, and the estate
 // is settled afresh, nobody has to pay back a cent. That's however many were unknown, and still
-// are.
+// are, as long as it's paid in the same unit.
 pub proof fn news_takes_nothing_back(before: Report, after: Report) {
   require has_news(after.estate, before.estate) and after.estate.unit == before.estate.unit
   claim every seat, share in before.settlement.shares {

@@ -4,11 +4,16 @@ import ./money { Unit }
 
 part proofs/rounding
 
+// What an amount has beyond its whole units.
+pub spec fn odd_part(cents: Int, unit: Unit) -> Int {
+  if unit == :cent { 0 } else { cents.floor_mod(100) }
+}
+
 // The nearest whole numbers of units on either side of an amount, not counting the amount itself.
-pub spec fn whole_below(cents: Int, unit: Unit) -> Int { cents - 1 - unit.odd_cents(cents - 1) }
+pub spec fn whole_below(cents: Int, unit: Unit) -> Int { cents - 1 - odd_part(cents - 1, unit) }
 
 pub spec fn whole_above(cents: Int, unit: Unit) -> Int {
-  cents - unit.odd_cents(cents) + unit.cents
+  cents - odd_part(cents, unit) + unit.cents
 }
 
 // Whether `cents` is the exact amount rounded down, rounded up, or between the two. So an amount of
@@ -19,13 +24,13 @@ pub spec fn is_rounding_of(cents: Int, exact: Grains, per_cent: Grains, unit: Un
 }
 
 pub spec fn is_rounded_down(cents: Int, exact: Grains, per_cent: Grains, unit: Unit) -> Bool {
-  unit.odd_cents(cents) == 0
+  odd_part(cents, unit) == 0
     and cents * per_cent.value() <= exact.value() < (cents + unit.cents) * per_cent.value()
 }
 
 // Whether an amount is whole, or else has just the odd cents of the estate's `value`.
 pub spec fn is_whole_but_for(cents: Int, value: Int, unit: Unit) -> Bool {
-  unit.odd_cents(cents) == 0 or unit.odd_cents(cents) == unit.odd_cents(value)
+  odd_part(cents, unit) == 0 or odd_part(cents, unit) == odd_part(value, unit)
 }
 
 // Whether anyone who has more than their share rounded down would have lost more by that than
@@ -75,8 +80,14 @@ pub fn to_cents(shares: [Grains], per_cent: Grains, unit: Unit, whole: Int) -> L
   }
 
   left = whole - cents.sum()
-  if left > 0 { cents[first_largest(lost)] += left }
+  if left == 0 { return cents }
 
+  prove total(lost) > 0
+  next = first_largest(lost)
+  prove lost[next].value() > 0
+  spec before = cents
+  cents[next] += left
+  proof next_in_line_has_the_cents(shares, per_cent, unit, before, lost, next, cents)
   cents
 }
 
@@ -92,9 +103,9 @@ spec fn accounts_for(
   cents.size == shares.size
     and lost.size == shares.size
     and cents.sum() * cent + total(lost) == total(shares)
-    and unit.odd_cents(cents.sum()) == 0
+    and odd_part(cents.sum(), unit) == 0
     and every i, share in shares {
-      unit.odd_cents(cents[i]) == 0
+      odd_part(cents[i], unit) == 0
         and cents[i] * cent + lost[i].value() == share.value()
         and -unit.cents * cent < lost[i].value() < unit.cents * cent
     }

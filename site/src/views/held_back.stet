@@ -92,7 +92,8 @@ view ReleaseItem(report: Report, release: Release, ...li) {
     </h3>
     for payment in release.payments key payment.seat {
       <p class="payment">
-        <span>{report.name(payment.seat)}</span>" "<span>"+{report.estate.unit.amount_text(payment.cents)}"</span>
+        <span>{report.name(payment.seat)}</span>" "
+        <span>"+{report.estate.unit.amount_text(payment.cents)}"</span>
       </p>
     }
     if release.still_held > 0 {

@@ -700,3 +700,52 @@ proof fn share_is_sure(found: Report, real: Divided, seats: [Int], seat: Seat) {
     }
   }
 }
+
+// An amount is either rounded down, or is the amount of some outcome.
+proof fn is_whole_but_for_the_estate(found: Report, seat: Seat) {
+  spec (estate, shares) = (found.estate, found.settlement.shares)
+
+  require seat < shares.size
+
+  claim rounding.is_whole_but_for(shares[seat].cents, estate.value, estate.unit)
+
+  if found.unknown.size > 10 {
+    unfold caution.is_cautious(found.settlement, estate)
+  } else if found.settlement.outcomes.first_where(
+    outcome => outcome.cents.get(seat) == some(shares[seat].cents)
+  ) is some(outcome) {
+    unfold report.is_possible(outcome, estate, found.settlement.per_cent)
+  }
+}
+
+// Nobody else is in play, so nothing is held, and nobody else has a share to round.
+proof fn spouse_has_every_cent(found: Report, id: Int) {
+  spec (estate, shares) = (found.estate, found.settlement.shares)
+  spec people = estate.family.people
+
+  require 0 <= id < people.size and people[id].fate == :living and people[id].group == :spouse
+  require estate.value < estate.code.rules().first_portion
+  require shares[id].exact.value() >= estate.value * found.settlement.per_cent.value()
+
+  claim shares[id].cents == estate.value
+
+  law.living_head_is_counted(as_known(estate), id, :spouse)
+  prove every person in people {
+    person.group == :spouse or not is_in_play(estate, person.group)
+  } by {
+    only_the_spouse_is_in_play(estate, person.group)
+  }
+
+  prove report.untraced(estate).is_empty()
+  report.one_share_has_every_cent(found, id)
+}
+
+proof fn only_the_spouse_is_in_play(estate: Estate, group: Group) {
+  require as_known(estate).spouse() is not none and estate.value < estate.code.rules().first_portion
+  decreases interview.depth_bound(group)
+  claim group == :spouse or not is_in_play(estate, group)
+
+  if group is :children_of(head) and head < estate.family.people.size {
+    only_the_spouse_is_in_play(estate, estate.family.people[head].group)
+  }
+}

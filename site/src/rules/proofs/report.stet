@@ -365,3 +365,21 @@ pub proof fn heirs_have_every_cent(found: Report, seats: [Seat], heirs: [Seat]) 
   sum_over_seats(heirs, cents)
   sum_same(heirs, seat => shares[seat].cents, seat => cents.get(seat) else 0)
 }
+
+// If one exact share is the whole estate, the others are nothing, and aren't rounded up.
+pub proof fn one_share_has_every_cent(found: Report, seat: Seat) {
+  spec shares = found.settlement.shares
+
+  require seat < shares.size
+    and shares[seat].exact.value() >= found.estate.value * found.settlement.per_cent.value()
+
+  claim shares[seat].cents + found.settlement.held.cents == found.estate.value
+
+  prove every at, share in shares { share.exact.value() >= 0 } by {
+    share_is_not_negative(found, at)
+  }
+
+  prove every at, share in shares { at == seat or share.exact.value() == 0 }
+  prove every at, share in shares { at == seat or share.cents == 0 }
+  sum_over_seats([seat], shares.map(share => share.cents))
+}

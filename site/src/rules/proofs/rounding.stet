@@ -99,3 +99,55 @@ proof fn compares_alike(one: Int, other: Int, cents: Int, cent: Int, other_cent:
   claim (one < cents * cent) == (other < cents * other_cent)
   claim (one > cents * cent) == (other > cents * other_cent)
 }
+
+// Someone who has part of a unit more is still between their share rounded down and rounded up, and
+// comes after all who were rounded up and before all the others.
+proof fn next_in_line_has_the_cents(
+  shares: [Grains],
+  per_cent: Grains,
+  unit: Unit,
+  before: [Int],
+  lost: [Grains],
+  next: Int,
+  cents: [Int],
+) {
+  require per_cent.value() > 0 and accounts_for(shares, per_cent, unit, before, lost)
+  require is_in_turn(lost, per_cent, unit) and 0 <= next < lost.size and lost[next].value() > 0
+  require every at, amount in lost {
+    amount.value() < lost[next].value() or (amount.value() == lost[next].value() and next <= at)
+  }
+
+  require cents.size == before.size and before[next] < cents[next] < before[next] + unit.cents
+  require every at, amount in cents { at == next or amount == before[at] }
+  claim every at, share in shares { is_rounding_of(cents[at], share, per_cent, unit) }
+  claim is_fair(cents, shares, per_cent, unit)
+
+  prove every at, amount in cents {
+    whole_above(amount, unit) == before[at] + unit.cents
+      and whole_below(amount, unit) == if at == next { before[at] } else { before[at] - unit.cents }
+  }
+}
+
+// A smaller amount has no larger whole numbers on either side of it.
+pub proof fn keeps_the_order(low: Int, high: Int, per_cent: Int, unit: Unit) {
+  require low <= high and per_cent > 0
+  claim whole_below(low, unit) * per_cent <= whole_below(high, unit) * per_cent
+  claim whole_above(low, unit) * per_cent <= whole_above(high, unit) * per_cent
+}
+
+// Two who each had part of a unit would each come before the other.
+pub proof fn only_one_is_between(
+  cents: [Int],
+  shares: [Grains],
+  per_cent: Grains,
+  unit: Unit,
+  one: Size,
+  other: Size,
+) {
+  require is_fair(cents, shares, per_cent, unit) and one < cents.size and other < cents.size
+  require every at, share in shares { is_rounding_of(cents[at], share, per_cent, unit) }
+  claim one == other or odd_part(cents[one], unit) == 0 or odd_part(cents[other], unit) == 0
+
+  prove is_fair_between(cents, shares, per_cent, unit, one, other)
+  prove is_fair_between(cents, shares, per_cent, unit, other, one)
+}
