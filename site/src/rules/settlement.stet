@@ -79,6 +79,7 @@ pub fn settle(estate: Estate) -> Settlement {
       share.cents = rounding.rounded_down(share.exact, per_cent, estate.unit)
     }
 
+    prove is_least(share, at, all)
     held = Share { exact: held.exact.sub(share.exact), cents: held.cents - share.cents }
     shares.push(share)
   }

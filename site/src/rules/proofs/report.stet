@@ -381,5 +381,4 @@ pub proof fn one_share_has_every_cent(found: Report, seat: Seat) {
 
   prove every at, share in shares { at == seat or share.exact.value() == 0 }
   prove every at, share in shares { at == seat or share.cents == 0 }
-  sum_over_seats([seat], shares.map(share => share.cents))
 }
