@@ -96,8 +96,9 @@ the dollar instead of the cent, and what this file says of rounding and of odd c
 - **Odd dollars** go to those who lost the most by rounding down, and in a tie to whoever was named
   first. Where every amount is rounded down, it's down to the dollar, and the rest is held.
 - **If the estate itself has cents,** they go to whoever is next in line for an odd dollar, so in each
-  outcome just one amount isn't whole. As ever, an heir is paid today the least of their amounts, and
-  that or a release can have cents in it. The heir's reason and a line above the table say so.
+  outcome just one amount isn't whole. As ever, an heir is paid today the least of their amounts, so
+  with unknowns, cents can show in more than one amount, in what's held or in a release. A line above
+  the table says that there are such cents, and so does the reason of an heir who has them.
 - **A whole amount is written without cents** in the table and its total, on the cards and tags, in
   what's held and its releases, and in the comparison. The estate's value, the gifts and the exact
   steps of a reason are written as they always are.
@@ -156,7 +157,7 @@ whenever the calculation returns. They're about the family as it was entered, in
 correction has put out of play. The main claims are in site/src/rules, on `Report` and `standing` in
 report.stet, which is what the page calls, and in consequences.stet. An *outcome* settles each unknown
 survival, and whether others are found in each open list. Where they are, the whole of any pot that
-they'd share is set aside for them.
+they'd share is set aside for them. They hold in whole dollars too, where rounding is to the dollar.
 
 - **Nobody, the state included, is paid more than they'd get, however many unnamed relatives are
   found,** at any depth and with any gifts of their own. That's proved of their fraction, and while an
@@ -171,6 +172,12 @@ they'd share is set aside for them.
   table of shares. Each heir's amount is their exact share rounded down or up, and none is negative.
   With more than ten unknown, or an open list in play, it's rounded down. In each outcome, the odd
   cents go to those who lost the most, and in a tie to whoever was named first.
+- **In whole dollars, an heir's amount is less than a dollar from their exact share,** and with the box
+  clear it's less than a cent. It's a whole number of dollars, unless the estate has cents. Then it may
+  have just those cents, which leave it between the share rounded down and rounded up, and in each
+  outcome only the next in line for an odd dollar has them.
+- **The box changes nobody's exact share.** That the page then writes the same fractions and
+  percentages is only tested.
 - **Only someone who is known to be living is paid,** or else the state. The state takes nothing if
   anyone in the family being divided could be alive.
 - **A branch with no living members takes nothing, and leaves the other shares alone.** Naming such
@@ -194,7 +201,8 @@ they'd share is set aside for them.
   inherit, it brings everyone named to their share in that outcome, rounded down. Otherwise it keeps
   nothing, and brings everyone to their amount. Each one listed could come true.
 - **News of a survival, or that there are no others, never takes back a cent** when the estate is
-  settled afresh, also when it brings the unknowns down to ten.
+  settled afresh, also when it brings the unknowns down to ten. That's with the box left as it is,
+  since ticking or clearing it can lower an amount.
 - **The interview never descends into the branch of someone who is living.** It only asks about a
   spouse, children, parents or siblings when a living one would get a share, should none of the unknown
   turn up. It asks about no group that has been answered.
@@ -212,7 +220,8 @@ they'd share is set aside for them.
 - **That law.stet and the table of codes say what this file does.** There are cases worked by hand,
   and generated families are compared with a separate, plain model that has its own figures. That
   covers exact shares and odd cents, each first portion and a cent either side of it, up to eleven
-  unknown survivals, corrections, and the comparison of the codes.
+  unknown survivals, corrections, and the comparison of the codes. All but corrections are tried in
+  whole dollars too.
 - **That an open list holds back no more than it has to,** so that each fraction is the most that its
   heir is sure of. The model names three others and then four, and sees whose shares still fall. That
   also covers when a cautious figure is nothing, the cents of each release, and that a list out of
@@ -228,13 +237,15 @@ they'd share is set aside for them.
   are enough rests on the model.
 - **That a correction keeps everyone else in their own branch,** with their own answers.
 - **That a reason stays true whatever the news,** unless the news goes against what it says it supposes.
-  With more than ten unknown or an open list, the wording is only tested on cases worked by hand.
+  With more than ten unknown, an open list or whole dollars, the wording is only tested on cases
+  worked by hand.
 - **That the calculation and the interview end without a panic,** and that fractions are in lowest
   terms.
 - **Everything else on the page:** reading and writing amounts, the lines and tags of the tree, the
   reasons, what waits on an open list, what each row of a table says, the question about gifts, the
-  buttons for news, half-written answers, Undo, saving, two tabs at once, how the tree opens, fitting a
-  phone, and printing the whole tree, the releases and no controls.
+  buttons for news, the box for whole dollars, half-written answers, Undo, saving, two tabs at once,
+  how the tree opens, fitting a phone, and printing the whole tree, the releases, the line about whole
+  dollars and no controls.
 
 The rest of the printed page has only been looked at, and only Chromium has been tried.
 
