@@ -152,68 +152,87 @@ fewer are unknown.
 
 ### Proved
 
-These hold for every family, code and amount, however many are unknown unless it says otherwise,
-whenever the calculation returns. They're about the family as it was entered, including anyone whom a
-correction has put out of play. The main claims are in site/src/rules, on `Report` and `standing` in
-report.stet, which is what the page calls, and in consequences.stet. An *outcome* settles each unknown
-survival, and whether others are found in each open list. Where they are, the whole of any pot that
-they'd share is set aside for them. They hold in whole dollars too, where rounding is to the dollar.
+These hold for every family, code and amount, and for any number of unknowns unless a rule says
+otherwise. They hold in whole dollars too, where rounding is to the dollar. They use three terms:
 
-- **Nobody, the state included, is paid more than they'd get, however many unnamed relatives are
-  found,** at any depth and with any gifts of their own. That's proved of their fraction, and while an
-  open list is in play, of their cents too. Nor does the outcome that then comes true give anyone named
-  a larger fraction than they're due.
-- **In each outcome, each share is the one that the code calls for.** law.stet states the rules apart
-  from the program, and the program gives exactly those amounts. The two read the same table of each
-  code's figures and options, and that table is only tested.
-- **The shares are exact.** They're worked out in integers of any size, with no rounding, and together
-  with what's held they make exactly the whole estate.
-- **The amounts add up to the estate to the cent,** counting what's held, and so do the rows of the
-  table of shares. Each heir's amount is their exact share rounded down or up, and none is negative.
-  With more than ten unknown, or an open list in play, it's rounded down. In each outcome, the odd
-  cents go to those who lost the most, and in a tie to whoever was named first.
-- **In whole dollars, an heir's amount is less than a dollar from their exact share,** and with the box
-  clear it's less than a cent. It's a whole number of dollars, unless the estate has cents. Then it may
-  have just those cents, which leave it between the share rounded down and rounded up, and in each
-  outcome only the next in line for an odd dollar has them.
-- **The box changes nobody's exact share.** That the page then writes the same fractions and
-  percentages is only tested.
-- **Only someone who is known to be living is paid,** or else the state. The state takes nothing if
-  anyone in the family being divided could be alive.
+- A relative is *in play* if the interview's rules say that their part of the family could inherit.
+  A correction can put someone out of play, and the rules below still count them.
+- An *unknown* is a relative in play whose survival isn't known, or an open list in play.
+- An *outcome* is one way that the unknowns could turn out. If it has others found in an open list,
+  all the money that they'd share is set aside for them, since there could be any number.
+
+The proofs start from the family as the page has recorded it, and end at the figures worked out for
+it. Recording the answers, showing the figures, and that the calculation always finishes are only
+tested. So is that an open list holds back no more than it has to.
+
+**The shares**
+
+- **In each outcome, each share is the one that the code calls for,** as law.stet states the codes.
+  It and the program read the same table of each code's figures and options, which is only tested.
+- **The shares are exact,** and together with what's held they make exactly the whole estate.
+- **Only someone who is known to be living is paid,** or else the state. The state takes nothing while
+  anyone in play could be alive.
 - **A branch with no living members takes nothing, and leaves the other shares alone.** Naming such
-  branches, of any size, anywhere in the family and with any gifts, changes nobody's exact share in
-  any outcome. With ten or fewer unknown, it changes no share that's paid today.
+  branches, anywhere in the family and with any gifts, changes nobody's exact share in any outcome.
+  With ten or fewer unknowns, it changes no fraction that's paid today.
 - **A living child who has had no gift gets a share,** unless a spouse who may be living has a first
   portion that covers the estate, or the list of children is open. In each outcome with no other
-  children found it's at least an equal part, among the surviving branches, of what the spouse leaves.
-  In a tiny estate it may round to no cents.
+  children found, it's at least an equal part, among the surviving branches, of what the spouse leaves.
+  In a tiny estate it may round to nothing.
 - **A living spouse is paid at least the code's first portion,** or the whole of a smaller estate.
-- **A family has at most one spouse,** whatever code makes, changes or reads it.
-- **Nobody is paid more than they'd get in any outcome,** either as a fraction or in cents.
+
+**The amounts**
+
+- **The amounts add up to the estate to the cent,** counting what's held, and so do the rows of the
+  table of shares. None is negative.
+- **An heir's amount is less than a cent from their exact share,** or in whole dollars, less than a
+  dollar. With more than ten unknowns, or an open list in play, it's rounded down.
+- **In each outcome, the odd cents go to those who lost the most by rounding down,** and in a tie to
+  whoever was named first.
+- **In whole dollars, an amount has no cents, unless they're the estate's own.** In each outcome,
+  only the next in line for an odd dollar has those. While there are unknowns, more than one of the
+  amounts paid today may have them.
+- **Paying in whole dollars changes nobody's exact share.**
+
+**What's held back**
+
+- **Nobody is paid more than they'd get in any outcome,** either as a fraction or as an amount.
+- **Nobody, the state included, is paid more than they'd get, however many unnamed relatives are
+  found** in the open lists, at any depth and with any gifts of their own. Nor does a release go by
+  too large a fraction for anyone named.
 - **Each heir's fraction is the least that any outcome gives them, and the rest is held back.** With
-  ten or fewer unknown and no open list in play, their amount is the least too. With more than ten, a
-  cautious figure from a pool may be less, but if no list is open, it's only nothing if some outcome
-  gives nothing. With no unknown in play, nothing is held.
-- **Someone named who has no share and is found unable to gain one gets nothing in any outcome.** That
-  the page says "takes nothing" of just those people is only tested.
-- **With ten or fewer unknown, exactly one of the listed releases comes true,** whoever proves to be
-  alive. What it pays and what it keeps add up to exactly what's held. If unnamed relatives would
-  inherit, it brings everyone named to their share in that outcome, rounded down. Otherwise it keeps
-  nothing, and brings everyone to their amount. Each one listed could come true.
-- **News of a survival, or that there are no others, never takes back a cent** when the estate is
-  settled afresh, also when it brings the unknowns down to ten. That's with the box left as it is,
-  since ticking or clearing it can lower an amount.
-- **The interview never descends into the branch of someone who is living.** It only asks about a
-  spouse, children, parents or siblings when a living one would get a share, should none of the unknown
-  turn up. It asks about no group that has been answered.
-- **The interview leaves out nobody who matters.** It isn't over until every group in play has been
-  asked about, and it makes no difference to the shares whether anyone outside those groups is alive.
+  ten or fewer unknowns and no open list in play, their amount is the least too. With no unknowns,
+  nothing is held. The exception is a cautious figure from one of Corrow's pools, which may be less
+  than the least. If no list is open, it's only nothing when some outcome gives nothing.
+- **If the calculation finds that a named relative can't inherit, no outcome gives them anything.**
+  That the page says "takes nothing" of just those people is only tested, and so is that they'd still
+  get nothing once the others in an open list were named.
+- **With ten or fewer unknowns, exactly one of the releases comes true,** whoever proves to be alive,
+  and any of them could. What it pays and what it keeps add up to exactly what's held. If unnamed
+  relatives would inherit, it brings everyone named up to their share in that outcome, rounded down.
+  Otherwise it keeps nothing, and brings everyone up to their amount.
+- **News that someone is living or died earlier, or that a list has no others, never lowers an
+  amount,** even when it brings the unknowns down to ten. Other changes can lower one. Ticking or
+  clearing "Pay in whole dollars" can, and so can "Name them", if it takes the unknowns past ten and
+  leaves an heir with a cautious figure.
+
+**The interview and the tree**
+
+- **The interview never descends into the branch of someone who is living,** and never repeats a
+  question about who is in the family. It only asks about a spouse, children, parents or siblings when
+  a living one would get a share, should none of the unknown turn up.
+- **The interview leaves out nobody who matters.** It isn't over until it has asked about every part
+  of the family that's in play, and it makes no difference to the shares whether anyone else is alive.
   Shares are worked out as soon as it's over.
-- **A figure on the tree comes to the exact share that it's made from,** whether it's a fraction of the
-  whole, a fraction of the rest, or the first portion and a fraction. Percentages, putting the right
-  figure on each card, and writing out its digits are only tested.
+- **A family has at most one spouse.**
+- **A fraction on the tree comes to the exact share that it's made from,** whether it's of the whole,
+  of the rest, or added to the first portion. Percentages, putting the right figure on each card, and
+  writing out its digits are only tested.
 - **No two people are given the same name,** counting the person who died. That the page uses these
   names everywhere is only tested, and a card on the tree cuts a long one short.
+
+The main claims are in site/src/rules: on `Report` and `standing` in report.stet, which is what the
+page calls, and in consequences.stet.
 
 ### Only tested
 
@@ -243,9 +262,9 @@ they'd share is set aside for them. They hold in whole dollars too, where roundi
   terms.
 - **Everything else on the page:** reading and writing amounts, the lines and tags of the tree, the
   reasons, what waits on an open list, what each row of a table says, the question about gifts, the
-  buttons for news, the box for whole dollars, half-written answers, Undo, saving, two tabs at once,
-  how the tree opens, fitting a phone, and printing the whole tree, the releases, the line about whole
-  dollars and no controls.
+  buttons for news, the box for whole dollars and that it leaves the written fractions and percentages
+  alone, half-written answers, Undo, saving, two tabs at once, how the tree opens, fitting a phone,
+  and printing the whole tree, the releases, the line about whole dollars and no controls.
 
 The rest of the printed page has only been looked at, and only Chromium has been tried.
 
