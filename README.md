@@ -198,8 +198,8 @@ tested. So is that an open list holds back no more than it has to.
 
 - **Nobody is paid more than they'd get in any outcome,** either as a fraction or as an amount.
 - **Nobody, the state included, is paid more than they'd get, however many unnamed relatives are
-  found** in the open lists, at any depth and with any gifts of their own. Nor does a release go by
-  too large a fraction for anyone named.
+  found** in the open lists, at any depth and with any gifts of their own. The release that then
+  comes true doesn't give anyone named too large a fraction either.
 - **Each heir's fraction is the least that any outcome gives them, and the rest is held back.** With
   ten or fewer unknowns and no open list in play, their amount is the least too. With no unknowns,
   nothing is held. The exception is a cautious figure from one of Corrow's pools, which may be less
