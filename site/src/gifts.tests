@@ -1,0 +1,58 @@
+// The question about gifts, when it comes back.
+import test_tabs { BrowserTab }
+import ./ruler { Ruler }
+import ./visitor { NoRuler, answers, begin, name_them, problems, shares }
+
+with test_tabs, Ruler = NoRuler {}
+
+// Ann's gift is recorded, and then a third child brings the question back.
+fn with_cy_added() -> BrowserTab {
+  tab = begin("90,000", "Brackwater")
+  tab.click("Not married")
+  name_them(tab, "child", "Ann, Ben")
+  expect tab.is_visible("No gifts") and not tab.is_visible("No other gifts")
+  tab.type("Gift to Ann", "30,000")
+  tab.click("Continue")
+  tab.click("Change Children")
+  tab.click("Add a child")
+  tab.type("Name of child 3", "Cy")
+  tab.click("Continue")
+  tab
+}
+
+test "No other gifts keeps a recorded gift, and No gifts under Change clears it" {
+  tab = with_cy_added()
+  expect not tab.is_visible("No gifts")
+  tab.click("No other gifts")
+  expect shares(tab) == ["Ann 1/9 $10,000.00", "Ben 4/9 $40,000.00", "Cy 4/9 $40,000.00"]
+
+  tab.click("Change Earlier gifts")
+  expect not tab.is_visible("No other gifts")
+  tab.click("No gifts")
+  expect shares(tab) == ["Ann 1/3 $30,000.00", "Ben 1/3 $30,000.00", "Cy 1/3 $30,000.00"]
+}
+
+test "No other gifts records what has just been written" {
+  tab = with_cy_added()
+  tab.type("Gift to Cy", "15,000")
+  tab.click("No other gifts")
+  expect shares(tab) == ["Ann 1/6 $15,000.00", "Ben 1/2 $45,000.00", "Cy 1/3 $30,000.00"]
+}
+
+test "No other gifts refuses a bad amount, in an old box or a new one" {
+  tab = with_cy_added()
+  saved = tab.stored(:local, "desk")
+  if each(false, true) { tab.click("Continue") }
+  box = each("Gift to Ann", "Gift to Cy")
+  tab.type(box, "abc")
+  tab.click("No other gifts")
+  expect problems(tab) == ["Write each gift as an amount, such as 40,000 or 950.25."]
+  expect tab.is_focused(box) and tab.stored(:local, "desk") == saved
+}
+
+test "a recorded gift can still be taken back, by clearing its box" {
+  tab = with_cy_added()
+  tab.type("Gift to Ann", "")
+  tab.click("No other gifts")
+  expect answers(tab)[3] == "None"
+}
