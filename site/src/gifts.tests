@@ -1,7 +1,12 @@
 // The question about gifts, when it comes back.
-import test_tabs { BrowserTab }
+import json { Json }
+import test_tabs { BrowserTab, css }
+import ./rules/estate { Estate }
+import ./rules/families { Relative, grow_deep, interviewed }
+import ./rules/family { Entry }
+import ./rules/interview
 import ./ruler { Ruler }
-import ./visitor { NoRuler, answers, begin, name_them, problems, shares }
+import ./visitor { NoRuler, answers, begin, name_them, problems, question, resume, shares }
 
 with test_tabs, Ruler = NoRuler {}
 
@@ -55,4 +60,51 @@ test "a recorded gift can still be taken back, by clearing its box" {
   tab.type("Gift to Ann", "")
   tab.click("No other gifts")
   expect answers(tab)[3] == "None"
+}
+
+data Saved { open: Estate }
+Saved is Json
+
+type Typing = nothing | blank | zero | amount | nonsense
+
+test "however the question is answered when it comes back, a gift is only lost from a changed box" (
+  relatives: [Relative; 5],
+  group_pick: u8,
+  box_pick: u8,
+  typing: Typing,
+) {
+  set_time_limit(120s)
+  var estate = interviewed(grow_deep(relatives, :children), :brackwater, :large)
+  groups = interview.groups_in_play(estate).filter(group => group is :children | :children_of(_))
+  group = groups[Int(group_pick) % groups.size]
+  estate.family.list(group, estate.family.entries(group) + [Entry { name: "New" }])
+  if interview.next_question(estate) != :gifts { return }
+
+  listed = interview.gift_candidates(estate)
+  changed = listed[Int(box_pick) % listed.size]
+  typed: Str? = match typing {
+    :nothing => none
+    :blank => ""
+    :zero => "0"
+    :amount => "5"
+    :nonsense => "abc"
+  }
+
+  // Whatever buttons the form has, each is tried.
+  buttons = css(".question button")
+  tab = resume(estate)
+  label = tab.texts(buttons)[each(0..tab.count(buttons))]
+  if typed is some(text) { tab.type(css("#gift-{changed}"), text) }
+  tab.click(label)
+
+  after = json.decode<Saved>(tab.stored(:local, "desk") else "").open
+  for id, person in estate.family.people {
+    if person.gift is not none and (typed is none or id != changed) {
+      expect after.family.people[id].gift == person.gift
+    }
+  }
+
+  // There has to be a way on that needs nothing written.
+  if typed is none and label != "Continue" { expect question(tab) == "" }
+  tab.close()
 }
