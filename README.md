@@ -36,6 +36,10 @@ none. With every box empty it stays, until "No gifts" is pressed. That records n
 listed, whatever the boxes say. When the question comes back with both old and new people, the amount
 has to be in a new person's box.
 
+If it comes back by itself, and someone listed has a recorded gift of more than 0, the button reads
+"No other gifts" instead. That records the amounts in the boxes and none for the empty ones, and
+refuses a bad amount as Continue does. Under "Change" it's always "No gifts".
+
 A card whose fraction has more than four digits below the line leads with a percentage of the whole
 estate, marked "about" if it's rounded, over the exact fraction of the whole. It has one decimal, or
 more if it would read as 0 or 100. A spouse with a first portion reads as "$150,000 + 1/2" instead.
@@ -255,6 +259,8 @@ page calls, and in consequences.stet.
   that of each descendant in play whose branch could share with a brother's or a sister's. That those
   are enough rests on the model.
 - **That a correction keeps everyone else in their own branch,** with their own answers.
+- **That answering a question that has come back never loses a recorded gift,** unless its box was
+  changed. Each button is tried on generated families.
 - **That a reason stays true whatever the news,** unless the news goes against what it says it supposes.
   With more than ten unknown, an open list or whole dollars, the wording is only tested on cases
   worked by hand.

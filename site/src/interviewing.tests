@@ -243,7 +243,7 @@ test "a child who is added later is asked about gifts" {
   expect tab.value("Gift to Ann") == "$50.00" and tab.value("Gift to Cat") == ""
 }
 
-test "the gifts stay until a new person's box has an amount, or No gifts is pressed" {
+test "the gifts stay until a new person's box has an amount, or the button for none is pressed" {
   var estate = estate_of(1000, :brackwater, children: "Ann, Ben, Cy, Di")
   to_ann = each(0, 70_00)
   estate.family.set_gift(0, to_ann)
@@ -252,18 +252,18 @@ test "the gifts stay until a new person's box has an amount, or No gifts is pres
   if each(false, true) { tab.type("Gift to Ben", "0") }
   tab.press_in("Gift to Ann", "enter")
   expect question(tab) == "Did Pat give anyone an advance?" and tab.is_focused("Gift to Cy")
-  expect problems(tab) == [
-    `Nothing is recorded yet for Cy and Di. Write a gift there, even 0, or press "No gifts" if nobody listed had one.`,
-  ]
+  advice = if to_ann > 0 { `"No other gifts"` } else { `"No gifts" if nobody listed had one` }
+  expect problems(tab)
+    == ["Nothing is recorded yet for Cy and Di. Write a gift there, even 0, or press {advice}."]
 
   if each(false, true) {
-    tab.click("No gifts")
-    expect question(tab) == "" and answers(tab)[3] == "None"
+    tab.click(if to_ann > 0 { "No other gifts" } else { "No gifts" })
   } else {
     tab.type("Gift to Di", "0")
     tab.click("Continue")
-    expect question(tab) == "" and answers(tab)[3] == if to_ann > 0 { "$70 to Ann" } else { "None" }
   }
+
+  expect question(tab) == "" and answers(tab)[3] == if to_ann > 0 { "$70 to Ann" } else { "None" }
 }
 
 test "a form about someone whom another tab has removed is closed" {

@@ -28,19 +28,33 @@ fn Row.gift(self) -> Cents? {
 pub view GiftsForm(estate: Estate, children: view()) {
   var rows = first_rows(estate)
   var has_tried = false
+  var has_tried_continue = false
 
   live names = naming.names(estate)
   live is_blank = @rows.all(row => row.typed.is_blank())
   live new_rows = @rows.filter(row => estate.family.people[row.id].gift is none)
   live skips_the_new =
     0 < @new_rows.size < @rows.size and @new_rows.all(row => row.typed.is_blank())
+  live keeps_gifts =
+    session.revising is none and @rows.any(row => (estate.family.people[row.id].gift else 0) > 0)
 
   // A form with nothing new in it is no answer, since a stray Enter can send one unread.
   fn submit() {
     @has_tried = true
+    @has_tried_continue = true
     if @skips_the_new { return Window.focus("gift-{@new_rows[0].id}") }
     if @is_blank { return Window.focus("gift-{@rows[0].id}") }
 
+    record_boxes()
+  }
+
+  fn submit_no_others() {
+    @has_tried = true
+    @has_tried_continue = false
+    record_boxes()
+  }
+
+  fn record_boxes() {
     var gifts = List<(Id, Cents)>()
     for row in @rows {
       gift = row.gift() else return Window.focus("gift-{row.id}")
@@ -74,21 +88,26 @@ pub view GiftsForm(estate: Estate, children: view()) {
         />
       </label>
     }
-    if @has_tried and @skips_the_new {
+    if @has_tried_continue and @skips_the_new {
       unasked = kinship.joined(@new_rows.map(row => @names[row.id]))
+      button = if @keeps_gifts { `"No other gifts"` } else { `"No gifts" if nobody listed had one` }
       <p class="problem" role="alert">
-        "Nothing is recorded yet for {unasked}. Write a gift there, even 0, or press \"No gifts\" if nobody listed had one."
+        "Nothing is recorded yet for {unasked}. Write a gift there, even 0, or press {button}."
       </p>
-    } else if @has_tried and @is_blank {
+    } else if @has_tried_continue and @is_blank {
       <p class="problem" role="alert">`Write a gift, or press "No gifts".`</p>
     } else if @has_tried and @rows.any(row => row.gift() is none) {
       <p class="problem" role="alert">"Write each gift as an amount, such as 40,000 or 950.25."</p>
     }
     <footer>
       children()
-      <button type="button" on.click={session.set_gifts(@rows.map(row => (row.id, 0)))}>
-        "No gifts"
-      </button>
+      if @keeps_gifts {
+        <button type="button" on.click={submit_no_others()}>"No other gifts"</button>
+      } else {
+        <button type="button" on.click={session.set_gifts(@rows.map(row => (row.id, 0)))}>
+          "No gifts"
+        </button>
+      }
       <button class="primary">"Continue"</button>
     </footer>
   </form>
