@@ -1,7 +1,7 @@
 // Saying that it isn't known who else there is.
 import test_tabs { open_tab, role }
 import ./ruler { Ruler }
-import ./visitor { NoRuler, answers, begin, cards, name_them, problems, question }
+import ./visitor { NoRuler, answers, begin, cards, name_them, problems, question, shares }
 
 with test_tabs, Ruler = NoRuler {}
 
@@ -52,6 +52,35 @@ test "the tick alone doesn't answer for a row with no name" {
   tab.click("Not married")
   name_them(tab, "child", "...")
   expect question(tab) == "Did Pat have children?" and problems(tab).size == 1
+}
+
+test "while there may be others, Continue with no name means Don't know" {
+  (nobody, expected) = each(
+    ("No children", "Sam 1/3 $30,000.00, Held back 2/3 $60,000.00"),
+    ("No brothers or sisters", "Sam 1/2 $45,000.00, Held back 1/2 $45,000.00"),
+  )
+
+  tab = begin("90,000", "Brackwater")
+  name_them(tab, "spouse", "Sam")
+  if nobody != "No children" {
+    tab.click("No children")
+    tab.click("Both died earlier")
+  }
+
+  tab.click("There may be others")
+  expect not tab.is_visible(nobody)
+  tab.click("There may be others")
+  expect tab.is_visible(nobody)
+  tab.click("There may be others")
+  tab.click("Continue")
+  expect answers(tab).last() == "Don't know"
+
+  if nobody == "No children" {
+    tab.click("Both died earlier")
+    tab.click("No brothers or sisters")
+  }
+
+  expect shares(tab).join(", ") == expected
 }
 
 test "the tick waits with the rest of a half-written answer" {
