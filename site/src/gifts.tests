@@ -1,12 +1,10 @@
 // The question about gifts, when it comes back.
-import json { Json }
 import test_tabs { BrowserTab, css }
-import ./rules/estate { Estate }
 import ./rules/families { Relative, grow_deep, interviewed }
 import ./rules/family { Entry }
 import ./rules/interview
 import ./ruler { Ruler }
-import ./visitor { NoRuler, answers, begin, name_them, problems, question, resume, shares }
+import ./visitor { NoRuler, answers, begin, name_them, problems, question, resume, saved_estate, shares }
 
 with test_tabs, Ruler = NoRuler {}
 
@@ -62,9 +60,6 @@ test "a recorded gift can still be taken back, by clearing its box" {
   expect answers(tab)[3] == "None"
 }
 
-data Saved { open: Estate }
-Saved is Json
-
 type Typing = nothing | blank | zero | amount | nonsense
 
 test "however the question is answered when it comes back, a gift is only lost from a changed box" (
@@ -97,7 +92,7 @@ test "however the question is answered when it comes back, a gift is only lost f
   if typed is some(text) { tab.type(css("#gift-{changed}"), text) }
   tab.click(label)
 
-  after = json.decode<Saved>(tab.stored(:local, "desk") else "").open
+  after = saved_estate(tab)
   for id, person in estate.family.people {
     if person.gift is not none and (typed is none or id != changed) {
       expect after.family.people[id].gift == person.gift

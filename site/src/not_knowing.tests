@@ -1,7 +1,12 @@
 // Saying that it isn't known who else there is.
-import test_tabs { open_tab, role }
+import test_tabs { css, open_tab, role }
+import ./rules/estate { Estate }
+import ./rules/family { Group }
+import ./rules/helpers { list }
 import ./ruler { Ruler }
-import ./visitor { NoRuler, answers, begin, cards, name_them, problems, question, shares }
+import ./visitor {
+  NoRuler, answers, begin, cards, name_them, problems, question, resume, saved_estate, shares,
+}
 
 with test_tabs, Ruler = NoRuler {}
 
@@ -81,6 +86,48 @@ test "while there may be others, Continue with no name means Don't know" {
   }
 
   expect shares(tab).join(", ") == expected
+}
+
+type Rows = no_row | blank | two_blank | named | named_and_blank
+
+test "no button closes a list while its box is ticked" {
+  set_time_limit(120s)
+
+  // The lists are in the interview's order, and those before the one that's tried are answered.
+  lists: List<(Group, Text, Text)> = [
+    (:children, "Children", "Ann+"),
+    (:children_of(1), "Ann's children", ""),
+    (:siblings, "Siblings", ""),
+  ]
+
+  (at, is_changing) = (each(0..3), each(false, true))
+  (group, title, _) = lists[at]
+  var estate = Estate { deceased: "Pat", value: 900_00, code: :brackwater }
+  list(edit estate.family, :spouse, "Sam")
+  list(edit estate.family, :parents, "")
+  for (earlier, _, names) in lists[..if is_changing { at + 1 } else { at }] {
+    list(edit estate.family, earlier, names)
+  }
+
+  tab = resume(estate)
+  if is_changing { tab.click("Change {title}") }
+  member = if group == :siblings { "sibling" } else { "child" }
+  rows = Rows.all[each(0..5)]
+  tab.type("Name of {member} 1", if rows is :named | :named_and_blank { "Zoe" } else { " " })
+  if rows == :no_row { tab.click("Remove {member} 1") }
+  if rows is :two_blank | :named_and_blank { tab.click("Add a {member}") }
+  tab.click("There may be others")
+
+  buttons = css(".question footer button")
+  label = tab.texts(buttons)[each(0..tab.count(buttons))]
+  tab.click(label)
+
+  // A blank row beside a name may stand for an heir, so that's refused.
+  if label == "Cancel" or rows == :named_and_blank {
+    expect saved_estate(tab) == estate
+  } else {
+    expect saved_estate(tab).family.open_list(group) is not none
+  }
 }
 
 test "the tick waits with the rest of a half-written answer" {

@@ -1,5 +1,5 @@
 // What a visitor does, for the page tests.
-import json
+import json { Json }
 import test_tabs { BrowserTab, css, open_tab, wait }
 import ./chart/opening { Frame }
 import ./ruler { Ruler }
@@ -31,6 +31,13 @@ pub fn resume(estate: Estate) -> BrowserTab {
 // The page hears this as another tab's doing.
 pub fn save(tab: BrowserTab, estate: Estate) {
   tab.store(:local, "desk", "\{\"open\":{json.encode(estate)}\}")
+}
+
+data Saved { open: Estate }
+Saved is Json
+
+pub fn saved_estate(tab: BrowserTab) -> Estate {
+  json.decode<Saved>(tab.stored(:local, "desk") else "").open
 }
 
 pub fn problems(tab: BrowserTab) -> List<Text> { tab.texts(css(".problem")) }
