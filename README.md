@@ -113,7 +113,9 @@ the dollar instead of the cent, and what this file says of rounding and of odd c
 A question about children or siblings can be answered with "Don't know", which names nobody, or with
 some names and the tick "There may be others". Either leaves the list *open*: it may have any number
 of further members, or none, each living or with living descendants, and without gifts. Like "No
-children", the button is there while no name is written. An older save has every list closed.
+children", the button is there while no name is written. While the box is ticked, "No children" and
+"No brothers or sisters" aren't offered, and Continue with no name written means "Don't know". An
+older save has every list closed.
 
 - **The interview** treats an open list as it does someone unknown. It goes on to parents and siblings
   if they could inherit, and asks for gifts that would count if others were found. An open list that's
@@ -261,6 +263,7 @@ page calls, and in consequences.stet.
 - **That a correction keeps everyone else in their own branch,** with their own answers.
 - **That answering a question that has come back never loses a recorded gift,** unless its box was
   changed. Each button is tried on generated families.
+- **That no button of a question closes its list while "There may be others" is ticked.**
 - **That a reason stays true whatever the news,** unless the news goes against what it says it supposes.
   With more than ten unknown, an open list or whole dollars, the wording is only tested on cases
   worked by hand.

@@ -42,6 +42,7 @@ test "an open list shows in the answers and the tree, and can be changed, undone
   tab.click("Continue")
   tab.click("Change Ben's children")
   expect tab.is_checked("There may be others")
+  tab.click("There may be others")
   tab.click("No children")
   expect answers(tab)[2..] == ["Ann, Ben (died earlier)", "None"]
   expect cards(tab)[1..] == ["Ann | Child | All | $900.00", "Ben | Child | Died earlier"]
@@ -52,10 +53,17 @@ test "an open list shows in the answers and the tree, and can be changed, undone
   expect answers(tab)[2..] == open
 }
 
-test "the tick alone doesn't answer for a row with no name" {
+test "the tick only answers for a row with no name if no row has one" {
   tab = begin("900", "Corrow")
   tab.click("Not married")
-  name_them(tab, "child", "...")
+  tab.click("Continue")
+  expect problems(tab).size == 1
+  tab.click("There may be others")
+  expect problems(tab) == []
+
+  tab.click("Add a child")
+  tab.type("Name of child 2", "Ben")
+  tab.click("Continue")
   expect question(tab) == "Did Pat have children?" and problems(tab).size == 1
 }
 

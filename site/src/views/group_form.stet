@@ -34,6 +34,8 @@ pub view GroupForm(estate: Estate, group: Group, children: view()) {
 
   live wording = question_words.for_group(estate, group)
   live has_room = @wording.most is none or @rows.size < (@wording.most else 0)
+  live means_dont_know = @is_open and @rows.all(is_nameless)
+  live lacks_a_name = @has_tried and not @means_dont_know and @rows.any(is_nameless)
 
   task keep_draft {
     restart on @rows, @is_open
@@ -51,8 +53,10 @@ pub view GroupForm(estate: Estate, group: Group, children: view()) {
     @has_tried = false
   }
 
-  // A row with no name is never dropped silently, since it may stand for an heir.
   fn submit() {
+    if @means_dont_know { return session.list_group(group, [], true) }
+
+    // A row with no name is never dropped silently, since it may stand for an heir.
     @has_tried = true
     if @rows.first_where(is_nameless) is some(row) { return Window.focus("name-{row.number}") }
 
@@ -68,12 +72,12 @@ pub view GroupForm(estate: Estate, group: Group, children: view()) {
         title="{@wording.member} {at + 1}"
         entry={edit @rows[at].entry}
         is_first={at == 0}
-        is_invalid={@has_tried and is_nameless(row)}
+        is_invalid={@lacks_a_name and is_nameless(row)}
         on.remove={@rows.retain(other => other.number != row.number)}
       />
     }
     <p class="hint">"Choose Living for anyone who outlived {estate.deceased}."</p>
-    if @has_tried and @rows.any(is_nameless) {
+    if @lacks_a_name {
       <p class="problem" role="alert">"Give each person a name, or remove the empty row."</p>
     }
     if @has_room {
@@ -87,9 +91,11 @@ pub view GroupForm(estate: Estate, group: Group, children: view()) {
     <footer>
       children()
       if @rows.all(is_nameless) {
-        <button type="button" on.click={session.list_group(group, [], false)}>
-          {@wording.nobody}
-        </button>
+        if not @is_open {
+          <button type="button" on.click={session.list_group(group, [], false)}>
+            {@wording.nobody}
+          </button>
+        }
         if can_be_open(group) {
           <button type="button" on.click={session.list_group(group, [], true)}>"Don't know"</button>
         }
