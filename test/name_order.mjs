@@ -20,6 +20,59 @@ function fromTheLeft(title, parts) {
   return drawn.sort((a, b) => a.left - b.left).map(it => it.part)
 }
 
+// In the page: each line of text that isn't drawn in the order that it's written. A name counts as one
+// piece, whose own first letter has to be to the right of its last.
+function misordered(names) {
+  const blocks = new Map(), wrong = []
+  const walker = document.createTreeWalker(document.body, NodeFilter.SHOW_TEXT)
+  for (let text; (text = walker.nextNode()); ) {
+    let block = text.parentElement
+    while (getComputedStyle(block).display === "inline") block = block.parentElement
+    blocks.set(block, [...(blocks.get(block) ?? []), text])
+  }
+
+  const boxes = (text, from, size) => {
+    const range = new Range()
+    range.setStart(text, from)
+    range.setEnd(text, from + size)
+    return [...range.getClientRects()].filter(box => box.width > 0)
+  }
+
+  const isBeside = (a, b) => a && b && a.top < b.top + b.height / 2 && b.top + b.height / 2 < a.bottom
+  const piece = new RegExp(`(${names.map(name => name.replace(/[.()]/g, "\\$&")).join("|")})|[!-~]`, "g")
+  let namesSeen = 0
+  for (const [block, texts] of blocks) {
+    let before
+    for (const text of texts) {
+      for (const { 0: found, 1: name, index } of text.data.matchAll(piece)) {
+        const drawn = boxes(text, index, found.length)
+        if (drawn.length === 0) continue
+
+        const [[first], [last]] = [boxes(text, index, 1), boxes(text, index + found.length - 1, 1)]
+        const isBackward = name && isBeside(first, last) && first.left < last.left
+        if (isBackward || (isBeside(before, drawn[0]) && drawn[0].left < before.left)) wrong.push(block.textContent)
+        before = drawn.at(-1)
+        if (name) namesSeen += 1
+      }
+    }
+  }
+
+  return namesSeen === 0 ? ["No name is showing."] : [...new Set(wrong)]
+}
+
+// It has gifts, namesakes, an open list, releases, and names that end in a stop, a digit or a bracket.
+const names = [ali, sara, omar, dan, "רות ב.", "גיל 2", "نور (أم)"]
+const mixed = estateOf([
+  [names[6], "living", "spouse"],
+  [ali, "living", "children", 10_000],
+  [names[4], "unknown", "children", 2_000],
+  [omar, "died_earlier", "children"],
+  [ali, "living", omar],
+  [names[5], "unknown", omar, 500],
+  [dan, "living", names[4]],
+  ["", "unknown", names[4]],
+], { deceased: sara })
+
 await withPage(async page => {
   const expectOrder = async (title, parts) => assert.deepEqual(await page.run(fromTheLeft, title, parts), parts)
 
@@ -33,5 +86,19 @@ await withPage(async page => {
 
     await page.open(estateOf([[dan, "living", "children"], [ruth, "unknown", "children"], [gil, "unknown", "children"]]))
     await expectOrder("Children", [dan, ruth, "(unknown)", gil, "(unknown)"])
+
+    await page.open(mixed)
+    assert.deepEqual(await page.run(misordered, names), [])
+  }
+
+  // Each person's panel, and then each question.
+  await page.setPrinting(false)
+  const controls = ".kin[role=button], .answers button"
+  const count = await page.run(selector => document.querySelectorAll(selector).length, controls)
+  for (let at = 0; at < count; at++) {
+    await page.open(mixed)
+    await page.run((selector, at) => document.querySelectorAll(selector)[at].dispatchEvent(new MouseEvent("click", { bubbles: true })), controls, at)
+    assert.ok(await page.run(() => document.querySelector(".person-panel, .question") !== null))
+    assert.deepEqual(await page.run(misordered, names), [])
   }
 })
