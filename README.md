@@ -8,7 +8,7 @@ The rules of succession are invented, so it isn't legal advice. It's written in 
 pages are experimental.
 
     stet run --watch    # serves it at http://127.0.0.1:8080 (needs Node 22.15 or later)
-    stet test           # some page tests need Chromium
+    stet test           # some page tests need Chromium, as do the scripts that --scripts adds
     stet prove
     stet release        # writes the site to site/dist
 
@@ -87,6 +87,8 @@ The brief left these open, and they were decided as follows.
   fractions of the rest and says so, and the table keeps the fractions of the whole.
 - **Relatives who share a name** are told apart by their place, as in "John (Ann's child)", and then
   by a number.
+- **A name reads in its own direction,** and one in Arabic or Hebrew leaves the words around it in the
+  order that they have with Latin names. It's saved, and offered for correction, as it was typed.
 - **An estate** is in dollars, from one cent to just under a trillion.
 
 ## Whole dollars
@@ -264,6 +266,8 @@ page calls, and in consequences.stet.
 - **That answering a question that has come back never loses a recorded gift,** unless its box was
   changed. Each button is tried on generated families.
 - **That no button of a question closes its list while "There may be others" is ticked.**
+- **That right-to-left names keep their place.** Generated families show that each is set apart
+  wherever it's written, and a script measures where the words are drawn, on screen and on paper.
 - **That a reason stays true whatever the news,** unless the news goes against what it says it supposes.
   With more than ten unknown, an open list or whole dollars, the wording is only tested on cases
   worked by hand.
@@ -295,8 +299,10 @@ law.stet, consequences.stet and proofs/ are only for the prover, and caution.ste
 settle an estate with more than ten unknown. An open list is kept as a *stand-in*, a nameless member
 of its group whose survival is unknown, and proofs/finding.stet shows that this is safe. words/ turns
 the rules' answers into sentences, chart/ lays out the tree, session.stet and drafts.stet hold the
-state, and views/ draws it. ruler.stet measures the tree's frame, which takes Chromium, so most page
-tests put `NoRuler` in its place.
+state, and views/ draws it. A name that's shown has to come from rules/naming.stet, which sets a
+right-to-left one apart. ruler.stet measures the tree's frame, which takes Chromium, so most page
+tests put `NoRuler` in its place. The scripts in test/ open the built site in Chromium themselves, to
+see what a page test can't.
 
 The page uses Stet's look, data_table, zoomable, undo, tabs, toasts and icons. It leaves tree_view,
 which draws an indented outline and can't set a spouse beside someone or two parents above them. It

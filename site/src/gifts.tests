@@ -4,7 +4,9 @@ import ./rules/families { Relative, grow_deep, interviewed }
 import ./rules/family { Entry }
 import ./rules/interview
 import ./ruler { Ruler }
-import ./visitor { NoRuler, answers, begin, name_them, problems, question, resume, saved_estate, shares }
+import ./visitor {
+  NoRuler, answers, begin, name_them, problems, question, resume, saved_estate, shares,
+}
 
 with test_tabs, Ruler = NoRuler {}
 

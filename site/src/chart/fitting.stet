@@ -11,6 +11,7 @@ fn letter_width(letter: Char) -> Int {
     'A'..='Z' => 76
     ' ' | ',' | '.' | '/' | '\'' | 'f' | 'i' | 'j' | 'l' | 't' => 34
     '\u{0}'..='\u{24f}' => 56
+    '\u{2068}' | '\u{2069}' => 0  // These set a name apart, and aren't drawn.
     else => 100
   }
 }

@@ -42,7 +42,7 @@ pub fn chart_for(estate: Estate, report: read Report?, asking: Group?) -> Chart 
 // The font size of the longest name, which is drawn smallest.
 pub fn smallest_name(estate: Estate, chart: Chart) -> Int {
   names = naming.names(estate)
-  var smallest = fitting.name_size(estate.deceased)
+  var smallest = fitting.name_size(naming.deceased(estate))
   for card in chart.cards {
     if card.subject is :person(id) { smallest = min(smallest, fitting.name_size(names[id])) }
   }
@@ -53,8 +53,9 @@ pub fn smallest_name(estate: Estate, chart: Chart) -> Int {
 pub fn for_subject(estate: Estate, report: read Report?, basis: Basis, subject: Subject) -> Mark {
   match (subject, report) {
     (:deceased, _) => for_deceased(estate)
-    (:person(id), some(settled)) => with_share(for_person(estate, id), settled, basis, id)
-    (:person(id), none) => for_person(estate, id)
+    (:person(id), some(settled)) =>
+      with_share(for_person(estate, id, settled.name(id)), settled, basis, id)
+    (:person(id), none) => for_person(estate, id, naming.names(estate)[id])
     (:state, some(settled)) => for_state(settled, basis)
     (:held_back, some(settled)) => for_held(settled, basis)
     else => Mark { tone: :asking, name: "", relation: "", figure: "?" }
@@ -65,15 +66,14 @@ fn for_deceased(estate: Estate) -> Mark {
   figure = money.text(estate.value)
   Mark {
     tone: :deceased,
-    name: estate.deceased,
+    name: naming.deceased(estate),
     relation: "Died without a will",
     figure,
     caption: "to divide",
   }
 }
 
-fn for_person(estate: Estate, id: Id) -> Mark {
-  name = naming.names(estate)[id]
+fn for_person(estate: Estate, id: Id, name: Str) -> Mark {
   person = estate.family.people[id]
   if person.is_stand_in {
     relation = if estate.family.named(person.group).is_empty() {

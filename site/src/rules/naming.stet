@@ -1,8 +1,12 @@
 // What to call each relative. Families reuse names, and an answer or a payment mustn't go to the
 // wrong John.
 import unicode
+import ./direction { set_apart }
 import ./estate { Estate }
 import ./family { Family, Group, Person }
+
+// The name of the person who died, as the page writes it.
+pub fn deceased(estate: Estate) -> Text { set_apart(estate.deceased) }
 
 // A name for each person. One that's shared is followed by its place in the family, as in "John
 // (Ann's child)", and then by a number if that isn't enough. A stand-in has the name of their list.
@@ -40,7 +44,7 @@ pub fn names(estate: Estate) -> List<Text> {
 fn list_name(estate: Estate, group: Group, earlier: [Text]) -> Text {
   if group is :children_of(head) { return "{earlier[head]}'s children" }
 
-  "{estate.deceased}'s {if group == :siblings { "siblings" } else { "children" }}"
+  "{deceased(estate)}'s {if group == :siblings { "siblings" } else { "children" }}"
 }
 
 fn with_places(estate: Estate) -> List<Text> {
@@ -51,9 +55,9 @@ fn with_places(estate: Estate) -> List<Text> {
   for person in estate.family.people { uses.get_or_insert(as_read(person.name), 0) += 1 }
 
   estate.family.people.map(person => if uses.get(as_read(person.name)) == 1 {
-    person.name
+    set_apart(person.name)
   } else {
-    "{person.name} ({place(estate.family, person)})"
+    "{set_apart(person.name)} ({place(estate.family, person)})"
   })
 }
 
@@ -63,9 +67,11 @@ fn place(family: Family, person: Person) -> Text {
     :children => "child"
     :parents => "parent"
     :siblings => "sibling"
-    :children_of(head) => "{family.people[head].name}'s child"
+    :children_of(head) => "{set_apart(family.people[head].name)}'s child"
   }
 }
 
 // Capitals don't tell two people apart, and a page shows a run of spaces as one.
-fn as_read(name: Str) -> Text { unicode.name_key(name).words().list().join(" ") }
+fn as_read(name: Str) -> Text {
+  unicode.name_key(direction.without_isolates(name)).words().list().join(" ")
+}

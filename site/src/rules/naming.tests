@@ -36,3 +36,10 @@ test "an open list is named for its head" {
     "Pat's siblings",
   ]
 }
+
+test "each part of a name is set apart, and that doesn't hide a namesake" {
+  var estate = estate_of(9, :corrow, children: "דן+")
+  estate.family.list(:children_of(0), ["דן", "\u{2068}דן\u{2069}"].map(name => Entry { name }))
+  dan = "\u{2068}דן\u{2069}"
+  expect names(estate) == ["{dan} (child)", "{dan} ({dan}'s child)", "{dan} ({dan}'s child) no. 2"]
+}

@@ -66,7 +66,7 @@ pub view GiftsForm(estate: Estate, children: view()) {
 
   <form on.submit={submit()}>
     <hgroup>
-      <h2>"Did {estate.deceased} give anyone an advance?"</h2>
+      <h2>"Did {naming.deceased(estate)} give anyone an advance?"</h2>
       <p>
         "A large gift, such as the deposit on a house, counts toward a share. Leave a box empty for anyone who had none."
       </p>

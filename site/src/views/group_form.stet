@@ -4,6 +4,7 @@ import unicode
 import ../drafts { GroupDraft }
 import ../rules/estate { Estate }
 import ../rules/family { Entry, Group, can_be_open }
+import ../rules/naming
 import ../session
 import ../words/question_words
 import ./fate_picker { FatePicker }
@@ -76,7 +77,7 @@ pub view GroupForm(estate: Estate, group: Group, children: view()) {
         on.remove={@rows.retain(other => other.number != row.number)}
       />
     }
-    <p class="hint">"Choose Living for anyone who outlived {estate.deceased}."</p>
+    <p class="hint">"Choose Living for anyone who outlived {naming.deceased(estate)}."</p>
     if @lacks_a_name {
       <p class="problem" role="alert">"Give each person a name, or remove the empty row."</p>
     }

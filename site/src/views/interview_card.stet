@@ -2,6 +2,7 @@
 import ../rules/estate { Estate }
 import ../rules/interview
 import ../rules/money
+import ../rules/naming
 import ../session { Topic }
 import ../words/question_words
 import ./details_form { DetailsForm }
@@ -41,7 +42,7 @@ pub view Answers(estate: Estate) {
     <h2 class="overline">"Your answers"</h2>
     <ol>
       <Answer title="Estate" topic={:details}>
-        "{estate.deceased}, {money.text(estate.value)}"
+        "{naming.deceased(estate)}, {money.text(estate.value)}"
       </Answer>
       for at, question in interview.questions(estate) key at {
         if not interview.is_answered(estate, question) { continue }

@@ -1,6 +1,7 @@
 // The bar along the top.
 import icons { Icon }
 import widgets/toasts
+import ../rules/naming
 import ../session
 
 action start_again() {
@@ -8,7 +9,10 @@ action start_again() {
 
   closed = copy (session.open_estate else return)
   session.close()
-  if await toasts.show_with_button("The estate of {closed.deceased} was closed.", "Reopen") {
+  if await toasts.show_with_button(
+    "The estate of {naming.deceased(closed)} was closed.",
+    "Reopen",
+  ) {
     session.open(closed)
   }
 }

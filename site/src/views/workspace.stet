@@ -1,6 +1,7 @@
 // An open estate.
 import ../rules/estate { Estate }
 import ../rules/money
+import ../rules/naming
 import ../rules/report { Report }
 import ../session
 import ./code_panel { CodePanel }
@@ -22,7 +23,9 @@ pub view Workspace(estate: Estate) {
     <div class="sheet">
       <hgroup>
         // When the last question goes, the focus moves on to the result.
-        <h1 tabindex="-1" autofocus={session.topic is none}>"The estate of {estate.deceased}"</h1>
+        <h1 tabindex="-1" autofocus={session.topic is none}>
+          "The estate of {naming.deceased(estate)}"
+        </h1>
         <p>"{money.text(estate.value)}, under the rules of {estate.code.title}"</p>
       </hgroup>
       <TreeFigure estate={estate} report={@settled}/>

@@ -18,7 +18,7 @@ pub data Wording {
 }
 
 pub fn for_group(estate: Estate, group: Group) -> Wording {
-  deceased = estate.deceased
+  deceased = naming.deceased(estate)
   match group {
     :spouse => Wording {
       heading: "Was {deceased} married?",
@@ -53,7 +53,7 @@ fn for_children_of(estate: Estate, head: Id) -> Wording {
   died = if estate.family.people[head].fate == :unknown { "may have died" } else { "died" }
   Wording {
     heading: "Did {name} have children?",
-    reason: "{name} {died} before {estate.deceased}, so any children could inherit in {name}'s place.",
+    reason: "{name} {died} before {naming.deceased(estate)}, so any children could inherit in {name}'s place.",
   }
 }
 

@@ -2,6 +2,7 @@
 import ../rules/estate { Estate }
 import ../rules/family { Id }
 import ../rules/money
+import ../rules/naming
 import ../rules/outcomes { Outcome }
 import ../rules/pools
 import ../rules/report { Report, Seat }
@@ -194,7 +195,7 @@ fn for_gift_briefly(report: Report, id: Id) -> List<Text> {
 
 fn for_dead(report: Report, id: Id) -> List<Text> {
   family = report.estate.family
-  died = "{report.name(id)} died before {report.estate.deceased}"
+  died = "{report.name(id)} died before {naming.deceased(report.estate)}"
   if family.people[id].group is :spouse | :parents { return ["{died}, and so doesn't inherit."] }
 
   sure = family.surviving_lines(:children_of(id), family.known_alive())
