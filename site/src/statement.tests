@@ -1,10 +1,10 @@
 // The written statement under the tree.
-import test_tabs { BrowserTab, css }
+import test_tabs { BrowserTab, css, open_tab }
 import ./rules/codes { Code }
 import ./rules/families { Relative, Wealth, grow_uncertain, interviewed, position }
 import ./rules/model
 import ./ruler { Ruler }
-import ./visitor { NoRuler, begin, compared, large_family, name_them, resume }
+import ./visitor { NoRuler, begin, compared, large_family, name_them, resume, shares }
 
 with test_tabs, Ruler = NoRuler {}
 
@@ -28,6 +28,33 @@ test "those who take nothing are listed, with why" {
     "Ben died before Pat. The branch goes on through Eve and Fay.",
     "Dan died before Pat, and nobody in that branch is living, so it takes nothing.",
   ]
+}
+
+test "those who have nothing yet are listed with why, on paper too, until there's news" {
+  tab = begin("300,000", "Corrow")
+  tab.click("Not married")
+  name_them(tab, "child", "Ann, Ben+, Jon?")
+  name_them(tab, "child", "Eve")
+  tab.click("Don't know")
+  for is_printing in [true, false] {
+    tab.set_printing(is_printing)
+    expect shares(tab) == ["Ann 1/3 $100,000.00", "Held back 2/3 $200,000.00"]
+    expect tab.texts(css(":is(.nothing-yet, .passed-over) :is(h2, dt)"))
+      == ["Who has nothing yet", "Jon", "Eve", "Who takes nothing", "Ben"]
+    expect tab.texts(css(".nothing-yet dd"))[1].starts_with(
+      "Nothing can be paid yet, since Eve's part could be split among any number of others until Jon's children have all been traced."
+    )
+  }
+
+  tab.click("Jon is living")
+  expect shares(tab) == ["Ann", "Jon", "Eve"].map(name => "{name} 1/3 $100,000.00")
+  expect not tab.is_visible("Who has nothing yet")
+}
+
+test "a missing son and his daughter have nothing yet" {
+  tab = open_tab("/")
+  tab.click("Open this example")
+  expect tab.texts(css(".nothing-yet dt")) == ["Jonas", "Lena"]
 }
 
 test "an odd cent goes to one heir, and the table can be sorted" {
