@@ -1,10 +1,11 @@
 // The written statement under the tree.
 import test_tabs { BrowserTab, css, open_tab }
 import ./rules/codes { Code }
-import ./rules/families { Relative, Wealth, grow_uncertain, interviewed, position }
+import ./rules/families { Relative, Wealth, grow_uncertain, interviewed, position, with_missing }
 import ./rules/model
+import ./rules/open_lists { Sketch }
 import ./ruler { Ruler }
-import ./visitor { NoRuler, begin, compared, large_family, name_them, resume, shares }
+import ./visitor { NoRuler, begin, card, compared, large_family, name_them, resume, shares }
 
 with test_tabs, Ruler = NoRuler {}
 
@@ -55,6 +56,40 @@ test "a missing son and his daughter have nothing yet" {
   tab = open_tab("/")
   tab.click("Open this example")
   expect tab.texts(css(".nothing-yet dt")) == ["Jonas", "Lena"]
+}
+
+// A made-up relative's name is a number.
+fn relatives_in(tab: BrowserTab, selector: Str) -> List<Int> {
+  tab.texts(css(selector)).filter_map(name => name.to_int()).sorted()
+}
+
+test "each named relative on the tree is in just one part of the statement, as their card says" (
+  sketch: Sketch,
+  code: Code,
+  wealth: Wealth,
+  has_lists: Bool,
+  extras: [u8; 11]?,
+) {
+  set_time_limit(120s)
+  var truth = sketch.truth().filter(person => has_lists or not person.is_stand_in)
+  if extras is some(picks) { truth = with_missing(truth, 11, picks, code, wealth) }
+
+  tab = resume(interviewed(truth, code, wealth))
+  expect relatives_in(tab, ".who strong, .nothing-yet dt, .passed-over dt")
+    == relatives_in(tab, ".kin .name")
+  expect relatives_in(tab, ".who strong") == relatives_in(tab, ".tone-heir .name")
+  expect relatives_in(tab, ".nothing-yet dt")
+    == relatives_in(tab, ".kin:not(.tone-heir):has(.tag) .name")
+
+  (names, whys) = (tab.texts(css(".nothing-yet dt")), tab.texts(css(".nothing-yet dd")))
+  expect tab.is_visible("Who has nothing yet") == not names.is_empty()
+  expect names.all(name => name.to_int() is not none)
+  if names.last() is some(name) {
+    tab.press_in(card(name), "enter")
+    expect whys.last() == tab.texts(css(".person-panel li")).join(" ")
+  }
+
+  tab.close()
 }
 
 test "an odd cent goes to one heir, and the table can be sorted" {
