@@ -44,6 +44,11 @@ A card whose fraction has more than four digits below the line leads with a perc
 estate, marked "about" if it's rounded, over the exact fraction of the whole. It has one decimal, or
 more if it would read as 0 or 100. A spouse with a first portion reads as "$150,000 + 1/2" instead.
 
+Each named relative on the tree is in just one of the table of shares, "Who has nothing yet" and "Who
+takes nothing", on screen and on paper. "Who has nothing yet" has those, living or unknown, who have
+no share today but could inherit, each with the reason that their card gives. A list with nobody in it
+is left out.
+
 The tree opens with its names at 11 px or more. If it then doesn't fit, it starts at the person who
 died, and says that there's more. It keeps to that as it grows, until you zoom it yourself. "Show all"
 and the paper fit it whole.

@@ -1,8 +1,8 @@
-// Each heir's share, with the reasons, and then those who take nothing.
+// Each heir's share, with the reasons, and then those who have none.
 import extra/data_table
 import ../rules/estate { Estate }
 import ../rules/money { Unit }
-import ../rules/report { Report }
+import ../rules/report { Report, Seat }
 import ../session
 import ../words/reasons
 import ../words/schedule { Row }
@@ -76,14 +76,20 @@ view Cell(row: Row, field: Str, unit: Unit) {
   }
 }
 
-pub view PassedOver(report: Report) {
-  live seats = schedule.passed_over(report)
+pub view Unpaid(report: Report) {
+  live waiting = schedule.waiting(report)
+  live passed_over = schedule.passed_over(report)
 
-  if not @seats.is_empty() {
-    <section class="passed-over">
-      <h2>"Who takes nothing"</h2>
+  <ReasonList class="nothing-yet" heading="Who has nothing yet" report={report} seats={@waiting}/>
+  <ReasonList class="passed-over" heading="Who takes nothing" report={report} seats={@passed_over}/>
+}
+
+view ReasonList(heading: Str, report: Report, seats: [Seat], ...section) {
+  if not seats.is_empty() {
+    <section ...>
+      <h2>{heading}</h2>
       <dl>
-        for seat in @seats {
+        for seat in seats {
           <dt>{report.name(seat)}</dt>
           <dd>{reasons.for_seat(report, seat).join(" ")}</dd>
         }

@@ -8,7 +8,7 @@ import ./code_panel { CodePanel }
 import ./held_back { HeldBack }
 import ./interview_card { Answers, InterviewCard }
 import ./other_codes { OtherCodes }
-import ./share_table { PassedOver, ShareTable }
+import ./share_table { ShareTable, Unpaid }
 import ./tree_figure { TreeFigure }
 
 pub view Workspace(estate: Estate) {
@@ -33,7 +33,7 @@ pub view Workspace(estate: Estate) {
         <div class="statement paper">
           <ShareTable report={found}/>
           if found.has_held() or not found.open_lists().is_empty() { <HeldBack report={found}/> }
-          <PassedOver report={found}/>
+          <Unpaid report={found}/>
           <OtherCodes report={found}/>
         </div>
       }

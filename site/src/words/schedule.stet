@@ -1,4 +1,4 @@
-// The rows of the table of shares.
+// The rows of the table of shares, and the lists of those who aren't in it.
 import fields
 import ../rules/report { Report, Seat }
 import ../rules/settlement { Share }
@@ -91,9 +91,18 @@ fn figures(report: Report, share: Share) -> Row {
   }
 }
 
+// The relatives in play who have no share today, but could inherit.
+pub fn waiting(report: Report) -> List<Seat> {
+  unpaid(report).filter(seat => report.could_gain(seat))
+}
+
 // The relatives in play who get nothing, however things turn out.
 pub fn passed_over(report: Report) -> List<Seat> {
+  unpaid(report).filter(seat => not report.could_gain(seat))
+}
+
+fn unpaid(report: Report) -> List<Seat> {
   report.seats()
     .filter(seat => seat != report.state_seat() and not report.is_stand_in(seat))
-    .filter(seat => not report.is_heir(seat) and not report.could_gain(seat))
+    .filter(seat => not report.is_heir(seat))
 }
