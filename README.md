@@ -218,8 +218,8 @@ tested. So is that an open list holds back no more than it has to.
   nothing is held. The exception is a cautious figure from one of Corrow's pools, which may be less
   than the least. If no list is open, it's only nothing when some outcome gives nothing.
 - **If the calculation finds that a named relative can't inherit, no outcome gives them anything.**
-  That the page says "takes nothing" of just those people is only tested, and so is that they'd still
-  get nothing once the others in an open list were named.
+  That the cards and reasons say "takes nothing" of just those people is only tested, and so is that
+  they'd still get nothing once the others in an open list were named.
 - **With ten or fewer unknowns, exactly one of the releases comes true,** whoever proves to be alive,
   and any of them could. What it pays and what it keeps add up to exactly what's held. If unnamed
   relatives would inherit, it brings everyone named up to their share in that outcome, rounded down.
@@ -241,11 +241,15 @@ tested. So is that an open list holds back no more than it has to.
 - **A fraction on the tree comes to the exact share that it's made from,** whether it's of the whole,
   of the rest, or added to the first portion. Percentages, putting the right figure on each card, and
   writing out its digits are only tested.
+- **Each named relative in play is in just one part of the statement.** That's the table of shares if
+  they have a share today, "Who has nothing yet" if an outcome that was worked out gives them one, and
+  otherwise "Who takes nothing". That the page draws those three lists, and that the tree has the
+  same people, is only tested.
 - **No two people are given the same name,** counting the person who died. That the page uses these
   names everywhere is only tested, and a card on the tree cuts a long one short.
 
 The main claims are in site/src/rules: on `Report` and `standing` in report.stet, which is what the
-page calls, and in consequences.stet.
+page calls, and in consequences.stet. Those about the statement's parts are in words/schedule.stet.
 
 ### Only tested
 

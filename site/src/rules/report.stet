@@ -250,8 +250,23 @@ pub fn Report.is_heir(self, seat: Seat) -> Bool { not @share(seat).exact.is_zero
 
 // Whether some outcome gives this seat a larger share than it has today.
 pub fn Report.could_gain(self, seat: Seat) -> Bool {
+  claim result == @has_a_better_outcome(seat)
+
   least = @share(seat).exact
+  prove every outcome in @settlement.outcomes {
+    outcome.division.amounts.get(seat) is some(amount)
+      and (amount != least) == (amount.value() > least.value())
+  } by {
+    outcome.division.amounts[seat].equals_by_value(least)
+  }
+
   @settlement.outcomes.any(outcome => outcome.division.amounts[seat] != least)
+}
+
+pub spec fn Report.has_a_better_outcome(self, seat: Seat) -> Bool {
+  @settlement.shares.get(seat) is some(share) and any outcome in @settlement.outcomes {
+    outcome.division.amounts.get(seat) is some(amount) and amount.value() > share.exact.value()
+  }
 }
 
 // Whether this seat may yet be paid more than it is today, if only an odd cent.

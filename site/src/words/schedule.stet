@@ -1,5 +1,7 @@
 // The rows of the table of shares, and the lists of those who aren't in it.
 import fields
+import ../rules/family { Id }
+import ../rules/interview { is_in_play }
 import ../rules/report { Report, Seat }
 import ../rules/settlement { Share }
 import ./kinship
@@ -32,6 +34,9 @@ fn heirs(found: Report) -> List<Seat> {
   spec shares = found.settlement.shares
   claim every seat in result { seat < shares.size }
   claim result.sum(seat => shares[seat].cents) + found.settlement.held.cents == found.estate.value
+  claim result.all_distinct(seat => seat) and every id, person in found.estate.family.people {
+    result.has(id) == (is_in_play(found.estate, person.group) and shares[id].exact.value() > 0)
+  }
 
   seats = found.seats()
   paid = seats.filter(seat => found.is_heir(seat))
@@ -93,16 +98,36 @@ fn figures(report: Report, share: Share) -> Row {
 
 // The relatives in play who have no share today, but could inherit.
 pub fn waiting(report: Report) -> List<Seat> {
+  claim result.all_distinct(seat => seat) and every id in 0..report.estate.family.people.size {
+    result.has(id) == (is_unpaid(report, id) and report.has_a_better_outcome(id))
+  }
+
   unpaid(report).filter(seat => report.could_gain(seat))
 }
 
 // The relatives in play who get nothing, however things turn out.
 pub fn passed_over(report: Report) -> List<Seat> {
+  claim result.all_distinct(seat => seat) and every id in 0..report.estate.family.people.size {
+    result.has(id) == (is_unpaid(report, id) and not report.has_a_better_outcome(id))
+  }
+
   unpaid(report).filter(seat => not report.could_gain(seat))
 }
 
 fn unpaid(report: Report) -> List<Seat> {
+  claim result.all_distinct(seat => seat)
+  claim every seat in result { seat < report.estate.family.people.size }
+  claim every id in 0..report.estate.family.people.size { result.has(id) == is_unpaid(report, id) }
+
   report.seats()
     .filter(seat => seat != report.state_seat() and not report.is_stand_in(seat))
     .filter(seat => not report.is_heir(seat))
+}
+
+// Whether this is a named relative in play who has no share today.
+spec fn is_unpaid(report: Report, id: Id) -> Bool {
+  report.estate.family.people.get(id) is some(person)
+    and not person.is_stand_in
+    and is_in_play(report.estate, person.group)
+    and report.settlement.shares[id].exact.value() == 0
 }
