@@ -68,4 +68,11 @@ function lineOfDescent(dead) {
 await withPage(async page => {
   await expectOnFirstSheet(page, fiveRows, ["Mo", "Al", "Bo", "Cy", "Di", "Ed", "Fy", "Gus", "Nothing yet could get $5,625"])
   await expectOnFirstSheet(page, lineOfDescent(8), ["to divide", "P1", "P8", "Zoe", "All $90,000.00"])
+
+  // Each height near a sheet's, and one far past it, under a title of one line or of several.
+  for (const dead of [1, 2, 3, 4, 5, 6, 40]) {
+    for (const deceased of ["Pat", "Pat" + " Wilhelmina".repeat(25)]) {
+      await expectOnFirstSheet(page, { ...lineOfDescent(dead), deceased }, ["to divide", "Zoe"])
+    }
+  }
 })

@@ -108,6 +108,37 @@ test "every card is printed, however wide the tree and wherever it has been move
   for name in ["Pat", "Sam", "C0", "C{count - 1}"] { expect is_in_frame(tab, name) }
 }
 
+test "on paper the title and the tree fit one sheet, and the tree only shrinks as far as that takes" {
+  set_time_limit(120s)
+  (depth, breadth) = each((1, 1), (3, 1), (6, 1), (6, 12), (30, 1))
+  var estate = estate_of(900_000, :corrow, spouse: "Sam", children: "Ann, H0+")
+  estate.deceased = "Pat" + " Wilhelmina".repeat(each(0, 25))
+  for at in 1..depth { list_children(edit estate.family, "H{at - 1}", "H{at}+") }
+  list_children(edit estate.family, "H{depth - 1}", "Zoe? " + "Kit ".repeat(breadth))
+  tab = resume(completed(estate))
+  tab.set_printing(true)
+
+  // In pixels, these are inside the margins of A4, of Letter, and of Letter with margins of an
+  // inch.
+  for (short, long) in [(718, 1046), (739, 979), (624, 864)] {
+    for (width, height) in [(short, long), (long, short)] {
+      tab.resize(width, height)
+      (frame, last) =
+        (tab.bounding_box(css(".zoomable-frame")), tab.bounding_box(css("figcaption")))
+      foot = last.y + last.height
+      expect tab.bounding_box(css(".masthead")).y == 0.0 and foot <= F64(height)
+
+      drawn = tab.bounding_boxes(css(".kin"))
+      expect drawn.all(box => frame.y <= box.y and box.y + box.height <= frame.y + frame.height)
+      expect frame.y + frame.height <= last.y + 1.0
+
+      right = drawn.map(box => box.x + box.width).max() else 0.0
+      is_full_size = tab.bounding_box(css(".tone-deceased .face")).width >= F64(card_width)
+      expect is_full_size or right > F64(width - 40) or foot > F64(height - 20)
+    }
+  }
+}
+
 // How wide a card is on a phone, once the tree is zoomed in as far as it goes.
 fn largest_card(tab: BrowserTab) -> F64 {
   tab.resize(360, 800)
