@@ -51,7 +51,11 @@ is left out.
 
 The tree opens with its names at 11 px or more. If it then doesn't fit, it starts at the person who
 died, and says that there's more. It keeps to that as it grows, until you zoom it yourself. "Show all"
-and the paper fit it whole.
+fits it whole.
+
+On A4 and Letter, portrait or landscape, the title and the whole tree, with its tags and its note, go
+on the first sheet. The tree shrinks as far as that takes, so a very wide or tall one prints too small
+to read.
 
 The paper has every release if there are 64 or fewer, or if "Show all" was pressed. Otherwise it has
 the first eight, and says how many there are. No button, drop-down or sort arrow is printed.
@@ -286,7 +290,9 @@ page calls, and in consequences.stet. Those about the statement's parts are in w
   reasons, what waits on an open list, what each row of a table says, the question about gifts, the
   buttons for news, the box for whole dollars and that it leaves the written fractions and percentages
   alone, half-written answers, Undo, saving, two tabs at once, how the tree opens, fitting a phone,
-  and printing the whole tree, the releases, the line about whole dollars and no controls.
+  and printing the releases, the line about whole dollars and no controls.
+- **That the title and the whole tree are on the first sheet.** A script prints real PDFs of trees up
+  to 42 rows tall, on both papers and both ways round.
 
 The rest of the printed page has only been looked at, and only Chromium has been tried.
 

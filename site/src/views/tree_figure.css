@@ -17,3 +17,9 @@ li::marker { color: var(--paid); font-weight: 600 }
   /* A wide family is drawn small, and needs some height to be zoomed into. */
   figure :global(.tree) { min-height: max(min(20rem, 70vw), min(var(--readable-height), 70svh)) }
 }
+
+/* If the sheet is too short for the figure, each box down to the tree gives way, and the note doesn't. */
+@media print {
+  figure, figure :global(div:has(.tree)) { display: flex; flex: 0 1 auto; flex-direction: column; align-items: stretch; min-height: 0 }
+  figure :global(.tree) { min-height: 0 }
+}

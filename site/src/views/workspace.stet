@@ -21,14 +21,16 @@ pub view Workspace(estate: Estate) {
       </div>
     }
     <div class="sheet">
-      <hgroup>
-        // When the last question goes, the focus moves on to the result.
-        <h1 tabindex="-1" autofocus={session.topic is none}>
-          "The estate of {naming.deceased(estate)}"
-        </h1>
-        <p>"{money.text(estate.value)}, under the rules of {estate.code.title}"</p>
-      </hgroup>
-      <TreeFigure estate={estate} report={@settled}/>
+      <div class="first-sheet">
+        <hgroup>
+          // When the last question goes, the focus moves on to the result.
+          <h1 tabindex="-1" autofocus={session.topic is none}>
+            "The estate of {naming.deceased(estate)}"
+          </h1>
+          <p>"{money.text(estate.value)}, under the rules of {estate.code.title}"</p>
+        </hgroup>
+        <TreeFigure estate={estate} report={@settled}/>
+      </div>
       if @settled is some(found) {
         <div class="statement paper">
           <ShareTable report={found}/>
