@@ -12,13 +12,6 @@ pages are experimental.
     stet prove
     stet release        # writes the site to site/dist
 
-## An open question
-
-Who should have the odd cents when an estate such as $100,000.50 is paid in whole dollars? Whole
-dollars can't add up to it, and the amounts have to add up to the estate to the cent. So today one
-heir has them, and the statement says so. "Whole dollars" below has the rule. The other way would be a
-row for money that goes to nobody, but then even a sole heir wouldn't be paid the whole estate.
-
 ## Using it
 
 Say who died, what the estate is worth and whose rules apply, or open one of the four examples. Then
@@ -112,8 +105,8 @@ the dollar instead of the cent, and what this file says of rounding and of odd c
   first. Where every amount is rounded down, it's down to the dollar, and the rest is held.
 - **If the estate itself has cents,** they go to whoever is next in line for an odd dollar, so in each
   outcome just one amount isn't whole. As ever, an heir is paid today the least of their amounts, so
-  with unknowns, cents can show in more than one amount, in what's held or in a release. A line above
-  the table says that there are such cents, and so does the reason of an heir who has them.
+  with unknowns, cents can show in more than one heir's amount, in what's held or in a release. A line
+  above the table says that there are such cents, and so does the reason of an heir who has them.
 - **A whole amount is written without cents** in the table and its total, on the cards and tags, in
   what's held and its releases, and in the comparison. The estate's value, the gifts and the exact
   steps of a reason are written as they always are.
