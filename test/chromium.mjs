@@ -12,7 +12,7 @@ import { join } from "node:path"
 export function estateOf(relatives, details = {}) {
   const people = relatives.map(([name, fate, group, dollars = 0]) => {
     const head = relatives.findIndex(([other]) => other === group)
-    return { name, fate, group: head < 0 ? group : { children_of: head }, gift: dollars === null ? null : dollars * 100, is_stand_in: name === "" }
+    return { name, fate, group: head < 0 ? group : { children_of: head }, gift: dollars * 100, is_stand_in: name === "" }
   })
 
   const listed = ["spouse", "children", "parents", "siblings", ...people.map((_, id) => ({ children_of: id }))]
