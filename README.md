@@ -55,7 +55,11 @@ the first eight, and says how many there are. No button, drop-down or sort arrow
 
 One estate is kept, in this browser's storage, until you press New estate. An answer that's half
 written waits while you change an earlier one, but doesn't outlast a reload, Undo or a change in
-another tab. Leaving a change before you've saved it cancels it.
+another tab. Leaving a change before you've saved it cancels it. "New estate" can't be undone after a
+reload.
+
+A percentage in the table of shares may round a half either way, so 28.75% can read 28.7% while 8.75%
+reads 8.8%. No amount depends on it.
 
 ## The four codes
 
