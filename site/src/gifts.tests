@@ -62,6 +62,30 @@ test "a recorded gift can still be taken back, by clearing its box" {
   expect answers(tab)[3] == "None"
 }
 
+test "the message is that of the last button pressed, for as long as it would still be refused" {
+  tab = with_cy_added()
+  nothing_for_cy =
+    `Nothing is recorded yet for Cy. Write a gift there, even 0, or press "No other gifts".`
+  tab.type("Gift to Ann", "abc")
+  expect problems(tab) == [] and tab.attribute("Gift to Ann", "aria-invalid") == "false"
+  tab.click("Continue")
+  expect problems(tab) == [nothing_for_cy] and tab.is_focused("Gift to Cy")
+  expect tab.attribute("Gift to Ann", "aria-invalid") == "true"
+
+  tab.click("No other gifts")
+  expect problems(tab) == ["Write each gift as an amount, such as 40,000 or 950.25."]
+  expect tab.is_focused("Gift to Ann")
+  tab.type("Gift to Ann", "30,000")
+  expect problems(tab) == []
+
+  tab.click("Continue")
+  expect problems(tab) == [nothing_for_cy]
+  tab.type("Gift to Cy", "0")
+  expect problems(tab) == []
+  tab.click("Continue")
+  expect shares(tab) == ["Ann 1/9 $10,000.00", "Ben 4/9 $40,000.00", "Cy 4/9 $40,000.00"]
+}
+
 type Typing = nothing | blank | zero | amount | nonsense
 
 test "however the question is answered when it comes back, a gift is only lost from a changed box" (

@@ -101,3 +101,17 @@ test "an odd cent is shown as held, even when no fraction is" {
   tab.click("U1 is living")
   expect shares(tab) == ["Ann 1/3 $33.34", "Ben 1/3 $33.33", "Cat 1/3 $33.33"]
 }
+
+test "with an open list as the eleventh unknown, the spouse has the least and every child waits" {
+  estate = estate_of(130_000, :dunhollow, spouse: "Sam", children: "Ann {missing(10)} ...")
+  tab = resume(completed(estate))
+  expect shares(tab) == ["Sam 11/26 $55,000.00", "Held back 15/26 $75,000.00"]
+  expect whys(tab)[0].ends_with(
+    "That supposes everyone whose survival is unknown is living, and enough others are found in every open list, and is the least that Sam can get."
+  )
+  expect whys(tab)[1]
+    == "Who gets this depends on relatives who haven't been traced. It includes any odd cents."
+  expect cards(tab).has("Held back | Until all are traced | 15/26 | $75,000.00")
+  expect tab.texts(css(".nothing-yet dt")) == ["Ann"] + List.filled_by(10, at => "U{at + 1}")
+  expect tab.is_visible("Who has nothing yet") and not tab.is_visible("Who takes nothing")
+}

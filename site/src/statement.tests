@@ -2,10 +2,11 @@
 import test_tabs { BrowserTab, css, open_tab }
 import ./rules/codes { Code }
 import ./rules/families { Relative, Wealth, grow_uncertain, interviewed, position, with_missing }
+import ./rules/helpers { completed, estate_of, id_of, list, list_children }
 import ./rules/model
 import ./rules/open_lists { Sketch }
 import ./ruler { Ruler }
-import ./visitor { NoRuler, begin, card, compared, large_family, name_them, resume, shares }
+import ./visitor { NoRuler, begin, card, cards, compared, large_family, name_them, resume, shares }
 
 with test_tabs, Ruler = NoRuler {}
 
@@ -226,4 +227,63 @@ test "with many outcomes, the comparison waits to be asked for" {
   expect compared(tab) == []
   tab.click("Compare the rules")
   expect compared(tab)[0] == "Ann | not known | not known | $100.00 | $100.00"
+}
+
+test "a gift, a missing son and a dead one each read the same in the table, the lists and the tree" {
+  var estate = estate_of(90_000, :brackwater, children: "Ann, Ben, Cy?, Ed+")
+  list_children(edit estate.family, "Cy", "Di")
+  estate.family.set_gift(id_of(estate.family, "Ann"), 90_000_00)
+  tab = resume(completed(estate))
+  expect shares(tab) == ["Ben 1/2 $45,000.00", "Held back 1/2 $45,000.00"]
+  expect column(tab, ".why")[1] == "Who gets this depends on a survival that isn't known."
+  expect tab.texts(css(":is(.nothing-yet, .passed-over) :is(h2, dt)"))
+    == ["Who has nothing yet", "Cy", "Di", "Who takes nothing", "Ann", "Ed"]
+  expect cards(tab)[1..6] == [
+    "Ann | Child, had $90,000 | Takes nothing",
+    "Ben | Child | 1/2 | $45,000.00",
+    "Cy | Child | Survival unknown",
+    "Di | Grandchild | Nothing yet",
+    "Ed | Child | Died earlier",
+  ]
+
+  tags = ["Ann", "Cy", "Di", "Ed"].map(name => tab.texts(css(".kin[aria-label^='{name},'] .tag")))
+  expect tags == [[], ["could get $45,000"], ["could get $45,000"], []]
+}
+
+test "the table sorts by amount or by share, up and then down" {
+  var estate = estate_of(90_000, :brackwater, children: "Ann, Ben, Cy")
+  estate.family.set_gift(id_of(estate.family, "Ann"), 36_000_00)
+  estate.family.set_gift(id_of(estate.family, "Cy"), 9000_00)
+  tab = resume(completed(estate))
+  expect shares(tab) == ["Ann 1/10 $9,000.00", "Ben 1/2 $45,000.00", "Cy 2/5 $36,000.00"]
+
+  heading = each("Amount", "Share of estate")
+  tab.click(heading)
+  expect column(tab, ".who strong") == ["Ann", "Cy", "Ben"]
+  tab.click(heading)
+  expect column(tab, ".who strong") == ["Ben", "Cy", "Ann"]
+}
+
+test "two parents split their half, beside a sibling who has the other" {
+  var estate = estate_of(90_000, :brackwater)
+  list(edit estate.family, :parents, "Mo, Flo")
+  list(edit estate.family, :siblings, "Al")
+  tab = resume(estate)
+  expect shares(tab) == ["Mo 1/4 $22,500.00", "Flo 1/4 $22,500.00", "Al 1/2 $45,000.00"]
+  expect column(tab, ".why")[0]
+    == "No descendant survives, so parents and siblings each have half of $90,000. The parents' half is $45,000. Split 2 ways, Mo's part is $22,500."
+}
+
+test "with no relatives, the one row is the state's, beside the answers and the rules" {
+  tab = resume(completed(estate_of(50_000, :corrow)))
+  expect shares(tab) == ["The state All $50,000.00"]
+  expect column(tab, ".why")
+    == ["No relative who could inherit survives, so the estate passes to the state."]
+  expect tab.texts(css(".answers li :is(strong, p)"))[6..8] == ["Parents", "None living"]
+  expect tab.texts(css(".code-panel :is(dt, dd)"))[2..6] == [
+    "Descendants",
+    "Children share equally. The shares of those who died earlier are pooled, and the next generation shares the pool equally.",
+    "Earlier gifts",
+    "They aren't counted.",
+  ]
 }
