@@ -248,7 +248,7 @@ test "nor does it with thirteen unknown, as they're traced one by one down to te
   var estate = interviewed(truth, code, wealth, unit: unit)
   var before = report_on(estate)
   for (who, is_alive) in news {
-    if not before.is_cautious() { break }
+    if not before.is_past_ten() { break }
 
     id = before.unknown[Int(who) % before.unknown.size]
     estate.family.set_fate(id, if is_alive { :living } else { :died_earlier })

@@ -13,7 +13,7 @@ import ./law { Case, case_of }
 import ./money { Unit }
 import ./outcomes { Outcome, could_be, is_sound }
 import ./pools { Doubt, Pool, doubt, is_pooled }
-import ./proofs/crowding { is_within }
+import ./proofs/crowding { has_no_more_alive }
 import ./report { is_possible, stands_for }
 import ./rounding { is_rounded_down }
 import ./settlement { Settlement, Share }

@@ -218,7 +218,7 @@ test "nor does it from past ten, where each open list counts as one" (
   named = with_missing(grow_deep(relatives, :children), 10, extras, code, wealth)
   var before = report_on(interviewed(with_open_lists(named, lists), code, wealth, unit: unit))
   for (who, is_alive) in news {
-    if not before.is_cautious() { break }
+    if not before.is_past_ten() { break }
 
     after = after_news(before, who, is_alive)
     for seat, share in after.settlement.shares { expect share.cents >= before.share(seat).cents }

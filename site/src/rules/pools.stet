@@ -10,7 +10,7 @@ import ./family { Group, Id }
 import ./grains { Grains }
 import ./interview { as_known, at_best, surviving_lines }
 import ./law { Case }
-import ./proofs/crowding { is_within, nearest_group }
+import ./proofs/crowding { has_no_more_alive, nearest_group }
 import ./proofs/pairing
 
 part proofs/pools

@@ -63,7 +63,7 @@ pub spec fn pays_out(release: Release, report: Report, outcome: Outcome) -> Bool
 // Each leaves out the survivals that make no difference to it.
 pub fn releases(report: Report) -> List<Release> {
   spec all = report.settlement.outcomes
-  require not report.is_cautious()
+  require not report.is_past_ten()
 
   // Whoever proves to be alive, exactly one release comes true.
   claim every is_alive: List<Bool> {
@@ -206,7 +206,7 @@ pub fn payable_cents(report: Report, outcome: Outcome) -> List<Int> {
 // The people whose survival makes a difference, and every open list. Past ten that's all of them,
 // since news of any brings the releases nearer.
 pub fn awaited(report: Report, all: [Release]) -> List<Id> {
-  if report.is_cautious() { return report.unknown }
+  if report.is_past_ten() { return report.unknown }
 
   report.unknown.filter(
     id => report.is_stand_in(id) or all.any(release => release.supposed.any(it => it.id == id))

@@ -55,7 +55,7 @@ pub type Report {
   // gives anyone less than their share.
   claim @settlement.outcomes.size > 0 and every outcome in @settlement.outcomes {
     is_possible(outcome, @estate, @settlement.per_cent)
-      and every at, share in @settlement.shares { settlement.is_within(share, at, outcome) }
+      and every at, share in @settlement.shares { settlement.is_within_outcome(share, at, outcome) }
   }
 
   // With ten or fewer unknown, they're all the ways, and each share is the least of them.
@@ -169,7 +169,7 @@ pub fn Standing.report(self) -> read Report? {
 }
 
 // Whether too many are unknown to try every outcome, so that the shares come from caution.stet.
-pub fn Report.is_cautious(self) -> Bool { @unknown.size > most_unknown }
+pub fn Report.is_past_ten(self) -> Bool { @unknown.size > most_unknown }
 
 pub fn Report.is_stand_in(self, seat: Seat) -> Bool {
   @estate.family.people.get(seat)?.is_stand_in else false
@@ -238,7 +238,7 @@ pub fn Report.has_held(self) -> Bool {
   claim result or is_nothing(@settlement.held)
 
   // Only a report that rounds everything down holds odd cents when no fraction is held.
-  spec rounds_down = @is_cautious() or waits_on_a_list(@estate)
+  spec rounds_down = @is_past_ten() or waits_on_a_list(@estate)
   claim rounds_down or result == (@settlement.held.exact.value() != 0)
 
   proof if not rounds_down and @settlement.held.exact.value() == 0 { no_cent_is_held(self) }
@@ -280,7 +280,7 @@ pub fn Report.could_grow(self, seat: Seat) -> Bool {
 // The most cents that could still come to this seat from what's held. It takes every outcome to
 // know that.
 pub fn Report.most_to_come(self, seat: Seat) -> Int? {
-  if @is_cautious() or @has_no_best(seat) { return none }
+  if @is_past_ten() or @has_no_best(seat) { return none }
 
   (per_cent, unit) = (@settlement.per_cent, @estate.unit)
   has_lists = not @open_lists().is_empty()

@@ -91,7 +91,7 @@ pub fn settle(estate: Estate) -> Settlement {
 pub spec fn is_nothing(share: Share) -> Bool { share.cents == 0 and share.exact.value() == 0 }
 
 pub spec fn is_least(share: Share, at: Size, all: [Outcome]) -> Bool {
-  (every outcome in all { is_within(share, at, outcome) })
+  (every outcome in all { is_within_outcome(share, at, outcome) })
     and (any outcome in all { outcome.division.amounts.get(at) == share.exact })
 }
 
@@ -111,7 +111,8 @@ pub spec fn has_safe_cents(
   }
 }
 
-pub spec fn is_within(share: Share, at: Size, outcome: Outcome) -> Bool {
+// Whether the share is no more than this outcome gives, both exactly and in cents.
+pub spec fn is_within_outcome(share: Share, at: Size, outcome: Outcome) -> Bool {
   at < outcome.cents.size
     and share.cents <= outcome.cents[at]
     and at < outcome.division.amounts.size

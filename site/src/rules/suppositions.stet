@@ -27,7 +27,7 @@ pub fn best_for(report: Report, seat: Seat) -> Outcome {
 
 // As few of an outcome's survivals as it takes to be sure of something that holds in it.
 pub fn behind(report: Report, outcome: Outcome, holds: fn(Outcome) -> Bool) -> List<Supposition> {
-  require not report.is_cautious()
+  require not report.is_past_ten()
 
   var needed = report.unknown.map(id => Supposition { id, is_alive: outcome.is_alive[id] })
   for id in report.unknown {

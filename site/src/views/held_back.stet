@@ -14,7 +14,7 @@ const most_printed = 64
 pub view HeldBack(report: Report) {
   var shows_all = false
 
-  live all: List<Release> = if report.is_cautious() or not report.has_held() {
+  live all: List<Release> = if report.is_past_ten() or not report.has_held() {
     []
   } else {
     releases.releases(report)
@@ -28,7 +28,7 @@ pub view HeldBack(report: Report) {
   <section class="held-back">
     if report.has_held() {
       <h2>"{report.estate.unit.amount_text(report.settlement.held.cents)} is held back"</h2>
-      paid = if report.is_cautious() or not @lists.is_empty() {
+      paid = if report.is_past_ten() or not @lists.is_empty() {
         "no more than the least"
       } else {
         "the least"
@@ -44,7 +44,7 @@ pub view HeldBack(report: Report) {
         "There may be any number of others among {kinship.names(report, @lists)}. While a list is open, every amount is rounded down."
       </p>
     }
-    if report.is_cautious() {
+    if report.is_past_ten() {
       <p class="unlisted">
         "{unknowns_text(report)}, which makes too many outcomes to list. Until it's {most_unknown} or fewer, this can't say where the money would go, and every amount is rounded down."
       </p>

@@ -15,7 +15,7 @@ pub view OtherCodes(report: Report) {
 
   <section class="other-codes screen-only">
     <h2>"If other rules applied"</h2>
-    if @is_wanted or report.is_cautious() or report.settlement.outcomes.size <= most_unasked {
+    if @is_wanted or report.is_past_ten() or report.settlement.outcomes.size <= most_unasked {
       <Comparison report={report}/>
     } else {
       <button on.click={@is_wanted = true}>"Compare the rules"</button>

@@ -34,7 +34,7 @@ fn for_list(report: Report, list: Id) -> List<Text> {
   }
 
   stake = stakes.on_list(report, list)
-  part = if report.is_cautious() { "Part" } else { "Up to {money.short_text(stake.cents)}" }
+  part = if report.is_past_ten() { "Part" } else { "Up to {money.short_text(stake.cents)}" }
   var sentences: List<Text> = [opening, "{part} of what's held waits on them."]
   if not stake.seats.is_empty() {
     names = stake.seats.map(seat => if seat == report.state_seat() {
@@ -58,7 +58,7 @@ fn for_waiting(report: Report, seat: Seat) -> List<Text> {
     ", since {name}'s part could be split among any number of others until {kinship.names(report, lists)} have all been traced"
   }
 
-  if report.is_cautious() {
+  if report.is_past_ten() {
     return [
       "Nothing can be paid yet{since}, but {name} could still inherit, depending on the news.",
     ]
@@ -88,7 +88,7 @@ fn account(report: Report, outcome: Outcome, seat: Seat) -> (List<Text>, List<Su
 
 fn for_heir(report: Report, seat: Seat) -> List<Text> {
   name = report.name(seat)
-  if report.is_cautious() and pools.is_pooled(report.estate, seat) {
+  if report.is_past_ten() and pools.is_pooled(report.estate, seat) {
     return step_words.through_pools(report, seat) + rounding_note(report, seat) + [
       "This is a cautious figure, since too many survivals are unknown to try every outcome. Whatever the news, {name} gets no less.",
     ]
@@ -121,7 +121,7 @@ fn at_worst(report: Report, seat: Seat) -> (List<Text>, Text) {
     and family.people.get(seat)?.group == :spouse
     and family.open_list(:children) is not none
   others = if counts_children { "enough others" } else { "others" }
-  if report.is_cautious() {
+  if report.is_past_ten() {
     steps = steps_to(report, report.settlement.outcomes[0], seat)
     lists = if report.open_lists().is_empty() {
       ""
@@ -164,7 +164,7 @@ pub fn odd_money(estate: Estate) -> Text {
 // Someone in play who may be alive only takes nothing because of a gift. Not every outcome brings
 // money as far as that gift, so this tells of the one that goes furthest.
 fn for_gift(report: Report, id: Id) -> List<Text> {
-  if report.is_cautious() { return for_gift_briefly(report, id) }
+  if report.is_past_ten() { return for_gift_briefly(report, id) }
 
   // Where others are found, the steps can stop at their list, before they come to the gift.
   lists = report.open_lists()

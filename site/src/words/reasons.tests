@@ -199,7 +199,7 @@ test "with eleven unknown, only those who can't inherit hear so, and only a pool
   truth = with_missing(family, 11, extras, code, wealth)
   estate = interviewed(truth, code, wealth)
   found = report_on(estate)
-  if not found.is_cautious() { return }
+  if not found.is_past_ten() { return }
 
   most = model.most_shares(truth, code, wealth.cents)
   for id, person in estate.family.people {

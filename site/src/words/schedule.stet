@@ -68,7 +68,7 @@ fn held_row(report: Report) -> Row {
     "These are the {odd}, left by rounding every share down."
   } else if not report.open_lists().is_empty() {
     "Who gets this depends on relatives who haven't been traced. It includes any {odd}."
-  } else if report.is_cautious() {
+  } else if report.is_past_ten() {
     "Who gets this depends on survivals that aren't known. It includes any {odd}."
   } else {
     "Who gets this depends on a survival that isn't known."

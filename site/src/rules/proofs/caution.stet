@@ -81,8 +81,8 @@ proof fn spouse_has_the_rest(estate: Estate, worst: Outcome, per_cent: Grains) {
 
 // Whether this is a way that the estate could turn out, in grains that divide it evenly.
 pub spec fn could_come_about(case: Case, estate: Estate) -> Bool {
-  is_within(as_known(estate), case)
-    and is_within(case, at_best(estate))
+  has_no_more_alive(as_known(estate), case)
+    and has_no_more_alive(case, at_best(estate))
     and case.per_cent > 0
     and case.is_even(estate.value * case.per_cent)
 }
@@ -94,7 +94,9 @@ proof fn in_common_grains(few: Case, many: Case, estate: Estate, seat: Int) {
   spec (a, b) = (few.per_cent, many.per_cent)
   spec whole = estate.value * a * b
 
-  require could_come_about(few, estate) and could_come_about(many, estate) and is_within(few, many)
+  require could_come_about(few, estate)
+    and could_come_about(many, estate)
+    and has_no_more_alive(few, many)
   require 0 <= seat <= few.size()
 
   claim crowding.is_crowded(finer(few, b), finer(many, a), estate.code, whole)
@@ -110,7 +112,9 @@ proof fn in_common_grains(few: Case, many: Case, estate: Estate, seat: Int) {
 proof fn fewer_have_more(few: Case, many: Case, estate: Estate, seat: Int) {
   spec (a, b) = (few.per_cent, many.per_cent)
 
-  require could_come_about(few, estate) and could_come_about(many, estate) and is_within(few, many)
+  require could_come_about(few, estate)
+    and could_come_about(many, estate)
+    and has_no_more_alive(few, many)
   require (seat == few.size() or few.lives(seat)) and not is_pooled(estate, seat)
   require not many.is_endless(seat)
 
@@ -127,7 +131,7 @@ proof fn pools_only_grow(estate: Estate, per_cent: Int, narrow: Doubt, few: Case
 
   require estate.code == :corrow and is_even(estate, per_cent) and could_come_about(few, estate)
   require pools.is_narrower(narrow, doubt(estate))
-    and is_within(narrow.few, few)
+    and has_no_more_alive(narrow.few, few)
     and narrow.is_even(large)
 
   claim 0 <= doubt(estate).due(small, seat)
@@ -168,7 +172,7 @@ pub proof fn is_safe(estate: Estate, per_cent: Int, case: Case, seat: Int) {
   due_is_not_negative(case, whole, seat)
   if seat == case.size() or as_known(estate).lives(seat) {
     if is_pooled(estate, seat) {
-      pools.is_lawful(case, whole, seat)
+      pools.is_no_more_than_due(case, whole, seat)
       pools_only_grow(estate, per_cent, Doubt { few: case, many: case }, case, seat)
     } else {
       fewer_have_more(case, many, estate, seat)
@@ -183,7 +187,8 @@ pub proof fn only_grows(before: Estate, was: Int, after: Estate, now: Int, seat:
   claim safe_due(before, was, seat) * now <= safe_due(after, now, seat) * was
 
   spec few = crowded(after, now)
-  prove is_within(as_known(before), as_known(after)) and is_within(at_best(after), at_best(before))
+  prove has_no_more_alive(as_known(before), as_known(after))
+    and has_no_more_alive(at_best(after), at_best(before))
   is_safe(before, was, few, seat)
   is_safe(after, now, few, seat)
   if is_pooled(before, seat) { pools_only_grow(before, was, doubt(after), few, seat) }
@@ -222,7 +227,9 @@ pub proof fn is_something(estate: Estate, per_cent: Int, seat: Int) {
 
 // Whoever gets something in any outcome does when they're the only one of the unknown to be living.
 pub proof fn gets_something_alone(few: Case, many: Case, estate: Estate, seat: Int) {
-  require could_come_about(few, estate) and could_come_about(many, estate) and is_within(few, many)
+  require could_come_about(few, estate)
+    and could_come_about(many, estate)
+    and has_no_more_alive(few, many)
   require (seat == few.size() or few.lives(seat)) and pools.has_an_end(few)
   require many.due(estate.value * many.per_cent, seat) > 0
   claim few.due(estate.value * few.per_cent, seat) > 0
@@ -231,7 +238,7 @@ pub proof fn gets_something_alone(few: Case, many: Case, estate: Estate, seat: I
     spec (fine, other) = (finer(few, many.per_cent), finer(many, few.per_cent))
     spec whole = estate.value * few.per_cent * many.per_cent
     in_common_grains(few, many, estate, seat)
-    pools.is_lawful(fine, whole, seat)
+    pools.is_no_more_than_due(fine, whole, seat)
     pools.something_is_due(
       other,
       whole,

@@ -405,7 +405,7 @@ proof fn was_foreseen(
       earlier.cents, earlier.division.amounts, per_cent, amounts, grains, after.unit,
     )
     rounding.one_way_is_fair(earlier.cents, outcome.cents, amounts, grains, after.unit)
-    prove settlement.is_within(share, seat, earlier)
+    prove settlement.is_within_outcome(share, seat, earlier)
   }
 }
 

@@ -5,7 +5,7 @@ import ../interview
 import ../law { Case }
 
 // Whether these are the same family, and all who are alive in `few` are alive in `many`.
-pub spec fn is_within(few: Case, many: Case) -> Bool {
+pub spec fn has_no_more_alive(few: Case, many: Case) -> Bool {
   few.rules == many.rules
     and few.size() == many.size() == few.is_alive.size == many.is_alive.size
     and every id, person in few.family.people {
@@ -21,7 +21,7 @@ pub spec fn is_descended(case: Case, seat: Int) -> Bool {
 }
 
 pub proof fn line_survives(few: Case, many: Case, id: Int) {
-  require is_within(few, many) and 0 <= id < few.size()
+  require has_no_more_alive(few, many) and 0 <= id < few.size()
   decreases few.size() - id
   claim many.survives(id) or not few.survives(id)
 
@@ -31,7 +31,7 @@ pub proof fn line_survives(few: Case, many: Case, id: Int) {
 }
 
 pub proof fn lines_survive(few: Case, many: Case) {
-  require is_within(few, many)
+  require has_no_more_alive(few, many)
   claim every id in 0..few.size() { many.survives(id) or not few.survives(id) }
 
   prove every id in 0..few.size() { many.survives(id) or not few.survives(id) } by {
@@ -40,7 +40,7 @@ pub proof fn lines_survive(few: Case, many: Case) {
 }
 
 pub proof fn heads_are_within(few: Case, many: Case, group: Group) {
-  require is_within(few, many)
+  require has_no_more_alive(few, many)
   claim every id in few.heads(group) { many.heads(group).has(id) }
   claim many.has_endless(many.heads(group)) or not few.has_endless(few.heads(group))
   claim few.heads(group).all_distinct(id => id) and few.heads(group).size <= many.heads(group).size
@@ -123,7 +123,7 @@ proof fn descent_is_a_sum(case: Case, heads: [Int], pot: Int, seat: Int) {
 proof fn level_is_no_higher(few: Case, many: Case, group: Group, large: Int, small: Int) {
   spec (these, those) = (few.heads(group), many.heads(group))
 
-  require is_within(few, many) and few.per_cent == many.per_cent and 0 < small <= large
+  require has_no_more_alive(few, many) and few.per_cent == many.per_cent and 0 < small <= large
   require few.descends_evenly(these, large) and many.descends_evenly(those, small)
 
   require not many.has_endless(those)
@@ -159,7 +159,7 @@ spec fn has_no_more(few: Case, many: Case, group: Group, large: Int, small: Int)
 proof fn less_descends(few: Case, many: Case, group: Group, large: Int, small: Int, seat: Int) {
   spec (these, those) = (few.heads(group), many.heads(group))
 
-  require is_within(few, many) and few.per_cent == many.per_cent and few.lives(seat)
+  require has_no_more_alive(few, many) and few.per_cent == many.per_cent and few.lives(seat)
   require few.rules.descent == :by_branch or not is_descended(few, seat)
   require has_no_more(few, many, group, large, small) and not many.is_endless(seat)
   decreases (max(few.size() - interview.depth_bound(group), 0), 1)
@@ -211,7 +211,7 @@ proof fn less_goes_by(
   spec (more, less) =
     (if few.survives(id) { few.part(these, large, id) } else { 0 }, many.part(those, small, id))
 
-  require is_within(few, many) and few.per_cent == many.per_cent and few.lives(seat)
+  require has_no_more_alive(few, many) and few.per_cent == many.per_cent and few.lives(seat)
   require few.rules.descent == :by_branch or not is_descended(few, seat)
   require has_no_more(few, many, group, large, small) and small > 0
   require many.is_in(id, group) and many.survives(id)
@@ -257,7 +257,7 @@ pub spec fn nearest_group(case: Case) -> Group {
 
 // Whether these are two ways that one estate could turn out, both divided in the same grains.
 pub spec fn is_crowded(few: Case, many: Case, code: Code, whole: Int) -> Bool {
-  is_within(few, many)
+  has_no_more_alive(few, many)
     and few.rules == code.rules()
     and few.per_cent == many.per_cent > 0
     and whole >= 0
@@ -266,7 +266,7 @@ pub spec fn is_crowded(few: Case, many: Case, code: Code, whole: Int) -> Bool {
 }
 
 proof fn spouse_is_the_same(few: Case, many: Case) {
-  require is_within(few, many)
+  require has_no_more_alive(few, many)
   claim few.spouse() is none or few.spouse() == many.spouse()
 
   heads_are_within(few, many, :spouse)

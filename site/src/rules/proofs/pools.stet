@@ -16,9 +16,9 @@ proof fn goes_by_the_rule(rule: Doubt, sharers: [Id], sure: [Id], known: [Bool],
 
 // Whether `narrow` is what's left of `wide` after some news.
 pub spec fn is_narrower(narrow: Doubt, wide: Doubt) -> Bool {
-  is_within(wide.few, narrow.few)
-    and is_within(narrow.few, narrow.many)
-    and is_within(narrow.many, wide.many)
+  has_no_more_alive(wide.few, narrow.few)
+    and has_no_more_alive(narrow.few, narrow.many)
+    and has_no_more_alive(narrow.many, wide.many)
 }
 
 spec fn is_among(these: [Int], those: [Int]) -> Bool {
@@ -66,7 +66,9 @@ proof fn who_is_below(heads: [Int], heads_by: Case, lines_by: Case) {
 }
 
 proof fn stays_among(these: [Int], a: Case, b: Case, those: [Int], c: Case, d: Case) {
-  require is_within(c, a) and is_within(b, d) and every id in these { those.has(id) }
+  require has_no_more_alive(c, a)
+    and has_no_more_alive(b, d)
+    and every id in these { those.has(id) }
   require a.size() == b.size()
   claim every id in below(these, a, b) { below(those, c, d).has(id) }
   claim if these.all_distinct(id => id) { below(these, a, b).all_distinct(id => id) }
@@ -210,7 +212,9 @@ pub proof fn news_takes_nothing(
   spec (small, large) = (many.left_for_kin(whole), few.left_for_kin(whole))
 
   require is_narrower(narrow, wide) and crowding.is_crowded(few, many, :corrow, whole)
-  require is_within(many, wide.many) and is_within(wide.many, many) and is_within(narrow.few, few)
+  require has_no_more_alive(many, wide.many)
+    and has_no_more_alive(wide.many, many)
+    and has_no_more_alive(narrow.few, few)
   require narrow.is_even(large)
 
   claim wide.due(small, seat) <= narrow.due(large, seat)
@@ -242,14 +246,17 @@ pub proof fn news_takes_nothing(
 }
 
 pub proof fn stays_nearest(few: Case, between: Case, many: Case) {
-  require is_within(few, between) and is_within(between, many) and few.has(nearest_group(many))
+  require has_no_more_alive(few, between)
+    and has_no_more_alive(between, many)
+    and few.has(nearest_group(many))
   claim between.has(nearest_group(many)) and nearest_group(between) == nearest_group(many)
 
   crowding.heads_are_within(few, between, nearest_group(many))
   crowding.heads_are_within(between, many, :children)
 }
 
-pub proof fn is_lawful(case: Case, whole: Int, seat: Int) {
+// With nothing in doubt, the cautious figure is no more than the code gives.
+pub proof fn is_no_more_than_due(case: Case, whole: Int, seat: Int) {
   spec rule = Doubt { few: case, many: case }
   spec pot = case.left_for_kin(whole)
 
@@ -279,7 +286,9 @@ proof fn something_descends(
   seat: Int,
 ) {
   require case.rules.descent == :by_generation and case.descends(heads, pot, seat) > 0
-  require is_within(rule.few, rule.many) and is_within(rule.many, case) and rule.few.lives(seat)
+  require has_no_more_alive(rule.few, rule.many)
+    and has_no_more_alive(rule.many, case)
+    and rule.few.lives(seat)
   require not case.is_endless(seat)
   require every id in heads {
     0 <= id < case.size() and (now.sure.has(id) or not rule.few.survives(id))
@@ -339,7 +348,9 @@ proof fn only_heads_keep_a_part(case: Case, heads: [Int], pot: Int, count: Int, 
 
 pub proof fn something_is_due(case: Case, whole: Int, rule: Doubt, pot: Int, seat: Int) {
   require case.rules == Code.corrow.rules() and crowding.is_descended(case, seat)
-  require is_within(rule.few, rule.many) and is_within(rule.many, case) and rule.few.lives(seat)
+  require has_no_more_alive(rule.few, rule.many)
+    and has_no_more_alive(rule.many, case)
+    and rule.few.lives(seat)
   require case.due(whole, seat) > 0 and not case.is_endless(seat)
   claim rule.few.has(nearest_group(case)) and case.left_for_kin(whole) != 0
   claim if pot > 0 and rule.is_even(pot) and has_an_end(rule.many) { rule.due(pot, seat) > 0 }

@@ -179,7 +179,7 @@ proof fn is_payable(found: Report, outcome: Outcome) {
         and cents[seat] * per_cent.value() <= amounts[seat].value()
     } by {
       consequences.is_rounded_down_for_a_list(found, seat)
-      prove settlement.is_within(share, seat, outcome)
+      prove settlement.is_within_outcome(share, seat, outcome)
       rounds_between(share.cents, outcome.cents[seat], amounts[seat].value(), per_cent.value())
     }
 

@@ -79,12 +79,12 @@ proof fn is_within_each_outcome(estate: Estate, found: Settlement) {
   }
 
   claim every outcome in found.outcomes {
-    every at, share in found.shares { settlement.is_within(share, at, outcome) }
+    every at, share in found.shares { settlement.is_within_outcome(share, at, outcome) }
   }
 
   prove every outcome in found.outcomes {
     every at, share in found.shares {
-      settlement.is_within(share, at, outcome) and share.cents >= 0
+      settlement.is_within_outcome(share, at, outcome) and share.cents >= 0
     }
   } by {
     share_is_within(estate, found, outcome, at)
@@ -99,7 +99,8 @@ proof fn is_within_each_outcome(estate: Estate, found: Settlement) {
 proof fn share_is_within(estate: Estate, found: Settlement, outcome: Outcome, seat: Seat) {
   require caution.is_cautious(found, estate) and is_possible(outcome, estate, found.per_cent)
   require seat < found.shares.size
-  claim settlement.is_within(found.shares[seat], seat, outcome) and found.shares[seat].cents >= 0
+  claim settlement.is_within_outcome(found.shares[seat], seat, outcome)
+    and found.shares[seat].cents >= 0
 
   spec (per_cent, share) = (found.per_cent, found.shares[seat])
   spec case = case_of(estate, survivors(outcome, estate), per_cent.value())
@@ -266,7 +267,7 @@ pub proof fn listed_seats_have_it_all(found: Report, seats: [Seat], outcome: Out
   }
 
   prove is_possible(outcome, found.estate, found.settlement.per_cent)
-  prove every seat, share in shares { settlement.is_within(share, seat, outcome) }
+  prove every seat, share in shares { settlement.is_within_outcome(share, seat, outcome) }
   prove every seat in 0..shares.size {
     seats.has(seat) or outcome.division.amounts[seat].value() == 0
   }
