@@ -1,4 +1,5 @@
 // SVG doesn't wrap or shrink text, so a line is fitted to its card by a guess at its width.
+import ../rules/direction
 import ./layout { card_width }
 
 const room = card_width - 16
@@ -11,7 +12,7 @@ fn letter_width(letter: Char) -> Int {
     'A'..='Z' => 76
     ' ' | ',' | '.' | '/' | '\'' | 'f' | 'i' | 'j' | 'l' | 't' => 34
     '\u{0}'..='\u{24f}' => 56
-    '\u{2068}' | '\u{2069}' => 0  // These set a name apart, and aren't drawn.
+    _ if direction.is_isolate(letter) => 0
     else => 100
   }
 }

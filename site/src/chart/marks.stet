@@ -137,10 +137,10 @@ fn with_share(take mark: Mark, report: Report, basis: Basis, seat: Seat) -> Mark
     mark.tone = :heir
     (mark.figure, mark.exact) = figures(report, basis, seat, share.exact)
     mark.caption = report.estate.unit.amount_text(share.cents)
-    if report.could_gain(seat) {
+    if report.share_could_rise(seat) {
       mark.tag = if to_come is some(most) { "up to {most} more" } else { "could get more" }
     }
-  } else if report.could_gain(seat) {
+  } else if report.share_could_rise(seat) {
     if mark.tone == :plain { mark.caption = "Nothing yet" }
 
     // A stand-in holds the whole of a pot, of which anyone named beside them would have some.
@@ -173,5 +173,5 @@ fn flow_through(report: Report, id: Id) -> Flow {
   below = report.estate.family.members(:children_of(id)).map(child => flow_through(report, child))
   if report.is_heir(id) or below.has(:paid) { return :paid }
 
-  if report.could_gain(id) or below.has(:held) { :held } else { :dry }
+  if report.share_could_rise(id) or below.has(:held) { :held } else { :dry }
 }

@@ -45,14 +45,14 @@ test "each figure on the tree comes to the amount under it, and together they ma
 ) {
   truth = if has_lists { with_open_lists(grow(relatives), lists) } else { grow(relatives) }
   found = report_on(interviewed(truth, code, wealth, unit: unit))
-  measure = basis.choose(found)
+  chosen = basis.choose(found)
   var sum = Reading { top: number("0"), bottom: number("1") }, paid = 0
   for card in layout.arrange(found.estate, none, other_subjects(found)).cards {
-    mark = for_subject(found.estate, found, measure, card.subject)
+    mark = for_subject(found.estate, found, chosen, card.subject)
     if card.subject == :deceased or mark.figure.is_empty() { continue }
 
     figure = if mark.exact.is_empty() { mark.figure } else { mark.exact }
-    Reading { top, bottom } = read_figure(figure, measure.note(found), wealth.cents)
+    Reading { top, bottom } = read_figure(figure, chosen.note(found), wealth.cents)
     expect (mark.figure.cut('/').1 else "").cut(' ').0.size <= 4
     if not mark.exact.is_empty() {
       percent =

@@ -104,7 +104,7 @@ fn settle_in(estate: Estate, asked: Estate, per_cent: Grains) -> Settlement {
 
   exact = List.filled_by(worst.cents.size, seat => safe_amount(estate, worst, pooled, seat))
   prove every seat, amount in exact { amount.value() == safe_due(estate, per_cent.value(), seat) }
-  (cents, _) = rounding.round_down(exact, per_cent, estate.unit)
+  (cents, _) = rounding.round_each_down(exact, per_cent, estate.unit)
   Settlement {
     per_cent,
     outcomes: [worst] + best,

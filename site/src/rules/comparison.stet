@@ -6,8 +6,8 @@ import ./interview
 import ./report { Report, Seat }
 
 // `cents` has an amount for each code. It's none where the code can't settle the estate yet.
-// `could_grow` has the codes under which more could come from what's held.
-pub data Row { id: Text, name: Text, cents: List<Int?>, could_grow: List<Code> = [] }
+// `amount_could_rise` has the codes under which more could come from what's held.
+pub data Row { id: Text, name: Text, cents: List<Int?>, amount_could_rise: List<Code> = [] }
 pub Row is fields.Fields
 
 // `needs_answers` has the codes that would ask about something which the interview hasn't.
@@ -25,7 +25,9 @@ pub fn compare(current: Report) -> Comparison {
     id: "{seat}",
     name: current.name(seat),
     cents: reports.map(found => found?.share(seat).cents),
-    could_grow: Code.all.filter(code => reports[Int(code)]?.could_grow(seat) else false),
+    amount_could_rise: Code.all.filter(
+      code => reports[Int(code)]?.amount_could_rise(seat) else false
+    ),
   })
 
   if reports.any(found => found?.has_held() else false) {

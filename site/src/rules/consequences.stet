@@ -371,7 +371,9 @@ pub proof fn nobody_is_underpaid(found: Report, seat: Int) {
 // Someone who is told that they take nothing gets nothing in any outcome.
 pub proof fn nobody_is_written_off(found: Report, outcome: Outcome, per_cent: Grains, seat: Seat) {
   require is_sound(outcome, found.estate, per_cent) and seat < found.settlement.shares.size
-  require not found.is_stand_in(seat) and not found.is_heir(seat) and not found.could_gain(seat)
+  require not found.is_stand_in(seat)
+    and not found.is_heir(seat)
+    and not found.share_could_rise(seat)
   claim outcome.division.amounts[seat].value() == 0
 
   prove every listed in found.settlement.outcomes {

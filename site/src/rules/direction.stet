@@ -15,11 +15,13 @@ pub fn set_apart(name: Str) -> Text {
 pub fn without_isolates(name: Str) -> Text {
   var bare = ""
   for letter in name.chars {
-    if letter is not '\u{2066}'..='\u{2069}' { bare.push_char(letter) }
+    if not is_isolate(letter) { bare.push_char(letter) }
   }
 
   bare
 }
+
+pub fn is_isolate(letter: Char) -> Bool { letter is '\u{2066}'..='\u{2069}' }
 
 // The blocks that Unicode keeps for right-to-left scripts, and its marks that set a direction.
 fn can_reorder(letter: Char) -> Bool {

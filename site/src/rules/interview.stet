@@ -240,10 +240,12 @@ fn is_married(estate: Estate) -> Bool { any_line_is_living(estate, :spouse) }
 fn any_line_is_living(estate: Estate, group: Group) -> Bool {
   claim result == as_known(estate).has(group)
 
-  not surviving_lines(estate, group, estate.family.known_alive()).is_empty()
+  not heads_by_law(estate, group, estate.family.known_alive()).is_empty()
 }
 
-pub fn surviving_lines(estate: Estate, group: Group, is_alive: [Bool]) -> List<Id> {
+// This is `Family.surviving_lines`, with the proof that those people are law.stet's `heads`. Call
+// it from code whose claims are in the law's terms, and the family's own method from anywhere else.
+pub fn heads_by_law(estate: Estate, group: Group, is_alive: [Bool]) -> List<Id> {
   proved require is_alive.size == estate.family.people.size
   spec case = case_of(estate, is_alive, 1)
   claim result == case.heads(group)
@@ -273,6 +275,6 @@ fn rivals_in(estate: Estate, group: Group) -> List<Id> {
     id < estate.family.people.size and estate.family.people[id].group == group
   }
 
-  rivals = surviving_lines(estate, group, estate.family.possibly_alive())
+  rivals = heads_by_law(estate, group, estate.family.possibly_alive())
   if rivals.size >= 2 { rivals } else { [] }
 }

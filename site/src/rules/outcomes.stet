@@ -110,7 +110,7 @@ pub fn divide_each(estate: Estate, possible: [List<Bool>], per_cent: Grains) -> 
   var all = List<Outcome>()
   for is_alive in possible {
     division = succession.divide(estate, is_alive, per_cent)
-    cents = rounding.to_cents(division.amounts, per_cent, estate.unit, estate.value)
+    cents = rounding.round_fairly(division.amounts, per_cent, estate.unit, estate.value)
     all.push(Outcome { is_alive, division, cents })
   }
 

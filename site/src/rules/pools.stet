@@ -8,7 +8,7 @@ import ./codes { Code }
 import ./estate { Estate }
 import ./family { Group, Id }
 import ./grains { Grains }
-import ./interview { as_known, at_best, surviving_lines }
+import ./interview { as_known, at_best, heads_by_law }
 import ./law { Case }
 import ./proofs/crowding { has_no_more_alive, nearest_group }
 import ./proofs/pairing
@@ -100,16 +100,16 @@ pub fn share_out(estate: Estate, pot: Grains) -> List<Pool> {
   }
 
   possible = estate.family.possibly_alive()
-  group: Group = if not surviving_lines(estate, :children, possible).is_empty() {
+  group: Group = if not heads_by_law(estate, :children, possible).is_empty() {
     :children
-  } else if not surviving_lines(estate, :parents, possible).is_empty() {
+  } else if not heads_by_law(estate, :parents, possible).is_empty() {
     :parents
   } else {
     :siblings
   }
 
-  sure = surviving_lines(estate, group, estate.family.known_alive())
-  pools_from(estate, surviving_lines(estate, group, possible), sure, pot)
+  sure = heads_by_law(estate, group, estate.family.known_alive())
+  pools_from(estate, heads_by_law(estate, group, possible), sure, pot)
 }
 
 fn pools_from(estate: Estate, sharers: [Id], sure: [Id], amount: Grains) -> List<Pool> {
@@ -150,7 +150,7 @@ fn children_of(estate: Estate, heads: [Id], is_alive: [Bool]) -> List<Id> {
   var found = List<Id>()
   for id in heads {
     proof law.below_is_a_group(case, id)
-    found += surviving_lines(estate, :children_of(id), is_alive)
+    found += heads_by_law(estate, :children_of(id), is_alive)
   }
 
   found

@@ -198,8 +198,9 @@ pub fn payable_cents(report: Report, outcome: Outcome) -> List<Int> {
   proof only_open_lists_inherit(report, outcome)
   if not report.unnamed_inherit(outcome) { return outcome.cents }
 
-  (cents, _) =
-    rounding.round_down(outcome.division.amounts, report.settlement.per_cent, report.estate.unit)
+  (cents, _) = rounding.round_each_down(
+    outcome.division.amounts, report.settlement.per_cent, report.estate.unit,
+  )
   List.filled_by(cents.size, seat => if report.is_stand_in(seat) { 0 } else { cents[seat] })
 }
 

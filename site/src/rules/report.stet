@@ -248,8 +248,8 @@ pub fn Report.has_held(self) -> Bool {
 // A share of less than a cent still counts.
 pub fn Report.is_heir(self, seat: Seat) -> Bool { not @share(seat).exact.is_zero() }
 
-// Whether some outcome gives this seat a larger share than it has today.
-pub fn Report.could_gain(self, seat: Seat) -> Bool {
+// Whether some outcome gives this seat a larger exact share than it has today.
+pub fn Report.share_could_rise(self, seat: Seat) -> Bool {
   claim result == @has_a_better_outcome(seat)
 
   least = @share(seat).exact
@@ -270,11 +270,11 @@ pub spec fn Report.has_a_better_outcome(self, seat: Seat) -> Bool {
 }
 
 // Whether this seat may yet be paid more than it is today, if only an odd cent.
-pub fn Report.could_grow(self, seat: Seat) -> Bool {
+pub fn Report.amount_could_rise(self, seat: Seat) -> Bool {
   if @most_to_come(seat) is some(cents) { return cents > 0 }
 
   share = @share(seat)
-  @could_gain(seat) or @settlement.per_cent.mul_int(share.cents) != share.exact
+  @share_could_rise(seat) or @settlement.per_cent.mul_int(share.cents) != share.exact
 }
 
 // The most cents that could still come to this seat from what's held. It takes every outcome to
@@ -289,7 +289,7 @@ pub fn Report.most_to_come(self, seat: Seat) -> Int? {
 
     // Where the unnamed inherit, it's not known yet who is rounded up.
     exact = outcome.division.amounts[seat]
-    down = rounding.rounded_down(exact, per_cent, unit)
+    down = rounding.round_one_down(exact, per_cent, unit)
     if per_cent.mul_int(down) == exact { down } else { down + unit.cents }
   })
 

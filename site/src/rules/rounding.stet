@@ -59,14 +59,14 @@ spec fn is_fair_between(
 
 // Rounds each share down, and gives the odd units to those who lost the most by that. Of two who
 // lost the same, the earlier comes first. Cents that don't make a unit go to the next in line.
-pub fn to_cents(shares: [Grains], per_cent: Grains, unit: Unit, whole: Int) -> List<Int> {
+pub fn round_fairly(shares: [Grains], per_cent: Grains, unit: Unit, whole: Int) -> List<Int> {
   proved require per_cent.value() > 0 and total(shares) == whole * per_cent.value()
   claim result.size == shares.size and result.sum() == whole
   claim every i, share in shares { is_rounding_of(result[i], share, per_cent, unit) }
   claim every cents in result { is_whole_but_for(cents, whole, unit) }
   claim is_fair(result, shares, per_cent, unit)
 
-  var (cents, lost) = round_down(shares, per_cent, unit)
+  var (cents, lost) = round_each_down(shares, per_cent, unit)
   while whole - cents.sum() >= unit.cents {
     invariant cents.sum() <= whole and accounts_for(shares, per_cent, unit, cents, lost)
     invariant is_in_turn(lost, per_cent, unit)
@@ -123,15 +123,20 @@ spec fn is_in_turn(lost: [Grains], per_cent: Grains, unit: Unit) -> Bool {
   }
 }
 
-pub fn rounded_down(share: Grains, per_cent: Grains, unit: Unit) -> Int {
+// The whole units in one share, counted in cents.
+pub fn round_one_down(share: Grains, per_cent: Grains, unit: Unit) -> Int {
   proved require per_cent.value() > 0
   claim is_rounded_down(result, share, per_cent, unit)
 
-  round_down([share], per_cent, unit).0[0]
+  round_each_down([share], per_cent, unit).0[0]
 }
 
 // Returns the whole units in each share, counted in cents, and what's left of it.
-pub fn round_down(shares: [Grains], per_cent: Grains, unit: Unit) -> (List<Int>, List<Grains>) {
+pub fn round_each_down(
+  shares: [Grains],
+  per_cent: Grains,
+  unit: Unit,
+) -> (List<Int>, List<Grains>) {
   proved require per_cent.value() > 0
   claim accounts_for(shares, per_cent, unit, result.0, result.1) and total(result.1) >= 0
   claim every amount in result.1 { amount.value() >= 0 }

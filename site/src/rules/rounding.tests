@@ -2,7 +2,7 @@ import big
 
 fn rounded(shares: [Int], per_cent: Int, unit: Unit = :cent) -> List<Int> {
   exact = shares.map(share => big.Integer.from_int(share))
-  to_cents(exact, big.Integer.from_int(per_cent), unit, shares.sum() / per_cent)
+  round_fairly(exact, big.Integer.from_int(per_cent), unit, shares.sum() / per_cent)
 }
 
 test "the odd cents go to those who lost the most" {

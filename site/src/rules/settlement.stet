@@ -76,7 +76,7 @@ pub fn settle(estate: Estate) -> Settlement {
 
     var share = least_share(all, at)
     if rounds_down {
-      share.cents = rounding.rounded_down(share.exact, per_cent, estate.unit)
+      share.cents = rounding.round_one_down(share.exact, per_cent, estate.unit)
     }
 
     prove is_least(share, at, all)

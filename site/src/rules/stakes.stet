@@ -28,7 +28,8 @@ pub fn on_list(report: Report, list: Id) -> Stake {
   // Not every outcome is there past ten, so this adds anyone whose part the list could split.
   seats = report.seats().filter(seat => {
     not report.is_stand_in(seat)
-      and (differs.has(seat) or (report.could_gain(seat) and report.lists_over(seat).has(list)))
+      and (differs.has(seat)
+        or (report.share_could_rise(seat) and report.lists_over(seat).has(list)))
   })
 
   Stake { cents, seats }

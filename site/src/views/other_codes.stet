@@ -38,7 +38,7 @@ view Comparison(report: Report) {
         <Amount
           cents={row.cents[Int(code)]}
           unit={report.estate.unit}
-          could_grow={row.could_grow.has(code)}
+          amount_could_rise={row.amount_could_rise.has(code)}
           is_current={code == report.estate.code}
         />
       } else {
@@ -54,11 +54,11 @@ view Comparison(report: Report) {
   }
 }
 
-view Amount(cents: Int?, unit: Unit, could_grow: Bool, is_current: Bool) {
+view Amount(cents: Int?, unit: Unit, amount_could_rise: Bool, is_current: Bool) {
   <span class="compared" class.current={is_current} class.blank={(cents else 0) == 0}>
     match cents {
       none => "not known"
-      some(0) if could_grow => "nothing yet"
+      some(0) if amount_could_rise => "nothing yet"
       some(0) => "nothing"
       some(amount) => "{unit.amount_text(amount)}"
     }

@@ -23,7 +23,7 @@ pub view TreeFigure(estate: Estate, report: Report?) {
   var opened = Zoom.new()
 
   live asking: Group? = if session.topic is some(:question(:who(group))) { group } else { none }
-  live measure: Basis = if report is some(settled) { basis.choose(settled) } else { :whole_estate }
+  live basis: Basis = if report is some(settled) { basis.choose(settled) } else { :whole_estate }
   live can_pick = session.topic is none
   live picked: Id? = if @can_pick
       and session.picked is some(id)
@@ -76,7 +76,7 @@ pub view TreeFigure(estate: Estate, report: Report?) {
         estate={estate}
         report={report}
         chart={@chart}
-        basis={@measure}
+        basis={@basis}
         can_pick={@can_pick}
         picked={@picked}
         on.pick={session.pick(value)}
@@ -91,7 +91,7 @@ pub view TreeFigure(estate: Estate, report: Report?) {
     }
     if report is some(settled) {
       <figcaption>
-        {@measure.note(settled)}
+        {@basis.note(settled)}
         if @can_pick {
           <span class="screen-only">
             " Pick anyone to see why, or to change whether they survived."

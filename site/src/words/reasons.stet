@@ -14,7 +14,7 @@ import ./step_words { steps_to, trail }
 pub fn for_seat(report: Report, seat: Seat) -> List<Text> {
   if report.is_stand_in(seat) { return for_list(report, seat) }
   if report.is_heir(seat) { return for_heir(report, seat) }
-  if not report.could_gain(seat) {
+  if not report.share_could_rise(seat) {
     is_dead = report.estate.family.people[seat].fate == :died_earlier
     return if is_dead { for_dead(report, seat) } else { for_gift(report, seat) }
   }
@@ -26,7 +26,7 @@ pub fn for_seat(report: Report, seat: Seat) -> List<Text> {
 fn for_list(report: Report, list: Id) -> List<Text> {
   opening =
     "{report.name(list)} haven't all been traced. There may be any number of others, or none."
-  if not report.could_gain(list) {
+  if not report.share_could_rise(list) {
     return [
       opening,
       "After earlier gifts nothing would reach them, so only {odd_money(report.estate)} wait on them.",
@@ -96,7 +96,7 @@ fn for_heir(report: Report, seat: Seat) -> List<Text> {
 
   var (sentences, condition) = at_worst(report, seat)
   sentences += rounding_note(report, seat)
-  if report.could_gain(seat) {
+  if report.share_could_rise(seat) {
     return sentences + ["That supposes {condition}, and is the least that {name} can get."]
   }
 
@@ -104,7 +104,7 @@ fn for_heir(report: Report, seat: Seat) -> List<Text> {
     sentences.push("That supposes {condition}, but {name}'s share is the same whatever the news.")
   }
 
-  if report.could_grow(seat) {
+  if report.amount_could_rise(seat) {
     (unit, value) = (report.estate.unit, report.estate.value)
     or_less = if unit.odd_cents(value) > 0 { ", or part of one," } else { "" }
     sentences.push("An odd {unit.name}{or_less} may follow when the rest is released.")

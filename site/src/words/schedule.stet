@@ -102,7 +102,7 @@ pub fn waiting(report: Report) -> List<Seat> {
     result.has(id) == (is_unpaid(report, id) and report.has_a_better_outcome(id))
   }
 
-  unpaid(report).filter(seat => report.could_gain(seat))
+  unpaid(report).filter(seat => report.share_could_rise(seat))
 }
 
 // The relatives in play who get nothing, however things turn out.
@@ -111,7 +111,7 @@ pub fn passed_over(report: Report) -> List<Seat> {
     result.has(id) == (is_unpaid(report, id) and not report.has_a_better_outcome(id))
   }
 
-  unpaid(report).filter(seat => not report.could_gain(seat))
+  unpaid(report).filter(seat => not report.share_could_rise(seat))
 }
 
 fn unpaid(report: Report) -> List<Seat> {
