@@ -5,6 +5,7 @@ import ../rules/grains { Grains }
 import ../rules/interview
 import ../rules/money
 import ../rules/naming
+import ../rules/prospects
 import ../rules/report { Report, Seat }
 import ../words/kinship
 import ./basis { Basis }
@@ -132,15 +133,15 @@ fn figures(report: Report, basis: Basis, seat: Seat?, amount: Grains) -> (Text, 
 
 fn with_share(take mark: Mark, report: Report, basis: Basis, seat: Seat) -> Mark {
   share = report.share(seat)
-  to_come = report.most_to_come(seat).map(cents => money.short_text(cents))
+  to_come = prospects.most_to_come(report, seat).map(cents => money.short_text(cents))
   if report.is_heir(seat) {
     mark.tone = :heir
     (mark.figure, mark.exact) = figures(report, basis, seat, share.exact)
     mark.caption = report.estate.unit.amount_text(share.cents)
-    if report.share_could_rise(seat) {
+    if prospects.share_could_rise(report, seat) {
       mark.tag = if to_come is some(most) { "up to {most} more" } else { "could get more" }
     }
-  } else if report.share_could_rise(seat) {
+  } else if prospects.share_could_rise(report, seat) {
     if mark.tone == :plain { mark.caption = "Nothing yet" }
 
     // A stand-in holds the whole of a pot, of which anyone named beside them would have some.
@@ -173,5 +174,5 @@ fn flow_through(report: Report, id: Id) -> Flow {
   below = report.estate.family.members(:children_of(id)).map(child => flow_through(report, child))
   if report.is_heir(id) or below.has(:paid) { return :paid }
 
-  if report.share_could_rise(id) or below.has(:held) { :held } else { :dry }
+  if prospects.share_could_rise(report, id) or below.has(:held) { :held } else { :dry }
 }

@@ -3,6 +3,7 @@ import fields
 import ./codes { Code }
 import ./estate { Estate }
 import ./interview
+import ./prospects
 import ./report { Report, Seat }
 
 // `cents` has an amount for each code. It's none where the code can't settle the estate yet.
@@ -26,7 +27,7 @@ pub fn compare(current: Report) -> Comparison {
     name: current.name(seat),
     cents: reports.map(found => found?.share(seat).cents),
     amount_could_rise: Code.all.filter(
-      code => reports[Int(code)]?.amount_could_rise(seat) else false
+      code => reports[Int(code)] is some(found) and prospects.amount_could_rise(found, seat)
     ),
   })
 

@@ -11,6 +11,7 @@ import ./pools { is_pooled }
 import ./proofs/crowding
 import ./proofs/finding
 import ./proofs/pairing { Pair }
+import ./prospects
 import ./report { Report, Seat }
 import ./rounding
 import ./settlement
@@ -373,7 +374,7 @@ pub proof fn nobody_is_written_off(found: Report, outcome: Outcome, per_cent: Gr
   require is_sound(outcome, found.estate, per_cent) and seat < found.settlement.shares.size
   require not found.is_stand_in(seat)
     and not found.is_heir(seat)
-    and not found.share_could_rise(seat)
+    and not prospects.share_could_rise(found, seat)
   claim outcome.division.amounts[seat].value() == 0
 
   prove every listed in found.settlement.outcomes {

@@ -178,27 +178,6 @@ pub fn Report.is_stand_in(self, seat: Seat) -> Bool {
 // The stand-ins of the open lists in play.
 pub fn Report.open_lists(self) -> List<Id> { @unknown.filter(id => @is_stand_in(id)) }
 
-// The open lists whose members could split this seat's part without end.
-pub fn Report.lists_over(self, seat: Seat) -> List<Id> {
-  if seat == @state_seat() { return [] }
-
-  family = @estate.family
-  line = family.line_to(seat).map(id => family.people[id].group)
-  @open_lists().filter(list => {
-    if not pools.is_pooled(@estate, seat) { return line.has(family.people[list].group) }
-
-    // A pool has a whole generation in it, and feeds every later one.
-    other = family.line_to(list)
-    family.people[other[0]].group == line[0] and other.size <= line.size
-  })
-}
-
-// Whether no outcome is sure to be this seat's best. A few others can add more to a pool than they
-// take from it, and an outcome only has what's left to the seat if there's no end to them.
-pub fn Report.has_no_best(self, seat: Seat) -> Bool {
-  pools.is_pooled(@estate, seat) and not @lists_over(seat).is_empty()
-}
-
 // Whether relatives who haven't been named would inherit in this outcome.
 pub fn Report.unnamed_inherit(self, outcome: Outcome) -> Bool {
   @unknown.any(id => @is_stand_in(id) and not outcome.division.amounts[id].is_zero())
@@ -247,52 +226,3 @@ pub fn Report.has_held(self) -> Bool {
 
 // A share of less than a cent still counts.
 pub fn Report.is_heir(self, seat: Seat) -> Bool { not @share(seat).exact.is_zero() }
-
-// Whether some outcome gives this seat a larger exact share than it has today.
-pub fn Report.share_could_rise(self, seat: Seat) -> Bool {
-  claim result == @has_a_better_outcome(seat)
-
-  least = @share(seat).exact
-  prove every outcome in @settlement.outcomes {
-    outcome.division.amounts.get(seat) is some(amount)
-      and (amount != least) == (amount.value() > least.value())
-  } by {
-    outcome.division.amounts[seat].equals_by_value(least)
-  }
-
-  @settlement.outcomes.any(outcome => outcome.division.amounts[seat] != least)
-}
-
-pub spec fn Report.has_a_better_outcome(self, seat: Seat) -> Bool {
-  @settlement.shares.get(seat) is some(share) and any outcome in @settlement.outcomes {
-    outcome.division.amounts.get(seat) is some(amount) and amount.value() > share.exact.value()
-  }
-}
-
-// Whether this seat may yet be paid more than it is today, if only an odd cent.
-pub fn Report.amount_could_rise(self, seat: Seat) -> Bool {
-  if @most_to_come(seat) is some(cents) { return cents > 0 }
-
-  share = @share(seat)
-  @share_could_rise(seat) or @settlement.per_cent.mul_int(share.cents) != share.exact
-}
-
-// The most cents that could still come to this seat from what's held. It takes every outcome to
-// know that.
-pub fn Report.most_to_come(self, seat: Seat) -> Int? {
-  if @is_past_ten() or @has_no_best(seat) { return none }
-
-  (per_cent, unit) = (@settlement.per_cent, @estate.unit)
-  has_lists = not @open_lists().is_empty()
-  amounts = @settlement.outcomes.map(outcome => {
-    if not (has_lists and @unnamed_inherit(outcome)) { return outcome.cents[seat] }
-
-    // Where the unnamed inherit, it's not known yet who is rounded up.
-    exact = outcome.division.amounts[seat]
-    down = rounding.round_one_down(exact, per_cent, unit)
-    if per_cent.mul_int(down) == exact { down } else { down + unit.cents }
-  })
-
-  // Rounding up to the dollar can take more than there is, if the estate has odd cents.
-  min((amounts.max() else 0) - @share(seat).cents, @settlement.held.cents)
-}

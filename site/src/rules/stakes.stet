@@ -1,5 +1,6 @@
 // What waits on one open list, found by comparing outcomes that differ only in that list.
 import ./family { Id }
+import ./prospects
 import ./releases { payable_cents }
 import ./report { Report, Seat }
 
@@ -29,7 +30,8 @@ pub fn on_list(report: Report, list: Id) -> Stake {
   seats = report.seats().filter(seat => {
     not report.is_stand_in(seat)
       and (differs.has(seat)
-        or (report.share_could_rise(seat) and report.lists_over(seat).has(list)))
+        or (prospects.share_could_rise(report, seat)
+          and prospects.lists_over(report, seat).has(list)))
   })
 
   Stake { cents, seats }

@@ -5,6 +5,7 @@ import ../rules/money
 import ../rules/naming
 import ../rules/outcomes { Outcome }
 import ../rules/pools
+import ../rules/prospects
 import ../rules/report { Report, Seat }
 import ../rules/stakes
 import ../rules/suppositions { Supposition }
@@ -14,7 +15,7 @@ import ./step_words { steps_to, trail }
 pub fn for_seat(report: Report, seat: Seat) -> List<Text> {
   if report.is_stand_in(seat) { return for_list(report, seat) }
   if report.is_heir(seat) { return for_heir(report, seat) }
-  if not report.share_could_rise(seat) {
+  if not prospects.share_could_rise(report, seat) {
     is_dead = report.estate.family.people[seat].fate == :died_earlier
     return if is_dead { for_dead(report, seat) } else { for_gift(report, seat) }
   }
@@ -26,7 +27,7 @@ pub fn for_seat(report: Report, seat: Seat) -> List<Text> {
 fn for_list(report: Report, list: Id) -> List<Text> {
   opening =
     "{report.name(list)} haven't all been traced. There may be any number of others, or none."
-  if not report.share_could_rise(list) {
+  if not prospects.share_could_rise(report, list) {
     return [
       opening,
       "After earlier gifts nothing would reach them, so only {odd_money(report.estate)} wait on them.",
@@ -51,7 +52,7 @@ fn for_list(report: Report, list: Id) -> List<Text> {
 
 // Someone who has nothing yet, but could inherit.
 fn for_waiting(report: Report, seat: Seat) -> List<Text> {
-  (name, lists) = (report.name(seat), report.lists_over(seat))
+  (name, lists) = (report.name(seat), prospects.lists_over(report, seat))
   since = if lists.is_empty() {
     ""
   } else {
@@ -65,7 +66,7 @@ fn for_waiting(report: Report, seat: Seat) -> List<Text> {
   }
 
   (sentences, supposed) = account(report, suppositions.best_for(report, seat), seat)
-  largest = if report.has_no_best(seat) { "" } else { ", which gives the largest share" }
+  largest = if prospects.has_no_best(report, seat) { "" } else { ", which gives the largest share" }
   ["Nothing can be paid yet{since}. Suppose that {supposing(report, supposed)}{largest}."]
     + sentences
 }
@@ -96,7 +97,7 @@ fn for_heir(report: Report, seat: Seat) -> List<Text> {
 
   var (sentences, condition) = at_worst(report, seat)
   sentences += rounding_note(report, seat)
-  if report.share_could_rise(seat) {
+  if prospects.share_could_rise(report, seat) {
     return sentences + ["That supposes {condition}, and is the least that {name} can get."]
   }
 
@@ -104,7 +105,7 @@ fn for_heir(report: Report, seat: Seat) -> List<Text> {
     sentences.push("That supposes {condition}, but {name}'s share is the same whatever the news.")
   }
 
-  if report.amount_could_rise(seat) {
+  if prospects.amount_could_rise(report, seat) {
     (unit, value) = (report.estate.unit, report.estate.value)
     or_less = if unit.odd_cents(value) > 0 { ", or part of one," } else { "" }
     sentences.push("An odd {unit.name}{or_less} may follow when the rest is released.")

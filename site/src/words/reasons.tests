@@ -275,8 +275,8 @@ test "with open lists, only those who can't inherit hear so, and no most is too 
     at = position(person)
     expect said.contains("Nothing can be paid yet") == (not found.is_heir(id) and most[at].top > 0)
     expect (most[at].top == 0 and final[at].top == 0) or not said.contains("takes nothing")
-    expect found.lists_over(id).is_empty() or not found.is_heir(id)
-    if found.most_to_come(id) is some(cents) {
+    expect prospects.lists_over(found, id).is_empty() or not found.is_heir(id)
+    if prospects.most_to_come(found, id) is some(cents) {
       expect final[at].is_below(model.exact(found.share(id).cents + cents + unit.cents))
     }
   }
@@ -287,7 +287,7 @@ test "others who are found can add to a pool, so no most is given for it" {
   var estate = estate_of(120, :corrow, children: "Ann, Ben+, Jon+")
   list_children(edit estate.family, "Ben", "Eve, Fay, Gus, Hal")
   list_children(edit estate.family, "Jon", "...")
-  expect report_on(estate).most_to_come(id_of(estate.family, "Eve")) is none
+  expect prospects.most_to_come(report_on(estate), id_of(estate.family, "Eve")) is none
 }
 
 test "in whole dollars, the most to come allows for rounding up, but not past what's held" {
@@ -296,7 +296,7 @@ test "in whole dollars, the most to come allows for rounding up, but not past wh
   var estate = Estate { ..estate_of(100, :dunhollow, children: "Ann, Jon?, Ben+"), unit: :dollar }
   list_children(edit estate.family, "Jon", "")
   list_children(edit estate.family, "Ben", "Eve ...")
-  expect report_on(estate).most_to_come(id_of(estate.family, "Jon")) == 34_00
+  expect prospects.most_to_come(report_on(estate), id_of(estate.family, "Jon")) == 34_00
 
   // A gift leaves Ben's branch 20 cents of $100.50, so Ann's $100.30 can't become $101.
   var small = Estate {
@@ -307,7 +307,8 @@ test "in whole dollars, the most to come allows for rounding up, but not past wh
 
   list_children(edit small.family, "Ben", "...")
   small.family.set_gift(1, 100_10)
-  expect report_on(small).share(0).cents == 100_00 and report_on(small).most_to_come(0) == 50
+  expect report_on(small).share(0).cents == 100_00
+    and prospects.most_to_come(report_on(small), 0) == 50
 }
 
 // The people named in some text, in a family whose names are numbers.

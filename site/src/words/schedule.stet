@@ -2,6 +2,7 @@
 import fields
 import ../rules/family { Id }
 import ../rules/interview { is_in_play }
+import ../rules/prospects
 import ../rules/report { Report, Seat }
 import ../rules/settlement { Share }
 import ./kinship
@@ -99,19 +100,19 @@ fn figures(report: Report, share: Share) -> Row {
 // The relatives in play who have no share today, but could inherit.
 pub fn waiting(report: Report) -> List<Seat> {
   claim result.all_distinct(seat => seat) and every id in 0..report.estate.family.people.size {
-    result.has(id) == (is_unpaid(report, id) and report.has_a_better_outcome(id))
+    result.has(id) == (is_unpaid(report, id) and prospects.has_a_better_outcome(report, id))
   }
 
-  unpaid(report).filter(seat => report.share_could_rise(seat))
+  unpaid(report).filter(seat => prospects.share_could_rise(report, seat))
 }
 
 // The relatives in play who get nothing, however things turn out.
 pub fn passed_over(report: Report) -> List<Seat> {
   claim result.all_distinct(seat => seat) and every id in 0..report.estate.family.people.size {
-    result.has(id) == (is_unpaid(report, id) and not report.has_a_better_outcome(id))
+    result.has(id) == (is_unpaid(report, id) and not prospects.has_a_better_outcome(report, id))
   }
 
-  unpaid(report).filter(seat => not report.share_could_rise(seat))
+  unpaid(report).filter(seat => not prospects.share_could_rise(report, seat))
 }
 
 fn unpaid(report: Report) -> List<Seat> {
