@@ -55,7 +55,7 @@ pub fn for_subject(estate: Estate, report: read Report?, basis: Basis, subject: 
   match (subject, report) {
     (:deceased, _) => for_deceased(estate)
     (:person(id), some(settled)) =>
-      with_share(for_person(estate, id, settled.name(id)), settled, basis, id)
+      with_prospect(for_person(estate, id, settled.name(id)), settled, basis, id)
     (:person(id), none) => for_person(estate, id, naming.names(estate)[id])
     (:state, some(settled)) => for_state(settled, basis)
     (:held_back, some(settled)) => for_held(settled, basis)
@@ -131,30 +131,46 @@ fn figures(report: Report, basis: Basis, seat: Seat?, amount: Grains) -> (Text, 
   (report.fraction(amount).percent_text(), Basis.whole_estate.figure(report, seat, amount))
 }
 
-fn with_share(take mark: Mark, report: Report, basis: Basis, seat: Seat) -> Mark {
-  share = report.share(seat)
-  to_come = prospects.most_to_come(report, seat).map(cents => money.short_text(cents))
-  if report.is_heir(seat) {
-    mark.tone = :heir
-    (mark.figure, mark.exact) = figures(report, basis, seat, share.exact)
-    mark.caption = report.estate.unit.amount_text(share.cents)
-    if prospects.share_could_rise(report, seat) {
-      mark.tag = if to_come is some(most) { "up to {most} more" } else { "could get more" }
+// The card of someone who isn't known to be living keeps the caption that says so.
+fn with_prospect(take mark: Mark, report: Report, basis: Basis, id: Id) -> Mark {
+  is_living = report.estate.family.people[id].fate == :living
+  match prospects.of(report, id) {
+    :heir => return with_share(mark, report, basis, id)
+    :nothing_yet => {
+      if is_living { mark.caption = "Nothing yet" }
+      mark.tag = if to_come(report, id) is some(most) {
+        "could get {most}"
+      } else {
+        "could inherit"
+      }
     }
-  } else if prospects.share_could_rise(report, seat) {
-    if mark.tone == :plain { mark.caption = "Nothing yet" }
+    :takes_nothing => if is_living { mark.caption = "Takes nothing" }
 
-    // A stand-in holds the whole of a pot, of which anyone named beside them would have some.
-    mark.tag = if to_come is some(most) and not report.is_stand_in(seat) {
-      "could get {most}"
-    } else {
-      "could inherit"
-    }
-  } else if mark.tone == :plain {
-    mark.caption = "Takes nothing"
+    // This has no figure, since a stand-in holds the whole of a pot that the named would share.
+    :open_list => if prospects.share_could_rise(report, id) { mark.tag = "could inherit" }
   }
 
   mark
+}
+
+fn with_share(take mark: Mark, report: Report, basis: Basis, seat: Seat) -> Mark {
+  share = report.share(seat)
+  mark.tone = :heir
+  (mark.figure, mark.exact) = figures(report, basis, seat, share.exact)
+  mark.caption = report.estate.unit.amount_text(share.cents)
+  if prospects.share_could_rise(report, seat) {
+    mark.tag = if to_come(report, seat) is some(most) {
+      "up to {most} more"
+    } else {
+      "could get more"
+    }
+  }
+
+  mark
+}
+
+fn to_come(report: Report, seat: Seat) -> Text? {
+  prospects.most_to_come(report, seat).map(cents => money.short_text(cents))
 }
 
 pub fn Mark.spoken(self) -> Text {

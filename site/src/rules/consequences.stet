@@ -372,9 +372,7 @@ pub proof fn nobody_is_underpaid(found: Report, seat: Int) {
 // Someone who is told that they take nothing gets nothing in any outcome.
 pub proof fn nobody_is_written_off(found: Report, outcome: Outcome, per_cent: Grains, seat: Seat) {
   require is_sound(outcome, found.estate, per_cent) and seat < found.settlement.shares.size
-  require not found.is_stand_in(seat)
-    and not found.is_heir(seat)
-    and not prospects.share_could_rise(found, seat)
+  require prospects.of(found, seat) == :takes_nothing
   claim outcome.division.amounts[seat].value() == 0
 
   prove every listed in found.settlement.outcomes {

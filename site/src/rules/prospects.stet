@@ -1,8 +1,24 @@
-// What each seat may yet come to, for the cards, the reasons and the statement to tell.
+// Where each seat stands today, and what it may yet come to.
 import ./family { Id }
 import ./pools
 import ./report { Report, Seat }
 import ./rounding
+
+// `open_list` is a stand-in's. One whose list has been closed has it too, but is never shown.
+pub type Prospect = heir | nothing_yet | takes_nothing | open_list
+
+// A card, its reason and the statement all go by this, which is why they agree.
+pub fn of(report: Report, seat: Seat) -> Prospect {
+  if report.is_stand_in(seat) {
+    :open_list
+  } else if report.is_heir(seat) {
+    :heir
+  } else if share_could_rise(report, seat) {
+    :nothing_yet
+  } else {
+    :takes_nothing
+  }
+}
 
 // Whether some outcome gives this seat a larger exact share than it has today.
 pub fn share_could_rise(report: Report, seat: Seat) -> Bool {

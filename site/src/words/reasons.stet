@@ -13,14 +13,14 @@ import ./kinship
 import ./step_words { steps_to, trail }
 
 pub fn for_seat(report: Report, seat: Seat) -> List<Text> {
-  if report.is_stand_in(seat) { return for_list(report, seat) }
-  if report.is_heir(seat) { return for_heir(report, seat) }
-  if not prospects.share_could_rise(report, seat) {
-    is_dead = report.estate.family.people[seat].fate == :died_earlier
-    return if is_dead { for_dead(report, seat) } else { for_gift(report, seat) }
+  match prospects.of(report, seat) {
+    :heir => for_heir(report, seat)
+    :nothing_yet => for_waiting(report, seat)
+    :takes_nothing if report.estate.family.people[seat].fate == :died_earlier =>
+      for_dead(report, seat)
+    :takes_nothing => for_gift(report, seat)
+    :open_list => for_list(report, seat)
   }
-
-  for_waiting(report, seat)
 }
 
 // What waits on an open list.

@@ -2,7 +2,7 @@
 import fields
 import ../rules/family { Id }
 import ../rules/interview { is_in_play }
-import ../rules/prospects
+import ../rules/prospects { Prospect }
 import ../rules/report { Report, Seat }
 import ../rules/settlement { Share }
 import ./kinship
@@ -40,7 +40,7 @@ fn heirs(found: Report) -> List<Seat> {
   }
 
   seats = found.seats()
-  paid = seats.filter(seat => found.is_heir(seat))
+  paid = seats.filter(seat => prospects.of(found, seat) == :heir)
   proof report.heirs_have_every_cent(found, seats, paid)
   paid
 }
@@ -103,7 +103,7 @@ pub fn waiting(report: Report) -> List<Seat> {
     result.has(id) == (is_unpaid(report, id) and prospects.has_a_better_outcome(report, id))
   }
 
-  unpaid(report).filter(seat => prospects.share_could_rise(report, seat))
+  relatives_with(report, :nothing_yet)
 }
 
 // The relatives in play who get nothing, however things turn out.
@@ -112,17 +112,20 @@ pub fn passed_over(report: Report) -> List<Seat> {
     result.has(id) == (is_unpaid(report, id) and not prospects.has_a_better_outcome(report, id))
   }
 
-  unpaid(report).filter(seat => not prospects.share_could_rise(report, seat))
+  relatives_with(report, :takes_nothing)
 }
 
-fn unpaid(report: Report) -> List<Seat> {
+fn relatives_with(report: Report, prospect: Prospect) -> List<Seat> {
+  spec people = report.estate.family.people
   claim result.all_distinct(seat => seat)
-  claim every seat in result { seat < report.estate.family.people.size }
-  claim every id in 0..report.estate.family.people.size { result.has(id) == is_unpaid(report, id) }
+  claim every seat in result { seat < people.size }
+  claim every id, person in people {
+    result.has(id)
+      == (is_in_play(report.estate, person.group) and prospects.of(report, id) == prospect)
+  }
 
   report.seats()
-    .filter(seat => seat != report.state_seat() and not report.is_stand_in(seat))
-    .filter(seat => not report.is_heir(seat))
+    .filter(seat => seat != report.state_seat() and prospects.of(report, seat) == prospect)
 }
 
 // Whether this is a named relative in play who has no share today.
