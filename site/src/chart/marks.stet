@@ -7,6 +7,7 @@ import ../rules/money
 import ../rules/naming
 import ../rules/prospects
 import ../rules/report { Report, Seat }
+import ../words/held_words
 import ../words/kinship
 import ./basis { Basis }
 import ./fitting
@@ -113,11 +114,7 @@ fn for_held(report: Report, basis: Basis) -> Mark {
   Mark {
     tone: :held,
     name: "Held back",
-    relation: if report.open_lists().is_empty() {
-      "Until survival is known"
-    } else {
-      "Until all are traced"
-    },
+    relation: held_words.until(report),
     figure,
     exact,
     caption: report.estate.unit.amount_text(held.cents),

@@ -55,7 +55,7 @@ pub fn most_to_come(report: Report, seat: Seat) -> Int? {
   if report.is_past_ten() or has_no_best(report, seat) { return none }
 
   (per_cent, unit) = (report.settlement.per_cent, report.estate.unit)
-  has_lists = not report.open_lists().is_empty()
+  has_lists = report.has_open_list()
   amounts = report.settlement.outcomes.map(outcome => {
     if not (has_lists and report.unnamed_inherit(outcome)) { return outcome.cents[seat] }
 

@@ -204,6 +204,11 @@ pub fn payable_cents(report: Report, outcome: Outcome) -> List<Int> {
   List.filled_by(cents.size, seat => if report.is_stand_in(seat) { 0 } else { cents[seat] })
 }
 
+// The releases that the page lists. Past ten, there are too many to work out.
+pub fn listed(report: Report) -> List<Release> {
+  if report.is_past_ten() or not report.has_held() { [] } else { releases(report) }
+}
+
 // The people whose survival makes a difference, and every open list. Past ten that's all of them,
 // since news of any brings the releases nearer.
 pub fn awaited(report: Report, all: [Release]) -> List<Id> {

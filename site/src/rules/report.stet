@@ -16,6 +16,8 @@ import ./settlement { Settlement, Share, has_safe_cents, is_least, is_nothing }
 part proofs/report
 
 // Each unknown survival doubles the number of outcomes. With more than this, they aren't all tried.
+// The claims write 10 and not this name, so that they pin the limit: changing it here alone fails
+// the proofs.
 pub const most_unknown = 10
 
 pub type Standing = unfinished | settled(Report)
@@ -178,6 +180,15 @@ pub fn Report.is_stand_in(self, seat: Seat) -> Bool {
 // The stand-ins of the open lists in play.
 pub fn Report.open_lists(self) -> List<Id> { @unknown.filter(id => @is_stand_in(id)) }
 
+pub fn Report.has_open_list(self) -> Bool { @unknown.any(id => @is_stand_in(id)) }
+
+// Whether every amount is rounded down, and the odd cents are held.
+pub fn Report.rounds_all_down(self) -> Bool {
+  claim result == (@unknown.size > 10 or waits_on_a_list(@estate))
+
+  @is_past_ten() or @has_open_list()
+}
+
 // Whether relatives who haven't been named would inherit in this outcome.
 pub fn Report.unnamed_inherit(self, outcome: Outcome) -> Bool {
   @unknown.any(id => @is_stand_in(id) and not outcome.division.amounts[id].is_zero())
@@ -217,10 +228,9 @@ pub fn Report.has_held(self) -> Bool {
   claim result or is_nothing(@settlement.held)
 
   // Only a report that rounds everything down holds odd cents when no fraction is held.
-  spec rounds_down = @is_past_ten() or waits_on_a_list(@estate)
-  claim rounds_down or result == (@settlement.held.exact.value() != 0)
+  claim @rounds_all_down() or result == (@settlement.held.exact.value() != 0)
 
-  proof if not rounds_down and @settlement.held.exact.value() == 0 { no_cent_is_held(self) }
+  proof if not @rounds_all_down() and @settlement.held.exact.value() == 0 { no_cent_is_held(self) }
   not @settlement.held.exact.is_zero() or @settlement.held.cents != 0
 }
 

@@ -34,7 +34,7 @@ pub view Workspace(estate: Estate) {
       if @settled is some(found) {
         <div class="statement paper">
           <ShareTable report={found}/>
-          if found.has_held() or not found.open_lists().is_empty() { <HeldBack report={found}/> }
+          if found.has_held() or found.has_open_list() { <HeldBack report={found}/> }
           <Unpaid report={found}/>
           <OtherCodes report={found}/>
         </div>

@@ -124,11 +124,7 @@ fn at_worst(report: Report, seat: Seat) -> (List<Text>, Text) {
   others = if counts_children { "enough others" } else { "others" }
   if report.is_past_ten() {
     steps = steps_to(report, report.settlement.outcomes[0], seat)
-    lists = if report.open_lists().is_empty() {
-      ""
-    } else {
-      ", and {others} are found in every open list"
-    }
+    lists = if report.has_open_list() { ", and {others} are found in every open list" } else { "" }
 
     return (trail(report, steps, seat), "everyone whose survival is unknown is living{lists}")
   }

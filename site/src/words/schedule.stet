@@ -5,6 +5,7 @@ import ../rules/interview { is_in_play }
 import ../rules/prospects { Prospect }
 import ../rules/report { Report, Seat }
 import ../rules/settlement { Share }
+import ./held_words
 import ./kinship
 import ./reasons
 
@@ -64,22 +65,11 @@ fn heir_row(report: Report, seat: Seat) -> Row {
 }
 
 fn held_row(report: Report) -> Row {
-  odd = reasons.odd_money(report.estate)
-  why = if report.settlement.held.exact.is_zero() {
-    "These are the {odd}, left by rounding every share down."
-  } else if not report.open_lists().is_empty() {
-    "Who gets this depends on relatives who haven't been traced. It includes any {odd}."
-  } else if report.is_past_ten() {
-    "Who gets this depends on survivals that aren't known. It includes any {odd}."
-  } else {
-    "Who gets this depends on a survival that isn't known."
-  }
-
   Row {
     ..figures(report, report.settlement.held),
     id: "held",
     name: "Held back",
-    why,
+    why: held_words.why(report),
     is_held: true,
   }
 }
