@@ -1,114 +1,75 @@
 // Asks what each descendant has already been given.
+import ../gift_boxes { Button, GiftBox }
 import ../rules/estate { Estate }
-import ../rules/family { Id }
 import ../rules/interview
-import ../rules/money { Cents }
+import ../rules/money
 import ../rules/naming
 import ../session
 import ../words/kinship
+import ../words/question_words
 
-data Row { key id: Id, typed: Text }
-
-fn first_rows(estate: Estate) -> List<Row> {
+fn first_boxes(estate: Estate) -> List<GiftBox> {
   interview.gift_candidates(estate).map(id => {
+    recorded = estate.family.people[id].gift
     if session.revising is none and session.unfinished.gifts.get(id) is some(typed) {
-      return Row { id, typed }
+      return GiftBox { id, recorded, typed }
     }
 
-    gift = estate.family.people[id].gift else 0
-    Row { id, typed: if gift == 0 { "" } else { money.text(gift) } }
+    gift = recorded else 0
+    GiftBox { id, recorded, typed: if gift == 0 { "" } else { money.text(gift) } }
   })
-}
-
-fn Row.gift(self) -> Cents? {
-  if @typed.is_blank() { 0 } else { money.parse(@typed) }
 }
 
 // The children go beside the buttons.
 pub view GiftsForm(estate: Estate, children: view()) {
-  var rows = first_rows(estate)
-  var has_tried = false
-  var has_tried_continue = false
+  var boxes = first_boxes(estate)
+  var last_pressed: Button? = none
 
   live names = naming.names(estate)
-  live is_blank = @rows.all(row => row.typed.is_blank())
-  live new_rows = @rows.filter(row => estate.family.people[row.id].gift is none)
-  live skips_the_new =
-    0 < @new_rows.size < @rows.size and @new_rows.all(row => row.typed.is_blank())
-  live keeps_gifts =
-    session.revising is none and @rows.any(row => (estate.family.people[row.id].gift else 0) > 0)
+  live for_none = gift_boxes.button_for_none(@boxes, session.revising is not none)
 
-  // A form with nothing new in it is no answer, since a stray Enter can send one unread.
-  fn submit() {
-    @has_tried = true
-    @has_tried_continue = true
-    if @skips_the_new { return Window.focus("gift-{@new_rows[0].id}") }
-    if @is_blank { return Window.focus("gift-{@rows[0].id}") }
+  // A message stays for as long as the last press would be refused again.
+  live answer = @last_pressed.map(button => gift_boxes.answer(button, @boxes))
 
-    record_boxes()
-  }
-
-  fn submit_no_others() {
-    @has_tried = true
-    @has_tried_continue = false
-    record_boxes()
-  }
-
-  fn record_boxes() {
-    var gifts = List<(Id, Cents)>()
-    for row in @rows {
-      gift = row.gift() else return Window.focus("gift-{row.id}")
-      gifts.push((row.id, gift))
+  fn press(button: Button) {
+    @last_pressed = button
+    match gift_boxes.answer(button, @boxes) {
+      :record(gifts) => session.set_gifts(gifts)
+      :refuse(refusal) => Window.focus("gift-{refusal.ids[0]}")
     }
-
-    session.set_gifts(gifts)
   }
 
-  <form on.submit={submit()}>
+  <form on.submit={press(:go_on)}>
     <hgroup>
       <h2>"Did {naming.deceased(estate)} give anyone an advance?"</h2>
       <p>
         "A large gift, such as the deposit on a house, counts toward a share. Leave a box empty for anyone who had none."
       </p>
     </hgroup>
-    for at, row in @rows {
-      name = @names[row.id]
+    for at, box in @boxes {
+      name = @names[box.id]
       <label class="gift">
-        <span>{name}<small>{kinship.relation(estate.family, row.id)}</small></span>
+        <span>{name}<small>{kinship.relation(estate.family, box.id)}</small></span>
         <input
-          id="gift-{row.id}"
+          id="gift-{box.id}"
           aria-label="Gift to {name}"
           inputmode="decimal"
           placeholder="$0"
           autocomplete="off"
           autofocus={at == 0}
-          aria-invalid={@has_tried and row.gift() is none}
-          value={edit @rows[at].typed}
-          on.input={session.draft_gift(row.id, value)}
+          aria-invalid={@last_pressed is not none and box.gift() is none}
+          value={edit @boxes[at].typed}
+          on.input={session.draft_gift(box.id, value)}
         />
       </label>
     }
-    if @has_tried_continue and @skips_the_new {
-      unasked = kinship.joined(@new_rows.map(row => @names[row.id]))
-      button = if @keeps_gifts { `"No other gifts"` } else { `"No gifts" if nobody listed had one` }
-      <p class="problem" role="alert">
-        "Nothing is recorded yet for {unasked}. Write a gift there, even 0, or press {button}."
-      </p>
-    } else if @has_tried_continue and @is_blank {
-      <p class="problem" role="alert">`Write a gift, or press "No gifts".`</p>
-    } else if @has_tried and @rows.any(row => row.gift() is none) {
-      <p class="problem" role="alert">"Write each gift as an amount, such as 40,000 or 950.25."</p>
+    if @answer is some(:refuse(refusal)) {
+      <p class="problem" role="alert">{question_words.for_refusal(refusal, @names, @for_none)}</p>
     }
     <footer>
       children()
-      if @keeps_gifts {
-        <button type="button" on.click={submit_no_others()}>"No other gifts"</button>
-      } else {
-        <button type="button" on.click={session.set_gifts(@rows.map(row => (row.id, 0)))}>
-          "No gifts"
-        </button>
-      }
-      <button class="primary">"Continue"</button>
+      <button type="button" on.click={press(@for_none)}>{@for_none.label}</button>
+      <button class="primary">{Button.go_on.label}</button>
     </footer>
   </form>
 }

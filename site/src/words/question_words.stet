@@ -1,9 +1,11 @@
 // How each question is put, and how its answer is written down.
+import ../gift_boxes { Button, Refusal }
 import ../rules/estate { Estate }
 import ../rules/family { Fate, Group, Id }
 import ../rules/interview { Question }
 import ../rules/money { Cents }
 import ../rules/naming
+import ./kinship
 
 pub data Wording {
   heading: Text,
@@ -54,6 +56,20 @@ fn for_children_of(estate: Estate, head: Id) -> Wording {
   Wording {
     heading: "Did {name} have children?",
     reason: "{name} {died} before {naming.deceased(estate)}, so any children could inherit in {name}'s place.",
+  }
+}
+
+// Why an answer about gifts wasn't taken. `for_none` is the button beside Continue.
+pub fn for_refusal(refusal: Refusal, names: [Text], for_none: Button) -> Text {
+  press = "press \"{for_none.label}\""
+  match refusal.problem {
+    :nothing_for_the_new => {
+      new = kinship.joined(refusal.ids.map(id => names[id]))
+      caveat = if for_none == :no_gifts { " if nobody listed had one" } else { "" }
+      "Nothing is recorded yet for {new}. Write a gift there, even 0, or {press}{caveat}."
+    }
+    :nothing_written => "Write a gift, or {press}."
+    :bad_amount => "Write each gift as an amount, such as 40,000 or 950.25."
   }
 }
 
