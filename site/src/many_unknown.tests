@@ -2,11 +2,9 @@
 import test_tabs { BrowserTab, css }
 import ./rules/helpers { completed, estate_of, id_of, list_children, missing }
 import ./ruler { Ruler }
-import ./visitor { NoRuler, cards, resume, shares }
+import ./visitor { NoRuler, cards, resume, shares, whys }
 
 with test_tabs, Ruler = NoRuler {}
-
-fn whys(tab: BrowserTab) -> List<Text> { tab.texts(css(".shares .why")) }
 
 test "missing grandchildren only hold up their own branch, however many there are" {
   var estate = estate_of(450_000, :aldermoor, spouse: "Sam", children: "Ann, Ben+")

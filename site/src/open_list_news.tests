@@ -2,11 +2,11 @@
 import test_tabs { BrowserTab, css, wait }
 import ./rules/helpers { completed, estate_of, id_of, list_children, missing }
 import ./ruler { Ruler }
-import ./visitor { NoRuler, answers, begin, cards, compared, name_them, question, resume, shares }
+import ./visitor {
+  NoRuler, answers, begin, cards, compared, name_them, question, resume, shares, shown_releases,
+}
 
 with test_tabs, Ruler = NoRuler {}
-
-fn releases(tab: BrowserTab) -> List<Text> { tab.texts(css(".releases li")) }
 
 fn dashed_cards(tab: BrowserTab) -> List<Text> {
   cards(tab).filter(it => it.contains("not traced"))
@@ -20,7 +20,7 @@ test "a missing son's unknown children hold up only his share" {
   tab.click("No gifts")
   if each(false, true) { tab.reload() }
   expect shares(tab) == ["Sam 2/3 $300,000.00", "Ann 1/6 $75,000.00", "Held back 1/6 $75,000.00"]
-  expect releases(tab) == [
+  expect shown_releases(tab) == [
     "If Jon is living Jon +$75,000.00",
     "If Jon died earlier, and there are no others among Jon's children Ann +$75,000.00",
     "If Jon died earlier, and others are found among Jon's children Stays held until they're named $75,000.00",
@@ -40,7 +40,7 @@ test "in Corrow they hold up their cousin's too, until they're named" {
   tab.click("Don't know")
   expect shares(tab) == ["Ann 1/3 $100,000.00", "Held back 2/3 $200,000.00"]
   expect cards(tab).has("Eve | Grandchild | Nothing yet")
-  expect releases(tab)[..2] == [
+  expect shown_releases(tab)[..2] == [
     "If Jon is living Jon +$100,000.00 Eve +$100,000.00",
     "If Jon died earlier, and there are no others among Jon's children Ann +$50,000.00 Eve +$150,000.00",
   ]
@@ -85,7 +85,7 @@ test "a spouse who counts as a child has a quarter, and the one known child noth
   name_them(tab, "child", "Ann ...")
   expect question(tab) == "" and cards(tab)[1] == "Ann | Child | Nothing yet"
   expect shares(tab) == ["Sam 11/26 $55,000.00", "Held back 15/26 $75,000.00"]
-  expect releases(tab)[0]
+  expect shown_releases(tab)[0]
     == "If there are no others among Pat's children Sam +$25,000.00 Ann +$50,000.00"
 
   tab.click("Name them: Pat's children")
@@ -99,7 +99,7 @@ test "a parent has half while there may be siblings" {
   name_them(tab, "parent", "Mo")
   tab.click("Don't know")
   expect shares(tab) == ["Mo 1/2 $45,000.00", "Held back 1/2 $45,000.00"]
-  expect releases(tab)[0] == "If there are no others among Pat's siblings Mo +$45,000.00"
+  expect shown_releases(tab)[0] == "If there are no others among Pat's siblings Mo +$45,000.00"
 }
 
 test "the state waits while there may be children" {
@@ -110,7 +110,7 @@ test "the state waits while there may be children" {
   }
 
   expect shares(tab) == ["Held back All $90,000.00"]
-  expect releases(tab) == [
+  expect shown_releases(tab) == [
     "If there are no others among Pat's children The state +$90,000.00",
     "If others are found among Pat's children Stays held until they're named $90,000.00",
   ]
@@ -123,7 +123,7 @@ test "the odd cents are held while a list is open" {
   expect shares(tab) == ["Ann 1/3 $33,333.33", "Cy 1/3 $33,333.33", "Held back 1/3 $33,333.34"]
   expect cards(tab).has("Eve | Grandchild | Nothing yet")
   expect tab.texts(css(".tag")) == ["could get $33,333.33", "could inherit"]
-  expect releases(tab) == [
+  expect shown_releases(tab) == [
     "If there are no others among Ben's children Ann +$0.01 Eve +$33,333.33",
     "If others are found among Ben's children Stays held until they're named $33,333.34",
   ]
@@ -140,7 +140,7 @@ test "each open list counts as one of the ten unknowns" {
     expect tab.is_visible("Show all 243 outcomes")
   } else {
     expect shares(tab) == ["Ann 1/7 $17,142.85", "Held back 6/7 $102,857.15"]
-    expect releases(tab) == []
+    expect shown_releases(tab) == []
     expect tab.has_text(css(".unlisted"), "There are 11 unknowns, counting 5 open lists,")
   }
 }
@@ -155,7 +155,7 @@ test "a list that a gift leaves with nothing can still be closed" {
   list_children(edit estate.family, "Ben", "...")
   estate.family.set_gift(id_of(estate.family, "Ben"), 500_00)
   tab = resume(completed(estate))
-  expect tab.texts(css(".held-back h2")) == [heading] and releases(tab).join("") == released
+  expect tab.texts(css(".held-back h2")) == [heading] and shown_releases(tab).join("") == released
   expect said_of(tab, "Ben's children")[1].ends_with("so only odd cents wait on them.")
   tab.click("There are no others: Ben's children")
   expect tab.count(css(".held-back")) == 0

@@ -3,19 +3,19 @@ import test_tabs { BrowserTab, css }
 import ./rules/estate { Estate }
 import ./rules/helpers { completed, estate_of, list_children, missing, report_on }
 import ./rules/releases
-import ./visitor { cards, large_family, resume, shares }
+import ./visitor { cards, large_family, resume, shares, shown_releases }
 import ./words/reasons
 
 with test_tabs
 
 // Ann is living, and these other children are unknown.
-fn with_missing(names: Str, spouse: Str = "") -> Estate {
+fn ann_and(names: Str, spouse: Str = "") -> Estate {
   completed(estate_of(120_000, :brackwater, spouse: spouse, children: "Ann {names}"))
 }
 
 fn printed_releases(tab: BrowserTab) -> List<Text> {
   tab.set_printing(true)
-  tab.texts(css(".releases li"))
+  shown_releases(tab)
 }
 
 fn expect_no_controls(tab: BrowserTab) {
@@ -23,7 +23,7 @@ fn expect_no_controls(tab: BrowserTab) {
 }
 
 test "all sixteen releases are printed, without Show all being pressed" {
-  tab = resume(with_missing("Ben? Cy? Di? Ed?"))
+  tab = resume(ann_and("Ben? Cy? Di? Ed?"))
   printed = printed_releases(tab)
   expect printed.size == 16
   expect printed.has("If Ben, Cy, Di and Ed died earlier Ann +$96,000.00")
@@ -31,7 +31,7 @@ test "all sixteen releases are printed, without Show all being pressed" {
 }
 
 test "of 128 releases, eight are printed, and how many there are" {
-  tab = resume(with_missing("Ben? Cy? Di? Ed? Flo? Gus? Hal?"))
+  tab = resume(ann_and("Ben? Cy? Di? Ed? Flo? Gus? Hal?"))
   expect printed_releases(tab).size == 8
   expect tab.is_visible("These are the first 8 of 128 ways that it could be released.")
   expect_no_controls(tab)
@@ -41,7 +41,7 @@ test "the paper has every release, or else says how many it leaves out" {
   // A spouse whose first portion is the whole estate adds just one release, if living.
   (children, spouse, count) =
     each((1, "", 2), (3, "", 8), (3, "Sam?", 9), (6, "", 64), (6, "Sam?", 65))
-  estate = Estate { ..with_missing(missing(children), spouse: spouse), code: :aldermoor }
+  estate = Estate { ..ann_and(missing(children), spouse: spouse), code: :aldermoor }
   found = report_on(estate)
   all = releases.releases(found).map(release => "If {reasons.supposing(found, release.supposed)}")
   expect all.size == count

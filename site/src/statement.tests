@@ -6,7 +6,10 @@ import ./rules/helpers { completed, estate_of, id_of, list, list_children }
 import ./rules/model
 import ./rules/open_lists { Sketch }
 import ./ruler { Ruler }
-import ./visitor { NoRuler, begin, card, cards, compared, large_family, name_them, resume, shares }
+import ./visitor {
+  NoRuler, begin, card, cards, compared, large_family, name_them, resume, shares, shown_releases,
+  whys,
+}
 
 with test_tabs, Ruler = NoRuler {}
 
@@ -20,7 +23,7 @@ test "the table has every heir and what's held, and adds up" {
   expect column(tab, ".amount")
     == ["$315,000.00", "$45,000.00", "$30,000.00", "$30,000.00", "$60,000.00"]
   expect column(tab, ".total") == ["These add up to $480,000.00."]
-  expect column(tab, ".why")[1]
+  expect whys(tab)[1]
     == "After the spouse's share, $165,000 goes to the descendants. With earlier gifts of $15,000 added in and the total split 3 ways, Ann's part is $60,000. Less the $15,000 already given, that leaves $45,000. That supposes Cat is living, and is the least that Ann can get."
 }
 
@@ -82,12 +85,12 @@ test "each named relative on the tree is in just one part of the statement, as t
   expect relatives_in(tab, ".nothing-yet dt")
     == relatives_in(tab, ".kin:not(.tone-heir):has(.tag) .name")
 
-  (names, whys) = (tab.texts(css(".nothing-yet dt")), tab.texts(css(".nothing-yet dd")))
+  (names, reasons) = (tab.texts(css(".nothing-yet dt")), tab.texts(css(".nothing-yet dd")))
   expect tab.is_visible("Who has nothing yet") == not names.is_empty()
   expect names.all(name => name.to_int() is not none)
   if names.last() is some(name) {
     tab.press_in(card(name), "enter")
-    expect whys.last() == tab.texts(css(".person-panel li")).join(" ")
+    expect reasons.last() == tab.texts(css(".person-panel li")).join(" ")
   }
 
   tab.close()
@@ -151,9 +154,9 @@ test "a long list of outcomes starts short" {
   tab.click("Not married")
   name_them(tab, "child", "Ann, A?, B?, C?, D?")
   for _ in 0..4 { tab.click("No children") }
-  expect tab.texts(css(".releases li")).size == 8
+  expect shown_releases(tab).size == 8
   tab.click("Show all 16 outcomes")
-  expect tab.texts(css(".releases li")).size == 16
+  expect shown_releases(tab).size == 16
 }
 
 test "the same family is shown under each code" {
@@ -235,7 +238,7 @@ test "a gift, a missing son and a dead one each read the same in the table, the 
   estate.family.set_gift(id_of(estate.family, "Ann"), 90_000_00)
   tab = resume(completed(estate))
   expect shares(tab) == ["Ben 1/2 $45,000.00", "Held back 1/2 $45,000.00"]
-  expect column(tab, ".why")[1] == "Who gets this depends on a survival that isn't known."
+  expect whys(tab)[1] == "Who gets this depends on a survival that isn't known."
   expect tab.texts(css(":is(.nothing-yet, .passed-over) :is(h2, dt)"))
     == ["Who has nothing yet", "Cy", "Di", "Who takes nothing", "Ann", "Ed"]
   expect cards(tab)[1..6] == [
@@ -270,15 +273,14 @@ test "two parents split their half, beside a sibling who has the other" {
   list(edit estate.family, :siblings, "Al")
   tab = resume(estate)
   expect shares(tab) == ["Mo 1/4 $22,500.00", "Flo 1/4 $22,500.00", "Al 1/2 $45,000.00"]
-  expect column(tab, ".why")[0]
+  expect whys(tab)[0]
     == "No descendant survives, so parents and siblings each have half of $90,000. The parents' half is $45,000. Split 2 ways, Mo's part is $22,500."
 }
 
 test "with no relatives, the one row is the state's, beside the answers and the rules" {
   tab = resume(completed(estate_of(50_000, :corrow)))
   expect shares(tab) == ["The state All $50,000.00"]
-  expect column(tab, ".why")
-    == ["No relative who could inherit survives, so the estate passes to the state."]
+  expect whys(tab) == ["No relative who could inherit survives, so the estate passes to the state."]
   expect tab.texts(css(".answers li :is(strong, p)"))[6..8] == ["Parents", "None living"]
   expect tab.texts(css(".code-panel :is(dt, dd)"))[2..6] == [
     "Descendants",

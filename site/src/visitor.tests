@@ -4,6 +4,7 @@ import test_tabs { BrowserTab, css, open_tab, wait }
 import ./chart/opening { Frame }
 import ./ruler { Ruler }
 import ./rules/estate { Estate }
+import ./rules/helpers { read_names }
 
 // With this the tree opens whole, and a test can run in the simulated browser, which has no layout.
 pub data NoRuler {}
@@ -46,16 +47,15 @@ pub fn question(tab: BrowserTab) -> Text { tab.texts(css(".question h2")).join("
 
 pub fn answers(tab: BrowserTab) -> List<Text> { tab.texts(css(".answers li p")) }
 
-// Answers with a line such as "Ann, Ben+, Cat?", where Ben died earlier and Cat is unknown.
-// With "..." in the line, there may be others.
+// Answers with a line such as "Ann, Ben+, Cat?", as `read_names` reads it.
 pub fn name_them(tab: BrowserTab, member: Str, names: Str) {
-  if names.contains("...") { tab.click("There may be others") }
-  for at, word in names.replace(",", "").replace("...", "").words().list() {
+  (entries, is_open) = read_names(names)
+  if is_open { tab.click("There may be others") }
+  for at, entry in entries {
     title = "{member} {at + 1}"
     if at > 0 { tab.click("Add a {member}") }
-    tab.type("Name of {title}", word.replace("+", "").replace("?", ""))
-    if word.ends_with("+") { tab.click("Died earlier: {title}") }
-    if word.ends_with("?") { tab.click("Unknown: {title}") }
+    tab.type("Name of {title}", entry.name)
+    if entry.fate != :living { tab.click("{entry.fate.label}: {title}") }
   }
 
   tab.click("Continue")
@@ -81,6 +81,11 @@ pub fn shares(tab: BrowserTab) -> List<Text> {
   cells = tab.texts(css(".shares :is(.who strong, .fraction, .amount)"))
   cells.chunks(3).list().map(row => row.join(" "))
 }
+
+pub fn whys(tab: BrowserTab) -> List<Text> { tab.texts(css(".shares .why")) }
+
+// Each release's condition, followed by what it pays.
+pub fn shown_releases(tab: BrowserTab) -> List<Text> { tab.texts(css(".releases li")) }
 
 pub fn compared(tab: BrowserTab) -> List<Text> {
   tab.texts(css(".other-codes :is(strong, .compared)")).chunks(5).list().map(row => row.join(" | "))

@@ -4,7 +4,9 @@ import test_tabs { BrowserTab, css, open_tab }
 import ./rules/estate { Estate }
 import ./rules/helpers { completed, estate_of, list, list_children, missing }
 import ./ruler { Ruler }
-import ./visitor { NoRuler, begin, cards, compared, name_them, question, resume, shares }
+import ./visitor {
+  NoRuler, begin, cards, compared, name_them, question, resume, shares, shown_releases, whys,
+}
 
 with test_tabs, Ruler = NoRuler {}
 
@@ -22,10 +24,6 @@ fn ticked(estate: Estate) -> BrowserTab {
   tab.click(box)
   tab
 }
-
-fn whys(tab: BrowserTab) -> List<Text> { tab.texts(css(".why")) }
-
-fn releases(tab: BrowserTab) -> List<Text> { tab.texts(css(".releases :is(h3, p)")) }
 
 test "case 1: the amounts are rounded to the dollar, and the fractions stay" {
   tab = sam_and_ann()
@@ -102,8 +100,8 @@ test "case 6: what's held, its releases and the tags are in whole dollars" {
   expect shares(tab) == ["Sam 2/3 $300,000", "Ann 1/6 $75,000", "Held back 1/6 $75,000"]
   expect cards(tab).has("Held back | Until survival is known | 1/6 | $75,000")
   expect tab.texts(css(".held-back h2")) == ["$75,000 is held back"]
-  expect releases(tab)
-    == ["If Jon is living", "Jon +$75,000", "If Jon died earlier", "Ann +$75,000"]
+  expect shown_releases(tab)
+    == ["If Jon is living Jon +$75,000", "If Jon died earlier Ann +$75,000"]
   expect tab.texts(css(".tag")) == ["up to $75,000 more", "could get $75,000"]
 }
 

@@ -8,11 +8,17 @@ import ./model { Exact }
 import ./report { Report }
 import ./settlement { Settlement }
 
-// Lists a group from a line such as "Ann, Ben+, Cat?", where Ben died earlier and Cat is unknown.
-// With "..." in the line, there may be others.
+// Reads a line such as "Ann, Ben+, Cat?", where Ben died earlier and Cat is unknown. With "..." in
+// the line, there may be others.
+pub fn read_names(names: Str) -> (List<Entry>, Bool) {
+  (names.replace(",", "").replace("...", "").words().list().map(entry_for), names.contains("..."))
+}
+
+// Lists a group from a line that `read_names` can read.
 pub fn list(edit family: Family, group: Group, names: Str) {
-  family.set_open(group, names.contains("..."))
-  family.list(group, names.replace(",", "").replace("...", "").words().list().map(entry_for))
+  (entries, is_open) = read_names(names)
+  family.set_open(group, is_open)
+  family.list(group, entries)
 }
 
 pub fn list_children(edit family: Family, head: Str, names: Str) {
@@ -48,14 +54,21 @@ pub fn in_cents(amount: Grains, found: Settlement) -> Exact {
   model.exact(top, bottom)
 }
 
+// Answers the question about gifts, with none but those already given.
+pub fn with_no_other_gifts(take estate: Estate) -> Estate {
+  for id in interview.gift_candidates(estate) {
+    estate.family.set_gift(id, estate.family.people[id].gift else 0)
+  }
+
+  estate
+}
+
 // Answers what's left of the interview with nobody, and with no gifts but those already given.
 pub fn completed(take estate: Estate) -> Estate {
   while interview.next_question(estate) is some(question) {
     match question {
       :who(group) => _ = estate.family.list(group, [])
-      :gifts => for id in interview.gift_candidates(estate) {
-        estate.family.set_gift(id, estate.family.people[id].gift else 0)
-      }
+      :gifts => estate = with_no_other_gifts(estate)
     }
   }
 

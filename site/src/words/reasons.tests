@@ -3,23 +3,14 @@ import ../rules/estate { Estate }
 import ../rules/families {
   Relative, Wealth, grow, grow_deep, grow_uncertain, interviewed, position, with_missing,
 }
-import ../rules/helpers { estate_of, id_of, list, list_children }
+import ../rules/helpers { estate_of, id_of, list, list_children, report_on, with_no_other_gifts }
 import ../rules/interview
 import ../rules/model
 import ../rules/money { Unit }
 import ../rules/open_lists { Sketch }
 
-fn report_on(take estate: Estate) -> Report {
-  for id in interview.gift_candidates(estate) {
-    estate.family.set_gift(id, estate.family.people[id].gift else 0)
-  }
-
-  :settled(found) = report.standing(estate) else panic("the interview isn't over")
-  found
-}
-
 fn why(estate: Estate, name: Str) -> List<Text> {
-  for_seat(report_on(estate), id_of(estate.family, name))
+  for_seat(report_on(with_no_other_gifts(estate)), id_of(estate.family, name))
 }
 
 test "a spouse's reasons" {
@@ -74,7 +65,8 @@ test "in whole dollars, it's odd dollars that wait on a list which gets nothing"
 
   list_children(edit estate.family, "Ben", "...")
   estate.family.set_gift(1, 500_00)
-  expect for_seat(report_on(estate), 4)[1].ends_with("so only odd dollars wait on them.")
+  expect for_seat(report_on(with_no_other_gifts(estate)), 4)[1]
+    .ends_with("so only odd dollars wait on them.")
 }
 
 test "a grandchild's reasons go down the branch, or through the pool" {
@@ -307,8 +299,8 @@ test "in whole dollars, the most to come allows for rounding up, but not past wh
 
   list_children(edit small.family, "Ben", "...")
   small.family.set_gift(1, 100_10)
-  expect report_on(small).share(0).cents == 100_00
-    and prospects.most_to_come(report_on(small), 0) == 50
+  found = report_on(with_no_other_gifts(small))
+  expect found.share(0).cents == 100_00 and prospects.most_to_come(found, 0) == 50
 }
 
 // The people named in some text, in a family whose names are numbers.
