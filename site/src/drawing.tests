@@ -1,10 +1,9 @@
 // The family tree, as it's drawn.
-import test_tabs { BrowserTab, css, open_tab, wait }
-import ./chart/layout { card_width }
-import ./rules/helpers { estate_of }
+import test_tabs { css, open_tab }
+import ./rules/helpers { estate_of, give }
 import ./ruler { Ruler }
 import ./visitor {
-  NoRuler, begin, card, cards, is_in_frame, large_family, name_them, problems, question, resume,
+  NoRuler, begin, card, cards, large_family, name_them, problems, question, resume,
 }
 
 with test_tabs, Ruler = NoRuler {}
@@ -159,8 +158,8 @@ test "where a first portion makes long fractions, the tree's are of the rest" {
 test "a long fraction gives way to a percentage, once a new child's gift has been asked for" {
   var estate = estate_of(1, :aldermoor, spouse: "Sam", children: "Ann, Ben")
   estate.value = 612_345_67
-  estate.family.set_gift(1, 40_000_00)
-  estate.family.set_gift(2, 0)
+  give(edit estate, "Ann", 40_000_00)
+  give(edit estate, "Ben", 0)
   tab = resume(estate)
   tab.click("Change Children")
   tab.click("Add a child")
@@ -187,7 +186,7 @@ test "a long fraction gives way to a percentage, once a new child's gift has bee
 test "four digits below the line are kept, and five aren't" {
   (dollars, figure) = each((9999, "4999/9999"), (5000, "about 50.0%"))
   var estate = estate_of(dollars, :brackwater, children: "Ann, Ben")
-  estate.family.set_gift(0, 1_00)
-  estate.family.set_gift(1, 0)
+  give(edit estate, "Ann", 1_00)
+  give(edit estate, "Ben", 0)
   expect resume(estate).texts(css(".tone-heir .figure"))[0] == figure
 }

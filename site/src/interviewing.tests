@@ -3,7 +3,7 @@ import test_tabs { css, open_tab }
 import ./rules/codes { Code }
 import ./rules/estate { Estate }
 import ./rules/families { Relative, answer, grow }
-import ./rules/helpers { estate_of }
+import ./rules/helpers { estate_of, give }
 import ./rules/interview
 import ./ruler { Ruler }
 import ./visitor { NoRuler, answers, begin, name_them, problems, question, resume, save }
@@ -153,8 +153,8 @@ test "gifts are only recorded by writing an amount or pressing No gifts" {
   var estate = estate_of(1000, :brackwater, children: "Ann, Ben")
   is_changing = each(false, true)
   if is_changing {
-    estate.family.set_gift(0, 70_00)
-    estate.family.set_gift(1, 0)
+    give(edit estate, "Ann", 70_00)
+    give(edit estate, "Ben", 0)
   }
 
   (to_ann, to_ben, recorded) = each(
@@ -246,8 +246,8 @@ test "a child who is added later is asked about gifts" {
 test "the gifts stay until a new person's box has an amount, or the button for none is pressed" {
   var estate = estate_of(1000, :brackwater, children: "Ann, Ben, Cy, Di")
   to_ann = each(0, 70_00)
-  estate.family.set_gift(0, to_ann)
-  estate.family.set_gift(1, 0)
+  give(edit estate, "Ann", to_ann)
+  give(edit estate, "Ben", 0)
   tab = resume(estate)
   if each(false, true) { tab.type("Gift to Ben", "0") }
   tab.press_in("Gift to Ann", "enter")

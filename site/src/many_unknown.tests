@@ -1,6 +1,6 @@
 // What the page shows when more than ten survivals are unknown.
-import test_tabs { BrowserTab, css }
-import ./rules/helpers { completed, estate_of, id_of, list_children, missing }
+import test_tabs { css }
+import ./rules/helpers { completed, estate_of, give, list_children, missing }
 import ./ruler { Ruler }
 import ./visitor { NoRuler, cards, resume, shares, whys }
 
@@ -25,7 +25,7 @@ test "amounts are rounded down and no releases are listed, until news leaves ten
 
 test "a gift still counts" {
   var estate = estate_of(110_000, :brackwater, children: "Ann, Ben {missing(11)}")
-  estate.family.set_gift(id_of(estate.family, "Ann"), 7000_00)
+  give(edit estate, "Ann", 7000_00)
   expect shares(resume(completed(estate)))
     == ["Ann 1/55 $2,000.00", "Ben 9/110 $9,000.00", "Held back 9/10 $99,000.00"]
 }
@@ -72,8 +72,8 @@ test "the rest of the statement is there, with no figures for what could come la
 
 test "a gift only means nothing if no news could change that" {
   var estate = estate_of(12_000, :brackwater, children: "Ann, Ben, Cat {missing(11)}")
-  estate.family.set_gift(id_of(estate.family, "Ben"), 11_999_00)
-  estate.family.set_gift(id_of(estate.family, "Cat"), 12_000_00)
+  give(edit estate, "Ben", 11_999_00)
+  give(edit estate, "Cat", 12_000_00)
   tab = resume(completed(estate))
   expect cards(tab)[2..4]
     == ["Ben | Child, had $11,999 | Nothing yet", "Cat | Child, had $12,000 | Takes nothing"]
@@ -91,7 +91,7 @@ test "the comparison says \"nothing yet\" where another code would hold an heir'
 test "an odd cent is shown as held, even when no fraction is" {
   var estate = estate_of(100, :brackwater, children: "Ann, Ben, Cat, Dan+")
   list_children(edit estate.family, "Dan", missing(11))
-  estate.family.set_gift(id_of(estate.family, "Dan"), 500_00)
+  give(edit estate, "Dan", 500_00)
   tab = resume(completed(estate))
   expect shares(tab) == ["Ann 1/3 $33.33", "Ben 1/3 $33.33", "Cat 1/3 $33.33", "Held back 0 $0.01"]
   expect whys(tab)[3] == "These are the odd cents, left by rounding every share down."

@@ -1,6 +1,6 @@
 // The statement while a list is open, and news of it.
 import test_tabs { BrowserTab, css, wait }
-import ./rules/helpers { completed, estate_of, id_of, list_children, missing }
+import ./rules/helpers { completed, estate_of, give, list_children, missing }
 import ./ruler { Ruler }
 import ./visitor {
   NoRuler, answers, begin, cards, compared, name_them, question, resume, shares, shown_releases,
@@ -153,7 +153,7 @@ test "a list that a gift leaves with nothing can still be closed" {
 
   var estate = estate_of(dollars, :brackwater, children: "Ann, Ben+, Cy, Di")
   list_children(edit estate.family, "Ben", "...")
-  estate.family.set_gift(id_of(estate.family, "Ben"), 500_00)
+  give(edit estate, "Ben", 500_00)
   tab = resume(completed(estate))
   expect tab.texts(css(".held-back h2")) == [heading] and shown_releases(tab).join("") == released
   expect said_of(tab, "Ben's children")[1].ends_with("so only odd cents wait on them.")

@@ -3,10 +3,9 @@ import test_tabs { BrowserTab, css, open_tab }
 import ./rules/codes { Code }
 import ./rules/direction
 import ./rules/estate { Estate }
-import ./rules/families { interviewed }
-import ./rules/helpers { completed, estate_of }
+import ./rules/families { Sketch, interviewed }
+import ./rules/helpers { completed, estate_of, give }
 import ./rules/interview
-import ./rules/open_lists { Sketch }
 import ./ruler { Ruler }
 import ./visitor { NoRuler, name_them, resume, saved_estate }
 
@@ -87,7 +86,7 @@ test "a name is saved, and offered for correction, just as it was typed" {
 
 test "the advice about gifts sets its names apart" {
   var estate = estate_of(900, :brackwater, children: "א, ב, ג")
-  estate.family.set_gift(0, 70_00)
+  give(edit estate, "א", 70_00)
   tab = resume(estate)
   tab.click("Continue")
   expect tab.count(css(".problem")) == 1

@@ -1,10 +1,11 @@
 // The written statement under the tree.
 import test_tabs { BrowserTab, css, open_tab }
 import ./rules/codes { Code }
-import ./rules/families { Relative, Wealth, grow_uncertain, interviewed, position, with_missing }
-import ./rules/helpers { completed, estate_of, id_of, list, list_children }
+import ./rules/families {
+  Relative, Sketch, Wealth, grow_uncertain, interviewed, positions, with_missing,
+}
+import ./rules/helpers { completed, estate_of, give, list, list_children }
 import ./rules/model
-import ./rules/open_lists { Sketch }
 import ./ruler { Ruler }
 import ./visitor {
   NoRuler, begin, card, cards, compared, large_family, name_them, resume, shares, shown_releases,
@@ -185,7 +186,7 @@ test "the comparison says \"nothing\" just where no news could bring a cent" (
 ) {
   truth = grow_uncertain(relatives, 2, has_descendants)
   estate = interviewed(truth, :brackwater, wealth)
-  seats = estate.family.people.map(position) + [truth.size]
+  seats = positions(estate, truth)
   tab = resume(estate)
   for row in compared(tab) {
     cells = row.split_text(" | ").list()
@@ -235,7 +236,7 @@ test "with many outcomes, the comparison waits to be asked for" {
 test "a gift, a missing son and a dead one each read the same in the table, the lists and the tree" {
   var estate = estate_of(90_000, :brackwater, children: "Ann, Ben, Cy?, Ed+")
   list_children(edit estate.family, "Cy", "Di")
-  estate.family.set_gift(id_of(estate.family, "Ann"), 90_000_00)
+  give(edit estate, "Ann", 90_000_00)
   tab = resume(completed(estate))
   expect shares(tab) == ["Ben 1/2 $45,000.00", "Held back 1/2 $45,000.00"]
   expect whys(tab)[1] == "Who gets this depends on a survival that isn't known."
@@ -255,8 +256,8 @@ test "a gift, a missing son and a dead one each read the same in the table, the 
 
 test "the table sorts by amount or by share, up and then down" {
   var estate = estate_of(90_000, :brackwater, children: "Ann, Ben, Cy")
-  estate.family.set_gift(id_of(estate.family, "Ann"), 36_000_00)
-  estate.family.set_gift(id_of(estate.family, "Cy"), 9000_00)
+  give(edit estate, "Ann", 36_000_00)
+  give(edit estate, "Cy", 9000_00)
   tab = resume(completed(estate))
   expect shares(tab) == ["Ann 1/10 $9,000.00", "Ben 1/2 $45,000.00", "Cy 2/5 $36,000.00"]
 

@@ -2,7 +2,7 @@
 import json
 import test_tabs { BrowserTab, css, open_tab }
 import ./rules/estate { Estate }
-import ./rules/helpers { completed, estate_of, list, list_children, missing }
+import ./rules/helpers { completed, estate_of, give, list, list_children, missing }
 import ./ruler { Ruler }
 import ./visitor {
   NoRuler, begin, cards, compared, name_them, question, resume, shares, shown_releases, whys,
@@ -89,7 +89,7 @@ test "case 4: an odd cent doesn't become an odd dollar" {
 
 test "case 5: a gift keeps its cents" {
   var estate = estate_of(90_000, :brackwater, children: "Ann, Ben")
-  estate.family.set_gift(0, 10_000_50)
+  give(edit estate, "Ann", 10_000_50)
   tab = ticked(estate)
   expect shares(tab) == ["Ann 53333/120000 $40,000", "Ben 66667/120000 $50,000"]
   expect cards(tab)[1] == "Ann | Child, had $10,000.50 | about 44.4% | $40,000"
@@ -127,7 +127,7 @@ test "past ten unknowns, the odd dollars are held until news comes" {
     each((100_00, "$1", "odd dollars", "$33"), (100_25, "$1.25", "odd dollars and cents", "$33.25"))
   var estate = Estate { ..estate_of(1, :brackwater, children: "Ann, Ben, Cat, Dan+"), value }
   list_children(edit estate.family, "Dan", missing(11))
-  estate.family.set_gift(3, 500_00)
+  give(edit estate, "Dan", 500_00)
   tab = ticked(estate)
   expect shares(tab) == ["Ann 1/3 $33", "Ben 1/3 $33", "Cat 1/3 $33", "Held back 0 {held}"]
   expect whys(tab)[3] == "These are the {odd}, left by rounding every share down."

@@ -4,7 +4,7 @@ import ./codes { Code }
 import ./estate { Estate }
 import ./families {
   Relative, Wealth, answer, finish, grow, grow_deep, grow_uncertain, interviewed, position,
-  with_missing,
+  positions, with_missing,
 }
 import ./family { Entry, Fate, Group, Person }
 import ./fraction
@@ -18,7 +18,7 @@ fn settled(estate: Estate) -> Settlement { settle(interview.as_asked(estate)) }
 
 fn expect_agreement(estate: Estate, truth: [Person]) {
   found = report_on(estate).settlement
-  seats = estate.family.people.map(position) + [truth.size]
+  seats = positions(estate, truth)
   for at, expected in model.least_shares(
     truth,
     estate.code,
@@ -85,7 +85,7 @@ test "they are with six to ten unknown survivals" (
 
 // Each share is the model's least, rounded down. From a pool it may be less, but not nothing.
 fn expect_caution(found: Settlement, estate: Estate, truth: [Person]) {
-  seats = estate.family.people.map(position) + [truth.size]
+  seats = positions(estate, truth)
   least = model.least_shares(truth, estate.code, estate.value, seats)
   for seat, share in found.shares {
     (given, expected) = (in_cents(share.exact, found), least[seats[seat]].exact)
@@ -115,7 +115,7 @@ test "settled cautiously, each heir has the model's least, and gains just if the
       expect_caution(found, estate, truth)
 
       most = model.most_shares(truth, code, wealth.cents)
-      for seat, at in estate.family.people.map(position) + [truth.size] {
+      for seat, at in positions(estate, truth) {
         exact = found.shares[seat].exact
         expect found.outcomes.any(outcome => outcome.division.amounts[seat] != exact)
           == in_cents(exact, found).is_below(most[at])

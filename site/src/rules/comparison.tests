@@ -1,4 +1,4 @@
-import ./families { Relative, Wealth, grow, interviewed, position }
+import ./families { Relative, Wealth, grow, interviewed, positions }
 import ./helpers { report_on }
 import ./model
 import ./money { Unit }
@@ -11,7 +11,7 @@ test "each code's column has the model's amounts, or else no figures at all" (
 ) {
   truth = grow(relatives)
   estate = interviewed(truth, code, wealth, unit: unit)
-  seats = estate.family.people.map(position) + [truth.size]
+  seats = positions(estate, truth)
   found = compare(report_on(estate))
   for at, other in Code.all {
     if found.needs_answers.has(other) {

@@ -124,6 +124,21 @@ pub fn with_open_lists(take people: List<Person>, picks: [u8]) -> List<Person> {
   people
 }
 
+type Shape = any_shape | descendants | siblings
+
+pub data Sketch { shape: Shape, relatives: [Relative; 6], lists: [u8; 3] }
+
+// A family with up to five unknown survivals, and up to three open lists.
+pub fn Sketch.truth(self) -> List<Person> {
+  named = match @shape {
+    :any_shape => grow(@relatives)
+    :descendants => grow_deep(@relatives, :children)
+    :siblings => grow_deep(@relatives, :siblings)
+  }
+
+  with_open_lists(named, @lists)
+}
+
 table gift_cents(gift: Gift) -> Int {
   :nothing => 0
   :small   => 12_345_67

@@ -1,10 +1,11 @@
 import ./codes { Code }
 import ./estate { Estate }
-import ./family { Entry, Family, Fate, Group, Id }
+import ./family { Entry, Family, Group, Id }
 import ./fraction
 import ./grains { Grains }
 import ./interview
 import ./model { Exact }
+import ./money { Cents }
 import ./report { Report }
 import ./settlement { Settlement }
 
@@ -41,6 +42,10 @@ pub fn estate_of(dollars: Int, code: Code, spouse: Str = "", children: Str = "")
   list(edit estate.family, :spouse, spouse)
   list(edit estate.family, :children, children)
   estate
+}
+
+pub fn give(edit estate: Estate, name: Str, cents: Cents) {
+  estate.family.set_gift(id_of(estate.family, name), cents)
 }
 
 pub fn report_on(estate: Estate) -> Report {

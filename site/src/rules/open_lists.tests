@@ -2,30 +2,14 @@
 import ./caution
 import ./codes { Code }
 import ./families {
-  Relative, Wealth, grow, grow_deep, interviewed, position, positions, with_missing,
-  with_open_lists,
+  Relative, Sketch, Wealth, grow_deep, interviewed, positions, with_missing, with_open_lists,
 }
-import ./family { Fate, Group, Person }
+import ./family { Fate, Person }
 import ./helpers { in_cents, report_on }
 import ./model
 import ./money { Unit }
 import ./releases
 import ./report { Report }
-
-type Shape = any_shape | descendants | siblings
-
-pub data Sketch { shape: Shape, relatives: [Relative; 6], lists: [u8; 3] }
-
-// A family with up to five unknown survivals, and up to three open lists.
-pub fn Sketch.truth(self) -> List<Person> {
-  named = match @shape {
-    :any_shape => grow(@relatives)
-    :descendants => grow_deep(@relatives, :children)
-    :siblings => grow_deep(@relatives, :siblings)
-  }
-
-  with_open_lists(named, @lists)
-}
 
 test "each heir has what the model says they're sure of, rounded down" (
   sketch: Sketch,

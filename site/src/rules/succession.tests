@@ -1,6 +1,6 @@
 import big
 import ./codes { Code }
-import ./helpers { estate_of, id_of, list, list_children }
+import ./helpers { estate_of, give, list, list_children }
 
 // Who gets how many dollars. Every estate here divides into whole ones.
 fn divided(estate: Estate) -> Text {
@@ -13,10 +13,6 @@ fn divided(estate: Estate) -> Text {
   }
 
   heirs.join(", ")
-}
-
-fn give(edit estate: Estate, name: Str, dollars: Int) {
-  estate.family.set_gift(id_of(estate.family, name), dollars * 100)
 }
 
 fn with_children(code: Code, children: Str) -> Text {
@@ -65,18 +61,18 @@ test "cousins share by branch, except in Corrow, where they share equally" {
 test "a gift counts against its holder's branch, where the code counts gifts" {
   var estate = estate_of(900, :aldermoor, children: "Ann, Ben+")
   list_children(edit estate.family, "Ben", "Cat, Dan")
-  give(edit estate, "Ben", 300)
-  give(edit estate, "Dan", 100)
+  give(edit estate, "Ben", 300_00)
+  give(edit estate, "Dan", 100_00)
   expect divided(estate) == "Ann 600, Cat 200, Dan 100"
   expect divided(Estate { ..estate, code: :dunhollow }) == "Ann 450, Cat 225, Dan 225"
 
-  give(edit estate, "Ben", 5000)
+  give(edit estate, "Ben", 5000_00)
   expect divided(estate) == "Ann 900"
 }
 
 test "a gift to a branch that has died out isn't counted" {
   var estate = estate_of(900, :aldermoor, children: "Ann, Ben+, Cat")
-  give(edit estate, "Ben", 300)
+  give(edit estate, "Ben", 300_00)
   expect divided(estate) == "Ann 450, Cat 450"
 }
 

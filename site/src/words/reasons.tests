@@ -1,13 +1,14 @@
 import ../rules/codes { Code }
 import ../rules/estate { Estate }
 import ../rules/families {
-  Relative, Wealth, grow, grow_deep, grow_uncertain, interviewed, position, with_missing,
+  Relative, Sketch, Wealth, grow, grow_deep, grow_uncertain, interviewed, position, with_missing,
 }
-import ../rules/helpers { estate_of, id_of, list, list_children, report_on, with_no_other_gifts }
+import ../rules/helpers {
+  estate_of, give, id_of, list, list_children, report_on, with_no_other_gifts,
+}
 import ../rules/interview
 import ../rules/model
 import ../rules/money { Unit }
-import ../rules/open_lists { Sketch }
 
 fn why(estate: Estate, name: Str) -> List<Text> {
   for_seat(report_on(with_no_other_gifts(estate)), id_of(estate.family, name))
@@ -64,7 +65,7 @@ test "in whole dollars, it's odd dollars that wait on a list which gets nothing"
   }
 
   list_children(edit estate.family, "Ben", "...")
-  estate.family.set_gift(1, 500_00)
+  give(edit estate, "Ben", 500_00)
   expect for_seat(report_on(with_no_other_gifts(estate)), 4)[1]
     .ends_with("so only odd dollars wait on them.")
 }
@@ -84,8 +85,8 @@ test "a grandchild's reasons go down the branch, or through the pool" {
 
 test "gifts are explained to their holders and to the others" {
   var estate = estate_of(900, :aldermoor, children: "Ann, Ben, Cat")
-  estate.family.set_gift(0, 100_00)
-  estate.family.set_gift(1, 5000_00)
+  give(edit estate, "Ann", 100_00)
+  give(edit estate, "Ben", 5000_00)
   expect why(estate, "Ann") == [
     "The whole estate goes to the descendants. With Ben left out for having had more already, earlier gifts of $100 added in and the total split 2 ways, Ann's part is $500. Less the $100 already given, that leaves $400.",
   ]
@@ -96,7 +97,7 @@ test "gifts are explained to their holders and to the others" {
 
 test "a gift is still the reason when a missing spouse might take everything" {
   var estate = estate_of(900, :aldermoor, spouse: "Sam?", children: "Ann, Ben")
-  estate.family.set_gift(id_of(estate.family, "Ben"), 5000_00)
+  give(edit estate, "Ben", 5000_00)
   expect why(estate, "Ben")[0].contains("Ben has already had $5,000")
 }
 
@@ -152,7 +153,7 @@ test "a share that's the same either way doesn't call a missing parent a survivo
 test "someone who takes nothing isn't told that a missing parent died" {
   var estate = estate_of(900, :aldermoor, children: "Ann, Ben?")
   list_children(edit estate.family, "Ben", "Eve, Fay")
-  estate.family.set_gift(id_of(estate.family, "Eve"), 5000_00)
+  give(edit estate, "Eve", 5000_00)
   expect why(estate, "Eve")[1].starts_with("Ben died earlier")
   expect why(estate, "Eve")[2..]
     == ["That supposes Ben died earlier, but Eve takes nothing whatever the news."]
@@ -232,7 +233,7 @@ test "a spouse who counts as a child isn't told that one more child would do" {
 
 test "a gift is still the reason for nothing in an open list" {
   var estate = estate_of(900, :aldermoor, children: "Ann, Ben ...")
-  estate.family.set_gift(id_of(estate.family, "Ben"), 5000_00)
+  give(edit estate, "Ben", 5000_00)
   expect why(estate, "Ben")[0].contains("Ben has already had $5,000")
 }
 
@@ -298,7 +299,7 @@ test "in whole dollars, the most to come allows for rounding up, but not past wh
   }
 
   list_children(edit small.family, "Ben", "...")
-  small.family.set_gift(1, 100_10)
+  give(edit small, "Ben", 100_10)
   found = report_on(with_no_other_gifts(small))
   expect found.share(0).cents == 100_00 and prospects.most_to_come(found, 0) == 50
 }
