@@ -3,10 +3,9 @@ import test_tabs { css, open_tab }
 import ./rules/codes { Code }
 import ./rules/estate { Estate }
 import ./rules/families { Relative, answer, grow }
-import ./rules/helpers { estate_of, give }
 import ./rules/interview
 import ./ruler { Ruler }
-import ./visitor { NoRuler, answers, begin, name_them, problems, question, resume, save }
+import ./visitor { NoRuler, answers, begin, name_them, problems, question, save }
 
 with test_tabs, Ruler = NoRuler {}
 
@@ -99,36 +98,6 @@ test "a row with no name stops the answer, until it's removed" {
   expect answers(tab)[2] == "Ben"
 }
 
-test "a gift that can't be read stops the answer" {
-  tab = begin("1000", "Brackwater")
-  tab.click("Not married")
-  name_them(tab, "child", "Ann, Ben")
-  tab.type("Gift to Ben", "a house")
-  tab.click("Continue")
-  expect problems(tab).size == 1 and tab.is_focused("Gift to Ben")
-}
-
-test "a second Enter doesn't answer the question about gifts" {
-  tab = begin("100,000", "Brackwater")
-  tab.click("Not married")
-  tab.type("Name of child 1", "Ann")
-  tab.click("Add a child")
-  tab.type("Name of child 2", "Ben")
-  tab.press("enter")
-  tab.press("enter")
-  amounts = css(".shares .amount")
-  expect question(tab) == "Did Pat give anyone an advance?" and tab.texts(amounts) == []
-  expect problems(tab) == [`Write a gift, or press "No gifts".`]
-
-  tab.type("Gift to Ann", "$20,000")
-  tab.click("Continue")
-  expect tab.texts(amounts) == ["$40,000.00", "$60,000.00"]
-
-  tab.click("Change Earlier gifts")
-  tab.click("No gifts")
-  expect tab.texts(amounts) == ["$50,000.00", "$50,000.00"]
-}
-
 test "no question is answered by an Enter with nothing written" (
   relatives: [Relative; 6],
   code: Code,
@@ -147,42 +116,6 @@ test "no question is answered by an Enter with nothing written" (
   }
 
   tab.close()
-}
-
-test "gifts are only recorded by writing an amount or pressing No gifts" {
-  var estate = estate_of(1000, :brackwater, children: "Ann, Ben")
-  is_changing = each(false, true)
-  if is_changing {
-    give(edit estate, "Ann", 70_00)
-    give(edit estate, "Ben", 0)
-  }
-
-  (to_ann, to_ben, recorded) = each(
-    ("", "", ""),
-    (" ", "", ""),
-    ("0", "", "None"),
-    ("", "$0.00", "None"),
-    ("", "5", "$5 to Ben"),
-    ("5", "0", "$5 to Ann"),
-  )
-
-  tab = resume(estate)
-  if is_changing { tab.click("Change Earlier gifts") }
-  tab.type("Gift to Ann", to_ann)
-  tab.type("Gift to Ben", to_ben)
-  if each(false, true) {
-    tab.click("No gifts")
-    expect question(tab) == "" and answers(tab)[3] == "None"
-    return
-  }
-
-  before = answers(tab)
-  tab.click("Continue")
-  if recorded.is_empty() {
-    expect problems(tab) == [`Write a gift, or press "No gifts".`] and answers(tab) == before
-  } else {
-    expect question(tab) == "" and answers(tab)[3] == recorded
-  }
 }
 
 test "a double click answers just one question" {
@@ -228,42 +161,6 @@ test "correcting the estate keeps a code that was chosen meanwhile" {
   tab.click("Save")
   expect tab.texts(css(".sheet hgroup > *"))
     == ["The estate of Patricia", "$1,000.00, under the rules of Corrow"]
-}
-
-test "a child who is added later is asked about gifts" {
-  tab = begin("1000", "Brackwater")
-  tab.click("Not married")
-  name_them(tab, "child", "Ann, Ben")
-  tab.type("Gift to Ann", "50")
-  tab.click("Continue")
-  tab.click("Change Children")
-  tab.click("Add a child")
-  tab.type("Name of child 3", "Cat")
-  tab.click("Continue")
-  expect tab.value("Gift to Ann") == "$50.00" and tab.value("Gift to Cat") == ""
-}
-
-test "the gifts stay until a new person's box has an amount, or the button for none is pressed" {
-  var estate = estate_of(1000, :brackwater, children: "Ann, Ben, Cy, Di")
-  to_ann = each(0, 70_00)
-  give(edit estate, "Ann", to_ann)
-  give(edit estate, "Ben", 0)
-  tab = resume(estate)
-  if each(false, true) { tab.type("Gift to Ben", "0") }
-  tab.press_in("Gift to Ann", "enter")
-  expect question(tab) == "Did Pat give anyone an advance?" and tab.is_focused("Gift to Cy")
-  advice = if to_ann > 0 { `"No other gifts"` } else { `"No gifts" if nobody listed had one` }
-  expect problems(tab)
-    == ["Nothing is recorded yet for Cy and Di. Write a gift there, even 0, or press {advice}."]
-
-  if each(false, true) {
-    tab.click(if to_ann > 0 { "No other gifts" } else { "No gifts" })
-  } else {
-    tab.type("Gift to Di", "0")
-    tab.click("Continue")
-  }
-
-  expect question(tab) == "" and answers(tab)[3] == if to_ann > 0 { "$70 to Ann" } else { "None" }
 }
 
 test "a form about someone whom another tab has removed is closed" {

@@ -1,4 +1,4 @@
-// The box "Pay in whole dollars". The numbered cases are those of the ticket that asked for it.
+// The box "Pay in whole dollars".
 import json
 import test_tabs { BrowserTab, css, open_tab }
 import ./rules/estate { Estate }
@@ -25,7 +25,7 @@ fn ticked(estate: Estate) -> BrowserTab {
   tab
 }
 
-test "case 1: the amounts are rounded to the dollar, and the fractions stay" {
+test "the amounts are rounded to the dollar, and the fractions stay" {
   tab = sam_and_ann()
   expect not tab.is_checked(box)
   expect shares(tab) == ["Sam 1/3 $66,666.67", "Ann 2/3 $133,333.33"]
@@ -47,7 +47,7 @@ test "case 1: the amounts are rounded to the dollar, and the fractions stay" {
   expect shares(tab) == ["Sam 1/3 $66,666.67", "Ann 2/3 $133,333.33"]
 }
 
-test "case 2: the comparison is in whole dollars too" {
+test "the comparison is in whole dollars too" {
   tab = sam_and_ann()
   tab.click(box)
   expect compared(tab) == [
@@ -56,7 +56,7 @@ test "case 2: the comparison is in whole dollars too" {
   ]
 }
 
-test "case 3: the box can be undone, is saved, and is clear for a new estate" {
+test "the box can be undone, is saved, and is clear for a new estate" {
   tab = sam_and_ann()
   tab.click(box)
   tab.click("Undo")
@@ -78,7 +78,7 @@ test "case 3: the box can be undone, is saved, and is clear for a new estate" {
   expect not tab.is_checked(box) and shares(tab) == ["Kim All $900.00"]
 }
 
-test "case 4: an odd cent doesn't become an odd dollar" {
+test "an odd cent doesn't become an odd dollar" {
   var estate = estate_of(130_001, :dunhollow, spouse: "Sam")
   list(edit estate.family, :parents, "Mo, Flo")
   tab = resume(completed(estate))
@@ -87,7 +87,7 @@ test "case 4: an odd cent doesn't become an odd dollar" {
   expect tab.texts(css(".amount")) == ["$96,667", "$16,667", "$16,667"]
 }
 
-test "case 5: a gift keeps its cents" {
+test "a gift keeps its cents" {
   var estate = estate_of(90_000, :brackwater, children: "Ann, Ben")
   give(edit estate, "Ann", 10_000_50)
   tab = ticked(estate)
@@ -95,7 +95,7 @@ test "case 5: a gift keeps its cents" {
   expect cards(tab)[1] == "Ann | Child, had $10,000.50 | about 44.4% | $40,000"
 }
 
-test "case 6: what's held, its releases and the tags are in whole dollars" {
+test "what's held, its releases and the tags are in whole dollars" {
   tab = ticked(estate_of(450_000, :aldermoor, spouse: "Sam", children: "Ann, Jon?"))
   expect shares(tab) == ["Sam 2/3 $300,000", "Ann 1/6 $75,000", "Held back 1/6 $75,000"]
   expect cards(tab).has("Held back | Until survival is known | 1/6 | $75,000")
