@@ -1,9 +1,14 @@
-// The statement, as it comes out on paper.
-import test_tabs { BrowserTab, css }
+// The tree and the statement, as they come out on paper. test/first_sheet.mjs prints real sheets.
+import test_tabs { BrowserTab, css, wait }
+import ./chart/layout { card_width }
 import ./rules/estate { Estate }
-import ./rules/helpers { completed, estate_of, list_children, missing, report_on }
+import ./rules/helpers {
+  completed, estate_of, list_children, missing, report_on, with_grandchildren, with_many_children,
+}
 import ./rules/releases
-import ./visitor { cards, large_family, resume, shares, shown_releases }
+import ./visitor {
+  cards, is_in_frame, large_family, more_tree, resume, resume_at, shares, shown_releases,
+}
 import ./words/reasons
 
 with test_tabs
@@ -108,4 +113,62 @@ test "no control is printed, whatever the visitor was doing" {
   expect_no_controls(tab)
   expect tab.texts(css(".shares th")) == headings
   expect tab.texts(css(".code-panel header p")) == ["Aldermoor"]
+}
+
+test "a tree that's zoomed in is printed whole" {
+  tab = large_family()
+  tab.click("Zoom in")
+  wait(1s)
+  expect not is_in_frame(tab, "Ann")
+  tab.set_printing(true)
+  expect is_in_frame(tab, "Ann")
+}
+
+test "a wide tree that opened zoomed in is printed whole, without the note that there's more" {
+  set_time_limit(120s)
+  tab = resume_at(with_grandchildren(11), each(360, 1280))
+  expect not is_in_frame(tab, "G10") and tab.is_visible(more_tree)
+  tab.set_printing(true)
+  wait(1s)
+  expect ["Pat", "G0", "G10"].all(name => is_in_frame(tab, name)) and not tab.is_visible(more_tree)
+}
+
+test "every card is printed, however wide the tree and wherever it has been moved" {
+  count = each(1, 40)
+  tab = resume(with_many_children(count))
+  for _ in 0..each(0, 3) { tab.press_in("Zoom in on the tree", "+") }
+  tab.press_in("Zoom in on the tree", each("left", "down"))
+  tab.set_printing(true)
+  for name in ["Pat", "Sam", "C0", "C{count - 1}"] { expect is_in_frame(tab, name) }
+}
+
+test "on paper the title and the tree fit one sheet, and the tree only shrinks as far as that takes" {
+  set_time_limit(120s)
+  (depth, breadth) = each((1, 1), (3, 1), (6, 1), (6, 12), (30, 1))
+  var estate = estate_of(900_000, :corrow, spouse: "Sam", children: "Ann, H0+")
+  estate.deceased = "Pat" + " Wilhelmina".repeat(each(0, 25))
+  for at in 1..depth { list_children(edit estate.family, "H{at - 1}", "H{at}+") }
+  list_children(edit estate.family, "H{depth - 1}", "Zoe? " + "Kit ".repeat(breadth))
+  tab = resume(completed(estate))
+  tab.set_printing(true)
+
+  // In pixels, these are inside the margins of A4, of Letter, and of Letter with margins of an
+  // inch.
+  for (short, long) in [(718, 1046), (739, 979), (624, 864)] {
+    for (width, height) in [(short, long), (long, short)] {
+      tab.resize(width, height)
+      (frame, last) =
+        (tab.bounding_box(css(".zoomable-frame")), tab.bounding_box(css("figcaption")))
+      foot = last.y + last.height
+      expect tab.bounding_box(css(".masthead")).y == 0.0 and foot <= F64(height)
+
+      drawn = tab.bounding_boxes(css(".kin"))
+      expect drawn.all(box => frame.y <= box.y and box.y + box.height <= frame.y + frame.height)
+      expect frame.y + frame.height <= last.y + 1.0
+
+      right = drawn.map(box => box.x + box.width).max() else 0.0
+      is_full_size = tab.bounding_box(css(".tone-deceased .face")).width >= F64(card_width)
+      expect is_full_size or right > F64(width - 40) or foot > F64(height - 20)
+    }
+  }
 }

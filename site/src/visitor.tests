@@ -6,6 +6,8 @@ import ./ruler { Ruler }
 import ./rules/estate { Estate }
 import ./rules/helpers { read_names }
 
+pub const more_tree = "There's more of the tree. Drag it, or zoom out."
+
 // With this the tree opens whole, and a test can run in the simulated browser, which has no layout.
 pub data NoRuler {}
 
@@ -26,6 +28,15 @@ pub fn begin(amount: Str, code: Str) -> BrowserTab {
 pub fn resume(estate: Estate) -> BrowserTab {
   tab = open_tab("/")
   save(tab, estate)
+  tab
+}
+
+// Comes back to an estate in a window of this width, and lets the tree fit itself to that.
+pub fn resume_at(estate: Estate, width: Int) -> BrowserTab {
+  tab = open_tab("/")
+  tab.resize(width, 800)
+  save(tab, estate)
+  wait(1s)
   tab
 }
 

@@ -82,3 +82,20 @@ pub fn completed(take estate: Estate) -> Estate {
 
 // Such as "U1? U2? U3?", for `list`.
 pub fn missing(count: Size) -> Text { List.filled_by(count, at => "U{at + 1}?").join(" ") }
+
+// Ben died earlier, and his children are G0, G1 and so on.
+pub fn with_grandchildren(count: Size) -> Estate {
+  var estate = estate_of(900_000, :corrow, spouse: "Sam", children: "Ann, Ben+")
+  list_children(edit estate.family, "Ben", List.filled_by(count, at => "G{at}").join(" "))
+  estate
+}
+
+// The children are C0, C1 and so on.
+pub fn with_many_children(count: Size) -> Estate {
+  estate_of(
+    900_000,
+    :corrow,
+    spouse: "Sam",
+    children: List.filled_by(count, at => "C{at}").join(" "),
+  )
+}
