@@ -1,67 +1,100 @@
 # Who Inherits Without a Will
 
-An estate interview for a relative of someone who has died without a will. It asks only about the
-parts of the family that could inherit, and then draws the family tree with each heir's exact
-fraction and amount, and the reasons for it. It runs in the browser, with no server.
+This page is for a relative of someone who has died without a will. It asks about the parts of the
+family that could inherit, and then draws the family tree with each heir's exact fraction, their
+amount and the reasons for it. If nobody knows whether a relative is alive, it holds back the money
+that depends on them.
 
-The rules of succession are invented, so it isn't legal advice. It's written in Stet, and Stet's
-pages are experimental.
+It runs in the browser, with no server. Its four codes of succession are invented, so it isn't legal
+advice.
 
-    stet run --watch    # serves it at http://127.0.0.1:8080 (needs Node 22.15 or later)
-    stet test           # some page tests need Chromium, as do the scripts that --scripts adds
-    stet prove
-    stet release        # writes the site to site/dist
+## Start it and settle an estate
 
-## Using it
+You need Stet, whose pages are experimental, and Node 22.15 or later. Run this in the project's
+folder, and open http://127.0.0.1:8080.
 
-Say who died, what the estate is worth and whose rules apply, or open one of the four examples. Then
-answer the questions, marking each relative as living, died earlier or unknown. When they're over:
+    stet run --watch
 
-- Pick anyone in the tree to see why they get what they do, or to change whether they survived. Pick
-  an open list's card to see what waits on it.
-- Read where the money that's held back would go, and release it when there's news.
-- Compare the same family under the other rules, change any answer, undo, or print the statement. A
-  code that would ask more, if only about gifts, reads "not known" until it has.
-- Tick "Pay in whole dollars", above the table of shares.
+Say that Pat left $450,000, a spouse and two children, one of whom can't be found.
 
-The question about gifts takes an amount in at least one box, even 0, and the empty boxes then mean
-none. With every box empty it stays, until "No gifts" is pressed. That records none for everyone
-listed, whatever the boxes say. When the question comes back with both old and new people, the amount
-has to be in a new person's box.
+1. Type `Pat` under "Who has died?" and `450,000` under "What is the estate worth?". Choose
+   "Aldermoor", and press "Begin the interview".
+2. The page asks whether Pat was married. Type `Sam`, and press "Continue".
+3. It asks about children. Type `Ann`, press "Add a child", and type `Ben`. Choose "Unknown" for Ben,
+   and press "Continue".
+4. It asks whether Ben had children. Press "No children".
+5. It asks whether Pat gave anyone an advance. Press "No gifts".
 
-If it comes back by itself, and someone listed has a recorded gift of more than 0, the button reads
-"No other gifts" instead. That records the amounts in the boxes and none for the empty ones, and
-refuses a bad amount as Continue does. Under "Change" it's always "No gifts".
+These shares appear under the family tree, each with its reason.
 
-A card whose fraction has more than four digits below the line leads with a percentage of the whole
-estate, marked "about" if it's rounded, over the exact fraction of the whole. It has one decimal, or
-more if it would read as 0 or 100. A spouse with a first portion reads as "$150,000 + 1/2" instead.
+| Heir | Share of estate | Amount |
+|-|-|-|
+| Sam | 2/3 | $300,000.00 |
+| Ann | 1/6 | $75,000.00 |
+| Held back | 1/6 | $75,000.00 |
 
-Each named relative on the tree is in just one of the table of shares, "Who has nothing yet" and "Who
-takes nothing", on screen and on paper. "Who has nothing yet" has those, living or unknown, who have
-no share today but could inherit, each with the reason that their card gives. A list with nobody in it
-is left out.
+Sam has the first $150,000 and half of the rest. The children split the other half, and Ben's part
+waits for news of him. Press "Living" beside "Is there news of Ben?", and the $75,000.00 is his.
 
-The tree opens with its names at 11 px or more. If it then doesn't fit, it starts at the person who
-died, and says that there's more. It keeps to that as it grows, until you zoom it yourself. "Show all"
-fits it whole.
+From here you can pick anyone in the tree to see why they get what they do, compare the other codes,
+change any answer, undo, or print the statement. The first screen also has four finished examples.
 
-On A4 and Letter, portrait or landscape, the title and the whole tree, with its tags and its note, go
-on the first sheet. The tree shrinks as far as that takes, so a very wide or tall one prints too small
-to read.
+## What is proved
 
-The paper has every release if there are 64 or fewer, or if "Show all" was pressed. Otherwise it has
-the first eight, and says how many there are. No button, drop-down or sort arrow is printed.
+Stet's prover has checked these for every family, code and amount.
 
-One estate is kept, in this browser's storage, until you press New estate. An answer that's half
-written waits while you change an earlier one, but doesn't outlast a reload, Undo or a change in
-another tab. Leaving a change before you've saved it cancels it. "New estate" can't be undone after a
-reload.
+- The estate is divided exactly as the chosen code of succession says, and the amounts and what's held
+  back add up to it to the cent.
+- An heir's amount is less than a cent from their exact share, or in whole dollars, less than a dollar.
+- Only someone who is known to be living is paid, or else the state. A branch with no living members
+  takes nothing.
+- Nobody is paid more than they'd get, however the unknown survivals turn out and whoever else is
+  found. News that someone is living or died earlier never lowers an amount.
+- While ten or fewer things are unknown, just one of the listed ways to release the held money comes
+  true, and it accounts for all of that money.
+- The interview leaves out nobody who could change a share, and never asks about the children of
+  someone who is living.
 
-A percentage in the table of shares may round a half either way, so 28.75% can read 28.7% while 8.75%
-reads 8.8%. No amount depends on it.
+The proofs start from the family as the page has recorded it, and end at the figures worked out for
+it. [The rules](#the-rules) below mark each one that's proved, with its exceptions.
 
-## The four codes
+## What is only tested
+
+- The proofs take the four codes from law.stet and from a table of figures. Only tests show that those
+  say what this file does, by cases worked by hand and by a separate, plain model.
+- Everything that you do and see is only tested. That includes recording and correcting answers, the
+  wording of reasons, drawing the tree and the tables, Undo, saving and printing.
+- Only tests show that no more is held back than has to be when there may be unnamed relatives, that
+  the page asks about every gift that matters, and that the calculation always finishes.
+
+Only Chromium has been tried. [The tests](#the-tests) are described at the end.
+
+## Limits
+
+- "New estate" can't be undone after a reload.
+- The table's percentages may round a half either way, so 28.75% can read 28.7% while 8.75% reads
+  8.8%. No amount depends on them.
+- A very wide or tall tree prints too small to read.
+
+## The rules
+
+Where an item says *(Proved.)*, all that it has said so far is proved for every family, code and amount,
+in cents and in whole dollars, and for any number of unknowns unless it gives a limit. The rest is only
+tested, unless it says otherwise. The rules use these terms:
+
+- A relative is *living* if they outlived the person who died. Otherwise they *died earlier*, or their
+  survival is unknown.
+- A relative is *in play* if the interview's rules say that their part of the family could inherit. A
+  correction can put someone out of play, and the proofs still count them.
+- An *open list* is a list of children or siblings that may have any number of further members, or
+  none. Each of those is living or has living descendants, and has had no gift.
+- An *unknown* is a relative in play whose survival isn't known, or an open list in play.
+- An *outcome* is one way that the unknowns could turn out. An open list turns out in two ways: no
+  others are living, or others are found. If they're found, all the money that they'd share is set
+  aside for them, since there could be any number.
+- A *release* says where the held money goes if certain news comes.
+
+### Who inherits
 
 | | Spouse's first portion | Spouse's part of the rest, beside descendants | Beside a parent | Beside only siblings | Descent | Earlier gifts | With no descendants |
 |-|-|-|-|-|-|-|-|
@@ -70,252 +103,237 @@ reads 8.8%. No amount depends on it.
 | Corrow | $60,000 | 1/2 | 3/4 | all | by generation | ignored | parents, or else siblings |
 | Dunhollow | $30,000 | a child's share, but at least 1/4 | 2/3 | 2/3 | by branch | ignored | parents, or else siblings |
 
-By branch, the share of someone who died earlier goes to their own children. By generation, such
-shares are pooled, and the next generation shares the pool equally. A sibling's share descends in the
-same way as a child's.
+- By branch, the share of someone who died earlier goes to their own children. By generation, such
+  shares are pooled, and the next generation shares the pool equally. A sibling's share descends in
+  the same way as a child's.
+- Half-siblings and adopted children count in full. Nobody beyond parents, siblings and siblings'
+  descendants inherits, and after them the state does.
+- An estate is in dollars, from one cent to just under a trillion.
+- In each outcome, each share is the one that the code calls for, as law.stet states the codes. The
+  shares are exact, and with what's held they make exactly the whole estate. *(Proved.)*
+- Only someone who is known to be living is paid, or else the state. The state takes nothing while
+  anyone in play could be alive. *(Proved.)*
+- A living spouse is paid at least the first portion, or the whole of a smaller estate. *(Proved.)*
+- A living child who has had no gift gets a share, unless the list of children is open, or a spouse
+  who may be living has a first portion that covers the estate. In each outcome with no other children
+  found, it's at least an equal part, among the surviving branches, of what the spouse leaves. In a
+  tiny estate it may round to nothing. *(Proved.)*
+- A branch with no living members takes nothing. Naming such branches, anywhere and with any gifts,
+  changes nobody's exact share in any outcome. *(Proved.)* Nor does it change a fraction that's paid
+  today, which is proved for ten or fewer unknowns.
 
-The brief left these open, and they were decided as follows.
+### The interview
 
-- **What's held back.** Each heir is paid the least that they'd get in any way that the unknown
-  survivals could turn out, and the rest is held. That can include an odd cent.
-- **Every outcome is tried for up to ten unknowns,** since each doubles the work. A later section says
-  what happens with more.
-- **Gifts are asked about last,** so the page can ask about the children of someone whose gift then
-  leaves that branch with nothing.
-- **A gift** to a descendant comes off their share, or their children's if they died earlier, and
-  counts only against their own brothers and sisters and those branches. So a gift to someone known to
-  be an only child, or to the child of someone living, isn't asked about. Someone who has had more
-  than their share gets no more, and pays nothing back.
-- **Odd cents** go to those who lost the most by rounding down, and in a tie to whoever was named first.
-- **Living** means outlived the person who died. Half-siblings and adopted children count in full.
-- **Nobody beyond parents, siblings and siblings' descendants inherits.** After them the state does.
-- **Fractions** are of the whole estate. Where a first portion makes those long, the tree shows
-  fractions of the rest and says so, and the table keeps the fractions of the whole.
-- **Relatives who share a name** are told apart by their place, as in "John (Ann's child)", and then
-  by a number.
-- **A name reads in its own direction,** and one in Arabic or Hebrew leaves the words around it in the
-  order that they have with Latin names. It's saved, and offered for correction, as it was typed.
-- **An estate** is in dollars, from one cent to just under a trillion.
+- It never descends into the branch of someone who is living, and never repeats a question about who
+  is in the family. It only asks about a spouse, children, parents or siblings when a living one would
+  get a share, should none of the unknown turn up. *(Proved.)*
+- It isn't over until it has asked about every part of the family that's in play, and it makes no
+  difference to the shares whether anyone else is alive. Shares are worked out as soon as it's over.
+  *(Proved.)*
+- Each question about a lower branch could find an heir, though gifts are asked about last, and a
+  large one can then leave that branch with nothing.
+- A family has at most one spouse. *(Proved.)* The form has room for one, and a check on every answer
+  stops a second before it changes the family.
+- A correction keeps everyone else in their own branch, with their own answers. Leaving a change before
+  you've saved it cancels it.
+- An answer that's half written waits while you change an earlier one, but doesn't outlast a reload,
+  Undo or a change in another tab.
 
-## Whole dollars
+### Gifts
 
-The box "Pay in whole dollars" is clear for a new estate and in an older save. It's saved with the
-estate, and ticking or clearing it can be undone. While it's ticked, each heir's amount is rounded to
-the dollar instead of the cent, and what this file says of rounding and of odd cents goes for dollars.
+- A gift to a descendant comes off their share, or their children's if they died earlier. It counts
+  only against their own brothers and sisters and those branches. Someone who has had more than their
+  share gets no more, and pays nothing back.
+- Where a code counts gifts, the interview asks for that of each descendant in play whose branch could
+  share with a brother's or a sister's. *(Proved.)* No other gift matters, so it doesn't ask about
+  someone known to be an only child, or the child of someone living.
+- "Continue" needs an amount in at least one box, even 0, and the empty boxes then mean none. When the
+  question comes back with both old and new people, the amount has to be in a new person's box.
+- "No gifts" records none for everyone listed, whatever the boxes say.
+- If the question comes back by itself, and someone listed has a recorded gift of more than 0, that
+  button is "No other gifts" instead. It records the amounts in the boxes and none for the empty ones,
+  and refuses a bad amount as "Continue" does. So a recorded gift is then only lost if its box was
+  changed. Under "Change" the button is always "No gifts".
 
-- **An heir's amount is less than a dollar from the exact share that they're shown.** The box changes
-  no fraction or percentage, and while it's clear every amount is to the cent.
-- **Odd dollars** go to those who lost the most by rounding down, and in a tie to whoever was named
-  first. Where every amount is rounded down, it's down to the dollar, and the rest is held.
-- **If the estate itself has cents,** they go to whoever is next in line for an odd dollar, so in each
-  outcome just one amount isn't whole. As ever, an heir is paid today the least of their amounts, so
-  with unknowns, cents can show in more than one heir's amount, in what's held or in a release. A line
-  above the table says that there are such cents, and so does the reason of an heir who has them.
-- **A whole amount is written without cents** in the table and its total, on the cards and tags, in
-  what's held and its releases, and in the comparison. The estate's value, the gifts and the exact
-  steps of a reason are written as they always are.
-- **The paper** says that the heirs are paid in whole dollars, and doesn't show the box.
+### Rounding and whole dollars
 
-## Open lists
+Amounts are rounded to the cent, or to the dollar while "Pay in whole dollars" is ticked, above the
+table of shares. What this file says of odd cents then goes for odd dollars.
 
-A question about children or siblings can be answered with "Don't know", which names nobody, or with
-some names and the tick "There may be others". Either leaves the list *open*: it may have any number
-of further members, or none, each living or with living descendants, and without gifts. Like "No
-children", the button is there while no name is written. While the box is ticked, "No children" and
-"No brothers or sisters" aren't offered, and Continue with no name written means "Don't know". An
-older save has every list closed.
+- The amounts add up to the estate to the cent, counting what's held, and so do the rows of the table
+  of shares. None is negative. *(Proved.)*
+- An heir's amount is less than a cent from their exact share, or in whole dollars, less than a
+  dollar. *(Proved.)*
+- In each outcome, the odd cents go to those who lost the most by rounding down, and in a tie to
+  whoever was named first. *(Proved.)*
+- With an open list in play, or more than ten unknowns, every amount is rounded down. The odd cents are
+  then held, even if no fraction is. *(Proved.)*
+- Paying in whole dollars changes nobody's exact share. *(Proved.)* So the box changes no written
+  fraction or percentage.
+- In whole dollars, an amount has no cents unless they're the estate's own. In each outcome, only the
+  next in line for an odd dollar has those. *(Proved.)* While there are unknowns, cents can show in
+  more than one heir's amount, in what's held or in a release. A line above the table says that there
+  are such cents, and so does the reason of an heir who has them.
+- In whole dollars, the page leaves ".00" off an amount that's paid or held: in the table and its
+  total, on the cards and tags, in what's held and its releases, and in the comparison. The estate's
+  value, the gifts and the exact steps of a reason don't depend on the box.
+- The box is clear for a new estate. Ticking or clearing it can be undone.
 
-- **The interview** treats an open list as it does someone unknown. It goes on to parents and siblings
-  if they could inherit, and asks for gifts that would count if others were found. An open list that's
-  out of play changes nothing.
-- **Each heir's fraction is the most that they're sure of,** however many are found. So someone whose
-  part could be split without end, in their own list, a list above them or one of Corrow's pools, has
-  nothing yet, and their reason names the list. Someone whom a gift leaves with no part to split, even
-  if there are no others, is still told that they take nothing.
-- **While an open list is in play, every amount is rounded down,** and the odd cents are held.
-- **An open list in play counts as one unknown toward the ten,** and turns out in two ways: no others
-  are living, or others are found. Where unnamed relatives would inherit, the release brings each named
-  heir to what they'd then be sure of, rounded down, and the rest stays held until those are named.
-  Any other release pays out everything.
-- **It has its buttons for news,** even if nothing is held, and a dashed card in the tree.
-- **No most is given for someone whose pool an open list could share.** Others can add more to a pool
-  than they take from it, so no listed outcome is sure to be that person's best.
+### What's held back
 
-## More than ten unknowns
-
-Each heir's fraction is still the least that they'd get in any outcome, which is the one where
-everyone unknown is living, and others are found in every open list. Their amount is that fraction
-rounded down, and the odd cents are held with the rest, even if no fraction is. The page lists no
-releases and no figures for what could come later. It only says who could inherit or get more, and it
-awaits news of everyone unknown in play, since any of it brings the count nearer to ten.
-
-**The exception is someone who takes from one of Corrow's pools,** whose reason says that it's a
-cautious figure. The rule is that *each pool has only the parts that are sure to go into it, and is
-split among all who might share it.* A part is sure to go in if its holder and everyone above them
-died earlier, and someone below them is known to be living. Someone might share it if nobody above
-them is known to be living, and they or someone below them may be. If an open list might share it,
-nobody is sure of any of it.
-
-Its limit is that it's never more than the heir's least, and never nothing if that's above zero, but it
-may be far less. Say that Ann is living, Ben died leaving Eve, and Jon and his eleven children are
-unknown. Only Ben's third is sure to be pooled, and twelve might share it, so Eve is paid 1/36, though
-her least is 1/18. The gap can widen at each pool that a share goes through. It's made up once ten or
-fewer are unknown.
-
-## The rules that it keeps
-
-### Proved
-
-These hold for every family, code and amount, and for any number of unknowns unless a rule says
-otherwise. They hold in whole dollars too, where rounding is to the dollar. They use three terms:
-
-- A relative is *in play* if the interview's rules say that their part of the family could inherit.
-  A correction can put someone out of play, and the rules below still count them.
-- An *unknown* is a relative in play whose survival isn't known, or an open list in play.
-- An *outcome* is one way that the unknowns could turn out. If it has others found in an open list,
-  all the money that they'd share is set aside for them, since there could be any number.
-
-The proofs start from the family as the page has recorded it, and end at the figures worked out for
-it. Recording the answers, showing the figures, and that the calculation always finishes are only
-tested. So is that an open list holds back no more than it has to.
-
-**The shares**
-
-- **In each outcome, each share is the one that the code calls for,** as law.stet states the codes.
-  It and the program read the same table of each code's figures and options, which is only tested.
-- **The shares are exact,** and together with what's held they make exactly the whole estate.
-- **Only someone who is known to be living is paid,** or else the state. The state takes nothing while
-  anyone in play could be alive.
-- **A branch with no living members takes nothing, and leaves the other shares alone.** Naming such
-  branches, anywhere in the family and with any gifts, changes nobody's exact share in any outcome.
-  With ten or fewer unknowns, it changes no fraction that's paid today.
-- **A living child who has had no gift gets a share,** unless a spouse who may be living has a first
-  portion that covers the estate, or the list of children is open. In each outcome with no other
-  children found, it's at least an equal part, among the surviving branches, of what the spouse leaves.
-  In a tiny estate it may round to nothing.
-- **A living spouse is paid at least the code's first portion,** or the whole of a smaller estate.
-
-**The amounts**
-
-- **The amounts add up to the estate to the cent,** counting what's held, and so do the rows of the
-  table of shares. None is negative.
-- **An heir's amount is less than a cent from their exact share,** or in whole dollars, less than a
-  dollar. With more than ten unknowns, or an open list in play, it's rounded down.
-- **In each outcome, the odd cents go to those who lost the most by rounding down,** and in a tie to
-  whoever was named first.
-- **In whole dollars, an amount has no cents, unless they're the estate's own.** In each outcome,
-  only the next in line for an odd dollar has those. While there are unknowns, more than one of the
-  amounts paid today may have them.
-- **Paying in whole dollars changes nobody's exact share.**
-
-**What's held back**
-
-- **Nobody is paid more than they'd get in any outcome,** either as a fraction or as an amount.
-- **Nobody, the state included, is paid more than they'd get, however many unnamed relatives are
-  found** in the open lists, at any depth and with any gifts of their own. The release that then
-  comes true doesn't give anyone named too large a fraction either.
-- **Each heir's fraction is the least that any outcome gives them, and the rest is held back.** With
-  ten or fewer unknowns and no open list in play, their amount is the least too. With no unknowns,
-  nothing is held. The exception is a cautious figure from one of Corrow's pools, which may be less
-  than the least. If no list is open, it's only nothing when some outcome gives nothing.
-- **If the calculation finds that a named relative can't inherit, no outcome gives them anything.**
-  That the cards and reasons say "takes nothing" of just those people is only tested, and so is that
-  they'd still get nothing once the others in an open list were named.
-- **With ten or fewer unknowns, exactly one of the releases comes true,** whoever proves to be alive,
-  and any of them could. What it pays and what it keeps add up to exactly what's held. If unnamed
-  relatives would inherit, it brings everyone named up to their share in that outcome, rounded down.
-  Otherwise it keeps nothing, and brings everyone up to their amount.
-- **News that someone is living or died earlier, or that a list has no others, never lowers an
-  amount,** even when it brings the unknowns down to ten. Other changes can lower one. Ticking or
+- Nobody, the state included, is paid more than they'd get in any outcome, either as a fraction or as
+  an amount. That holds however many unnamed relatives are found in the open lists, at any depth and
+  with any gifts of their own. *(Proved.)*
+- Each heir's fraction is the least that any outcome gives them, unless it's a
+  [cautious figure](#more-than-ten-unknowns), and the rest is held. With ten or fewer unknowns and no
+  open list in play, their amount is the least too, so an odd cent can be held. With no unknowns,
+  nothing is held. *(Proved.)*
+- With ten or fewer unknowns, exactly one of the releases comes true, whoever proves to be alive, and
+  any of them could. What it pays and what it keeps add up to exactly what's held. *(Proved.)*
+- If unnamed relatives would inherit, a release brings everyone named up to their share in that
+  outcome, rounded down, and keeps the rest until those are named. That gives nobody named too large a
+  fraction, whoever is found. Any other release keeps nothing, and brings everyone up to their amount.
+  *(Proved.)*
+- News that someone is living or died earlier, or that a list has no others, never lowers an amount,
+  even when it brings the unknowns down to ten. *(Proved.)* Other changes can lower one. Ticking or
   clearing "Pay in whole dollars" can, and so can "Name them", if it takes the unknowns past ten and
   leaves an heir with a cautious figure.
 
-**The interview and the tree**
+### Open lists
 
-- **The interview never descends into the branch of someone who is living,** and never repeats a
-  question about who is in the family. It only asks about a spouse, children, parents or siblings when
-  a living one would get a share, should none of the unknown turn up.
-- **The interview leaves out nobody who matters.** It isn't over until it has asked about every part
-  of the family that's in play, and it makes no difference to the shares whether anyone else is alive.
-  Shares are worked out as soon as it's over.
-- **A family has at most one spouse.**
-- **A fraction on the tree comes to the exact share that it's made from,** whether it's of the whole,
-  of the rest, or added to the first portion. Percentages, putting the right figure on each card, and
-  writing out its digits are only tested.
-- **Each named relative in play is in just one part of the statement.** That's the table of shares if
-  they have a share today, "Who has nothing yet" if an outcome that was worked out gives them one, and
-  otherwise "Who takes nothing". That the page draws those three lists, and that the tree has the
-  same people, is only tested.
-- **No two people are given the same name,** counting the person who died. That the page uses these
-  names everywhere is only tested, and a card on the tree cuts a long one short.
+- A question about children or siblings leaves its list open if it's answered with "Don't know", which
+  names nobody, or with some names and the tick "There may be others". Like "No children", the button
+  "Don't know" is there while no name is written.
+- While the box is ticked, no button closes the list. "No children" and "No brothers or sisters" aren't
+  offered, and "Continue" with no name written means "Don't know".
+- The interview treats an open list as it does someone unknown. It goes on to parents and siblings if
+  they could inherit, and asks for gifts that would count if others were found. An open list that's out
+  of play changes nothing.
+- Each heir's fraction is the most that they're sure of, however many are found. So someone whose part
+  could be split without end, in their own list, a list above them or one of Corrow's pools, has
+  nothing yet, and their reason names the list. Someone whom a gift leaves with no part to split, even
+  if there are no others, is told that they take nothing.
+- An open list has its buttons for news, even if nothing is held. It has a dashed card in the tree,
+  which you can pick to see what waits on it.
+- No "up to" on a card is too little. None is given for someone whose pool an open list could share,
+  since others can add more to a pool than they take from it.
 
-The main claims are in site/src/rules: on `Report` and `standing` in report.stet, which is what the
-page calls, and in consequences.stet. Those about the statement's parts are in words/schedule.stet.
+### More than ten unknowns
 
-### Only tested
+Each unknown doubles the work, so every outcome is only tried for up to ten.
 
-- **That law.stet and the table of codes say what this file does.** There are cases worked by hand,
-  and generated families are compared with a separate, plain model that has its own figures. That
-  covers exact shares and odd cents, each first portion and a cent either side of it, up to eleven
-  unknown survivals, corrections, and the comparison of the codes. All but corrections are tried in
-  whole dollars too.
-- **That an open list holds back no more than it has to,** so that each fraction is the most that its
-  heir is sure of. The model names three others and then four, and sees whose shares still fall. That
-  also covers when a cautious figure is nothing, the cents of each release, and that a list out of
-  play changes no share. It's tested too that no "up to" on a card is too little, and that nobody who
-  could inherit with others found is told that they take nothing.
-- **With more than ten unknown,** that a cautious figure follows the rule as this file words it, that
-  an heir is told they could get more just when they could, and that naming dead branches changes no
-  share that's paid today.
-- **That each question about a lower branch could find an heir.** Gifts are asked about last, and
-  aren't weighed in choosing the questions, so a large one can leave such a branch with nothing.
-- **That no other gift matters.** Where a code counts gifts, it's proved that the interview asks for
-  that of each descendant in play whose branch could share with a brother's or a sister's. That those
-  are enough rests on the model.
-- **That a correction keeps everyone else in their own branch,** with their own answers.
-- **That answering a question that has come back never loses a recorded gift,** unless its box was
-  changed. Each button is tried on generated families.
-- **That no button of a question closes its list while "There may be others" is ticked.**
-- **That right-to-left names keep their place.** Generated families show that each is set apart
-  wherever it's written, and a script measures where the words are drawn, on screen and on paper.
-- **That a reason stays true whatever the news,** unless the news goes against what it says it supposes.
-  With more than ten unknown, an open list or whole dollars, the wording is only tested on cases
-  worked by hand.
-- **That the calculation and the interview end without a panic,** and that fractions are in lowest
-  terms.
-- **Everything else on the page:** reading and writing amounts, the lines and tags of the tree, the
-  reasons, what waits on an open list, what each row of a table says, the question about gifts, the
-  buttons for news, the box for whole dollars and that it leaves the written fractions and percentages
-  alone, half-written answers, Undo, saving, two tabs at once, how the tree opens, fitting a phone,
-  and printing the releases, the line about whole dollars and no controls.
-- **That the title and the whole tree are on the first sheet.** A script prints real PDFs of trees up
-  to 42 rows tall, on both papers and both ways round.
+- With more, an heir who doesn't take from one of Corrow's pools has the fraction that they'd get if
+  everyone unknown were living, and others were found in every open list. That's their least.
+  *(Proved.)*
+- The page then lists no releases, and no figures for what could come later. It says just who could
+  inherit or get more. It awaits news of every unknown, since any of it brings the count nearer to ten.
+- Someone who takes from one of Corrow's pools gets a *cautious figure*, and their reason says so. Each
+  pool has only the parts that are sure to go into it, and is split among all who might share it. A
+  part is sure to go in if its holder and everyone above them died earlier, and someone below them is
+  known to be living. Someone might share it if nobody above them is known to be living, and they or
+  someone below them may be. If an open list might share it, nobody is sure of any of it.
+- A cautious figure is never more than the heir's least. *(Proved.)* It's never nothing if their least
+  is above zero, which is proved where no list is open.
+- It may be far less, and the gap can widen at each pool. Say that Ann is living, Ben died leaving Eve,
+  and Jon and his eleven children are unknown. Only Ben's third is sure to be pooled, and twelve might
+  share it, so Eve is paid 1/36, though her least is 1/18. The gap is made up once ten or fewer are
+  unknown.
 
-The rest of the printed page has only been looked at, and only Chromium has been tried.
+### The statement
 
-### Checked as it runs
+- Each named relative in play is in just one of three lists: the table of shares if they have a share
+  today, "Who has nothing yet" if an outcome that was worked out gives them one, and otherwise "Who
+  takes nothing". *(Proved.)* The page draws those lists on screen and on paper, with the same people
+  and reasons as the tree. A list with nobody in it is left out.
+- If the calculation finds that a named relative takes nothing, no outcome gives them anything.
+  *(Proved.)* The cards and reasons say "takes nothing" of just those people, and they'd still get
+  nothing once the others in an open list were named.
+- A reason stays true whatever the news, unless the news goes against what it says it supposes.
+- In the comparison, a code that would ask more, if only about gifts, reads "not known" until it has.
 
-A saved estate is refused if it has a second spouse, living or not, if anyone in it is their own
-ancestor, if an open list is marked living, has children of its own or is one of spouses or parents,
-or if an amount is out of range. The first screen then says that it couldn't be read, and
-it's left as it is until another estate is begun. Stet's storage then moves it to the key
-"desk.unread", which the page never reads.
+### The tree
 
-An answer that names two spouses is stopped before it changes the family. The form only has room for
-one, which is tested.
+- Pick anyone to see their reasons, or to change whether they survived.
+- Fractions are of the whole estate. Where a first portion makes those long, the tree shows fractions
+  of the rest and says so, and the table keeps the fractions of the whole.
+- A card whose fraction has more than four digits below the line leads with a percentage of the whole
+  estate, marked "about" if it's rounded, over the exact fraction of the whole. It has one decimal, or
+  more if it would read as 0 or 100. A spouse with a first portion reads as "$150,000 + 1/2" instead.
+- A fraction for the tree comes to the exact share that it's made from, whether it's of the whole, of
+  the rest, or added to the first portion. *(Proved.)* Writing its digits on the right card is only
+  tested.
+- The tree opens with its names at 11 px or more. If it then doesn't fit, it starts at the person who
+  died, and says that there's more. It keeps to that as it grows, until you zoom it yourself. "Show
+  all" fits it whole.
+
+### Names
+
+- No two people are given the same name, counting the person who died. *(Proved.)* Relatives who share
+  one are told apart by their place, as in "John (Ann's child)", and then by a number. The page uses
+  these names everywhere, though a card cuts a long one short.
+- A name reads in its own direction, and one in Arabic or Hebrew leaves the words around it in the
+  order that they have with Latin names. It's saved, and offered for correction, as it was typed.
+
+### Printing
+
+- On A4 and Letter, portrait or landscape, the title and the whole tree, with its tags and its note, go
+  on the first sheet. The tree shrinks as far as that takes.
+- The paper has every release if there are 64 or fewer, or if "Show all" was pressed. Otherwise it has
+  the first eight, and says how many there are.
+- No button, box, drop-down or sort arrow is printed. If the heirs are paid in whole dollars, the paper
+  says so.
+
+### Saving
+
+- One estate is kept in this browser's storage, along with "Pay in whole dollars", until you press "New
+  estate". An older save opens with that box clear and every list closed.
+- A save is checked each time that it's read. It's refused if it has a second spouse, living or not, if
+  anyone in it is their own ancestor, or if an amount is out of range. It's refused too if an open list
+  is marked living, has children of its own, or is one of spouses or parents.
+- The first screen says when a save couldn't be read, and that save is left as it is until another
+  estate is begun. Stet's storage then moves it to the key "desk.unread", which the page never reads.
 
 ## The code
 
-In site/src, rules/ has the family, the interview and the division, with no vars or views. There,
-law.stet, consequences.stet and proofs/ are only for the prover, and caution.stet and pools.stet
-settle an estate with more than ten unknown. An open list is kept as a *stand-in*, a nameless member
-of its group whose survival is unknown, and proofs/finding.stet shows that this is safe. words/ turns
-the rules' answers into sentences, chart/ lays out the tree, session.stet and drafts.stet hold the
-state, and views/ draws it. A name that's shown has to come from rules/naming.stet, which sets a
-right-to-left one apart. ruler.stet measures the tree's frame, which takes Chromium, so most page
-tests put `NoRuler` in its place. The scripts in test/ open the built site in Chromium themselves, to
-see what a page test can't.
+    stet test       # some page tests need Chromium, as do the scripts that --scripts adds
+    stet prove
+    stet release    # writes the site to site/dist
+
+The program is in site/src.
+
+| Where | What it does |
+|-|-|
+| rules/ | It has the family, the interview and the division, with no vars or views. An open list is kept as a *stand-in*, a nameless member of its group whose survival is unknown. |
+| rules/report.stet | The page calls `standing` for a `Report`. The main claims are on those two. |
+| rules/prospects.stet | It says whether a seat is an heir, has nothing yet, takes nothing or is an open list, and what may still come to it. The cards, the reasons and the statement all go by it. |
+| rules/caution.stet, rules/pools.stet | These settle an estate with more than ten unknowns. |
+| rules/naming.stet | Every name that's shown has to come from here, so that a right-to-left one is set apart. |
+| rules/law.stet, rules/consequences.stet, rules/proofs/ | These are only for the prover. The first states the codes, and the second claims what a family can count on. proofs/finding.stet shows that a stand-in is safe. |
+| words/ | It turns the rules' answers into sentences. schedule.stet has the claims about the statement's parts. |
+| chart/ | It lays out the tree, and says what each card reads. |
+| session.stet, drafts.stet | These hold the state. |
+| gift_boxes.stet | It says what each button of the question about gifts records, or why it's refused. |
+| views/ | It draws the page. |
+| ruler.stet | It measures the tree's frame. That takes Chromium, so most page tests put `NoRuler` in its place. |
 
 The page uses Stet's look, data_table, zoomable, undo, tabs, toasts and icons. It leaves tree_view,
 which draws an indented outline and can't set a spouse beside someone or two parents above them. It
 leaves dialog too, since a person's reasons belong next to the tree and not over it.
+
+### The tests
+
+The page tests are at the top of site/src, a file to a subject, and share visitor.tests. In rules/,
+helpers.tests builds a family from a line such as "Ann, Ben+, Cat?", families.tests makes up whole
+families, and model.tests is a slow, plain model with its own figures.
+
+- Generated families are compared with the model. That covers exact shares and odd cents, each first
+  portion and a cent either side of it, up to eleven unknown survivals, corrections, and the comparison
+  of the codes. All but corrections are tried in whole dollars too.
+- For an open list, the model names three others and then four, and sees whose shares still fall.
+- Generated families also try each button about gifts, right-to-left names, and whether reasons stay
+  true. With more than ten unknowns, an open list or whole dollars, the wording of a reason is only
+  tested on cases worked by hand.
+- Other tests cover fractions in lowest terms, two tabs at once, fitting a phone, and the example above.
+- The scripts in test/ open the built site in Chromium, to see what a page test can't. They measure
+  where right-to-left names are drawn, and print real PDFs of trees up to 42 rows tall. Apart from the
+  rules under "Printing", the printed page has only been looked at.

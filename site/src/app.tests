@@ -2,7 +2,9 @@ import json
 import test_tabs { css, open_tab }
 import ./rules/helpers { estate_of }
 import ./ruler { Ruler }
-import ./visitor { NoRuler, answers, begin, cards, large_family, name_them, problems, question }
+import ./visitor {
+  NoRuler, answers, begin, cards, large_family, name_them, problems, question, shares,
+}
 
 with test_tabs, Ruler = NoRuler {}
 
@@ -11,6 +13,20 @@ test "an estate is opened with a name, an amount and a code, and outlasts a relo
   tab.reload()
   expect tab.texts(css(".sheet hgroup > *"))
     == ["The estate of Pat", "$480,000.50, under the rules of Corrow"]
+}
+
+test "the example in README.md runs as it's shown" {
+  tab = begin("450,000", "Aldermoor")
+  name_them(tab, "spouse", "Sam")
+  name_them(tab, "child", "Ann, Ben?")
+  expect question(tab) == "Did Ben have children?"
+  tab.click("No children")
+  tab.click("No gifts")
+  expect shares(tab) == ["Sam 2/3 $300,000.00", "Ann 1/6 $75,000.00", "Held back 1/6 $75,000.00"]
+
+  expect tab.is_visible("Is there news of Ben?")
+  tab.click("Ben is living")
+  expect shares(tab) == ["Sam 2/3 $300,000.00", "Ann 1/6 $75,000.00", "Ben 1/6 $75,000.00"]
 }
 
 test "a missing name or an unreadable amount is pointed out" {
